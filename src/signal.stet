@@ -1,0 +1,63 @@
+// Smooths one antenna's reads of one tag. Single reads are noisy, and a reader's antennas take
+// turns, so the two sides are only compared by their averages over the last second.
+import ./reads { Decibels, Strength }
+
+// Time moves in steps, and each tag is looked at once after each step.
+pub const step = 250ms
+const steps_in_window = 4
+pub const window = step * steps_in_window
+
+// Some reads, of which only the average is needed.
+pub data Average { total: Decibels = 0, count: Size = 0 }
+
+pub fn Average.plus(self, other: Average) -> Average {
+  Average { total: @total + other.total, count: @count + other.count }
+}
+
+// Returns none if there were no reads.
+pub fn Average.level(self) -> Decibels? {
+  if @count == 0 { none } else { @total.div(@count, :half_even) }
+}
+
+pub type Signal {
+  steps: [Average; steps_in_window] = [Average {}; steps_in_window],  // The current one is first.
+  pub readonly read_count: Size = 0,
+}
+
+pub fn Signal.new() -> Signal { Signal {} }
+
+pub fn Signal.hear(edit self, strength: Strength) {
+  @steps[0] = @steps[0].plus(Average { total: strength, count: 1 })
+  @read_count += 1
+}
+
+pub fn Signal.current_step(self) -> Average { @steps[0] }
+
+// Returns the average strength in the window, or none if nothing was heard in it.
+pub fn Signal.level(self) -> Decibels? {
+  var all = Average {}
+  for average in @steps { all = all.plus(average) }
+  all.level()
+}
+
+pub fn Signal.start_step(edit self) {
+  for index in reverse 1..steps_in_window { @steps[index] = @steps[index - 1] }
+  @steps[0] = Average {}
+}
+
+test "a level is the average of the last second's reads" {
+  var signal = Signal.new()
+  expect signal.level() is none
+
+  signal.hear(-50)
+  signal.hear(-51)
+  for _ in 0..3 { signal.start_step() }
+  signal.hear(-70)
+  expect signal.level() == -57
+
+  signal.start_step()
+  expect signal.level() == -70
+
+  for _ in 0..3 { signal.start_step() }
+  expect signal.level() is none and signal.read_count == 3
+}

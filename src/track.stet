@@ -1,0 +1,179 @@
+// Follows one tag at one door, and decides when it has crossed.
+//
+// An item starts on the side whose antenna first leads. When the other antenna takes the lead, the
+// item may be crossing, and that's judged once it has had time to settle or to turn back.
+import ./reads { Decibels, Side, Strength }
+import ./signal { Average, Signal }
+
+pub data Tuning {
+  strong: Strength = -65,   // Anything weaker is too far from the antenna to show where it is.
+  margin: Decibels = 6,     // Any smaller difference in strength may be noise.
+  settle: Duration = 5s,    // An item that's back sooner than this has turned back.
+  silence: Duration = 10s,  // An item that isn't heard for this long has left the door.
+}
+
+// One stray read on a side isn't evidence that the item was there.
+const min_reads = 2
+
+// `Stay.usual_across` moves by one part in this many at each step, so it lags by about 8 seconds.
+const usual_steps = 32
+
+// An item's time on one side of the door.
+type Stay {
+  side: Side,
+  peak: Decibels,          // The best that this side has heard it.
+  usual_across: Decibels,  // How well the other side has lately heard it from here.
+}
+
+// A crossing that may be under way, because the other side has taken the lead.
+type Attempt {
+  since: Moment,
+  peak: Decibels,  // The best that the new side has heard it.
+  // What each side hears in the second half of the wait, when the item should be clear of the door.
+  behind: Average = Average {},
+  ahead: Average = Average {},
+}
+
+type Place = unknown | staying(Stay) | crossing(Stay, Attempt)
+
+pub data Passage { time: Moment, to: Side }
+
+pub type Track {
+  inside: Signal,
+  outside: Signal,
+  place: Place = :unknown,
+  first_heard: Moment,
+  last_heard: Moment,
+}
+
+// In each of these methods, `now` is the end of the current step.
+pub fn Track.new(now: Moment) -> Track {
+  claim every side: Side { result.reads_on(side) == 0 }
+
+  Track { inside: Signal.new(), outside: Signal.new(), first_heard: now, last_heard: now }
+}
+
+fn Track.signal(self, side: Side) -> edit Signal {
+  match side {
+    :inside => @inside
+    :outside => @outside
+  }
+}
+
+pub fn Track.reads_on(self, side: Side) -> Size { @signal(side).read_count }
+
+pub fn Track.hear(edit self, now: Moment, side: Side, strength: Strength) {
+  claim @reads_on(side) == (old self).reads_on(side) + 1
+  claim @reads_on(side.opposite()) == (old self).reads_on(side.opposite())
+
+  @signal(side).hear(strength)
+  @last_heard = now
+}
+
+// Returns the crossing that this step has confirmed, if any.
+pub fn Track.end_step(edit self, now: Moment, tuning: Tuning) -> Passage? {
+  // A tag that's heard on only one side never crosses, and nor does one stray read make it.
+  claim if result is not none { @reads_on(:inside) >= 2 and @reads_on(:outside) >= 2 }
+  claim every side: Side { @reads_on(side) == (old self).reads_on(side) }
+
+  // The first step may have been too short for both antennas to have had a turn.
+  if now > @first_heard { @place = @next_place(now, tuning) }
+  passage = @settle(now, tuning)
+  @inside.start_step()
+  @outside.start_step()
+  passage
+}
+
+// Whether the item has left the door, with nothing more to decide.
+pub fn Track.is_over(self, now: Moment, tuning: Tuning) -> Bool {
+  now - @last_heard >= tuning.silence and @place is not :crossing(_, _)
+}
+
+// Returns the side that hears the tag strongly, and clearly better than the other, with its level.
+fn Track.leader(self, tuning: Tuning) -> (Side, Decibels)? {
+  for side in Side.all {
+    level = @signal(side).level() else continue
+    if level >= tuning.strong and is_below(@signal(side.opposite()).level(), level, tuning) {
+      return (side, level)
+    }
+  }
+
+  none
+}
+
+// Whether a level is clearly below a mark. Silence is below everything.
+fn is_below(level: Decibels?, mark: Decibels, tuning: Tuning) -> Bool {
+  heard = level else return true
+  heard + tuning.margin <= mark
+}
+
+fn Track.next_place(self, now: Moment, tuning: Tuning) -> Place {
+  (side, level) = @leader(tuning) else return @place
+  across = @signal(side.opposite()).level()
+  match @place {
+    :unknown => :staying(Stay.new(side, level, none, tuning))
+    :staying(stay) | :crossing(stay, _) if stay.side == side => :staying(stay.after(level, across))
+    :staying(stay) => :crossing(stay, Attempt { since: now, peak: level })
+    :crossing(stay, attempt) =>
+      :crossing(stay, Attempt { ..attempt, peak: max(attempt.peak, level) })
+  }
+}
+
+// If nothing is known of the other side yet, any strong signal there will count as a rise.
+fn Stay.new(side: Side, peak: Decibels, across: Decibels?, tuning: Tuning) -> Stay {
+  Stay { side, peak, usual_across: across else (tuning.strong - tuning.margin) }
+}
+
+fn Stay.after(self, level: Decibels, across: Decibels?) -> Stay {
+  var stay = Stay { ..self, peak: max(@peak, level) }
+  if across is some(heard) {
+    stay.usual_across += (heard - @usual_across).div(usual_steps, :half_even)
+  }
+
+  stay
+}
+
+// Follows the attempt that's under way, if there is one, and judges it when its time is up.
+fn Track.settle(edit self, now: Moment, tuning: Tuning) -> Passage? {
+  :crossing(stay, so_far) = @place else return none
+  to = stay.side.opposite()
+  var attempt = so_far
+  if now - attempt.since > tuning.settle / 2 {
+    attempt.behind = attempt.behind.plus(@signal(stay.side).current_step())
+    attempt.ahead = attempt.ahead.plus(@signal(to).current_step())
+  }
+
+  if now - attempt.since < tuning.settle {
+    @place = :crossing(stay, attempt)
+    return none
+  }
+
+  is_heard_enough = min(@inside.read_count, @outside.read_count) >= min_reads
+  verdict = judge(stay, attempt, is_heard_enough, tuning)
+  moved = Stay.new(to, attempt.peak, attempt.behind.level(), tuning)
+  @place = :staying(if verdict is :stayed { stay } else { moved })
+  if verdict is not :crossed { return none }
+  Passage { time: attempt.since - signal.window / 2, to }
+}
+
+// `misplaced` means that the item has been on the new side all along, as when a log begins with a
+// parked tag's read by the farther antenna.
+type Verdict = crossed | stayed | misplaced
+
+// An item that moves through a door gets closer to one antenna and farther from the other. If only
+// one signal changed, it was something else that moved, such as a person in front of an antenna.
+fn judge(stay: Stay, attempt: Attempt, is_heard_enough: Bool, tuning: Tuning) -> Verdict {
+  has_risen = is_below(stay.usual_across, attempt.peak, tuning)
+  has_faded = is_below(attempt.behind.level(), stay.peak, tuning)
+  if not has_risen or attempt.is_in_doorway(tuning) { return :stayed }
+  if has_faded and is_heard_enough { :crossed } else { :misplaced }
+}
+
+// Whether the old side still hears the tag strongly, and the new one doesn't hear it clearly
+// better.
+fn Attempt.is_in_doorway(self, tuning: Tuning) -> Bool {
+  behind = @behind.level() else return false
+  if behind < tuning.strong { return false }
+  ahead = @ahead.level() else return true
+  not is_below(behind, ahead, tuning)
+}

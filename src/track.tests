@@ -1,0 +1,100 @@
+// A spell in which each side hears the tag at a steady strength, or doesn't hear it.
+data Spell { seconds: Int, inside: Strength? = none, outside: Strength? = none }
+
+// Plays the spells and then silence, with one read a step. Returns when and to where it crossed.
+fn passages(spells: [Spell], tuning: Tuning = Tuning {}) -> List<(Duration, Side)> {
+  var now = Moment.epoch() + signal.step, found = List<(Duration, Side)>()
+  var track = Track.new(now)
+  for spell in spells + [Spell { seconds: 30 }] {
+    for _ in 0..spell.seconds * 4 {
+      if spell.inside is some(strength) { track.hear(now, :inside, strength) }
+      if spell.outside is some(strength) { track.hear(now, :outside, strength) }
+      if track.end_step(now, tuning) is some(passage) {
+        found.push((passage.time - Moment.epoch(), passage.to))
+      }
+
+      now += signal.step
+    }
+  }
+
+  expect track.is_over(now, tuning)
+  found
+}
+
+fn sides(spells: [Spell], tuning: Tuning = Tuning {}) -> List<Side> {
+  passages(spells, tuning).map(passage => passage.1)
+}
+
+fn near_inside(seconds: Int) -> Spell { Spell { seconds, inside: -50, outside: -62 } }
+fn near_outside(seconds: Int) -> Spell { Spell { seconds, inside: -62, outside: -50 } }
+fn in_doorway(seconds: Int) -> Spell { Spell { seconds, inside: -55, outside: -55 } }
+
+test "an item crosses when the lead changes sides" {
+  expect passages([near_inside(2), near_outside(2)]) == [(2250ms, :outside)]
+  expect passages([near_outside(2), near_inside(2)]) == [(2250ms, :inside)]
+  expect sides([Spell { seconds: 1, inside: -50 }, Spell { seconds: 1, outside: -58 }])
+    == [:outside]
+}
+
+test "an item may be parked before it crosses, after, or on the way" {
+  expect sides([near_inside(600), near_outside(2)]) == [:outside]
+  expect sides([near_inside(2), near_outside(600)]) == [:outside]
+  expect sides([near_inside(2), in_doorway(600), near_outside(2)]) == [:outside]
+}
+
+test "an item that's back before it settles has turned back" {
+  expect sides([near_inside(2), in_doorway(60), near_inside(2)]) == []
+  expect sides([near_inside(2), near_outside(4), near_inside(2)]) == []
+  expect sides([near_inside(2), near_outside(6), near_inside(2)]) == [:outside, :inside]
+  expect sides([near_inside(2), near_outside(6), near_inside(2)], Tuning { settle: 8s }) == []
+}
+
+test "an item that ends up in the doorway hasn't crossed" {
+  expect sides([near_inside(2), near_outside(1), in_doorway(60)]) == []
+}
+
+test "a person in front of an antenna doesn't move parked linen" {
+  blocked = Spell { seconds: each(3, 6, 60), inside: each(-75, none), outside: -62 }
+  expect sides([near_inside(60), blocked, near_inside(60)]) == []
+}
+
+test "a reflection doesn't move parked linen" {
+  reflected = Spell { seconds: each(1..12), inside: -50, outside: -42 }
+  expect sides([near_inside(60), reflected, near_inside(60)]) == []
+}
+
+test "parked linen that the farther antenna hears first is placed on its real side" {
+  first = Spell { seconds: 1, inside: -62 }
+  expect sides([first, near_outside(60)]) == []
+  expect sides([first, near_outside(60), near_inside(2)]) == [:inside]
+}
+
+test "a side has to hear the tag strongly" {
+  expect sides([Spell { seconds: 2, inside: -65 }, Spell { seconds: 2, outside: -65 }])
+    == [:outside]
+  expect sides([Spell { seconds: 2, inside: -66 }, Spell { seconds: 2, outside: -65 }]) == []
+  expect sides([Spell { seconds: 2, inside: -65 }, Spell { seconds: 2, outside: -66 }]) == []
+}
+
+test "a tag that one side hears never crosses" (strengths: List<Strength?>, side: Side) {
+  spells = strengths.map(strength => match side {
+    :inside => Spell { seconds: 1, inside: strength }
+    :outside => Spell { seconds: 1, outside: strength }
+  })
+
+  expect sides(spells) == []
+}
+
+test "one read on a side isn't enough" {
+  count = each(1, 2)
+  var now = Moment.epoch(), crossings = 0
+  var track = Track.new(now)
+  for step in 0..60 {
+    if step < 8 { track.hear(now, :inside, -50) }
+    if 8 <= step < 8 + count { track.hear(now, :outside, -50) }
+    if track.end_step(now, Tuning {}) is not none { crossings += 1 }
+    now += signal.step
+  }
+
+  expect crossings == count - 1
+}
