@@ -1,0 +1,90 @@
+// Follows every tag at every door, and reports crossings in order of time.
+import time
+import ./reads { Name, Read, Side }
+import ./signal { step }
+import ./track { Track, Tuning }
+
+// An exit leaves the linen room, and an entry comes into it.
+pub type Direction = exit | entry
+
+pub data Crossing { time: Moment, door: Name, tag: Name, direction: Direction }
+
+pub type Detector {
+  tuning: Tuning,
+  now: Moment,                               // The end of the current step.
+  tracks: Map<(Name, Name), Track> = Map(),  // By door and tag.
+  heard: ProofOnly<List<Read>> = proof_only([]),
+}
+  // A track counts reads on a side only if that tag was really read on that side of that door.
+  claim every key, track in @tracks {
+    every side: Side {
+      if track.reads_on(side) > 0 { was_heard(@heard, key.0, key.1, side) }
+    }
+  }
+
+spec fn was_heard(heard: [Read], door: Name, tag: Name, side: Side) -> Bool {
+  any read in heard { read.door == door and read.tag == tag and read.side == side }
+}
+
+spec fn was_heard_on_both_sides(heard: [Read], crossing: Crossing) -> Bool {
+  was_heard(heard, crossing.door, crossing.tag, :inside)
+    and was_heard(heard, crossing.door, crossing.tag, :outside)
+}
+
+// The clock begins before any read can have been made.
+pub fn Detector.new(tuning: Tuning) -> Detector {
+  claim result.heard == []
+
+  Detector { tuning, now: Moment.from_ms(time.min_millis) }
+}
+
+// Reads have to come in order of time. Returns the crossings that were confirmed before this one.
+pub fn Detector.hear(edit self, read: Read) -> List<Crossing> {
+  require read.time >= @now - step
+
+  // A tag that's heard on only one side of a door never produces a crossing there.
+  claim every crossing in result { was_heard_on_both_sides(old @heard, crossing) }
+  claim @heard == old @heard + [read]
+
+  var crossings = List<Crossing>()
+  while read.time >= @now and not @tracks.is_empty() { crossings.append(@end_step()) }
+  if read.time >= @now { @now = end_of_step(read.time) }
+
+  edit track = @tracks.get_or_insert((read.door, read.tag), Track.new(@now))
+  track.hear(@now, read.side, read.strength)
+  @heard = proof_only(@heard + [read])
+  crossings
+}
+
+// Takes the end of the input as silence, and returns the crossings that were still to be confirmed.
+pub fn Detector.finish(edit self) -> List<Crossing> {
+  claim every crossing in result { was_heard_on_both_sides(@heard, crossing) }
+  claim @heard == old @heard
+
+  var crossings = List<Crossing>()
+  while not @tracks.is_empty() { crossings.append(@end_step()) }
+  crossings
+}
+
+fn end_of_step(time: Moment) -> Moment {
+  Moment.from_ms(time.ms().floor_div(step.ms()) * step.ms()) + step
+}
+
+// Every crossing takes equally long to confirm, so those of one step all have the same time, and
+// those of a later step have a later one.
+fn Detector.end_step(edit self) -> List<Crossing> {
+  claim every crossing in result { was_heard_on_both_sides(@heard, crossing) }
+  claim @heard == old @heard
+
+  var crossings = List<Crossing>()
+  for key, edit track in @tracks {
+    passage = track.end_step(@now, @tuning) else continue
+    direction: Direction = if passage.to is :outside { :exit } else { :entry }
+    crossings.push(Crossing { time: passage.time, door: key.0, tag: key.1, direction })
+  }
+
+  @tracks.retain((_, track) => not track.is_over(@now, @tuning))
+  @now += step
+  crossings.sort_by(crossing => (crossing.door[..], crossing.tag[..]))
+  crossings
+}

@@ -1,0 +1,14 @@
+import time
+import ./reads { Name, Read, Side }
+
+pub fn start() -> Moment {
+  time.parse("2027-01-07T08:00:00Z") else panic("that's a time")
+}
+
+// The reads of a clean crossing, which begins `after` the start: two seconds on each side.
+pub fn walk_through(door: Name, tag: Name, from: Side, after: Duration) -> List<Read> {
+  List.filled_by(16, index => {
+    side = if index < 8 { from } else { from.opposite() }
+    Read { time: start() + after + 250ms * index, door, side, tag, strength: -50 }
+  })
+}
