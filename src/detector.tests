@@ -1,3 +1,5 @@
+import random
+import ./doorway { Conditions, Route, cart_reads }
 import ./helpers { start, walk_through }
 
 fn crossings_of(reads: [Read]) -> List<Crossing> {
@@ -42,4 +44,42 @@ test "a tag that has gone is forgotten, and quiet years take no time" {
   for read in walk_through("west", "a", :inside, 0s) { _ = detector.hear(read) }
   expect detector.hear(walk_through("west", "b", :inside, 24h * 365 * 5000)[0]).size == 1
   expect detector.tracks.size == 1
+}
+
+// A cart's route at the simulated doorway, and what each of its items should be found to do.
+fn trips() -> List<(Route, List<Direction>)> {
+  room = Route(-6)
+  [
+    (room.to(6, speed: 1), [:exit]),
+    (Route(6).to(-6, speed: 1), [:entry]),
+    (room.to(6, speed: 2), [:exit]),
+    (room.to(6, speed: 0.2), [:exit]),
+    (room.to(-1, speed: 1).wait(60).to(6, speed: 1), [:exit]),
+    (room.to(0, speed: 1).wait(60).to(6, speed: 1), [:exit]),
+    (room.to(1, speed: 1).wait(60), [:exit]),
+    (room.to(2, speed: 1).wait(20).to(-6, speed: 1), [:exit, :entry]),
+    (room.to(1, speed: 1).to(-6, speed: 1), []),
+    (room.to(-0.5, speed: 1).wait(30).to(-6, speed: 1), []),
+    (Route(0).wait(120), []),
+    (Route(-1).wait(120), []),
+    (Route(2).wait(120), []),
+  ]
+}
+
+test "at a simulated doorway, each item is found to do what its cart did" {
+  (route, expected) = trips()[each(0..trips().size)]
+  conditions = Conditions { reads_per_second: each(4.0, 12.0) }
+  crossings = crossings_of(cart_reads(route, 30, conditions, seed: 1))
+
+  for tag in 0..30 {
+    own = crossings.filter(crossing => crossing.tag == "{tag}")
+    expect own.map(crossing => crossing.direction) == expected
+  }
+}
+
+test "a crossing's time is within a second of when the item passed the threshold" {
+  var rng = random.new(each(0..20))
+  reads = doorway.reads_along(Route(-6).to(6, speed: 1), "a", 0, Conditions {}, edit rng)
+  [crossing] = crossings_of(reads) else panic("expected one crossing")
+  expect 5s <= crossing.time - start() <= 7s
 }

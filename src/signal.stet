@@ -33,6 +33,9 @@ pub fn Signal.hear(edit self, strength: Strength) {
 
 pub fn Signal.current_step(self) -> Average { @steps[0] }
 
+// Counts the window's earlier steps in which the tag was heard.
+pub fn Signal.earlier_steps_heard(self) -> Size { @steps[1..].count(average => average.count > 0) }
+
 // Returns the average strength in the window, or none if nothing was heard in it.
 pub fn Signal.level(self) -> Decibels? {
   var all = Average {}

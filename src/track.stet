@@ -15,6 +15,10 @@ pub data Tuning {
 // One stray read on a side isn't evidence that the item was there.
 const min_reads = 2
 
+// When reads stop short, as at the end of a log, whichever antenna had the last turn takes the lead
+// for a moment. So the new side has to hear the tag for longer than that.
+const min_steps = 2
+
 // `Stay.usual_across` moves by one part in this many at each step, so it lags by about 8 seconds.
 const usual_steps = 32
 
@@ -28,7 +32,8 @@ type Stay {
 // A crossing that may be under way, because the other side has taken the lead.
 type Attempt {
   since: Moment,
-  peak: Decibels,  // The best that the new side has heard it.
+  peak: Decibels,     // The best that the new side has heard it.
+  steps_heard: Size,  // By the new side, from the start of the window in which it took the lead.
   // What each side hears in the second half of the wait, when the item should be clear of the door.
   behind: Average = Average {},
   ahead: Average = Average {},
@@ -113,7 +118,10 @@ fn Track.next_place(self, now: Moment, tuning: Tuning) -> Place {
   match @place {
     :unknown => :staying(Stay.new(side, level, none, tuning))
     :staying(stay) | :crossing(stay, _) if stay.side == side => :staying(stay.after(level, across))
-    :staying(stay) => :crossing(stay, Attempt { since: now, peak: level })
+    :staying(stay) => {
+      steps_heard = @signal(side).earlier_steps_heard()
+      :crossing(stay, Attempt { since: now, peak: level, steps_heard })
+    }
     :crossing(stay, attempt) =>
       :crossing(stay, Attempt { ..attempt, peak: max(attempt.peak, level) })
   }
@@ -138,6 +146,7 @@ fn Track.settle(edit self, now: Moment, tuning: Tuning) -> Passage? {
   :crossing(stay, so_far) = @place else return none
   to = stay.side.opposite()
   var attempt = so_far
+  if @signal(to).current_step().count > 0 { attempt.steps_heard += 1 }
   if now - attempt.since > tuning.settle / 2 {
     attempt.behind = attempt.behind.plus(@signal(stay.side).current_step())
     attempt.ahead = attempt.ahead.plus(@signal(to).current_step())
@@ -165,7 +174,10 @@ type Verdict = crossed | stayed | misplaced
 fn judge(stay: Stay, attempt: Attempt, is_heard_enough: Bool, tuning: Tuning) -> Verdict {
   has_risen = is_below(stay.usual_across, attempt.peak, tuning)
   has_faded = is_below(attempt.behind.level(), stay.peak, tuning)
-  if not has_risen or attempt.is_in_doorway(tuning) { return :stayed }
+  if attempt.steps_heard < min_steps or not has_risen or attempt.is_in_doorway(tuning) {
+    return :stayed
+  }
+
   if has_faded and is_heard_enough { :crossed } else { :misplaced }
 }
 

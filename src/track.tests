@@ -85,16 +85,37 @@ test "a tag that one side hears never crosses" (strengths: List<Strength?>, side
   expect sides(spells) == []
 }
 
-test "one read on a side isn't enough" {
-  count = each(1, 2)
+// Counts the crossings of a tag that each side hears once in each of the steps that it picks.
+fn count_crossings(is_heard: fn(Side, Int) -> Bool) -> Int {
   var now = Moment.epoch(), crossings = 0
   var track = Track.new(now)
-  for step in 0..60 {
-    if step < 8 { track.hear(now, :inside, -50) }
-    if 8 <= step < 8 + count { track.hear(now, :outside, -50) }
+  for step in 0..100 {
+    for side in Side.all {
+      if is_heard(side, step) { track.hear(now, side, -50) }
+    }
+
     if track.end_step(now, Tuning {}) is not none { crossings += 1 }
     now += signal.step
   }
 
-  expect crossings == count - 1
+  crossings
+}
+
+test "one read on a side isn't enough" {
+  (before, after) = (each(1, 2), each(1, 2))
+  crossings = count_crossings((side, step) => match side {
+    :inside => step < before
+    :outside => 4 <= step < 4 + after
+  })
+
+  expect crossings == if before == 2 and after == 2 { 1 } else { 0 }
+}
+
+test "linen in the doorway doesn't cross because the log ends on the far antenna's turn" {
+  crossings = count_crossings((side, step) => match side {
+    :inside => step < 60
+    :outside => 8 <= step <= 60
+  })
+
+  expect crossings == 0
 }
