@@ -1,4 +1,6 @@
 // What a doorway antenna reports.
+import time
+import ./rows { BadLine, Rows }
 
 // A door has an antenna on each side. Inside is the linen room.
 pub type Side = inside | outside
@@ -19,3 +21,34 @@ pub type Strength = Decibels where -150 <= it <= 0
 pub type Name = Text where not it.is_empty(), "can't be blank"
 
 pub data Read { time: Moment, door: Name, side: Side, tag: Name, strength: Strength }
+
+// Reads the lines of one log.
+pub type Parser { rows: Rows }
+
+pub fn Parser.new() -> Parser {
+  Parser { rows: Rows.new(["time", "door", "side", "tag", "rssi"]) }
+}
+
+// Returns none for the header or a blank line.
+pub fn Parser.parse(edit self, line: [u8]) -> Read? {
+  if not @rows.add_line(line) { return none }
+  Read {
+    time: time.parse(@rows.cell(0))
+      else fail BadLine { message: "the time isn't like 2027-01-07T08:00:00.250Z" },
+    door: parse_name(@rows.cell(1), "door"),
+    side: Side.from_name(@rows.cell(2))
+      else fail BadLine { message: "the side isn't inside or outside" },
+    tag: parse_name(@rows.cell(3), "tag"),
+    strength: parse_strength(@rows.cell(4))
+      else fail BadLine { message: "the rssi isn't a number from -150 to 0" },
+  }
+}
+
+pub fn parse_name(cell: Str, column: Str) -> Name {
+  Name.of(cell) else fail BadLine { message: "the {column} is blank" }
+}
+
+// Some readers give more places than a Strength has, so this rounds.
+pub fn parse_strength(text: Str) -> Strength? {
+  Strength.of(try Decibels.from_float(try text.to_float(), :half_even))
+}
