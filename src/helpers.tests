@@ -12,3 +12,12 @@ pub fn walk_through(door: Name, tag: Name, from: Side, after: Duration) -> List<
     Read { time: start() + after + 250ms * index, door, side, tag, strength: -50 }
   })
 }
+
+pub fn log_of(reads: [Read]) -> Text {
+  var log = "time,door,side,tag,rssi\n"
+  for read in reads {
+    log.add("{read.time},{read.door},{read.side.name},{read.tag},{read.strength}\n")
+  }
+
+  log
+}

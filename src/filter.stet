@@ -1,0 +1,28 @@
+// Joins the stages that turn reads into lines of output. Nothing from here down uses a port.
+import ./detector { Crossing, Detector }
+import ./reads { Read }
+import ./report
+import ./sorter { Sorter }
+import ./track { Tuning }
+
+pub type Filter { sorter: Sorter, detector: Detector }
+
+pub fn Filter.new(tuning: Tuning, max_delay: Duration) -> Filter {
+  Filter { sorter: Sorter.new(max_delay), detector: Detector.new(tuning) }
+}
+
+// Returns the lines that are now ready. A read that's too late changes nothing.
+pub fn Filter.add(edit self, take read: Read) -> List<Text> uses nothing {
+  var lines = List<Text>()
+  for due in @sorter.add(read) { lines.append(lines_for(@detector.hear(due))) }
+  lines
+}
+
+// Returns the rest of the lines, at the end of the input.
+pub fn Filter.finish(edit self) -> List<Text> uses nothing {
+  var lines = List<Text>()
+  for due in @sorter.finish() { lines.append(lines_for(@detector.hear(due))) }
+  lines + lines_for(@detector.finish())
+}
+
+fn lines_for(crossings: [Crossing]) -> List<Text> { crossings.map(report.crossing_line) }
