@@ -2,27 +2,30 @@
 import ./detector { Crossing, Detector }
 import ./reads { Read }
 import ./report
+import ./returns { Returns }
 import ./sorter { Sorter }
 import ./track { Tuning }
 
-pub type Filter { sorter: Sorter, detector: Detector }
+pub type Filter { sorter: Sorter, detector: Detector, returns: Returns }
 
 pub fn Filter.new(tuning: Tuning, max_delay: Duration) -> Filter {
-  Filter { sorter: Sorter.new(max_delay), detector: Detector.new(tuning) }
+  Filter { sorter: Sorter.new(max_delay), detector: Detector.new(tuning), returns: Returns.new() }
 }
 
 // Returns the lines that are now ready. A read that's too late changes nothing.
 pub fn Filter.add(edit self, take read: Read) -> List<Text> uses nothing {
   var lines = List<Text>()
-  for due in @sorter.add(read) { lines.append(lines_for(@detector.hear(due))) }
+  for due in @sorter.add(read) { lines.append(@lines_for(@detector.hear(due))) }
   lines
 }
 
 // Returns the rest of the lines, at the end of the input.
 pub fn Filter.finish(edit self) -> List<Text> uses nothing {
   var lines = List<Text>()
-  for due in @sorter.finish() { lines.append(lines_for(@detector.hear(due))) }
-  lines + lines_for(@detector.finish())
+  for due in @sorter.finish() { lines.append(@lines_for(@detector.hear(due))) }
+  lines + @lines_for(@detector.finish())
 }
 
-fn lines_for(crossings: [Crossing]) -> List<Text> { crossings.map(report.crossing_line) }
+fn Filter.lines_for(edit self, crossings: [Crossing]) -> List<Text> {
+  crossings.map(crossing => report.crossing_line(crossing, @returns.record(crossing)))
+}

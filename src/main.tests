@@ -14,7 +14,7 @@ fn count_crossings(arguments: Str, reads: [Read]) -> Int {
 }
 
 const one_exit_output = """
-  \{"event":"crossing","time":"2027-01-07T08:00:02.500Z","door":"main","direction":"exit","tag":"A1"}
+  \{"event":"crossing","time":"2027-01-07T08:00:02.500Z","door":"main","direction":"exit","tag":"A1","missed_return":false}
 
   """
 
@@ -28,6 +28,18 @@ test "a log comes from standard input or from files, and a crossing may span two
     expect run_command("first -", input: log_of(one_exit()[8..])) == expected
     expect run_command("", input: "\u{feff}" + log_of(one_exit()).replace("\n", "\r\n")) == expected
     expect run_command("", input: "") == CommandResult {}
+  })
+}
+
+test "the second of two successive exits is flagged" with scenarios {
+  with_tool(() => {
+    reads = one_exit()
+      + walk_through("dock", "A1", :inside, 1h)
+      + walk_through("main", "A1", :outside, 2h)
+      + walk_through("main", "A1", :inside, 3h)
+
+    lines = run_command("", input: log_of(reads)).stdout.lines()
+    expect lines.map(line => line.contains(`"missed_return":true`)) == [false, true, false, false]
   })
 }
 

@@ -9,13 +9,15 @@ data CrossingLine is Json {
   door: Text,
   direction: Text,
   tag: Text,
+  missed_return: Bool,
 }
 
-pub fn crossing_line(crossing: Crossing) -> Text {
+pub fn crossing_line(crossing: Crossing, missed_return: Bool) -> Text {
   json.encode(CrossingLine {
     time: time.format_ms(crossing.time),
     door: crossing.door,
     direction: crossing.direction.name,
     tag: crossing.tag,
+    missed_return,
   })
 }
