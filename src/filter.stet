@@ -1,15 +1,21 @@
 // Joins the stages that turn reads into lines of output. Nothing from here down uses a port.
 import ./detector { Crossing, Detector }
+import ./inventory { Inventory }
 import ./reads { Read }
 import ./report
 import ./returns { Returns }
 import ./sorter { Sorter }
 import ./track { Tuning }
 
-pub type Filter { sorter: Sorter, detector: Detector, returns: Returns }
+pub type Filter { sorter: Sorter, detector: Detector, inventory: Inventory, returns: Returns }
 
-pub fn Filter.new(tuning: Tuning, max_delay: Duration) -> Filter {
-  Filter { sorter: Sorter.new(max_delay), detector: Detector.new(tuning), returns: Returns.new() }
+pub fn Filter.new(tuning: Tuning, max_delay: Duration, take inventory: Inventory) -> Filter {
+  Filter {
+    sorter: Sorter.new(max_delay),
+    detector: Detector.new(tuning),
+    inventory,
+    returns: Returns.new(),
+  }
 }
 
 // Returns the lines that are now ready. A read that's too late changes nothing.
@@ -27,5 +33,7 @@ pub fn Filter.finish(edit self) -> List<Text> uses nothing {
 }
 
 fn Filter.lines_for(edit self, crossings: [Crossing]) -> List<Text> {
-  crossings.map(crossing => report.crossing_line(crossing, @returns.record(crossing)))
+  crossings.map(crossing => {
+    report.crossing_line(crossing, @inventory.kind_of(crossing.tag), @returns.record(crossing))
+  })
 }

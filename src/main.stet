@@ -3,7 +3,8 @@ import cli
 import io
 import system
 import ./filter { Filter }
-import ./reads { Decibels, Parser, Strength }
+import ./inventory { Inventory }
+import ./reads { Decibels, Strength }
 import ./rows { BadHeader, BadLine }
 import ./sorter { TooLate }
 import ./track { Tuning }
@@ -17,6 +18,7 @@ type Span = Duration where it >= 0s, "can't be negative"
 // Reduces tag reads at laundry doors to crossings, and prints them as JSON Lines.
 data Options {
   logs: List<cli.FileOrDash>,          // CSV of time, door, side, tag and rssi, oldest file first
+  items: cli.File?,                    // CSV of tag and type
   strong: Strength = defaults.strong,  // the weakest signal that shows a tag is near an antenna
   margin: Margin = defaults.margin,    // the least difference in strength that isn't noise
   settle: Wait = defaults.settle,      // an item that's back sooner than this has turned back
@@ -43,28 +45,48 @@ fn print_all(lines: [Text]) {
   for line in lines { Console.print(line) }
 }
 
-// Passes a log through the filter. Reports each line that has to be skipped, and returns how many.
-fn read_log(path: Path?, name: Str, edit filter: Filter) -> Int {
-  var parser = Parser.new(), number = 0, skipped = 0
+// Calls `handle` with each line and its number. Whatever it fails with stops the run.
+fn each_line(path: Path?, name: Str, handle: fn([u8], Int) fails BadHeader | BadLine) {
+  var number = 0
   io.reader_or_stdin(path).each_line(line => {
     number += 1
-    problem = read_line(line, edit parser, edit filter) catch BadHeader(bad) {
-      fail Stopped { message: "{name}:{number}: {bad.message}" }
+    handle(line, number)
+  }) catch failure {
+    message = match failure {
+      BadHeader(bad) => "{name}:{number}: {bad.message}"
+      BadLine(bad) => "{name}:{number}: {bad.message}"
+      io.Error(error) => "{error}"
     }
 
-    if problem is some(message) {
-      warn("{name}:{number}: skipped: {message}")
+    fail Stopped { message }
+  }
+}
+
+// Unlike a log, this has to be right in every line, and it's read before anything is printed.
+fn read_inventory(file: cli.File?) -> Inventory {
+  var items = Inventory.new(), parser = inventory.Parser.new()
+  if file is some(named) {
+    each_line(named.path(), named.text(), (line, _) => parser.parse_into(line, edit items))
+  }
+
+  items
+}
+
+// Passes a log through the filter. Reports each line that has to be skipped, and returns how many.
+fn read_log(path: Path?, name: Str, edit filter: Filter) -> Int {
+  var parser = reads.Parser.new(), skipped = 0
+  each_line(path, name, (line, number) => {
+    if read_line(line, edit parser, edit filter) is some(problem) {
+      warn("{name}:{number}: skipped: {problem}")
       skipped += 1
     }
-  }) catch io.Error(error) {
-    fail Stopped { message: "{error}" }
-  }
+  })
 
   skipped
 }
 
 // Returns why the line was skipped, if it was.
-fn read_line(line: [u8], edit parser: Parser, edit filter: Filter) -> Text? {
+fn read_line(line: [u8], edit parser: reads.Parser, edit filter: Filter) -> Text? {
   read = try (parser.parse(line) catch BadLine(bad) { return bad.message })
   lines = filter.add(read) catch TooLate(late) {
     return "it's {late.by} out of order, which is more than --max-delay"
@@ -76,7 +98,8 @@ fn read_line(line: [u8], edit parser: Parser, edit filter: Filter) -> Text? {
 
 // Returns how many lines were skipped.
 fn run(options: Options) -> Int {
-  var filter = Filter.new(options.tuning(), options.max_delay), skipped = 0
+  items = read_inventory(options.items)
+  var filter = Filter.new(options.tuning(), options.max_delay, items), skipped = 0
   if options.logs.is_empty() { skipped += read_log(none, "-", edit filter) }
   for log in options.logs { skipped += read_log(log.path(), log.text(), edit filter) }
   print_all(filter.finish())

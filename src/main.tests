@@ -14,7 +14,7 @@ fn count_crossings(arguments: Str, reads: [Read]) -> Int {
 }
 
 const one_exit_output = """
-  \{"event":"crossing","time":"2027-01-07T08:00:02.500Z","door":"main","direction":"exit","tag":"A1","missed_return":false}
+  \{"event":"crossing","time":"2027-01-07T08:00:02.500Z","door":"main","direction":"exit","tag":"A1","type":"unknown","missed_return":false}
 
   """
 
@@ -40,6 +40,20 @@ test "the second of two successive exits is flagged" with scenarios {
 
     lines = run_command("", input: log_of(reads)).stdout.lines()
     expect lines.map(line => line.contains(`"missed_return":true`)) == [false, true, false, false]
+  })
+}
+
+test "a crossing has its type from the inventory, which has to be right" with scenarios {
+  with_tool(() => {
+    write_file("log", log_of(one_exit()))
+    write_file("items", "tag,type\nA1,\"sheet, 80\"\"\"\n")
+    expect run_command("--items items log").stdout.contains(`"type":"sheet, 80\""`)
+
+    write_file("items", "tag,type\nA1,sheet\nA1,towel\n")
+    expect run_command("--items items log") == CommandResult {
+      exit_code: 2,
+      stderr: "linen: items:3: this tag is already listed with another type\n",
+    }
   })
 }
 
