@@ -1,0 +1,133 @@
+// Groups crossings into cartloads: items that went through one door the same way, each within a
+// short gap of the one before.
+import ./detector { Crossing, Direction }
+import ./reads { Name }
+
+// A crossing, with what's known of the item that made it.
+pub data Item { crossing: Crossing, kind: Name, is_missed_return: Bool }
+
+pub type Cartload {
+  pub readonly door: Name,
+  pub readonly direction: Direction,
+  pub readonly start: Moment,
+  pub readonly end: Moment,
+  pub readonly items: List<Item>,
+  pub readonly counts: Map<Name, Int>,  // By type of linen.
+  tags: Set<Name>,
+}
+  claim @items.size > 0
+  claim every item in @items {
+    item.crossing.door == @door and item.crossing.direction == @direction
+  }
+
+  // The counts match the tags: each type's count is how many items have it, and no tag is in twice.
+  claim every kind: Name {
+    (@counts.get(kind) else 0) == @items.count(item => item.kind == kind)
+  }
+  claim @counts.values().sum() == @items.size
+  claim every tag: Name {
+    @items.count(item => item.crossing.tag == tag) == if @tags.has(tag) { 1 } else { 0 }
+  }
+
+fn Cartload.new(item: Item) -> Cartload {
+  claim result.items == [item]
+
+  crossing = item.crossing
+  var counts = Map<Name, Int>(), tags = Set<Name>()
+  counts[item.kind] = 1
+  tags.add(crossing.tag)
+  Cartload {
+    door: crossing.door,
+    direction: crossing.direction,
+    start: crossing.time,
+    end: crossing.time,
+    items: [item],
+    counts,
+    tags,
+  }
+}
+
+fn Cartload.goes_the_way_of(self, crossing: Crossing) -> Bool {
+  @door == crossing.door and @direction == crossing.direction
+}
+
+fn Cartload.has_room_for(self, crossing: Crossing) -> Bool {
+  @goes_the_way_of(crossing) and not @tags.has(crossing.tag)
+}
+
+fn Cartload.add(edit self, take item: Item) {
+  proved require @has_room_for(item.crossing)
+  claim @items == old @items + [old item]
+
+  @end = item.crossing.time
+  @tags.add(item.crossing.tag)
+  @counts.increment(item.kind)
+  @items.push(item)
+}
+
+pub type Loader {
+  gap: Duration,
+  pub readonly open: List<Cartload> = [],  // In the order in which they began.
+}
+
+// How many times an item appears in all of these cartloads.
+pub spec fn times_loaded(loads: [Cartload], item: Item) -> Int {
+  loads.sum(load => load.items.count(each => each == item))
+}
+
+pub fn Loader.new(gap: Duration) -> Loader {
+  claim result.open.is_empty()
+
+  Loader { gap }
+}
+
+// Items have to come in order of time. Returns the cartloads that this one shows to be complete.
+pub fn Loader.add(edit self, item: Item) -> List<Cartload> {
+  // The item goes in exactly one cartload, and no other is lost or repeated.
+  claim every each: Item {
+    times_loaded(result, each) + times_loaded(@open, each)
+      == times_loaded(old @open, each) + if each == item { 1 } else { 0 }
+  }
+
+  // In steady traffic an item may come round again before there's a gap. That's another cartload.
+  crossing = item.crossing
+  gap = @gap
+  complete = @close(load => {
+    crossing.time - load.end > gap
+      or (load.goes_the_way_of(crossing) and not load.has_room_for(crossing))
+  })
+
+  match @open.find_where(load => load.has_room_for(crossing)) {
+    some(index) => @open[index].add(item)
+    none => @open.push(Cartload.new(item))
+  }
+
+  complete
+}
+
+// Returns the cartloads that are complete if no item is still to come from before this time.
+pub fn Loader.advance_to(edit self, time: Moment) -> List<Cartload> {
+  claim every each: Item {
+    times_loaded(result, each) + times_loaded(@open, each) == times_loaded(old @open, each)
+  }
+
+  gap = @gap
+  @close(load => time - load.end > gap)
+}
+
+// Returns every cartload that's still open.
+pub fn Loader.finish(edit self) -> List<Cartload> {
+  claim identical(result, old @open) and @open.is_empty()
+
+  replace(edit @open, [])
+}
+
+fn Loader.close(edit self, is_complete: fn(Cartload) -> Bool) -> List<Cartload> {
+  claim every each: Item {
+    times_loaded(result, each) + times_loaded(@open, each) == times_loaded(old @open, each)
+  }
+
+  var complete = List<Cartload>()
+  while @open.find_where(is_complete) is some(index) { complete.push(@open.remove(index)) }
+  complete
+}
