@@ -66,6 +66,10 @@ pub fn Detector.finish(edit self) -> List<Crossing> {
   crossings
 }
 
+// Returns a time before which every crossing has been reported. A crossing is dated half a
+// window before its wait began, and the wait is rounded up to whole steps.
+pub fn Detector.settled_until(self) -> Moment { @now - @tuning.settle - step - signal.window / 2 }
+
 fn end_of_step(time: Moment) -> Moment {
   Moment.from_ms(time.ms().floor_div(step.ms()) * step.ms()) + step
 }

@@ -2,7 +2,7 @@
 import cli
 import io
 import system
-import ./filter { Filter }
+import ./filter { Filter, Settings }
 import ./inventory { Inventory }
 import ./reads { Decibels, Strength }
 import ./rows { BadHeader, BadLine }
@@ -15,7 +15,7 @@ type Margin = Decibels where 0 < it <= 150, "must be more than 0, and at most 15
 type Wait = Duration where 1s <= it <= 1h, "must be from 1s to 1h"
 type Span = Duration where it >= 0s, "can't be negative"
 
-// Reduces tag reads at laundry doors to crossings, and prints them as JSON Lines.
+// Reduces tag reads at laundry doors to crossings and cartloads, and prints them as JSON Lines.
 data Options {
   logs: List<cli.FileOrDash>,          // CSV of time, door, side, tag and rssi, oldest file first
   items: cli.File?,                    // CSV of tag and type
@@ -23,6 +23,7 @@ data Options {
   margin: Margin = defaults.margin,    // the least difference in strength that isn't noise
   settle: Wait = defaults.settle,      // an item that's back sooner than this has turned back
   silence: Wait = defaults.silence,    // an item that isn't heard for this long has left the door
+  cart_gap: Span = 2s,                 // the longest gap between two items of one cartload
   max_delay: Span = 2s,                // how far out of order a read may be
 }
 
@@ -32,8 +33,9 @@ Options is cli.Cli {
   margin as "--margin DB"
 }
 
-fn Options.tuning(self) -> Tuning {
-  Tuning { strong: @strong, margin: @margin, settle: @settle, silence: @silence }
+fn Options.settings(self) -> Settings {
+  tuning = Tuning { strong: @strong, margin: @margin, settle: @settle, silence: @silence }
+  Settings { max_delay: @max_delay, tuning, cart_gap: @cart_gap }
 }
 
 // The run can't go on.
@@ -99,7 +101,7 @@ fn read_line(line: [u8], edit parser: reads.Parser, edit filter: Filter) -> Text
 // Returns how many lines were skipped.
 fn run(options: Options) -> Int {
   items = read_inventory(options.items)
-  var filter = Filter.new(options.tuning(), options.max_delay, items), skipped = 0
+  var filter = Filter.new(options.settings(), items), skipped = 0
   if options.logs.is_empty() { skipped += read_log(none, "-", edit filter) }
   for log in options.logs { skipped += read_log(log.path(), log.text(), edit filter) }
   print_all(filter.finish())

@@ -13,14 +13,19 @@ fn count_crossings(arguments: Str, reads: [Read]) -> Int {
   result.stdout.count(`"event":"crossing"`)
 }
 
-const one_exit_output = """
-  \{"event":"crossing","time":"2027-01-07T08:00:02.500Z","door":"main","direction":"exit","tag":"A1","type":"unknown","missed_return":false}
+fn one_exit_output() -> Text {
+  crossing = `{"event":"crossing","cartload":1,"time":"2027-01-07T08:00:02.500Z","door":"main",`
+    + `"direction":"exit","tag":"A1","type":"unknown","missed_return":false}`
+  cartload = `{"event":"cartload","cartload":1,"start":"2027-01-07T08:00:02.500Z",`
+    + `"end":"2027-01-07T08:00:02.500Z","door":"main","direction":"exit","items":1,`
+    + `"counts":{"unknown":1}}`
 
-  """
+  "{crossing}\n{cartload}\n"
+}
 
 test "a log comes from standard input or from files, and a crossing may span two" with scenarios {
   with_tool(() => {
-    expected = CommandResult { stdout: one_exit_output }
+    expected = CommandResult { stdout: one_exit_output() }
     write_file("first", log_of(one_exit()[..8]))
     write_file("second", log_of(one_exit()[8..]))
     expect run_command("", input: log_of(one_exit())) == expected
@@ -38,7 +43,8 @@ test "the second of two successive exits is flagged" with scenarios {
       + walk_through("main", "A1", :outside, 2h)
       + walk_through("main", "A1", :inside, 3h)
 
-    lines = run_command("", input: log_of(reads)).stdout.lines()
+    lines =
+      run_command("", input: log_of(reads)).stdout.lines().filter(line => line.contains("crossing"))
     expect lines.map(line => line.contains(`"missed_return":true`)) == [false, true, false, false]
   })
 }
@@ -62,7 +68,7 @@ test "each line that's skipped is reported, and the rest still count" with scena
     write_file("log", log_of(one_exit() + one_exit()[..1]) + "\noops\n")
     expect run_command("log") == CommandResult {
       exit_code: 1,
-      stdout: one_exit_output,
+      stdout: one_exit_output(),
       stderr: """
         linen: log:18: skipped: it's 3.5s out of order, which is more than --max-delay
         linen: log:20: skipped: expected 5 cells, but found 1
@@ -102,6 +108,10 @@ test "each threshold is an option" with scenarios {
     expect count_crossings("", echoed) == 1
     expect count_crossings("--margin 8", echoed) == 0
     expect count_crossings("--max-delay 4s", one_exit().reversed()) == 1
+
+    spaced = log_of(one_exit() + walk_through("main", "B2", :inside, 4s))
+    expect run_command("", input: spaced).stdout.count(`"items":1`) == 2
+    expect run_command("--cart-gap 4s", input: spaced).stdout.count(`"items":2`) == 1
   })
 }
 

@@ -1,10 +1,11 @@
 // Writes the output, which is one JSON object on each line.
 import json { Json }
 import time
-import ./detector { Crossing }
+import ./cartloads { Cartload, Item }
 
 data CrossingLine {
   event: Text = "crossing",
+  cartload: Int,
   time: Text,
   door: Text,
   direction: Text,
@@ -15,13 +16,44 @@ data CrossingLine {
 
 CrossingLine is Json { kind as "type" }
 
-pub fn crossing_line(crossing: Crossing, kind: Str, missed_return: Bool) -> Text {
+data CartloadLine is Json {
+  event: Text = "cartload",
+  cartload: Int,
+  start: Text,
+  end: Text,
+  door: Text,
+  direction: Text,
+  items: Int,
+  counts: Map<Text, Int>,
+}
+
+// Returns a line for each of the cartload's crossings, and then one that sums them up.
+pub fn cartload_lines(load: Cartload, number: Int) -> List<Text> {
+  load.items.map(item => crossing_line(item, number)) + [summary_line(load, number)]
+}
+
+fn crossing_line(item: Item, cartload: Int) -> Text {
   json.encode(CrossingLine {
-    time: time.format_ms(crossing.time),
-    door: crossing.door,
-    direction: crossing.direction.name,
-    tag: crossing.tag,
-    kind,
-    missed_return,
+    cartload,
+    time: time.format_ms(item.crossing.time),
+    door: item.crossing.door,
+    direction: item.crossing.direction.name,
+    tag: item.crossing.tag,
+    kind: item.kind,
+    missed_return: item.is_missed_return,
+  })
+}
+
+fn summary_line(load: Cartload, cartload: Int) -> Text {
+  var counts = Map<Text, Int>()
+  for kind in load.counts.keys().sorted() { counts[kind] = load.counts[kind] }
+  json.encode(CartloadLine {
+    cartload,
+    start: time.format_ms(load.start),
+    end: time.format_ms(load.end),
+    door: load.door,
+    direction: load.direction.name,
+    items: load.items.size,
+    counts,
   })
 }

@@ -1,0 +1,98 @@
+import json
+import random
+import ./doorway { Conditions, Route, reads_along }
+import ./helpers { walk_through }
+import ./reads { Side }
+
+fn new_filter() -> Filter {
+  var items = Inventory.new(), parser = inventory.Parser.new()
+  for line in ["tag,type", "0,towel", "1,sheet", "2,sheet"] { parser.parse_into(line, edit items) }
+  Filter.new(Settings { max_delay: 2s, tuning: Tuning {}, cart_gap: 2s }, items)
+}
+
+// What the tests need from either kind of line.
+data Line {
+  event: Text,
+  cartload: Int,
+  direction: Text,
+  tag: Text = "",
+  kind: Text = "",
+  items: Int = 0,
+  counts: Map<Text, Int> = Map(),
+}
+
+Line is json.Json { kind as "type" }
+
+fn output_for(reads: [Read]) -> List<Line> {
+  var filter = new_filter(), lines = List<Text>()
+  for read in reads.sorted_by(read => read.time) { lines.append(filter.add(read)) }
+  (lines + filter.finish()).map(line => json.decode<Line>(line))
+}
+
+test "carts that pass parked linen come out as whole cartloads" {
+  var rng = random.new(each(1, 2, 3)), reads = List<Read>()
+  carts = [
+    (0, 40, Route(-6).to(6, speed: 1)),
+    (40, 65, Route(-6).wait(5).to(6, speed: 1)),
+    (65, 75, Route(6).wait(5).to(-6, speed: 1)),
+    (75, 85, Route(-6).wait(12).to(1, speed: 1).to(-6, speed: 1)),
+    (85, 115, Route(-1).wait(40)),
+  ]
+
+  for (first, last, route) in carts {
+    for tag in first..last {
+      reads.append(reads_along(route, "{tag}", rng.float() - 0.5, Conditions {}, edit rng))
+    }
+  }
+
+  loads = output_for(reads).filter(line => line.event == "cartload")
+  expect loads.map(load => "{load.direction} {load.items}").sorted()
+    == ["entry 10", "exit 25", "exit 40"]
+  expect loads[0].counts == Map.of_pairs([("sheet", 2), ("towel", 1), ("unknown", 37)])
+}
+
+test "a cartload is printed while the log goes on, and not before its last item" {
+  // The second item is as far behind the first as it can be.
+  cart = walk_through("main", "1", :inside, 0s) + walk_through("main", "2", :inside, 2s)
+  parked =
+    List.filled_by(60, index => Read { ..cart[0], tag: "p", time: cart[0].time + 250ms * index })
+  var filter = new_filter(), lines = List<Text>()
+  for read in (cart + parked).sorted_by(read => read.time) { lines.append(filter.add(read)) }
+
+  expect lines.map(line => json.decode<Line>(line).items) == [0, 0, 2]
+  expect filter.finish() == []
+}
+
+type Few = Int where 0 <= it <= 3
+data Trip { wait: Few, tag: Few, from: Side }
+
+test "each crossing is printed in one cartload, whose counts match its lines" (trips: List<Trip>) {
+  // A tag's next trip waits until its last visit is over, so that each one is a crossing.
+  var reads = List<Read>(), free_at = [0s; 4], after = 0s
+  for trip in trips {
+    after = max(after + 1s * trip.wait, free_at[trip.tag])
+    free_at[trip.tag] = after + 15s
+    reads.append(walk_through("main", "{trip.tag}", trip.from, after))
+  }
+
+  var load = List<Line>(), number = 1, printed = List<Text>()
+  for line in output_for(reads) {
+    expect line.cartload == number
+    if line.event == "crossing" {
+      load.push(line)
+      printed.push("{line.tag} {line.direction}")
+      continue
+    }
+
+    var counts = Map<Text, Int>()
+    for crossing in load { counts.increment(crossing.kind) }
+    expect line.counts == counts and line.items == load.size
+    expect Set.of(load.map(crossing => crossing.tag)).size == load.size
+    expect load.all(crossing => crossing.direction == line.direction)
+    load.clear()
+    number += 1
+  }
+
+  made = trips.map(trip => "{trip.tag} {if trip.from is :inside { "exit" } else { "entry" }}")
+  expect load.is_empty() and printed.sorted() == made.sorted()
+}
