@@ -2,12 +2,31 @@
 import time
 import ./reads { Name, Read, Side }
 import ./signal { step }
-import ./track { Track, Tuning }
+import ./track { Outcome, Track, Tuning }
 
 // An exit leaves the linen room, and an entry comes into it.
 pub type Direction = exit | entry
 
 pub data Crossing { time: Moment, door: Name, tag: Name, direction: Direction }
+
+// A tag's time at a door, from the start of the step of its first read to the end of its last's.
+pub data Visit {
+  start: Moment,
+  end: Moment,
+  door: Name,
+  tag: Name,
+  outcome: Outcome,
+  inside_reads: Size,
+  outside_reads: Size,
+}
+
+// The crossings that were confirmed, and the visits that ended.
+pub data Findings { crossings: List<Crossing> = [], visits: List<Visit> = [] }
+
+fn Findings.append(edit self, more: Findings) {
+  @crossings.extend(more.crossings)
+  @visits.extend(more.visits)
+}
 
 pub type Detector {
   tuning: Tuning,
@@ -38,32 +57,32 @@ pub fn Detector.new(tuning: Tuning) -> Detector {
   Detector { tuning, now: Moment.from_ms(time.min_millis) }
 }
 
-// Reads have to come in order of time. Returns the crossings that were confirmed before this one.
-pub fn Detector.hear(edit self, read: Read) -> List<Crossing> {
+// Reads have to come in order of time. Returns what was found before this one.
+pub fn Detector.hear(edit self, read: Read) -> Findings {
   require read.time >= @now - step
 
   // A tag that's heard on only one side of a door never produces a crossing there.
-  claim every crossing in result { was_heard_on_both_sides(old @heard, crossing) }
+  claim every crossing in result.crossings { was_heard_on_both_sides(old @heard, crossing) }
   claim @heard == old @heard + [read]
 
-  var crossings = List<Crossing>()
-  while read.time >= @now and not @tracks.is_empty() { crossings.append(@end_step()) }
+  var found = Findings {}
+  while read.time >= @now and not @tracks.is_empty() { found.append(@end_step()) }
   if read.time >= @now { @now = end_of_step(read.time) }
 
   edit track = @tracks.get_or_insert((read.door, read.tag), Track.new(@now))
   track.hear(@now, read.side, read.strength)
   @heard = proof_only(@heard + [read])
-  crossings
+  found
 }
 
-// Takes the end of the input as silence, and returns the crossings that were still to be confirmed.
-pub fn Detector.finish(edit self) -> List<Crossing> {
-  claim every crossing in result { was_heard_on_both_sides(@heard, crossing) }
+// Takes the end of the input as silence, and returns what was still to be found.
+pub fn Detector.finish(edit self) -> Findings {
+  claim every crossing in result.crossings { was_heard_on_both_sides(@heard, crossing) }
   claim @heard == old @heard
 
-  var crossings = List<Crossing>()
-  while not @tracks.is_empty() { crossings.append(@end_step()) }
-  crossings
+  var found = Findings {}
+  while not @tracks.is_empty() { found.append(@end_step()) }
+  found
 }
 
 // Returns a time before which every crossing has been reported. A crossing is dated half a
@@ -76,8 +95,8 @@ fn end_of_step(time: Moment) -> Moment {
 
 // Every crossing takes equally long to confirm, so those of one step all have the same time, and
 // those of a later step have a later one.
-fn Detector.end_step(edit self) -> List<Crossing> {
-  claim every crossing in result { was_heard_on_both_sides(@heard, crossing) }
+fn Detector.end_step(edit self) -> Findings {
+  claim every crossing in result.crossings { was_heard_on_both_sides(@heard, crossing) }
   claim @heard == old @heard
 
   var crossings = List<Crossing>()
@@ -87,8 +106,25 @@ fn Detector.end_step(edit self) -> List<Crossing> {
     crossings.push(Crossing { time: passage.time, door: key.0, tag: key.1, direction })
   }
 
+  var visits = List<Visit>()
+  for (door, tag), track in @tracks {
+    if track.is_over(@now, @tuning) { visits.push(Visit.of(door, tag, track)) }
+  }
+
   @tracks.retain((_, track) => not track.is_over(@now, @tuning))
   @now += step
   crossings.sort_by(crossing => (crossing.door[..], crossing.tag[..]))
-  crossings
+  Findings { crossings, visits }
+}
+
+fn Visit.of(door: Name, tag: Name, track: Track) -> Visit {
+  Visit {
+    start: track.first_heard - step,
+    end: track.last_heard,
+    door,
+    tag,
+    outcome: track.outcome(),
+    inside_reads: track.reads_on(:inside),
+    outside_reads: track.reads_on(:outside),
+  }
 }

@@ -2,11 +2,14 @@ import random
 import ./doorway { Conditions, Route, cart_reads }
 import ./helpers { start, walk_through }
 
-fn crossings_of(reads: [Read]) -> List<Crossing> {
-  var detector = Detector.new(Tuning {}), crossings = List<Crossing>()
-  for read in reads.sorted_by(read => read.time) { crossings.append(detector.hear(read)) }
-  crossings + detector.finish()
+fn findings_of(reads: [Read]) -> Findings {
+  var detector = Detector.new(Tuning {}), found = Findings {}
+  for read in reads.sorted_by(read => read.time) { found.append(detector.hear(read)) }
+  found.append(detector.finish())
+  found
 }
+
+fn crossings_of(reads: [Read]) -> List<Crossing> { findings_of(reads).crossings }
 
 test "tags and doors are followed apart, and crossings come in order of time" {
   reads = walk_through("west", "b", :inside, 1s)
@@ -42,7 +45,7 @@ test "a long silence between the two sides isn't a crossing" {
 test "a tag that has gone is forgotten, and quiet years take no time" {
   var detector = Detector.new(Tuning {})
   for read in walk_through("west", "a", :inside, 0s) { _ = detector.hear(read) }
-  expect detector.hear(walk_through("west", "b", :inside, 24h * 365 * 5000)[0]).size == 1
+  expect detector.hear(walk_through("west", "b", :inside, 24h * 365 * 5000)[0]).crossings.size == 1
   expect detector.tracks.size == 1
 }
 
@@ -82,4 +85,19 @@ test "a crossing's time is within a second of when the item passed the threshold
   reads = doorway.reads_along(Route(-6).to(6, speed: 1), "a", 0, Conditions {}, edit rng)
   [crossing] = crossings_of(reads) else panic("expected one crossing")
   expect 5s <= crossing.time - start() <= 7s
+}
+
+test "a visit says whether the item crossed, turned back or sat nearby" {
+  (route, outcome) = each(
+    (Route(-6).to(6, speed: 1), Outcome.crossed),
+    (Route(-6).to(1, speed: 1).to(-6, speed: 1), Outcome.turned_back),
+    (Route(-6).to(-1.5, speed: 1).wait(60).to(-6, speed: 1), Outcome.sat_nearby),
+    (Route(1.5).wait(60), Outcome.sat_nearby),
+  )
+
+  reads = cart_reads(route, 30, Conditions {}, seed: 1)
+  visits = findings_of(reads).visits
+  expect visits.map(visit => visit.outcome) == List.filled(30, outcome)
+  expect visits.sum(visit => visit.inside_reads) == reads.count(read => read.side is :inside)
+  expect visits.sum(visit => visit.outside_reads) == reads.count(read => read.side is :outside)
 }

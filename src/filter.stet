@@ -1,6 +1,6 @@
 // Joins the stages that turn reads into lines of output. Nothing from here down uses a port.
 import ./cartloads { Cartload, Item, Loader }
-import ./detector { Crossing, Detector }
+import ./detector { Detector, Findings }
 import ./inventory { Inventory }
 import ./reads { Read }
 import ./report
@@ -8,7 +8,7 @@ import ./returns { Returns }
 import ./sorter { Sorter }
 import ./track { Tuning }
 
-pub data Settings { max_delay: Duration, tuning: Tuning, cart_gap: Duration }
+pub data Settings { max_delay: Duration, tuning: Tuning, cart_gap: Duration, explains: Bool }
 
 pub type Filter {
   sorter: Sorter,
@@ -16,6 +16,7 @@ pub type Filter {
   inventory: Inventory,
   returns: Returns,
   loader: Loader,
+  explains: Bool,  // Whether to report the visits that had no crossing.
   loads_reported: Int = 0,
 }
 
@@ -26,6 +27,7 @@ pub fn Filter.new(settings: Settings, take inventory: Inventory) -> Filter {
     inventory,
     returns: Returns.new(),
     loader: Loader.new(settings.cart_gap),
+    explains: settings.explains,
   }
 }
 
@@ -40,21 +42,27 @@ pub fn Filter.add(edit self, take read: Read) -> List<Text> uses nothing {
 pub fn Filter.finish(edit self) -> List<Text> uses nothing {
   var lines = List<Text>()
   for due in @sorter.finish() { @hear(due, edit lines) }
-  @load(@detector.finish(), edit lines)
+  @pass_on(@detector.finish(), edit lines)
   @report(@loader.finish(), edit lines)
   lines
 }
 
 fn Filter.hear(edit self, read: Read, edit lines: List<Text>) {
-  @load(@detector.hear(read), edit lines)
+  @pass_on(@detector.hear(read), edit lines)
   @report(@loader.advance_to(@detector.settled_until()), edit lines)
 }
 
-fn Filter.load(edit self, crossings: [Crossing], edit lines: List<Text>) {
-  for crossing in crossings {
+fn Filter.pass_on(edit self, found: Findings, edit lines: List<Text>) {
+  for crossing in found.crossings {
     kind = @inventory.kind_of(crossing.tag)
     item = Item { crossing, kind, is_missed_return: @returns.record(crossing) }
     @report(@loader.add(item), edit lines)
+  }
+
+  for visit in found.visits {
+    if @explains and visit.outcome is not :crossed {
+      lines.push(report.visit_line(visit, @inventory.kind_of(visit.tag)))
+    }
   }
 }
 

@@ -7,7 +7,7 @@ import ./reads { Side }
 fn new_filter() -> Filter {
   var items = Inventory.new(), parser = inventory.Parser.new()
   for line in ["tag,type", "0,towel", "1,sheet", "2,sheet"] { parser.parse_into(line, edit items) }
-  Filter.new(Settings { max_delay: 2s, tuning: Tuning {}, cart_gap: 2s }, items)
+  Filter.new(Settings { max_delay: 2s, tuning: Tuning {}, cart_gap: 2s, explains: false }, items)
 }
 
 // What the tests need from either kind of line.

@@ -19,6 +19,7 @@ type Span = Duration where it >= 0s, "can't be negative"
 data Options {
   logs: List<cli.FileOrDash>,          // CSV of time, door, side, tag and rssi, oldest file first
   items: cli.File?,                    // CSV of tag and type
+  explain: Bool,                       // also print the items that turned back or sat nearby
   strong: Strength = defaults.strong,  // the weakest signal that shows a tag is near an antenna
   margin: Margin = defaults.margin,    // the least difference in strength that isn't noise
   settle: Wait = defaults.settle,      // an item that's back sooner than this has turned back
@@ -35,7 +36,7 @@ Options is cli.Cli {
 
 fn Options.settings(self) -> Settings {
   tuning = Tuning { strong: @strong, margin: @margin, settle: @settle, silence: @silence }
-  Settings { max_delay: @max_delay, tuning, cart_gap: @cart_gap }
+  Settings { max_delay: @max_delay, tuning, cart_gap: @cart_gap, explains: @explain }
 }
 
 // The run can't go on.

@@ -63,6 +63,19 @@ test "a crossing has its type from the inventory, which has to be right" with sc
   })
 }
 
+test "--explain adds the visits that had no crossing" with scenarios {
+  with_tool(() => {
+    log = log_of(one_exit() + walk_through("main", "B2", :inside, 1h)[..8])
+    visit = `{"event":"sat_nearby","start":"2027-01-07T09:00:00.000Z",`
+      + `"end":"2027-01-07T09:00:02.000Z","door":"main","tag":"B2","type":"unknown",`
+      + `"inside_reads":8,"outside_reads":0}`
+
+    expect run_command("", input: log) == CommandResult { stdout: one_exit_output() }
+    expect run_command("--explain", input: log)
+      == CommandResult { stdout: "{one_exit_output()}{visit}\n" }
+  })
+}
+
 test "each line that's skipped is reported, and the rest still count" with scenarios {
   with_tool(() => {
     write_file("log", log_of(one_exit() + one_exit()[..1]) + "\noops\n")

@@ -2,6 +2,7 @@
 import json { Json }
 import time
 import ./cartloads { Cartload, Item }
+import ./detector { Visit }
 
 data CrossingLine {
   event: Text = "crossing",
@@ -26,6 +27,19 @@ data CartloadLine is Json {
   items: Int,
   counts: Map<Text, Int>,
 }
+
+data VisitLine {
+  event: Text,
+  start: Text,
+  end: Text,
+  door: Text,
+  tag: Text,
+  kind: Text,
+  inside_reads: Int,
+  outside_reads: Int,
+}
+
+VisitLine is Json { kind as "type" }
 
 // Returns a line for each of the cartload's crossings, and then one that sums them up.
 pub fn cartload_lines(load: Cartload, number: Int) -> List<Text> {
@@ -55,5 +69,18 @@ fn summary_line(load: Cartload, cartload: Int) -> Text {
     direction: load.direction.name,
     items: load.items.size,
     counts,
+  })
+}
+
+pub fn visit_line(visit: Visit, kind: Str) -> Text {
+  json.encode(VisitLine {
+    event: visit.outcome.name,
+    start: time.format_ms(visit.start),
+    end: time.format_ms(visit.end),
+    door: visit.door,
+    tag: visit.tag,
+    kind,
+    inside_reads: visit.inside_reads,
+    outside_reads: visit.outside_reads,
   })
 }

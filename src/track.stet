@@ -27,7 +27,11 @@ type Stay {
   side: Side,
   peak: Decibels,          // The best that this side has heard it.
   usual_across: Decibels,  // How well the other side has lately heard it from here.
+  progress: Progress = :nearby,
 }
+
+// How far an item has gone without crossing. This only explains a visit, and decides no crossing.
+type Progress = nearby | at_threshold | back_again
 
 // A crossing that may be under way, because the other side has taken the lead.
 type Attempt {
@@ -43,12 +47,16 @@ type Place = unknown | staying(Stay) | crossing(Stay, Attempt)
 
 pub data Passage { time: Moment, to: Side }
 
+// What a visit to the door came to. One that ends in `crossed` may have had several crossings.
+pub type Outcome = crossed | turned_back | sat_nearby
+
 pub type Track {
   inside: Signal,
   outside: Signal,
   place: Place = :unknown,
-  first_heard: Moment,
-  last_heard: Moment,
+  has_crossed: Bool = false,
+  pub readonly first_heard: Moment,
+  pub readonly last_heard: Moment,
 }
 
 // In each of these methods, `now` is the end of the current step.
@@ -83,7 +91,9 @@ pub fn Track.end_step(edit self, now: Moment, tuning: Tuning) -> Passage? {
 
   // The first step may have been too short for both antennas to have had a turn.
   if now > @first_heard { @place = @next_place(now, tuning) }
+  @note_threshold(tuning)
   passage = @settle(now, tuning)
+  if passage is not none { @has_crossed = true }
   @inside.start_step()
   @outside.start_step()
   passage
@@ -92,6 +102,27 @@ pub fn Track.end_step(edit self, now: Moment, tuning: Tuning) -> Passage? {
 // Whether the item has left the door, with nothing more to decide.
 pub fn Track.is_over(self, now: Moment, tuning: Tuning) -> Bool {
   now - @last_heard >= tuning.silence and @place is not :crossing(_, _)
+}
+
+pub fn Track.outcome(self) -> Outcome {
+  if @has_crossed { return :crossed }
+  if @place is :staying(stay) and stay.progress is :back_again { :turned_back } else { :sat_nearby }
+}
+
+// An item is at the threshold once the other side's signal has risen to match its own side's.
+fn Track.note_threshold(edit self, tuning: Tuning) {
+  match @place {
+    :unknown => {}
+    :staying(stay) => @place = :staying(@with_progress(stay, tuning))
+    :crossing(stay, attempt) => @place = :crossing(@with_progress(stay, tuning), attempt)
+  }
+}
+
+fn Track.with_progress(self, stay: Stay, tuning: Tuning) -> Stay {
+  across = @signal(stay.side.opposite()).level() else return stay
+  has_risen = across >= tuning.strong and is_below(stay.usual_across, across, tuning)
+  is_outdone = @signal(stay.side).level() is some(own) and own > across
+  if has_risen and not is_outdone { Stay { ..stay, progress: :at_threshold } } else { stay }
 }
 
 // Returns the side that hears the tag strongly, and clearly better than the other, with its level.
@@ -134,6 +165,7 @@ fn Stay.new(side: Side, peak: Decibels, across: Decibels?, tuning: Tuning) -> St
 
 fn Stay.after(self, level: Decibels, across: Decibels?) -> Stay {
   var stay = Stay { ..self, peak: max(@peak, level) }
+  if @progress is :at_threshold { stay.progress = :back_again }
   if across is some(heard) {
     stay.usual_across += (heard - @usual_across).div(usual_steps, :half_even)
   }
