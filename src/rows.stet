@@ -19,7 +19,11 @@ pub fn Rows.add_line(edit self, line: [u8]) -> Bool {
 
   // A row ends with its line, so that a quote that's never closed can't swallow later ones.
   var outcome = @reader.add_line(line)
-  if outcome is :need_input { outcome = @reader.end() }
+  if @reader.is_mid_row() {
+    ending = @reader.end()
+    if outcome is :need_input { outcome = ending }
+  }
+
   match outcome {
     :row => {}
     :need_input => return false
