@@ -10,6 +10,9 @@ The spec is a short brief, so these are decisions that the owner may want to cha
 - **Do all the doors lead to one linen room?** They're taken to, so an exit by one door and then an
   exit by another is a missed return.
 - **Should two successive entries be flagged too?** The spec only names exits, so they aren't.
+- **Will it be fed live?** Its only clock is the times in the log. So on a live feed a cartload is
+  printed about 10 seconds after it passes if any tag is still being read, and otherwise when reads
+  resume or the input ends.
 
 ## Rules that must always hold
 1. A tag heard on only one side of a door never produces a crossing.
@@ -20,3 +23,21 @@ The spec is a short brief, so these are decisions that the owner may want to cha
 5. A cartload's counts match its tags.
 6. An exit is flagged as a missed return exactly when that item's last crossing was an exit too.
 7. No line of input is dropped without my being told.
+
+## Other rules
+- Nothing is kept between runs. To catch a missed return across days, name all of their logs.
+- An item's first exit in a run is never flagged. A third exit in a row is flagged like the second.
+- The end of the input counts as silence, so a crossing that was still settling is reported.
+- A crossing's time is a multiple of 250 ms, and is about when the item passed the threshold.
+- A read has to be within `--max-delay` of the latest time that two reads in a row have reached. So
+  one wrong timestamp in the future doesn't make the rest late.
+- A cartload has one door and one direction, and a single item is a cartload too. An item that comes
+  round again before there's a gap begins a new one.
+- Cartloads are numbered from 1 as they're completed, so those that overlap may be out of time order.
+- Tags, doors, sides and types are compared exactly, apart from spaces around them. Column names may
+  be in any case.
+- A row is one line, of at most 1 MiB. Blank lines are ignored, and an empty file is an empty log.
+- Any bad line in `--items`, or a tag that's listed with two types, stops the run.
+- A run that stops at an unusable log doesn't print the cartloads that were still open.
+- `--explain` gives one line for each visit to a door that had no crossing, when the visit ends. It's
+  `turned_back` if the item reached the threshold and returned, and otherwise `sat_nearby`.

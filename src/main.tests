@@ -23,6 +23,18 @@ fn one_exit_output() -> Text {
   "{crossing}\n{cartload}\n"
 }
 
+const example_items: [u8] = embed "../example/items.csv"
+const example_reads: [u8] = embed "../example/reads.csv"
+const example_output: [u8] = embed "../example/output.jsonl"
+
+test "the example in README.md" with scenarios {
+  with_tool(() => {
+    write_file("items", example_items)
+    write_file("reads", example_reads)
+    expect run_command("--items items reads").stdout.bytes == example_output
+  })
+}
+
 test "a log comes from standard input or from files, and a crossing may span two" with scenarios {
   with_tool(() => {
     expected = CommandResult { stdout: one_exit_output() }

@@ -1,0 +1,5 @@
+tag,type
+S1,sheet
+S2,sheet
+S3,sheet
+T1,towel
