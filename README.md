@@ -66,10 +66,10 @@ Only tested: parsing, putting reads and crossings in order of time, looking up t
 cartload ends and the next begins, passing results from each stage to the next, and the printed lines.
 
 Telling a crossing from parked linen is a judgment about noisy signals, and is only tested, on a
-simulated doorway and never a real one. There, with 2.5 dB of noise and at least four reads a second
-from each antenna, it gets every item right, on carts that hurry, creep, pause, park and turn back.
-With one read a second, it gets up to one item in seven wrong on the hardest of those routes, so
-check a real door with `--explain` first.
+simulated doorway and never a real one. With 2.5 dB of noise, and 4 or 12 reads a second from each
+antenna, the tests find every item right on carts that hurry, creep, pause, park and turn back. It
+does worse with more noise or fewer reads. At one read a second, about one item in seven was wrong on
+a hurrying cart or one parked in the doorway itself. So try a real door with `--explain` first.
 
 It handles about 1.5 million reads a second. A log of 42 million took 14 MB, since memory grows with
 the number of tags and not with the number of reads.
