@@ -1,6 +1,6 @@
 // Smooths one antenna's reads of one tag. Single reads are noisy, and a reader's antennas take
 // turns, so the two sides are only compared by their averages over the last second.
-import ./reads { Decibels, Strength }
+import ./reads { Decibels, Side, Strength }
 
 // Time moves in steps, and each tag is looked at once after each step.
 pub const step = 250ms
@@ -46,6 +46,16 @@ pub fn Signal.level(self) -> Decibels? {
 pub fn Signal.start_step(edit self) {
   for index in reverse 1..steps_in_window { @steps[index] = @steps[index - 1] }
   @steps[0] = Average {}
+}
+
+// What a door's two antennas hear of one tag.
+pub data Signals { inside: Signal = Signal.new(), outside: Signal = Signal.new() }
+
+pub fn Signals.on(self, side: Side) -> edit Signal {
+  match side {
+    :inside => @inside
+    :outside => @outside
+  }
 }
 
 test "a level is the average of the last second's reads" {

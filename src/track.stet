@@ -3,7 +3,7 @@
 // An item starts on the side whose antenna first leads. When the other antenna takes the lead, the
 // item may be crossing, and that's judged once it has had time to settle or to turn back.
 import ./reads { Decibels, Side, Strength }
-import ./signal { Average, Signal }
+import ./signal { Average, Signals }
 
 pub data Tuning {
   strong: Strength = -65,   // Anything weaker is too far from the antenna to show where it is.
@@ -51,8 +51,7 @@ pub data Passage { time: Moment, to: Side }
 pub type Outcome = crossed | turned_back | sat_nearby
 
 pub type Track {
-  inside: Signal,
-  outside: Signal,
+  signals: Signals = Signals {},
   place: Place = :unknown,
   has_crossed: Bool = false,
   pub readonly first_heard: Moment,
@@ -63,23 +62,16 @@ pub type Track {
 pub fn Track.new(now: Moment) -> Track {
   claim every side: Side { result.reads_on(side) == 0 }
 
-  Track { inside: Signal.new(), outside: Signal.new(), first_heard: now, last_heard: now }
+  Track { first_heard: now, last_heard: now }
 }
 
-fn Track.signal(self, side: Side) -> edit Signal {
-  match side {
-    :inside => @inside
-    :outside => @outside
-  }
-}
-
-pub fn Track.reads_on(self, side: Side) -> Size { @signal(side).read_count }
+pub fn Track.reads_on(self, side: Side) -> Size { @signals.on(side).read_count }
 
 pub fn Track.hear(edit self, now: Moment, side: Side, strength: Strength) {
   claim @reads_on(side) == (old self).reads_on(side) + 1
   claim @reads_on(side.opposite()) == (old self).reads_on(side.opposite())
 
-  @signal(side).hear(strength)
+  @signals.on(side).hear(strength)
   @last_heard = now
 }
 
@@ -90,12 +82,10 @@ pub fn Track.end_step(edit self, now: Moment, tuning: Tuning) -> Passage? {
   claim every side: Side { @reads_on(side) == (old self).reads_on(side) }
 
   // The first step may have been too short for both antennas to have had a turn.
-  if now > @first_heard { @place = @next_place(now, tuning) }
-  @note_threshold(tuning)
-  passage = @settle(now, tuning)
+  passage = if now > @first_heard { @place.advance(@signals, now, tuning) } else { none }
   if passage is not none { @has_crossed = true }
-  @inside.start_step()
-  @outside.start_step()
+  @signals.inside.start_step()
+  @signals.outside.start_step()
   passage
 }
 
@@ -109,27 +99,40 @@ pub fn Track.outcome(self) -> Outcome {
   if @place is :staying(stay) and stay.progress is :back_again { :turned_back } else { :sat_nearby }
 }
 
+// Takes one step with these signals, and returns the crossing that it has confirmed, if any.
+fn Place.advance(edit self, signals: Signals, now: Moment, tuning: Tuning) -> Passage? {
+  claim if result is not none { is_heard_enough(signals) }
+
+  self = @next(signals, now, tuning)
+  @note_threshold(signals, tuning)
+  @settle(signals, now, tuning)
+}
+
+fn is_heard_enough(signals: Signals) -> Bool {
+  min(signals.inside.read_count, signals.outside.read_count) >= min_reads
+}
+
 // An item is at the threshold once the other side's signal has risen to match its own side's.
-fn Track.note_threshold(edit self, tuning: Tuning) {
-  match @place {
+fn Place.note_threshold(edit self, signals: Signals, tuning: Tuning) {
+  match self {
     :unknown => {}
-    :staying(stay) => @place = :staying(@with_progress(stay, tuning))
-    :crossing(stay, attempt) => @place = :crossing(@with_progress(stay, tuning), attempt)
+    :staying(stay) => self = :staying(with_progress(stay, signals, tuning))
+    :crossing(stay, attempt) => self = :crossing(with_progress(stay, signals, tuning), attempt)
   }
 }
 
-fn Track.with_progress(self, stay: Stay, tuning: Tuning) -> Stay {
-  across = @signal(stay.side.opposite()).level() else return stay
+fn with_progress(stay: Stay, signals: Signals, tuning: Tuning) -> Stay {
+  across = signals.on(stay.side.opposite()).level() else return stay
   has_risen = across >= tuning.strong and is_below(stay.usual_across, across, tuning)
-  is_outdone = @signal(stay.side).level() is some(own) and own > across
+  is_outdone = signals.on(stay.side).level() is some(own) and own > across
   if has_risen and not is_outdone { Stay { ..stay, progress: :at_threshold } } else { stay }
 }
 
 // Returns the side that hears the tag strongly, and clearly better than the other, with its level.
-fn Track.leader(self, tuning: Tuning) -> (Side, Decibels)? {
+fn leader(signals: Signals, tuning: Tuning) -> (Side, Decibels)? {
   for side in Side.all {
-    level = @signal(side).level() else continue
-    if level >= tuning.strong and is_below(@signal(side.opposite()).level(), level, tuning) {
+    level = signals.on(side).level() else continue
+    if level >= tuning.strong and is_below(signals.on(side.opposite()).level(), level, tuning) {
       return (side, level)
     }
   }
@@ -143,14 +146,14 @@ fn is_below(level: Decibels?, mark: Decibels, tuning: Tuning) -> Bool {
   heard + tuning.margin <= mark
 }
 
-fn Track.next_place(self, now: Moment, tuning: Tuning) -> Place {
-  (side, level) = @leader(tuning) else return @place
-  across = @signal(side.opposite()).level()
-  match @place {
+fn Place.next(self, signals: Signals, now: Moment, tuning: Tuning) -> Place {
+  (side, level) = leader(signals, tuning) else return self
+  across = signals.on(side.opposite()).level()
+  match self {
     :unknown => :staying(Stay.new(side, level, none, tuning))
     :staying(stay) | :crossing(stay, _) if stay.side == side => :staying(stay.after(level, across))
     :staying(stay) => {
-      steps_heard = @signal(side).earlier_steps_heard()
+      steps_heard = signals.on(side).earlier_steps_heard()
       :crossing(stay, Attempt { since: now, peak: level, steps_heard })
     }
     :crossing(stay, attempt) =>
@@ -174,25 +177,24 @@ fn Stay.after(self, level: Decibels, across: Decibels?) -> Stay {
 }
 
 // Follows the attempt that's under way, if there is one, and judges it when its time is up.
-fn Track.settle(edit self, now: Moment, tuning: Tuning) -> Passage? {
-  :crossing(stay, so_far) = @place else return none
+fn Place.settle(edit self, signals: Signals, now: Moment, tuning: Tuning) -> Passage? {
+  :crossing(stay, so_far) = self else return none
   to = stay.side.opposite()
   var attempt = so_far
-  if @signal(to).current_step().count > 0 { attempt.steps_heard += 1 }
+  if signals.on(to).current_step().count > 0 { attempt.steps_heard += 1 }
   if now - attempt.since > tuning.settle / 2 {
-    attempt.behind = attempt.behind.plus(@signal(stay.side).current_step())
-    attempt.ahead = attempt.ahead.plus(@signal(to).current_step())
+    attempt.behind = attempt.behind.plus(signals.on(stay.side).current_step())
+    attempt.ahead = attempt.ahead.plus(signals.on(to).current_step())
   }
 
   if now - attempt.since < tuning.settle {
-    @place = :crossing(stay, attempt)
+    self = :crossing(stay, attempt)
     return none
   }
 
-  is_heard_enough = min(@inside.read_count, @outside.read_count) >= min_reads
-  verdict = judge(stay, attempt, is_heard_enough, tuning)
+  verdict = judge(stay, attempt, is_heard_enough(signals), tuning)
   moved = Stay.new(to, attempt.peak, attempt.behind.level(), tuning)
-  @place = :staying(if verdict is :stayed { stay } else { moved })
+  self = :staying(if verdict is :stayed { stay } else { moved })
   if verdict is not :crossed { return none }
   Passage { time: attempt.since - signal.window / 2, to }
 }
@@ -203,14 +205,14 @@ type Verdict = crossed | stayed | misplaced
 
 // An item that moves through a door gets closer to one antenna and farther from the other. If only
 // one signal changed, it was something else that moved, such as a person in front of an antenna.
-fn judge(stay: Stay, attempt: Attempt, is_heard_enough: Bool, tuning: Tuning) -> Verdict {
+fn judge(stay: Stay, attempt: Attempt, has_enough_reads: Bool, tuning: Tuning) -> Verdict {
   has_risen = is_below(stay.usual_across, attempt.peak, tuning)
   has_faded = is_below(attempt.behind.level(), stay.peak, tuning)
   if attempt.steps_heard < min_steps or not has_risen or attempt.is_in_doorway(tuning) {
     return :stayed
   }
 
-  if has_faded and is_heard_enough { :crossed } else { :misplaced }
+  if has_faded and has_enough_reads { :crossed } else { :misplaced }
 }
 
 // Whether the old side still hears the tag strongly, and the new one doesn't hear it clearly
