@@ -1,7 +1,7 @@
 // These tests run the real main on a simulated machine.
 import server/scenarios { CommandResult, run_command, start_command, write_file }
-import ./helpers { log_of, walk_through }
-import ./reads { Read }
+import ./helpers { log_of, start, walk_through }
+import ./reads { Read, Strength }
 
 fn with_tool(scene: fn()) { scenarios.run(main, autostart: false, scene) }
 
@@ -168,4 +168,81 @@ test "a reader that goes away ends the tool with 141" with scenarios {
     process.close_output()
     expect process.wait_for_exit(1m) == 141
   })
+}
+
+// So many seconds in which each side reads a sheet twice a second at some strength, or doesn't.
+type Spell = (Int, Strength?, Strength?)
+
+fn sheet_log(spells: [Spell]) -> Text {
+  var heard = List<Read>(), time = start()
+  for (seconds, inside, outside) in spells {
+    for _ in 0..seconds * 2 {
+      if inside is some(strength) {
+        heard.push(Read { time, door: "main", side: :inside, tag: "S1", strength })
+      }
+
+      if outside is some(strength) {
+        heard.push(Read { time, door: "main", side: :outside, tag: "S1", strength })
+      }
+
+      time += 500ms
+    }
+  }
+
+  log_of(heard)
+}
+
+// Expects the sheet to cross at just these times and in these directions, with none flagged.
+fn expect_crossings(spells: [Spell], crossings: [(Duration, Str)]) {
+  var stdout = ""
+  for index, (after, direction) in crossings {
+    (load, time) = (index + 1, start() + after)
+    stdout.add(`{"event":"crossing",` + "\"cartload\":{load},\"time\":\"{time}\",")
+    stdout.add(`"door":"main","direction":"` + direction + `","tag":"S1","type":"unknown",`)
+    stdout.add(`"missed_return":false}` + "\n")
+    stdout.add(
+      `{"event":"cartload",` + "\"cartload\":{load},\"start\":\"{time}\",\"end\":\"{time}\","
+    )
+    stdout.add(
+      `"door":"main","direction":"` + direction + `","items":1,"counts":{"unknown":1}}` + "\n"
+    )
+  }
+
+  with_tool(() => {
+    expect run_command("", input: sheet_log(spells)) == CommandResult { stdout }
+  })
+}
+
+test "a sheet that's wheeled out after a reflection exits" with scenarios {
+  wait = each(20, 3620)
+  expect_crossings(
+    [(20, -50, -62), (8, -50, -42), (wait, -50, -62), (3, -62, -50)],
+    [(28250ms + 1s * wait, "exit")],
+  )
+}
+
+test "a sheet that's wheeled back into the room after a reflection doesn't enter" with scenarios {
+  expect_crossings(
+    [(20, -50, -62), (8, -50, -42), (20, -50, -62), (2, -42, -66), (2, -60, none)],
+    [],
+  )
+}
+
+test "a reflection outside the room doesn't lead to a missed return" with scenarios {
+  exit: List<Spell> = [(2, -50, -62), (2, -62, -50)]
+  outside: List<Spell> = [(56, none, none), (20, -62, -50), (30, -42, -50), (20, -62, -50)]
+  entry: List<Spell> = [(3, -50, -62), (47, none, none)]
+  expect_crossings(exit + outside + entry + exit, [
+    (2250ms, "exit"),
+    (130250ms, "entry"),
+    (182250ms, "exit"),
+  ])
+}
+
+test "a sheet may cross soon after it's first heard" with scenarios {
+  expect_crossings([(2, -45, -57), (2, -57, -45)], [(2250ms, "exit")])
+}
+
+test "a sheet that the farther antenna heard first may cross" with scenarios {
+  expect_crossings([(1, -62, none), (20, -62, -50), (3, -50, -62)], [(21250ms, "entry")])
 }
