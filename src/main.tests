@@ -246,3 +246,17 @@ test "a sheet may cross soon after it's first heard" with scenarios {
 test "a sheet that the farther antenna heard first may cross" with scenarios {
   expect_crossings([(1, -62, none), (20, -62, -50), (3, -50, -62)], [(21250ms, "entry")])
 }
+
+test "a person by the antenna doesn't make a newly parked sheet leave" with scenarios {
+  blocked: List<Spell> = [(5, -45, -57), (8, none, -57), (20, -45, -57)]
+  expect_crossings(blocked, [])
+  expect_crossings(blocked + [(3, -57, -45)], [(33250ms, "exit")])
+}
+
+test "a person by the antenna doesn't make a cart that has just been wheeled up leave"
+    with scenarios {
+  expect_crossings(
+    [(2, -60, -72), (2, -52, -64), (5, -45, -57), (8, none, -57), (10, -45, -57)],
+    [],
+  )
+}
