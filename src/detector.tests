@@ -1,6 +1,7 @@
 import random
 import ./doorway { Conditions, Route, cart_reads }
 import ./helpers { start, walk_through }
+import ./reads { Decibels }
 
 fn findings_of(reads: [Read]) -> Findings {
   var detector = Detector.new(Tuning {}), found = Findings {}
@@ -78,6 +79,24 @@ test "at a simulated doorway, each item is found to do what its cart did" {
     own = crossings.filter(crossing => crossing.tag == "{tag}")
     expect own.map(crossing => crossing.direction) == expected
   }
+}
+
+test "at a simulated doorway, a person or a reflection changes nothing for a parked cart" {
+  // The cart stops after 5 seconds, and is disturbed from 5 seconds after that.
+  (side, change) = each((Side.inside, Decibels(-40)), (Side.outside, Decibels(22)))
+  (end, exits) = each((6.0, 30), (-6.0, 0))
+  seconds = each(8, 60)
+  route = Route(-6).to(-1, speed: 1).wait(F64(seconds) + 10).to(end, speed: 1)
+  calm = cart_reads(route, 30, Conditions { reads_per_second: each(4.0, 12.0) }, seed: 1)
+  disturbed = calm.filter_map(read => {
+    if read.side != side or not 10s <= read.time - start() < 10s + 1s * seconds { return read }
+    strength = read.strength + change
+    if strength < -78 { none } else { Read { ..read, strength } }
+  })
+
+  crossings = crossings_of(disturbed)
+  expect crossings == crossings_of(calm)
+  expect crossings.map(crossing => crossing.direction) == List.filled(exits, Direction.exit)
 }
 
 test "a crossing's time is within a second of when the item passed the threshold" {

@@ -119,3 +119,94 @@ test "linen in the doorway doesn't cross because the log ends on the far antenna
 
   expect crossings == 0
 }
+
+type Level = Int where -80 <= it <= -35
+type Seconds = Int where 1 <= it <= 90
+
+// Where an item is parked, how it got there, and how long it stands before anything happens.
+data Spot { inside: Level?, outside: Level?, arrival: Arrival, extra_seconds: Seconds? }
+  where inside is not none or outside is not none  // Or else it isn't at the door at all.
+
+type Arrival = already_there | wheeled_up | wheeled_from(Side)
+
+// One side's signal goes through these levels, and is then back for `seconds_after` more than one.
+data Disturbance { side: Side, levels: List<(Level?, Seconds)>, seconds_after: Seconds }
+
+fn strength_of(level: Int?) -> Strength? { level.map(whole => Decibels(whole)) }
+
+fn near(side: Side, seconds: Int) -> Spell {
+  if side is :inside { near_inside(seconds) } else { near_outside(seconds) }
+}
+
+fn Spot.spell(self, seconds: Int, weaker_by: Int = 0) -> Spell {
+  Spell {
+    seconds,
+    inside: strength_of(@inside.map(level => level - weaker_by)),
+    outside: strength_of(@outside.map(level => level - weaker_by)),
+  }
+}
+
+fn Spell.with_level(self, side: Side, level: Strength?) -> Spell {
+  match side {
+    :inside => Spell { ..self, inside: level }
+    :outside => Spell { ..self, outside: level }
+  }
+}
+
+// Returns what's heard of an item at this spot with the disturbances, and without them.
+fn Spot.spells(self, disturbances: [Disturbance]) -> (List<Spell>, List<Spell>) {
+  var calm: List<Spell> = match @arrival {
+    :already_there => []
+    :wheeled_up => [@spell(2, weaker_by: 15), @spell(2, weaker_by: 8)]
+    :wheeled_from(side) => [near(side, 2)]
+  }
+
+  calm.push(@spell(5 + (@extra_seconds else 0)))
+  var disturbed = copy calm
+  for disturbance in disturbances {
+    for (level, seconds) in disturbance.levels {
+      calm.push(@spell(seconds))
+      disturbed.push(@spell(seconds).with_level(disturbance.side, strength_of(level)))
+    }
+
+    calm.push(@spell(1 + disturbance.seconds_after))
+    disturbed.push(@spell(1 + disturbance.seconds_after))
+  }
+
+  (disturbed, calm)
+}
+
+test "one side's changes never make parked linen cross" (
+  spot: Spot,
+  disturbances: List<Disturbance>,
+) {
+  (disturbed, calm) = spot.spells(disturbances)
+  expect passages(disturbed) == passages(calm)
+
+  // The log may also end before the last one has passed.
+  end = disturbed.size - 1
+  if not disturbances.is_empty() { expect passages(disturbed[..end]) == passages(calm[..end]) }
+}
+
+test "a disturbance that has passed changes no later crossing" (
+  spot: Spot,
+  disturbances: List<Disturbance>,
+) {
+  (disturbed, calm) = spot.spells(disturbances)
+  for side in Side.all {
+    // It's wheeled right past that side's antenna, and away.
+    passing = Spell { seconds: 2, inside: -88, outside: -88 }.with_level(side, -27)
+    expect passages(disturbed + [passing]) == passages(calm + [passing])
+  }
+}
+
+test "linen that's parked by either antenna crosses once, on time, after any disturbance" {
+  (home, side) = (each(Side.all), each(Side.all))
+  (stood, lasted, waited) = (each(5, 60), each(1, 8, 600), each(2, 20))
+  disturbed = near(home, lasted).with_level(side, each(none, -75, -56, -42, -30))
+  parked = [near(home, stood), disturbed, near(home, waited)]
+
+  expect sides(parked + [near(home, 2).with_level(home, -42)]) == []
+  expect passages(parked + [near(home.opposite(), 2)])
+    == [(1s * (stood + lasted + waited) + 250ms, home.opposite())]
+}
