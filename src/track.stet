@@ -25,8 +25,9 @@ const usual_steps = 32
 // An item's time on one side of the door.
 type Stay {
   side: Side,
-  peak: Decibels,          // The best that this side has heard it.
+  peak: Decibels,  // The best that this side has heard it.
   usual_across: Decibels,  // How well the other side has lately heard it from here.
+  lead: Int = 0,  // The steps in which this side has led, less those in which the other has.
   progress: Progress = :nearby,
 }
 
@@ -154,10 +155,10 @@ fn Place.next(self, signals: Signals, now: Moment, tuning: Tuning) -> Place {
     :staying(stay) | :crossing(stay, _) if stay.side == side => :staying(stay.after(level, across))
     :staying(stay) => {
       steps_heard = signals.on(side).earlier_steps_heard()
-      :crossing(stay, Attempt { since: now, peak: level, steps_heard })
+      :crossing(stay.outdone(), Attempt { since: now, peak: level, steps_heard })
     }
     :crossing(stay, attempt) =>
-      :crossing(stay, Attempt { ..attempt, peak: max(attempt.peak, level) })
+      :crossing(stay.outdone(), Attempt { ..attempt, peak: max(attempt.peak, level) })
   }
 }
 
@@ -167,7 +168,7 @@ fn Stay.new(side: Side, peak: Decibels, across: Decibels?, tuning: Tuning) -> St
 }
 
 fn Stay.after(self, level: Decibels, across: Decibels?) -> Stay {
-  var stay = Stay { ..self, peak: max(@peak, level) }
+  var stay = Stay { ..self, peak: max(@peak, level), lead: @lead + 1 }
   if @progress is :at_threshold { stay.progress = :back_again }
   if across is some(heard) {
     stay.usual_across += (heard - @usual_across).div(usual_steps, :half_even)
@@ -175,6 +176,8 @@ fn Stay.after(self, level: Decibels, across: Decibels?) -> Stay {
 
   stay
 }
+
+fn Stay.outdone(self) -> Stay { Stay { ..self, lead: @lead - 1 } }
 
 // Follows the attempt that's under way, if there is one, and judges it when its time is up.
 fn Place.settle(edit self, signals: Signals, now: Moment, tuning: Tuning) -> Passage? {
@@ -205,14 +208,14 @@ type Verdict = crossed | stayed | misplaced
 
 // An item that moves through a door gets closer to one antenna and farther from the other. If only
 // one signal changed, it was something else that moved, such as a person in front of an antenna.
+// The item is then on the side that has led for longer.
 fn judge(stay: Stay, attempt: Attempt, has_enough_reads: Bool, tuning: Tuning) -> Verdict {
   has_risen = is_below(stay.usual_across, attempt.peak, tuning)
   has_faded = is_below(attempt.behind.level(), stay.peak, tuning)
-  if attempt.steps_heard < min_steps or not has_risen or attempt.is_in_doorway(tuning) {
-    return :stayed
-  }
+  if attempt.steps_heard < min_steps or attempt.is_in_doorway(tuning) { return :stayed }
 
-  if has_faded and has_enough_reads { :crossed } else { :misplaced }
+  if has_risen and has_faded and has_enough_reads { return :crossed }
+  if stay.lead < 0 { :misplaced } else { :stayed }
 }
 
 // Whether the old side still hears the tag strongly, and the new one doesn't hear it clearly

@@ -69,6 +69,14 @@ test "parked linen that the farther antenna hears first is placed on its real si
   expect sides([first, near_outside(60), near_inside(2)]) == [:inside]
 }
 
+test "linen may leave while it's disturbed" {
+  (blocked, reflected) =
+    (Spell { seconds: 8, outside: -62 }, Spell { seconds: 8, inside: -50, outside: -42 })
+  parked = [near_inside(20), each(blocked, reflected)]
+  expect sides(parked + [near_outside(3)]) == [:outside]
+  expect sides(parked + [Spell { seconds: 3, inside: -42, outside: -75 }]) == []
+}
+
 test "a side has to hear the tag strongly" {
   expect sides([Spell { seconds: 2, inside: -65 }, Spell { seconds: 2, outside: -65 }])
     == [:outside]
