@@ -151,7 +151,7 @@ fn Place.next(self, signals: Signals, now: Moment, tuning: Tuning) -> Place {
   (side, level) = leader(signals, tuning) else return self
   across = signals.on(side.opposite()).level()
   match self {
-    :unknown => :staying(Stay.new(side, level, none, tuning))
+    :unknown => :staying(Stay.first(side, level, across, tuning))
     :staying(stay) | :crossing(stay, _) if stay.side == side => :staying(stay.after(level, across))
     :staying(stay) => {
       steps_heard = signals.on(side).earlier_steps_heard()
@@ -165,6 +165,17 @@ fn Place.next(self, signals: Signals, now: Moment, tuning: Tuning) -> Place {
 // If nothing is known of the other side yet, any strong signal there will count as a rise.
 fn Stay.new(side: Side, peak: Decibels, across: Decibels?, tuning: Tuning) -> Stay {
   Stay { side, peak, usual_across: across else (tuning.strong - tuning.margin) }
+}
+
+// An item may already be on its way when it's first placed, with part of its rise behind it. So
+// from there, half the margin counts as a rise.
+fn Stay.first(side: Side, peak: Decibels, across: Decibels?, tuning: Tuning) -> Stay {
+  var stay = Stay.new(side, peak, none, tuning)
+  if across is some(heard) {
+    stay.usual_across = max(stay.usual_across, heard - tuning.margin.div(2, :half_even))
+  }
+
+  stay
 }
 
 fn Stay.after(self, level: Decibels, across: Decibels?) -> Stay {

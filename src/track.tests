@@ -69,6 +69,24 @@ test "parked linen that the farther antenna hears first is placed on its real si
   expect sides([first, near_outside(60), near_inside(2)]) == [:inside]
 }
 
+test "a signal that was strong from the first hasn't risen" {
+  blocked = Spell { seconds: each(8, 60), inside: each(-75, none), outside: -62 }
+  expect sides([near_inside(each(1..5)), blocked, near_inside(60)]) == []
+}
+
+test "an item that's first heard close to the threshold crosses with a small rise" {
+  first = Spell { seconds: 2, inside: -45, outside: -52 }
+  expect sides([first, Spell { seconds: 20, inside: -60, outside: -48 }]) == [:outside]
+}
+
+test "a disturbance that's there when a tag is first heard is put right once it's outlasted" {
+  (blocked, reflected) =
+    (Spell { seconds: 8, outside: -62 }, Spell { seconds: 8, inside: -50, outside: -42 })
+  parked = [each(blocked, reflected), near_inside(20)]
+  expect sides(parked) == []
+  expect passages(parked + [near_outside(2)]) == [(28250ms, :outside)]
+}
+
 test "linen may leave while it's disturbed" {
   (blocked, reflected) =
     (Spell { seconds: 8, outside: -62 }, Spell { seconds: 8, inside: -50, outside: -42 })
