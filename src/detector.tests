@@ -61,6 +61,9 @@ fn trips() -> List<(Route, List<Direction>)> {
     (room.to(-1, speed: 1).wait(60).to(6, speed: 1), [:exit]),
     (room.to(0, speed: 1).wait(60).to(6, speed: 1), [:exit]),
     (room.to(1, speed: 1).wait(60), [:exit]),
+    (Route(-3).to(3, speed: 0.05), [:exit]),
+    (room.to(-2, speed: 1).wait(10).to(6, speed: 2), [:exit]),
+    (room.to(0, speed: 1).wait(20).to(1.5, speed: 1).wait(30).to(6, speed: 1), [:exit]),
     (room.to(2, speed: 1).wait(20).to(-6, speed: 1), [:exit, :entry]),
     (room.to(1, speed: 1).to(-6, speed: 1), []),
     (room.to(-0.5, speed: 1).wait(30).to(-6, speed: 1), []),

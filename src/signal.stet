@@ -4,11 +4,16 @@ import ./reads { Decibels, Side, Strength }
 
 // Time moves in steps, and each tag is looked at once after each step.
 pub const step = 250ms
-const steps_in_window = 4
+pub const steps_in_window = 4
 pub const window = step * steps_in_window
 
 // Some reads, of which only the average is needed.
 pub data Average { total: Decibels = 0, count: Size = 0 }
+
+// One read at this level, or no reads.
+pub fn Average.of(level: Decibels?) -> Average {
+  level.map(total => Average { total, count: 1 }) else Average {}
+}
 
 pub fn Average.plus(self, other: Average) -> Average {
   Average { total: @total + other.total, count: @count + other.count }
@@ -41,6 +46,13 @@ pub fn Signal.level(self) -> Decibels? {
   var all = Average {}
   for average in @steps { all = all.plus(average) }
   all.level()
+}
+
+// Returns this signal as if each step of the window had heard this level, or silence.
+pub fn Signal.held_at(self, level: Decibels?) -> Signal {
+  claim result.read_count == @read_count
+
+  Signal { ..self, steps: [Average.of(level); steps_in_window] }
 }
 
 pub fn Signal.start_step(edit self) {

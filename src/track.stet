@@ -2,6 +2,10 @@
 //
 // An item starts on the side whose antenna first leads. When the other antenna takes the lead, the
 // item may be crossing, and that's judged once it has had time to settle or to turn back.
+//
+// While an item is parked, it's judged by its usual signals and not by those that are heard, so a
+// disturbance can neither make it cross nor leave a trace.
+import ./parking { Parking }
 import ./reads { Decibels, Side, Strength }
 import ./signal { Average, Signals }
 
@@ -25,9 +29,10 @@ const usual_steps = 32
 // An item's time on one side of the door.
 type Stay {
   side: Side,
-  peak: Decibels,  // The best that this side has heard it.
+  peak: Decibels,          // The best that this side has heard it.
   usual_across: Decibels,  // How well the other side has lately heard it from here.
-  lead: Int = 0,  // The steps in which this side has led, less those in which the other has.
+  lead: Int = 0,           // The steps that this side has led, less those that the other has.
+  is_guess: Bool = false,  // Whether it was put on this side by a change in one signal.
   progress: Progress = :nearby,
 }
 
@@ -53,7 +58,9 @@ pub type Outcome = crossed | turned_back | sat_nearby
 
 pub type Track {
   signals: Signals = Signals {},
+  parking: Parking = Parking.new(),
   place: Place = :unknown,
+  undisturbed: Place = :unknown,  // What `place` would be with no disturbance since it was parked.
   has_crossed: Bool = false,
   pub readonly first_heard: Moment,
   pub readonly last_heard: Moment,
@@ -83,16 +90,40 @@ pub fn Track.end_step(edit self, now: Moment, tuning: Tuning) -> Passage? {
   claim every side: Side { @reads_on(side) == (old self).reads_on(side) }
 
   // The first step may have been too short for both antennas to have had a turn.
-  passage = if now > @first_heard { @place.advance(@signals, now, tuning) } else { none }
+  passage = if now > @first_heard { @advance(now, tuning) } else { none }
   if passage is not none { @has_crossed = true }
   @signals.inside.start_step()
   @signals.outside.start_step()
   passage
 }
 
+fn Track.advance(edit self, now: Moment, tuning: Tuning) -> Passage? {
+  claim if result is not none { is_heard_enough(@signals) }
+  claim @signals == old @signals
+
+  is_settling = @undisturbed is :crossing(_, _)
+  is_disturbed = @parking.end_step(@signals, is_settling, tuning.margin)
+  usual = @parking.usual_signals(@signals) else {
+    passage = @place.advance(@signals, now, tuning)
+    @undisturbed = @place
+    return passage
+  }
+
+  // A crossing that the item made before it was parked may still be settling.
+  passage = @undisturbed.advance(usual, now, tuning)
+  if is_disturbed and passage is none {
+    @place.advance_without_crossing(@signals, now, tuning)
+  } else {
+    @place = @undisturbed
+  }
+
+  passage
+}
+
 // Whether the item has left the door, with nothing more to decide.
 pub fn Track.is_over(self, now: Moment, tuning: Tuning) -> Bool {
-  now - @last_heard >= tuning.silence and @place is not :crossing(_, _)
+  is_deciding = @place is :crossing(_, _) or @undisturbed is :crossing(_, _)
+  now - @last_heard >= tuning.silence and not is_deciding
 }
 
 pub fn Track.outcome(self) -> Outcome {
@@ -107,6 +138,15 @@ fn Place.advance(edit self, signals: Signals, now: Moment, tuning: Tuning) -> Pa
   self = @next(signals, now, tuning)
   @note_threshold(signals, tuning)
   @settle(signals, now, tuning)
+}
+
+// What looks like a disturbance may be the start of a move. So it's followed all the same, but an
+// attempt that would be a crossing has to wait again, until both signals have changed.
+fn Place.advance_without_crossing(edit self, signals: Signals, now: Moment, tuning: Tuning) {
+  before = self
+  if @advance(signals, now, tuning) is not none and before is :crossing(stay, attempt) {
+    self = :crossing(stay, Attempt { since: now, peak: attempt.peak, steps_heard: 0 })
+  }
 }
 
 fn is_heard_enough(signals: Signals) -> Bool {
@@ -207,7 +247,8 @@ fn Place.settle(edit self, signals: Signals, now: Moment, tuning: Tuning) -> Pas
   }
 
   verdict = judge(stay, attempt, is_heard_enough(signals), tuning)
-  moved = Stay.new(to, attempt.peak, attempt.behind.level(), tuning)
+  var moved = Stay.new(to, attempt.peak, attempt.behind.level(), tuning)
+  moved.is_guess = verdict is :misplaced
   self = :staying(if verdict is :stayed { stay } else { moved })
   if verdict is not :crossed { return none }
   Passage { time: attempt.since - signal.window / 2, to }
@@ -219,14 +260,14 @@ type Verdict = crossed | stayed | misplaced
 
 // An item that moves through a door gets closer to one antenna and farther from the other. If only
 // one signal changed, it was something else that moved, such as a person in front of an antenna.
-// The item is then on the side that has led for longer.
+// The item is then on the side that has led for longer, until the lead changes back.
 fn judge(stay: Stay, attempt: Attempt, has_enough_reads: Bool, tuning: Tuning) -> Verdict {
   has_risen = is_below(stay.usual_across, attempt.peak, tuning)
   has_faded = is_below(attempt.behind.level(), stay.peak, tuning)
   if attempt.steps_heard < min_steps or attempt.is_in_doorway(tuning) { return :stayed }
 
   if has_risen and has_faded and has_enough_reads { return :crossed }
-  if stay.lead < 0 { :misplaced } else { :stayed }
+  if stay.lead < 0 or stay.is_guess { :misplaced } else { :stayed }
 }
 
 // Whether the old side still hears the tag strongly, and the new one doesn't hear it clearly

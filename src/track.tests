@@ -95,6 +95,47 @@ test "linen may leave while it's disturbed" {
   expect sides(parked + [Spell { seconds: 3, inside: -42, outside: -75 }]) == []
 }
 
+test "a disturbance may build up slowly" {
+  rising =
+    List.filled_by(30, second => Spell { seconds: 1, inside: -50, outside: Decibels(second - 62) })
+  wheeled_up = [Spell { seconds: 2, inside: -40, outside: -70 }, near_inside(5)]
+  expect sides(wheeled_up + rising + rising.reversed()) == []
+}
+
+test "a disturbance may come on top of one that has stayed" {
+  screened = Spell { seconds: 60, inside: -56, outside: -62 }
+  reflected = Spell { ..screened, outside: -42 }
+  parked = [near_inside(20), screened, reflected, screened]
+  expect sides(parked) == []
+  expect sides(parked + [Spell { seconds: 2, inside: -68, outside: -50 }]) == [:outside]
+}
+
+test "a disturbance doesn't undo a crossing that's still settling" {
+  reflected = Spell { seconds: 30, inside: -42, outside: -50 }
+  spells = [near_inside(2), near_outside(5), reflected, near_outside(2)]
+  expect passages(spells, Tuning { settle: each(5s, 20s) }) == [(2250ms, :outside)]
+}
+
+test "an item that pauses beyond the door may still turn back" {
+  expect sides([near_inside(2), near_outside(5), near_inside(2)]) == []
+}
+
+test "the end of a move isn't taken for where the item is parked" {
+  (before, parked) = each(
+    (
+      Spell { seconds: 2, inside: -62, outside: -50 },
+      Spell { seconds: 5, inside: -53, outside: -46 },
+    ),
+    (Spell { seconds: 2, inside: -62, outside: -50 }, Spell { seconds: 5, inside: -58 }),
+    (Spell { seconds: 2, inside: -74 }, Spell { seconds: 5, inside: -66 }),
+  )
+
+  reflected = Spell { ..parked, seconds: 11 }.with_level(each(Side.all), -35)
+  after = [parked, Spell { seconds: 2, inside: -27, outside: -88 }]
+  expect passages([before, parked, reflected] + after)
+    == passages([before, parked, Spell { ..parked, seconds: 11 }] + after)
+}
+
 test "a side has to hear the tag strongly" {
   expect sides([Spell { seconds: 2, inside: -65 }, Spell { seconds: 2, outside: -65 }])
     == [:outside]

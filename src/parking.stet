@@ -1,0 +1,150 @@
+// Tells whether an item is parked, and whether something is disturbing one of its signals.
+//
+// An item that moves changes both of its signals, but a person or a reflection changes only one. So
+// an item is parked from when both have held steady, until both have changed at the same time.
+import ./reads { Decibels }
+import ./signal { Average, Signals, steps_in_window }
+
+// The two sides' levels at the same time. A side that's silent has none.
+data Reading { inside: Decibels? = none, outside: Decibels? = none }
+
+fn Reading.mean(readings: [Reading]) -> Reading {
+  var inside = Average {}, outside = Average {}
+  for reading in readings {
+    inside = inside.plus(Average.of(reading.inside))
+    outside = outside.plus(Average.of(reading.outside))
+  }
+
+  Reading { inside: inside.level(), outside: outside.level() }
+}
+
+fn Reading.count_heard(self) -> Int { [@inside, @outside].count(level => level is not none) }
+
+// Whether neither side hears the tag clearly better.
+fn Reading.is_even(self, margin: Decibels) -> Bool { gap(@inside, @outside, margin) < margin }
+
+// How far the steadier side has changed.
+fn Reading.lesser_gap(self, other: Reading, to_silence: Decibels) -> Decibels {
+  min(gap(@inside, other.inside, to_silence), gap(@outside, other.outside, to_silence))
+}
+
+// Counts the sides that differ by at least this much.
+fn Reading.count_changes(self, other: Reading, least: Decibels) -> Int {
+  gaps = [gap(@inside, other.inside, least), gap(@outside, other.outside, least)]
+  gaps.count(change => change >= least)
+}
+
+// Whether two readings differ only by noise, which may shift one side a little but seldom both.
+// At least one side has to be heard, and to hold steady.
+fn Reading.is_like(self, other: Reading, margin: Decibels) -> Bool {
+  @count_changes(other, half(margin)) < @count_heard() and @count_changes(other, margin) == 0
+}
+
+// How far apart two levels are. If just one of them is silence, that's `to_silence`.
+fn gap(first: Decibels?, second: Decibels?, to_silence: Decibels) -> Decibels {
+  match (first, second) {
+    (some(one), some(other)) => (one - other).abs()
+    (none, none) => 0
+    else => to_silence
+  }
+}
+
+// A signal holds steady while it stays within this much of its level.
+fn half(margin: Decibels) -> Decibels { margin.div(2, :ceiling) }
+
+// Where an item is parked.
+type Spot {
+  usual: Reading,           // What was heard when it came to rest.
+  latest: Reading,          // The same, unless one side has since settled at another level.
+  steps_changed: Size = 0,  // Since `latest` was last heard.
+  motion: Decibels = 0,     // The evidence that both sides have left `latest`.
+}
+
+// A disturbance may stay, as when a steel cart is left by the door, and another may come on top of
+// it. But in the doorway, one side's change is as likely to be part of a slow crossing.
+fn Spot.note_steady(edit self, reading: Reading, margin: Decibels) {
+  is_in_doorway = @usual.is_even(margin) or reading.is_even(margin)
+  if reading.count_changes(@usual, half(margin)) == 1 and not is_in_doorway { @latest = reading }
+}
+
+// An item that sets off shows it within this many steps.
+const setting_off_steps = 16
+
+// How far both signals have to change for that to be evidence of motion. It's less for an item that
+// may be setting off from the doorway, since the new side's signal then has little left to gain.
+fn Spot.slack(self, margin: Decibels) -> Decibels {
+  is_setting_off = @latest.is_even(margin) and @steps_changed <= setting_off_steps
+  if is_setting_off { half(half(margin)) } else { half(margin) }
+}
+
+// Adds up how far both signals are beyond the slack, and returns whether the item has left. That
+// takes at least two steps, or four if one of the changes is a silence, since antennas take turns.
+fn Spot.has_left(edit self, heard: Reading, margin: Decibels) -> Bool {
+  if heard.count_changes(@latest, half(margin)) == 0 {
+    @steps_changed = 0
+    @motion = 0
+    return false
+  }
+
+  @steps_changed += 1
+  slack = @slack(margin)
+  change = min(heard.lesser_gap(@latest, slack * 2), slack * 3)
+  @motion = max(@motion + change - slack, 0)
+  @motion >= slack * 4
+}
+
+pub type Parking {
+  windows: [Reading; 4] = [Reading {}; 4],  // The last few, end to end. The latest is first.
+  steps: Size = 0,
+  spot: Spot? = none,
+}
+
+pub fn Parking.new() -> Parking { Parking {} }
+
+// Returns whether the item is parked with other signals than its usual ones. One whose crossing is
+// still settling may only have paused, so it's taken to move as soon as both of its signals change.
+pub fn Parking.end_step(edit self, signals: Signals, is_settling: Bool, margin: Decibels) -> Bool {
+  heard = Reading { inside: signals.inside.level(), outside: signals.outside.level() }
+  steady = @steady_reading(heard, is_settling, margin)
+  if @spot is none { @spot = steady.map(usual => Spot { usual, latest: usual }) }
+  edit spot = @spot else return false
+
+  // Reads that stop on both sides at once, as at the end of a log, don't show that anything moved.
+  if heard.count_heard() == 0 { return true }
+
+  changes = heard.count_changes(spot.usual, half(margin))
+  if changes == 0 { spot.latest = spot.usual }
+  if changes > 0 and steady is some(reading) { spot.note_steady(reading, margin) }
+  if spot.has_left(heard, margin) or (is_settling and changes == 2) {
+    @spot = none
+    return false
+  }
+
+  changes > 0
+}
+
+// At the end of each window, returns what's being heard, if the last few were alike.
+fn Parking.steady_reading(
+  edit self,
+  heard: Reading,
+  is_settling: Bool,
+  margin: Decibels,
+) -> Reading? {
+  @steps += 1
+  if @steps % steps_in_window != 0 { return none }
+  @windows = [heard, @windows[0], @windows[1], @windows[2]]
+
+  // It takes longer on the way through the door, so that a creeping cart isn't taken as parked.
+  count = if is_settling or heard.is_even(margin) { 4 } else { 3 }
+  if not @windows[..count].all(window => heard.is_like(window, margin)) { return none }
+  Reading.mean(@windows[..3])
+}
+
+// Returns these signals as they'd be with no noise and no disturbance, if the item is parked.
+pub fn Parking.usual_signals(self, signals: Signals) -> Signals? {
+  usual = (try @spot).usual
+  Signals {
+    inside: signals.inside.held_at(usual.inside),
+    outside: signals.outside.held_at(usual.outside),
+  }
+}
