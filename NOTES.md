@@ -7,6 +7,10 @@ The spec is a short brief, so these are decisions that the owner may want to cha
   columns `time`, `door`, `side`, `tag` and `rssi`, and takes each tag's type from a second file.
 - **Are the default thresholds right for the hotel's doors?** There was no real log to tune them on,
   so each one is an option.
+- **Do carts stop in the doorway itself, and then park just beyond it?** That move may change only one
+  signal, so rules 2 and 8 clash. The crossing is held back until the item moves on, and is never
+  reported if it goes back or the log ends first. At the simulated doorway, that's about 1 item in 25
+  on such a cart.
 - **Do all the doors lead to one linen room?** They're taken to, so an exit by one door and then an
   exit by another is a missed return.
 - **Should two successive entries be flagged too?** The spec only names exits, so they aren't.
@@ -23,12 +27,20 @@ The spec is a short brief, so these are decisions that the owner may want to cha
 5. A cartload's counts match its tags.
 6. An exit is flagged as a missed return exactly when that item's last crossing was an exit too.
 7. No line of input is dropped without my being told.
+8. A change in one antenna's signal alone never makes parked linen cross.
+9. A disturbance that has passed doesn't lose or add a crossing later, or change its time.
+
+README.md says when linen counts as parked, and gives the limit of rules 8 and 9.
 
 ## Other rules
 - Nothing is kept between runs. To catch a missed return across days, name all of their logs.
 - An item's first exit in a run is never flagged. A third exit in a row is flagged like the second.
-- The end of the input counts as silence, so a crossing that was still settling is reported.
-- A crossing's time is a multiple of 250 ms, and is about when the item passed the threshold.
+- The end of the input counts as silence, so a crossing that was still settling is reported. But
+  silence on both sides doesn't show that parked linen has moved.
+- A crossing's time is a multiple of 250 ms, and is about when the item passed the threshold. It may
+  be late for an item that creeps through, and up to `--settle` off for one that leaves while disturbed.
+- Just after an item is first placed on a side, the other side's signal only has to rise by half the
+  margin.
 - A read has to be within `--max-delay` of the latest time that two reads in a row have reached. So
   one wrong timestamp in the future doesn't make the rest late.
 - A cartload has one door and one direction, and a single item is a cartload too. An item that comes

@@ -43,6 +43,20 @@ these hold:
 - The new side's signal rose and the old side's faded, each by the margin. A person in front of an
   antenna, or a reflection, changes only one of them.
 - The item isn't still standing in the doorway, and each side has read it at least twice.
+- If it was parked, both of its signals have since changed at the same time.
+
+An item is *parked* once both of its signals have held steady, to about half the margin. That takes 3
+to 5 seconds. While one of them stays so, a rise, fall or silence of the other gives no crossing,
+however long it lasts. Once both are back, the item is where it was.
+
+**The limit.** The reads can't settle a disturbance that begins before the item is parked, because
+it's there when the tag is first heard or comes just as the cart stops. The rule is that the first
+signals to hold steady are taken for the item's own. So blocking a cart as it stops can look like a
+crossing, or hide one. If one signal then changes, and the other side leads for longer than the first
+did, the item is put on that side with no crossing. A move before that may be missed or wrong.
+
+Two disturbances that begin together, one on each side, can look like a move. And a short move out of
+the doorway itself can look like a disturbance, so that crossing is reported when the item moves on.
 
 | Option | Default | Meaning |
 |-|-|-|
@@ -70,6 +84,11 @@ simulated doorway and never a real one. With 2.5 dB of noise, and 4 or 12 reads 
 antenna, the tests find every item right on carts that hurry, creep, pause, park and turn back. It
 does worse with more noise or fewer reads. At one read a second, about one item in seven was wrong on
 a hurrying cart or one parked in the doorway itself. So try a real door with `--explain` first.
+
+That a disturbance of one side neither makes parked linen cross nor changes a later crossing is only
+tested too: on generated places and disturbances with no noise, and on noisy carts parked a meter from
+the threshold. Noise can make the steady side seem to change. In a one-off survey at 4 reads a second,
+up to 1 disturbed item in 200 was wrong there, and about 1 in 17 in the doorway itself.
 
 It handles about 1.5 million reads a second. A log of 42 million took 14 MB, since memory grows with
 the number of tags and not with the number of reads.
