@@ -12,6 +12,10 @@ fn findings_of(reads: [Read]) -> Findings {
 
 fn crossings_of(reads: [Read]) -> List<Crossing> { findings_of(reads).crossings }
 
+fn directions_of(crossings: [Crossing], tag: Int) -> List<Direction> {
+  crossings.filter(crossing => crossing.tag == "{tag}").map(crossing => crossing.direction)
+}
+
 test "tags and doors are followed apart, and crossings come in order of time" {
   reads = walk_through("west", "b", :inside, 1s)
     + walk_through("west", "a", :outside, 1s)
@@ -78,9 +82,44 @@ test "at a simulated doorway, each item is found to do what its cart did" {
   conditions = Conditions { reads_per_second: each(4.0, 12.0) }
   crossings = crossings_of(cart_reads(route, 30, conditions, seed: 1))
 
-  for tag in 0..30 {
-    own = crossings.filter(crossing => crossing.tag == "{tag}")
-    expect own.map(crossing => crossing.direction) == expected
+  for tag in 0..30 { expect directions_of(crossings, tag) == expected }
+}
+
+// Sends ten carts of 30 items along the route, each with its own seed, and counts the wrong items.
+fn count_wrong(route: Route, expected: [Direction], reads_per_second: F64) -> Int {
+  var wrong = 0
+  for seed in 1..=10 {
+    crossings = crossings_of(cart_reads(route, 30, Conditions { reads_per_second }, seed))
+    for tag in 0..30 {
+      if directions_of(crossings, tag) != expected { wrong += 1 }
+    }
+  }
+
+  wrong
+}
+
+// The limits in these two tests are the counts that were found, with nothing to spare. Lower one
+// when a change improves it.
+test "over many seeds, no more items are wrong than were before" {
+  set_time_limit(120s)
+  (reads_per_second, limit) = each((2.0, 9), (4.0, 1), (12.0, 0))
+  wrong = trips().map(((route, expected)) => count_wrong(route, expected, reads_per_second))
+  expect wrong.sum() <= limit
+}
+
+test "nor are more wrong on a cart that stops in the doorway itself" {
+  set_time_limit(120s)
+  stopped = Route(-6).to(0, speed: 1).wait(20)
+  doubtful: List<(Route, List<Direction>, [Int; 3])> = [
+    (stopped.to(1, speed: 1).wait(30), [:exit], [7, 17, 14]),
+    (stopped.to(1.5, speed: 1).wait(30), [:exit], [11, 17, 16]),
+    (stopped.to(1.5, speed: 1).wait(30).to(-6, speed: 1), [:exit, :entry], [7, 16, 16]),
+    (stopped.to(-6, speed: 1), [], [69, 72, 82]),
+  ]
+
+  (route, expected, limits) = doubtful[each(0..doubtful.size)]
+  for index, reads_per_second in [2.0, 4.0, 12.0] {
+    expect count_wrong(route, expected, reads_per_second) <= limits[index]
   }
 }
 
