@@ -11,6 +11,9 @@ The spec is a short brief, so these are decisions that the owner may want to cha
   signal, so rules 2 and 8 clash. The crossing is held back until the item moves on, and is never
   reported if it goes back or the log ends first. At the simulated doorway, that's about 1 item in 25
   on such a cart.
+- **Can a return be missed while the door still hears the item?** It's taken not to be, since a blocked
+  antenna gives the same reads, and would flag linen that only left once. So if an item does slip back
+  unnoticed and leaves again, all in one visit, just its first exit is reported.
 - **Do all the doors lead to one linen room?** They're taken to, so an exit by one door and then an
   exit by another is a missed return.
 - **Should two successive entries be flagged too?** The spec only names exits, so they aren't.
@@ -29,6 +32,8 @@ The spec is a short brief, so these are decisions that the owner may want to cha
 7. No line of input is dropped without my being told.
 8. A change in one antenna's signal alone never makes parked linen cross.
 9. A disturbance that has passed doesn't lose or add a crossing later, or change its time.
+10. One visit's crossings alternate in direction. A visit lasts until the door hasn't heard the item for
+    `--silence`.
 
 README.md says when linen counts as parked, and gives the limit of rules 8 and 9.
 

@@ -123,6 +123,21 @@ test "nor are more wrong on a cart that stops in the doorway itself" {
   }
 }
 
+// Changes the strength of one side's reads for a while. Those that become too faint are lost.
+fn disturb(
+  reads: [Read],
+  side: Side,
+  change: Decibels,
+  from: Duration,
+  to: Duration,
+) -> List<Read> {
+  reads.filter_map(read => {
+    if read.side != side or not from <= read.time - start() < to { return read }
+    strength = read.strength + change
+    if strength < -78 { none } else { Read { ..read, strength } }
+  })
+}
+
 test "at a simulated doorway, a person or a reflection changes nothing for a parked cart" {
   // The cart stops after 5 seconds, and is disturbed from 5 seconds after that.
   (side, change) = each((Side.inside, Decibels(-40)), (Side.outside, Decibels(22)))
@@ -130,15 +145,18 @@ test "at a simulated doorway, a person or a reflection changes nothing for a par
   seconds = each(8, 60)
   route = Route(-6).to(-1, speed: 1).wait(F64(seconds) + 10).to(end, speed: 1)
   calm = cart_reads(route, 30, Conditions { reads_per_second: each(4.0, 12.0) }, seed: 1)
-  disturbed = calm.filter_map(read => {
-    if read.side != side or not 10s <= read.time - start() < 10s + 1s * seconds { return read }
-    strength = read.strength + change
-    if strength < -78 { none } else { Read { ..read, strength } }
-  })
-
-  crossings = crossings_of(disturbed)
+  crossings = crossings_of(disturb(calm, side, change, 10s, 10s + 1s * seconds))
   expect crossings == crossings_of(calm)
   expect crossings.map(crossing => crossing.direction) == List.filled(exits, Direction.exit)
+}
+
+test "at a simulated doorway, a cart exits once, even if it's blocked as it stops or sets off" {
+  // The cart is parked a meter from the threshold, from about 6 seconds until about 66.
+  (meters, side, from, to) = each((-1.0, Side.inside, 6s, 20s), (1.0, Side.outside, 12s, 68s))
+  route = Route(-6).to(meters, speed: 1).wait(60).to(6, speed: 1)
+  calm = cart_reads(route, 30, Conditions {}, seed: each(1..=3))
+  crossings = crossings_of(disturb(calm, side, -40, from, to))
+  for tag in 0..30 { expect directions_of(crossings, tag) == [:exit] }
 }
 
 test "a crossing's time is within a second of when the item passed the threshold" {

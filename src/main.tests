@@ -260,3 +260,8 @@ test "a person by the antenna doesn't make a cart that has just been wheeled up 
     [],
   )
 }
+
+test "a sheet that's blocked as it's wheeled away doesn't exit a second time" with scenarios {
+  parked_outside: List<Spell> = [(2, -50, -62), (10, -62, -50)]
+  expect_crossings(parked_outside + [(40, -62, none), (2, -72, -44)], [(2250ms, "exit")])
+}

@@ -61,7 +61,7 @@ pub type Track {
   parking: Parking = Parking.new(),
   place: Place = :unknown,
   undisturbed: Place = :unknown,  // What `place` would be with no disturbance since it was parked.
-  has_crossed: Bool = false,
+  pub readonly crossed_to: Side? = none,  // Where the latest crossing took it.
   pub readonly first_heard: Moment,
   pub readonly last_heard: Moment,
 }
@@ -69,6 +69,7 @@ pub type Track {
 // In each of these methods, `now` is the end of the current step.
 pub fn Track.new(now: Moment) -> Track {
   claim every side: Side { result.reads_on(side) == 0 }
+  claim result.crossed_to is none
 
   Track { first_heard: now, last_heard: now }
 }
@@ -78,6 +79,7 @@ pub fn Track.reads_on(self, side: Side) -> Size { @signals.on(side).read_count }
 pub fn Track.hear(edit self, now: Moment, side: Side, strength: Strength) {
   claim @reads_on(side) == (old self).reads_on(side) + 1
   claim @reads_on(side.opposite()) == (old self).reads_on(side.opposite())
+  claim @crossed_to == old @crossed_to
 
   @signals.on(side).hear(strength)
   @last_heard = now
@@ -89,11 +91,22 @@ pub fn Track.end_step(edit self, now: Moment, tuning: Tuning) -> Passage? {
   claim if result is not none { @reads_on(:inside) >= 2 and @reads_on(:outside) >= 2 }
   claim every side: Side { @reads_on(side) == (old self).reads_on(side) }
 
+  // One visit's crossings alternate in direction.
+  claim match result {
+    some(passage) => passage.to != old @crossed_to and @crossed_to == passage.to
+    none => @crossed_to == old @crossed_to
+  }
+
   // The first step may have been too short for both antennas to have had a turn.
-  passage = if now > @first_heard { @advance(now, tuning) } else { none }
-  if passage is not none { @has_crossed = true }
+  found = if now > @first_heard { @advance(now, tuning) } else { none }
   @signals.inside.start_step()
   @signals.outside.start_step()
+
+  // A disturbance can put an item back on its old side with no crossing. When it then moves on, it
+  // has still only crossed once.
+  passage = try found
+  if passage.to == @crossed_to { return none }
+  @crossed_to = passage.to
   passage
 }
 
@@ -127,7 +140,7 @@ pub fn Track.is_over(self, now: Moment, tuning: Tuning) -> Bool {
 }
 
 pub fn Track.outcome(self) -> Outcome {
-  if @has_crossed { return :crossed }
+  if @crossed_to is not none { return :crossed }
   if @place is :staying(stay) and stay.progress is :back_again { :turned_back } else { :sat_nearby }
 }
 
