@@ -1,5 +1,4 @@
 // Follows every tag at every door, and reports crossings in order of time.
-import time
 import ./reads { Name, Read, Side }
 import ./signal { step }
 import ./track { Outcome, Track, Tuning }
@@ -54,7 +53,7 @@ spec fn was_heard_on_both_sides(heard: [Read], crossing: Crossing) -> Bool {
 pub fn Detector.new(tuning: Tuning) -> Detector {
   claim result.heard == []
 
-  Detector { tuning, now: Moment.from_ms(time.min_millis) }
+  Detector { tuning, now: reads.earliest }
 }
 
 // Reads have to come in order of time. Returns what was found before this one.

@@ -39,9 +39,9 @@ pub fn Filter.add(edit self, take read: Read) -> List<Text> uses nothing {
 }
 
 // Returns the rest of the lines, at the end of the input.
-pub fn Filter.finish(edit self) -> List<Text> uses nothing {
+pub fn Filter.finish(take self) -> List<Text> uses nothing {
   var lines = List<Text>()
-  for due in @sorter.finish() { @hear(due, edit lines) }
+  for due in (copy @sorter).finish() { @hear(due, edit lines) }
   @pass_on(@detector.finish(), edit lines)
   @report(@loader.finish(), edit lines)
   lines

@@ -20,7 +20,11 @@ pub type Strength = Decibels where -150 <= it <= 0
 // The name of a door, a tag or a type of linen.
 pub type Name = Text where not it.is_empty(), "can't be blank"
 
-pub data Read { time: Moment, door: Name, side: Side, tag: Name, strength: Strength }
+// The start of the year 0. No log can hold a time before it.
+pub const earliest = Moment.from_ms(time.min_millis)
+pub type ReadTime = Moment where it >= earliest
+
+pub data Read { time: ReadTime, door: Name, side: Side, tag: Name, strength: Strength }
 
 // Reads the lines of one log.
 pub type Parser { rows: Rows }

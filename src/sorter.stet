@@ -1,41 +1,112 @@
 // Puts reads back in order of time. Logs that merge several readers are always a little shuffled.
-import time
-import ./reads { Read }
+import ./reads { Read, earliest }
 
 pub data TooLate { by: Duration }
 
 pub type Sorter {
-  max_delay: Duration,
+  pub readonly max_delay: Duration,
   waiting: Heap<Read> = Heap(),
   // The time that the log has reached. It takes two reads in a row to move it, so that one wrong
   // timestamp in the future can't make all the rest late.
-  reached: Moment = Moment.from_ms(time.min_millis),
-  previous: Moment = Moment.from_ms(time.min_millis),
+  reached: Moment = earliest,
+  previous: Moment = earliest,
+  pub readonly accepted: ProofOnly<List<Read>> = proof_only([]),
+  pub readonly released: ProofOnly<List<Read>> = proof_only([]),
+}
+  // Each read that was accepted has been released once, or is waiting.
+  claim is_permutation(@released + @waiting.items(), @accepted)
+
+  // Nothing that's waiting, or that could still be accepted, comes before a read that's released.
+  claim is_in_order(@released)
+  claim every gone in @released {
+    @reached - gone.time >= @max_delay and every read in @waiting.items() { gone.time <= read.time }
+  }
+  claim is_heap(@waiting.items(), is_earlier)
+
+  // The log has only reached a time that its reads have.
+  claim @previous == (@accepted.last()?.time else earliest)
+  claim @reached == earliest or was_reached(@accepted, @reached)
+
+pub spec fn is_in_order(reads: [Read]) -> Bool {
+  every later in 0..reads.size {
+    every earlier in 0..later { reads[earlier].time <= reads[later].time }
+  }
 }
 
-pub fn Sorter.new(max_delay: Duration) -> Sorter { Sorter { max_delay } }
+// Whether two reads in a row were at this time or after it.
+spec fn was_reached(reads: [Read], time: Moment) -> Bool {
+  any at in 1..reads.size { reads[at - 1].time >= time and reads[at].time >= time }
+}
+
+// Whether two earlier reads in a row were later than this one, by more than the limit.
+pub spec fn is_late(read: Read, before: [Read], max_delay: Duration) -> Bool {
+  any at in 1..before.size {
+    before[at - 1].time - read.time > max_delay and before[at].time - read.time > max_delay
+  }
+}
+
+pub fn Sorter.new(max_delay: Duration) -> Sorter {
+  claim result.accepted == [] and result.released == [] and result.max_delay == max_delay
+
+  Sorter { max_delay }
+}
 
 fn is_earlier(a: Read, b: Read) -> Bool { a.time < b.time }
 
 // Returns the reads that no other can now come before, in order.
 pub fn Sorter.add(edit self, take read: Read) -> List<Read> {
+  claim if succeeds {
+    @accepted == old @accepted + [old read] and @released == old @released + result
+  }
+
+  claim @max_delay == old @max_delay
+
+  // A read is only refused if it's late, and then it changes nothing.
+  claim if fails { identical(self, old self) }
+  claim if fails and @max_delay >= 0s { is_late(old read, @accepted, @max_delay) }
+
   delay = @reached - read.time
   if delay > @max_delay { fail TooLate { by: delay } }
   @reached = max(@reached, min(@previous, read.time))
   @previous = read.time
+  @accepted = proof_only(@accepted + [read])
   @waiting.push(read, is_earlier)
 
   var due = List<Read>()
   while @waiting.peek() is some(first) and @reached - first.time >= @max_delay {
+    invariant is_heap(@waiting.items(), is_earlier)
+    invariant is_permutation(@released + due + @waiting.items(), @accepted)
+    invariant is_in_order(@released + due)
+    invariant every gone in @released + due {
+      @reached - gone.time >= @max_delay
+        and every other in @waiting.items() { gone.time <= other.time }
+    }
+
+    proof heap_root_is_minimum(@waiting.items(), is_earlier)
     due.push(@waiting.pop(is_earlier) else panic("the heap has a first read"))
   }
 
+  @released = proof_only(@released + due)
   due
 }
 
 // Returns the reads that are still waiting, in order.
-pub fn Sorter.finish(edit self) -> List<Read> {
-  var rest = List<Read>()
-  while @waiting.pop(is_earlier) is some(read) { rest.push(read) }
+pub fn Sorter.finish(take self) -> List<Read> {
+  claim is_permutation(old @released + result, old @accepted)
+  claim is_in_order(old @released + result)
+
+  var waiting = take @waiting, rest = List<Read>()
+  while not waiting.is_empty() {
+    invariant is_heap(waiting.items(), is_earlier)
+    invariant is_permutation(old @released + rest + waiting.items(), old @accepted)
+    invariant is_in_order(old @released + rest)
+    invariant every gone in old @released + rest {
+      every other in waiting.items() { gone.time <= other.time }
+    }
+
+    proof heap_root_is_minimum(waiting.items(), is_earlier)
+    rest.push(waiting.pop(is_earlier) else panic("the heap has a first read"))
+  }
+
   rest
 }
