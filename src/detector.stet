@@ -1,6 +1,6 @@
 // Follows every tag at every door, and reports crossings in order of time.
 import ./reads { Name, Read, Side }
-import ./signal { step }
+import ./signal { end_of_time, step }
 import ./track { Outcome, Track, Tuning }
 
 // An exit leaves the linen room, and an entry comes into it.
@@ -31,8 +31,17 @@ pub type Detector {
   tuning: Tuning,
   now: Moment,                               // The end of the current step.
   tracks: Map<(Name, Name), Track> = Map(),  // By door and tag.
-  heard: ProofOnly<List<Read>> = proof_only([]),
+  pub readonly heard: ProofOnly<List<Read>> = proof_only([]),
+  pub readonly found: ProofOnly<List<Crossing>> = proof_only([]),
 }
+  // A tag that's heard on only one side of a door never produces a crossing there.
+  claim every crossing in @found { was_heard_on_both_sides(@heard, crossing) }
+
+  // Crossings are found in order of time, and any that's still to be found will be no earlier.
+  claim is_in_order(@found)
+  claim every crossing in @found { crossing.time <= @now - @tuning.delay() }
+  claim every _, track in @tracks { track.is_ready(@now, @tuning) }
+
   // A track counts reads on a side only if that tag was really read on that side of that door.
   claim every key, track in @tracks {
     every side: Side {
@@ -40,29 +49,37 @@ pub type Detector {
     }
   }
 
-spec fn was_heard(heard: [Read], door: Name, tag: Name, side: Side) -> Bool {
+pub spec fn is_in_order(crossings: [Crossing]) -> Bool {
+  every later in 0..crossings.size {
+    every earlier in 0..later { crossings[earlier].time <= crossings[later].time }
+  }
+}
+
+pub spec fn was_heard(heard: [Read], door: Name, tag: Name, side: Side) -> Bool {
   any read in heard { read.door == door and read.tag == tag and read.side == side }
 }
 
-spec fn was_heard_on_both_sides(heard: [Read], crossing: Crossing) -> Bool {
+pub spec fn was_heard_on_both_sides(heard: [Read], crossing: Crossing) -> Bool {
   was_heard(heard, crossing.door, crossing.tag, :inside)
     and was_heard(heard, crossing.door, crossing.tag, :outside)
 }
 
 // The clock begins before any read can have been made.
 pub fn Detector.new(tuning: Tuning) -> Detector {
-  claim result.heard == []
+  claim result.heard == [] and result.found == [] and result.step_start() <= reads.earliest
 
   Detector { tuning, now: reads.earliest }
 }
 
+pub fn Detector.step_start(self) -> Moment { @now - step }
+
 // Reads have to come in order of time. Returns what was found before this one.
 pub fn Detector.hear(edit self, read: Read) -> Findings {
-  require read.time >= @now - step
-
-  // A tag that's heard on only one side of a door never produces a crossing there.
-  claim every crossing in result.crossings { was_heard_on_both_sides(old @heard, crossing) }
-  claim @heard == old @heard + [read]
+  require read.time >= @step_start()
+  claim @heard == old @heard + [read] and @step_start() <= read.time
+  claim @found == old @found + result.crossings
+  claim every crossing in result.crossings { crossing.time >= (old self).settled_until() }
+  claim @settled_until() >= (old self).settled_until()
 
   var found = Findings {}
   while read.time >= @now and not @tracks.is_empty() { found.append(@end_step()) }
@@ -76,8 +93,8 @@ pub fn Detector.hear(edit self, read: Read) -> Findings {
 
 // Takes the end of the input as silence, and returns what was still to be found.
 pub fn Detector.finish(edit self) -> Findings {
-  claim every crossing in result.crossings { was_heard_on_both_sides(@heard, crossing) }
-  claim @heard == old @heard
+  claim @heard == old @heard and @found == old @found + result.crossings
+  claim every crossing in result.crossings { crossing.time >= (old self).settled_until() }
 
   var found = Findings {}
   while not @tracks.is_empty() { found.append(@end_step()) }
@@ -95,8 +112,10 @@ fn end_of_step(time: Moment) -> Moment {
 // Every crossing takes equally long to confirm, so those of one step all have the same time, and
 // those of a later step have a later one.
 fn Detector.end_step(edit self) -> Findings {
-  claim every crossing in result.crossings { was_heard_on_both_sides(@heard, crossing) }
-  claim @heard == old @heard
+  require @now < end_of_time
+  claim @heard == old @heard and @found == old @found + result.crossings
+  claim @now == old @now + step
+  claim every crossing in result.crossings { crossing.time == old @now - @tuning.delay() }
 
   var crossings = List<Crossing>()
   for key, edit track in @tracks {
@@ -113,6 +132,7 @@ fn Detector.end_step(edit self) -> Findings {
   @tracks.retain((_, track) => not track.is_over(@now, @tuning))
   @now += step
   crossings.sort_by(crossing => (crossing.door[..], crossing.tag[..]))
+  @found = proof_only(@found + crossings)
   Findings { crossings, visits }
 }
 

@@ -4,15 +4,13 @@ import io
 import system
 import ./filter { Filter, Settings }
 import ./inventory { Inventory }
-import ./reads { Decibels, Strength }
+import ./reads { Strength }
 import ./rows { BadHeader, BadLine }
 import ./sorter { TooLate }
-import ./track { Tuning }
+import ./track { Margin, Tuning, Wait }
 
 const defaults = Tuning {}
 
-type Margin = Decibels where 0 < it <= 150, "must be more than 0, and at most 150"
-type Wait = Duration where 1s <= it <= 1h, "must be from 1s to 1h"
 type Span = Duration where it >= 0s, "can't be negative"
 
 // Reduces tag reads at laundry doors to crossings and cartloads, and prints them as JSON Lines.

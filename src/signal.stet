@@ -7,6 +7,10 @@ pub const step = 250ms
 pub const steps_in_window = 4
 pub const window = step * steps_in_window
 
+// A Moment stops at the end of its range, and a step there would take no time. This is thousands of
+// years short of that, and thousands after the last time that a log can hold.
+pub const end_of_time = Moment.from_seconds(400_000_000_000)
+
 // Some reads, of which only the average is needed.
 pub data Average { total: Decibels = 0, count: Size = 0 }
 

@@ -7,14 +7,21 @@
 // disturbance can neither make it cross nor leave a trace.
 import ./parking { Parking }
 import ./reads { Decibels, Side, Strength }
-import ./signal { Average, Signals }
+import ./signal { Average, Signals, end_of_time }
+
+pub type Margin = Decibels where 0 < it <= 150, "must be more than 0, and at most 150"
+pub type Wait = Duration where 1s <= it <= 1h, "must be from 1s to 1h"
 
 pub data Tuning {
-  strong: Strength = -65,   // Anything weaker is too far from the antenna to show where it is.
-  margin: Decibels = 6,     // Any smaller difference in strength may be noise.
-  settle: Duration = 5s,    // An item that's back sooner than this has turned back.
-  silence: Duration = 10s,  // An item that isn't heard for this long has left the door.
+  strong: Strength = -65,  // Anything weaker is too far from the antenna to show where it is.
+  margin: Margin = 6,      // Any smaller difference in strength may be noise.
+  settle: Wait = 5s,       // An item that's back sooner than this has turned back.
+  silence: Wait = 10s,     // An item that isn't heard for this long has left the door.
 }
+
+// How long after its time a crossing is confirmed. It's dated half a window before its wait began,
+// and the wait is rounded up to whole steps.
+pub spec fn Tuning.delay(self) -> Duration { @settle.round_up(signal.step) + signal.window / 2 }
 
 // One stray read on a side isn't evidence that the item was there.
 const min_reads = 2
@@ -66,10 +73,26 @@ pub type Track {
   pub readonly last_heard: Moment,
 }
 
+// Whether the track is ready for the step that ends `now`, because it hasn't missed any.
+pub spec fn Track.is_ready(self, now: Moment, tuning: Tuning) -> Bool {
+  @first_heard <= now
+    and @place.is_ready(now, tuning)
+    and @undisturbed.is_ready(now, tuning)
+    and (@first_heard < now or (@place is :unknown and @undisturbed is :unknown))
+}
+
+// An attempt began a whole number of steps ago, and its time wasn't up at the last one.
+spec fn Place.is_ready(self, now: Moment, tuning: Tuning) -> Bool {
+  :crossing(_, attempt) = self else return true
+  waited = now - attempt.since
+  0s <= waited < tuning.settle + signal.step and waited.micros() % signal.step.micros() == 0
+}
+
 // In each of these methods, `now` is the end of the current step.
 pub fn Track.new(now: Moment) -> Track {
   claim every side: Side { result.reads_on(side) == 0 }
   claim result.crossed_to is none
+  claim every tuning: Tuning { result.is_ready(now, tuning) }
 
   Track { first_heard: now, last_heard: now }
 }
@@ -80,6 +103,7 @@ pub fn Track.hear(edit self, now: Moment, side: Side, strength: Strength) {
   claim @reads_on(side) == (old self).reads_on(side) + 1
   claim @reads_on(side.opposite()) == (old self).reads_on(side.opposite())
   claim @crossed_to == old @crossed_to
+  claim every tuning: Tuning { @is_ready(now, tuning) == (old self).is_ready(now, tuning) }
 
   @signals.on(side).hear(strength)
   @last_heard = now
@@ -90,6 +114,11 @@ pub fn Track.end_step(edit self, now: Moment, tuning: Tuning) -> Passage? {
   // A tag that's heard on only one side never crosses, and nor does one stray read make it.
   claim if result is not none { @reads_on(:inside) >= 2 and @reads_on(:outside) >= 2 }
   claim every side: Side { @reads_on(side) == (old self).reads_on(side) }
+
+  // Every crossing takes equally long to confirm, however the item was parked or disturbed.
+  claim if (old self).is_ready(now, tuning) and now < end_of_time {
+    @is_ready(now + signal.step, tuning) and is_dated(result, now, tuning)
+  }
 
   // One visit's crossings alternate in direction.
   claim match result {
@@ -108,6 +137,10 @@ pub fn Track.end_step(edit self, now: Moment, tuning: Tuning) -> Passage? {
   if passage.to == @crossed_to { return none }
   @crossed_to = passage.to
   passage
+}
+
+spec fn is_dated(found: Passage?, now: Moment, tuning: Tuning) -> Bool {
+  if found is some(passage) { passage.time == now - tuning.delay() } else { true }
 }
 
 fn Track.advance(edit self, now: Moment, tuning: Tuning) -> Passage? {
@@ -147,6 +180,9 @@ pub fn Track.outcome(self) -> Outcome {
 // Takes one step with these signals, and returns the crossing that it has confirmed, if any.
 fn Place.advance(edit self, signals: Signals, now: Moment, tuning: Tuning) -> Passage? {
   claim if result is not none { is_heard_enough(signals) }
+  claim if (old self).is_ready(now, tuning) and now < end_of_time {
+    @is_ready(now + signal.step, tuning) and is_dated(result, now, tuning)
+  }
 
   self = @next(signals, now, tuning)
   @note_threshold(signals, tuning)
