@@ -49,6 +49,12 @@ pub type Detector {
     }
   }
 
+spec fn Crossing.key(self) -> (Name, Name) { (@door, @tag) }
+
+spec fn Crossing.destination(self) -> Side {
+  if @direction is :exit { :outside } else { :inside }
+}
+
 pub spec fn is_in_order(crossings: [Crossing]) -> Bool {
   every later in 0..crossings.size {
     every earlier in 0..later { crossings[earlier].time <= crossings[later].time }
@@ -117,13 +123,7 @@ fn Detector.end_step(edit self) -> Findings {
   claim @now == old @now + step
   claim every crossing in result.crossings { crossing.time == old @now - @tuning.delay() }
 
-  var crossings = List<Crossing>()
-  for key, edit track in @tracks {
-    passage = track.end_step(@now, @tuning) else continue
-    direction: Direction = if passage.to is :outside { :exit } else { :entry }
-    crossings.push(Crossing { time: passage.time, door: key.0, tag: key.1, direction })
-  }
-
+  var crossings = step_tracks(edit @tracks, @now, @tuning)
   var visits = List<Visit>()
   for (door, tag), track in @tracks {
     if track.is_over(@now, @tuning) { visits.push(Visit.of(door, tag, track)) }
@@ -134,6 +134,47 @@ fn Detector.end_step(edit self) -> Findings {
   crossings.sort_by(crossing => (crossing.door[..], crossing.tag[..]))
   @found = proof_only(@found + crossings)
   Findings { crossings, visits }
+}
+
+// Takes each track through the step that ends `now`, and returns the crossings that they confirm.
+fn step_tracks(
+  edit tracks: Map<(Name, Name), Track>,
+  now: Moment,
+  tuning: Tuning,
+) -> List<Crossing> {
+  // There's one crossing for each track that confirms one, and it goes the way that the track says.
+  claim every key, track in old tracks {
+    result.count(crossing => crossing.key() == key)
+      == if track.next_passage(now, tuning) is none { 0 } else { 1 }
+  }
+
+  claim every crossing in result {
+    (old tracks).get(crossing.key()) is some(track)
+      and track.next_passage(now, tuning)?.to == crossing.destination()
+  }
+
+  // That's never the way of the visit's last crossing.
+  claim every crossing in result {
+    (old tracks).get(crossing.key()) is some(track) and track.crossed_to != crossing.destination()
+  }
+
+  claim every crossing in result {
+    tracks.get(crossing.key()) is some(track) and track.crossed_to == crossing.destination()
+  }
+
+  var crossings = List<Crossing>()
+  for key, edit track in tracks {
+    invariant every done, before in old tracks {
+      crossings.count(crossing => crossing.key() == done)
+        == if _rest.has(done) or before.next_passage(now, tuning) is none { 0 } else { 1 }
+    }
+
+    passage = track.end_step(now, tuning) else continue
+    direction: Direction = if passage.to is :outside { :exit } else { :entry }
+    crossings.push(Crossing { time: passage.time, door: key.0, tag: key.1, direction })
+  }
+
+  crossings
 }
 
 fn Visit.of(door: Name, tag: Name, track: Track) -> Visit {

@@ -139,6 +139,12 @@ pub fn Track.end_step(edit self, now: Moment, tuning: Tuning) -> Passage? {
   passage
 }
 
+// Returns what `end_step` would, for claims to use.
+pub fn Track.next_passage(self, now: Moment, tuning: Tuning) -> Passage? {
+  var track = copy self
+  track.end_step(now, tuning)
+}
+
 spec fn is_dated(found: Passage?, now: Moment, tuning: Tuning) -> Bool {
   if found is some(passage) { passage.time == now - tuning.delay() } else { true }
 }
