@@ -20,6 +20,10 @@ pub type Cartload {
     item.crossing.door == @door and item.crossing.direction == @direction
   }
 
+  // It runs from its first item's time to its last's, and the rest are in order between them.
+  claim @start == @items[0].crossing.time and @end == @items[@items.size - 1].crossing.time
+  claim every at in 1..@items.size { @items[at - 1].crossing.time <= @items[at].crossing.time }
+
   // The counts match the tags: each type's count is how many items have it, and no tag is in twice.
   claim every kind: Name {
     (@counts.get(kind) else 0) == @items.count(item => item.kind == kind)
@@ -56,7 +60,7 @@ fn Cartload.has_room_for(self, crossing: Crossing) -> Bool {
 }
 
 fn Cartload.add(edit self, take item: Item) {
-  proved require @has_room_for(item.crossing)
+  proved require @has_room_for(item.crossing) and item.crossing.time >= @end
   claim @items == old @items + [old item]
 
   @end = item.crossing.time
@@ -66,9 +70,30 @@ fn Cartload.add(edit self, take item: Item) {
 }
 
 pub type Loader {
-  gap: Duration,
+  pub readonly gap: Duration,
   pub readonly open: List<Cartload> = [],  // In the order in which they began.
+  reached: ProofOnly<Moment?> = proof_only(none),
 }
+  claim every load in @open { @reached is some(time) and load.end <= time }
+  claim every load in @open { load.is_unbroken(@gap) }
+
+  // Items that go the same way through one door don't fill two cartloads at once.
+  claim every later in 0..@open.size {
+    every earlier in 0..later {
+      @open[earlier].door != @open[later].door or @open[earlier].direction != @open[later].direction
+    }
+  }
+
+// Whether each item came within the gap of the one before.
+pub spec fn Cartload.is_unbroken(self, gap: Duration) -> Bool {
+  every at in 1..@items.size {
+    @items[at].crossing.time - @items[at - 1].crossing.time <= gap
+  }
+}
+
+// Whether an item may still come from this time. It can't be before an earlier item, or before a
+// time that the loader was advanced to, since its cartload might have been closed without it.
+pub spec fn Loader.expects(self, time: Moment) -> Bool { time >= (@reached else time) }
 
 // How many times an item appears in all of these cartloads.
 pub spec fn times_loaded(loads: [Cartload], item: Item) -> Int {
@@ -76,13 +101,27 @@ pub spec fn times_loaded(loads: [Cartload], item: Item) -> Int {
 }
 
 pub fn Loader.new(gap: Duration) -> Loader {
-  claim result.open.is_empty()
+  claim result.open.is_empty() and result.gap == gap
+  claim every time: Moment { result.expects(time) }
 
   Loader { gap }
 }
 
-// Items have to come in order of time. Returns the cartloads that this one shows to be complete.
+// Returns the cartloads that this item shows to be complete.
 pub fn Loader.add(edit self, item: Item) -> List<Cartload> {
+  proved require @expects(item.crossing.time)
+  claim @gap == old @gap
+  claim every time: Moment { @expects(time) == (time >= item.crossing.time) }
+
+  // A cartload only ends at a gap, or when one of its items comes round again.
+  claim every load in result {
+    item.crossing.time - load.end > @gap or any earlier in load.items {
+      earlier.crossing == Crossing { ..item.crossing, time: earlier.crossing.time }
+    }
+  }
+
+  claim every load in result { load.is_unbroken(@gap) }
+
   // The item goes in exactly one cartload, and no other is lost or repeated.
   claim every each: Item {
     times_loaded(result, each) + times_loaded(@open, each)
@@ -97,6 +136,7 @@ pub fn Loader.add(edit self, item: Item) -> List<Cartload> {
       or (load.goes_the_way_of(crossing) and not load.has_room_for(crossing))
   })
 
+  @reached = proof_only(crossing.time)
   match @open.find_where(load => load.has_room_for(crossing)) {
     some(index) => @open[index].add(item)
     none => @open.push(Cartload.new(item))
@@ -111,6 +151,16 @@ pub fn Loader.advance_to(edit self, time: Moment) -> List<Cartload> {
     times_loaded(result, each) + times_loaded(@open, each) == times_loaded(old @open, each)
   }
 
+  claim @gap == old @gap
+  claim every later: Moment {
+    @expects(later) == ((old self).expects(later) and later >= time)
+  }
+
+  // Those are just the ones that no such item could join.
+  claim every load in result { time - load.end > @gap and load.is_unbroken(@gap) }
+  claim every load in @open { time - load.end <= @gap }
+
+  @reached = proof_only(max(@reached else time, time))
   gap = @gap
   @close(load => time - load.end > gap)
 }
@@ -126,6 +176,10 @@ fn Loader.close(edit self, is_complete: fn(Cartload) -> Bool) -> List<Cartload> 
   claim every each: Item {
     times_loaded(result, each) + times_loaded(@open, each) == times_loaded(old @open, each)
   }
+
+  claim @gap == old @gap and @reached == old @reached
+  claim every load in result { is_complete(load) and load.is_unbroken(@gap) }
+  claim every load in @open { not is_complete(load) }
 
   var complete = List<Cartload>()
   while @open.find_where(is_complete) is some(index) { complete.push(@open.remove(index)) }

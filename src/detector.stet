@@ -39,7 +39,7 @@ pub type Detector {
 
   // Crossings are found in order of time, and any that's still to be found will be no earlier.
   claim is_in_order(@found)
-  claim every crossing in @found { crossing.time <= @now - @tuning.delay() }
+  claim every crossing in @found { crossing.time <= @next_crossing_time() }
   claim every _, track in @tracks { track.is_ready(@now, @tuning) }
 
   // A track counts reads on a side only if that tag was really read on that side of that door.
@@ -77,15 +77,19 @@ pub fn Detector.new(tuning: Tuning) -> Detector {
   Detector { tuning, now: reads.earliest }
 }
 
+// The time of any crossing that the current step confirms.
+pub spec fn Detector.next_crossing_time(self) -> Moment { @now - @tuning.delay() }
+
 pub fn Detector.step_start(self) -> Moment { @now - step }
 
 // Reads have to come in order of time. Returns what was found before this one.
 pub fn Detector.hear(edit self, read: Read) -> Findings {
   require read.time >= @step_start()
+  proved require read.time >= @step_start()
   claim @heard == old @heard + [read] and @step_start() <= read.time
   claim @found == old @found + result.crossings
-  claim every crossing in result.crossings { crossing.time >= (old self).settled_until() }
-  claim @settled_until() >= (old self).settled_until()
+  claim every crossing in result.crossings { crossing.time >= (old self).next_crossing_time() }
+  claim @next_crossing_time() >= (old self).next_crossing_time()
 
   var found = Findings {}
   while read.time >= @now and not @tracks.is_empty() { found.append(@end_step()) }
@@ -100,7 +104,7 @@ pub fn Detector.hear(edit self, read: Read) -> Findings {
 // Takes the end of the input as silence, and returns what was still to be found.
 pub fn Detector.finish(edit self) -> Findings {
   claim @heard == old @heard and @found == old @found + result.crossings
-  claim every crossing in result.crossings { crossing.time >= (old self).settled_until() }
+  claim every crossing in result.crossings { crossing.time >= (old self).next_crossing_time() }
 
   var found = Findings {}
   while not @tracks.is_empty() { found.append(@end_step()) }
@@ -109,7 +113,11 @@ pub fn Detector.finish(edit self) -> Findings {
 
 // Returns a time before which every crossing has been reported. A crossing is dated half a
 // window before its wait began, and the wait is rounded up to whole steps.
-pub fn Detector.settled_until(self) -> Moment { @now - @tuning.settle - step - signal.window / 2 }
+pub fn Detector.settled_until(self) -> Moment {
+  claim @next_crossing_time() - step <= result <= @next_crossing_time()
+
+  @now - @tuning.settle - step - signal.window / 2
+}
 
 fn end_of_step(time: Moment) -> Moment {
   Moment.from_ms(time.ms().floor_div(step.ms()) * step.ms()) + step
@@ -121,7 +129,7 @@ fn Detector.end_step(edit self) -> Findings {
   require @now < end_of_time
   claim @heard == old @heard and @found == old @found + result.crossings
   claim @now == old @now + step
-  claim every crossing in result.crossings { crossing.time == old @now - @tuning.delay() }
+  claim every crossing in result.crossings { crossing.time == (old self).next_crossing_time() }
 
   var crossings = step_tracks(edit @tracks, @now, @tuning)
   var visits = List<Visit>()

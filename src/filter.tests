@@ -3,6 +3,7 @@ import random
 import ./doorway { Conditions, Route, reads_along }
 import ./helpers { walk_through }
 import ./reads { Side }
+import ./report
 
 fn new_filter() -> Filter {
   var items = Inventory.new(), parser = inventory.Parser.new()
@@ -23,10 +24,14 @@ data Line {
 
 Line is json.Json { kind as "type" }
 
+fn lines_of(events: [Event]) -> List<Line> {
+  events.flat_map(event => report.lines_of(event)).map(line => json.decode<Line>(line))
+}
+
 fn output_for(reads: [Read]) -> List<Line> {
-  var filter = new_filter(), lines = List<Text>()
-  for read in reads.sorted_by(read => read.time) { lines.append(filter.add(read)) }
-  (lines + filter.finish()).map(line => json.decode<Line>(line))
+  var filter = new_filter(), events = List<Event>()
+  for read in reads.sorted_by(read => read.time) { events.append(filter.add(read)) }
+  lines_of(events + filter.finish())
 }
 
 test "carts that pass parked linen come out as whole cartloads" {
@@ -56,10 +61,10 @@ test "a cartload is printed while the log goes on, and not before its last item"
   cart = walk_through("main", "1", :inside, 0s) + walk_through("main", "2", :inside, 2s)
   parked =
     List.filled_by(60, index => Read { ..cart[0], tag: "p", time: cart[0].time + 250ms * index })
-  var filter = new_filter(), lines = List<Text>()
-  for read in (cart + parked).sorted_by(read => read.time) { lines.append(filter.add(read)) }
+  var filter = new_filter(), events = List<Event>()
+  for read in (cart + parked).sorted_by(read => read.time) { events.append(filter.add(read)) }
 
-  expect lines.map(line => json.decode<Line>(line).items) == [0, 0, 2]
+  expect lines_of(events).map(line => line.items) == [0, 0, 2]
   expect filter.finish() == []
 }
 

@@ -4,7 +4,9 @@ import io
 import system
 import ./filter { Filter, Settings }
 import ./inventory { Inventory }
+import ./ledger { Event }
 import ./reads { Strength }
+import ./report
 import ./rows { BadHeader, BadLine }
 import ./sorter { TooLate }
 import ./track { Margin, Tuning, Wait }
@@ -42,8 +44,10 @@ data Stopped { message: Text }
 
 fn warn(message: Str) { Log.line("linen: {system.unquoted_line(message)}") }
 
-fn print_all(lines: [Text]) {
-  for line in lines { Console.print(line) }
+fn print_all(events: [Event]) {
+  for event in events {
+    for line in report.lines_of(event) { Console.print(line) }
+  }
 }
 
 // Calls `handle` with each line and its number. Whatever it fails with stops the run.
@@ -75,8 +79,13 @@ fn read_inventory(file: cli.File?) -> Inventory {
 
 // Passes a log through the filter. Reports each line that has to be skipped, and returns how many.
 fn read_log(path: Path?, name: Str, edit filter: Filter) -> Int {
+  proved require not filter.is_finished()
+  claim not filter.is_finished()
+
   var parser = reads.Parser.new(), skipped = 0
   each_line(path, name, (line, number) => {
+    invariant not filter.is_finished()
+
     if read_line(line, edit parser, edit filter) is some(problem) {
       warn("{name}:{number}: skipped: {problem}")
       skipped += 1
@@ -88,12 +97,15 @@ fn read_log(path: Path?, name: Str, edit filter: Filter) -> Int {
 
 // Returns why the line was skipped, if it was.
 fn read_line(line: [u8], edit parser: reads.Parser, edit filter: Filter) -> Text? {
+  proved require not filter.is_finished()
+  claim not filter.is_finished()
+
   read = try (parser.parse(line) catch BadLine(bad) { return bad.message })
-  lines = filter.add(read) catch TooLate(late) {
+  events = filter.add(read) catch TooLate(late) {
     return "it's {late.by} out of order, which is more than --max-delay"
   }
 
-  print_all(lines)
+  print_all(events)
   none
 }
 

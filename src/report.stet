@@ -3,6 +3,7 @@ import json { Json }
 import time
 import ./cartloads { Cartload, Item }
 import ./detector { Visit }
+import ./ledger { Event }
 
 data CrossingLine {
   event: Text = "crossing",
@@ -41,8 +42,15 @@ data VisitLine {
 
 VisitLine is Json { kind as "type" }
 
+pub fn lines_of(event: Event) -> List<Text> {
+  match event {
+    :cartload(number, load) => cartload_lines(load, number)
+    :visit(visit, kind) => [visit_line(visit, kind)]
+  }
+}
+
 // Returns a line for each of the cartload's crossings, and then one that sums them up.
-pub fn cartload_lines(load: Cartload, number: Int) -> List<Text> {
+fn cartload_lines(load: Cartload, number: Int) -> List<Text> {
   load.items.map(item => crossing_line(item, number)) + [summary_line(load, number)]
 }
 
@@ -72,7 +80,7 @@ fn summary_line(load: Cartload, cartload: Int) -> Text {
   })
 }
 
-pub fn visit_line(visit: Visit, kind: Str) -> Text {
+fn visit_line(visit: Visit, kind: Str) -> Text {
   json.encode(VisitLine {
     event: visit.outcome.name,
     start: time.format_ms(visit.start),

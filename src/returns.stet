@@ -4,7 +4,7 @@ import ./reads { Name }
 
 pub type Returns {
   away: Set<Name> = Set(),  // Tags, whichever door they left by.
-  history: ProofOnly<List<Crossing>> = proof_only([]),
+  pub readonly history: ProofOnly<List<Crossing>> = proof_only([]),
 }
   claim every tag: Name { @away.has(tag) == last_was_exit(@history, tag) }
 
@@ -28,8 +28,9 @@ pub fn Returns.new() -> Returns {
   Returns {}
 }
 
-// Returns true if the crossing shows a missed return. Crossings have to come in order of time.
+// Returns true if the crossing shows a missed return.
 pub fn Returns.record(edit self, crossing: Crossing) -> Bool {
+  proved require every earlier in @history { earlier.time <= crossing.time }
   claim result == (crossing.direction is :exit and last_was_exit(old @history, crossing.tag))
   claim @history == old @history + [crossing]
 

@@ -12,6 +12,7 @@ pub type Sorter {
   previous: Moment = earliest,
   pub readonly accepted: ProofOnly<List<Read>> = proof_only([]),
   pub readonly released: ProofOnly<List<Read>> = proof_only([]),
+  pub readonly is_finished: ProofOnly<Bool> = proof_only(false),
 }
   // Each read that was accepted has been released once, or is waiting.
   claim is_permutation(@released + @waiting.items(), @accepted)
@@ -19,8 +20,9 @@ pub type Sorter {
   // Nothing that's waiting, or that could still be accepted, comes before a read that's released.
   claim is_in_order(@released)
   claim every gone in @released {
-    @reached - gone.time >= @max_delay and every read in @waiting.items() { gone.time <= read.time }
+    every read in @waiting.items() { gone.time <= read.time }
   }
+  claim @is_finished or every gone in @released { @reached - gone.time >= @max_delay }
   claim is_heap(@waiting.items(), is_earlier)
 
   // The log has only reached a time that its reads have.
@@ -47,6 +49,7 @@ pub spec fn is_late(read: Read, before: [Read], max_delay: Duration) -> Bool {
 
 pub fn Sorter.new(max_delay: Duration) -> Sorter {
   claim result.accepted == [] and result.released == [] and result.max_delay == max_delay
+  claim not result.is_finished
 
   Sorter { max_delay }
 }
@@ -55,11 +58,12 @@ fn is_earlier(a: Read, b: Read) -> Bool { a.time < b.time }
 
 // Returns the reads that no other can now come before, in order.
 pub fn Sorter.add(edit self, take read: Read) -> List<Read> {
+  proved require not @is_finished
   claim if succeeds {
     @accepted == old @accepted + [old read] and @released == old @released + result
   }
 
-  claim @max_delay == old @max_delay
+  claim @max_delay == old @max_delay and not @is_finished
 
   // A read is only refused if it's late, and then it changes nothing.
   claim if fails { identical(self, old self) }
@@ -91,22 +95,24 @@ pub fn Sorter.add(edit self, take read: Read) -> List<Read> {
 }
 
 // Returns the reads that are still waiting, in order.
-pub fn Sorter.finish(take self) -> List<Read> {
-  claim is_permutation(old @released + result, old @accepted)
-  claim is_in_order(old @released + result)
+pub fn Sorter.finish(edit self) -> List<Read> {
+  claim @accepted == old @accepted and @released == old @released + result
+  claim @is_finished and is_permutation(@released, @accepted)
 
-  var waiting = take @waiting, rest = List<Read>()
-  while not waiting.is_empty() {
-    invariant is_heap(waiting.items(), is_earlier)
-    invariant is_permutation(old @released + rest + waiting.items(), old @accepted)
-    invariant is_in_order(old @released + rest)
-    invariant every gone in old @released + rest {
-      every other in waiting.items() { gone.time <= other.time }
+  var rest = List<Read>()
+  while not @waiting.is_empty() {
+    invariant is_heap(@waiting.items(), is_earlier)
+    invariant is_permutation(@released + rest + @waiting.items(), @accepted)
+    invariant is_in_order(@released + rest)
+    invariant every gone in @released + rest {
+      every other in @waiting.items() { gone.time <= other.time }
     }
 
-    proof heap_root_is_minimum(waiting.items(), is_earlier)
-    rest.push(waiting.pop(is_earlier) else panic("the heap has a first read"))
+    proof heap_root_is_minimum(@waiting.items(), is_earlier)
+    rest.push(@waiting.pop(is_earlier) else panic("the heap has a first read"))
   }
 
+  @released = proof_only(@released + rest)
+  @is_finished = proof_only(true)
   rest
 }
