@@ -49,8 +49,8 @@ pub fn Filter.finish(edit self) -> List<Event> uses nothing {
   proved require not @is_finished()
 
   var events = hear_all(@sorter.finish(), edit @detector, edit @ledger)
-  @ledger.record(@detector.finish(), edit events)
-  @ledger.finish(edit events)
+  events.append(@ledger.record(@detector.finish()))
+  events.append(@ledger.finish())
   events
 }
 
@@ -65,8 +65,8 @@ fn hear_all(due: [Read], edit detector: Detector, edit ledger: Ledger) -> List<E
     invariant detector.heard == old detector.heard + due[..at]
     invariant is_ready(detector, ledger) and ledger.crossings() == detector.found
 
-    ledger.record(detector.hear(read), edit events)
-    ledger.advance_to(detector.settled_until(), edit events)
+    events.append(ledger.record(detector.hear(read)))
+    events.append(ledger.advance_to(detector.settled_until()))
   }
 
   events

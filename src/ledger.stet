@@ -1,26 +1,61 @@
 // Turns what the detector finds into events: gives each crossing its type and its flag, and puts it
 // in a cartload.
-import ./cartloads { Cartload, Item, Loader }
+import ./cartloads { Cartload, Item, Loader, times_loaded }
 import ./detector { Crossing, Findings, Visit, is_in_order }
 import ./inventory { Inventory }
 import ./reads { Name }
-import ./returns { Returns }
+import ./returns { Returns, last_was_exit }
 
 // Something to tell the user.
 pub type Event = cartload(number: Int, Cartload) | visit(Visit, kind: Name)
 
 pub type Ledger {
-  inventory: Inventory,
+  pub readonly inventory: Inventory,
   returns: Returns,
   loader: Loader,
   explains: Bool,  // Whether to report the visits that had no crossing.
   loads_reported: Int = 0,
+  pub readonly items: ProofOnly<List<Item>> = proof_only([]),
+  pub readonly reported: ProofOnly<List<Event>> = proof_only([]),
 }
+  claim describes(@items, @returns.history, @inventory)
+  claim every item: Item {
+    times_reported(@reported, item) + times_loaded(@loader.open, item) == @items.count_of(item)
+  }
+  claim is_numbered(@reported) and @loads_reported == count_loads(@reported)
   claim every crossing in @returns.history {
     every time: Moment {
       if @loader.expects(time) { crossing.time <= time }
     }
   }
+
+// Whether there's an item for each crossing, with its tag's type, which is flagged exactly if it's
+// an exit and that tag's last crossing was too.
+pub spec fn describes(items: [Item], crossings: [Crossing], inventory: Inventory) -> Bool {
+  items.size == crossings.size and every at, crossing in crossings {
+    items[at].crossing == crossing
+      and items[at].kind == inventory.kind_of(crossing.tag)
+      and items[at].is_missed_return
+        == (crossing.direction is :exit and last_was_exit(crossings[..at], crossing.tag))
+  }
+}
+
+// How many times an item appears in these events' cartloads.
+pub spec fn times_reported(events: [Event], item: Item) -> Int {
+  events.sum(event => match event {
+    :cartload(_, load) => load.items.count(each => each == item)
+    :visit(_, _) => 0
+  })
+}
+
+spec fn count_loads(events: [Event]) -> Int { events.count(event => event is :cartload(_, _)) }
+
+// Whether the cartloads are numbered 1, 2, 3 and so on.
+pub spec fn is_numbered(events: [Event]) -> Bool {
+  every at, event in events {
+    if event is :cartload(number, _) { number == count_loads(events[..at]) + 1 } else { true }
+  }
+}
 
 // Whether a crossing from this time would come in order.
 pub spec fn Ledger.expects(self, time: Moment) -> Bool { @loader.expects(time) }
@@ -29,67 +64,104 @@ pub spec fn Ledger.crossings(self) -> [Crossing] { @returns.history }
 
 pub fn Ledger.new(take inventory: Inventory, cart_gap: Duration, explains: Bool) -> Ledger {
   claim result.crossings() == []
+    and result.reported == []
+    and identical(result.inventory, inventory)
   claim every time: Moment { result.expects(time) }
 
   Ledger { inventory, returns: Returns.new(), loader: Loader.new(cart_gap), explains }
 }
 
-// Adds the events that these findings complete.
-pub fn Ledger.record(edit self, found: Findings, edit events: List<Event>) {
+// Returns the events that these findings complete.
+pub fn Ledger.record(edit self, found: Findings) -> List<Event> {
   proved require is_in_order(found.crossings)
   proved require every crossing in found.crossings { @expects(crossing.time) }
   claim @crossings() == (old self).crossings() + found.crossings
+  claim identical(@reported, old @reported + result)
   claim every time: Moment {
     @expects(time) == ((old self).expects(time) and found.crossings.all(each => each.time <= time))
   }
 
+  var events = List<Event>()
   for at, crossing in found.crossings {
+    invariant identical(@reported, old @reported + events)
     invariant @crossings() == (old self).crossings() + found.crossings[..at]
     invariant every time: Moment {
       @expects(time)
         == ((old self).expects(time) and found.crossings[..at].all(each => each.time <= time))
     }
 
-    @add(crossing, edit events)
+    events.append(@add(crossing))
   }
 
   for visit in found.visits {
+    invariant identical(@reported, old @reported + events)
+
     if @explains and visit.outcome is not :crossed {
-      events.push(:visit(visit, @inventory.kind_of(visit.tag)))
+      event: Event = :visit(visit, @inventory.kind_of(visit.tag))
+      @reported = proof_only(@reported + [event])
+      events.push(event)
     }
   }
+
+  events
 }
 
-// Adds the cartloads that are complete if no crossing is still to come from before this time.
-pub fn Ledger.advance_to(edit self, time: Moment, edit events: List<Event>) {
+// Returns the cartloads that are complete if no crossing is still to come from before this time.
+pub fn Ledger.advance_to(edit self, time: Moment) -> List<Event> {
   claim @crossings() == (old self).crossings()
+  claim identical(@reported, old @reported + result)
   claim every later: Moment {
     @expects(later) == ((old self).expects(later) and later >= time)
   }
 
-  announce(@loader.advance_to(time), edit @loads_reported, edit events)
+  announce(@loader.advance_to(time), edit @loads_reported, edit @reported)
 }
 
-// Adds every cartload that's still open.
-pub fn Ledger.finish(edit self, edit events: List<Event>) {
+// Returns every cartload that's still open.
+pub fn Ledger.finish(edit self) -> List<Event> {
   claim @crossings() == (old self).crossings()
+  claim identical(@reported, old @reported + result)
+  claim every item: Item { times_reported(@reported, item) == @items.count_of(item) }
 
-  announce(@loader.finish(), edit @loads_reported, edit events)
+  announce(@loader.finish(), edit @loads_reported, edit @reported)
 }
 
-fn Ledger.add(edit self, crossing: Crossing, edit events: List<Event>) {
+fn Ledger.add(edit self, crossing: Crossing) -> List<Event> {
   proved require @expects(crossing.time)
   claim @crossings() == (old self).crossings() + [crossing]
+  claim identical(@reported, old @reported + result)
   claim every time: Moment { @expects(time) == (time >= crossing.time) }
 
   kind = @inventory.kind_of(crossing.tag)
   item = Item { crossing, kind, is_missed_return: @returns.record(crossing) }
-  announce(@loader.add(item), edit @loads_reported, edit events)
+  @items = proof_only(@items + [item])
+  announce(@loader.add(item), edit @loads_reported, edit @reported)
 }
 
-fn announce(take loads: List<Cartload>, edit count: Int, edit events: List<Event>) {
-  for load in take loads {
+// Gives each of these cartloads the next number.
+fn announce(
+  take loads: List<Cartload>,
+  edit count: Int,
+  edit reported: ProofOnly<List<Event>>,
+) -> List<Event> {
+  proved require is_numbered(reported) and count == count_loads(reported)
+  claim is_numbered(reported) and count == count_loads(reported)
+  claim identical(reported, old reported + result)
+  claim every item: Item {
+    times_reported(result, item) == times_loaded(old loads, item)
+  }
+
+  var events = List<Event>()
+  for at, load in take loads {
+    invariant is_numbered(reported + events) and count == count_loads(reported + events)
+    invariant every item: Item {
+      times_reported(events, item) == times_loaded((old loads)[..at], item)
+    }
+
     count += 1
     events.push(:cartload(count, load))
   }
+
+  reported = proof_only(reported + events)
+  events
 }

@@ -9,7 +9,7 @@ pub type Returns {
   claim every tag: Name { @away.has(tag) == last_was_exit(@history, tag) }
 
 // Whether the tag has crossed, and its latest crossing was an exit.
-spec fn last_was_exit(history: [Crossing], tag: Name) -> Bool {
+pub spec fn last_was_exit(history: [Crossing], tag: Name) -> Bool {
   claim if result {
     any earlier in history { earlier.tag == tag and earlier.direction is :exit }
   }
