@@ -37,10 +37,14 @@ pub type Detector {
   // A tag that's heard on only one side of a door never produces a crossing there.
   claim every crossing in @found { was_heard_on_both_sides(@heard, crossing) }
 
+  // No crossing is found twice.
+  claim every crossing: Crossing { @found.count_of(crossing) <= 1 }
+
   // Crossings are found in order of time, and any that's still to be found will be no earlier.
   claim is_in_order(@found)
-  claim every crossing in @found { crossing.time <= @next_crossing_time() }
+  claim every crossing in @found { crossing.time < @next_crossing_time() }
   claim every _, track in @tracks { track.is_ready(@now, @tuning) }
+  claim @now >= reads.earliest
 
   // A track counts reads on a side only if that tag was really read on that side of that door.
   claim every key, track in @tracks {
@@ -104,6 +108,7 @@ pub fn Detector.hear(edit self, read: Read) -> Findings {
 // Takes the end of the input as silence, and returns what was still to be found.
 pub fn Detector.finish(edit self) -> Findings {
   claim @heard == old @heard and @found == old @found + result.crossings
+  claim @tracks.is_empty()
   claim every crossing in result.crossings { crossing.time >= (old self).next_crossing_time() }
 
   var found = Findings {}
@@ -160,6 +165,8 @@ fn step_tracks(
     (old tracks).get(crossing.key()) is some(track)
       and track.next_passage(now, tuning)?.to == crossing.destination()
   }
+
+  claim every crossing: Crossing { result.count_of(crossing) <= 1 }
 
   // That's never the way of the visit's last crossing.
   claim every crossing in result {

@@ -1,9 +1,10 @@
 // Joins the stages that turn reads into events. Nothing from here down uses a port.
-import ./detector { Detector }
+import ./cartloads { Item }
+import ./detector { Detector, was_heard_on_both_sides }
 import ./inventory { Inventory }
-import ./ledger { Event, Ledger }
+import ./ledger { Event, Ledger, describes, is_numbered, times_reported }
 import ./reads { Read, earliest }
-import ./sorter { Sorter }
+import ./sorter { Sorter, is_late }
 import ./track { Tuning }
 
 pub data Settings { max_delay: Duration, tuning: Tuning, cart_gap: Duration, explains: Bool }
@@ -23,10 +24,39 @@ spec fn is_ready(detector: Detector, ledger: Ledger) -> Bool {
     and ledger.expects(detector.next_crossing_time())
 }
 
+// The reads that it has been given, apart from those that were too late.
+pub spec fn Filter.accepted(self) -> [Read] { @sorter.accepted }
+
+// The events that it has returned.
+pub spec fn Filter.reported(self) -> [Event] { @ledger.reported }
+
 pub spec fn Filter.is_finished(self) -> Bool { @sorter.is_finished }
 
+// A tag that's heard on only one side of a door is never reported to cross it, and nothing is
+// reported twice.
+pub proof fn reports_real_crossings(filter: Filter, item: Item) {
+  require times_reported(filter.reported(), item) > 0
+
+  claim was_heard_on_both_sides(filter.accepted(), item.crossing)
+  claim times_reported(filter.reported(), item) == 1
+
+  prove filter.ledger.items.has(item)
+  prove filter.detector.found.has(item.crossing)
+  prove was_heard_on_both_sides(filter.sorter.released, item.crossing)
+  prove every read in filter.sorter.released { filter.sorter.accepted.has(read) }
+
+  has_no_repeats(filter, item)
+}
+
+proof fn has_no_repeats(filter: Filter, item: Item) {
+  claim filter.ledger.items.count_of(item) <= 1
+
+  prove filter.ledger.items.map(each => each.crossing) == filter.detector.found
+  prove filter.ledger.items.count_of(item) <= filter.detector.found.count_of(item.crossing)
+}
+
 pub fn Filter.new(settings: Settings, take inventory: Inventory) -> Filter {
-  claim not result.is_finished()
+  claim result.accepted() == [] and result.reported() == [] and not result.is_finished()
 
   Filter {
     sorter: Sorter.new(settings.max_delay),
@@ -39,6 +69,13 @@ pub fn Filter.new(settings: Settings, take inventory: Inventory) -> Filter {
 pub fn Filter.add(edit self, take read: Read) -> List<Event> uses nothing {
   proved require not @is_finished()
   claim not @is_finished()
+  claim if succeeds {
+    @accepted() == (old self).accepted() + [old read]
+      and identical(@reported(), (old self).reported() + result)
+  }
+
+  claim if fails { identical(self, old self) }
+  claim if fails and @sorter.max_delay >= 0s { is_late(old read, @accepted(), @sorter.max_delay) }
 
   due = @sorter.add(read)
   hear_all(due, edit @detector, edit @ledger)
@@ -47,10 +84,25 @@ pub fn Filter.add(edit self, take read: Read) -> List<Event> uses nothing {
 // Returns the rest of the events, at the end of the input.
 pub fn Filter.finish(edit self) -> List<Event> uses nothing {
   proved require not @is_finished()
+  claim identical(@reported(), (old self).reported() + result)
+
+  // The detector has heard each read once, in order of time.
+  claim is_permutation(@detector.heard, (old self).accepted())
+  claim sorter.is_in_order(@detector.heard) and detector.is_in_order(@detector.found)
+
+  // Each crossing that it found has its type and its flag, and is in exactly one of the cartloads
+  // that were reported. Nothing else is in any of them.
+  claim describes(@ledger.items, @detector.found, @ledger.inventory)
+  claim every item: Item {
+    times_reported(@reported(), item) == if @ledger.items.has(item) { 1 } else { 0 }
+  }
+
+  claim is_numbered(@reported())
 
   var events = hear_all(@sorter.finish(), edit @detector, edit @ledger)
   events.append(@ledger.record(@detector.finish()))
   events.append(@ledger.finish())
+  prove every item: Item { @ledger.items.count_of(item) <= 1 } by { has_no_repeats(self, item) }
   events
 }
 
@@ -58,11 +110,13 @@ fn hear_all(due: [Read], edit detector: Detector, edit ledger: Ledger) -> List<E
   proved require sorter.is_in_order(detector.heard + due)
   proved require is_ready(detector, ledger) and ledger.crossings() == detector.found
   claim detector.heard == old detector.heard + due
+  claim identical(ledger.reported, old ledger.reported + result)
   claim is_ready(detector, ledger) and ledger.crossings() == detector.found
 
   var events = List<Event>()
   for at, read in due {
     invariant detector.heard == old detector.heard + due[..at]
+    invariant identical(ledger.reported, old ledger.reported + events)
     invariant is_ready(detector, ledger) and ledger.crossings() == detector.found
 
     events.append(ledger.record(detector.hear(read)))

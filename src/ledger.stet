@@ -18,11 +18,17 @@ pub type Ledger {
   pub readonly items: ProofOnly<List<Item>> = proof_only([]),
   pub readonly reported: ProofOnly<List<Event>> = proof_only([]),
 }
+  // Each crossing has become one item, which is in one cartload that's been reported or is open.
   claim describes(@items, @returns.history, @inventory)
   claim every item: Item {
     times_reported(@reported, item) + times_loaded(@loader.open, item) == @items.count_of(item)
   }
   claim is_numbered(@reported) and @loads_reported == count_loads(@reported)
+  claim every event in @reported {
+    if event is :cartload(_, load) { load.is_unbroken(@loader.gap) }
+  }
+
+  claim every method { identical(@inventory, old @inventory) }
   claim every crossing in @returns.history {
     every time: Moment {
       if @loader.expects(time) { crossing.time <= time }
@@ -147,6 +153,11 @@ fn announce(
   proved require is_numbered(reported) and count == count_loads(reported)
   claim is_numbered(reported) and count == count_loads(reported)
   claim identical(reported, old reported + result)
+  claim result.size == old loads.size
+  claim every at, event in result {
+    event is :cartload(_, load) and identical(load, (old loads)[at])
+  }
+
   claim every item: Item {
     times_reported(result, item) == times_loaded(old loads, item)
   }
