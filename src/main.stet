@@ -45,9 +45,17 @@ data Stopped { message: Text }
 fn warn(message: Str) { Log.line("linen: {system.unquoted_line(message)}") }
 
 fn print_all(events: [Event]) {
-  for event in events {
-    for line in report.lines_of(event) { Console.print(line) }
-  }
+  // Each event is printed once, in order.
+  claim print_event.calls.size == events.size
+  claim before print_event(event) { identical(event, events[print_event.calls.size]) }
+
+  for event in events { print_event(event) }
+}
+
+fn print_event(event: Event) {
+  claim Console.print.calls.map(call => call.args.t) == report.lines_of(event)
+
+  for line in report.lines_of(event) { Console.print(line) }
 }
 
 // Calls `handle` with each line and its number. Whatever it fails with stops the run.
@@ -100,6 +108,12 @@ fn read_line(line: [u8], edit parser: reads.Parser, edit filter: Filter) -> Text
   proved require not filter.is_finished()
   claim not filter.is_finished()
 
+  // What the filter returns is printed, once.
+  claim print_all.calls.size <= 1
+  claim after Filter.add returned events {
+    any print_all(printed) returned _ { identical(printed, events) }
+  }
+
   read = try (parser.parse(line) catch BadLine(bad) { return bad.message })
   events = filter.add(read) catch TooLate(late) {
     return "it's {late.by} out of order, which is more than --max-delay"
@@ -111,6 +125,12 @@ fn read_line(line: [u8], edit parser: reads.Parser, edit filter: Filter) -> Text
 
 // Returns how many lines were skipped.
 fn run(options: Options) -> Int {
+  claim never uses Stdout except [print_all]
+  claim if succeeds { Filter.finish called }
+  claim after Filter.finish returned events {
+    any print_all(printed) returned _ { identical(printed, events) }
+  }
+
   items = read_inventory(options.items)
   var filter = Filter.new(options.settings(), items), skipped = 0
   if options.logs.is_empty() { skipped += read_log(none, "-", edit filter) }

@@ -4,6 +4,7 @@ import time
 import ./cartloads { Cartload, Item }
 import ./detector { Visit }
 import ./ledger { Event }
+import ./reads { Name }
 
 data CrossingLine {
   event: Text = "crossing",
@@ -43,19 +44,29 @@ data VisitLine {
 VisitLine is Json { kind as "type" }
 
 pub fn lines_of(event: Event) -> List<Text> {
+  // A cartload has a line for each of its crossings, and then one that sums them up.
+  claim if event is :cartload(number, load) {
+    result.size == load.items.size + 1
+      and every at, item in load.items { json.means(result[at], CrossingLine.of(item, number)) }
+      and json.means(result[load.items.size], CartloadLine.of(load, number))
+  }
+
   match event {
-    :cartload(number, load) => cartload_lines(load, number)
+    :cartload(number, load) => {
+      crossings = load.items.map(item => json.encode(CrossingLine.of(item, number)))
+      crossings + [json.encode(CartloadLine.of(load, number))]
+    }
     :visit(visit, kind) => [visit_line(visit, kind)]
   }
 }
 
-// Returns a line for each of the cartload's crossings, and then one that sums them up.
-fn cartload_lines(load: Cartload, number: Int) -> List<Text> {
-  load.items.map(item => crossing_line(item, number)) + [summary_line(load, number)]
-}
+fn CrossingLine.of(item: Item, cartload: Int) -> CrossingLine {
+  claim result.cartload == cartload and result.missed_return == item.is_missed_return
+  claim result.tag == item.crossing.tag and result.kind == item.kind
+  claim result.door == item.crossing.door
+  claim result.direction == if item.crossing.direction is :exit { "exit" } else { "entry" }
 
-fn crossing_line(item: Item, cartload: Int) -> Text {
-  json.encode(CrossingLine {
+  CrossingLine {
     cartload,
     time: time.format_ms(item.crossing.time),
     door: item.crossing.door,
@@ -63,13 +74,18 @@ fn crossing_line(item: Item, cartload: Int) -> Text {
     tag: item.crossing.tag,
     kind: item.kind,
     missed_return: item.is_missed_return,
-  })
+  }
 }
 
-fn summary_line(load: Cartload, cartload: Int) -> Text {
+fn CartloadLine.of(load: Cartload, cartload: Int) -> CartloadLine {
+  claim result.cartload == cartload and result.items == load.items.size
+  claim every kind: Name {
+    (result.counts.get(kind) else 0) == load.items.count(item => item.kind == kind)
+  }
+
   var counts = Map<Text, Int>()
   for kind in load.counts.keys().sorted() { counts[kind] = load.counts[kind] }
-  json.encode(CartloadLine {
+  CartloadLine {
     cartload,
     start: time.format_ms(load.start),
     end: time.format_ms(load.end),
@@ -77,7 +93,7 @@ fn summary_line(load: Cartload, cartload: Int) -> Text {
     direction: load.direction.name,
     items: load.items.size,
     counts,
-  })
+  }
 }
 
 fn visit_line(visit: Visit, kind: Str) -> Text {
