@@ -42,7 +42,11 @@ fn Options.settings(self) -> Settings {
 // The run can't go on.
 data Stopped { message: Text }
 
-fn warn(message: Str) { Log.line("linen: {system.unquoted_line(message)}") }
+fn warn(message: Str) {
+  claim Log.line called
+
+  Log.line("linen: {system.unquoted_line(message)}")
+}
 
 fn print_all(events: [Event]) {
   // Each event is printed once, in order.
@@ -85,10 +89,15 @@ fn read_inventory(file: cli.File?) -> Inventory {
   items
 }
 
+spec fn count_skipped() -> Int { read_line.calls.count(call => call.result is some(some(_))) }
+
 // Passes a log through the filter. Reports each line that has to be skipped, and returns how many.
 fn read_log(path: Path?, name: Str, edit filter: Filter) -> Int {
   proved require not filter.is_finished()
   claim not filter.is_finished()
+
+  // Each line that's skipped gets a warning, and is counted.
+  claim if succeeds { result == warn.calls.size and result == count_skipped() }
 
   var parser = reads.Parser.new(), skipped = 0
   each_line(path, name, (line, number) => {
@@ -108,6 +117,16 @@ fn read_line(line: [u8], edit parser: reads.Parser, edit filter: Filter) -> Text
   proved require not filter.is_finished()
   claim not filter.is_finished()
 
+  // Unless it's reported as skipped, a line is blank, is the header, or is a read that the filter
+  // has.
+  claim if succeeds and result is none {
+    rows.is_blank(line)
+      or (not (old parser).has_header() and parser.has_header())
+      or any reads.Parser.parse(_, parsed) returned some(read) {
+        parsed == line and filter.accepted() == (old filter).accepted() + [read]
+      }
+  }
+
   // What the filter returns is printed, once.
   claim print_all.calls.size <= 1
   claim after Filter.add returned events {
@@ -125,6 +144,7 @@ fn read_line(line: [u8], edit parser: reads.Parser, edit filter: Filter) -> Text
 
 // Returns how many lines were skipped.
 fn run(options: Options) -> Int {
+  claim if succeeds { result == warn.calls.size }
   claim never uses Stdout except [print_all]
   claim if succeeds { Filter.finish called }
   claim after Filter.finish returned events {
@@ -140,6 +160,9 @@ fn run(options: Options) -> Int {
 }
 
 fn main() -> u8 {
+  // The exit code is only 0 if there was nothing to warn of.
+  claim if result == 0 { warn never called }
+
   options = cli.read<Options>("linen") catch e { return cli.report(e) }
   skipped = run(options) catch stopped {
     warn(stopped.message)

@@ -33,8 +33,16 @@ pub fn Parser.new() -> Parser {
   Parser { rows: Rows.new(["time", "door", "side", "tag", "rssi"]) }
 }
 
+pub spec fn Parser.has_header(self) -> Bool { @rows.has_header() }
+
 // Returns none for the header or a blank line.
 pub fn Parser.parse(edit self, line: [u8]) -> Read? {
+  claim if succeeds and result is none {
+    rows.is_blank(line) or (not (old self).has_header() and @has_header())
+  }
+
+  claim if (old self).has_header() { @has_header() }
+
   if not @rows.add_line(line) { return none }
   Read {
     time: time.parse(@rows.cell(0))

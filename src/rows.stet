@@ -13,8 +13,21 @@ type Header { width: Size, positions: List<Size> }  // There's a position for ea
 
 pub fn Rows.new(take wanted: List<Text>) -> Rows { Rows { wanted, reader: csv.line_reader(',') } }
 
+pub spec fn Rows.has_header(self) -> Bool { @header is not none }
+
+pub spec fn is_blank(line: [u8]) -> Bool {
+  every byte in line { byte.is_space() }
+}
+
 // Returns true if the line is a row, and false if it's the header or blank.
 pub fn Rows.add_line(edit self, line: [u8]) -> Bool {
+  // No other line is passed over without a failure, and there's only one header.
+  claim if succeeds and not result {
+    is_blank(line) or (not (old self).has_header() and @has_header())
+  }
+
+  claim if (old self).has_header() { @has_header() }
+
   if line.trim().is_empty() { return false }
 
   // A row ends with its line, so that a quote that's never closed can't swallow later ones.
@@ -26,7 +39,7 @@ pub fn Rows.add_line(edit self, line: [u8]) -> Bool {
 
   match outcome {
     :row => {}
-    :need_input => return false
+    :need_input => fail BadLine { message: "the line has no cells" }
     :invalid(kind) if @header is none => fail BadHeader { message: "{kind.message()}" }
     :invalid(kind) => fail BadLine { message: "{kind.message()}" }
   }

@@ -17,6 +17,12 @@ test "a header has each wanted column once" {
   expect after_header(each("tag,type,Tag", `tag,"type`)) fails BadHeader { .. }
 }
 
+test "a line that only holds a byte-order mark isn't passed over as blank" {
+  var rows = Rows.new(["tag", "type"])
+  expect rows.add_line("\u{feff}") fails BadLine { message: "the line has no cells" }
+  expect not rows.add_line("tag,type") and rows.add_line("c,d")
+}
+
 test "a bad line doesn't affect the next" {
   var rows = after_header("tag,type")
   expect rows.add_line(each("a", "a,b,c", `a,"b`, `a,b"c`)) fails BadLine { .. }
