@@ -3,7 +3,7 @@
 // An item that moves changes both of its signals, but a person or a reflection changes only one. So
 // an item is parked from when both have held steady, until both have changed at the same time.
 import ./reads { Decibels }
-import ./signal { Average, Signals, steps_in_window }
+import ./signal { Average, Signal, Signals, steps_in_window }
 
 // The two sides' levels at the same time. A side that's silent has none.
 data Reading { inside: Decibels? = none, outside: Decibels? = none }
@@ -54,8 +54,10 @@ fn half(margin: Decibels) -> Decibels { margin.div(2, :ceiling) }
 
 // Where an item is parked.
 type Spot {
-  usual: Reading,           // What was heard when it came to rest.
-  latest: Reading,          // The same, unless one side has since settled at another level.
+  usual: Reading,      // What was heard when it came to rest.
+  latest: Reading,     // The same, unless one side has since settled at another level.
+  inside_reads: Size,  // By the time that it came to rest.
+  outside_reads: Size,
   steps_changed: Size = 0,  // Since `latest` was last heard.
   motion: Decibels = 0,     // The evidence that both sides have left `latest`.
 }
@@ -106,7 +108,11 @@ pub fn Parking.new() -> Parking { Parking {} }
 pub fn Parking.end_step(edit self, signals: Signals, is_settling: Bool, margin: Decibels) -> Bool {
   heard = Reading { inside: signals.inside.level(), outside: signals.outside.level() }
   steady = @steady_reading(heard, is_settling, margin)
-  if @spot is none { @spot = steady.map(usual => Spot { usual, latest: usual }) }
+  if @spot is none and steady is some(usual) {
+    (inside_reads, outside_reads) = (signals.inside.read_count, signals.outside.read_count)
+    @spot = Spot { usual, latest: usual, inside_reads, outside_reads }
+  }
+
   edit spot = @spot else return false
 
   // Reads that stop on both sides at once, as at the end of a log, don't show that anything moved.
@@ -140,11 +146,12 @@ fn Parking.steady_reading(
   Reading.mean(@windows[..3])
 }
 
-// Returns these signals as they'd be with no noise and no disturbance, if the item is parked.
-pub fn Parking.usual_signals(self, signals: Signals) -> Signals? {
-  usual = (try @spot).usual
+// Returns the item's signals as they'd be with no noise and no disturbance, if it's parked. Reads
+// since then aren't counted, since a disturbance may have made them.
+pub fn Parking.usual_signals(self) -> Signals? {
+  spot = try @spot
   Signals {
-    inside: signals.inside.held_at(usual.inside),
-    outside: signals.outside.held_at(usual.outside),
+    inside: Signal.held_at(spot.usual.inside, spot.inside_reads),
+    outside: Signal.held_at(spot.usual.outside, spot.outside_reads),
   }
 }

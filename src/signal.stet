@@ -52,12 +52,15 @@ pub fn Signal.level(self) -> Decibels? {
   all.level()
 }
 
-// Returns this signal as if each step of the window had heard this level, or silence.
-pub fn Signal.held_at(self, level: Decibels?) -> Signal {
-  claim result.read_count == @read_count
+// Returns a signal in which each step of the window has heard this level, or silence.
+pub fn Signal.held_at(level: Decibels?, read_count: Size) -> Signal {
+  claim result.read_count == read_count
 
-  Signal { ..self, steps: [Average.of(level); steps_in_window] }
+  Signal { steps: [Average.of(level); steps_in_window], read_count }
 }
+
+// Stops counting the reads after the first `count`.
+pub fn Signal.discount_after(edit self, count: Size) { @read_count = min(@read_count, count) }
 
 pub fn Signal.start_step(edit self) {
   for index in reverse 1..steps_in_window { @steps[index] = @steps[index - 1] }

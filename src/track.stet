@@ -69,9 +69,15 @@ pub type Track {
   place: Place = :unknown,
   undisturbed: Place = :unknown,  // What `place` would be with no disturbance since it was parked.
   pub readonly crossed_to: Side? = none,  // Where the latest crossing took it.
+  // By side. `signals` doesn't count those of a disturbance that's over.
+  reads: [Size; 2] = [0, 0],
   pub readonly first_heard: Moment,
   pub readonly last_heard: Moment,
 }
+  claim every side: Side { @signals.on(side).read_count <= @reads_on(side) }
+  claim if @parking.usual_signals() is some(usual) {
+    every side: Side { usual.on(side).read_count <= @reads_on(side) }
+  }
 
 // Whether the track is ready for the step that ends `now`, because it hasn't missed any.
 pub spec fn Track.is_ready(self, now: Moment, tuning: Tuning) -> Bool {
@@ -97,7 +103,7 @@ pub fn Track.new(now: Moment) -> Track {
   Track { first_heard: now, last_heard: now }
 }
 
-pub fn Track.reads_on(self, side: Side) -> Size { @signals.on(side).read_count }
+pub fn Track.reads_on(self, side: Side) -> Size { @reads[Int(side)] }
 
 pub fn Track.hear(edit self, now: Moment, side: Side, strength: Strength) {
   claim @reads_on(side) == (old self).reads_on(side) + 1
@@ -106,6 +112,7 @@ pub fn Track.hear(edit self, now: Moment, side: Side, strength: Strength) {
   claim every tuning: Tuning { @is_ready(now, tuning) == (old self).is_ready(now, tuning) }
 
   @signals.on(side).hear(strength)
+  @reads[Int(side)] += 1
   @last_heard = now
 }
 
@@ -150,12 +157,11 @@ spec fn is_dated(found: Passage?, now: Moment, tuning: Tuning) -> Bool {
 }
 
 fn Track.advance(edit self, now: Moment, tuning: Tuning) -> Passage? {
-  claim if result is not none { is_heard_enough(@signals) }
-  claim @signals == old @signals
+  claim if result is not none { @reads_on(:inside) >= 2 and @reads_on(:outside) >= 2 }
 
   is_settling = @undisturbed is :crossing(_, _)
   is_disturbed = @parking.end_step(@signals, is_settling, tuning.margin)
-  usual = @parking.usual_signals(@signals) else {
+  usual = @parking.usual_signals() else {
     passage = @place.advance(@signals, now, tuning)
     @undisturbed = @place
     return passage
@@ -167,6 +173,10 @@ fn Track.advance(edit self, now: Moment, tuning: Tuning) -> Passage? {
     @place.advance_without_crossing(@signals, now, tuning)
   } else {
     @place = @undisturbed
+  }
+
+  if not is_disturbed {
+    for side in Side.all { @signals.on(side).discount_after(usual.on(side).read_count) }
   }
 
   passage

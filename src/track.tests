@@ -116,6 +116,16 @@ test "a disturbance doesn't undo a crossing that's still settling" {
   expect passages(spells, Tuning { settle: each(5s, 20s) }) == [(2250ms, :outside)]
 }
 
+test "a reflection doesn't back up a stray read from before the item was parked" {
+  // The inside antenna has the first turn, and doesn't hear the tag again until the reflection.
+  crossings = count_crossings((side, step) => match side {
+    :inside => step == 0 or step == 21
+    :outside => step >= 2
+  })
+
+  expect crossings == 0
+}
+
 test "an item that pauses beyond the door may still turn back" {
   expect sides([near_inside(2), near_outside(5), near_inside(2)]) == []
 }

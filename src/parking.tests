@@ -1,0 +1,144 @@
+// Rules 8 and 9, with any options, signals that waver, and changes that come at any step.
+import random
+import ./reads { Side, Strength }
+import ./track { Passage, Track, Tuning }
+
+type Level = Int where -80 <= it <= -35
+type Steps = Int where 1 <= it <= 120
+
+data Options { strong: Level, margin_tenths: MarginTenths, settle_ms: SettleMs }
+type MarginTenths = Int where 5 <= it <= 200
+type SettleMs = Int where 1000 <= it <= 30_000
+
+fn Options.tuning(self) -> Tuning {
+  Tuning {
+    strong: Decibels(@strong),
+    margin: Decibels.units(@margin_tenths * 10),
+    settle: Duration.from_ms(@settle_ms),
+  }
+}
+
+// So many steps in which each side hears the tag at about this level, or doesn't hear it.
+data Stretch { steps: Steps, inside: Level?, outside: Level? }
+
+fn Stretch.on(self, side: Side) -> Level? {
+  if side is :inside { @inside } else { @outside }
+}
+
+fn Stretch.with_level(self, side: Side, level: Level?) -> Stretch {
+  match side {
+    :inside => Stretch { ..self, inside: level }
+    :outside => Stretch { ..self, outside: level }
+  }
+}
+
+// One side's signal goes through these levels, and is then back for `steps_after` more than 2s.
+data Disturbance { side: Side, levels: Few<(Level?, Steps)>, steps_after: Steps }
+type Few<T> = List<T> where it.size <= 4
+
+// The first signals to hold steady are taken for the item's own (README.md, "The limit"). So an
+// item either arrives too quickly to be parked on the way, or by a move that changes both of its
+// signals.
+type Arrival =
+  | quickly(Brief)
+  | from_spot(steps: Steps, inside_is_nearer: Bool, outside_is_nearer: Bool)
+
+type Brief = Few<(Moments, Level?, Level?)>
+type Moments = Int where 1 <= it <= 2
+
+// How an item arrives, then where it's parked and how that's disturbed, and then whatever
+// else is heard.
+data Story {
+  arrival: Arrival,
+  spot: Stretch,
+  disturbances: Few<Disturbance>,
+  departure: Few<Stretch>,
+}
+  where spot.inside is not none or spot.outside is not none  // Or it isn't at the door at all.
+
+fn Arrival.stretches(self, spot: Stretch) -> List<Stretch> {
+  match self {
+    :quickly(levels) => levels.map(((steps, inside, outside)) => Stretch { steps, inside, outside })
+    :from_spot(steps, inside_is_nearer, outside_is_nearer) => [
+      Stretch {
+        steps,
+        inside: far_from(spot.inside, inside_is_nearer),
+        outside: far_from(spot.outside, outside_is_nearer),
+      },
+    ]
+  }
+}
+
+fn far_from(level: Level?, is_nearer: Bool) -> Level? {
+  heard = level else return if is_nearer { -40 } else { -70 }
+  Level.of(if is_nearer { heard + 20 } else { heard - 20 })
+}
+
+// Returns all that comes before the departure, with the disturbances or without them.
+fn Story.stay(self, is_disturbed: Bool) -> List<Stretch> {
+  var stretches = @arrival.stretches(@spot) + [Stretch { ..@spot, steps: 20 }, @spot]
+  for disturbance in @disturbances {
+    for (level, steps) in disturbance.levels {
+      calm = Stretch { ..@spot, steps }
+      stretches.push(if is_disturbed { calm.with_level(disturbance.side, level) } else { calm })
+    }
+
+    stretches.push(Stretch { ..@spot, steps: 8 })
+    stretches.push(Stretch { ..@spot, steps: disturbance.steps_after })
+  }
+
+  stretches
+}
+
+// Plays the stretches, and then silence. Each read is off by up to an eighth of the margin.
+fn passages(stretches: [Stretch], tuning: Tuning, seed: Int) -> List<Passage> {
+  var now = Moment.epoch(), rng = random.new(seed), found = List<Passage>()
+  var track = Track.new(now)
+  most = (tuning.margin.units - 1) / 8
+  silence = Stretch { steps: 120, inside: none, outside: none }
+  for stretch in stretches + [silence, silence, silence] {
+    for _ in 0..stretch.steps {
+      for side in Side.all {
+        noise = Decibels.units(rng.below(2 * most + 1) - most)
+        if stretch.on(side) is some(level) { track.hear(now, side, Decibels(level) + noise) }
+      }
+
+      if track.end_step(now, tuning) is some(passage) { found.push(passage) }
+      now += signal.step
+    }
+  }
+
+  found
+}
+
+test "a reflection that has passed doesn't back up a stray read when the item moves off" {
+  parked = Stretch { steps: 21, inside: -50, outside: none }
+  stretches = [
+    Stretch { steps: 2, inside: none, outside: none },
+    Stretch { steps: 1, inside: none, outside: -50 },
+    parked,
+    Stretch { ..parked, steps: 1, outside: -50 },
+    Stretch { ..parked, steps: 9 },
+    Stretch { steps: 13, inside: -35, outside: none },
+    Stretch { steps: 8, inside: -35, outside: -70 },
+  ]
+
+  expect passages(stretches, Tuning { settle: 10s }, seed: 0) == []
+}
+
+test "a disturbance of parked linen changes no crossing, then or later" (
+  story: Story,
+  options: Options,
+  seed: u8,
+) {
+  tuning = options.tuning()
+  (disturbed, calm) = (story.stay(is_disturbed: true), story.stay(is_disturbed: false))
+  expect passages(disturbed + story.departure, tuning, seed)
+    == passages(calm + story.departure, tuning, seed)
+
+  // The log may also end before the last one has passed.
+  if not story.disturbances.is_empty() {
+    end = calm.size - 2
+    expect passages(disturbed[..end], tuning, seed) == passages(calm[..end], tuning, seed)
+  }
+}
