@@ -5,11 +5,11 @@ import system
 import ./filter { Filter, Settings }
 import ./inventory { Inventory }
 import ./ledger { Event }
-import ./reads { Strength }
+import ./reads { Margin, Strength }
 import ./report
 import ./rows { BadHeader, BadLine }
 import ./sorter { TooLate }
-import ./track { Margin, Tuning, Wait }
+import ./track { Tuning, Wait }
 
 const defaults = Tuning {}
 

@@ -2,15 +2,31 @@
 //
 // An item that moves changes both of its signals, but a person or a reflection changes only one. So
 // an item is parked from when both have held steady, until both have changed at the same time.
-import ./reads { Decibels }
+import ./reads { Decibels, Margin, Side }
 import ./signal { Average, Signal, Signals, steps_in_window }
 
 // The two sides' levels at the same time. A side that's silent has none.
 data Reading { inside: Decibels? = none, outside: Decibels? = none }
 
 fn Reading.mean(readings: [Reading]) -> Reading {
+  claim every side: Side {
+    every mark: Decibels? {
+      every margin: Margin {
+        if readings.size == 3
+            and every reading in readings { is_close(reading.on(side), mark, margin) } {
+          is_close(result.on(side), mark, margin)
+        }
+      }
+    }
+  }
+
   var inside = Average {}, outside = Average {}
-  for reading in readings {
+  for at, reading in readings {
+    invariant inside.count == readings[..at].count(each => each.inside is not none)
+    invariant outside.count == readings[..at].count(each => each.outside is not none)
+    invariant inside.total.units == readings[..at].sum(each => each.inside?.units else 0)
+    invariant outside.total.units == readings[..at].sum(each => each.outside?.units else 0)
+
     inside = inside.plus(Average.of(reading.inside))
     outside = outside.plus(Average.of(reading.outside))
   }
@@ -21,7 +37,7 @@ fn Reading.mean(readings: [Reading]) -> Reading {
 fn Reading.count_heard(self) -> Int { [@inside, @outside].count(level => level is not none) }
 
 // Whether neither side hears the tag clearly better.
-fn Reading.is_even(self, margin: Decibels) -> Bool { gap(@inside, @outside, margin) < margin }
+fn Reading.is_even(self, margin: Margin) -> Bool { gap(@inside, @outside, margin) < margin }
 
 // How far the steadier side has changed.
 fn Reading.lesser_gap(self, other: Reading, to_silence: Decibels) -> Decibels {
@@ -36,7 +52,7 @@ fn Reading.count_changes(self, other: Reading, least: Decibels) -> Int {
 
 // Whether two readings differ only by noise, which may shift one side a little but seldom both.
 // At least one side has to be heard, and to hold steady.
-fn Reading.is_like(self, other: Reading, margin: Decibels) -> Bool {
+fn Reading.is_like(self, other: Reading, margin: Margin) -> Bool {
   @count_changes(other, half(margin)) < @count_heard() and @count_changes(other, margin) == 0
 }
 
@@ -64,7 +80,7 @@ type Spot {
 
 // A disturbance may stay, as when a steel cart is left by the door, and another may come on top of
 // it. But in the doorway, one side's change is as likely to be part of a slow crossing.
-fn Spot.note_steady(edit self, reading: Reading, margin: Decibels) {
+fn Spot.note_steady(edit self, reading: Reading, margin: Margin) {
   is_in_doorway = @usual.is_even(margin) or reading.is_even(margin)
   if reading.count_changes(@usual, half(margin)) == 1 and not is_in_doorway { @latest = reading }
 }
@@ -74,14 +90,21 @@ const setting_off_steps = 16
 
 // How far both signals have to change for that to be evidence of motion. It's less for an item that
 // may be setting off from the doorway, since the new side's signal then has little left to gain.
-fn Spot.slack(self, margin: Decibels) -> Decibels {
+fn Spot.slack(self, margin: Margin) -> Decibels {
   is_setting_off = @latest.is_even(margin) and @steps_changed <= setting_off_steps
   if is_setting_off { half(half(margin)) } else { half(margin) }
 }
 
 // Adds up how far both signals are beyond the slack, and returns whether the item has left. That
 // takes at least two steps, or four if one of the changes is a silence, since antennas take turns.
-fn Spot.has_left(edit self, heard: Reading, margin: Decibels) -> Bool {
+fn Spot.has_left(edit self, heard: Reading, margin: Margin) -> Bool {
+  claim self == Spot { ..old self, steps_changed: @steps_changed, motion: @motion }
+  claim every side: Side {
+    if (old self).is_held_by(side, margin) and is_close(heard.on(side), @usual.on(side), margin) {
+      @motion == 0 and not result
+    }
+  }
+
   if heard.count_changes(@latest, half(margin)) == 0 {
     @steps_changed = 0
     @motion = 0
@@ -101,11 +124,65 @@ pub type Parking {
   spot: Spot? = none,
 }
 
+spec fn Reading.on(self, side: Side) -> Decibels? {
+  if side is :inside { @inside } else { @outside }
+}
+
+// Whether two levels are less than a quarter of the margin apart, or are both silence.
+spec fn is_close(first: Decibels?, second: Decibels?, margin: Margin) -> Bool {
+  match (first, second) {
+    (some(one), some(other)) => (one.units - other.units).abs() * 4 < margin.units
+    (none, none) => true
+    else => false
+  }
+}
+
+// Whether the item is parked, with no sign of moving, and this side has kept to its usual level.
+pub spec fn Parking.is_held_by(self, side: Side, margin: Margin) -> Bool {
+  spot = @spot else return false
+  spot.is_held_by(side, margin)
+    and is_close(@windows[0].on(side), spot.usual.on(side), margin)
+    and is_close(@windows[1].on(side), spot.usual.on(side), margin)
+}
+
+spec fn Spot.is_held_by(self, side: Side, margin: Margin) -> Bool {
+  @motion == 0
+    and is_close(@latest.on(side), @usual.on(side), margin)
+    and (@latest == @usual or not @latest.is_even(margin))
+}
+
+// Whether the item is parked, and this side hears it at its usual level.
+pub spec fn Parking.is_usual(self, signals: Signals, side: Side, margin: Margin) -> Bool {
+  @spot is some(spot) and is_close(signals.on(side).level(), spot.usual.on(side), margin)
+}
+
+// Whether both sides do, and the tag is heard at all.
+pub spec fn Parking.is_back(self, signals: Signals, margin: Margin) -> Bool {
+  @is_usual(signals, :inside, margin)
+    and @is_usual(signals, :outside, margin)
+    and (signals.inside.level() is not none or signals.outside.level() is not none)
+}
+
+// Whether the item is parked, and nothing is remembered of any change since.
+pub spec fn Parking.is_as_it_was(self) -> Bool {
+  @spot is some(spot) and spot == Spot { ..spot, latest: spot.usual, steps_changed: 0, motion: 0 }
+}
+
 pub fn Parking.new() -> Parking { Parking {} }
 
 // Returns whether the item is parked with other signals than its usual ones. One whose crossing is
 // still settling may only have paused, so it's taken to move as soon as both of its signals change.
-pub fn Parking.end_step(edit self, signals: Signals, is_settling: Bool, margin: Decibels) -> Bool {
+pub fn Parking.end_step(edit self, signals: Signals, is_settling: Bool, margin: Margin) -> Bool {
+  // While one side keeps to its usual level, the item stays parked, whatever the other side hears.
+  claim every side: Side {
+    if (old self).is_held_by(side, margin) and (old self).is_usual(signals, side, margin) {
+      @is_held_by(side, margin) and @usual_signals() == (old self).usual_signals()
+    }
+  }
+
+  // Once both sides are back, the disturbance is over.
+  claim if (old self).is_back(signals, margin) { not result and @is_as_it_was() }
+
   heard = Reading { inside: signals.inside.level(), outside: signals.outside.level() }
   steady = @steady_reading(heard, is_settling, margin)
   if @spot is none and steady is some(usual) {
@@ -134,8 +211,22 @@ fn Parking.steady_reading(
   edit self,
   heard: Reading,
   is_settling: Bool,
-  margin: Decibels,
+  margin: Margin,
 ) -> Reading? {
+  claim @spot == old @spot
+  claim every side: Side {
+    if (old self).is_held_by(side, margin)
+        and @spot is some(spot)
+        and is_close(heard.on(side), spot.usual.on(side), margin) {
+      @is_held_by(side, margin)
+        and if result is some(steady) {
+          is_close(steady.on(side), spot.usual.on(side), margin)
+        } else {
+          true
+        }
+    }
+  }
+
   @steps += 1
   if @steps % steps_in_window != 0 { return none }
   @windows = [heard, @windows[0], @windows[1], @windows[2]]

@@ -17,6 +17,9 @@ pub type Decibels = Decimal(2)
 // A signal's strength in dBm. Real tags come in between about -90 and -30.
 pub type Strength = Decibels where -150 <= it <= 0
 
+// The least difference in strength that isn't noise.
+pub type Margin = Decibels where 0 < it <= 150, "must be more than 0, and at most 150"
+
 // The name of a door, a tag or a type of linen.
 pub type Name = Text where not it.is_empty(), "can't be blank"
 

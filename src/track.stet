@@ -6,10 +6,9 @@
 // While an item is parked, it's judged by its usual signals and not by those that are heard, so a
 // disturbance can neither make it cross nor leave a trace.
 import ./parking { Parking }
-import ./reads { Decibels, Side, Strength }
+import ./reads { Decibels, Margin, Side, Strength }
 import ./signal { Average, Signals, end_of_time }
 
-pub type Margin = Decibels where 0 < it <= 150, "must be more than 0, and at most 150"
 pub type Wait = Duration where 1s <= it <= 1h, "must be from 1s to 1h"
 
 pub data Tuning {
