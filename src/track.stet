@@ -5,6 +5,8 @@
 //
 // While an item is parked, it's judged by its usual signals and not by those that are heard, so a
 // disturbance can neither make it cross nor leave a trace.
+part disturbance
+
 import ./parking { Parking }
 import ./reads { Decibels, Margin, Side, Strength }
 import ./signal { Average, Signals, end_of_time }
@@ -107,7 +109,7 @@ pub fn Track.reads_on(self, side: Side) -> Size { @reads[Int(side)] }
 pub fn Track.hear(edit self, now: Moment, side: Side, strength: Strength) {
   claim @reads_on(side) == (old self).reads_on(side) + 1
   claim @reads_on(side.opposite()) == (old self).reads_on(side.opposite())
-  claim @crossed_to == old @crossed_to
+  claim self == Track { ..old self, signals: @signals, reads: @reads, last_heard: now }
   claim every tuning: Tuning { @is_ready(now, tuning) == (old self).is_ready(now, tuning) }
 
   @signals.on(side).hear(strength)
@@ -130,6 +132,32 @@ pub fn Track.end_step(edit self, now: Moment, tuning: Tuning) -> Passage? {
   claim match result {
     some(passage) => passage.to != old @crossed_to and @crossed_to == passage.to
     none => @crossed_to == old @crossed_to
+  }
+
+  // While one signal holds, linen that's at rest gives no crossing, whatever the other does. Each
+  // of these claims leaves the track as it found it, so it covers a disturbance of any length.
+  claim every side: Side {
+    if (old self).is_steady_on(side, tuning) and (old self).is_at_rest(tuning) {
+      result is none and @is_held_by(side, tuning) and @is_at_rest(tuning)
+    }
+  }
+
+  // Nor is a crossing that's still settling lost, added or moved in time. It's judged by the usual
+  // signals, and nothing that's been heard since has any part in that.
+  claim every side: Side {
+    if (old self).is_steady_on(side, tuning) and now > @first_heard {
+      @is_held_by(side, tuning)
+        and @parking.usual_signals() == (old @parking).usual_signals()
+        and @parking.usual_signals() is some(usual)
+        and (old @undisturbed).after_step(usual, now, tuning) is (calm, passage)
+        and @undisturbed == calm
+        and result == if passage?.to == old @crossed_to { none } else { passage }
+    }
+  }
+
+  // Once both signals are back, the item is where it would have been, and no nearer to leaving.
+  claim if (old @parking).is_back(old @signals, tuning.margin) and now > @first_heard {
+    @place == @undisturbed and @parking.is_as_it_was()
   }
 
   // The first step may have been too short for both antennas to have had a turn.
@@ -157,6 +185,29 @@ spec fn is_dated(found: Passage?, now: Moment, tuning: Tuning) -> Bool {
 
 fn Track.advance(edit self, now: Moment, tuning: Tuning) -> Passage? {
   claim if result is not none { @reads_on(:inside) >= 2 and @reads_on(:outside) >= 2 }
+
+  claim if (old self).is_ready(now, tuning) and now < end_of_time {
+    @is_ready(now + signal.step, tuning) and is_dated(result, now, tuning)
+  }
+
+  claim every side: Side {
+    if (old self).is_steady_on(side, tuning) and (old self).is_at_rest(tuning) {
+      result is none and @is_at_rest(tuning)
+    }
+  }
+
+  claim every side: Side {
+    if (old self).is_steady_on(side, tuning) {
+      @is_held_by(side, tuning)
+        and @parking.usual_signals() == (old @parking).usual_signals()
+        and @parking.usual_signals() is some(usual)
+        and (@undisturbed, result) == (old @undisturbed).after_step(usual, now, tuning)
+    }
+  }
+
+  claim if (old @parking).is_back(old @signals, tuning.margin) {
+    @place == @undisturbed and @parking.is_as_it_was()
+  }
 
   is_settling = @undisturbed is :crossing(_, _)
   is_disturbed = @parking.end_step(@signals, is_settling, tuning.margin)
@@ -197,6 +248,10 @@ fn Place.advance(edit self, signals: Signals, now: Moment, tuning: Tuning) -> Pa
   claim if result is not none { is_heard_enough(signals) }
   claim if (old self).is_ready(now, tuning) and now < end_of_time {
     @is_ready(now + signal.step, tuning) and is_dated(result, now, tuning)
+  }
+
+  claim if (old self).is_at_rest(signals, tuning) {
+    result is none and @is_at_rest(signals, tuning)
   }
 
   self = @next(signals, now, tuning)

@@ -1,3 +1,5 @@
+import random
+
 // A spell in which each side hears the tag at a steady strength, or doesn't hear it.
 data Spell { seconds: Int, inside: Strength? = none, outside: Strength? = none }
 
@@ -286,4 +288,29 @@ test "linen that's parked by either antenna crosses once, on time, after any dis
   expect sides(parked + [near(home, 2).with_level(home, -42)]) == []
   expect passages(parked + [near(home.opposite(), 2)])
     == [(1s * (stood + lasted + waited) + 250ms, home.opposite())]
+}
+
+// The claims about disturbances would say nothing if no real track met their conditions.
+test "five seconds at a spot meet the conditions of the claims about parked linen" (
+  spot: Spot,
+  seed: u8,
+) {
+  tuning = Tuning {}
+  still = spot.spell(5)
+  var now = Moment.epoch(), rng = random.new(seed)
+  var track = Track.new(now)
+  for step in 0..40 {
+    for (side, level) in [(Side.inside, still.inside), (Side.outside, still.outside)] {
+      noise = Decibels.units(rng.below(141) - 70)
+      if level is some(strength) { track.hear(now, side, strength + noise) }
+    }
+
+    if step >= 20 {
+      claim track.is_steady_on(:inside, tuning) and track.is_steady_on(:outside, tuning)
+      claim track.is_at_rest(tuning)
+    }
+
+    _ = track.end_step(now, tuning)
+    now += signal.step
+  }
 }
