@@ -1,8 +1,8 @@
 import json
 import random
 import ./doorway { Conditions, Route, reads_along }
-import ./helpers { walk_through }
-import ./reads { Side }
+import ./helpers { start, walk_through }
+import ./reads { Decibels, Side }
 import ./report
 
 fn new_filter() -> Filter {
@@ -100,4 +100,55 @@ test "each crossing is printed in one cartload, whose counts match its lines" (t
 
   made = trips.map(trip => "{trip.tag} {if trip.from is :inside { "exit" } else { "entry" }}")
   expect load.is_empty() and printed.sorted() == made.sorted()
+}
+
+type Level = Int where -70 <= it <= -40
+type Quarters = Int where 0 <= it <= 24
+type Millis = Int where 1000 <= it <= 8000
+
+// After a pause, a door hears a tag for so many quarters of a second. Its reads may be behind.
+data Burst {
+  pause: Few,
+  quarters: Quarters,
+  behind: Few,
+  tag: Few,
+  inside: Level?,
+  outside: Level?,
+}
+
+fn reads_of(bursts: [Burst]) -> List<Read> {
+  var reads = List<Read>(), time = start()
+  for burst in bursts {
+    time += 700ms * burst.pause
+    for _ in 0..burst.quarters {
+      for (side, level) in [(Side.inside, burst.inside), (Side.outside, burst.outside)] {
+        strength = Decibels(level else continue)
+        (door, tag) = ("{burst.tag / 2}", "{burst.tag % 2}")
+        reads.push(Read { time: time - 1s * burst.behind, door, side, tag, strength })
+      }
+
+      time += 250ms
+    }
+  }
+
+  reads
+}
+
+// The filter's claims only cover the calls that return, so this also looks for a panic or a hang.
+test "reads that are shuffled give the cartloads that they would in order" (
+  bursts: List<Burst>,
+  settle: Millis,
+  silence: Millis,
+  cart_gap: Few,
+) {
+  tuning = Tuning { settle: 1ms * settle, silence: 1ms * silence }
+  settings = Settings { max_delay: 3s, tuning, cart_gap: 1s * cart_gap, explains: true }
+  reads = reads_of(bursts)
+  outputs = [reads, reads.sorted_by(read => read.time)].map(log => {
+    var filter = Filter.new(settings, Inventory.new()), events = List<Event>()
+    for read in log { events.append(filter.add(read)) }
+    (events + filter.finish()).flat_map(event => report.lines_of(event)).sorted()
+  })
+
+  expect outputs[0] == outputs[1]
 }

@@ -310,7 +310,8 @@ test "five seconds at a spot meet the conditions of the claims about parked line
       claim track.is_at_rest(tuning)
     }
 
-    _ = track.end_step(now, tuning)
+    passage = track.end_step(now, tuning)
+    expect passage is none
     now += signal.step
   }
 }
