@@ -136,6 +136,11 @@ fn Detector.end_step(edit self) -> Findings {
   claim @now == old @now + step
   claim every crossing in result.crossings { crossing.time == (old self).next_crossing_time() }
 
+  claim every key, track in old @tracks {
+    result.crossings.count(crossing => crossing.key() == key)
+      == if track.next_passage(old @now, @tuning) is none { 0 } else { 1 }
+  }
+
   var crossings = step_tracks(edit @tracks, @now, @tuning)
   var visits = List<Visit>()
   for (door, tag), track in @tracks {
