@@ -160,6 +160,10 @@ fn step_tracks(
   now: Moment,
   tuning: Tuning,
 ) -> List<Crossing> {
+  proved require now < end_of_time and every _, track in tracks { track.is_ready(now, tuning) }
+  claim every _, track in tracks { track.is_ready(now + step, tuning) }
+  claim every crossing in result { crossing.time == now - tuning.delay() }
+
   // There's one crossing for each track that confirms one, and it goes the way that the track says.
   claim every key, track in old tracks {
     result.count(crossing => crossing.key() == key)

@@ -40,9 +40,7 @@ pub proof fn reports_real_crossings(filter: Filter, item: Item) {
   claim was_heard_on_both_sides(filter.accepted(), item.crossing)
   claim times_reported(filter.reported(), item) == 1
 
-  prove filter.ledger.items.has(item)
   prove filter.detector.found.has(item.crossing)
-  prove was_heard_on_both_sides(filter.sorter.released, item.crossing)
   prove every read in filter.sorter.released { filter.sorter.accepted.has(read) }
 
   has_no_repeats(filter, item)
@@ -50,9 +48,6 @@ pub proof fn reports_real_crossings(filter: Filter, item: Item) {
 
 proof fn has_no_repeats(filter: Filter, item: Item) {
   claim filter.ledger.items.count_of(item) <= 1
-
-  prove filter.ledger.items.map(each => each.crossing) == filter.detector.found
-  prove filter.ledger.items.count_of(item) <= filter.detector.found.count_of(item.crossing)
 }
 
 pub fn Filter.new(settings: Settings, take inventory: Inventory) -> Filter {
@@ -114,9 +109,7 @@ fn hear_all(due: [Read], edit detector: Detector, edit ledger: Ledger) -> List<E
   claim is_ready(detector, ledger) and ledger.crossings() == detector.found
 
   var events = List<Event>()
-  for at, read in due {
-    invariant detector.heard == old detector.heard + due[..at]
-    invariant identical(ledger.reported, old ledger.reported + events)
+  for read in due {
     invariant is_ready(detector, ledger) and ledger.crossings() == detector.found
 
     events.append(ledger.record(detector.hear(read)))

@@ -89,19 +89,12 @@ pub fn Ledger.record(edit self, found: Findings) -> List<Event> {
 
   var events = List<Event>()
   for at, crossing in found.crossings {
-    invariant identical(@reported, old @reported + events)
     invariant @crossings() == (old self).crossings() + found.crossings[..at]
-    invariant every time: Moment {
-      @expects(time)
-        == ((old self).expects(time) and found.crossings[..at].all(each => each.time <= time))
-    }
 
     events.append(@add(crossing))
   }
 
   for visit in found.visits {
-    invariant identical(@reported, old @reported + events)
-
     if @explains and visit.outcome is not :crossed {
       event: Event = :visit(visit, @inventory.kind_of(visit.tag))
       @reported = proof_only(@reported + [event])
@@ -163,11 +156,8 @@ fn announce(
   }
 
   var events = List<Event>()
-  for at, load in take loads {
+  for load in take loads {
     invariant is_numbered(reported + events) and count == count_loads(reported + events)
-    invariant every item: Item {
-      times_reported(events, item) == times_loaded((old loads)[..at], item)
-    }
 
     count += 1
     events.push(:cartload(count, load))

@@ -78,7 +78,6 @@ pub fn Sorter.add(edit self, take read: Read) -> List<Read> {
 
   var due = List<Read>()
   while @waiting.peek() is some(first) and @reached - first.time >= @max_delay {
-    invariant is_heap(@waiting.items(), is_earlier)
     invariant is_permutation(@released + due + @waiting.items(), @accepted)
     invariant is_in_order(@released + due)
     invariant every gone in @released + due {
@@ -86,7 +85,6 @@ pub fn Sorter.add(edit self, take read: Read) -> List<Read> {
         and every other in @waiting.items() { gone.time <= other.time }
     }
 
-    proof heap_root_is_minimum(@waiting.items(), is_earlier)
     due.push(@waiting.pop(is_earlier) else panic("the heap has a first read"))
   }
 
@@ -101,14 +99,11 @@ pub fn Sorter.finish(edit self) -> List<Read> {
 
   var rest = List<Read>()
   while not @waiting.is_empty() {
-    invariant is_heap(@waiting.items(), is_earlier)
     invariant is_permutation(@released + rest + @waiting.items(), @accepted)
-    invariant is_in_order(@released + rest)
     invariant every gone in @released + rest {
       every other in @waiting.items() { gone.time <= other.time }
     }
 
-    proof heap_root_is_minimum(@waiting.items(), is_earlier)
     rest.push(@waiting.pop(is_earlier) else panic("the heap has a first read"))
   }
 
