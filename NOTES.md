@@ -11,6 +11,8 @@ The spec is a short brief, so these are decisions that the owner may want to cha
   signal, so rules 2 and 8 clash. The crossing is held back until the item moves on, and is never
   reported if it goes back or the log ends first. At the simulated doorway, that's about 1 item in 25
   on such a cart.
+- **Is an antenna often blocked, or a reflection there, while a cart goes through?** Rule 2 doesn't hold
+  then. In a one-off survey, from a third to all of such a cart's items were missed or wrong.
 - **Can a return be missed while the door still hears the item?** It's taken not to be, since a blocked
   antenna gives the same reads, and would flag linen that only left once. So if an item does slip back
   unnoticed and leaves again, all in one visit, just its first exit is reported.
@@ -44,6 +46,8 @@ README.md says when linen counts as parked, and gives the limit of rules 8 and 9
   silence on both sides doesn't show that parked linen has moved.
 - A crossing's time is a multiple of 250 ms, and is about when the item passed the threshold. It may
   be late for an item that creeps through, and up to `--settle` off for one that leaves while disturbed.
+- The reads that a disturbance brings to parked linen don't count toward the two that each side needs,
+  unless the item leaves while it lasts.
 - Just after an item is first placed on a side, the other side's signal only has to rise by half the
   margin.
 - A read has to be within `--max-delay` of the latest time that two reads in a row have reached. So

@@ -43,6 +43,7 @@ these hold:
 - The new side's signal rose and the old side's faded, each by the margin. A person in front of an
   antenna, or a reflection, changes only one of them.
 - The item isn't still standing in the doorway, and each side has read it at least twice.
+- It doesn't go the same way as its last crossing in this visit to the door.
 - If it was parked, both of its signals have since changed at the same time.
 
 An item is *parked* once both of its signals have held steady, to about half the margin. That takes 3
@@ -57,6 +58,7 @@ did, the item is put on that side with no crossing. A move before that may be mi
 
 Two disturbances that begin together, one on each side, can look like a move. And a short move out of
 the doorway itself can look like a disturbance, so that crossing is reported when the item moves on.
+An item that goes through the door while one antenna is still disturbed is often missed or wrong.
 
 | Option | Default | Meaning |
 |-|-|-|
@@ -68,27 +70,54 @@ the doorway itself can look like a disturbance, so that crossing is reported whe
 | `--max-delay` | 2s | How far out of order a read may be |
 
 ## What's proved, and what's tested
-Proved, for any input:
+Proved, for any reads and options, from a parsed read to the lines that are printed:
 
-- A crossing is only found for a tag that was read on both sides of that door.
-- Grouping puts each crossing in exactly one cartload, with others of the same door and direction.
+- A crossing is only reported for a tag that was read on both sides of that door.
+- Each crossing that's found is printed once, in exactly one cartload, with others of the same door
+  and direction. Nothing else is in a cartload, and cartloads are numbered 1, 2, 3 and so on.
 - A cartload's count for each type is the number of its items of that type, and no tag is in it twice.
-- Of the crossings in the order they're found, an exit is flagged exactly when that tag's previous
-  one was an exit.
+- Crossings are found in order of time, and an exit is flagged exactly when that tag's previous
+  crossing was an exit. One visit's crossings alternate in direction.
+- Each of a cartload's items is within `--cart-gap` of the one before. Until the input ends, a
+  cartload is only closed when no later crossing could join it, or an item comes round again.
+- Each read is passed on once, in order of time. One is only refused as late if two earlier reads in a
+  row were later by more than `--max-delay`.
+- Each line of a log is blank, is the header, is used, gets a warning or stops the run. The exit code
+  isn't 0 after a warning.
 
-Only tested: parsing, putting reads and crossings in order of time, looking up types, where one
-cartload ends and the next begins, passing results from each stage to the next, and the printed lines.
+Proved of parked linen, at each step for which one side stays within a quarter of the margin (1.5 dB)
+of its usual level, as it has since the item was parked, and whatever the other side hears:
+
+- The item stays parked, and is judged by its usual signals alone. So one that's at rest gives no
+  crossing, and a crossing that's still settling comes as it would have.
+- Once both sides are back that close, the item is where it would have been with no disturbance.
+
+The proofs are about runs that don't panic or hang, and that's only tested. A few things that can't
+happen unless there's a bug are also checked as it runs, such as the clock passing the year 14,000.
+
+Only tested: opening the logs, splitting them into lines and parsing those, reading the inventory,
+passing each option to its stage, how soon a cartload is printed, `--explain`, the printed times, and
+the door and direction on a cartload's own line. So are when a visit ends, when an item becomes parked
+or leaves, and that a disturbance doesn't change a crossing that begins after it has passed. Those last
+are tried on generated places, options and disturbances, with signals that waver by an eighth of the
+margin.
 
 Telling a crossing from parked linen is a judgment about noisy signals, and is only tested, on a
-simulated doorway and never a real one. With 2.5 dB of noise, and 4 or 12 reads a second from each
-antenna, the tests find every item right on carts that hurry, creep, pause, park and turn back. It
-does worse with more noise or fewer reads. At one read a second, about one item in seven was wrong on
-a hurrying cart or one parked in the doorway itself. So try a real door with `--explain` first.
+simulated doorway and never a real one. With 2.5 dB of noise, the tests send 300 items on each of 16
+trips that hurry, creep, pause, park and turn back, and fail if more are wrong than these:
 
-That a disturbance of one side neither makes parked linen cross nor changes a later crossing is only
-tested too: on generated places and disturbances with no noise, and on noisy carts parked a meter from
-the threshold. Noise can make the steady side seem to change. In a one-off survey at 4 reads a second,
-up to 1 disturbed item in 200 was wrong there, and about 1 in 17 in the doorway itself.
+| Reads a second from each antenna | 2 | 4 | 12 |
+|-|-:|-:|-:|
+| Those 16 trips, of 4,800 items | 9 | 1 | 0 |
+| A cart that stops in the doorway and then parks 1.5 m beyond it, of 300 | 11 | 17 | 16 |
+| A cart that stops in the doorway and then goes back, of 300 | 69 | 72 | 82 |
+
+It does worse with more noise or fewer reads. At one read a second, about one item in seven was wrong
+on a hurrying cart or one parked in the doorway itself. So try a real door with `--explain` first.
+
+Real noise can take the steady side further than the proof allows. That's only tested, on noisy carts
+parked a meter from the threshold. In a one-off survey at 4 reads a second, up to 1 disturbed item in
+200 was wrong there, and about 1 in 17 in the doorway itself.
 
 It handles about 1.5 million reads a second. A log of 42 million took 14 MB, since memory grows with
 the number of tags and not with the number of reads.
