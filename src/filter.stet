@@ -64,6 +64,7 @@ pub fn Filter.new(settings: Settings, take inventory: Inventory) -> Filter {
 pub fn Filter.add(edit self, take read: Read) -> List<Event> uses nothing {
   proved require not @is_finished()
   claim not @is_finished()
+  claim never uses cartloads.Loader.finish  // That would close a cartload that could still grow.
   claim if succeeds {
     @accepted() == (old self).accepted() + [old read]
       and identical(@reported(), (old self).reported() + result)
