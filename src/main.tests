@@ -1,4 +1,6 @@
 // These tests run the real main on a simulated machine.
+import system { FakeDisk }
+import tasks
 import server/scenarios { CommandResult, run_command, start_command, write_file }
 import ./helpers { log_of, start, walk_through }
 import ./reads { Read, Strength }
@@ -102,6 +104,18 @@ test "each line that's skipped is reported, and the rest still count" with scena
         """,
     }
   })
+}
+
+// A log that's damaged by a crash may hold any number of zeros with no line break.
+test "a huge line isn't held in memory" with Fs, Disk, FileInfo, FileControl = FakeDisk.new() {
+  Fs.files["log"] = concat([log_of([]), List.filled(32 << 20, u8(0)), "\noops\n"])
+  skipped = tasks.isolated(limits: tasks.Limits { memory: 8 << 20 }, () => {
+    var filter =
+      Filter.new(Options { logs: [], items: none, explain: false }.settings(), Inventory.new())
+    read_log("log", "log", edit filter)
+  })
+
+  expect skipped == 2
 }
 
 test "a log that can't be read stops the run" with scenarios {
