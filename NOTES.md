@@ -57,7 +57,8 @@ README.md says when linen counts as parked, and gives the limit of rules 8 and 9
 - Cartloads are numbered from 1 as they're completed, so those that overlap may be out of time order.
 - Tags, doors, sides and types are compared exactly, apart from spaces around them. Column names may
   be in any case.
-- A row is one line, of at most 1 MiB. Blank lines are ignored, and an empty file is an empty log.
+- A row is one line, of at most 1 MiB with its line ending. Blank lines are ignored, and an empty file
+  is an empty log.
 - Any bad line in `--items`, or a tag that's listed with two types, stops the run.
 - A run that stops at an unusable log doesn't print the cartloads that were still open.
 - `--explain` gives one line for each visit to a door that had no crossing, when the visit ends. It's

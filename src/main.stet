@@ -1,6 +1,7 @@
 // The command: its options, its files and its exit codes.
 import cli
 import io
+import streams
 import system
 import ./filter { Filter, Settings }
 import ./inventory { Inventory }
@@ -62,16 +63,18 @@ fn print_event(event: Event) {
   for line in report.lines_of(event) { Console.print(line) }
 }
 
-// Calls `handle` with each line and its number. Whatever it fails with stops the run.
-fn each_line(path: Path?, name: Str, handle: fn([u8], Int) fails BadHeader | BadLine) {
-  var number = 0
-  io.reader_or_stdin(path).each_line(line => {
-    number += 1
-    handle(line, number)
-  }) catch failure {
+const max_line_bytes = 1 << 20  // With its line ending.
+const too_long = "the line is longer than 1 MiB"
+const byte_order_mark = "\u{feff}"
+
+// Calls `handle` with each line, or none for one that's too long to keep, and its number. Whatever
+// it fails with stops the run.
+fn each_line(path: Path?, name: Str, handle: fn([u8]?, Int) fails BadHeader | BadLine) {
+  var lines = streams.LineReader.new(max_line_bytes)
+  split_lines(io.reader_or_stdin(path), edit lines, handle) catch failure {
     message = match failure {
-      BadHeader(bad) => "{name}:{number}: {bad.message}"
-      BadLine(bad) => "{name}:{number}: {bad.message}"
+      BadHeader(bad) => "{name}:{lines.number}: {bad.message}"
+      BadLine(bad) => "{name}:{lines.number}: {bad.message}"
       io.Error(error) => "{error}"
     }
 
@@ -79,11 +82,32 @@ fn each_line(path: Path?, name: Str, handle: fn([u8], Int) fails BadHeader | Bad
   }
 }
 
+fn split_lines(
+  take input: io.Reader,
+  edit lines: streams.LineReader,
+  handle: fn([u8]?, Int) fails BadHeader | BadLine,
+) {
+  loop {
+    has_line = lines.next(() => input.next()) catch streams.LineTooLong(_) {
+      if lines.number == 1 { fail BadHeader { message: too_long } }
+      handle(none, lines.number)
+      continue
+    }
+
+    if not has_line { return }
+    line = lines.line()
+    is_marked = lines.number == 1 and line.starts_with(byte_order_mark)
+    handle(if is_marked { line[byte_order_mark.size..] } else { line }, lines.number)
+  }
+}
+
 // Unlike a log, this has to be right in every line, and it's read before anything is printed.
 fn read_inventory(file: cli.File?) -> Inventory {
   var items = Inventory.new(), parser = inventory.Parser.new()
   if file is some(named) {
-    each_line(named.path(), named.text(), (line, _) => parser.parse_into(line, edit items))
+    each_line(named.path(), named.text(), (line, _) => {
+      parser.parse_into(line else fail BadLine { message: too_long }, edit items)
+    })
   }
 
   items
@@ -113,18 +137,19 @@ fn read_log(path: Path?, name: Str, edit filter: Filter) -> Int {
 }
 
 // Returns why the line was skipped, if it was.
-fn read_line(line: [u8], edit parser: reads.Parser, edit filter: Filter) -> Text? {
+fn read_line(kept: [u8]?, edit parser: reads.Parser, edit filter: Filter) -> Text? {
   proved require not filter.is_finished()
   claim not filter.is_finished()
 
   // Unless it's reported as skipped, a line is blank, is the header, or is a read that the filter
   // has.
   claim if succeeds and result is none {
-    rows.is_blank(line)
-      or (not (old parser).has_header() and parser.has_header())
-      or any reads.Parser.parse(_, parsed) returned some(read) {
-        parsed == line and filter.accepted() == (old filter).accepted() + [read]
-      }
+    kept is some(text)
+      and (rows.is_blank(text)
+        or (not (old parser).has_header() and parser.has_header())
+        or any reads.Parser.parse(_, parsed) returned some(read) {
+          parsed == text and filter.accepted() == (old filter).accepted() + [read]
+        })
   }
 
   // What the filter returns is printed, once.
@@ -133,6 +158,7 @@ fn read_line(line: [u8], edit parser: reads.Parser, edit filter: Filter) -> Text
     any print_all(printed) returned _ { identical(printed, events) }
   }
 
+  line = kept else return too_long
   read = try (parser.parse(line) catch BadLine(bad) { return bad.message })
   events = filter.add(read) catch TooLate(late) {
     return "it's {late.by} out of order, which is more than --max-delay"

@@ -46,6 +46,7 @@ test "a log comes from standard input or from files, and a crossing may span two
     expect run_command("first second") == expected
     expect run_command("first -", input: log_of(one_exit()[8..])) == expected
     expect run_command("", input: "\u{feff}" + log_of(one_exit()).replace("\n", "\r\n")) == expected
+    expect run_command("", input: "\u{feff}\n" + log_of(one_exit())) == expected
     expect run_command("", input: "") == CommandResult {}
   })
 }
@@ -116,6 +117,32 @@ test "a huge line isn't held in memory" with Fs, Disk, FileInfo, FileControl = F
   })
 
   expect skipped == 2
+}
+
+test "a line that's too long is skipped in a log, but not as a header or in --items"
+    with scenarios {
+  with_tool(() => {
+    long = "x".repeat(1 << 20) + "\n"
+    write_file("log", log_of(one_exit()).replace("rssi\n", "rssi\n{long}") + "oops")
+    expect run_command("log") == CommandResult {
+      exit_code: 1,
+      stdout: one_exit_output(),
+      stderr: """
+        linen: log:2: skipped: the line is longer than 1 MiB
+        linen: log:19: skipped: expected 5 cells, but found 1
+        linen: skipped 2 lines
+
+        """,
+    }
+
+    write_file("log", long)
+    expect run_command("log")
+      == CommandResult { exit_code: 2, stderr: "linen: log:1: the line is longer than 1 MiB\n" }
+
+    write_file("items", "tag,type\n{long}")
+    expect run_command("--items items log")
+      == CommandResult { exit_code: 2, stderr: "linen: items:2: the line is longer than 1 MiB\n" }
+  })
 }
 
 test "a log that can't be read stops the run" with scenarios {
