@@ -3,7 +3,7 @@ import system { FakeDisk }
 import tasks
 import server/scenarios { CommandResult, run_command, start_command, write_file }
 import ./helpers { log_of, start, walk_through }
-import ./reads { Read, Strength }
+import ./reads { Name, Read, Side, Strength }
 
 fn with_tool(scene: fn()) { scenarios.run(main, autostart: false, scene) }
 
@@ -214,7 +214,7 @@ test "a reader that goes away ends the tool with 141" with scenarios {
 // So many seconds in which each side reads a sheet twice a second at some strength, or doesn't.
 type Spell = (Int, Strength?, Strength?)
 
-fn sheet_log(spells: [Spell]) -> Text {
+fn sheet_reads(spells: [Spell]) -> List<Read> {
   var heard = List<Read>(), time = start()
   for (seconds, inside, outside) in spells {
     for _ in 0..seconds * 2 {
@@ -230,7 +230,7 @@ fn sheet_log(spells: [Spell]) -> Text {
     }
   }
 
-  log_of(heard)
+  heard
 }
 
 // Expects the sheet to cross at just these times and in these directions, with none flagged.
@@ -250,7 +250,7 @@ fn expect_crossings(spells: [Spell], crossings: [(Duration, Str)]) {
   }
 
   with_tool(() => {
-    expect run_command("", input: sheet_log(spells)) == CommandResult { stdout }
+    expect run_command("", input: log_of(sheet_reads(spells))) == CommandResult { stdout }
   })
 }
 
@@ -305,4 +305,29 @@ test "a person by the antenna doesn't make a cart that has just been wheeled up 
 test "a sheet that's blocked as it's wheeled away doesn't exit a second time" with scenarios {
   parked_outside: List<Spell> = [(2, -50, -62), (10, -62, -50)]
   expect_crossings(parked_outside + [(40, -62, none), (2, -72, -44)], [(2250ms, "exit")])
+}
+
+fn stray_read(tag: Name, side: Side, after: Duration) -> Read {
+  Read { time: start() + after, door: "main", side, tag, strength: -62 }
+}
+
+test "one stray read after an item has left doesn't lose its exit" with scenarios {
+  reads = one_exit() + [stray_read("A1", :inside, each(4500ms, 6s))]
+  with_tool(() => {
+    expect run_command("", input: log_of(reads)) == CommandResult { stdout: one_exit_output() }
+  })
+}
+
+test "one stray read before an item arrives doesn't lose its exit" with scenarios {
+  reads = [stray_read("A1", :outside, -3s)] + one_exit()
+  with_tool(() => {
+    expect run_command("", input: log_of(reads)) == CommandResult { stdout: one_exit_output() }
+  })
+}
+
+test "one stray read before a sheet is parked in the room doesn't make it enter" with scenarios {
+  reads = [stray_read("S1", :outside, -3s)] + sheet_reads([(2, -60, none), (30, -50, -72)])
+  with_tool(() => {
+    expect run_command("", input: log_of(reads)) == CommandResult {}
+  })
 }
