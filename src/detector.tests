@@ -180,3 +180,56 @@ test "a visit says whether the item crossed, turned back or sat nearby" {
   expect visits.sum(visit => visit.inside_reads) == reads.count(read => read.side is :inside)
   expect visits.sum(visit => visit.outside_reads) == reads.count(read => read.side is :outside)
 }
+
+type Near = Int where -52 <= it <= -40
+type Far = Int where -80 <= it <= -62
+type Steps = Int where 8 <= it <= 40
+
+// So many steps by one antenna, each with a read. The other hears the tag less well, or not at all.
+data Leg { steps: Steps, near: Near, far: Far? }
+
+type Trip = goes_through(Leg, Leg) | turns_back(Leg, Leg, Leg) | stays(Leg)
+
+fn Trip.reads(self, from: Side) -> List<Read> {
+  legs: List<Leg> = match self {
+    :goes_through(first, second) => [first, second]
+    :turns_back(first, second, last) => [first, Leg { ..second, steps: 8 }, last]
+    :stays(only) => [only]
+  }
+
+  var reads = List<Read>(), time = start(), side = from
+  for leg in legs {
+    for _ in 0..leg.steps {
+      read = Read { time, door: "main", side, tag: "0", strength: Decibels(leg.near) }
+      reads.push(read)
+      if leg.far is some(far) {
+        reads.push(Read { ..read, side: side.opposite(), strength: Decibels(far) })
+      }
+
+      time += step
+    }
+
+    side = side.opposite()
+  }
+
+  reads
+}
+
+type Stray = Int where -70 <= it <= -58  // Clearly weaker than any `Near`.
+
+test "one stray read, at any time, doesn't change what an item is found to do" (
+  trip: Trip,
+  from: Side,
+  stray_side: Side,
+  stray_level: Stray,
+) {
+  way: Direction = if from is :inside { :exit } else { :entry }
+  expected: List<Direction> = if trip is :goes_through(_, _) { [way] } else { [] }
+  reads = trip.reads(from)
+  stray = Read { ..reads[0], side: stray_side, strength: Decibels(stray_level) }
+  var time = start() - 11s
+  while time < reads[reads.size - 1].time + 11s {
+    expect directions_of(crossings_of(reads + [Read { ..stray, time }]), 0) == expected
+    time += step
+  }
+}
