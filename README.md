@@ -46,6 +46,10 @@ these hold:
 - It doesn't go the same way as its last crossing in this visit to the door.
 - If it was parked, both of its signals have since changed at the same time.
 
+One *stray* read doesn't show where an item came from, or that it's back. A read is only taken for a
+stray once the other side has heard the tag clearly better, and in six different quarters of a second.
+So a tag that's seldom read, or two stray reads, can still lose or add a crossing.
+
 An item is *parked* once both of its signals have held steady, to about half the margin. That takes 3
 to 5 seconds. While one of them stays so, a rise, fall or silence of the other gives no crossing,
 however long it lasts. Once both are back, the item is where it was.

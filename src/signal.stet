@@ -45,12 +45,14 @@ pub fn Signal.current_step(self) -> Average { @steps[0] }
 // Counts the window's earlier steps in which the tag was heard.
 pub fn Signal.earlier_steps_heard(self) -> Size { @steps[1..].count(average => average.count > 0) }
 
-// Returns the average strength in the window, or none if nothing was heard in it.
-pub fn Signal.level(self) -> Decibels? {
+pub fn Signal.in_window(self) -> Average {
   var all = Average {}
   for average in @steps { all = all.plus(average) }
-  all.level()
+  all
 }
+
+// Returns the average strength in the window, or none if nothing was heard in it.
+pub fn Signal.level(self) -> Decibels? { @in_window().level() }
 
 // Returns a signal in which each step of the window has heard this level, or silence.
 pub fn Signal.held_at(level: Decibels?, read_count: Size) -> Signal {

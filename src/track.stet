@@ -31,6 +31,10 @@ const min_reads = 2
 // for a moment. So the new side has to hear the tag for longer than that.
 const min_steps = 2
 
+// A tag that's seldom read may only get one read on its way past an antenna. So one read is only
+// taken for a stray if the other side has heard the tag in this many steps.
+const well_heard_steps = 6
+
 // `Stay.usual_across` moves by one part in this many at each step, so it lags by about 8 seconds.
 const usual_steps = 32
 
@@ -41,6 +45,7 @@ type Stay {
   usual_across: Decibels,  // How well the other side has lately heard it from here.
   lead: Int = 0,           // The steps that this side has led, less those that the other has.
   is_guess: Bool = false,  // Whether it was put on this side by a change in one signal.
+  is_lone: Bool = false,   // Whether it has only led with the first read that this side made.
   progress: Progress = :nearby,
 }
 
@@ -308,10 +313,17 @@ fn is_below(level: Decibels?, mark: Decibels, tuning: Tuning) -> Bool {
 
 fn Place.next(self, signals: Signals, now: Moment, tuning: Tuning) -> Place {
   (side, level) = leader(signals, tuning) else return self
-  across = signals.on(side.opposite()).level()
   match self {
-    :unknown => :staying(Stay.first(side, level, across, tuning))
-    :staying(stay) | :crossing(stay, _) if stay.side == side => :staying(stay.after(level, across))
+    :unknown => :staying(Stay.first(side, level, signals, tuning))
+
+    // A stray read doesn't show that the item is back.
+    :crossing(stay, attempt)
+      if stay.side == side and attempt.is_stray(signals.on(side).in_window(), stay, tuning) => self
+    :staying(stay) | :crossing(stay, _) if stay.side == side => :staying(stay.after(level, signals))
+
+    // Nor does one show where it came from.
+    :crossing(stay, attempt) if stay.is_lone and attempt.outweighs(stay.peak, tuning) =>
+      :staying(Stay.first(side, level, signals, tuning))
     :staying(stay) => {
       steps_heard = signals.on(side).earlier_steps_heard()
       :crossing(stay.outdone(), Attempt { since: now, peak: level, steps_heard })
@@ -328,19 +340,21 @@ fn Stay.new(side: Side, peak: Decibels, across: Decibels?, tuning: Tuning) -> St
 
 // An item may already be on its way when it's first placed, with part of its rise behind it. So
 // from there, half the margin counts as a rise.
-fn Stay.first(side: Side, peak: Decibels, across: Decibels?, tuning: Tuning) -> Stay {
+fn Stay.first(side: Side, peak: Decibels, signals: Signals, tuning: Tuning) -> Stay {
   var stay = Stay.new(side, peak, none, tuning)
-  if across is some(heard) {
+  stay.is_lone = signals.on(side).read_count == 1
+  if signals.on(side.opposite()).level() is some(heard) {
     stay.usual_across = max(stay.usual_across, heard - tuning.margin.div(2, :half_even))
   }
 
   stay
 }
 
-fn Stay.after(self, level: Decibels, across: Decibels?) -> Stay {
+fn Stay.after(self, level: Decibels, signals: Signals) -> Stay {
   var stay = Stay { ..self, peak: max(@peak, level), lead: @lead + 1 }
   if @progress is :at_threshold { stay.progress = :back_again }
-  if across is some(heard) {
+  if signals.on(@side).read_count > 1 { stay.is_lone = false }
+  if signals.on(@side.opposite()).level() is some(heard) {
     stay.usual_across += (heard - @usual_across).div(usual_steps, :half_even)
   }
 
@@ -353,7 +367,7 @@ fn Stay.outdone(self) -> Stay { Stay { ..self, lead: @lead - 1 } }
 fn Place.settle(edit self, signals: Signals, now: Moment, tuning: Tuning) -> Passage? {
   :crossing(stay, so_far) = self else return none
   to = stay.side.opposite()
-  var attempt = so_far
+  var attempt = copy so_far
   if signals.on(to).current_step().count > 0 { attempt.steps_heard += 1 }
   if now - attempt.since > tuning.settle / 2 {
     attempt.behind = attempt.behind.plus(signals.on(stay.side).current_step())
@@ -365,6 +379,7 @@ fn Place.settle(edit self, signals: Signals, now: Moment, tuning: Tuning) -> Pas
     return none
   }
 
+  if attempt.is_stray(attempt.behind, stay, tuning) { attempt.behind = Average {} }
   verdict = judge(stay, attempt, is_heard_enough(signals), tuning)
   var moved = Stay.new(to, attempt.peak, attempt.behind.level(), tuning)
   moved.is_guess = verdict is :misplaced
@@ -396,4 +411,15 @@ fn Attempt.is_in_doorway(self, tuning: Tuning) -> Bool {
   if behind < tuning.strong { return false }
   ahead = @ahead.level() else return true
   not is_below(behind, ahead, tuning)
+}
+
+// Whether the new side has heard the tag often, and clearly better than one read at this level.
+fn Attempt.outweighs(self, level: Decibels?, tuning: Tuning) -> Bool {
+  @steps_heard >= well_heard_steps and is_below(level, @peak, tuning)
+}
+
+// Whether what the old side has heard is a single read, and too weak for the item to be back there.
+fn Attempt.is_stray(self, heard: Average, stay: Stay, tuning: Tuning) -> Bool {
+  level = heard.level()
+  heard.count == 1 and @outweighs(level, tuning) and is_below(level, stay.peak, tuning)
 }
