@@ -100,11 +100,10 @@ The proofs are about runs that don't panic or hang, and that's only tested. A fe
 happen unless there's a bug are also checked as it runs, such as the clock passing the year 14,000.
 
 Only tested: opening the logs, splitting them into lines and parsing those, reading the inventory,
-passing each option to its stage, how soon a cartload is printed, `--explain`, the printed times, and
-the door and direction on a cartload's own line. So are when a visit ends, when an item becomes parked
-or leaves, and that a disturbance doesn't change a crossing that begins after it has passed. Those last
-are tried on generated places, options and disturbances, with signals that waver by an eighth of the
-margin.
+passing each option to its stage, how soon a cartload is printed, `--explain` and the printed times.
+So are when a visit ends, when an item becomes parked or leaves, and that a disturbance doesn't change
+a crossing that begins after it has passed. Those last two are tried on generated places, options and
+disturbances, with signals that waver by an eighth of the margin.
 
 Telling a crossing from parked linen is a judgment about noisy signals, and is only tested, on a
 simulated doorway and never a real one. With 2.5 dB of noise, the tests send 300 items on each of 16

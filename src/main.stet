@@ -12,6 +12,11 @@ import ./rows { BadHeader, BadLine }
 import ./sorter { TooLate }
 import ./track { Tuning, Wait }
 
+// Only these two feed the filter and print, and their claims tie the one to the other.
+claim never uses Filter.add except [read_line]
+claim never uses Filter.finish except [print_rest]
+claim never uses Stdout except [read_line, print_rest, cli.read, cli.report]
+
 const defaults = Tuning {}
 
 type Span = Duration where it >= 0s, "can't be negative"
@@ -152,8 +157,10 @@ fn read_line(kept: [u8]?, edit parser: reads.Parser, edit filter: Filter) -> Tex
         })
   }
 
-  // What the filter returns is printed, once.
-  claim print_all.calls.size <= 1
+  // What the filter returns is printed, once, and nothing else is.
+  claim never uses Stdout except [print_all]
+  claim Filter.add.calls.size <= 1 and print_all.calls.size <= 1
+  claim before print_all(_) { Filter.add returned _ }
   claim after Filter.add returned events {
     any print_all(printed) returned _ { identical(printed, events) }
   }
@@ -168,20 +175,28 @@ fn read_line(kept: [u8]?, edit parser: reads.Parser, edit filter: Filter) -> Tex
   none
 }
 
-// Returns how many lines were skipped.
-fn run(options: Options) -> Int {
-  claim if succeeds { result == warn.calls.size }
+// Ends the input, and prints what the filter still held.
+fn print_rest(edit filter: Filter) {
+  proved require not filter.is_finished()
   claim never uses Stdout except [print_all]
-  claim if succeeds { Filter.finish called }
+  claim Filter.finish.calls.size == 1 and print_all.calls.size == 1
   claim after Filter.finish returned events {
     any print_all(printed) returned _ { identical(printed, events) }
   }
+
+  print_all(filter.finish())
+}
+
+// Returns how many lines were skipped.
+fn run(options: Options) -> Int {
+  claim if succeeds { result == warn.calls.size }
+  claim if succeeds { print_rest.calls.size == 1 }
 
   items = read_inventory(options.items)
   var filter = Filter.new(options.settings(), items), skipped = 0
   if options.logs.is_empty() { skipped += read_log(none, "-", edit filter) }
   for log in options.logs { skipped += read_log(log.path(), log.text(), edit filter) }
-  print_all(filter.finish())
+  print_rest(edit filter)
   skipped
 }
 

@@ -79,6 +79,11 @@ fn CrossingLine.of(item: Item, cartload: Int) -> CrossingLine {
 
 fn CartloadLine.of(load: Cartload, cartload: Int) -> CartloadLine {
   claim result.cartload == cartload and result.items == load.items.size
+  claim every item in load.items {
+    result.door == item.crossing.door
+      and result.direction == if item.crossing.direction is :exit { "exit" } else { "entry" }
+  }
+
   claim every kind: Name {
     (result.counts.get(kind) else 0) == load.items.count(item => item.kind == kind)
   }
