@@ -93,17 +93,24 @@ fn split_lines(
   handle: fn([u8]?, Int) fails BadHeader | BadLine,
 ) {
   loop {
-    has_line = lines.next(() => input.next()) catch streams.LineTooLong(_) {
-      if lines.number == 1 { fail BadHeader { message: too_long } }
-      handle(none, lines.number)
-      continue
+    match next_line(edit input, edit lines) {
+      :end => return
+      :too_long if lines.number == 1 => fail BadHeader { message: too_long }
+      :too_long => handle(none, lines.number)
+      :line => {
+        line = lines.line()
+        is_marked = lines.number == 1 and line.starts_with(byte_order_mark)
+        handle(if is_marked { line[byte_order_mark.size..] } else { line }, lines.number)
+      }
     }
-
-    if not has_line { return }
-    line = lines.line()
-    is_marked = lines.number == 1 and line.starts_with(byte_order_mark)
-    handle(if is_marked { line[byte_order_mark.size..] } else { line }, lines.number)
   }
+}
+
+type Next = line | too_long | end
+
+fn next_line(edit input: io.Reader, edit lines: streams.LineReader) -> Next {
+  has_line = lines.next(() => input.next()) catch streams.LineTooLong(_) { return :too_long }
+  if has_line { :line } else { :end }
 }
 
 // Unlike a log, this has to be right in every line, and it's read before anything is printed.
@@ -124,6 +131,11 @@ spec fn count_skipped() -> Int { read_line.calls.count(call => call.result is so
 fn read_log(path: Path?, name: Str, edit filter: Filter) -> Int {
   proved require not filter.is_finished()
   claim not filter.is_finished()
+
+  // Each line is looked at. The reader is asked once more, to find that there are no others.
+  claim if succeeds {
+    read_line.calls.size + 1 == next_line.calls.size and last next_line returned :end
+  }
 
   // Each line that's skipped gets a warning, and is counted.
   claim if succeeds { result == warn.calls.size and result == count_skipped() }
