@@ -115,6 +115,9 @@ trips that hurry, creep, pause, park and turn back, and fail if more are wrong t
 | A cart that stops in the doorway and then parks 1.5 m beyond it, of 300 | 11 | 17 | 16 |
 | A cart that stops in the doorway and then goes back, of 300 | 69 | 72 | 82 |
 
+The last row counts every crossing as wrong. But that cart is a meter long, and nearly all of those
+items did stand beyond the threshold, and gave an exit and then an entry.
+
 It does worse with more noise or fewer reads. At one read a second, about one item in seven was wrong
 on a hurrying cart or one parked in the doorway itself. So try a real door with `--explain` first.
 

@@ -123,6 +123,22 @@ test "nor are more wrong on a cart that stops in the doorway itself" {
   }
 }
 
+// That cart is a meter long, so half of its items do stand beyond the threshold for those 20
+// seconds.
+test "an item that stops in the doorway and goes back only crosses if it was past the threshold" {
+  var rng = random.new(each(1..=20))
+  (meters, allowed): (F64, List<List<Direction>>) = each(
+    (-0.4, [[]]),
+    (-0.2, [[]]),
+    (0.0, [[]]),
+    (0.2, [[], [:exit, :entry]]),
+    (0.4, [[], [:exit, :entry]]),
+  )
+  route = Route(-6).to(meters, speed: 1).wait(20).to(-6, speed: 1)
+  reads = doorway.reads_along(route, "0", 0, Conditions {}, edit rng)
+  expect allowed.has(directions_of(crossings_of(reads), 0))
+}
+
 // Changes the strength of one side's reads for a while. Those that become too faint are lost.
 fn disturb(
   reads: [Read],
