@@ -32,7 +32,8 @@ Name the logs oldest first, or pipe one in. A log is CSV with a header, and othe
 
 The output is JSON Lines. Each cartload's crossings come together, and then its counts. A direction
 is `exit` or `entry`. The exit code is 0 if all went well, 1 if lines of a log were skipped (each is
-reported on standard error), and 2 if a wrong option or an unusable file stopped the run.
+reported on standard error), and 2 if a wrong option or an unusable file stopped the run. It's 101 if
+the output couldn't be written, as on a full disk, and 141 if its reader went away.
 
 ## How it decides
 Four times a second, each side's reads of a tag are averaged over the last second. A side *leads* if

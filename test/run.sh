@@ -29,6 +29,9 @@ END
 expect_exit 0 "$PROGRAM" log
 expect_text out '"direction":"exit","tag":"A1"'
 
+expect_exit 101 sh -c '"$0" log > /dev/full' "$PROGRAM"
+expect_text err "couldn't write"
+
 echo oops >> log
 expect_exit 1 "$PROGRAM" log
 expect_text err 'log:6: skipped'
