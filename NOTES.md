@@ -3,8 +3,21 @@
 ## Open questions about the spec
 The spec is a short brief, so these are decisions that the owner may want to change.
 
+- **Which is worse, a missed return that isn't flagged or a false flag?** If an item comes back unnoticed
+  and leaves again, with the door hearing it all along, its second exit is often lost, and isn't flagged
+  as the spec asks. That hit about 3 in 10 simulated items that came back while an antenna was disturbed.
+  Dropping rule 10 would find a seventh of those, but would falsely flag up to 7 in 10 items on a cart
+  that's blocked as it stops or sets off, and only leaves once.
+- **How often is each parked tag read?** The program needs each antenna to read it a few times a second,
+  and README.md says how parked linen crosses falsely below that. Slower readers would need a longer
+  window than the one second that's built in.
 - **What do the readers' logs look like?** No format is given. The program reads CSV with the
-  columns `time`, `door`, `side`, `tag` and `rssi`, and takes each tag's type from a second file.
+  columns `time`, `door`, `side`, `tag` and `rssi`, and takes each tag's type from a second file. Logs
+  are read one after another, so those of separate doors have to be merged by time first.
+- **Can a reader's clock jump ahead?** After two reads in a row from the future, every later line is
+  skipped as late, each with a warning. Each door could have a clock of its own instead.
+- **Is a log ever read while it's being written?** A last line with no line ending is used, as CSV
+  allows. If it was cut short, -70 may be read as -7, and lose a crossing. It could be skipped instead.
 - **Are the default thresholds right for the hotel's doors?** There was no real log to tune them on,
   so each one is an option.
 - **Do carts stop in the doorway itself, and then park just beyond it?** That move may change only one
@@ -12,12 +25,10 @@ The spec is a short brief, so these are decisions that the owner may want to cha
   reported if it goes back or the log ends first. At the simulated doorway, that's about 1 item in 25
   on such a cart.
 - **Is an antenna often blocked, or a reflection there, while a cart goes through?** Rule 2 doesn't hold
-  then. In a one-off survey, from a third to all of such a cart's items were missed or wrong.
-- **Can a return be missed while the door still hears the item?** It's taken not to be, since a blocked
-  antenna gives the same reads, and would flag linen that only left once. So if an item does slip back
-  unnoticed and leaves again, all in one visit, just its first exit is reported.
+  then. In a one-off survey, from a third to all of such a cart's items were missed or wrong. A
+  door whose antennas differ by 10 dB loses a quarter to a half, and would need an offset for each.
 - **Do all the doors lead to one linen room?** They're taken to, so an exit by one door and then an
-  exit by another is a missed return.
+  exit by another is a missed return. That's so even at the same moment, if two doors hear one cart.
 - **Should two successive entries be flagged too?** The spec only names exits, so they aren't.
 - **Will it be fed live?** Its only clock is the times in the log. So on a live feed a cartload is
   printed about 10 seconds after it passes if any tag is still being read, and otherwise when reads
@@ -35,7 +46,7 @@ The spec is a short brief, so these are decisions that the owner may want to cha
 8. A change in one antenna's signal alone never makes parked linen cross.
 9. A disturbance that has passed doesn't lose or add a crossing later, or change its time.
 10. One visit's crossings alternate in direction. A visit lasts until the door hasn't heard the item for
-    `--silence`.
+    `--silence`, and no crossing is still settling.
 
 README.md says when linen counts as parked, and gives the limit of rules 8 and 9.
 

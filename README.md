@@ -61,9 +61,13 @@ signals to hold steady are taken for the item's own. So blocking a cart as it st
 crossing, or hide one. If one signal then changes, and the other side leads for longer than the first
 did, the item is put on that side with no crossing. A move before that may be missed or wrong.
 
+An item that neither side hears for `--silence` is no longer parked. That happens if just one antenna
+hears it, and is blocked for that long.
+
 Two disturbances that begin together, one on each side, can look like a move. And a short move out of
 the doorway itself can look like a disturbance, so that crossing is reported when the item moves on.
-An item that goes through the door while one antenna is still disturbed is often missed or wrong.
+An item that goes through the door while one antenna is still disturbed is often missed or wrong. If
+the door goes on hearing it, its next crossing may be lost too, along with any missed return.
 
 | Option | Default | Meaning |
 |-|-|-|
@@ -85,8 +89,8 @@ Proved, for any reads and options, from a parsed read to the lines that are prin
   crossing was an exit. One visit's crossings alternate in direction.
 - Each of a cartload's items is within `--cart-gap` of the one before. Until the input ends, a
   cartload is only closed when no later crossing could join it, or an item comes round again.
-- Each read is passed on once, in order of time. One is only refused as late if two earlier reads in a
-  row were later by more than `--max-delay`.
+- Each read is passed on once, in order of time. One is only refused as late if two accepted reads in
+  a row were later by more than `--max-delay`.
 - Each line of a log is blank, is the header, is used, gets a warning or stops the run. The exit code
   isn't 0 after a warning.
 
@@ -107,8 +111,9 @@ a crossing that begins after it has passed. Those last two are tried on generate
 disturbances, with signals that waver by an eighth of the margin.
 
 Telling a crossing from parked linen is a judgment about noisy signals, and is only tested, on a
-simulated doorway and never a real one. With 2.5 dB of noise, the tests send 300 items on each of 16
-trips that hurry, creep, pause, park and turn back, and fail if more are wrong than these:
+simulated doorway and never a real one. One stray read is tried at every step of generated trips. With
+2.5 dB of noise, the tests send 300 items on each of 16 trips that hurry, creep, pause, park and turn
+back, and fail if more are wrong than these:
 
 | Reads a second from each antenna | 2 | 4 | 12 |
 |-|-:|-:|-:|
@@ -121,6 +126,17 @@ items did stand beyond the threshold, and gave an exit and then an entry.
 
 It does worse with more noise or fewer reads. At one read a second, about one item in seven was wrong
 on a hurrying cart or one parked in the doorway itself. So try a real door with `--explain` first.
+
+Parked linen that's seldom read can cross again and again. In a one-off survey with reads at random
+times, 50 items that were parked for 20 minutes gave this many false crossings:
+
+| Reads a second from each antenna | 1 | 2 | 4 |
+|-|-:|-:|-:|
+| In the doorway itself | 107 | 5 | 0 |
+| The same, with `--settle 15s` | 13 | 1 | 0 |
+| A meter from the threshold | 5 | 0 | 0 |
+
+Antennas that take turns of two seconds made up to 1 parked item in 20 cross, even at 12 reads a second.
 
 Real noise can take the steady side further than the proof allows. That's only tested, on noisy carts
 parked a meter from the threshold. In a one-off survey at 4 reads a second, up to 1 disturbed item in
