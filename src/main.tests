@@ -331,3 +331,54 @@ test "one stray read before a sheet is parked in the room doesn't make it enter"
     expect run_command("", input: log_of(reads)) == CommandResult {}
   })
 }
+
+// A busy reader's antennas take turns to read a sheet, so many seconds apart, for a minute and a
+// half. The reads that are due at the `missed` seconds are lost.
+fn seldom_reads(turns: [(Side, Strength)], apart: Int, missed: [Int]) -> List<Read> {
+  var heard = List<Read>()
+  for turn in 0..=90 / apart {
+    (side, strength) = turns[turn % 2]
+    if not missed.has(turn * apart) {
+      heard.push(Read {
+        time: start() + 1s * turn * apart,
+        door: "main",
+        side,
+        tag: "S1",
+        strength,
+      })
+    }
+  }
+
+  heard
+}
+
+fn parked_with_a_gap() -> List<Read> {
+  seldom_reads([(:inside, -52), (:outside, -62)], apart: 1, missed: [62, 64, 66, 90])
+}
+
+test "a parked sheet doesn't leave because three reads are missing" with scenarios {
+  with_tool(() => {
+    expect run_command("", input: log_of(parked_with_a_gap())) == CommandResult {}
+  })
+}
+
+test "nor is its real exit lost" with scenarios {
+  var reads = parked_with_a_gap()
+  for step in 0..24 {
+    read = Read { ..reads[0], time: start() + 90s + 250ms * step }
+    reads.push(Read { ..read, side: :inside, strength: if step < 8 { -52 } else { -70 } })
+    reads.push(Read { ..read, side: :outside, strength: if step < 8 { -62 } else { -46 } })
+  }
+
+  stdout = one_exit_output().replace("A1", "S1").replace("08:00:02.500", "08:01:32.000")
+  with_tool(() => {
+    expect run_command("", input: log_of(reads)) == CommandResult { stdout }
+  })
+}
+
+test "a sheet in the doorway doesn't cross because one read is missing" with scenarios {
+  reads = seldom_reads([(:outside, -53), (:inside, -54)], apart: 2, missed: [64])
+  with_tool(() => {
+    expect run_command("", input: log_of(reads)) == CommandResult {}
+  })
+}
