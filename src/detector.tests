@@ -249,3 +249,85 @@ test "one stray read, at any time, doesn't change what an item is found to do" (
     time += step
   }
 }
+
+type Usual = Int where -75 <= it <= -40
+
+// In ms. A longer silence on both sides would end the visit.
+type Pause = Int where 0 <= it <= 9000
+
+// Where an item stands, and then which antenna reads it next, and how long after the last read.
+data Stand { inside: Usual, outside: Usual, later: List<(Side, Pause)> }
+
+fn Stand.level(self, side: Side) -> Int {
+  if side is :inside { @inside } else { @outside }
+}
+
+// The antennas take turns from `first`, every `apart`, and then read it as `later` says.
+fn Stand.reads(self, from: Moment, first: Side, turns: Int, apart: Duration) -> List<Read> {
+  regular =
+    List.filled_by(turns, turn => (if turn % 2 == 0 { first } else { first.opposite() }, apart))
+  var reads = List<Read>(), time = from
+  for (side, pause) in regular + @later.map(((side, ms)) => (side, 1ms * ms)) {
+    time += pause
+    reads.push(Read { time, door: "main", side, tag: "0", strength: Decibels(@level(side)) })
+  }
+
+  reads
+}
+
+// So many steps in which both antennas read the item, after `from`.
+fn steady_reads(inside: Usual, outside: Usual, from: Moment, steps: Int) -> List<Read> {
+  Stand { inside, outside, later: [] }.reads(from, :inside, steps * 2, step / 2)
+}
+
+fn end_of(reads: [Read]) -> Moment { reads[reads.size - 1].time }
+
+// Each read is off by less than a quarter of the margin.
+fn wavering(reads: [Read], seed: Int) -> List<Read> {
+  var rng = random.new(seed)
+  reads.map(read => Read { ..read, strength: read.strength + Decibels.units(rng.below(299) - 149) })
+}
+
+// The first reads are few and far between, or else the reader only gets busy after six seconds.
+fn first_turns() -> (Int, Duration) { each((4, 1s), (4, 2s), (48, 125ms)) }
+
+test "no gaps between reads make linen cross from where it was first heard" (
+  stand: Stand,
+  first: Side,
+  seed: u8,
+) {
+  (turns, apart) = first_turns()
+  expect crossings_of(wavering(stand.reads(start(), first, turns, apart), seed)) == []
+}
+
+test "no gaps between reads make linen cross from where it was wheeled" (
+  stand: Stand,
+  first: Side,
+) {
+  (inside, outside): (Usual, Usual) = each((-45, -65), (-65, -45))
+  wheeled = steady_reads(inside, outside, start(), 8)
+  arrival = wheeled + steady_reads(stand.inside, stand.outside, end_of(wheeled), 28)
+  expect crossings_of(arrival + stand.reads(end_of(arrival), first, 0, 0s)) == crossings_of(arrival)
+}
+
+test "nor if it's seldom read from the moment that it stops, short of the other side" (
+  stand: Stand,
+  first: Side,
+) {
+  (from, inside, outside): (Side, Usual, Usual) = each((:inside, -45, -65), (:outside, -65, -45))
+  if stand.level(from.opposite()) - stand.level(from) >= 6 { return }
+  wheeled = steady_reads(inside, outside, start(), 8)
+  expect crossings_of(wheeled + stand.reads(end_of(wheeled), first, 20, 1s)) == []
+}
+
+test "no gaps between reads lose the exit that follows them, or change its time" (
+  later: List<(Side, Pause)>,
+  first: Side,
+) {
+  (turns, apart) = first_turns()
+  parked = Stand { inside: -52, outside: -62, later }.reads(start(), first, turns, apart)
+  ready = parked + steady_reads(-52, -62, end_of_step(end_of(parked)), 8)
+  leaving = steady_reads(-70, -46, end_of(ready), 16)
+  expect crossings_of(ready + leaving)
+    == [Crossing { time: end_of(ready) + step, door: "main", tag: "0", direction: :exit }]
+}
