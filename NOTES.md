@@ -8,9 +8,6 @@ The spec is a short brief, so these are decisions that the owner may want to cha
   as the spec asks. That hit about 3 in 10 simulated items that came back while an antenna was disturbed.
   Dropping rule 10 would find a seventh of those, but would falsely flag up to 7 in 10 items on a cart
   that's blocked as it stops or sets off, and only leaves once.
-- **How often is each parked tag read?** The program needs each antenna to read it a few times a second,
-  and README.md says how parked linen crosses falsely below that. Slower readers would need a longer
-  window than the one second that's built in.
 - **What do the readers' logs look like?** No format is given. The program reads CSV with the
   columns `time`, `door`, `side`, `tag` and `rssi`, and takes each tag's type from a second file. Logs
   are read one after another, so those of separate doors have to be merged by time first.
@@ -47,8 +44,10 @@ The spec is a short brief, so these are decisions that the owner may want to cha
 9. A disturbance that has passed doesn't lose or add a crossing later, or change its time.
 10. One visit's crossings alternate in direction. A visit lasts until the door hasn't heard the item for
     `--silence`, and no crossing is still settling.
+11. Gaps between reads never make linen cross while both antennas go on hearing it at their usual
+    strengths.
 
-README.md says when linen counts as parked, and gives the limit of rules 8 and 9.
+README.md says when linen counts as parked, and gives the limits of rules 8, 9 and 11.
 
 ## Other rules
 - Nothing is kept between runs. To catch a missed return across days, name all of their logs.
@@ -59,6 +58,8 @@ README.md says when linen counts as parked, and gives the limit of rules 8 and 9
   be late for an item that creeps through, and up to `--settle` off for one that leaves while disturbed.
 - The reads that a disturbance brings to parked linen don't count toward the two that each side needs,
   unless the item leaves while it lasts.
+- Linen whose strengths haven't changed in a visit is on the side that usually hears it clearly better,
+  whichever side read it first.
 - Just after an item is first placed on a side, the other side's signal only has to rise by half the
   margin.
 - A read has to be within `--max-delay` of the latest time that two reads in a row have reached. So

@@ -69,6 +69,23 @@ the doorway itself can look like a disturbance, so that crossing is reported whe
 An item that goes through the door while one antenna is still disturbed is often missed or wrong. If
 the door goes on hearing it, its next crossing may be lost too, along with any missed return.
 
+**Seldom-read linen.** A gap between reads isn't a move. Each antenna's *usual strength* for a tag is
+the average of its reads since the strengths last changed. They've changed once the reads stray from
+it by more than half the margin, and the excess adds up to one and a half margins (one read that's 12 dB
+off, or two that are 7.5 dB off). Until then, an antenna that falls silent is taken to hear the tag as
+usual.
+
+**The limit.** The usual strengths are only known after two *gaps*. A gap is a second or more in which
+an antenna doesn't read the tag and the other does, after which the first reads it again. So inside,
+outside, inside, outside is enough. Before that, at the start of a visit or just after a move, a long
+gap looks just like a crossing, and may be reported as one. Being parked where both antennas hear it
+counts as one gap. If it was parked with one antenna silent, that one's reads are taken for
+reflections until there have been eight.
+
+A real move that only shows in a read or two, close to the usual strengths, is taken for a gap. A
+crossing that's only a slow drift of seldom reads may be dated late. And `--explain` may say
+`turned_back` of seldom-read linen that only sat nearby.
+
 | Option | Default | Meaning |
 |-|-|-|
 | `--strong` | -65 | The weakest signal, in dBm, that shows a tag is near an antenna |
@@ -101,6 +118,11 @@ of its usual level, as it has since the item was parked, and whatever the other 
   crossing, and a crossing that's still settling comes as it would have.
 - Once both sides are back that close, the item is where it would have been with no disturbance.
 
+Proved of seldom-read linen whose usual strengths are known, and haven't changed since the visit began:
+no gaps give a crossing, while each quarter-second's reads stay within half the margin of them. That
+leaves out linen that was wheeled to its place, or is parked and became so before they were known.
+Those are tested on generated strengths and gaps, as is finding the real exit afterwards.
+
 The proofs are about runs that don't panic or hang, and that's only tested. A few things that can't
 happen unless there's a bug are also checked as it runs, such as the clock passing the year 14,000.
 
@@ -127,16 +149,16 @@ items did stand beyond the threshold, and gave an exit and then an entry.
 It does worse with more noise or fewer reads. At one read a second, about one item in seven was wrong
 on a hurrying cart or one parked in the doorway itself. So try a real door with `--explain` first.
 
-Parked linen that's seldom read can cross again and again. In a one-off survey with reads at random
-times, 50 items that were parked for 20 minutes gave this many false crossings:
+With reads at random times, one every two seconds from each antenna, 100 items that are parked for 20
+minutes give at most this many false crossings. With no noise, they're all in the first ten seconds.
+Noise adds a few later, where it looks like a change of strength.
 
-| Reads a second from each antenna | 1 | 2 | 4 |
-|-|-:|-:|-:|
-| In the doorway itself | 107 | 5 | 0 |
-| The same, with `--settle 15s` | 13 | 1 | 0 |
-| A meter from the threshold | 5 | 0 | 0 |
+| Noise | None | 2.5 dB |
+|-|-:|-:|
+| A meter inside | 2 | 7 |
+| In the doorway itself | 8 | 13 |
 
-Antennas that take turns of two seconds made up to 1 parked item in 20 cross, even at 12 reads a second.
+At that rate, a one-off survey missed nearly half of the items on a cart that walked through.
 
 Real noise can take the steady side further than the proof allows. That's only tested, on noisy carts
 parked a meter from the threshold. In a one-off survey at 4 reads a second, up to 1 disturbed item in

@@ -317,7 +317,21 @@ test "nor if it's seldom read from the moment that it stops, short of the other 
   (from, inside, outside): (Side, Usual, Usual) = each((:inside, -45, -65), (:outside, -65, -45))
   if stand.level(from.opposite()) - stand.level(from) >= 6 { return }
   wheeled = steady_reads(inside, outside, start(), 8)
-  expect crossings_of(wheeled + stand.reads(end_of(wheeled), first, 20, 1s)) == []
+  crossings = crossings_of(wheeled + stand.reads(end_of(wheeled), first, 20, 1s))
+
+  // The strengths there aren't yet its usual ones when each antenna has its first turn.
+  expect crossings.all(crossing => crossing.time <= end_of(wheeled) + 2s)
+}
+
+test "nor if one antenna reads it so seldom that it's parked as if that one were silent" (
+  stand: Stand,
+  often: Side,
+) {
+  apart = each(2, 4, 8)
+  lead_in = stand.reads(start(), often, 80 * apart, step / 2)[..80 * apart]
+  kept =
+    lead_in.filter(read => read.side == often or (read.time - start()).ms() % (1000 * apart) == 0)
+  expect crossings_of(kept + stand.reads(end_of(kept), often, 0, 0s)) == []
 }
 
 test "no gaps between reads lose the exit that follows them, or change its time" (
@@ -330,4 +344,19 @@ test "no gaps between reads lose the exit that follows them, or change its time"
   leaving = steady_reads(-70, -46, end_of(ready), 16)
   expect crossings_of(ready + leaving)
     == [Crossing { time: end_of(ready) + step, door: "main", tag: "0", direction: :exit }]
+}
+
+// Reads at random times leave much longer gaps than those of the other tests do. The limits are the
+// counts that were found, and README.md says why they aren't 0.
+test "at a simulated doorway, linen that's read at random times seldom crosses by itself" {
+  set_time_limit(120s)
+  (meters, noise, limit) = each((-1.0, 0.0, 2), (0.0, 0.0, 8), (-1.0, 2.5, 7), (0.0, 2.5, 13))
+  conditions = Conditions { reads_per_second: 0.5, noise, is_busy: true }
+  crossings = crossings_of(cart_reads(Route(meters).wait(1200), 100, conditions, seed: 1))
+  expect crossings.size <= limit
+
+  // With no noise, only a visit's first reads can mislead.
+  if noise == 0 {
+    expect crossings.all(crossing => crossing.time < start() + 10s)
+  }
 }

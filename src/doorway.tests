@@ -31,6 +31,7 @@ fn Route.meters_at(self, seconds: F64) -> F64 {
 pub data Conditions {
   reads_per_second: F64 = 8,  // For each antenna, while the tag is in range.
   noise: F64 = 2.5,           // The standard deviation of a read's strength, in dB.
+  is_busy: Bool = false,      // Whether a read is as likely at any time, however recent the last.
 }
 
 const antenna_meters = 0.7  // From the threshold, on each side.
@@ -53,7 +54,8 @@ pub fn reads_along(
     sign = if side is :inside { -1.0 } else { 1.0 }
     var seconds = 0.0
     loop {
-      seconds += (0.25 + 1.5 * rng.float()) / conditions.reads_per_second
+      pause = if conditions.is_busy { -(1 - rng.float()).ln() } else { 0.25 + 1.5 * rng.float() }
+      seconds += pause / conditions.reads_per_second
       if seconds > route.end().seconds { break }
       meters = route.meters_at(seconds) + offset
       distance_squared = (meters - sign * antenna_meters).powi(2) + drop.powi(2)

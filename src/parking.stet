@@ -2,6 +2,7 @@
 //
 // An item that moves changes both of its signals, but a person or a reflection changes only one. So
 // an item is parked from when both have held steady, until both have changed at the same time.
+import ./baseline { Baseline }
 import ./reads { Decibels, Margin, Side }
 import ./signal { Average, Signal, Signals, steps_in_window }
 
@@ -74,6 +75,7 @@ type Spot {
   latest: Reading,     // The same, unless one side has since settled at another level.
   inside_reads: Size,  // By the time that it came to rest.
   outside_reads: Size,
+  baseline: Baseline,
   steps_changed: Size = 0,  // Since `latest` was last heard.
   motion: Decibels = 0,     // The evidence that both sides have left `latest`.
 }
@@ -187,7 +189,7 @@ pub fn Parking.end_step(edit self, signals: Signals, is_settling: Bool, margin: 
   steady = @steady_reading(heard, is_settling, margin)
   if @spot is none and steady is some(usual) {
     (inside_reads, outside_reads) = (signals.inside.read_count, signals.outside.read_count)
-    @spot = Spot { usual, latest: usual, inside_reads, outside_reads }
+    @spot = Spot { usual, latest: usual, inside_reads, outside_reads, baseline: signals.baseline }
   }
 
   edit spot = @spot else return false
@@ -244,5 +246,6 @@ pub fn Parking.usual_signals(self) -> Signals? {
   Signals {
     inside: Signal.held_at(spot.usual.inside, spot.inside_reads),
     outside: Signal.held_at(spot.usual.outside, spot.outside_reads),
+    baseline: spot.baseline,
   }
 }

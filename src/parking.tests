@@ -126,6 +126,14 @@ test "a reflection that has passed doesn't back up a stray read when the item mo
   expect passages(stretches, Tuning { settle: 10s }, seed: 0) == []
 }
 
+test "two reflections that have passed aren't taken for the reads of a slow antenna" {
+  parked = Stretch { steps: 24, inside: none, outside: -50 }
+  reflected = Stretch { ..parked, steps: 1, inside: -50 }
+  leaving = Stretch { steps: 8, inside: -50, outside: none }
+  stretches = [parked, reflected, parked, reflected, parked, leaving]
+  expect passages(stretches, Tuning {}, seed: 0).map(passage => passage.to) == [:inside]
+}
+
 test "a disturbance of parked linen changes no crossing, then or later" (
   story: Story,
   options: Options,

@@ -1,6 +1,7 @@
 // Smooths one antenna's reads of one tag. Single reads are noisy, and a reader's antennas take
 // turns, so the two sides are only compared by their averages over the last second.
-import ./reads { Decibels, Side, Strength }
+import ./baseline { Baseline }
+import ./reads { Decibels, Margin, Side, Strength }
 
 // Time moves in steps, and each tag is looked at once after each step.
 pub const step = 250ms
@@ -62,7 +63,7 @@ pub fn Signal.held_at(level: Decibels?, read_count: Size) -> Signal {
 }
 
 // Stops counting the reads after the first `count`.
-pub fn Signal.discount_after(edit self, count: Size) { @read_count = min(@read_count, count) }
+fn Signal.discount_after(edit self, count: Size) { @read_count = min(@read_count, count) }
 
 pub fn Signal.start_step(edit self) {
   for index in reverse 1..steps_in_window { @steps[index] = @steps[index - 1] }
@@ -70,12 +71,54 @@ pub fn Signal.start_step(edit self) {
 }
 
 // What a door's two antennas hear of one tag.
-pub data Signals { inside: Signal = Signal.new(), outside: Signal = Signal.new() }
+pub data Signals {
+  inside: Signal = Signal.new(),
+  outside: Signal = Signal.new(),
+  baseline: Baseline = Baseline.new(),
+  with_disturbances: Baseline = Baseline.new(),  // The same, with nothing forgotten.
+}
 
 pub fn Signals.on(self, side: Side) -> edit Signal {
   match side {
     :inside => @inside
     :outside => @outside
+  }
+}
+
+pub spec fn Signals.is_unmoved(self) -> Bool {
+  @baseline.is_unmoved() and @with_disturbances.is_unmoved()
+}
+
+// Whether each side has heard the tag at about its usual strength in this step, or not at all.
+pub spec fn Signals.are_as_usual(self, margin: Margin) -> Bool {
+  every side: Side {
+    @baseline.expects(side, @on(side).current_step().level(), margin)
+      and @with_disturbances.expects(side, @on(side).current_step().level(), margin)
+  }
+}
+
+// Adds the current step's reads to the baselines.
+pub fn Signals.update_baselines(edit self, margin: Margin) {
+  claim @inside == old @inside and @outside == old @outside
+  claim if (old self).is_unmoved() and (old self).are_as_usual(margin) { @is_unmoved() }
+
+  for side in Side.all {
+    level = @on(side).current_step().level() else continue
+    ends_gap = @on(side).earlier_steps_heard() == 0
+    @baseline.hear(side, level, ends_gap, margin)
+    @with_disturbances.hear(side, level, ends_gap, margin)
+  }
+}
+
+// Forgets what a disturbance has added to a parked item's signals.
+pub fn Signals.forget_disturbance(edit self, usual: Signals) {
+  for side in Side.all { @on(side).discount_after(usual.on(side).read_count) }
+  @baseline = usual.baseline
+  if usual.inside.level() is not none and usual.outside.level() is not none {
+    @baseline.note_parked()
+  } else if @with_disturbances.is_persistent() {
+    // The side that was taken to be silent is only reading the tag seldom.
+    @baseline = @with_disturbances
   }
 }
 

@@ -4,7 +4,8 @@
 // item may be crossing, and that's judged once it has had time to settle or to turn back.
 //
 // While an item is parked, it's judged by its usual signals and not by those that are heard, so a
-// disturbance can neither make it cross nor leave a trace.
+// disturbance can neither make it cross nor leave a trace. One that's seldom read may never count
+// as parked, so its gaps are judged by its baseline.
 part disturbance
 
 import ./parking { Parking }
@@ -35,6 +36,9 @@ const min_steps = 2
 // taken for a stray if the other side has heard the tag in this many steps.
 const well_heard_steps = 6
 
+// An average of fewer reads than this is too noisy to overrule the baseline.
+const clear_reads = 3
+
 // `Stay.usual_across` moves by one part in this many at each step, so it lags by about 8 seconds.
 const usual_steps = 32
 
@@ -57,6 +61,7 @@ type Attempt {
   since: Moment,
   peak: Decibels,     // The best that the new side has heard it.
   steps_heard: Size,  // By the new side, from the start of the window in which it took the lead.
+  changes: Size,      // The baseline's, when it began.
   // What each side hears in the second half of the wait, when the item should be clear of the door.
   behind: Average = Average {},
   ahead: Average = Average {},
@@ -91,6 +96,11 @@ pub spec fn Track.is_ready(self, now: Moment, tuning: Tuning) -> Bool {
     and @place.is_ready(now, tuning)
     and @undisturbed.is_ready(now, tuning)
     and (@first_heard < now or (@place is :unknown and @undisturbed is :unknown))
+}
+
+// Whether the usual strengths are known, and haven't changed in this visit.
+spec fn Track.is_unmoved(self) -> Bool {
+  @signals.is_unmoved() and (@parking.usual_signals()?.baseline.is_unmoved() else true)
 }
 
 // An attempt began a whole number of steps ago, and its time wasn't up at the last one.
@@ -165,6 +175,14 @@ pub fn Track.end_step(edit self, now: Moment, tuning: Tuning) -> Passage? {
     @place == @undisturbed and @parking.is_as_it_was()
   }
 
+  // Gaps never make linen cross while it's heard at the strengths that it has had all along. This
+  // too leaves the track as it found it, so it covers any number of gaps, of any length.
+  claim if (old self).is_unmoved() and (old @signals).are_as_usual(tuning.margin) {
+    result is none and @is_unmoved()
+  }
+
+  @signals.update_baselines(tuning.margin)
+
   // The first step may have been too short for both antennas to have had a turn.
   found = if now > @first_heard { @advance(now, tuning) } else { none }
   @signals.inside.start_step()
@@ -214,6 +232,8 @@ fn Track.advance(edit self, now: Moment, tuning: Tuning) -> Passage? {
     @place == @undisturbed and @parking.is_as_it_was()
   }
 
+  claim if (old self).is_unmoved() { result is none and @is_unmoved() }
+
   is_settling = @undisturbed is :crossing(_, _)
   is_disturbed = @parking.end_step(@signals, is_settling, tuning.margin)
   usual = @parking.usual_signals() else {
@@ -230,10 +250,7 @@ fn Track.advance(edit self, now: Moment, tuning: Tuning) -> Passage? {
     @place = @undisturbed
   }
 
-  if not is_disturbed {
-    for side in Side.all { @signals.on(side).discount_after(usual.on(side).read_count) }
-  }
-
+  if not is_disturbed { @signals.forget_disturbance(usual) }
   passage
 }
 
@@ -250,7 +267,10 @@ pub fn Track.outcome(self) -> Outcome {
 
 // Takes one step with these signals, and returns the crossing that it has confirmed, if any.
 fn Place.advance(edit self, signals: Signals, now: Moment, tuning: Tuning) -> Passage? {
-  claim if result is not none { is_heard_enough(signals) }
+  claim if result is not none {
+    is_heard_enough(signals) and not signals.baseline.is_unmoved()
+  }
+
   claim if (old self).is_ready(now, tuning) and now < end_of_time {
     @is_ready(now + signal.step, tuning) and is_dated(result, now, tuning)
   }
@@ -269,7 +289,8 @@ fn Place.advance(edit self, signals: Signals, now: Moment, tuning: Tuning) -> Pa
 fn Place.advance_without_crossing(edit self, signals: Signals, now: Moment, tuning: Tuning) {
   before = self
   if @advance(signals, now, tuning) is not none and before is :crossing(stay, attempt) {
-    self = :crossing(stay, Attempt { since: now, peak: attempt.peak, steps_heard: 0 })
+    changes = signals.baseline.changes
+    self = :crossing(stay, Attempt { since: now, peak: attempt.peak, steps_heard: 0, changes })
   }
 }
 
@@ -305,6 +326,12 @@ fn leader(signals: Signals, tuning: Tuning) -> (Side, Decibels)? {
   none
 }
 
+// Whether the baseline has this side hearing the tag clearly better than the other.
+fn usually_leads(side: Side, signals: Signals, tuning: Tuning) -> Bool {
+  level = signals.baseline.level(side) else return false
+  is_below(signals.baseline.level(side.opposite()), level, tuning)
+}
+
 // Whether a level is clearly below a mark. Silence is below everything.
 fn is_below(level: Decibels?, mark: Decibels, tuning: Tuning) -> Bool {
   heard = level else return true
@@ -316,6 +343,13 @@ fn Place.next(self, signals: Signals, now: Moment, tuning: Tuning) -> Place {
   match self {
     :unknown => :staying(Stay.first(side, level, signals, tuning))
 
+    // An item that hasn't moved is where its usual strengths put it, whichever side read it first.
+    :staying(stay) | :crossing(stay, _)
+      if stay.side != side
+        and signals.baseline.is_unmoved()
+        and usually_leads(side, signals, tuning) =>
+          :staying(Stay.first(side, level, signals, tuning))
+
     // A stray read doesn't show that the item is back.
     :crossing(stay, attempt)
       if stay.side == side and attempt.is_stray(signals.on(side).in_window(), stay, tuning) => self
@@ -326,7 +360,8 @@ fn Place.next(self, signals: Signals, now: Moment, tuning: Tuning) -> Place {
       :staying(Stay.first(side, level, signals, tuning))
     :staying(stay) => {
       steps_heard = signals.on(side).earlier_steps_heard()
-      :crossing(stay.outdone(), Attempt { since: now, peak: level, steps_heard })
+      changes = signals.baseline.changes
+      :crossing(stay.outdone(), Attempt { since: now, peak: level, steps_heard, changes })
     }
     :crossing(stay, attempt) =>
       :crossing(stay.outdone(), Attempt { ..attempt, peak: max(attempt.peak, level) })
@@ -380,7 +415,22 @@ fn Place.settle(edit self, signals: Signals, now: Moment, tuning: Tuning) -> Pas
   }
 
   if attempt.is_stray(attempt.behind, stay, tuning) { attempt.behind = Average {} }
-  verdict = judge(stay, attempt, is_heard_enough(signals), tuning)
+
+  // If the strengths haven't changed in the wait, the old side's silence is a gap, and not a fade.
+  is_steady = signals.baseline.is_known() and signals.baseline.changes == attempt.changes
+  if is_steady and attempt.behind.count == 0 {
+    attempt.behind = Average.of(signals.baseline.level(stay.side))
+  }
+
+  // Nor does a lead that came of a gap show where the item is.
+  is_backed = attempt.is_clear(tuning) or usually_leads(to, signals, tuning)
+  is_gap = signals.baseline.is_unmoved() or (is_steady and not is_backed)
+  verdict: Verdict = if is_gap {
+    :stayed
+  } else {
+    judge(stay, attempt, is_heard_enough(signals), tuning)
+  }
+
   var moved = Stay.new(to, attempt.peak, attempt.behind.level(), tuning)
   moved.is_guess = verdict is :misplaced
   self = :staying(if verdict is :stayed { stay } else { moved })
@@ -411,6 +461,12 @@ fn Attempt.is_in_doorway(self, tuning: Tuning) -> Bool {
   if behind < tuning.strong { return false }
   ahead = @ahead.level() else return true
   not is_below(behind, ahead, tuning)
+}
+
+// Whether both sides have gone on reading the tag, and the new one hears it clearly better.
+fn Attempt.is_clear(self, tuning: Tuning) -> Bool {
+  ahead = @ahead.level() else return false
+  min(@behind.count, @ahead.count) >= clear_reads and is_below(@behind.level(), ahead, tuning)
 }
 
 // Whether the new side has heard the tag often, and clearly better than one read at this level.

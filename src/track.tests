@@ -315,3 +315,24 @@ test "five seconds at a spot meet the conditions of the claims about parked line
     now += signal.step
   }
 }
+
+// Nor would the claim about gaps.
+test "two turns of each antenna meet the conditions of the claim about gaps" (
+  inside: Level,
+  outside: Level,
+) {
+  tuning = Tuning {}
+  var now = Moment.epoch()
+  var track = Track.new(now)
+  for step in 0..100 {
+    if step % 8 == 0 { track.hear(now, :inside, Decibels(inside)) }
+    if step % 8 == 4 { track.hear(now, :outside, Decibels(outside)) }
+    if step > 12 {
+      claim track.is_unmoved() and track.signals.are_as_usual(tuning.margin)
+    }
+
+    passage = track.end_step(now, tuning)
+    expect passage is none
+    now += signal.step
+  }
+}
