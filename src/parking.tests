@@ -150,3 +150,18 @@ test "a disturbance of parked linen changes no crossing, then or later" (
     expect passages(disturbed[..end], tuning, seed) == passages(calm[..end], tuning, seed)
   }
 }
+
+test "the end of a move isn't taken for the usual level of linen that stops near the threshold" {
+  parked = Stretch { steps: 23, inside: -66, outside: -65 }
+  stretches = [
+    Stretch { steps: 1, inside: none, outside: none },
+    Stretch { steps: 1, inside: -35, outside: none },
+    Stretch { steps: 2, inside: -80, outside: none },
+    parked,
+    Stretch { ..parked, steps: 2, outside: none },
+    Stretch { ..parked, steps: 13, outside: -35 },
+    Stretch { ..parked, steps: 9 },
+  ]
+
+  expect passages(stretches, Tuning { strong: -36, margin: 0.8, settle: 1s }, seed: 0) == []
+}
