@@ -236,7 +236,14 @@ fn Parking.steady_reading(
   // It takes longer on the way through the door, so that a creeping cart isn't taken as parked.
   count = if is_settling or heard.is_even(margin) { 4 } else { 3 }
   if not @windows[..count].all(window => heard.is_like(window, margin)) { return none }
-  Reading.mean(@windows[..3])
+
+  // Nor may the end of a move, in the oldest window, put it in the doorway when it's just outside.
+  mean = Reading.mean(@windows[..3])
+  is_skewed = count == 3
+    and mean.is_even(margin)
+    and heard.count_changes(@windows[1], half(half(margin))) == 0
+    and heard.count_changes(@windows[2], half(margin)) > 0
+  if is_skewed { none } else { mean }
 }
 
 // Returns the item's signals as they'd be with no noise and no disturbance, if it's parked. Reads
