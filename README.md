@@ -95,6 +95,24 @@ crossing that's only a slow drift of seldom reads may be dated late. And `--expl
 | `--cart-gap` | 2s | The longest gap between two items of one cartload |
 | `--max-delay` | 2s | How far out of order a read may be |
 
+## Other limits
+- A false flag is taken to be worse than a lost one. So if an item comes back unnoticed and leaves
+  again, with the door hearing it all along, its second exit is often lost, and isn't flagged. That hit
+  about 3 in 10 simulated items that came back while an antenna was disturbed.
+- Only exits are flagged, and two successive entries aren't.
+- A cart that stops in the doorway and then parks just beyond it may change only one signal. That
+  crossing is never reported if the item goes back, or the log ends, before it moves on.
+- From a third to all of a cart's items were missed or wrong when it went through while an antenna was
+  disturbed. A door whose antennas differ by 10 dB loses a quarter to a half, until it's corrected.
+- All doors lead to one linen room, so an exit by one door and then by another is a missed return. They
+  have to be out of each other's range, or one cart that two doors hear gives a false flag.
+- Logs are read one after another, so those of separate doors have to be merged by time first.
+- The only clock is the times in the log. After two reads in a row from the future, every later line is
+  skipped as late, each with a warning. On a live feed, a cartload is printed about 10 seconds after it
+  passes if any tag is still being read, and otherwise when reads resume or the input ends.
+- A last line with no line ending is used. If it was cut short, -70 may be read as -7, and lose a crossing.
+- The default thresholds weren't tuned on a real log, so each one is an option.
+
 ## What's proved, and what's tested
 Proved, for any reads and options, from a parsed read to the lines that are printed:
 
