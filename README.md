@@ -35,6 +35,26 @@ is `exit` or `entry`. The exit code is 0 if all went well, 1 if lines of a log w
 reported on standard error), and 2 if a wrong option or an unusable file stopped the run. It's 101 if
 the output couldn't be written, as on a full disk, and 141 if its reader went away.
 
+## When an antenna is too weak or too strong
+An item can go through a door unseen if one antenna reads much lower than the other. Such a visit is
+printed when it ends, with or without `--explain`:
+
+```
+{"event":"unsure","start":"2027-01-07T08:00:01.750Z","end":"2027-01-07T08:00:10.250Z","door":"main","tag":"S1","type":"sheet","inside_reads":18,"outside_reads":34,"direction":"exit","inside_best":-60,"outside_best":-48}
+```
+
+An antenna's *spell* runs from its first to its last read that's less than `--margin` below its
+strongest in that visit. A visit with no crossing is *unsure* if:
+
+- Each antenna read the tag at least twice, and some read reached `--strong`.
+- One spell both begins and ends at least half a second before the other.
+- The spells are at most `--settle` apart, and overlap for at most half of the time from the first's
+  beginning to the second's end.
+
+The `direction` is `exit` if the inside spell came first. `inside_best` and `outside_best` are the
+strongest reads, rounded down to whole dBm. The line is in no cartload, has no part in missed returns,
+and doesn't change the exit code.
+
 ## How it decides
 Four times a second, each side's reads of a tag are averaged over the last second. A side *leads* if
 its signal is strong, and better than the other side's by a margin. An item has crossed when all of

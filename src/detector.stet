@@ -1,10 +1,15 @@
 // Follows every tag at every door, and reports crossings in order of time.
 import ./reads { Name, Read, Side }
 import ./signal { end_of_time, step }
+import ./spells { Sample }
 import ./track { Outcome, Track, Tuning }
 
 // An exit leaves the linen room, and an entry comes into it.
 pub type Direction = exit | entry
+
+pub fn direction_to(side: Side) -> Direction {
+  if side is :outside { :exit } else { :entry }
+}
 
 pub data Crossing { time: Moment, door: Name, tag: Name, direction: Direction }
 
@@ -99,8 +104,9 @@ pub fn Detector.hear(edit self, read: Read) -> Findings {
   while read.time >= @now and not @tracks.is_empty() { found.append(@end_step()) }
   if read.time >= @now { @now = end_of_step(read.time) }
 
-  edit track = @tracks.get_or_insert((read.door, read.tag), Track.new(@now))
-  track.hear(@now, read.side, read.strength)
+  edit track =
+    @tracks.get_or_insert_by((read.door, read.tag), () => Track.new(@now, @tuning.margin))
+  track.hear(@now, read.side, Sample { time: read.time, strength: read.strength })
   @heard = proof_only(@heard + [read])
   found
 }
@@ -144,7 +150,7 @@ fn Detector.end_step(edit self) -> Findings {
   var crossings = step_tracks(edit @tracks, @now, @tuning)
   var visits = List<Visit>()
   for (door, tag), track in @tracks {
-    if track.is_over(@now, @tuning) { visits.push(Visit.of(door, tag, track)) }
+    if track.is_over(@now, @tuning) { visits.push(Visit.of(door, tag, track, @tuning)) }
   }
 
   @tracks.retain((_, track) => not track.is_over(@now, @tuning))
@@ -194,20 +200,20 @@ fn step_tracks(
     }
 
     passage = track.end_step(now, tuning) else continue
-    direction: Direction = if passage.to is :outside { :exit } else { :entry }
+    direction = direction_to(passage.to)
     crossings.push(Crossing { time: passage.time, door: key.0, tag: key.1, direction })
   }
 
   crossings
 }
 
-fn Visit.of(door: Name, tag: Name, track: Track) -> Visit {
+fn Visit.of(door: Name, tag: Name, track: Track, tuning: Tuning) -> Visit {
   Visit {
     start: track.first_heard - step,
     end: track.last_heard,
     door,
     tag,
-    outcome: track.outcome(),
+    outcome: track.outcome(tuning),
     inside_reads: track.reads_on(:inside),
     outside_reads: track.reads_on(:outside),
   }

@@ -11,14 +11,16 @@ fn new_filter() -> Filter {
   Filter.new(Settings { max_delay: 2s, tuning: Tuning {}, cart_gap: 2s, explains: false }, items)
 }
 
-// What the tests need from either kind of line.
+// What the tests need from each kind of line.
 data Line {
   event: Text,
-  cartload: Int,
+  cartload: Int = 0,
   direction: Text,
   tag: Text = "",
   kind: Text = "",
   items: Int = 0,
+  inside_best: Int = 0,
+  outside_best: Int = 0,
   counts: Map<Text, Int> = Map(),
 }
 
@@ -151,4 +153,60 @@ test "reads that are shuffled give the cartloads that they would in order" (
   })
 
   expect outputs[0] == outputs[1]
+}
+
+type Halves = Int where -140 <= it <= -110  // Of a dBm.
+type Pause = Int where 0 <= it <= 30        // In tenths of a second.
+
+// Returns when a side's spell began and ended, and its strongest read, from all of its reads.
+fn slow_spell(reads: [Read], side: Side, margin: Decibels) -> (Moment, Moment, Decibels)? {
+  own = reads.filter(read => read.side == side)
+  if own.size < 2 { return none }
+  best = try own.map(read => read.strength).max()
+  times = own.filter(read => best - read.strength < margin).map(read => read.time)
+  (try times.min(), try times.max(), best)
+}
+
+// The line for one visit that had no crossing, if it's unsure.
+fn slow_unsure(reads: [Read], tuning: Tuning) -> Line? {
+  inside = try slow_spell(reads, :inside, tuning.margin)
+  outside = try slow_spell(reads, :outside, tuning.margin)
+  if reads.all(read => read.strength < tuning.strong) { return none }
+  for (direction, first, second) in [("exit", inside, outside), ("entry", outside, inside)] {
+    if second.0 - first.0 < 500ms or second.1 - first.1 < 500ms { continue }
+    if second.0 > first.1 + tuning.settle or (first.1 - second.0) * 2 > second.1 - first.0 {
+      continue
+    }
+
+    (inside_best, outside_best) = (inside.2.units.floor_div(100), outside.2.units.floor_div(100))
+    return Line { event: "unsure", direction, tag: "1", kind: "unknown", inside_best, outside_best }
+  }
+
+  none
+}
+
+test "a visit is printed as unsure exactly when a slow model of the rule says so" (
+  heard: List<(Side, Pause, Halves)>,
+  explains: Bool,
+) {
+  var reads = List<Read>(), time = start()
+  for (side, pause, halves) in heard {
+    time += 100ms * pause
+    reads.push(Read { time, door: "main", side, tag: "1", strength: Decibels.units(halves * 50) })
+  }
+
+  tuning = Tuning { strong: each(-65, -56), margin: each(1.5, 6), settle: each(1s, 5s) }
+  settings = Settings { max_delay: 2s, tuning, cart_gap: 2s, explains }
+  var filter = Filter.new(settings, Inventory.new()), events = List<Event>()
+  for read in reads { events.append(filter.add(read)) }
+  events.append(filter.finish())
+
+  unsure =
+    lines_of(events.filter(event => event is :visit(visit, _) and visit.outcome is :unsure(_)))
+  has_crossed = events.any(event => event is :cartload(_, _))
+  if not has_crossed and slow_unsure(reads, tuning) is some(line) {
+    expect lines_of(events) == [line]
+  } else {
+    expect unsure == []
+  }
 }

@@ -13,7 +13,7 @@ pub type Ledger {
   pub readonly inventory: Inventory,
   returns: Returns,
   loader: Loader,
-  explains: Bool,  // Whether to report the visits that had no crossing.
+  explains: Bool,  // Whether to report the visits that turned back or sat nearby.
   loads_reported: Int = 0,
   pub readonly items: ProofOnly<List<Item>> = proof_only([]),
   pub readonly reported: ProofOnly<List<Event>> = proof_only([]),
@@ -54,6 +54,18 @@ pub spec fn times_reported(events: [Event], item: Item) -> Int {
   })
 }
 
+spec fn times_visited(events: [Event], visit: Visit) -> Int {
+  events.count(event => event is :visit(reported, _) and reported == visit)
+}
+
+spec fn Ledger.should_report(self, visit: Visit) -> Bool {
+  match visit.outcome {
+    :crossed => false
+    :unsure(_) => true
+    :turned_back | :sat_nearby => @explains
+  }
+}
+
 spec fn count_loads(events: [Event]) -> Int { events.count(event => event is :cartload(_, _)) }
 
 // Whether the cartloads are numbered 1, 2, 3 and so on.
@@ -87,15 +99,26 @@ pub fn Ledger.record(edit self, found: Findings) -> List<Event> {
     @expects(time) == ((old self).expects(time) and found.crossings.all(each => each.time <= time))
   }
 
+  claim every visit: Visit {
+    times_visited(result, visit)
+      == if @should_report(visit) { found.visits.count(each => each == visit) } else { 0 }
+  }
+
   var events = List<Event>()
   for at, crossing in found.crossings {
     invariant @crossings() == (old self).crossings() + found.crossings[..at]
+    invariant every event in events { event is :cartload(_, _) }
 
     events.append(@add(crossing))
   }
 
-  for visit in found.visits {
-    if @explains and visit.outcome is not :crossed {
+  for at, visit in found.visits {
+    invariant every other: Visit {
+      times_visited(events, other)
+        == if @should_report(other) { found.visits[..at].count(each => each == other) } else { 0 }
+    }
+
+    if visit.outcome is :unsure(_) or (@explains and visit.outcome is not :crossed) {
       event: Event = :visit(visit, @inventory.kind_of(visit.tag))
       @reported = proof_only(@reported + [event])
       events.push(event)

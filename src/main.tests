@@ -3,7 +3,7 @@ import system { FakeDisk }
 import tasks
 import server/scenarios { CommandResult, run_command, start_command, write_file }
 import ./helpers { log_of, start, walk_through }
-import ./reads { Name, Read, Side, Strength }
+import ./reads { Decibels, Name, Read, Side, Strength }
 
 fn with_tool(scene: fn()) { scenarios.run(main, autostart: false, scene) }
 
@@ -327,8 +327,14 @@ test "one stray read before an item arrives doesn't lose its exit" with scenario
 
 test "one stray read before a sheet is parked in the room doesn't make it enter" with scenarios {
   reads = [stray_read("S1", :outside, -3s)] + sheet_reads([(2, -60, none), (30, -50, -72)])
+
+  // That read is the outside antenna's whole spell, so the visit is unsure.
+  stdout = `{"event":"unsure","start":"2027-01-07T07:59:57.000Z","end":"2027-01-07T08:00:31.750Z",`
+    + `"door":"main","tag":"S1","type":"unknown","inside_reads":64,"outside_reads":61,`
+    + `"direction":"entry","inside_best":-50,"outside_best":-62}`
+    + "\n"
   with_tool(() => {
-    expect run_command("", input: log_of(reads)) == CommandResult {}
+    expect run_command("", input: log_of(reads)) == CommandResult { stdout }
   })
 }
 
@@ -380,5 +386,77 @@ test "a sheet in the doorway doesn't cross because one read is missing" with sce
   reads = seldom_reads([(:outside, -53), (:inside, -54)], apart: 2, missed: [64])
   with_tool(() => {
     expect run_command("", input: log_of(reads)) == CommandResult {}
+  })
+}
+
+// What the first antenna hears of a sheet that's wheeled past it, four times a second. The sheet is
+// at the threshold after 20 of them, and the second antenna hears the same in reverse.
+const wheeled_past: List<Int> = [
+  -73, -72, -71, -70, -69, -68, -66, -65, -63, -62, -60, -58, -56, -54, -51, -50, -48, -48, -49,
+  -51,
+  -54, -57, -61, -63, -65, -66, -68, -70, -71, -72, -74, -75, -76, -77, -78, -79, -80, -81, -82,
+  -83,
+  -84,
+]
+
+// The trip's position at each step, from 0 to 40.
+fn going_out() -> List<Int> { List.filled_by(41, step => step) }
+fn coming_in() -> List<Int> { going_out().reversed() }
+fn out_and_back() -> List<Int> { going_out()[..25] + going_out()[..24].reversed() }
+
+// The antennas' reads are off by `errors`, inside and outside. Those below -77 are lost.
+fn trip(
+  door: Name,
+  tag: Name,
+  after: Duration,
+  path: [Int],
+  errors: (Int, Int) = (0, 0),
+) -> List<Read> {
+  var heard = List<Read>()
+  for step, at in path {
+    time = start() + after + 250ms * step
+    levels = [wheeled_past[at] + errors.0, wheeled_past[40 - at] + errors.1]
+    for side in Side.all {
+      strength = Decibels(levels[Int(side)])
+      if strength >= -77 { heard.push(Read { time, door, side, tag, strength }) }
+    }
+  }
+
+  heard
+}
+
+const two_items = "tag,type\nS1,sheet\nT1,towel\n"
+
+test "a sheet that goes out past a weak antenna is unsure, and one that turns back isn't"
+    with scenarios {
+  reads =
+    trip("main", "S1", 0s, going_out(), (-12, 0)) + trip("main", "T1", 1m, out_and_back(), (-12, 0))
+  stdout = `{"event":"unsure","start":"2027-01-07T08:00:01.750Z","end":"2027-01-07T08:00:10.250Z",`
+    + `"door":"main","tag":"S1","type":"sheet","inside_reads":18,"outside_reads":34,`
+    + `"direction":"exit","inside_best":-60,"outside_best":-48}`
+    + "\n"
+  with_tool(() => {
+    write_file("items", two_items)
+    expect run_command("--items items", input: log_of(reads)) == CommandResult { stdout }
+  })
+}
+
+test "with --explain, an unsure visit gets that line alone, and the rest are as before"
+    with scenarios {
+  parked = sheet_reads([(12, -61, -66)]).map(read => Read { ..read, time: read.time + 1m })
+  one_side = trip("main", "U1", 2m, going_out()).filter(read => read.side is :outside)
+  reads = trip("main", "S1", 0s, out_and_back())
+    + parked
+    + one_side
+    + trip("main", "T1", 3m, coming_in(), (0, -12))
+  with_tool(() => {
+    write_file("items", two_items)
+    lines = run_command("--items items --explain", input: log_of(reads)).stdout.lines()
+    expect lines.map(line => line.split('"').get(3))
+      == ["turned_back", "sat_nearby", "sat_nearby", "unsure"]
+    expect lines[3]
+      == `{"event":"unsure","start":"2027-01-07T08:03:01.750Z","end":"2027-01-07T08:03:10.250Z",`
+        + `"door":"main","tag":"T1","type":"towel","inside_reads":34,"outside_reads":18,`
+        + `"direction":"entry","inside_best":-48,"outside_best":-60}`
   })
 }

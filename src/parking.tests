@@ -1,6 +1,7 @@
 // Rules 8 and 9, with any options, signals that waver, and changes that come at any step.
 import random
 import ./reads { Side, Strength }
+import ./spells { Sample }
 import ./track { Passage, Track, Tuning }
 
 type Level = Int where -80 <= it <= -35
@@ -93,14 +94,16 @@ fn Story.stay(self, is_disturbed: Bool) -> List<Stretch> {
 // Plays the stretches, and then silence. Each read is off by up to an eighth of the margin.
 fn passages(stretches: [Stretch], tuning: Tuning, seed: Int) -> List<Passage> {
   var now = Moment.epoch(), rng = random.new(seed), found = List<Passage>()
-  var track = Track.new(now)
+  var track = Track.new(now, tuning.margin)
   most = (tuning.margin.units - 1) / 8
   silence = Stretch { steps: 120, inside: none, outside: none }
   for stretch in stretches + [silence, silence, silence] {
     for _ in 0..stretch.steps {
       for side in Side.all {
         noise = Decibels.units(rng.below(2 * most + 1) - most)
-        if stretch.on(side) is some(level) { track.hear(now, side, Decibels(level) + noise) }
+        if stretch.on(side) is some(level) {
+          track.hear(now, side, Sample { time: now, strength: Decibels(level) + noise })
+        }
       }
 
       if track.end_step(now, tuning) is some(passage) { found.push(passage) }

@@ -2,7 +2,7 @@
 import json { Json }
 import time
 import ./cartloads { Cartload, Item }
-import ./detector { Visit }
+import ./detector { Visit, direction_to }
 import ./ledger { Event }
 import ./reads { Name }
 
@@ -39,6 +39,10 @@ data VisitLine {
   kind: Text,
   inside_reads: Int,
   outside_reads: Int,
+  // Only an unsure visit has these.
+  direction: Text? = none,
+  inside_best: Int? = none,
+  outside_best: Int? = none,
 }
 
 VisitLine is Json { kind as "type" }
@@ -102,8 +106,13 @@ fn CartloadLine.of(load: Cartload, cartload: Int) -> CartloadLine {
 }
 
 fn visit_line(visit: Visit, kind: Str) -> Text {
-  json.encode(VisitLine {
-    event: visit.outcome.name,
+  var line = VisitLine {
+    event: match visit.outcome {
+      :crossed => "crossed"
+      :unsure(_) => "unsure"
+      :turned_back => "turned_back"
+      :sat_nearby => "sat_nearby"
+    },
     start: time.format_ms(visit.start),
     end: time.format_ms(visit.end),
     door: visit.door,
@@ -111,5 +120,13 @@ fn visit_line(visit: Visit, kind: Str) -> Text {
     kind,
     inside_reads: visit.inside_reads,
     outside_reads: visit.outside_reads,
-  })
+  }
+
+  if visit.outcome is :unsure(doubt) {
+    line.direction = direction_to(doubt.to).name
+    line.inside_best = doubt.inside_best.to_int(:floor)
+    line.outside_best = doubt.outside_best.to_int(:floor)
+  }
+
+  json.encode(line)
 }

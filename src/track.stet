@@ -11,6 +11,7 @@ part disturbance
 import ./parking { Parking }
 import ./reads { Decibels, Margin, Side, Strength }
 import ./signal { Average, Signals, end_of_time }
+import ./spells { Doubt, Sample, Samples, doubt_of }
 
 pub type Wait = Duration where 1s <= it <= 1h, "must be from 1s to 1h"
 
@@ -72,7 +73,7 @@ type Place = unknown | staying(Stay) | crossing(Stay, Attempt)
 pub data Passage { time: Moment, to: Side }
 
 // What a visit to the door came to. One that ends in `crossed` may have had several crossings.
-pub type Outcome = crossed | turned_back | sat_nearby
+pub type Outcome = crossed | unsure(Doubt) | turned_back | sat_nearby
 
 pub type Track {
   signals: Signals = Signals {},
@@ -80,8 +81,8 @@ pub type Track {
   place: Place = :unknown,
   undisturbed: Place = :unknown,  // What `place` would be with no disturbance since it was parked.
   pub readonly crossed_to: Side? = none,  // Where the latest crossing took it.
-  // By side. `signals` doesn't count those of a disturbance that's over.
-  reads: [Size; 2] = [0, 0],
+  // By side. `signals` doesn't count the reads of a disturbance that's over, but these do.
+  samples: [Samples; 2],
   pub readonly first_heard: Moment,
   pub readonly last_heard: Moment,
 }
@@ -111,24 +112,25 @@ spec fn Place.is_ready(self, now: Moment, tuning: Tuning) -> Bool {
 }
 
 // In each of these methods, `now` is the end of the current step.
-pub fn Track.new(now: Moment) -> Track {
+pub fn Track.new(now: Moment, margin: Margin) -> Track {
   claim every side: Side { result.reads_on(side) == 0 }
   claim result.crossed_to is none
   claim every tuning: Tuning { result.is_ready(now, tuning) }
 
-  Track { first_heard: now, last_heard: now }
+  Track { samples: [Samples.new(margin), Samples.new(margin)], first_heard: now, last_heard: now }
 }
 
-pub fn Track.reads_on(self, side: Side) -> Size { @reads[Int(side)] }
+pub fn Track.reads_on(self, side: Side) -> Size { @samples[Int(side)].count }
 
-pub fn Track.hear(edit self, now: Moment, side: Side, strength: Strength) {
+pub fn Track.hear(edit self, now: Moment, side: Side, read: Sample) {
+  claim @samples[Int(side)].heard == (old @samples)[Int(side)].heard + [read]
   claim @reads_on(side) == (old self).reads_on(side) + 1
   claim @reads_on(side.opposite()) == (old self).reads_on(side.opposite())
-  claim self == Track { ..old self, signals: @signals, reads: @reads, last_heard: now }
+  claim self == Track { ..old self, signals: @signals, samples: @samples, last_heard: now }
   claim every tuning: Tuning { @is_ready(now, tuning) == (old self).is_ready(now, tuning) }
 
-  @signals.on(side).hear(strength)
-  @reads[Int(side)] += 1
+  @signals.on(side).hear(read.strength)
+  @samples[Int(side)].add(read)
   @last_heard = now
 }
 
@@ -260,8 +262,13 @@ pub fn Track.is_over(self, now: Moment, tuning: Tuning) -> Bool {
   now - @last_heard >= tuning.silence and not is_deciding
 }
 
-pub fn Track.outcome(self) -> Outcome {
+pub fn Track.outcome(self, tuning: Tuning) -> Outcome {
+  claim (result is :unsure(_))
+    == (@crossed_to is none and doubt_of(@samples[0], @samples[1], tuning) is not none)
+
   if @crossed_to is not none { return :crossed }
+  (inside, outside) = (Int(Side.inside), Int(Side.outside))
+  if doubt_of(@samples[inside], @samples[outside], tuning) is some(doubt) { return :unsure(doubt) }
   if @place is :staying(stay) and stay.progress is :back_again { :turned_back } else { :sat_nearby }
 }
 

@@ -6,11 +6,17 @@ data Spell { seconds: Int, inside: Strength? = none, outside: Strength? = none }
 // Plays the spells and then silence, with one read a step. Returns when and to where it crossed.
 fn passages(spells: [Spell], tuning: Tuning = Tuning {}) -> List<(Duration, Side)> {
   var now = Moment.epoch() + signal.step, found = List<(Duration, Side)>()
-  var track = Track.new(now)
+  var track = Track.new(now, tuning.margin)
   for spell in spells + [Spell { seconds: 30 }] {
     for _ in 0..spell.seconds * 4 {
-      if spell.inside is some(strength) { track.hear(now, :inside, strength) }
-      if spell.outside is some(strength) { track.hear(now, :outside, strength) }
+      if spell.inside is some(strength) {
+        track.hear(now, :inside, Sample { time: now, strength: strength })
+      }
+
+      if spell.outside is some(strength) {
+        track.hear(now, :outside, Sample { time: now, strength: strength })
+      }
+
       if track.end_step(now, tuning) is some(passage) {
         found.push((passage.time - Moment.epoch(), passage.to))
       }
@@ -167,10 +173,10 @@ test "a tag that one side hears never crosses" (strengths: List<Strength?>, side
 // Counts the crossings of a tag that each side hears once in each of the steps that it picks.
 fn count_crossings(is_heard: fn(Side, Int) -> Bool) -> Int {
   var now = Moment.epoch(), crossings = 0
-  var track = Track.new(now)
+  var track = Track.new(now, Tuning {}.margin)
   for step in 0..100 {
     for side in Side.all {
-      if is_heard(side, step) { track.hear(now, side, -50) }
+      if is_heard(side, step) { track.hear(now, side, Sample { time: now, strength: -50 }) }
     }
 
     if track.end_step(now, Tuning {}) is not none { crossings += 1 }
@@ -298,11 +304,13 @@ test "five seconds at a spot meet the conditions of the claims about parked line
   tuning = Tuning {}
   still = spot.spell(5)
   var now = Moment.epoch(), rng = random.new(seed)
-  var track = Track.new(now)
+  var track = Track.new(now, tuning.margin)
   for step in 0..40 {
     for (side, level) in [(Side.inside, still.inside), (Side.outside, still.outside)] {
       noise = Decibels.units(rng.below(141) - 70)
-      if level is some(strength) { track.hear(now, side, strength + noise) }
+      if level is some(strength) {
+        track.hear(now, side, Sample { time: now, strength: strength + noise })
+      }
     }
 
     if step >= 20 {
@@ -323,10 +331,16 @@ test "two turns of each antenna meet the conditions of the claim about gaps" (
 ) {
   tuning = Tuning {}
   var now = Moment.epoch()
-  var track = Track.new(now)
+  var track = Track.new(now, tuning.margin)
   for step in 0..100 {
-    if step % 8 == 0 { track.hear(now, :inside, Decibels(inside)) }
-    if step % 8 == 4 { track.hear(now, :outside, Decibels(outside)) }
+    if step % 8 == 0 {
+      track.hear(now, :inside, Sample { time: now, strength: Decibels(inside) })
+    }
+
+    if step % 8 == 4 {
+      track.hear(now, :outside, Sample { time: now, strength: Decibels(outside) })
+    }
+
     if step > 12 {
       claim track.is_unmoved() and track.signals.are_as_usual(tuning.margin)
     }
