@@ -55,6 +55,21 @@ The `direction` is `exit` if the inside spell came first. `inside_best` and `out
 strongest reads, rounded down to whole dBm. The line is in no cartload, has no part in missed returns,
 and doesn't change the exit code.
 
+`--offset DOOR:SIDE:DB` adds DB, from -50 to 50, to every read by that antenna before anything is judged
+or printed. A sum beyond -150 or 0 counts as that limit. DB may have decimals, and DOOR may contain
+colons. Repeat it for each antenna that needs one.
+
+**To choose an offset,** look at one door's `unsure` lines. An item that goes through passes both
+antennas equally closely, so the two bests should be about equal. If one is lower on most lines, by a
+similar amount, that's its offset. Take the middle of several differences, since single reads are noisy.
+Above, the inside's -60 is 12 below the outside's -48, so run the log again with:
+
+    out/linen --offset main:inside:12 reads.csv
+
+That visit is then an exit. If the higher best is the one that's unlike those of your other doors, give
+that antenna a negative offset instead. The bests include any offset, so add what's left of the
+difference to it. If they're already about equal, no offset will help.
+
 ## How it decides
 Four times a second, each side's reads of a tag are averaged over the last second. A side *leads* if
 its signal is strong, and better than the other side's by a margin. An item has crossed when all of
@@ -108,6 +123,7 @@ crossing that's only a slow drift of seldom reads may be dated late. And `--expl
 
 | Option | Default | Meaning |
 |-|-|-|
+| `--offset` | None | A correction for one antenna, as above |
 | `--strong` | -65 | The weakest signal, in dBm, that shows a tag is near an antenna |
 | `--margin` | 6 | The least difference, in dB, that isn't noise |
 | `--settle` | 5s | An item that's back sooner than this has turned back |

@@ -6,6 +6,7 @@ import system
 import ./filter { Filter, Settings }
 import ./inventory { Inventory }
 import ./ledger { Event }
+import ./offsets { Offset, Offsets }
 import ./reads { Margin, Strength }
 import ./report
 import ./rows { BadHeader, BadLine }
@@ -26,6 +27,7 @@ data Options {
   logs: List<cli.FileOrDash>,          // CSV of time, door, side, tag and rssi, oldest file first
   items: cli.File?,                    // CSV of tag and type
   explain: Bool,                       // also print the items that turned back or sat nearby
+  offsets: Offsets = [],               // add DB to each read by that antenna
   strong: Strength = defaults.strong,  // the weakest signal that shows a tag is near an antenna
   margin: Margin = defaults.margin,    // the least difference in strength that isn't noise
   settle: Wait = defaults.settle,      // an item that's back sooner than this has turned back
@@ -36,6 +38,7 @@ data Options {
 
 Options is cli.Cli {
   logs as "LOG"
+  offsets as "--offset DOOR:SIDE:DB"
   strong as "--strong DBM"
   margin as "--margin DB"
 }
@@ -128,7 +131,7 @@ fn read_inventory(file: cli.File?) -> Inventory {
 spec fn count_skipped() -> Int { read_line.calls.count(call => call.result is some(some(_))) }
 
 // Passes a log through the filter. Reports each line that has to be skipped, and returns how many.
-fn read_log(path: Path?, name: Str, edit filter: Filter) -> Int {
+fn read_log(path: Path?, name: Str, offsets: [Offset], edit filter: Filter) -> Int {
   proved require not filter.is_finished()
   claim not filter.is_finished()
 
@@ -140,7 +143,7 @@ fn read_log(path: Path?, name: Str, edit filter: Filter) -> Int {
   // Each line that's skipped gets a warning, and is counted.
   claim if succeeds { result == warn.calls.size and result == count_skipped() }
 
-  var parser = reads.Parser.new(), skipped = 0
+  var parser = reads.Parser.new(offsets), skipped = 0
   each_line(path, name, (line, number) => {
     invariant not filter.is_finished()
 
@@ -206,8 +209,11 @@ fn run(options: Options) -> Int {
 
   items = read_inventory(options.items)
   var filter = Filter.new(options.settings(), items), skipped = 0
-  if options.logs.is_empty() { skipped += read_log(none, "-", edit filter) }
-  for log in options.logs { skipped += read_log(log.path(), log.text(), edit filter) }
+  if options.logs.is_empty() { skipped += read_log(none, "-", options.offsets, edit filter) }
+  for log in options.logs {
+    skipped += read_log(log.path(), log.text(), options.offsets, edit filter)
+  }
+
   print_rest(edit filter)
   skipped
 }

@@ -113,7 +113,7 @@ test "a huge line isn't held in memory" with Fs, Disk, FileInfo, FileControl = F
   skipped = tasks.isolated(limits: tasks.Limits { memory: 8 << 20 }, () => {
     var filter =
       Filter.new(Options { logs: [], items: none, explain: false }.settings(), Inventory.new())
-    read_log("log", "log", edit filter)
+    read_log("log", "log", [], edit filter)
   })
 
   expect skipped == 2
@@ -458,5 +458,102 @@ test "with --explain, an unsure visit gets that line alone, and the rest are as 
       == `{"event":"unsure","start":"2027-01-07T08:03:01.750Z","end":"2027-01-07T08:03:10.250Z",`
         + `"door":"main","tag":"T1","type":"towel","inside_reads":34,"outside_reads":18,`
         + `"direction":"entry","inside_best":-48,"outside_best":-60}`
+  })
+}
+
+// The lines for a cartload of just the sheet S1, which crosses so many minutes and 5.5s after 8:00.
+fn sheet_lines(
+  load: Int,
+  minute: Int,
+  door: Str,
+  direction: Str,
+  is_flagged: Bool = false,
+) -> Text {
+  time = "\"2027-01-07T08:0{minute}:05.500Z\""
+  way = "\"door\":\"{door}\",\"direction\":\"{direction}\""
+  `{"event":"crossing",`
+    + "\"cartload\":{load},\"time\":{time},{way},"
+    + `"tag":"S1","type":"sheet",`
+    + "\"missed_return\":{is_flagged}}\n"
+    + `{"event":"cartload",`
+    + "\"cartload\":{load},\"start\":{time},\"end\":{time},{way},"
+    + `"items":1,"counts":{"sheet":1}}`
+    + "\n"
+}
+
+test "an offset finds the exit that a weak antenna lost" with scenarios {
+  log = log_of(trip("main", "S1", 0s, going_out(), (-12, 0)))
+  with_tool(() => {
+    write_file("items", two_items)
+    expect run_command("--items items --offset main:inside:12", input: log)
+      == CommandResult { stdout: sheet_lines(1, 0, "main", "exit") }
+  })
+}
+
+test "an offset is for one door, and an unsure entry doesn't count as a return" with scenarios {
+  reads = trip("main", "S1", 0s, going_out())
+    + trip("dock", "S1", 1m, coming_in(), (0, -15))
+    + trip("main", "S1", 2m, going_out())
+    + trip("bay:2", "S1", 3m, coming_in(), (15, 0))
+  unsure = `{"event":"unsure","start":"2027-01-07T08:01:01.750Z","end":"2027-01-07T08:01:10.250Z",`
+    + `"door":"dock","tag":"S1","type":"sheet","inside_reads":34,"outside_reads":14,`
+    + `"direction":"entry","inside_best":-48,"outside_best":-63}`
+    + "\n"
+  stdout = sheet_lines(1, 0, "main", "exit")
+    + unsure
+    + sheet_lines(2, 2, "main", "exit", is_flagged: true)
+    + sheet_lines(3, 3, "bay:2", "entry")
+  with_tool(() => {
+    write_file("items", two_items)
+    expect run_command("--items items --offset bay:2:inside:-15", input: log_of(reads))
+      == CommandResult { stdout }
+  })
+}
+
+test "an offset that's malformed, or is an antenna's second, stops the run" with scenarios {
+  with_tool(() => {
+    for offset in [
+      "main:inside:12 --offset main:inside:3",
+      "main:inside:3 --offset main:inside:3",
+      "main:inside",
+      "inside:3",
+      ":inside:3",
+      "main:left:3",
+      "main:inside:",
+      "main:inside:loud",
+      "main:inside:nan",
+      "main:inside:50.001",
+      "main:inside:-50.001",
+    ] {
+      result = run_command("--offset {offset}", input: log_of(one_exit()))
+      expect result.exit_code == 2 and result.stdout == "" and result.stderr.contains("--offset")
+    }
+
+    expect count_crossings("--offset main:inside:50 --offset dock:inside:-50", one_exit()) == 1
+  })
+}
+
+type Thousandths = Decimal(3)
+type Change = Int where -50_000 <= it <= 50_000  // In thousandths of a dB.
+
+test "offsets give the same output as a log that was corrected" (
+  inside: Change,
+  outside: Change,
+  errors: (Change, Change),
+) with scenarios {
+  changes = [Thousandths.units(inside), Thousandths.units(outside)]
+  var raw = log_of([]), corrected = log_of([])
+  for read in trip("a:b", "S1", 0s, going_out()) + trip("a", "S1", 1m, coming_in()) {
+    error = if read.side is :inside { errors.0 } else { errors.1 }
+    rssi = Thousandths.units(min(read.strength.units * 10 + error, 0))
+    sum = if read.door == "a:b" { (rssi + changes[Int(read.side)]).clamp(-150, 0) } else { rssi }
+    raw.add("{read.time},{read.door},{read.side.name},S1,{rssi}\n")
+    corrected.add("{read.time},{read.door},{read.side.name},S1,{sum}\n")
+  }
+
+  with_tool(() => {
+    write_file("raw", raw)
+    offsets = "--offset a:b:inside:{changes[0]} --offset a:b:outside:{changes[1]}"
+    expect run_command("--explain {offsets} raw") == run_command("--explain", input: corrected)
   })
 }

@@ -1,5 +1,6 @@
 // What a doorway antenna reports.
 import time
+import ./offsets { Offset }
 import ./rows { BadLine, Rows }
 
 // A door has an antenna on each side. Inside is the linen room.
@@ -30,10 +31,10 @@ pub type ReadTime = Moment where it >= earliest
 pub data Read { time: ReadTime, door: Name, side: Side, tag: Name, strength: Strength }
 
 // Reads the lines of one log.
-pub type Parser { rows: Rows }
+pub type Parser { rows: Rows, offsets: List<Offset> }
 
-pub fn Parser.new() -> Parser {
-  Parser { rows: Rows.new(["time", "door", "side", "tag", "rssi"]) }
+pub fn Parser.new(offsets: [Offset] = []) -> Parser {
+  Parser { rows: Rows.new(["time", "door", "side", "tag", "rssi"]), offsets }
 }
 
 pub spec fn Parser.has_header(self) -> Bool { @rows.has_header() }
@@ -47,7 +48,7 @@ pub fn Parser.parse(edit self, line: [u8]) -> Read? {
   claim if (old self).has_header() { @has_header() }
 
   if not @rows.add_line(line) { return none }
-  Read {
+  var read = Read {
     time: time.parse(@rows.cell(0))
       else fail BadLine { message: "the time isn't like 2027-01-07T08:00:00.250Z" },
     door: parse_name(@rows.cell(1), "door"),
@@ -57,6 +58,14 @@ pub fn Parser.parse(edit self, line: [u8]) -> Read? {
     strength: parse_strength(@rows.cell(4))
       else fail BadLine { message: "the rssi isn't a number from -150 to 0" },
   }
+
+  if @offsets.first_where(each => each.door == read.door and each.side == read.side)
+      is some(offset) {
+    rssi = @rows.cell(4).to_float() else panic("the rssi has been parsed")
+    read.strength = offset.correct(rssi) else panic("the rssi is in range")
+  }
+
+  read
 }
 
 pub fn parse_name(cell: Str, column: Str) -> Name {

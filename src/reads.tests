@@ -28,3 +28,26 @@ test "each cell is checked" {
 
 expect parse_strength("0") == 0 and parse_strength("-150") == -150
 expect parse_strength(each("0.01", "-150.01", "nan", "-inf", "-1e300", "loud")) is none
+
+fn parse_with_offset(rssi: Str, correction: Str) -> Strength? {
+  var parser = Parser.new([try Offset.read("main:inside:{correction}")])
+  expect parser.parse("time,door,side,tag,rssi") is none
+  parser.parse("2027-01-07T08:00:00Z,main,inside,A1,{rssi}")?.strength
+}
+
+type Rssi = Int where -150_000 <= it <= 0  // These are in thousandths.
+type Change = Int where -50_000 <= it <= 50_000
+type Thousandths = Decimal(3)
+
+test "a read with an offset is rounded as the corrected read would be" (
+  rssi: Rssi,
+  change: Change,
+) {
+  corrected = Thousandths.units((rssi + change).clamp(-150_000, 0))
+  expect parse_with_offset("{Thousandths.units(rssi)}", "{Thousandths.units(change)}")
+    == parse_strength("{corrected}")
+}
+
+expect parse_with_offset("-61.128", "0.004") == -61.12
+expect parse_with_offset("-140", "-50") == -150 and parse_with_offset("-10", "50") == 0
+expect parse_with_offset("-151", "10") fails BadLine { .. }
