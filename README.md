@@ -177,11 +177,17 @@ no gaps give a crossing, while each quarter-second's reads stay within half the 
 leaves out linen that was wheeled to its place, or is parked and became so before they were known.
 Those are tested on generated strengths and gaps, as is finding the real exit afterwards.
 
+Proved of unsure visits: each antenna's spell is the one that all the reads it was given define, and a
+visit with no crossing is unsure exactly when its spells meet the rule. An unsure visit that has ended
+is reported once, with or without `--explain`. Giving each read to its visit, and the line's text, are
+only tested, against a slow model of the rule.
+
 The proofs are about runs that don't panic or hang, and that's only tested. A few things that can't
 happen unless there's a bug are also checked as it runs, such as the clock passing the year 14,000.
 
 Only tested: opening the logs, splitting them into lines and parsing those, reading the inventory,
-passing each option to its stage, how soon a cartload is printed, `--explain` and the printed times.
+`--offset` (against generated logs that were corrected), passing each option to its stage,
+how soon a cartload is printed, `--explain` and the printed times.
 So are when a visit ends, when an item becomes parked or leaves, and that a disturbance doesn't change
 a crossing that begins after it has passed. Those last two are tried on generated places, options and
 disturbances, with signals that waver by an eighth of the margin.
