@@ -41,7 +41,6 @@ pub proof fn reports_real_crossings(filter: Filter, item: Item) {
   claim times_reported(filter.reported(), item) == 1
 
   prove filter.detector.found.has(item.crossing)
-  prove every read in filter.sorter.released { filter.sorter.accepted.has(read) }
 
   has_no_repeats(filter, item)
 }

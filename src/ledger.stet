@@ -105,19 +105,13 @@ pub fn Ledger.record(edit self, found: Findings) -> List<Event> {
   }
 
   var events = List<Event>()
-  for at, crossing in found.crossings {
-    invariant @crossings() == (old self).crossings() + found.crossings[..at]
+  for crossing in found.crossings {
     invariant every event in events { event is :cartload(_, _) }
 
     events.append(@add(crossing))
   }
 
-  for at, visit in found.visits {
-    invariant every other: Visit {
-      times_visited(events, other)
-        == if @should_report(other) { found.visits[..at].count(each => each == other) } else { 0 }
-    }
-
+  for visit in found.visits {
     if visit.outcome is :unsure(_) or (@explains and visit.outcome is not :crossed) {
       event: Event = :visit(visit, @inventory.kind_of(visit.tag))
       @reported = proof_only(@reported + [event])

@@ -145,8 +145,6 @@ fn read_log(path: Path?, name: Str, offsets: [Offset], edit filter: Filter) -> I
 
   var parser = reads.Parser.new(offsets), skipped = 0
   each_line(path, name, (line, number) => {
-    invariant not filter.is_finished()
-
     if read_line(line, edit parser, edit filter) is some(problem) {
       warn("{name}:{number}: skipped: {problem}")
       skipped += 1

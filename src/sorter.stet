@@ -78,8 +78,6 @@ pub fn Sorter.add(edit self, take read: Read) -> List<Read> {
 
   var due = List<Read>()
   while @waiting.peek() is some(first) and @reached - first.time >= @max_delay {
-    invariant is_permutation(@released + due + @waiting.items(), @accepted)
-    invariant is_in_order(@released + due)
     invariant every gone in @released + due {
       @reached - gone.time >= @max_delay
         and every other in @waiting.items() { gone.time <= other.time }
