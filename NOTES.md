@@ -33,6 +33,8 @@ README.md says when linen counts as parked, and gives the limits of rules 8, 9 a
   be late for an item that creeps through, and up to `--settle` off for one that leaves while disturbed.
 - The reads that a disturbance brings to parked linen don't count toward the two that each side needs,
   unless the item leaves while it lasts.
+- Where rules 9 and 11 clash, rule 9 holds: an antenna that was silent when an item was parked isn't
+  taken to go on hearing it until its reads have come back eight times at one strength.
 - Linen whose strengths haven't changed in a visit is on the side that usually hears it clearly better,
   whichever side read it first.
 - Just after an item is first placed on a side, the other side's signal only has to rise by half the

@@ -115,11 +115,12 @@ an antenna doesn't read the tag and the other does, after which the first reads 
 outside, inside, outside is enough. Before that, at the start of a visit or just after a move, a long
 gap looks just like a crossing, and may be reported as one. Being parked where both antennas hear it
 counts as one gap. If it was parked with one antenna silent, that one's reads are taken for
-reflections until there have been eight.
+reflections until they've come back eight times at one strength.
 
 A real move that only shows in a read or two, close to the usual strengths, is taken for a gap. A
-crossing that's only a slow drift of seldom reads may be dated late. And `--explain` may say
-`turned_back` of seldom-read linen that only sat nearby.
+seldom-read item that creeps through, or parks just beyond the door, may be dated late or missed. It may
+never count as parked either, so a disturbance can make it cross. And `--explain` may say `turned_back`
+of seldom-read linen that only sat nearby.
 
 | Option | Default | Meaning |
 |-|-|-|
@@ -178,9 +179,9 @@ leaves out linen that was wheeled to its place, or is parked and became so befor
 Those are tested on generated strengths and gaps, as is finding the real exit afterwards.
 
 Proved of unsure visits: each antenna's spell is the one that all the reads it was given define, and a
-visit with no crossing is unsure exactly when its spells meet the rule. An unsure visit that has ended
-is reported once, with or without `--explain`. Giving each read to its visit, and the line's text, are
-only tested, against a slow model of the rule.
+visit with no crossing is unsure exactly when its spells meet the rule. Each one that's found is
+reported once, with or without `--explain`. Giving each read to its visit, passing on the visits that
+have ended, and the line's text are only tested, against a slow model of the rule.
 
 The proofs are about runs that don't panic or hang, and that's only tested. A few things that can't
 happen unless there's a bug are also checked as it runs, such as the clock passing the year 14,000.
@@ -224,5 +225,5 @@ Real noise can take the steady side further than the proof allows. That's only t
 parked a meter from the threshold. In a one-off survey at 4 reads a second, up to 1 disturbed item in
 200 was wrong there, and about 1 in 17 in the doorway itself.
 
-It handles about 1.5 million reads a second. A log of 42 million took 14 MB, since memory grows with
+It handles over a million reads a second. A log of 42 million took 14 MB, since memory grows with
 the number of tags and not with the number of reads.
