@@ -250,6 +250,16 @@ test "one stray read, at any time, doesn't change what an item is found to do" (
   }
 }
 
+test "a weak stray read on the new side doesn't put an item that has gone back in the doorway" {
+  trip = Trip.goes_through(
+    Leg { steps: 13, near: -40, far: none },
+    Leg { steps: 14, near: -52, far: -62 },
+  )
+  reads = trip.reads(:outside)
+  stray = Read { ..reads[0], side: :inside, strength: -65, time: start() + step * each(27..40) }
+  expect directions_of(crossings_of(reads + [stray]), 0) == [:entry]
+}
+
 type Usual = Int where -75 <= it <= -40
 
 // In ms. A longer silence on both sides would end the visit.
