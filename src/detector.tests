@@ -260,6 +260,14 @@ test "a weak stray read on the new side doesn't put an item that has gone back i
   expect directions_of(crossings_of(reads + [stray]), 0) == [:entry]
 }
 
+test "nor does one that's taken for the end of a gap" {
+  trip =
+    Trip.goes_through(Leg { steps: 12, near: -45, far: -62 }, Leg { steps: 8, near: -51, far: -62 })
+  reads = trip.reads(:outside)
+  stray = Read { ..reads[0], side: :inside, strength: -58, time: start() + step * each(20..40) }
+  expect directions_of(crossings_of(reads + [stray]), 0) == [:entry]
+}
+
 type Usual = Int where -75 <= it <= -40
 
 // In ms. A longer silence on both sides would end the visit.

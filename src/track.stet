@@ -424,9 +424,11 @@ fn Place.settle(edit self, signals: Signals, now: Moment, tuning: Tuning) -> Pas
   if attempt.is_stray(attempt.behind, stay, tuning) { attempt.behind = Average {} }
 
   // If the strengths haven't changed in the wait, the old side's silence is a gap, and not a fade.
+  // Both sides are then taken at their usual strengths, so that like is compared with like.
   is_steady = signals.baseline.is_known() and signals.baseline.changes == attempt.changes
   if is_steady and attempt.behind.count == 0 {
     attempt.behind = Average.of(signals.baseline.level(stay.side))
+    attempt.ahead = Average.of(signals.baseline.level(to))
   }
 
   // Nor does a lead that came of a gap show where the item is.
