@@ -412,8 +412,11 @@ fn Place.settle(edit self, signals: Signals, now: Moment, tuning: Tuning) -> Pas
   var attempt = copy so_far
   if signals.on(to).current_step().count > 0 { attempt.steps_heard += 1 }
   if now - attempt.since > tuning.settle / 2 {
-    attempt.behind = attempt.behind.plus(signals.on(stay.side).current_step())
-    attempt.ahead = attempt.ahead.plus(signals.on(to).current_step())
+    (behind, ahead) = (signals.on(stay.side).current_step(), signals.on(to).current_step())
+    attempt.behind = attempt.behind.plus(behind)
+    if behind.count > 0 or not attempt.is_dip(ahead, tuning) {
+      attempt.ahead = attempt.ahead.plus(ahead)
+    }
   }
 
   if now - attempt.since < tuning.settle {
@@ -487,4 +490,11 @@ fn Attempt.outweighs(self, level: Decibels?, tuning: Tuning) -> Bool {
 fn Attempt.is_stray(self, heard: Average, stay: Stay, tuning: Tuning) -> Bool {
   level = heard.level()
   heard.count == 1 and @outweighs(level, tuning) and is_below(level, stay.peak, tuning)
+}
+
+// Whether a step's reads by the new side are a single one, clearly weaker than it has been hearing.
+// If the old side is silent, that doesn't show that the item is back in the doorway.
+fn Attempt.is_dip(self, heard: Average, tuning: Tuning) -> Bool {
+  so_far = @ahead.level() else return false
+  heard.count == 1 and @outweighs(heard.level(), tuning) and is_below(heard.level(), so_far, tuning)
 }
