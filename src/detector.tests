@@ -260,6 +260,16 @@ test "a weak stray read on the new side doesn't put an item that has gone back i
   expect directions_of(crossings_of(reads + [stray]), 0) == [:entry]
 }
 
+test "nor does one that comes in the same step as the last reads" {
+  trip = Trip.goes_through(
+    Leg { steps: 18, near: -40, far: -64 },
+    Leg { steps: 16, near: -52, far: -62 },
+  )
+  reads = trip.reads(:outside)
+  stray = Read { ..reads[0], side: :inside, strength: -65, time: start() + step * each(30..36) }
+  expect directions_of(crossings_of(reads + [stray]), 0) == [:entry]
+}
+
 test "nor does one that's taken for the end of a gap" {
   trip =
     Trip.goes_through(Leg { steps: 12, near: -45, far: -62 }, Leg { steps: 8, near: -51, far: -62 })
