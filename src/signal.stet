@@ -32,6 +32,7 @@ pub fn Average.level(self) -> Decibels? {
 pub type Signal {
   steps: [Average; steps_in_window] = [Average {}; steps_in_window],  // The current one is first.
   pub readonly read_count: Size = 0,
+  pub readonly weakest: Decibels = 0,  // Of the current step's reads.
 }
 
 pub fn Signal.new() -> Signal { Signal {} }
@@ -39,6 +40,7 @@ pub fn Signal.new() -> Signal { Signal {} }
 pub fn Signal.hear(edit self, strength: Strength) {
   @steps[0] = @steps[0].plus(Average { total: strength, count: 1 })
   @read_count += 1
+  @weakest = min(@weakest, strength)
 }
 
 pub fn Signal.current_step(self) -> Average { @steps[0] }
@@ -59,7 +61,7 @@ pub fn Signal.level(self) -> Decibels? { @in_window().level() }
 pub fn Signal.held_at(level: Decibels?, read_count: Size) -> Signal {
   claim result.read_count == read_count
 
-  Signal { steps: [Average.of(level); steps_in_window], read_count }
+  Signal { steps: [Average.of(level); steps_in_window], read_count, weakest: level else 0 }
 }
 
 // Stops counting the reads after the first `count`.
@@ -68,6 +70,7 @@ fn Signal.discount_after(edit self, count: Size) { @read_count = min(@read_count
 pub fn Signal.start_step(edit self) {
   for index in reverse 1..steps_in_window { @steps[index] = @steps[index - 1] }
   @steps[0] = Average {}
+  @weakest = 0
 }
 
 // What a door's two antennas hear of one tag.

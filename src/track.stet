@@ -37,6 +37,9 @@ const min_steps = 2
 // taken for a stray if the other side has heard the tag in this many steps.
 const well_heard_steps = 6
 
+// One stray read can only sway an average of up to this many.
+const few_reads = 4
+
 // An average of fewer reads than this is too noisy to overrule the baseline.
 const clear_reads = 3
 
@@ -66,6 +69,7 @@ type Attempt {
   // What each side hears in the second half of the wait, when the item should be clear of the door.
   behind: Average = Average {},
   ahead: Average = Average {},
+  weakest: Decibels = 0,  // Of the reads in `ahead`.
 }
 
 type Place = unknown | staying(Stay) | crossing(Stay, Attempt)
@@ -412,11 +416,9 @@ fn Place.settle(edit self, signals: Signals, now: Moment, tuning: Tuning) -> Pas
   var attempt = copy so_far
   if signals.on(to).current_step().count > 0 { attempt.steps_heard += 1 }
   if now - attempt.since > tuning.settle / 2 {
-    (behind, ahead) = (signals.on(stay.side).current_step(), signals.on(to).current_step())
-    attempt.behind = attempt.behind.plus(behind)
-    if behind.count > 0 or not attempt.is_dip(ahead, tuning) {
-      attempt.ahead = attempt.ahead.plus(ahead)
-    }
+    attempt.behind = attempt.behind.plus(signals.on(stay.side).current_step())
+    attempt.ahead = attempt.ahead.plus(signals.on(to).current_step())
+    attempt.weakest = min(attempt.weakest, signals.on(to).weakest)
   }
 
   if now - attempt.since < tuning.settle {
@@ -425,6 +427,7 @@ fn Place.settle(edit self, signals: Signals, now: Moment, tuning: Tuning) -> Pas
   }
 
   if attempt.is_stray(attempt.behind, stay, tuning) { attempt.behind = Average {} }
+  attempt.ahead = attempt.ahead_without_stray(tuning)
 
   // If the strengths haven't changed in the wait, the old side's silence is a gap, and not a fade.
   // Both sides are then taken at their usual strengths, so that like is compared with like.
@@ -492,9 +495,11 @@ fn Attempt.is_stray(self, heard: Average, stay: Stay, tuning: Tuning) -> Bool {
   heard.count == 1 and @outweighs(level, tuning) and is_below(level, stay.peak, tuning)
 }
 
-// Whether a step's reads by the new side are a single one, clearly weaker than it has been hearing.
-// If the old side is silent, that doesn't show that the item is back in the doorway.
-fn Attempt.is_dip(self, heard: Average, tuning: Tuning) -> Bool {
-  so_far = @ahead.level() else return false
-  heard.count == 1 and @outweighs(heard.level(), tuning) and is_below(heard.level(), so_far, tuning)
+// Returns what the new side has heard, without its weakest read if that's a stray. Among a few
+// reads, one could make it look as if the item were back in the doorway.
+fn Attempt.ahead_without_stray(self, tuning: Tuning) -> Average {
+  if not 2 <= @ahead.count <= few_reads { return @ahead }
+  rest = Average { total: @ahead.total - @weakest, count: @ahead.count - 1 }
+  is_stray = rest.level() is some(level) and is_below(@weakest, level, tuning)
+  if is_stray and @outweighs(@weakest, tuning) { rest } else { @ahead }
 }
