@@ -11,7 +11,8 @@ None.
 3. Linen that's parked near a door, or that turns back, gives no crossing.
 4. Each crossing belongs to exactly one cartload.
 5. A cartload's counts match its tags.
-6. An exit is flagged as a missed return exactly when that item's last crossing was an exit too.
+6. An exit is flagged as a missed return exactly when that item's last crossing, in this run or those
+   resumed, was an exit too.
 7. No line of input is dropped without my being told.
 8. A change in one antenna's signal alone never makes parked linen cross.
 9. A disturbance that has passed doesn't lose or add a crossing later, or change its time.
@@ -21,12 +22,14 @@ None.
     strengths.
 12. A visit is printed as unsure exactly when the rule in README.md says so.
 13. An offset gives the same output as a log in which that antenna's reads were corrected.
+14. The stock counts each tag that's listed or has crossed exactly once, as in, out or unseen, and its
+    overdue counts match the overdue lines.
+15. A run that stops, or can't write its output, leaves the register as it was.
 
 README.md says when linen counts as parked, and gives the limits of rules 8, 9 and 11.
 
 ## Other rules
-- Nothing is kept between runs. To catch a missed return across days, name all of their logs.
-- An item's first exit in a run is never flagged. A third exit in a row is flagged like the second.
+- An item's first known exit is never flagged. A third exit in a row is flagged like the second.
 - The end of the input counts as silence, so a crossing that was still settling is reported. But
   silence on both sides doesn't show that parked linen has moved.
 - A crossing's time is a multiple of 250 ms, and is about when the item passed the threshold. It may
@@ -43,7 +46,8 @@ README.md says when linen counts as parked, and gives the limits of rules 8, 9 a
   one wrong timestamp in the future doesn't make the rest late.
 - A cartload has one door and one direction, and a single item is a cartload too. An item that comes
   round again before there's a gap begins a new one.
-- Cartloads are numbered from 1 as they're completed, so those that overlap may be out of time order.
+- Cartloads are numbered as they're completed, from 1 or from where the register left off. So those
+  that overlap may be out of time order.
 - Tags, doors, sides and types are compared exactly, apart from spaces around them. Column names may
   be in any case.
 - A row is one line, of at most 1 MiB with its line ending. Blank lines are ignored, and an empty file
@@ -55,3 +59,12 @@ README.md says when linen counts as parked, and gives the limits of rules 8, 9 a
   gets its `unsure` line instead.
 - A line whose own `rssi` is out of range is skipped, whatever the offset. An offset for a door that's
   in no log does nothing.
+- A line that's skipped has no part in the clock, so the reads on each side of it are in a row.
+- A run's first two reads are its first two lines that parse as reads, even if they're in different
+  logs. If they stop the run, the first has had its warning by then. One old read alone is just skipped.
+- The clock is kept to the microsecond, and printed to the millisecond.
+- A register doesn't record the options or `--items`, so they may differ from run to run.
+- A register with any damage is refused, like one that's cut short.
+- If the `--save` file is made or changed by something else during the run, it's left alone, and the
+  save fails.
+- A tag whose only visits were unsure has never crossed. It's `unseen` if it's listed.
