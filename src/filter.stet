@@ -4,6 +4,7 @@ import ./detector { Detector, was_heard_on_both_sides }
 import ./inventory { Inventory }
 import ./ledger { Event, Ledger, describes, is_numbered, times_reported }
 import ./reads { Read, earliest }
+import ./register { Register }
 import ./sorter { Sorter, is_late }
 import ./track { Tuning }
 
@@ -30,6 +31,9 @@ pub spec fn Filter.accepted(self) -> [Read] { @sorter.accepted }
 // The events that it has returned.
 pub spec fn Filter.reported(self) -> [Event] { @ledger.reported }
 
+// The register that it began with.
+pub spec fn Filter.resumed(self) -> Register { @ledger.resumed }
+
 pub spec fn Filter.is_finished(self) -> Bool { @sorter.is_finished }
 
 // A tag that's heard on only one side of a door is never reported to cross it, and nothing is
@@ -49,13 +53,18 @@ proof fn has_no_repeats(filter: Filter, item: Item) {
   claim filter.ledger.items.count_of(item) <= 1
 }
 
-pub fn Filter.new(settings: Settings, take inventory: Inventory) -> Filter {
+pub fn Filter.new(
+  settings: Settings,
+  take inventory: Inventory,
+  resumed: Register = Register {},
+) -> Filter {
   claim result.accepted() == [] and result.reported() == [] and not result.is_finished()
+  claim identical(result.resumed(), resumed)
 
   Filter {
     sorter: Sorter.new(settings.max_delay),
     detector: Detector.new(settings.tuning),
-    ledger: Ledger.new(inventory, settings.cart_gap, settings.explains),
+    ledger: Ledger.new(inventory, settings.cart_gap, settings.explains, resumed),
   }
 }
 
@@ -79,7 +88,7 @@ pub fn Filter.add(edit self, take read: Read) -> List<Event> uses nothing {
 // Returns the rest of the events, at the end of the input.
 pub fn Filter.finish(edit self) -> List<Event> uses nothing {
   proved require not @is_finished()
-  claim identical(@reported(), (old self).reported() + result)
+  claim @is_finished() and identical(@reported(), (old self).reported() + result)
 
   // The detector has heard each read once, in order of time.
   claim is_permutation(@detector.heard, (old self).accepted())
@@ -87,18 +96,25 @@ pub fn Filter.finish(edit self) -> List<Event> uses nothing {
 
   // Each crossing that it found has its type and its flag, and is in exactly one of the cartloads
   // that were reported. Nothing else is in any of them.
-  claim describes(@ledger.items, @detector.found, @ledger.inventory)
+  claim describes(@ledger.items, @detector.found, @ledger.inventory, @resumed())
   claim every item: Item {
     times_reported(@reported(), item) == if @ledger.items.has(item) { 1 } else { 0 }
   }
 
-  claim is_numbered(@reported())
+  claim is_numbered(@reported(), @resumed().cartloads)
 
   var events = hear_all(@sorter.finish(), edit @detector, edit @ledger)
   events.append(@ledger.record(@detector.finish()))
   events.append(@ledger.finish())
   prove every item: Item { @ledger.items.count_of(item) <= 1 } by { has_no_repeats(self, item) }
   events
+}
+
+// Returns what a later run needs to carry on from this one.
+pub fn Filter.register(self) -> Register uses nothing {
+  proved require @is_finished()
+
+  @ledger.register()
 }
 
 fn hear_all(due: [Read], edit detector: Detector, edit ledger: Ledger) -> List<Event> {

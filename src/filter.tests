@@ -2,7 +2,7 @@ import json
 import random
 import ./doorway { Conditions, Route, reads_along }
 import ./helpers { start, walk_through }
-import ./reads { Decibels, Side }
+import ./reads { Decibels, Name, Side }
 import ./report
 
 fn new_filter() -> Filter {
@@ -209,4 +209,42 @@ test "a visit is printed as unsure exactly when a slow model of the rule says so
   } else {
     expect unsure == []
   }
+}
+
+// Returns the lines of one run, and the register that it leaves.
+fn run_from(resumed: Register, reads: [Read]) -> (List<Text>, Register) {
+  settings = Settings { max_delay: 2s, tuning: Tuning {}, cart_gap: 2s, explains: false }
+  var filter = Filter.new(settings, Inventory.new(), resumed), events = List<Event>()
+  for read in reads { events.append(filter.add(read)) }
+  events.append(filter.finish())
+  (events.flat_map(event => report.lines_of(event)), filter.register())
+}
+
+test "a resumed run flags a second exit, and carries on numbering" {
+  (_, first) = run_from(Register {}, walk_through("main", "1", :inside, 0s))
+  (_, idle) = run_from(first, [])
+  (lines, _) = run_from(idle, walk_through("dock", "1", :inside, 24h))
+  expect lines[0].contains(`"cartload":2,`) and lines[0].contains(`"missed_return":true`)
+}
+
+data Errand { tag: Few, from: Side, is_dock: Bool, begins_a_run: Bool }
+
+test "runs that are cut at quiet times give the lines and the register of one run" (
+  errands: List<Errand>,
+) {
+  var logs: List<List<Read>> = [[]]
+  for index, errand in errands {
+    if errand.begins_a_run { logs.push([]) }
+    door: Name = if errand.is_dock { "dock" } else { "main" }
+    logs[logs.size - 1].append(walk_through(door, "{errand.tag}", errand.from, 1m * index))
+  }
+
+  var lines = List<Text>(), carried = Register {}
+  for log in logs {
+    (printed, saved) = run_from(carried, log)
+    lines.append(printed)
+    carried = saved
+  }
+
+  expect (lines, carried) == run_from(Register {}, logs.flat_map(log => log))
 }

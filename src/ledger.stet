@@ -4,7 +4,8 @@ import ./cartloads { Cartload, Item, Loader, times_loaded }
 import ./detector { Crossing, Findings, Visit, is_in_order }
 import ./inventory { Inventory }
 import ./reads { Name }
-import ./returns { Returns, last_was_exit }
+import ./register { Register }
+import ./returns { Returns, last_crossing, last_was_exit }
 
 // Something to tell the user.
 pub type Event = cartload(number: Int, Cartload) | visit(Visit, kind: Name)
@@ -13,22 +14,27 @@ pub type Ledger {
   pub readonly inventory: Inventory,
   returns: Returns,
   loader: Loader,
-  explains: Bool,  // Whether to report the visits that turned back or sat nearby.
-  loads_reported: Int = 0,
+  explains: Bool,        // Whether to report the visits that turned back or sat nearby.
+  loads_reported: Size,  // In this run and those that were resumed.
+  pub readonly resumed: ProofOnly<Register>,
   pub readonly items: ProofOnly<List<Item>> = proof_only([]),
   pub readonly reported: ProofOnly<List<Event>> = proof_only([]),
 }
   // Each crossing has become one item, which is in one cartload that's been reported or is open.
-  claim describes(@items, @returns.history, @inventory)
+  claim describes(@items, @returns.history, @inventory, @resumed)
+  claim identical(@returns.resumed, @resumed.last_crossings)
   claim every item: Item {
     times_reported(@reported, item) + times_loaded(@loader.open, item) == @items.count_of(item)
   }
-  claim is_numbered(@reported) and @loads_reported == count_loads(@reported)
+  claim is_numbered(@reported, @resumed.cartloads)
+  claim @loads_reported == @resumed.cartloads + count_loads(@reported)
   claim every event in @reported {
     if event is :cartload(_, load) { load.is_unbroken(@loader.gap) }
   }
 
-  claim every method { identical(@inventory, old @inventory) }
+  claim every method {
+    identical(@inventory, old @inventory) and identical(@resumed, old @resumed)
+  }
   claim every crossing in @returns.history {
     every time: Moment {
       if @loader.expects(time) { crossing.time <= time }
@@ -36,13 +42,19 @@ pub type Ledger {
   }
 
 // Whether there's an item for each crossing, with its tag's type, which is flagged exactly if it's
-// an exit and that tag's last crossing was too.
-pub spec fn describes(items: [Item], crossings: [Crossing], inventory: Inventory) -> Bool {
+// an exit and that tag's last crossing, in this run or those resumed, was too.
+pub spec fn describes(
+  items: [Item],
+  crossings: [Crossing],
+  inventory: Inventory,
+  resumed: Register,
+) -> Bool {
   items.size == crossings.size and every at, crossing in crossings {
     items[at].crossing == crossing
       and items[at].kind == inventory.kind_of(crossing.tag)
       and items[at].is_missed_return
-        == (crossing.direction is :exit and last_was_exit(crossings[..at], crossing.tag))
+        == (crossing.direction is :exit
+          and last_was_exit(resumed.last_crossings, crossings[..at], crossing.tag))
   }
 }
 
@@ -68,10 +80,14 @@ spec fn Ledger.should_report(self, visit: Visit) -> Bool {
 
 spec fn count_loads(events: [Event]) -> Int { events.count(event => event is :cartload(_, _)) }
 
-// Whether the cartloads are numbered 1, 2, 3 and so on.
-pub spec fn is_numbered(events: [Event]) -> Bool {
+// Whether the cartloads are numbered one by one, after so many in earlier runs.
+pub spec fn is_numbered(events: [Event], earlier: Int) -> Bool {
   every at, event in events {
-    if event is :cartload(number, _) { number == count_loads(events[..at]) + 1 } else { true }
+    if event is :cartload(number, _) {
+      number == earlier + count_loads(events[..at]) + 1
+    } else {
+      true
+    }
   }
 }
 
@@ -80,13 +96,36 @@ pub spec fn Ledger.expects(self, time: Moment) -> Bool { @loader.expects(time) }
 
 pub spec fn Ledger.crossings(self) -> [Crossing] { @returns.history }
 
-pub fn Ledger.new(take inventory: Inventory, cart_gap: Duration, explains: Bool) -> Ledger {
+pub fn Ledger.new(
+  take inventory: Inventory,
+  cart_gap: Duration,
+  explains: Bool,
+  resumed: Register,
+) -> Ledger {
   claim result.crossings() == []
     and result.reported == []
     and identical(result.inventory, inventory)
+    and identical(result.resumed, resumed)
   claim every time: Moment { result.expects(time) }
 
-  Ledger { inventory, returns: Returns.new(), loader: Loader.new(cart_gap), explains }
+  Ledger {
+    inventory,
+    returns: Returns.new(resumed.last_crossings),
+    loader: Loader.new(cart_gap),
+    explains,
+    loads_reported: resumed.cartloads,
+    resumed: proof_only(resumed),
+  }
+}
+
+// Returns what a later run needs to carry on from here.
+pub fn Ledger.register(self) -> Register {
+  claim result.cartloads == @resumed.cartloads + count_loads(@reported)
+  claim every tag: Name {
+    result.last_crossings.get(tag) == last_crossing(@resumed.last_crossings, @crossings(), tag)
+  }
+
+  Register { cartloads: @loads_reported, last_crossings: @returns.latest }
 }
 
 // Returns the events that these findings complete.
@@ -157,11 +196,12 @@ fn Ledger.add(edit self, crossing: Crossing) -> List<Event> {
 // Gives each of these cartloads the next number.
 fn announce(
   take loads: List<Cartload>,
-  edit count: Int,
+  edit count: Size,
   edit reported: ProofOnly<List<Event>>,
 ) -> List<Event> {
-  proved require is_numbered(reported) and count == count_loads(reported)
-  claim is_numbered(reported) and count == count_loads(reported)
+  proved require is_numbered(reported, count - count_loads(reported))
+  claim is_numbered(reported, count - count_loads(reported))
+  claim count - count_loads(reported) == old count - count_loads(old reported)
   claim identical(reported, old reported + result)
   claim result.size == old loads.size
   claim every at, event in result {
@@ -172,9 +212,11 @@ fn announce(
     times_reported(result, item) == times_loaded(old loads, item)
   }
 
+  spec earlier = count - count_loads(reported)
   var events = List<Event>()
   for load in take loads {
-    invariant is_numbered(reported + events) and count == count_loads(reported + events)
+    invariant is_numbered(reported + events, earlier)
+    invariant count == earlier + count_loads(reported + events)
 
     count += 1
     events.push(:cartload(count, load))

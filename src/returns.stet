@@ -1,50 +1,62 @@
 // Notices an item that leaves twice with no entry in between. It must have come back unseen.
 import ./detector { Crossing, Direction }
 import ./reads { Name }
+import ./register { LastCrossing }
 
 pub type Returns {
-  away: Set<Name> = Set(),  // Tags, whichever door they left by.
+  pub readonly latest: Map<Name, LastCrossing>,  // By tag, whichever door it was at.
+  pub readonly resumed: ProofOnly<Map<Name, LastCrossing>>,
   pub readonly history: ProofOnly<List<Crossing>> = proof_only([]),
 }
-  claim every tag: Name { @away.has(tag) == last_was_exit(@history, tag) }
+  claim every tag: Name { @latest.get(tag) == last_crossing(@resumed, @history, tag) }
 
-// Whether the tag has crossed, and its latest crossing was an exit.
-pub spec fn last_was_exit(history: [Crossing], tag: Name) -> Bool {
-  claim if result {
-    any earlier in history { earlier.tag == tag and earlier.direction is :exit }
-  }
+// The tag's latest crossing in this run, or else in those that were resumed.
+pub spec fn last_crossing(
+  resumed: Map<Name, LastCrossing>,
+  history: [Crossing],
+  tag: Name,
+) -> LastCrossing? {
+  claim result == resumed.get(tag)
+    or any earlier in history { earlier.tag == tag and result == LastCrossing.of(earlier) }
 
-  last = history.last() else return false
+  last = history.last() else return resumed.get(tag)
   if last.tag == tag {
-    last.direction is :exit
+    LastCrossing.of(last)
   } else {
-    last_was_exit(history[..history.size - 1], tag)
+    last_crossing(resumed, history[..history.size - 1], tag)
   }
 }
 
-pub fn Returns.new() -> Returns {
-  claim result.history == []
+// Whether the tag has crossed, and its latest crossing was an exit.
+pub spec fn last_was_exit(
+  resumed: Map<Name, LastCrossing>,
+  history: [Crossing],
+  tag: Name,
+) -> Bool {
+  last_crossing(resumed, history, tag)?.direction == :exit
+}
 
-  Returns {}
+pub fn Returns.new(take resumed: Map<Name, LastCrossing> = Map()) -> Returns {
+  claim result.history == [] and identical(result.resumed, old resumed)
+
+  Returns { resumed: proof_only(resumed), latest: resumed }
 }
 
 // Returns true if the crossing shows a missed return.
 pub fn Returns.record(edit self, crossing: Crossing) -> Bool {
   proved require every earlier in @history { earlier.time <= crossing.time }
-  claim result == (crossing.direction is :exit and last_was_exit(old @history, crossing.tag))
-  claim @history == old @history + [crossing]
+  claim result
+    == (crossing.direction is :exit and last_was_exit(@resumed, old @history, crossing.tag))
+  claim @history == old @history + [crossing] and identical(@resumed, old @resumed)
 
   // Nobody is sent to look for an item that has never left.
   claim if result {
-    any earlier in old @history { earlier.tag == crossing.tag and earlier.direction is :exit }
+    @resumed.get(crossing.tag)?.direction == :exit
+      or any earlier in old @history { earlier.tag == crossing.tag and earlier.direction is :exit }
   }
 
-  was_away = @away.has(crossing.tag)
-  match crossing.direction {
-    :exit => _ = @away.add(crossing.tag)
-    :entry => _ = @away.swap_remove(crossing.tag)
-  }
-
+  was_away = @latest.get(crossing.tag)?.direction == :exit
+  @latest[crossing.tag] = LastCrossing.of(crossing)
   @history = proof_only(@history + [crossing])
   was_away and crossing.direction is :exit
 }
