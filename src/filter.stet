@@ -1,21 +1,26 @@
 // Joins the stages that turn reads into events. Nothing from here down uses a port.
 import ./cartloads { Item }
 import ./detector { Detector, was_heard_on_both_sides }
+import ./handover { Handover, is_covered }
 import ./inventory { Inventory }
 import ./ledger { Event, Ledger, describes, is_numbered, times_reported }
 import ./reads { Read, earliest }
 import ./register { Register }
-import ./sorter { Sorter, is_late }
+import ./sorter { Sorter, is_late, was_reached }
 import ./track { Tuning }
 
 pub data Settings { max_delay: Duration, tuning: Tuning, cart_gap: Duration, explains: Bool }
 
-pub type Filter { sorter: Sorter, detector: Detector, ledger: Ledger }
+pub type Filter { handover: Handover, sorter: Sorter, detector: Detector, ledger: Ledger }
   // Each stage has been given just what came out of the one before.
   claim @detector.heard == @sorter.released
   claim @ledger.crossings() == @detector.found
 
-  // Nor will one be given anything out of order.
+  // No read is counted that a resumed run could have counted.
+  claim @handover.clock == @ledger.resumed.clock
+  claim every read in @sorter.accepted { not is_covered(read.time, @handover.clock) }
+
+  // No stage will be given anything out of order.
   claim @sorter.is_finished or is_ready(@detector, @ledger)
 
 // Whether the detector can hear any read from the last one's time on, and the ledger can take any
@@ -62,13 +67,15 @@ pub fn Filter.new(
   claim identical(result.resumed(), resumed)
 
   Filter {
+    handover: Handover.new(resumed.clock, settings.max_delay),
     sorter: Sorter.new(settings.max_delay),
     detector: Detector.new(settings.tuning),
     ledger: Ledger.new(inventory, settings.cart_gap, settings.explains, resumed),
   }
 }
 
-// Returns the events that are now ready. A read that's too late changes nothing.
+// Returns the events that are now ready. A read that's refused changes nothing, except that it
+// may be one of the run's first two.
 pub fn Filter.add(edit self, take read: Read) -> List<Event> uses nothing {
   proved require not @is_finished()
   claim not @is_finished()
@@ -78,9 +85,13 @@ pub fn Filter.add(edit self, take read: Read) -> List<Event> uses nothing {
       and identical(@reported(), (old self).reported() + result)
   }
 
-  claim if fails { identical(self, old self) }
-  claim if fails and @sorter.max_delay >= 0s { is_late(old read, @accepted(), @sorter.max_delay) }
+  claim if fails { identical(self, Filter { ..old self, handover: @handover }) }
+  claim if fails and @sorter.max_delay >= 0s {
+    is_covered((old read).time, @resumed().clock)
+      or is_late(old read, @accepted(), @sorter.max_delay)
+  }
 
+  @handover.admit(read.time)
   due = @sorter.add(read)
   hear_all(due, edit @detector, edit @ledger)
 }
@@ -114,7 +125,19 @@ pub fn Filter.finish(edit self) -> List<Event> uses nothing {
 pub fn Filter.register(self) -> Register uses nothing {
   proved require @is_finished()
 
-  @ledger.register()
+  // The clock has got to a time just if the resumed one, two reads in a row or a crossing has.
+  claim every time: Moment {
+    is_covered(time, result.clock)
+      == (is_covered(time, @resumed().clock)
+        or was_reached(@accepted(), time)
+        or any crossing in @detector.found { time <= crossing.time })
+  }
+
+  @ledger.register(later(@handover.clock, later(@sorter.clock(), @ledger.latest_crossing)))
+}
+
+fn later(first: Moment?, second: Moment?) -> Moment? {
+  if first is some(one) and second is some(other) { max(one, other) } else { first else second }
 }
 
 fn hear_all(due: [Read], edit detector: Detector, edit ledger: Ledger) -> List<Event> {

@@ -248,3 +248,36 @@ test "runs that are cut at quiet times give the lines and the register of one ru
 
   expect (lines, carried) == run_from(Register {}, logs.flat_map(log => log))
 }
+
+fn clock_after(resumed: Moment?, times: [Moment]) -> Moment? {
+  reads = times.map(time => Read { time, door: "main", side: :inside, tag: "1", strength: -50 })
+  run_from(Register { clock: resumed }, reads).1.clock
+}
+
+test "it takes two reads in a row of one run to move the clock" {
+  expect clock_after(none, []) is none and clock_after(none, [start()]) is none
+  expect clock_after(none, [start(), start() + 1us, start() + 9000h]) == start() + 1us
+  expect clock_after(none, [start() + 2s, start() + 1s, start()]) == start() + 1s
+  expect clock_after(none, [earliest, earliest]) == earliest
+  expect clock_after(start(), [start() + 1h]) == start()
+}
+
+test "a crossing that's later than the reads have reached sets the clock" {
+  // Each of its reads follows one that's stuck at the start.
+  stuck = Read { time: start(), door: "dock", side: :inside, tag: "2", strength: -50 }
+  reads = walk_through("main", "1", :inside, 0s).flat_map(read => [stuck, read])
+  expect run_from(Register {}, reads).1.clock == start() + 2500ms
+}
+
+// Missed returns take any crossing of this run to be later than the resumed ones.
+test "no crossing is dated at or before the resumed clock" (bursts: List<Burst>, settle: Millis) {
+  reads = reads_of(bursts).sorted_by(read => read.time)
+  clock = (reads.first() else return).time - 1us
+  tuning = Tuning { settle: 1ms * settle }
+  settings = Settings { max_delay: 2s, tuning, cart_gap: 2s, explains: false }
+  var filter = Filter.new(settings, Inventory.new(), Register { clock }), events = List<Event>()
+  for read in reads { events.append(filter.add(read)) }
+  for event in events + filter.finish() {
+    if event is :cartload(_, load) { expect load.start > clock }
+  }
+}

@@ -14,7 +14,8 @@ pub type Ledger {
   pub readonly inventory: Inventory,
   returns: Returns,
   loader: Loader,
-  explains: Bool,        // Whether to report the visits that turned back or sat nearby.
+  explains: Bool,  // Whether to report the visits that turned back or sat nearby.
+  pub readonly latest_crossing: Moment? = none,  // Of this run.
   loads_reported: Size,  // In this run and those that were resumed.
   pub readonly resumed: ProofOnly<Register>,
   pub readonly items: ProofOnly<List<Item>> = proof_only([]),
@@ -22,6 +23,7 @@ pub type Ledger {
 }
   // Each crossing has become one item, which is in one cartload that's been reported or is open.
   claim describes(@items, @returns.history, @inventory, @resumed)
+  claim @latest_crossing == @returns.history.last()?.time
   claim identical(@returns.resumed, @resumed.last_crossings)
   claim every item: Item {
     times_reported(@reported, item) + times_loaded(@loader.open, item) == @items.count_of(item)
@@ -119,13 +121,13 @@ pub fn Ledger.new(
 }
 
 // Returns what a later run needs to carry on from here.
-pub fn Ledger.register(self) -> Register {
-  claim result.cartloads == @resumed.cartloads + count_loads(@reported)
+pub fn Ledger.register(self, clock: Moment?) -> Register {
+  claim result.clock == clock and result.cartloads == @resumed.cartloads + count_loads(@reported)
   claim every tag: Name {
     result.last_crossings.get(tag) == last_crossing(@resumed.last_crossings, @crossings(), tag)
   }
 
-  Register { cartloads: @loads_reported, last_crossings: @returns.latest }
+  Register { clock, cartloads: @loads_reported, last_crossings: @returns.latest }
 }
 
 // Returns the events that these findings complete.
@@ -189,6 +191,7 @@ fn Ledger.add(edit self, crossing: Crossing) -> List<Event> {
 
   kind = @inventory.kind_of(crossing.tag)
   item = Item { crossing, kind, is_missed_return: @returns.record(crossing) }
+  @latest_crossing = crossing.time
   @items = proof_only(@items + [item])
   announce(@loader.add(item), edit @loads_reported, edit @reported)
 }

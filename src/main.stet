@@ -3,7 +3,9 @@ import cli
 import io
 import streams
 import system
+import time
 import ./filter { Filter, Settings }
+import ./handover { BehindClock, OutOfTurn }
 import ./inventory { Inventory }
 import ./ledger { Event }
 import ./offsets { Offset, Offsets }
@@ -77,12 +79,14 @@ const byte_order_mark = "\u{feff}"
 
 // Calls `handle` with each line, or none for one that's too long to keep, and its number. Whatever
 // it fails with stops the run.
-fn each_line(path: Path?, name: Str, handle: fn([u8]?, Int) fails BadHeader | BadLine) {
+fn each_line(path: Path?, name: Str, handle: fn([u8]?, Int) fails BadHeader | BadLine | OutOfTurn) {
   var lines = streams.LineReader.new(max_line_bytes)
   split_lines(io.reader_or_stdin(path), edit lines, handle) catch failure {
     message = match failure {
       BadHeader(bad) => "{name}:{lines.number}: {bad.message}"
       BadLine(bad) => "{name}:{lines.number}: {bad.message}"
+      OutOfTurn(turn) => "{name}: this log was already counted, or is out of turn: "
+        + "the register's clock is {time.format_ms(turn.clock)}"
       io.Error(error) => "{error}"
     }
 
@@ -93,7 +97,7 @@ fn each_line(path: Path?, name: Str, handle: fn([u8]?, Int) fails BadHeader | Ba
 fn split_lines(
   take input: io.Reader,
   edit lines: streams.LineReader,
-  handle: fn([u8]?, Int) fails BadHeader | BadLine,
+  handle: fn([u8]?, Int) fails BadHeader | BadLine | OutOfTurn,
 ) {
   loop {
     match next_line(edit input, edit lines) {
@@ -180,8 +184,12 @@ fn read_line(kept: [u8]?, edit parser: reads.Parser, edit filter: Filter) -> Tex
 
   line = kept else return too_long
   read = try (parser.parse(line) catch BadLine(bad) { return bad.message })
-  events = filter.add(read) catch TooLate(late) {
-    return "it's {late.by} out of order, which is more than --max-delay"
+  events = filter.add(read) catch failure {
+    return match failure {
+      TooLate(late) => "it's {late.by} out of order, which is more than --max-delay"
+      BehindClock(late) => "it's late, since the register's clock is {time.format_ms(late.clock)}"
+      OutOfTurn(turn) => fail turn
+    }
   }
 
   print_all(events)

@@ -9,6 +9,8 @@ pub fn LastCrossing.of(crossing: Crossing) -> LastCrossing {
 }
 
 pub data Register {
+  // The latest time that two reads in a row of one run have reached, or the latest crossing's.
+  clock: Moment? = none,
   cartloads: Size = 0,                              // How many have been numbered.
   last_crossings: Map<Name, LastCrossing> = Map(),  // By tag.
 }

@@ -10,6 +10,7 @@ pub type Sorter {
   // timestamp in the future can't make all the rest late.
   reached: Moment = earliest,
   previous: Moment = earliest,
+  count: Size = 0,  // Of the reads that were accepted.
   pub readonly accepted: ProofOnly<List<Read>> = proof_only([]),
   pub readonly released: ProofOnly<List<Read>> = proof_only([]),
   pub readonly is_finished: ProofOnly<Bool> = proof_only(false),
@@ -29,6 +30,12 @@ pub type Sorter {
   claim @previous == (@accepted.last()?.time else earliest)
   claim @reached == earliest or was_reached(@accepted, @reached)
 
+  // And they've reached none that's later.
+  claim @count == @accepted.size and @reached >= earliest
+  claim every at in 1..@accepted.size {
+    min(@accepted[at - 1].time, @accepted[at].time) <= @reached
+  }
+
 pub spec fn is_in_order(reads: [Read]) -> Bool {
   every later in 0..reads.size {
     every earlier in 0..later { reads[earlier].time <= reads[later].time }
@@ -36,7 +43,7 @@ pub spec fn is_in_order(reads: [Read]) -> Bool {
 }
 
 // Whether two reads in a row were at this time or after it.
-spec fn was_reached(reads: [Read], time: Moment) -> Bool {
+pub spec fn was_reached(reads: [Read], time: Moment) -> Bool {
   any at in 1..reads.size { reads[at - 1].time >= time and reads[at].time >= time }
 }
 
@@ -52,6 +59,15 @@ pub fn Sorter.new(max_delay: Duration) -> Sorter {
   claim not result.is_finished
 
   Sorter { max_delay }
+}
+
+// Returns the latest time that two reads in a row have reached, or none before there are two.
+pub fn Sorter.clock(self) -> Moment? {
+  claim every time: Moment {
+    (result is some(clock) and time <= clock) == was_reached(@accepted, time)
+  }
+
+  if @count < 2 { none } else { @reached }
 }
 
 fn is_earlier(a: Read, b: Read) -> Bool { a.time < b.time }
@@ -73,6 +89,7 @@ pub fn Sorter.add(edit self, take read: Read) -> List<Read> {
   if delay > @max_delay { fail TooLate { by: delay } }
   @reached = max(@reached, min(@previous, read.time))
   @previous = read.time
+  @count += 1
   @accepted = proof_only(@accepted + [read])
   @waiting.push(read, is_earlier)
 
