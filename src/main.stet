@@ -1,5 +1,6 @@
 // The command: its options, its files and its exit codes.
 import cli
+import file_changes { Snapshot }
 import io
 import streams
 import system
@@ -10,6 +11,7 @@ import ./inventory { Inventory }
 import ./ledger { Event }
 import ./offsets { Offset, Offsets }
 import ./reads { Margin, Strength }
+import ./register { Register }
 import ./report
 import ./rows { BadHeader, BadLine }
 import ./sorter { TooLate }
@@ -18,7 +20,7 @@ import ./track { Tuning, Wait }
 // Only these two feed the filter and print, and their claims tie the one to the other.
 claim never uses Filter.add except [read_line]
 claim never uses Filter.finish except [print_rest]
-claim never uses Stdout except [read_line, print_rest, cli.read, cli.report]
+claim never uses Stdout except [read_line, print_rest, Stdout.flush, cli.read, cli.report]
 
 const defaults = Tuning {}
 
@@ -28,6 +30,8 @@ type Span = Duration where it >= 0s, "can't be negative"
 data Options {
   logs: List<cli.FileOrDash>,          // CSV of time, door, side, tag and rssi, oldest file first
   items: cli.File?,                    // CSV of tag and type
+  resume: cli.File? = none,            // carry on from this register
+  save: cli.File? = none,              // write a register here, for a later run
   explain: Bool,                       // also print the items that turned back or sat nearby
   offsets: Offsets = [],               // add DB to each read by that antenna
   strong: Strength = defaults.strong,  // the weakest signal that shows a tag is near an antenna
@@ -40,6 +44,8 @@ data Options {
 
 Options is cli.Cli {
   logs as "LOG"
+  resume as "--resume FILE"
+  save as "--save FILE"
   offsets as "--offset DOOR:SIDE:DB"
   strong as "--strong DBM"
   margin as "--margin DB"
@@ -200,6 +206,7 @@ fn read_line(kept: [u8]?, edit parser: reads.Parser, edit filter: Filter) -> Tex
 fn print_rest(edit filter: Filter) {
   proved require not filter.is_finished()
   claim never uses Stdout except [print_all]
+  claim filter.is_finished()
   claim Filter.finish.calls.size == 1 and print_all.calls.size == 1
   claim after Filter.finish returned events {
     any print_all(printed) returned _ { identical(printed, events) }
@@ -208,13 +215,57 @@ fn print_rest(edit filter: Filter) {
   print_all(filter.finish())
 }
 
-// Returns how many lines were skipped.
-fn run(options: Options) -> Int {
-  claim if succeeds { result == warn.calls.size }
-  claim if succeeds { print_rest.calls.size == 1 }
+fn decode_register(file: cli.File, contents: [u8]) -> Register {
+  Register.decode(contents) else fail Stopped {
+    message: "{file.text()}: this isn't a register, or is cut short or damaged",
+  }
+}
 
-  items = read_inventory(options.items)
-  var filter = Filter.new(options.settings(), items), skipped = 0
+fn read_register(named: cli.File?) -> Register {
+  file = named else return Register {}
+  contents = io.read(file.path()) catch error { fail Stopped { message: "{error}" } }
+  decode_register(file, contents)
+}
+
+// The file that --save names, and what it held when the run began.
+data Target { file: cli.File, seen: Snapshot }
+
+fn look_at(path: Path) -> Snapshot {
+  // Reading a pipe or a device might never end.
+  if io.stat(path) is some(found) and found.kind is not :file { fail io.error(path, :not_file) }
+  file_changes.snapshot(path)
+}
+
+// Stops the run unless the file is missing, or is a register and this run carries one on.
+fn find_target(options: Options) -> Target? {
+  file = try options.save
+  seen = look_at(file.path()) catch error { fail Stopped { message: "{error}" } }
+  if seen.bytes is some(contents) {
+    _ = decode_register(file, contents)
+    if options.resume is none {
+      fail Stopped { message: "{file.text()}: a register can't be replaced without --resume" }
+    }
+  }
+
+  Target { file, seen }
+}
+
+const usual_mode = 0o666  // Less the umask. Without it, only its owner could read a new register.
+
+// Fails if another run has saved there in the meantime, since its crossings would be lost.
+fn Target.save(self, register: Register) {
+  @seen.replace_if_unchanged(@file.path(), register.encode(), mode: usual_mode) catch error {
+    fail Stopped { message: "couldn't save the register: {error}" }
+  }
+}
+
+// Passes every log through the filter, and returns how many lines were skipped.
+fn read_logs(options: Options, edit filter: Filter) -> Int {
+  proved require not filter.is_finished()
+  claim if succeeds { result == warn.calls.size }
+  claim if succeeds { print_rest.calls.size == 1 and filter.is_finished() }
+
+  var skipped = 0
   if options.logs.is_empty() { skipped += read_log(none, "-", options.offsets, edit filter) }
   for log in options.logs {
     skipped += read_log(log.path(), log.text(), options.offsets, edit filter)
@@ -224,17 +275,38 @@ fn run(options: Options) -> Int {
   skipped
 }
 
+const output_lost = 101  // The exit code that Stet itself gives for that.
+
+// Returns the exit code.
+fn run(options: Options) -> u8 {
+  claim if succeeds and result == 0 { warn never called }
+
+  // This comes before --resume is read, so that a save by another run can't slip in between them.
+  target = find_target(options)
+  resumed = read_register(options.resume)
+  var filter = Filter.new(options.settings(), read_inventory(options.items), resumed)
+  skipped = read_logs(options, edit filter)
+  if skipped > 0 { warn("skipped {skipped.with_noun("line", "lines")}") }
+
+  if target is some(file) {
+    if Stdout.flush() is :failed(_) {
+      warn("couldn't write the output, so the register wasn't saved")
+      return output_lost
+    }
+
+    file.save(filter.register())
+  }
+
+  if skipped == 0 { 0 } else { 1 }
+}
+
 fn main() -> u8 {
   // The exit code is only 0 if there was nothing to warn of.
   claim if result == 0 { warn never called }
 
   options = cli.read<Options>("linen") catch e { return cli.report(e) }
-  skipped = run(options) catch stopped {
+  run(options) catch stopped {
     warn(stopped.message)
-    return 2
+    2
   }
-
-  if skipped == 0 { return 0 }
-  warn("skipped {skipped.with_noun("line", "lines")}")
-  1
 }

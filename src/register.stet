@@ -1,4 +1,6 @@
 // What one run leaves for the next.
+import bytes { Bytes }
+import crc
 import ./detector { Crossing, Direction }
 import ./reads { Name }
 
@@ -13,4 +15,23 @@ pub data Register {
   clock: Moment? = none,
   cartloads: Size = 0,                              // How many have been numbered.
   last_crossings: Map<Name, LastCrossing> = Map(),  // By tag.
+}
+
+pub Register is Bytes { is_saved = true }
+
+// A register's file has this heading, then a checksum of the rest, and then the Register.
+const heading = "linen register\n"
+
+pub fn Register.encode(self) -> List<u8> {
+  body = bytes.encode(self)
+  concat([heading, crc.crc32(0, body).be_bytes(), body])
+}
+
+// Returns none unless these are the contents of a whole, undamaged register.
+pub fn Register.decode(contents: [u8]) -> Register? {
+  rest = try contents.strip_prefix(heading)
+  checksum = try rest.be32(0)
+  body = rest[4..]
+  if checksum != crc.crc32(0, body) { return none }
+  bytes.try_decode<Register>(body)
 }

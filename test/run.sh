@@ -32,6 +32,30 @@ expect_text out '"direction":"exit","tag":"A1"'
 expect_exit 101 sh -c '"$0" log > /dev/full' "$PROGRAM"
 expect_text err "couldn't write"
 
+# A register is only saved once the output has been written, however slow its reader is.
+expect_exit 0 "$PROGRAM" --save kept log
+cp kept before
+sed s/01-07/01-08/ log > next
+expect_exit 101 sh -c '"$0" --resume kept --save kept next > /dev/full' "$PROGRAM"
+expect_exit 101 sh -c '(cat next; echo oops) | "$0" --resume kept --save kept > /dev/full' "$PROGRAM"
+cmp kept before
+
+awk 'NR == 1; NR > 1 { for (t = 0; t < 2000; t++) { row = $0; sub("A1", "A" t, row); print row } }' next > many
+"$PROGRAM" --resume kept --save kept many | head -n 1 > out
+cmp kept before
+"$PROGRAM" --resume kept --save kept many | (sleep 3; cmp kept before && cat) > out
+expect_text out '"tag":"A1","type":"unknown","missed_return":true'
+expect_exit 2 "$PROGRAM" --resume kept log
+expect_text err already
+
+mkdir folder
+mkfifo pipe
+for name in folder pipe /dev/null log; do
+  expect_exit 2 "$PROGRAM" --resume before --save $name next
+  expect_text err $name
+  [ ! -s out ]
+done
+
 echo oops >> log
 expect_exit 1 "$PROGRAM" log
 expect_text err 'log:6: skipped'
