@@ -1,7 +1,7 @@
 import json
 import random
 import ./doorway { Conditions, Route, reads_along }
-import ./helpers { start, walk_through }
+import ./helpers { slip_through, start, walk_through }
 import ./reads { Decibels, Name, Side }
 import ./report
 
@@ -227,7 +227,7 @@ test "a resumed run flags a second exit, and carries on numbering" {
   expect lines[0].contains(`"cartload":2,`) and lines[0].contains(`"missed_return":true`)
 }
 
-data Errand { tag: Few, from: Side, is_dock: Bool, begins_a_run: Bool }
+data Errand { tag: Few, from: Side, is_dock: Bool, is_unsure: Bool, begins_a_run: Bool }
 
 test "runs that are cut at quiet times give the lines and the register of one run" (
   errands: List<Errand>,
@@ -236,7 +236,13 @@ test "runs that are cut at quiet times give the lines and the register of one ru
   for index, errand in errands {
     if errand.begins_a_run { logs.push([]) }
     door: Name = if errand.is_dock { "dock" } else { "main" }
-    logs[logs.size - 1].append(walk_through(door, "{errand.tag}", errand.from, 1m * index))
+    logs[logs.size - 1].append(
+      if errand.is_unsure {
+        slip_through(door, "{errand.tag}", errand.from, 1m * index)
+      } else {
+        walk_through(door, "{errand.tag}", errand.from, 1m * index)
+      }
+    )
   }
 
   var lines = List<Text>(), carried = Register {}
@@ -280,4 +286,23 @@ test "no crossing is dated at or before the resumed clock" (bursts: List<Burst>,
   for event in events + filter.finish() {
     if event is :cartload(_, load) { expect load.start > clock }
   }
+}
+
+test "the register has each tag's latest unsure entry, whichever visit ended last" {
+  first = slip_through("main", "1", :outside, 0s)
+  lingering = List.filled_by(60, index => Read {
+    ..first[15],
+    time: first[15].time + 1s * (index + 1),
+    strength: -75,
+  })
+
+  reads = first
+    + lingering
+    + slip_through("dock", "1", :outside, 20s)
+    + slip_through("dock", "1", :inside, 2m)
+    + slip_through("dock", "2", :inside, 3m)
+  (lines, saved) = run_from(Register {}, reads.sorted_by(read => read.time))
+  expect lines.count(line => line.contains("unsure")) == 4 and lines[0].contains("dock")
+  expect saved.unsure_entries.entry_list().map(entry => (entry.key, entry.value))
+    == [("1", start() + 20s)]
 }

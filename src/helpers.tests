@@ -13,6 +13,13 @@ pub fn walk_through(door: Name, tag: Name, from: Side, after: Duration) -> List<
   })
 }
 
+// The same past an outside antenna that's too weak, which makes the visit unsure.
+pub fn slip_through(door: Name, tag: Name, from: Side, after: Duration) -> List<Read> {
+  walk_through(door, tag, from, after).map(read => {
+    Read { ..read, strength: if read.side is :outside { -70 } else { -50 } }
+  })
+}
+
 pub fn log_of(reads: [Read]) -> Text {
   var log = "time,door,side,tag,rssi\n"
   for read in reads {

@@ -16,6 +16,7 @@ pub type Ledger {
   loader: Loader,
   explains: Bool,  // Whether to report the visits that turned back or sat nearby.
   pub readonly latest_crossing: Moment? = none,  // Of this run.
+  unsure_entries: Map<Name, Moment>,
   loads_reported: Size,  // In this run and those that were resumed.
   pub readonly resumed: ProofOnly<Register>,
   pub readonly items: ProofOnly<List<Item>> = proof_only([]),
@@ -33,6 +34,8 @@ pub type Ledger {
   claim every event in @reported {
     if event is :cartload(_, load) { load.is_unbroken(@loader.gap) }
   }
+
+  claim has_unsure_entries(@unsure_entries, @resumed, @reported)
 
   claim every method {
     identical(@inventory, old @inventory) and identical(@resumed, old @resumed)
@@ -66,6 +69,29 @@ pub spec fn times_reported(events: [Event], item: Item) -> Int {
     :cartload(_, load) => load.items.count(each => each == item)
     :visit(_, _) => 0
   })
+}
+
+// Whether each tag's entry starts after a time just if a resumed one or a reported one does.
+pub spec fn has_unsure_entries(
+  entries: Map<Name, Moment>,
+  resumed: Register,
+  events: [Event],
+) -> Bool {
+  every tag: Name {
+    every time: Moment {
+      (entries.get(tag) is some(start) and start > time)
+        == ((resumed.unsure_entries.get(tag) is some(earlier) and earlier > time)
+          or any event in events { is_unsure_entry_after(event, tag, time) })
+    }
+  }
+}
+
+spec fn is_unsure_entry_after(event: Event, tag: Name, time: Moment) -> Bool {
+  event is :visit(visit, _)
+    and visit.tag == tag
+    and visit.start > time
+    and visit.outcome is :unsure(doubt)
+    and doubt.to is :inside
 }
 
 spec fn times_visited(events: [Event], visit: Visit) -> Int {
@@ -115,6 +141,7 @@ pub fn Ledger.new(
     returns: Returns.new(resumed.last_crossings),
     loader: Loader.new(cart_gap),
     explains,
+    unsure_entries: resumed.unsure_entries,
     loads_reported: resumed.cartloads,
     resumed: proof_only(resumed),
   }
@@ -122,12 +149,18 @@ pub fn Ledger.new(
 
 // Returns what a later run needs to carry on from here.
 pub fn Ledger.register(self, clock: Moment?) -> Register {
+  claim has_unsure_entries(result.unsure_entries, @resumed, @reported)
   claim result.clock == clock and result.cartloads == @resumed.cartloads + count_loads(@reported)
   claim every tag: Name {
     result.last_crossings.get(tag) == last_crossing(@resumed.last_crossings, @crossings(), tag)
   }
 
-  Register { clock, cartloads: @loads_reported, last_crossings: @returns.latest }
+  Register {
+    clock,
+    cartloads: @loads_reported,
+    last_crossings: @returns.latest,
+    unsure_entries: @unsure_entries,
+  }
 }
 
 // Returns the events that these findings complete.
@@ -153,6 +186,10 @@ pub fn Ledger.record(edit self, found: Findings) -> List<Event> {
   }
 
   for visit in found.visits {
+    if visit.outcome is :unsure(doubt) and doubt.to is :inside {
+      @unsure_entries[visit.tag] = max(@unsure_entries.get(visit.tag) else visit.start, visit.start)
+    }
+
     if visit.outcome is :unsure(_) or (@explains and visit.outcome is not :crossed) {
       event: Event = :visit(visit, @inventory.kind_of(visit.tag))
       @reported = proof_only(@reported + [event])

@@ -15,6 +15,9 @@ pub data Register {
   clock: Moment? = none,
   cartloads: Size = 0,                              // How many have been numbered.
   last_crossings: Map<Name, LastCrossing> = Map(),  // By tag.
+  // By tag, the latest start of an unsure entry. It's kept whatever the tag's last crossing was,
+  // since a visit can end while an earlier exit is still settling at another door.
+  unsure_entries: Map<Name, Moment> = Map(),
 }
 
 pub Register is Bytes { is_saved = true }
