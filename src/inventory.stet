@@ -2,7 +2,7 @@
 import ./reads { Name, parse_name }
 import ./rows { BadLine, Rows }
 
-pub type Inventory { kinds: Map<Name, Name> = Map() }  // By tag.
+pub type Inventory { pub readonly kinds: Map<Name, Name> = Map() }  // By tag.
 
 pub fn Inventory.new() -> Inventory { Inventory {} }
 
