@@ -7,6 +7,7 @@ import ./ledger { Event, Ledger, describes, is_numbered, times_reported }
 import ./reads { Read, earliest }
 import ./register { Register }
 import ./sorter { Sorter, is_late, was_reached }
+import ./stock { Stock }
 import ./track { Tuning }
 
 pub data Settings { max_delay: Duration, tuning: Tuning, cart_gap: Duration, explains: Bool }
@@ -134,6 +135,13 @@ pub fn Filter.register(self) -> Register uses nothing {
   }
 
   @ledger.register(later(@handover.clock, later(@sorter.clock(), @ledger.latest_crossing)))
+}
+
+// An item is overdue once it has been out for `limit`.
+pub fn Filter.stock(self, limit: Duration) -> Stock uses nothing {
+  proved require @is_finished()
+
+  Stock.of(@register(), @ledger.inventory, limit)
 }
 
 fn later(first: Moment?, second: Moment?) -> Moment? {

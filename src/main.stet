@@ -15,12 +15,22 @@ import ./register { Register }
 import ./report
 import ./rows { BadHeader, BadLine }
 import ./sorter { TooLate }
+import ./stock { Stock }
 import ./track { Tuning, Wait }
 
-// Only these two feed the filter and print, and their claims tie the one to the other.
+// Only these two feed the filter and print, and their claims tie the one to the other. The only
+// other output is the stock.
 claim never uses Filter.add except [read_line]
 claim never uses Filter.finish except [print_rest]
-claim never uses Stdout except [read_line, print_rest, Stdout.flush, cli.read, cli.report]
+
+claim never uses Stdout except [
+  read_line,
+  print_rest,
+  print_stock,
+  Stdout.flush,
+  cli.read,
+  cli.report,
+]
 
 const defaults = Tuning {}
 
@@ -32,6 +42,8 @@ data Options {
   items: cli.File?,                    // CSV of tag and type
   resume: cli.File? = none,            // carry on from this register
   save: cli.File? = none,              // write a register here, for a later run
+  stock: Bool = false,                 // end with what's overdue, and the counts of each type
+  overdue: Span = 72h,                 // an item that has been out this long is overdue
   explain: Bool,                       // also print the items that turned back or sat nearby
   offsets: Offsets = [],               // add DB to each read by that antenna
   strong: Strength = defaults.strong,  // the weakest signal that shows a tag is near an antenna
@@ -77,6 +89,12 @@ fn print_event(event: Event) {
   claim Console.print.calls.map(call => call.args.t) == report.lines_of(event)
 
   for line in report.lines_of(event) { Console.print(line) }
+}
+
+fn print_stock(stock: Stock) {
+  claim Console.print.calls.map(call => call.args.t) == report.stock_lines(stock)
+
+  for line in report.stock_lines(stock) { Console.print(line) }
 }
 
 const max_line_bytes = 1 << 20  // With its line ending.
@@ -286,6 +304,7 @@ fn run(options: Options) -> u8 {
   resumed = read_register(options.resume)
   var filter = Filter.new(options.settings(), read_inventory(options.items), resumed)
   skipped = read_logs(options, edit filter)
+  if options.stock { print_stock(filter.stock(options.overdue)) }
   if skipped > 0 { warn("skipped {skipped.with_noun("line", "lines")}") }
 
   if target is some(file) {

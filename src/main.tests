@@ -4,7 +4,7 @@ import tasks
 import server/scenarios {
   CommandResult, check_all_or_nothing, read_file_bytes, run_command, start_command, write_file,
 }
-import ./helpers { log_of, start, walk_through }
+import ./helpers { log_of, slip_through, start, walk_through }
 import ./reads { Decibels, Name, Read, Side, Strength }
 
 fn with_tool(scene: fn()) { scenarios.run(main, autostart: false, scene) }
@@ -689,5 +689,138 @@ test "of two runs at once on one register, neither loses the other's crossings" 
     slow.close_input()
     expect slow.wait_for_exit(1m) == 2 and slow.stderr().contains("couldn't save")
     expect read_file_bytes("kept") == after and after != before
+  })
+}
+
+const thursday_lines: List<Text> = [
+  `{"event":"crossing","cartload":1,"time":"2027-01-07T08:00:02.500Z","door":"main","direction":"exit","tag":"S1","type":"sheet","missed_return":false}`,
+  `{"event":"crossing","cartload":1,"time":"2027-01-07T08:00:02.500Z","door":"main","direction":"exit","tag":"S2","type":"sheet","missed_return":false}`,
+  `{"event":"crossing","cartload":1,"time":"2027-01-07T08:00:02.500Z","door":"main","direction":"exit","tag":"T1","type":"towel","missed_return":false}`,
+  `{"event":"crossing","cartload":1,"time":"2027-01-07T08:00:02.500Z","door":"main","direction":"exit","tag":"T2","type":"towel","missed_return":false}`,
+  `{"event":"crossing","cartload":1,"time":"2027-01-07T08:00:02.750Z","door":"main","direction":"exit","tag":"S3","type":"sheet","missed_return":false}`,
+  `{"event":"cartload","cartload":1,"start":"2027-01-07T08:00:02.500Z","end":"2027-01-07T08:00:02.750Z","door":"main","direction":"exit","items":5,"counts":{"sheet":3,"towel":2}}`,
+  `{"event":"stock","time":"2027-01-07T08:00:31.000Z","type":"robe","in":0,"out":0,"overdue":0,"unseen":1}`,
+  `{"event":"stock","time":"2027-01-07T08:00:31.000Z","type":"sheet","in":0,"out":3,"overdue":0,"unseen":1}`,
+  `{"event":"stock","time":"2027-01-07T08:00:31.000Z","type":"towel","in":0,"out":2,"overdue":0,"unseen":0}`,
+]
+
+const sunday_lines: List<Text> = [
+  `{"event":"crossing","cartload":2,"time":"2027-01-10T07:00:02.500Z","door":"main","direction":"exit","tag":"S1","type":"sheet","missed_return":true}`,
+  `{"event":"cartload","cartload":2,"start":"2027-01-10T07:00:02.500Z","end":"2027-01-10T07:00:02.500Z","door":"main","direction":"exit","items":1,"counts":{"sheet":1}}`,
+  `{"event":"crossing","cartload":3,"time":"2027-01-10T07:01:02.500Z","door":"main","direction":"entry","tag":"T1","type":"towel","missed_return":false}`,
+  `{"event":"cartload","cartload":3,"start":"2027-01-10T07:01:02.500Z","end":"2027-01-10T07:01:02.500Z","door":"main","direction":"entry","items":1,"counts":{"towel":1}}`,
+  `{"event":"unsure","start":"2027-01-10T07:02:00.000Z","end":"2027-01-10T07:02:04.000Z","door":"dock","tag":"S2","type":"sheet","inside_reads":8,"outside_reads":8,"direction":"entry","inside_best":-50,"outside_best":-70}`,
+  `{"event":"overdue","since":"2027-01-07T08:00:02.500Z","door":"main","tag":"S2","type":"sheet","maybe_back":true}`,
+  `{"event":"overdue","since":"2027-01-07T08:00:02.500Z","door":"main","tag":"T2","type":"towel","maybe_back":false}`,
+  `{"event":"stock","time":"2027-01-10T08:00:02.500Z","type":"robe","in":0,"out":0,"overdue":0,"unseen":1}`,
+  `{"event":"stock","time":"2027-01-10T08:00:02.500Z","type":"sheet","in":0,"out":3,"overdue":1,"unseen":1}`,
+  `{"event":"stock","time":"2027-01-10T08:00:02.500Z","type":"towel","in":1,"out":1,"overdue":1,"unseen":0}`,
+]
+
+const retyped_lines: List<Text> = [
+  `{"event":"overdue","since":"2027-01-07T08:00:02.500Z","door":"main","tag":"S2","type":"duvet cover","maybe_back":true}`,
+  `{"event":"overdue","since":"2027-01-07T08:00:02.500Z","door":"main","tag":"T2","type":"unknown","maybe_back":false}`,
+  `{"event":"overdue","since":"2027-01-07T08:00:02.750Z","door":"main","tag":"S3","type":"unknown","maybe_back":false}`,
+  `{"event":"overdue","since":"2027-01-10T07:00:02.500Z","door":"main","tag":"S1","type":"unknown","maybe_back":false}`,
+  `{"event":"stock","time":"2027-01-10T08:00:02.500Z","type":"duvet cover","in":0,"out":1,"overdue":1,"unseen":0}`,
+  `{"event":"stock","time":"2027-01-10T08:00:02.500Z","type":"unknown","in":1,"out":3,"overdue":3,"unseen":0}`,
+]
+
+const corrected_lines: List<Text> = [
+  `{"event":"crossing","cartload":2,"time":"2027-01-10T07:00:02.500Z","door":"main","direction":"exit","tag":"S1","type":"sheet","missed_return":true}`,
+  `{"event":"cartload","cartload":2,"start":"2027-01-10T07:00:02.500Z","end":"2027-01-10T07:00:02.500Z","door":"main","direction":"exit","items":1,"counts":{"sheet":1}}`,
+  `{"event":"crossing","cartload":3,"time":"2027-01-10T07:01:02.500Z","door":"main","direction":"entry","tag":"T1","type":"towel","missed_return":false}`,
+  `{"event":"cartload","cartload":3,"start":"2027-01-10T07:01:02.500Z","end":"2027-01-10T07:01:02.500Z","door":"main","direction":"entry","items":1,"counts":{"towel":1}}`,
+  `{"event":"crossing","cartload":4,"time":"2027-01-10T07:02:02.500Z","door":"dock","direction":"entry","tag":"S2","type":"sheet","missed_return":false}`,
+  `{"event":"cartload","cartload":4,"start":"2027-01-10T07:02:02.500Z","end":"2027-01-10T07:02:02.500Z","door":"dock","direction":"entry","items":1,"counts":{"sheet":1}}`,
+]
+
+const monday_lines: List<Text> = [
+  `{"event":"crossing","cartload":5,"time":"2027-01-11T08:00:02.500Z","door":"main","direction":"exit","tag":"S2","type":"sheet","missed_return":false}`,
+  `{"event":"crossing","cartload":5,"time":"2027-01-11T08:00:02.750Z","door":"main","direction":"exit","tag":"T2","type":"towel","missed_return":true}`,
+  `{"event":"cartload","cartload":5,"start":"2027-01-11T08:00:02.500Z","end":"2027-01-11T08:00:02.750Z","door":"main","direction":"exit","items":2,"counts":{"sheet":1,"towel":1}}`,
+  `{"event":"overdue","since":"2027-01-07T08:00:02.750Z","door":"main","tag":"S3","type":"sheet","maybe_back":false}`,
+  `{"event":"stock","time":"2027-01-11T08:00:04.000Z","type":"robe","in":0,"out":0,"overdue":0,"unseen":1}`,
+  `{"event":"stock","time":"2027-01-11T08:00:04.000Z","type":"sheet","in":0,"out":3,"overdue":1,"unseen":1}`,
+  `{"event":"stock","time":"2027-01-11T08:00:04.000Z","type":"towel","in":1,"out":1,"overdue":0,"unseen":0}`,
+]
+
+fn passing_read(tag: Name, time: Moment) -> Read {
+  Read { time, door: "main", side: :inside, tag, strength: -60 }
+}
+
+fn log_in_order(reads: [Read]) -> Text { log_of(reads.sorted_by(read => read.time)) }
+
+fn expect_lines(arguments: Str, log: Str, lines: [Text], exit_code: Int = 0) {
+  result = run_command(arguments, input: log)
+  expect result.stdout.lines().map(line => "{line}") == lines and result.exit_code == exit_code
+}
+
+test "a few days of the daily routine, in which one is done again with an offset" with scenarios {
+  cart: List<Name> = ["S1", "S2", "T1", "T2"]
+  thursday = log_in_order(
+    cart.flat_map(tag => walk_through("main", tag, :inside, 0s))
+      + walk_through("main", "S3", :inside, 250ms)
+      + [
+        passing_read("R1", start() + 30s),
+        passing_read("X9", start() + 31s),
+        passing_read("X9", start() + 32s),
+      ]
+  )
+
+  sunday_clock = start() + 72h + 2500ms
+  sunday = log_of(
+    walk_through("main", "S1", :inside, 71h)
+      + walk_through("main", "T1", :outside, 71h + 1m)
+      + slip_through("dock", "S2", :outside, 71h + 2m)
+      + [passing_read("R1", sunday_clock), passing_read("R1", sunday_clock + 500ms)]
+  )
+
+  monday = log_in_order(
+    walk_through("main", "S2", :inside, 96h)
+      + walk_through("main", "T2", :inside, 96h + 250ms)
+      + [passing_read("R1", sunday_clock), passing_read("R1", start() + 24h * 365)]
+  )
+
+  with_tool(() => {
+    write_file(
+      "items",
+      "tag,type\nS1,sheet\nS2,sheet\nS3,sheet\nS4,sheet\nT1,towel\nT2,towel\nR1,robe\n",
+    )
+    write_file("new", "tag,type\nS2,duvet cover\n")
+    expect_lines("--items items --save thursday --stock", thursday, thursday_lines)
+    expect_lines("--items items --resume thursday --save sunday --stock", sunday, sunday_lines)
+    expect_lines("--items items --resume sunday --save sunday --stock", sunday, [], exit_code: 2)
+    expect_lines("--items items --save sunday", monday, [], exit_code: 2)
+    expect_lines("--items new --resume sunday --stock --overdue 0s", "", retyped_lines)
+    expect_lines(
+      "--items items --resume thursday --save sunday --offset dock:outside:20",
+      sunday,
+      corrected_lines,
+    )
+    expect_lines(
+      "--items items --resume sunday --save sunday --stock",
+      monday,
+      monday_lines,
+      exit_code: 1,
+    )
+    expect_refused("--resume items --save fresh --stock", "items")
+  })
+}
+
+test "the stock needs no register or clock, and doesn't change what's saved" with scenarios {
+  with_tool(() => {
+    write_file("items", "tag,type\nS1,sheet\n")
+    line = `{"event":"stock","time":null,"type":"sheet","in":0,"out":0,"overdue":0,"unseen":1}`
+    expect_lines("--items items --stock", each("", log_of(one_exit()[..1])), [line])
+    expect_lines("--stock", "", [])
+    expect_lines("--stock --overdue=-1s", "", [], exit_code: 2)
+    expect run_command("--overdue 0s", input: log_of(one_exit()))
+      == CommandResult { stdout: one_exit_output() }
+
+    save_one_exit("plain")
+    expect run_command("--items items --stock --save counted", input: log_of(one_exit())).exit_code
+      == 0
+    expect read_file_bytes("counted") == read_file_bytes("plain")
   })
 }

@@ -5,6 +5,7 @@ import ./cartloads { Cartload, Item }
 import ./detector { Visit, direction_to }
 import ./ledger { Event }
 import ./reads { Name }
+import ./stock { Counts, Overdue, Stock }
 
 data CrossingLine {
   event: Text = "crossing",
@@ -46,6 +47,33 @@ data VisitLine {
 }
 
 VisitLine is Json { kind as "type" }
+
+data OverdueLine {
+  event: Text = "overdue",
+  since: Text,
+  door: Text,
+  tag: Text,
+  kind: Text,
+  maybe_back: Bool,
+}
+
+OverdueLine is Json { kind as "type" }
+
+data StockLine {
+  event: Text = "stock",
+  time: Text?,
+  kind: Text,
+  in_room: Int,
+  out: Int,
+  overdue: Int,
+  unseen: Int,
+}
+
+StockLine is Json {
+  kind as "type"
+  in_room as "in"
+  writes_null = true
+}
 
 pub fn lines_of(event: Event) -> List<Text> {
   // A cartload has a line for each of its crossings, and then one that sums them up.
@@ -129,4 +157,32 @@ fn visit_line(visit: Visit, kind: Str) -> Text {
   }
 
   json.encode(line)
+}
+
+// A line for each overdue tag, and then one for each type.
+pub fn stock_lines(stock: Stock) -> List<Text> {
+  overdue = stock.overdue.map(item => json.encode(OverdueLine.of(item)))
+  kinds = stock.counts.keys().sorted()
+  overdue + kinds.map(kind => json.encode(StockLine.of(stock.time, kind, stock.counts[kind])))
+}
+
+fn OverdueLine.of(item: Overdue) -> OverdueLine {
+  OverdueLine {
+    since: time.format_ms(item.since),
+    door: item.door,
+    tag: item.tag,
+    kind: item.kind,
+    maybe_back: item.maybe_back,
+  }
+}
+
+fn StockLine.of(clock: Moment?, kind: Name, counts: Counts) -> StockLine {
+  StockLine {
+    time: clock.map(moment => time.format_ms(moment)),
+    kind,
+    in_room: counts.in_room,
+    out: counts.out,
+    overdue: counts.overdue,
+    unseen: counts.unseen,
+  }
 }
