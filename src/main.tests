@@ -824,3 +824,88 @@ test "the stock needs no register or clock, and doesn't change what's saved" wit
     expect read_file_bytes("counted") == read_file_bytes("plain")
   })
 }
+
+type Few = Int where 0 <= it <= 3
+
+// One of these begins each minute. The tag is T0 to T3.
+data Errand { tag: Few, from: Side, is_dock: Bool, is_unsure: Bool, ends_a_run: Bool }
+
+fn Errand.door(self) -> Name {
+  if @is_dock { "dock" } else { "main" }
+}
+
+fn last_crossing_of(tag: Int, errands: [Errand]) -> Int? {
+  errands.find_last_where(errand => errand.tag == tag and not errand.is_unsure)
+}
+
+const model_items = "tag,type\nT0,towel\nT1,sheet\nT2,towel\n"
+
+// The report after these errands, worked out from all of them with no register.
+fn slow_stock(errands: [Errand], limit: Duration) -> List<Text> {
+  clock = start() + 1m * (errands.size - 1) + 3500ms
+  kinds = ["towel", "sheet", "towel", "unknown"]
+  var lines = List<Text>(), counted = List<Text>()
+  for at, errand in errands {
+    if last_crossing_of(errand.tag, errands) != at { continue }
+    (kind, since) = (kinds[errand.tag], start() + 1m * at + 2500ms)
+    counted.push("{kind} {if errand.from is :inside { "out" } else { "in" }}")
+    if errand.from is :outside or since + limit > clock { continue }
+
+    counted.push("{kind} overdue")
+    maybe_back = errands[at + 1..].any(later => later.tag == errand.tag and later.from is :outside)
+    lines.push(
+      `{"event":"overdue",`
+        + "\"since\":\"{since}\",\"door\":\"{errand.door()}\","
+        + "\"tag\":\"T{errand.tag}\",\"type\":\"{kind}\",\"maybe_back\":{maybe_back}}"
+    )
+  }
+
+  for tag in 0..3 {
+    if last_crossing_of(tag, errands) is none { counted.push("{kinds[tag]} unseen") }
+  }
+
+  for kind in ["sheet", "towel", "unknown"] {
+    if not counted.any(entry => entry.starts_with(kind)) { continue }
+    counts = ["in", "out", "overdue", "unseen"].map(state => {
+      "\"{state}\":{counted.count(entry => entry == "{kind} {state}")}"
+    })
+
+    lines.push(`{"event":"stock",` + "\"time\":\"{clock}\",\"type\":\"{kind}\",{counts.join(",")}}")
+  }
+
+  lines
+}
+
+test "each run's flags and stock match a slow model of all the runs so far" (
+  errands: List<Errand>,
+  minutes: Few,
+) with scenarios {
+  limit = 1m * minutes + 1s  // An exit is a second before its errand's last two reads.
+  with_tool(() => {
+    write_file("items", model_items)
+    expect run_command("--save kept") == CommandResult {}
+    var reads = List<Read>(), flags = List<Bool>()
+    for at, errand in errands {
+      if errand.is_unsure {
+        reads.append(slip_through(errand.door(), "T{errand.tag}", errand.from, 1m * at))
+      } else {
+        reads.append(walk_through(errand.door(), "T{errand.tag}", errand.from, 1m * at))
+        was_out = last_crossing_of(errand.tag, errands[..at]) is some(last)
+          and errands[last].from is :inside
+        flags.push(was_out and errand.from is :inside)
+      }
+
+      if not errand.ends_a_run and at < errands.size - 1 { continue }
+      arguments = "--items items --resume kept --save kept --stock --overdue {limit}"
+      result = run_command(arguments, input: log_of(reads))
+      lines = result.stdout.lines().map(line => "{line}")
+      expected = slow_stock(errands[..at + 1], limit)
+      expect result.exit_code == 0 and lines.last_items(expected.size) == expected
+      expect lines.count(line => line.contains("overdue")) == expected.size
+      expect lines.filter(line => line.contains("crossing")).map(line => line.contains("true"))
+        == flags
+      reads.clear()
+      flags.clear()
+    }
+  })
+}

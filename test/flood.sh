@@ -24,7 +24,7 @@ awk -v trips="$trips" '
       first = int(trip / 2) % 10 * 200
       for (t = 0; t < 200; t++) hear_both("T" (first + t), meters + t / 200 - 0.5)
     }
-  }' | ${TIMER:-} "$PROGRAM" --items items > out
+  }' | ${TIMER:-} "$PROGRAM" --items items --save register > out
 
 expect_lines() {
   found=$(grep -cF -- "$2" out || true)
@@ -37,3 +37,9 @@ expect_lines $((trips * 200)) '"missed_return":false'
 expect_lines $((trips / 2)) "\"direction\":\"exit\",$counts"
 expect_lines $((trips / 2)) "\"direction\":\"entry\",$counts"
 expect_lines 0 '"tag":"P'
+
+# Every cart came back, and the parked linen isn't listed, so it isn't counted.
+"$PROGRAM" --items items --resume register --stock --overdue 0s < /dev/null > out
+used=$((trips < 20 ? trips * 100 : 2000))
+expect_lines 2 '"event"'
+expect_lines 1 "\"towel\",\"in\":$((used / 4)),\"out\":0,\"overdue\":0,\"unseen\":$((500 - used / 4))}"
