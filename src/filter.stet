@@ -3,9 +3,12 @@ import ./cartloads { Item }
 import ./detector { Detector, was_heard_on_both_sides }
 import ./handover { Handover, is_covered }
 import ./inventory { Inventory }
-import ./ledger { Event, Ledger, describes, is_numbered, times_reported }
-import ./reads { Read, earliest }
+import ./ledger {
+  Event, Ledger, count_loads, describes, has_unsure_entries, is_numbered, times_reported,
+}
+import ./reads { Name, Read, earliest }
 import ./register { Register }
+import ./returns { last_crossing }
 import ./sorter { Sorter, is_late, was_reached }
 import ./stock { Stock }
 import ./track { Tuning }
@@ -18,7 +21,7 @@ pub type Filter { handover: Handover, sorter: Sorter, detector: Detector, ledger
   claim @ledger.crossings() == @detector.found
 
   // No read is counted that a resumed run could have counted.
-  claim @handover.clock == @ledger.resumed.clock
+  claim @handover.clock == @ledger.resumed.clock and @handover.max_delay == @sorter.max_delay
   claim every read in @sorter.accepted { not is_covered(read.time, @handover.clock) }
 
   // No stage will be given anything out of order.
@@ -57,6 +60,10 @@ pub proof fn reports_real_crossings(filter: Filter, item: Item) {
 
 proof fn has_no_repeats(filter: Filter, item: Item) {
   claim filter.ledger.items.count_of(item) <= 1
+
+  prove filter.ledger.items.map(each => each.crossing) == filter.detector.found
+  prove filter.ledger.items.count_of(item)
+    <= filter.ledger.items.map(each => each.crossing).count_of(item.crossing)
 }
 
 pub fn Filter.new(
@@ -133,6 +140,14 @@ pub fn Filter.register(self) -> Register uses nothing {
         or was_reached(@accepted(), time)
         or any crossing in @detector.found { time <= crossing.time })
   }
+
+  // The rest is what the resumed runs left, brought up to date by this one.
+  claim every tag: Name {
+    result.last_crossings.get(tag) == last_crossing(@resumed().last_crossings, @detector.found, tag)
+  }
+
+  claim result.cartloads == @resumed().cartloads + count_loads(@reported())
+  claim has_unsure_entries(result.unsure_entries, @resumed(), @reported())
 
   @ledger.register(later(@handover.clock, later(@sorter.clock(), @ledger.latest_crossing)))
 }

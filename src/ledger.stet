@@ -106,7 +106,7 @@ spec fn Ledger.should_report(self, visit: Visit) -> Bool {
   }
 }
 
-spec fn count_loads(events: [Event]) -> Int { events.count(event => event is :cartload(_, _)) }
+pub spec fn count_loads(events: [Event]) -> Int { events.count(event => event is :cartload(_, _)) }
 
 // Whether the cartloads are numbered one by one, after so many in earlier runs.
 pub spec fn is_numbered(events: [Event], earlier: Int) -> Bool {

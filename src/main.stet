@@ -32,6 +32,10 @@ claim never uses Stdout except [
   cli.report,
 ]
 
+// Nothing else writes a file, and the claims of `run` say when this does.
+claim never uses files except [files.read, Target.save]
+claim never uses Target.save except [run]
+
 const defaults = Tuning {}
 
 type Span = Duration where it >= 0s, "can't be negative"
@@ -256,6 +260,8 @@ fn look_at(path: Path) -> Snapshot {
 
 // Stops the run unless the file is missing, or is a register and this run carries one on.
 fn find_target(options: Options) -> Target? {
+  claim if succeeds { (result is none) == (options.save is none) }
+
   file = try options.save
   seen = look_at(file.path()) catch error { fail Stopped { message: "{error}" } }
   if seen.bytes is some(contents) {
@@ -298,6 +304,14 @@ const output_lost = 101  // The exit code that Stet itself gives for that.
 // Returns the exit code.
 fn run(options: Options) -> u8 {
   claim if succeeds and result == 0 { warn never called }
+
+  // The register is only saved once every log has been read, and all the output has been written.
+  claim before Target.save(_, _) { read_logs returned _ and last Stdout.flush returned :done }
+  claim before Console.print(_) { Stdout.flush never called }
+
+  // It has been saved just if that was asked for, and the exit code is 0 or 1.
+  claim if Target.save returned _ { succeeds and result <= 1 }
+  claim if succeeds and result <= 1 and options.save is not none { Target.save returned _ }
 
   // This comes before --resume is read, so that a save by another run can't slip in between them.
   target = find_target(options)

@@ -38,3 +38,5 @@ pub fn Register.decode(contents: [u8]) -> Register? {
   if checksum != crc.crc32(0, body) { return none }
   bytes.try_decode<Register>(body)
 }
+
+pub proof fn reads_back(register: Register) { claim Register.decode(register.encode()) == register }

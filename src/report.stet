@@ -5,7 +5,7 @@ import ./cartloads { Cartload, Item }
 import ./detector { Visit, direction_to }
 import ./ledger { Event }
 import ./reads { Name }
-import ./stock { Counts, Overdue, Stock }
+import ./stock { Counts, Overdue, Stock, counts_of }
 
 data CrossingLine {
   event: Text = "crossing",
@@ -161,12 +161,24 @@ fn visit_line(visit: Visit, kind: Str) -> Text {
 
 // A line for each overdue tag, and then one for each type.
 pub fn stock_lines(stock: Stock) -> List<Text> {
+  claim result.size == stock.overdue.size + stock.counts.size
+  claim every at, item in stock.overdue { json.means(result[at], OverdueLine.of(item)) }
+  claim every at, kind in stock.counts.keys().sorted() {
+    json.means(
+      result[stock.overdue.size + at],
+      StockLine.of(stock.time, kind, counts_of(stock.counts, kind)),
+    )
+  }
+
   overdue = stock.overdue.map(item => json.encode(OverdueLine.of(item)))
   kinds = stock.counts.keys().sorted()
   overdue + kinds.map(kind => json.encode(StockLine.of(stock.time, kind, stock.counts[kind])))
 }
 
 fn OverdueLine.of(item: Overdue) -> OverdueLine {
+  claim result.tag == item.tag and result.kind == item.kind and result.door == item.door
+  claim result.maybe_back == item.maybe_back
+
   OverdueLine {
     since: time.format_ms(item.since),
     door: item.door,
@@ -177,6 +189,9 @@ fn OverdueLine.of(item: Overdue) -> OverdueLine {
 }
 
 fn StockLine.of(clock: Moment?, kind: Name, counts: Counts) -> StockLine {
+  claim result.kind == kind and result.in_room == counts.in_room and result.out == counts.out
+  claim result.overdue == counts.overdue and result.unseen == counts.unseen
+
   StockLine {
     time: clock.map(moment => time.format_ms(moment)),
     kind,

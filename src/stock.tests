@@ -1,4 +1,3 @@
-import ./detector { Direction }
 import ./helpers { start }
 import ./inventory
 
