@@ -252,12 +252,8 @@ fn announce(
     times_reported(result, item) == times_loaded(old loads, item)
   }
 
-  spec earlier = count - count_loads(reported)
   var events = List<Event>()
   for load in take loads {
-    invariant is_numbered(reported + events, earlier)
-    invariant count == earlier + count_loads(reported + events)
-
     count += 1
     events.push(:cartload(count, load))
   }
