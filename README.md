@@ -2,7 +2,8 @@
 
 Reduces the flood of radio tag reads at a hotel's laundry doors to one line for each crossing. It
 tells moving carts from linen that's parked near an antenna, groups the items that moved together
-into cartloads, and flags an item that leaves twice without being seen to come back.
+into cartloads, and flags an item that leaves twice without being seen to come back. It can remember
+the linen from one run to the next, and say what's still out.
 
     stet release -o out/linen
     out/linen --items example/items.csv example/reads.csv
@@ -33,7 +34,66 @@ Name the logs oldest first, or pipe one in. A log is CSV with a header, and othe
 The output is JSON Lines. Each cartload's crossings come together, and then its counts. A direction
 is `exit` or `entry`. The exit code is 0 if all went well, 1 if lines of a log were skipped (each is
 reported on standard error), and 2 if a wrong option or an unusable file stopped the run. It's 101 if
-the output couldn't be written, as on a full disk, and 141 if its reader went away.
+the output couldn't be written, as on a full disk, and 141 if its reader went away. But without
+`--save`, a 1 isn't changed to 101.
+
+## The daily routine
+A *register* holds what a later run needs: each tag's last crossing and latest unsure entry, the last
+cartload's number and the clock. `--save FILE` writes one, and `--resume FILE` carries on from it, so
+missed returns are found across days. On the first day, and then on each of the others:
+
+    out/linen --items items.csv --save 01-07.reg --stock 01-07.csv
+    out/linen --items items.csv --resume 01-07.reg --save 01-08.reg --stock 01-08.csv
+
+Both may name one file, but keeping yesterday's lets you redo today. Then redo any later days too. To
+redo the first day, remove its register.
+
+    out/linen --items items.csv --resume 01-07.reg --save 01-08.reg --offset main:inside:12 01-08.csv
+
+To see the stock without counting anything, give an empty log:
+
+    out/linen --items items.csv --resume 01-08.reg --stock < /dev/null
+
+**Where to cut logs.** Cut them at a quiet time, such as the middle of the night, when no linen has moved
+near any door for a minute or so. Use the same time for every door, with no overlap. The end of the
+input counts as silence, so a cart that's passing at the cut may be lost or split in two. Linen that's
+parked by a door starts a new visit in each run, with the limits that "How it decides" gives for that.
+If a cut came at a busy time, name both logs in one run.
+
+**The clock** is the latest time that two reads in a row of one run have reached, or the latest
+crossing's if that's later. If a run's first two reads are both more than `--max-delay` before the
+resumed clock, the log was already counted or is out of turn, and the run stops with exit code 2 and no
+output. Otherwise, a read at or before that clock is skipped as late. Two reads in a row from the future
+take the clock with them, so remove those from the log, and redo that day from the register before it.
+
+**Saving** comes last, once all output is written, and only if the exit code would be 0 or 1. If it fails,
+the code is 2. A run that's killed leaves the old file or the new, whole. So does a disk that fails
+in the middle of a save, which may leave the new one although the code is 2. These stop a run before any
+output, with exit code 2:
+
+- `--resume` names a file that's missing, empty, cut short or not a register.
+- `--save` names a file that exists, unless that's a register and `--resume` is given too.
+
+## The stock
+`--stock` prints a report after all other lines, with or without a register. It doesn't change the exit
+code or what's saved.
+
+```
+{"event":"overdue","since":"2027-01-07T08:00:02.500Z","door":"main","tag":"S2","type":"sheet","maybe_back":true}
+{"event":"stock","time":"2027-01-10T08:00:02.500Z","type":"sheet","in":0,"out":3,"overdue":1,"unseen":1}
+```
+
+A tag is `in` if its last crossing was an entry, and `out` if that was an exit. It's `unseen` if `--items`
+lists it and it has never crossed. Other tags aren't counted. Types come from this run's `--items`.
+
+A tag that's out is also *overdue* if its last exit was at least `--overdue` before the clock, which is 3d
+by default. Each gets a line with that exit's time and door, in order of time and then of tag.
+`maybe_back` is true if the tag has had an `unsure` entry whose `start` is after that exit, in this run or
+those resumed, so search the shelves for it first. It still counts as out and overdue, and its next exit
+is still flagged.
+
+Then each type that has a counted tag gets a line, in order of name. Its `time` is the clock, or `null` if
+there's none yet.
 
 ## When an antenna is too weak or too strong
 An item can go through a door unseen if one antenna reads much lower than the other. Such a visit is
@@ -155,16 +215,35 @@ Proved, for any reads and options, from a parsed read to the lines that are prin
 
 - A crossing is only reported for a tag that was read on both sides of that door.
 - Each crossing that's found is printed once, in exactly one cartload, with others of the same door
-  and direction. Nothing else is in a cartload, and cartloads are numbered 1, 2, 3 and so on.
+  and direction. Nothing else is in a cartload, and cartloads are numbered 1, 2, 3 and so on, or on
+  from the resumed number.
 - A cartload's count for each type is the number of its items of that type, and no tag is in it twice.
-- Crossings are found in order of time, and an exit is flagged exactly when that tag's previous
-  crossing was an exit. One visit's crossings alternate in direction.
+- A run's crossings are found in order of time, and an exit is flagged exactly when that tag's previous
+  crossing, in this run or else in the resumed register, was an exit. One visit's crossings alternate
+  in direction.
 - Each of a cartload's items is within `--cart-gap` of the one before. Until the input ends, a
   cartload is only closed when no later crossing could join it, or an item comes round again.
 - Each read is passed on once, in order of time. One is only refused as late if two accepted reads in
-  a row were later by more than `--max-delay`.
+  a row were later by more than `--max-delay`, or if it's at or before the resumed clock. No such read
+  is used.
 - Each line of a log is blank, is the header, is used, gets a warning or stops the run. The exit code
   isn't 0 after a warning.
+
+Proved of the register and the stock:
+
+- The register that a run leaves has each tag's last crossing and latest unsure entry, the number of
+  cartloads and the clock, counting what was resumed. Its bytes read back as the same register.
+- A log is refused as out of turn exactly when the run's first two reads are both too old.
+- Only the save writes a file. It's only tried once every log has been read and the output has been
+  written, and nothing is printed after it. With `--save`, the exit code is 0 or 1 exactly if it worked.
+- For a given register, each tag that has crossed or is listed is counted once under its type, as in,
+  out or unseen. Each overdue tag is listed once, with its exit and `maybe_back`, and no other is. The
+  overdue counts match that list, and the printed lines have those tags and counts.
+
+Passing the right register and limit to each of those is only tested, against a slow model of several
+runs. So are the order of the overdue lines, refusing a damaged register or another file, that a log
+that's out of turn gives no output, and that new crossings are dated after the resumed clock. A kill, a
+power cut and a failing disk are tried at each file operation, on a simulated machine.
 
 Proved of parked linen, at each step for which one side stays within a quarter of the margin (1.5 dB)
 of its usual level, as it has since the item was parked, and whatever the other side hears:
@@ -226,4 +305,5 @@ parked a meter from the threshold. In a one-off survey at 4 reads a second, up t
 200 was wrong there, and about 1 in 17 in the doorway itself.
 
 It handles over a million reads a second. A log of 42 million took 14 MB, since memory grows with
-the number of tags and not with the number of reads.
+the number of tags and not with the number of reads. With a million tags, the register took 49 MB, and
+resuming it, listing them all as overdue and saving it took 2 seconds and 700 MB.

@@ -42,20 +42,20 @@ type Span = Duration where it >= 0s, "can't be negative"
 
 // Reduces tag reads at laundry doors to crossings and cartloads, and prints them as JSON Lines.
 data Options {
-  logs: List<cli.FileOrDash>,          // CSV of time, door, side, tag and rssi, oldest file first
-  items: cli.File?,                    // CSV of tag and type
-  resume: cli.File? = none,            // carry on from this register
-  save: cli.File? = none,              // write a register here, for a later run
-  stock: Bool = false,                 // end with what's overdue, and the counts of each type
-  overdue: Span = 72h,                 // an item that has been out this long is overdue
-  explain: Bool,                       // also print the items that turned back or sat nearby
-  offsets: Offsets = [],               // add DB to each read by that antenna
+  logs: List<cli.FileOrDash>,  // CSV of time, door, side, tag and rssi, oldest file first
+  items: cli.File?,  // CSV of tag and type
+  resume: cli.File? = none,  // carry on from this register
+  save: cli.File? = none,  // write a register here, for a later run
+  stock: Bool = false,  // end with what's overdue, and the counts of each type
+  overdue: Span = 72h,  // an item that has been out this long, such as 3d, is overdue
+  explain: Bool,  // also print the items that turned back or sat nearby
+  offsets: Offsets = [],  // add DB to each read by that antenna
   strong: Strength = defaults.strong,  // the weakest signal that shows a tag is near an antenna
-  margin: Margin = defaults.margin,    // the least difference in strength that isn't noise
-  settle: Wait = defaults.settle,      // an item that's back sooner than this has turned back
-  silence: Wait = defaults.silence,    // an item that isn't heard for this long has left the door
-  cart_gap: Span = 2s,                 // the longest gap between two items of one cartload
-  max_delay: Span = 2s,                // how far out of order a read may be
+  margin: Margin = defaults.margin,  // the least difference in strength that isn't noise
+  settle: Wait = defaults.settle,  // an item that's back sooner than this has turned back
+  silence: Wait = defaults.silence,  // an item that isn't heard for this long has left the door
+  cart_gap: Span = 2s,  // the longest gap between two items of one cartload
+  max_delay: Span = 2s,  // how far out of order a read may be
 }
 
 Options is cli.Cli {
