@@ -34,8 +34,8 @@ Name the logs oldest first, or pipe one in. A log is CSV with a header, and othe
 The output is JSON Lines. Each cartload's crossings come together, and then its counts. A direction
 is `exit` or `entry`. The exit code is 0 if all went well, 1 if lines of a log were skipped (each is
 reported on standard error), and 2 if a wrong option or an unusable file stopped the run. It's 101 if
-the output couldn't be written, as on a full disk, and 141 if its reader went away. But without
-`--save`, a 1 isn't changed to 101.
+the output couldn't be written, as on a full disk, and 141 if its reader went away. Without `--save`,
+a run that skipped lines exits with 1 even if its output couldn't be written.
 
 ## The daily routine
 A *register* holds what a later run needs: each tag's last crossing and latest unsure entry, the last
@@ -224,8 +224,8 @@ Proved, for any reads and options, from a parsed read to the lines that are prin
 - Each of a cartload's items is within `--cart-gap` of the one before. Until the input ends, a
   cartload is only closed when no later crossing could join it, or an item comes round again.
 - Each read is passed on once, in order of time. One is only refused as late if two accepted reads in
-  a row were later by more than `--max-delay`, or if it's at or before the resumed clock. No such read
-  is used.
+  a row were later by more than `--max-delay`, or if it's at or before the resumed clock. No read
+  from that far back is used.
 - Each line of a log is blank, is the header, is used, gets a warning or stops the run. The exit code
   isn't 0 after a warning.
 
@@ -233,7 +233,7 @@ Proved of the register and the stock:
 
 - The register that a run leaves has each tag's last crossing and latest unsure entry, the number of
   cartloads and the clock, counting what was resumed. Its bytes read back as the same register.
-- A log is refused as out of turn exactly when the run's first two reads are both too old.
+- The check for a log that's out of turn fails exactly when the first two reads it's given are too old.
 - Only the save writes a file. It's only tried once every log has been read and the output has been
   written, and nothing is printed after it. With `--save`, the exit code is 0 or 1 exactly if it worked.
 - For a given register, each tag that has crossed or is listed is counted once under its type, as in,
@@ -242,8 +242,8 @@ Proved of the register and the stock:
 
 Passing the right register and limit to each of those is only tested, against a slow model of several
 runs. So are the order of the overdue lines, refusing a damaged register or another file, that a log
-that's out of turn gives no output, and that new crossings are dated after the resumed clock. A kill, a
-power cut and a failing disk are tried at each file operation, on a simulated machine.
+that's out of turn stops the run with no output, and that new crossings are dated after the resumed
+clock. A kill, a power cut and a failing disk are tried at each file operation, on a simulated machine.
 
 Proved of parked linen, at each step for which one side stays within a quarter of the margin (1.5 dB)
 of its usual level, as it has since the item was parked, and whatever the other side hears:

@@ -86,7 +86,7 @@ pub fn Filter.new(
 // may be one of the run's first two.
 pub fn Filter.add(edit self, take read: Read) -> List<Event> uses nothing {
   proved require not @is_finished()
-  claim not @is_finished()
+  claim not @is_finished() and identical(@resumed(), (old self).resumed())
   claim never uses cartloads.Loader.finish  // That would close a cartload that could still grow.
   claim if succeeds {
     @accepted() == (old self).accepted() + [old read]
@@ -108,6 +108,7 @@ pub fn Filter.add(edit self, take read: Read) -> List<Event> uses nothing {
 pub fn Filter.finish(edit self) -> List<Event> uses nothing {
   proved require not @is_finished()
   claim @is_finished() and identical(@reported(), (old self).reported() + result)
+  claim identical(@resumed(), (old self).resumed())
 
   // The detector has heard each read once, in order of time.
   claim is_permutation(@detector.heard, (old self).accepted())

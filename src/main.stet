@@ -304,6 +304,7 @@ const output_lost = 101  // The exit code that Stet itself gives for that.
 // Returns the exit code.
 fn run(options: Options) -> u8 {
   claim if succeeds and result == 0 { warn never called }
+  claim if succeeds { read_logs.calls.size == 1 and read_logs returned _ }
 
   // The register is only saved once every log has been read, and all the output has been written.
   claim before Target.save(_, _) { read_logs returned _ and last Stdout.flush returned :done }
