@@ -1,7 +1,10 @@
 # Notes
 
 ## Open questions about the spec
-None.
+Should the next exit of a tag that `--found` ticked off be flagged as a missed return? Today it is.
+The ticket says that a found tag "counts as having come back", but it only names the stock and what's
+overdue. A find isn't a crossing, so SPEC.md's "two successive exits" and rule 6 still apply, and the
+door did miss that return. If a find should clear the flag, rule 6 has to change.
 
 ## Rules that must always hold
 1. A tag heard on only one side of a door never produces a crossing.
@@ -25,6 +28,8 @@ None.
 14. The stock counts each tag that's listed or has crossed exactly once, as in, out or unseen, and its
     overdue counts match the overdue lines.
 15. A run that stops, or can't write its output, leaves the register as it was.
+16. A found tag counts as in, and is never overdue, until it next crosses, in this run or a later one.
+17. The `--found` list changes nothing for a tag that isn't in it, or wasn't out.
 
 README.md says when linen counts as parked, and gives the limits of rules 8, 9 and 11.
 
@@ -68,3 +73,4 @@ README.md says when linen counts as parked, and gives the limits of rules 8, 9 a
 - If the `--save` file is made or changed by something else during the run, it's left alone, and the
   save fails.
 - A tag whose only visits were unsure has never crossed. It's `unseen` if it's listed.
+- An unsure visit isn't a crossing, so a found tag stays in after an unsure exit.
