@@ -4,11 +4,18 @@ import crc
 import ./detector { Crossing, Direction }
 import ./reads { Name }
 
-pub data LastCrossing { time: Moment, door: Name, direction: Direction }
+pub data LastCrossing {
+  time: Moment,
+  door: Name,
+  direction: Direction,
+  is_found: Bool = false,  // It was an exit, and the item has since been found on the shelves.
+}
 
 pub fn LastCrossing.of(crossing: Crossing) -> LastCrossing {
   LastCrossing { time: crossing.time, door: crossing.door, direction: crossing.direction }
 }
+
+pub fn LastCrossing.is_out(self) -> Bool { @direction is :exit and not @is_found }
 
 pub data Register {
   // The latest time that two reads in a row of one run have reached, or the latest crossing's.
@@ -21,6 +28,13 @@ pub data Register {
 }
 
 pub Register is Bytes { is_saved = true }
+
+// Counts those of these tags that are out as having come back, until each next crosses.
+pub fn Register.tick_off(edit self, scanned: Set<Name>) {
+  for tag in scanned {
+    if edit @last_crossings.get(tag) is some(last) and last.is_out() { last.is_found = true }
+  }
+}
 
 // A register's file has this heading, then a checksum of the rest, and then the Register.
 const heading = "linen register\n"

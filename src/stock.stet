@@ -97,10 +97,7 @@ fn count_in_and_out(
   var counts = Map<Name, Counts>()
   for crossed in crossings {
     edit own = counts.get_or_insert(inventory.kind_of(crossed.key), Counts {})
-    match crossed.value.direction {
-      :entry => own.in_room += 1
-      :exit => own.out += 1
-    }
+    if crossed.value.is_out() { own.out += 1 } else { own.in_room += 1 }
   }
 
   counts
@@ -141,7 +138,7 @@ fn find_overdue(register: Register, inventory: Inventory, limit: Duration) -> Li
   var overdue = List<Overdue>()
   clock = register.clock else return overdue
   for tag, last in register.last_crossings {
-    if last.direction is :entry or clock - last.time < limit { continue }
+    if not last.is_out() or clock - last.time < limit { continue }
     maybe_back = register.unsure_entries.get(tag) is some(start) and start > last.time
     overdue.push(Overdue {
       since: last.time,

@@ -49,3 +49,23 @@ test "only an unsure entry that starts after the exit means that it may be back"
   register.unsure_entries["a"] = start() + after
   expect Stock.of(register, Inventory.new(), 0s).overdue[0].maybe_back == (after == 250ms)
 }
+
+test "linen that's ticked off is in, whether or not it was overdue or is listed" {
+  var register = register_of([
+    ("late", 0s, :exit),
+    ("recent", 1h, :exit),
+    ("unlisted", 0s, :exit),
+    ("lost", 0s, :exit),
+    ("back", 0s, :entry),
+  ])
+
+  register.unsure_entries["late"] = start() + 1m
+  register.tick_off(Set.of(["late", "recent", "unlisted", "back", "unseen", "stranger"]))
+  items = listing(["late,sheet", "recent,sheet", "lost,sheet", "back,sheet", "unseen,sheet"])
+  stock = Stock.of(register, items, 1h)
+  expect stock.overdue.map(item => "{item.tag}") == ["lost"]
+    and stock.counts == Map.of_pairs([
+      ("sheet", Counts { in_room: 3, out: 1, overdue: 1, unseen: 1 }),
+      ("unknown", Counts { in_room: 1 }),
+    ])
+}
