@@ -10,10 +10,10 @@ import ./handover { BehindClock, OutOfTurn }
 import ./inventory { Inventory }
 import ./ledger { Event }
 import ./offsets { Offset, Offsets }
-import ./reads { Margin, Strength }
+import ./reads { Margin, Name, Strength, parse_name }
 import ./register { Register }
 import ./report
-import ./rows { BadHeader, BadLine }
+import ./rows { BadHeader, BadLine, Rows }
 import ./sorter { TooLate }
 import ./stock { Stock }
 import ./track { Tuning, Wait }
@@ -46,6 +46,7 @@ data Options {
   items: cli.File?,  // CSV of tag and type
   resume: cli.File? = none,  // carry on from this register
   save: cli.File? = none,  // write a register here, for a later run
+  found: cli.File? = none,  // CSV of the tags on the shelves, to tick off in the resumed register
   stock: Bool = false,  // end with what's overdue, and the counts of each type
   overdue: Span = 72h,  // an item that has been out this long, such as 3d, is overdue
   explain: Bool,  // also print the items that turned back or sat nearby
@@ -56,12 +57,13 @@ data Options {
   silence: Wait = defaults.silence,  // an item that isn't heard for this long has left the door
   cart_gap: Span = 2s,  // the longest gap between two items of one cartload
   max_delay: Span = 2s,  // how far out of order a read may be
-}
+} where found is none or resume is not none, "--found needs --resume"
 
 Options is cli.Cli {
   logs as "LOG"
   resume as "--resume FILE"
   save as "--save FILE"
+  found as "--found FILE"
   offsets as "--offset DOOR:SIDE:DB"
   strong as "--strong DBM"
   margin as "--margin DB"
@@ -158,6 +160,19 @@ fn read_inventory(file: cli.File?) -> Inventory {
   }
 
   items
+}
+
+// The tags that --found lists. It's read as the inventory is.
+fn read_scan(file: cli.File?) -> Set<Name> {
+  var tags = Set<Name>(), list = Rows.new(["tag"])
+  if file is some(named) {
+    each_line(named.path(), named.text(), (line, _) => {
+      is_row = list.add_line(line else fail BadLine { message: too_long })
+      if is_row { tags.add(parse_name(list.cell(0), "tag")) }
+    })
+  }
+
+  tags
 }
 
 spec fn count_skipped() -> Int { read_line.calls.count(call => call.result is some(some(_))) }
@@ -316,7 +331,8 @@ fn run(options: Options) -> u8 {
 
   // This comes before --resume is read, so that a save by another run can't slip in between them.
   target = find_target(options)
-  resumed = read_register(options.resume)
+  var resumed = read_register(options.resume)
+  resumed.tick_off(read_scan(options.found))
   var filter = Filter.new(options.settings(), read_inventory(options.items), resumed)
   skipped = read_logs(options, edit filter)
   if options.stock { print_stock(filter.stock(options.overdue)) }

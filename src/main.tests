@@ -825,6 +825,142 @@ test "the stock needs no register or clock, and doesn't change what's saved" wit
   })
 }
 
+const before_scan_lines: List<Text> = [
+  `{"event":"crossing","cartload":1,"time":"2027-01-07T08:00:02.500Z","door":"main","direction":"exit","tag":"S1","type":"sheet","missed_return":false}`,
+  `{"event":"crossing","cartload":1,"time":"2027-01-07T08:00:02.750Z","door":"main","direction":"exit","tag":"S2","type":"sheet","missed_return":false}`,
+  `{"event":"crossing","cartload":1,"time":"2027-01-07T08:00:03.000Z","door":"main","direction":"exit","tag":"X9","type":"unknown","missed_return":false}`,
+  `{"event":"cartload","cartload":1,"start":"2027-01-07T08:00:02.500Z","end":"2027-01-07T08:00:03.000Z","door":"main","direction":"exit","items":3,"counts":{"sheet":2,"unknown":1}}`,
+  `{"event":"crossing","cartload":2,"time":"2027-01-10T08:00:02.500Z","door":"main","direction":"entry","tag":"T2","type":"towel","missed_return":false}`,
+  `{"event":"cartload","cartload":2,"start":"2027-01-10T08:00:02.500Z","end":"2027-01-10T08:00:02.500Z","door":"main","direction":"entry","items":1,"counts":{"towel":1}}`,
+  `{"event":"crossing","cartload":3,"time":"2027-01-11T08:00:02.500Z","door":"main","direction":"exit","tag":"T1","type":"towel","missed_return":false}`,
+  `{"event":"cartload","cartload":3,"start":"2027-01-11T08:00:02.500Z","end":"2027-01-11T08:00:02.500Z","door":"main","direction":"exit","items":1,"counts":{"towel":1}}`,
+  `{"event":"overdue","since":"2027-01-07T08:00:02.500Z","door":"main","tag":"S1","type":"sheet","maybe_back":false}`,
+  `{"event":"overdue","since":"2027-01-07T08:00:02.750Z","door":"main","tag":"S2","type":"sheet","maybe_back":false}`,
+  `{"event":"overdue","since":"2027-01-07T08:00:03.000Z","door":"main","tag":"X9","type":"unknown","maybe_back":false}`,
+  `{"event":"stock","time":"2027-01-11T08:00:03.500Z","type":"sheet","in":0,"out":2,"overdue":2,"unseen":1}`,
+  `{"event":"stock","time":"2027-01-11T08:00:03.500Z","type":"towel","in":1,"out":1,"overdue":0,"unseen":1}`,
+  `{"event":"stock","time":"2027-01-11T08:00:03.500Z","type":"unknown","in":0,"out":1,"overdue":1,"unseen":0}`,
+]
+
+const scan_lines: List<Text> = [
+  `{"event":"overdue","since":"2027-01-07T08:00:02.750Z","door":"main","tag":"S2","type":"sheet","maybe_back":false}`,
+  `{"event":"stock","time":"2027-01-11T08:00:03.500Z","type":"sheet","in":1,"out":1,"overdue":1,"unseen":1}`,
+  `{"event":"stock","time":"2027-01-11T08:00:03.500Z","type":"towel","in":2,"out":0,"overdue":0,"unseen":1}`,
+  `{"event":"stock","time":"2027-01-11T08:00:03.500Z","type":"unknown","in":1,"out":0,"overdue":0,"unseen":0}`,
+]
+
+const after_scan_lines: List<Text> = [
+  `{"event":"crossing","cartload":4,"time":"2027-01-15T08:00:02.500Z","door":"main","direction":"entry","tag":"S3","type":"sheet","missed_return":false}`,
+  `{"event":"cartload","cartload":4,"start":"2027-01-15T08:00:02.500Z","end":"2027-01-15T08:00:02.500Z","door":"main","direction":"entry","items":1,"counts":{"sheet":1}}`,
+  `{"event":"overdue","since":"2027-01-07T08:00:02.750Z","door":"main","tag":"S2","type":"sheet","maybe_back":false}`,
+  `{"event":"stock","time":"2027-01-15T08:00:03.500Z","type":"sheet","in":2,"out":1,"overdue":1,"unseen":0}`,
+  `{"event":"stock","time":"2027-01-15T08:00:03.500Z","type":"towel","in":2,"out":0,"overdue":0,"unseen":1}`,
+  `{"event":"stock","time":"2027-01-15T08:00:03.500Z","type":"unknown","in":1,"out":0,"overdue":0,"unseen":0}`,
+]
+
+const late_scan_lines: List<Text> = [
+  `{"event":"crossing","cartload":5,"time":"2027-01-16T08:00:02.500Z","door":"main","direction":"exit","tag":"T2","type":"towel","missed_return":false}`,
+  `{"event":"cartload","cartload":5,"start":"2027-01-16T08:00:02.500Z","end":"2027-01-16T08:00:02.500Z","door":"main","direction":"exit","items":1,"counts":{"towel":1}}`,
+  `{"event":"overdue","since":"2027-01-16T08:00:02.500Z","door":"main","tag":"T2","type":"towel","maybe_back":false}`,
+  `{"event":"stock","time":"2027-01-16T08:00:03.500Z","type":"sheet","in":3,"out":0,"overdue":0,"unseen":0}`,
+  `{"event":"stock","time":"2027-01-16T08:00:03.500Z","type":"towel","in":1,"out":1,"overdue":1,"unseen":1}`,
+  `{"event":"stock","time":"2027-01-16T08:00:03.500Z","type":"unknown","in":1,"out":0,"overdue":0,"unseen":0}`,
+]
+
+const left_again_lines: List<Text> = [
+  `{"event":"crossing","cartload":5,"time":"2027-01-16T08:00:02.500Z","door":"main","direction":"entry","tag":"S1","type":"sheet","missed_return":false}`,
+  `{"event":"cartload","cartload":5,"start":"2027-01-16T08:00:02.500Z","end":"2027-01-16T08:00:02.500Z","door":"main","direction":"entry","items":1,"counts":{"sheet":1}}`,
+  `{"event":"crossing","cartload":6,"time":"2027-01-17T08:00:02.500Z","door":"dock","direction":"exit","tag":"S1","type":"sheet","missed_return":false}`,
+  `{"event":"cartload","cartload":6,"start":"2027-01-17T08:00:02.500Z","end":"2027-01-17T08:00:02.500Z","door":"dock","direction":"exit","items":1,"counts":{"sheet":1}}`,
+  `{"event":"overdue","since":"2027-01-07T08:00:02.750Z","door":"main","tag":"S2","type":"sheet","maybe_back":false}`,
+  `{"event":"overdue","since":"2027-01-17T08:00:02.500Z","door":"dock","tag":"S1","type":"sheet","maybe_back":false}`,
+  `{"event":"stock","time":"2027-01-17T08:00:03.500Z","type":"sheet","in":1,"out":2,"overdue":2,"unseen":0}`,
+  `{"event":"stock","time":"2027-01-17T08:00:03.500Z","type":"towel","in":2,"out":0,"overdue":0,"unseen":1}`,
+  `{"event":"stock","time":"2027-01-17T08:00:03.500Z","type":"unknown","in":1,"out":0,"overdue":0,"unseen":0}`,
+]
+
+test "a few days in which the shelves are scanned" with scenarios {
+  first_days = log_in_order(
+    walk_through("main", "S1", :inside, 0s)
+      + walk_through("main", "S2", :inside, 250ms)
+      + walk_through("main", "X9", :inside, 500ms)
+      + walk_through("main", "T2", :outside, 72h)
+      + walk_through("main", "T1", :inside, 96h)
+  )
+
+  with_tool(() => {
+    write_file("items", "tag,type\nS1,sheet\nS2,sheet\nS3,sheet\nT1,towel\nT2,towel\nT3,towel\n")
+    write_file("scan", "shelf,Tag\nA,S1\nA,S1\n\nB, T1 \nB,T2\nB,T3\nC,X9\nC,Z0\n")
+    write_file("late", "tag\nT2\nS2\n")
+    write_file("empty", "")
+    write_file("bad", "tag,shelf\nS2,A\n,B\n")
+    expect_lines("--items items --save a --stock", first_days, before_scan_lines)
+    expect_lines("--items items --resume a --save b --found scan --stock", "", scan_lines)
+    expect_lines(
+      "--items items --resume b --save c --stock",
+      log_of(walk_through("main", "S3", :outside, 24h * 8)),
+      after_scan_lines,
+    )
+    expect_lines(
+      "--items items --resume c --found late --stock --overdue 0s",
+      log_of(walk_through("main", "T2", :inside, 24h * 9)),
+      late_scan_lines,
+    )
+    expect_lines(
+      "--items items --resume c --found empty --stock --overdue 0s",
+      log_of(
+        walk_through("main", "S1", :outside, 24h * 9)
+          + walk_through("dock", "S1", :inside, 24h * 10)
+      ),
+      left_again_lines,
+    )
+    expect_lines("--items items --resume c --save c --found bad --stock", "", [], exit_code: 2)
+    expect_lines("--items items --resume c --stock", "", after_scan_lines[2..])
+  })
+}
+
+test "a found sheet that leaves is out again, and is flagged, since no door saw it come back"
+    with scenarios {
+  with_tool(() => {
+    save_one_exit("kept")
+    write_file("scan", "\u{feff}tag\r\nA1\r\n")
+    expect run_command("--resume kept --save ticked --found scan") == CommandResult {}
+
+    stock = `{"event":"stock","time":"2027-01-08T08:00:03.500Z","type":"unknown",`
+      + `"in":0,"out":1,"overdue":0,"unseen":0}`
+    for arguments in ["--resume kept --found scan", "--resume ticked"] {
+      expect run_command("{arguments} --stock", input: next_day_exit())
+        == CommandResult { stdout: "{next_day_output()}{stock}\n" }
+    }
+  })
+}
+
+test "--found needs --resume, and a list that's right in every line" with scenarios {
+  with_tool(() => {
+    save_one_exit("kept")
+    before = read_file_bytes("kept")
+    arguments = "--resume kept --save kept --found scan --stock"
+    expect_refused(arguments, "scan")
+    for contents in [
+      "A1\n",
+      "tag,Tag\nA1,A1\n",
+      "tag,shelf\nA1,A\n,B\n",
+      "tag\nA1\nB2,B\n",
+      "tag\nA1\n\"B2\n",
+      "tag\nA1\n{"x".repeat(1 << 20)}\n",
+    ] {
+      write_file("scan", contents)
+      expect_refused(arguments, "scan")
+    }
+
+    expect read_file_bytes("kept") == before
+
+    write_file("scan", "tag\nA1\n")
+    result = run_command("--found scan --stock", input: next_day_exit())
+    expect result.exit_code == 2 and result.stdout == "" and result.stderr.contains("--resume")
+  })
+}
+
 type Few = Int where 0 <= it <= 3
 
 // One of these begins each minute. The tag is T0 to T3.
