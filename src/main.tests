@@ -964,7 +964,14 @@ test "--found needs --resume, and a list that's right in every line" with scenar
 type Few = Int where 0 <= it <= 3
 
 // One of these begins each minute. The tag is T0 to T3.
-data Errand { tag: Few, from: Side, is_dock: Bool, is_unsure: Bool, ends_a_run: Bool }
+data Errand {
+  tag: Few,
+  from: Side,
+  is_dock: Bool,
+  is_unsure: Bool,
+  ends_a_run: Bool,
+  scan: List<Few>,  // If it ends a run, the next run's --found lists these tags.
+}
 
 fn Errand.door(self) -> Name {
   if @is_dock { "dock" } else { "main" }
@@ -984,8 +991,11 @@ fn slow_stock(errands: [Errand], limit: Duration) -> List<Text> {
   for at, errand in errands {
     if last_crossing_of(errand.tag, errands) != at { continue }
     (kind, since) = (kinds[errand.tag], start() + 1m * at + 2500ms)
-    counted.push("{kind} {if errand.from is :inside { "out" } else { "in" }}")
-    if errand.from is :outside or since + limit > clock { continue }
+    is_found =
+      errands[at..errands.size - 1].any(later => later.ends_a_run and later.scan.has(errand.tag))
+    is_out = errand.from is :inside and not is_found
+    counted.push("{kind} {if is_out { "out" } else { "in" }}")
+    if not is_out or since + limit > clock { continue }
 
     counted.push("{kind} overdue")
     maybe_back = errands[at + 1..].any(later => later.tag == errand.tag and later.from is :outside)
@@ -1020,7 +1030,7 @@ test "each run's flags and stock match a slow model of all the runs so far" (
   with_tool(() => {
     write_file("items", model_items)
     expect run_command("--save kept") == CommandResult {}
-    var reads = List<Read>(), flags = List<Bool>()
+    var reads = List<Read>(), flags = List<Bool>(), found = ""
     for at, errand in errands {
       if errand.is_unsure {
         reads.append(slip_through(errand.door(), "T{errand.tag}", errand.from, 1m * at))
@@ -1032,7 +1042,7 @@ test "each run's flags and stock match a slow model of all the runs so far" (
       }
 
       if not errand.ends_a_run and at < errands.size - 1 { continue }
-      arguments = "--items items --resume kept --save kept --stock --overdue {limit}"
+      arguments = "--items items --resume kept --save kept --stock --overdue {limit}{found}"
       result = run_command(arguments, input: log_of(reads))
       lines = result.stdout.lines().map(line => "{line}")
       expected = slow_stock(errands[..at + 1], limit)
@@ -1042,6 +1052,8 @@ test "each run's flags and stock match a slow model of all the runs so far" (
         == flags
       reads.clear()
       flags.clear()
+      write_file("scan", "tag\n" + errand.scan.map(tag => "T{tag}\n").join(""))
+      found = if errand.scan.is_empty() { "" } else { " --found scan" }
     }
   })
 }
