@@ -45,6 +45,12 @@ pub spec fn Filter.resumed(self) -> Register { @ledger.resumed }
 
 pub spec fn Filter.is_finished(self) -> Bool { @sorter.is_finished }
 
+// Whether the tag had been found when this run began, and hasn't crossed since.
+spec fn Filter.is_still_found(self, tag: Name) -> Bool {
+  @resumed().last_crossings.get(tag)?.is_found == true
+    and every crossing in @detector.found { crossing.tag != tag }
+}
+
 // A tag that's heard on only one side of a door is never reported to cross it, and nothing is
 // reported twice.
 pub proof fn reports_real_crossings(filter: Filter, item: Item) {
@@ -147,6 +153,10 @@ pub fn Filter.register(self) -> Register uses nothing {
     result.last_crossings.get(tag) == last_crossing(@resumed().last_crossings, @detector.found, tag)
   }
 
+  claim every tag: Name {
+    (result.last_crossings.get(tag)?.is_found == true) == @is_still_found(tag)
+  }
+
   claim result.cartloads == @resumed().cartloads + count_loads(@reported())
   claim has_unsure_entries(result.unsure_entries, @resumed(), @reported())
 
@@ -156,6 +166,9 @@ pub fn Filter.register(self) -> Register uses nothing {
 // An item is overdue once it has been out for `limit`.
 pub fn Filter.stock(self, limit: Duration) -> Stock uses nothing {
   proved require @is_finished()
+
+  // Nobody chases the laundry for linen that was found on the shelves, and hasn't left since.
+  claim every item in result.overdue { not @is_still_found(item.tag) }
 
   Stock.of(@register(), @ledger.inventory, limit)
 }

@@ -321,6 +321,17 @@ fn run(options: Options) -> u8 {
   claim if succeeds and result == 0 { warn never called }
   claim if succeeds { read_logs.calls.size == 1 and read_logs returned _ }
 
+  // No log is read until the whole scan has been, and the filter starts with none of its tags out.
+  claim before read_logs(_, filter) {
+    any read_scan returned scanned {
+      every tag in scanned {
+        if filter.resumed().last_crossings.get(tag) is some(last) {
+          last.direction is :entry or last.is_found
+        }
+      }
+    }
+  }
+
   // The register is only saved once every log has been read, and all the output has been written.
   claim before Target.save(_, _) { read_logs returned _ and last Stdout.flush returned :done }
   claim before Console.print(_) { Stdout.flush never called }

@@ -31,6 +31,20 @@ pub Register is Bytes { is_saved = true }
 
 // Counts those of these tags that are out as having come back, until each next crosses.
 pub fn Register.tick_off(edit self, scanned: Set<Name>) {
+  // Each of them whose last crossing was an exit is found. Nothing else changes, not even that
+  // exit.
+  claim identical(self, Register { ..old self, last_crossings: @last_crossings })
+  claim every tag: Name {
+    @last_crossings.get(tag)
+      == if scanned.has(tag)
+          and (old @last_crossings).get(tag) is some(last)
+          and last.direction is :exit {
+            LastCrossing { ..last, is_found: true }
+          } else {
+            (old @last_crossings).get(tag)
+          }
+  }
+
   for tag in scanned {
     if edit @last_crossings.get(tag) is some(last) and last.is_out() { last.is_found = true }
   }

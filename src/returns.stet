@@ -19,6 +19,13 @@ pub spec fn last_crossing(
   claim result == resumed.get(tag)
     or any earlier in history { earlier.tag == tag and result == LastCrossing.of(earlier) }
 
+  // A tag that was found stays so until it next crosses, and no longer.
+  claim if any earlier in history { earlier.tag == tag } {
+    result is some(latest) and not latest.is_found
+  } else {
+    result == resumed.get(tag)
+  }
+
   last = history.last() else return resumed.get(tag)
   if last.tag == tag {
     LastCrossing.of(last)

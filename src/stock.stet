@@ -1,5 +1,4 @@
 // Counts where the linen is, and finds what has been out for too long.
-import ./detector { Direction }
 import ./inventory { Inventory }
 import ./reads { Name }
 import ./register { LastCrossing, Register }
@@ -19,8 +18,10 @@ pub spec fn counts_of(by_kind: Map<Name, Counts>, kind: Name) -> Counts {
   by_kind.get(kind) else Counts {}
 }
 
+spec fn is_in(last: LastCrossing) -> Bool { last.direction is :entry or last.is_found }
+
 spec fn is_overdue(last: LastCrossing, register: Register, limit: Duration) -> Bool {
-  last.direction is :exit and register.clock is some(clock) and clock - last.time >= limit
+  not is_in(last) and register.clock is some(clock) and clock - last.time >= limit
 }
 
 // Whether each overdue tag is in the list once, and no other is.
@@ -46,9 +47,9 @@ spec fn count_crossed(
   crossings: [MapEntry<Name, LastCrossing>],
   inventory: Inventory,
   kind: Name,
-  direction: Direction,
+  in_room: Bool,
 ) -> Int {
-  crossings.count(each => inventory.kind_of(each.key) == kind and each.value.direction == direction)
+  crossings.count(each => inventory.kind_of(each.key) == kind and is_in(each.value) == in_room)
 }
 
 spec fn count_unseen(listed: [MapEntry<Name, Name>], register: Register, kind: Name) -> Int {
@@ -68,8 +69,10 @@ pub fn Stock.of(register: Register, inventory: Inventory, limit: Duration) -> St
   // The overdue counts match the list.
   spec crossings = register.last_crossings.entry_list()
   claim every kind: Name {
-    counts_of(result.counts, kind).in_room == count_crossed(crossings, inventory, kind, :entry)
-      and counts_of(result.counts, kind).out == count_crossed(crossings, inventory, kind, :exit)
+    counts_of(result.counts, kind).in_room
+        == count_crossed(crossings, inventory, kind, in_room: true)
+      and counts_of(result.counts, kind).out
+        == count_crossed(crossings, inventory, kind, in_room: false)
       and counts_of(result.counts, kind).unseen
         == count_unseen(inventory.kinds.entry_list(), register, kind)
       and counts_of(result.counts, kind).overdue == result.overdue.count(item => item.kind == kind)
@@ -88,8 +91,8 @@ fn count_in_and_out(
 ) -> Map<Name, Counts> {
   claim has_no_empty_type(result)
   claim every kind: Name {
-    counts_of(result, kind).in_room == count_crossed(crossings, inventory, kind, :entry)
-      and counts_of(result, kind).out == count_crossed(crossings, inventory, kind, :exit)
+    counts_of(result, kind).in_room == count_crossed(crossings, inventory, kind, in_room: true)
+      and counts_of(result, kind).out == count_crossed(crossings, inventory, kind, in_room: false)
       and counts_of(result, kind).unseen == 0
       and counts_of(result, kind).overdue == 0
   }

@@ -1,5 +1,6 @@
 import ./helpers { start }
 import ./inventory
+import ./detector { Direction }
 
 fn listing(rows: [Str]) -> Inventory {
   var items = Inventory.new(), parser = inventory.Parser.new()
