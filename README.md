@@ -38,15 +38,22 @@ the output couldn't be written, as on a full disk, and 141 if its reader went aw
 a run that skipped lines exits with 1 even if its output couldn't be written.
 
 ## The daily routine
-A *register* holds what a later run needs: each tag's last crossing and latest unsure entry, the last
-cartload's number and the clock. `--save FILE` writes one, and `--resume FILE` carries on from it, so
-missed returns are found across days. On the first day, and then on each of the others:
+A *register* holds what a later run needs: each tag's last crossing and latest unsure entry, what has been
+found, the last cartload's number and the clock. `--save FILE` writes one, and `--resume FILE` carries on
+from it, so missed returns are found across days. On the first day, and then on each of the others:
 
     out/linen --items items.csv --save 01-07.reg --stock 01-07.csv
     out/linen --items items.csv --resume 01-07.reg --save 01-08.reg --stock 01-08.csv
 
-Both may name one file, but keeping yesterday's lets you redo today. Then redo any later days too. To
-redo the first day, remove its register.
+On a day when you've scanned the shelves, add the scan, so that you only chase the laundry for the rest:
+
+    out/linen --items items.csv --resume 01-08.reg --save 01-09.reg --found scan-01-09.csv --stock 01-09.csv
+
+**A list is for one run,** the one whose log covers the time of the scan. An old one would tick off linen
+that has left again. `--save` remembers what was found, so later runs don't need it.
+
+`--resume` and `--save` may name one file, but keeping yesterday's lets you redo today. Then redo any later
+days too, each with its own scan if it had one. To redo the first day, remove its register.
 
     out/linen --items items.csv --resume 01-07.reg --save 01-08.reg --offset main:inside:12 01-08.csv
 
@@ -83,17 +90,33 @@ code or what's saved.
 {"event":"stock","time":"2027-01-10T08:00:02.500Z","type":"sheet","in":0,"out":3,"overdue":1,"unseen":1}
 ```
 
-A tag is `in` if its last crossing was an entry, and `out` if that was an exit. It's `unseen` if `--items`
-lists it and it has never crossed. Other tags aren't counted. Types come from this run's `--items`.
+A tag is `out` if its last crossing was an exit, and `in` if that was an entry or it has since been found.
+It's `unseen` if `--items` lists it and it has never crossed. Other tags aren't counted. Types come from
+this run's `--items`.
 
 A tag that's out is also *overdue* if its last exit was at least `--overdue` before the clock, which is 3d
 by default. Each gets a line with that exit's time and door, in order of time and then of tag.
 `maybe_back` is true if the tag has had an `unsure` entry whose `start` is after that exit, in this run or
-those resumed, so search the shelves for it first. It still counts as out and overdue, and its next exit
-is still flagged.
+those resumed, so search the shelves for it first. It still counts as out and overdue until it's found, and
+its next exit is still flagged.
 
 Then each type that has a counted tag gets a line, in order of name. Its `time` is the clock, or `null` if
 there's none yet.
+
+## Linen that's found on the shelves
+`--found FILE` is CSV with the column `tag`. As in `--items`, other columns and blank lines are ignored, a
+tag may be repeated, and an empty file lists nothing. A missing file, a bad line or `--found` without
+`--resume` stops the run before any output, with exit code 2.
+
+Each tag in the list that's out is *found*. It counts as `in`, and is never overdue, until it next crosses.
+Other tags are left as they are, with no warning. `--found` prints nothing and doesn't move the clock, and
+without `--save` it only affects this run.
+
+The list is applied to the resumed register, before this run's logs are read, since linen can leave later
+on the day of the scan. So a tag that last exits in those logs is out, even if it was back by the scan.
+
+A find isn't a crossing. So if a found tag's next crossing is an exit, that's still flagged as a missed
+return, since no door saw it come back.
 
 ## When an antenna is too weak or too strong
 An item can go through a door unseen if one antenna reads much lower than the other. Such a visit is
@@ -233,6 +256,10 @@ Proved of the register and the stock:
 
 - The register that a run leaves has each tag's last crossing and latest unsure entry, the number of
   cartloads and the clock, counting what was resumed. Its bytes read back as the same register.
+- Ticking off a list marks just those of its tags that are out as found, and changes nothing else in the
+  register. No log is read until none of the list's tags is out.
+- A found tag stays so, in the register that a run leaves, exactly if it doesn't cross in that run. While
+  it's found, it's counted as in, and isn't overdue.
 - The check for a log that's out of turn fails exactly when the first two reads it's given are too old.
 - Only the save writes a file. It's only tried once every log has been read and the output has been
   written, and nothing is printed after it. With `--save`, the exit code is 0 or 1 exactly if it worked.
@@ -241,9 +268,10 @@ Proved of the register and the stock:
   overdue counts match that list, and the printed lines have those tags and counts.
 
 Passing the right register and limit to each of those is only tested, against a slow model of several
-runs. So are the order of the overdue lines, refusing a damaged register or another file, that a log
-that's out of turn stops the run with no output, and that new crossings are dated after the resumed
-clock. A kill, a power cut and a failing disk are tried at each file operation, on a simulated machine.
+runs and scans. So are reading the `--found` list, opening a register from before that option, the order
+of the overdue lines, refusing a damaged register or another file, that a log that's out of turn stops the
+run with no output, and that new crossings are dated after the resumed clock. A kill, a power cut and a
+failing disk are tried at each file operation, on a simulated machine.
 
 Proved of parked linen, at each step for which one side stays within a quarter of the margin (1.5 dB)
 of its usual level, as it has since the item was parked, and whatever the other side hears:
@@ -305,5 +333,6 @@ parked a meter from the threshold. In a one-off survey at 4 reads a second, up t
 200 was wrong there, and about 1 in 17 in the doorway itself.
 
 It handles over a million reads a second. A log of 42 million took 14 MB, since memory grows with
-the number of tags and not with the number of reads. With a million tags, the register took 49 MB, and
-resuming it, listing them all as overdue and saving it took 2 seconds and 700 MB.
+the number of tags and not with the number of reads. With a million tags, the register took 52 MB, and
+resuming it, listing them all as overdue and saving it took 2 seconds and 700 MB. Ticking them off
+from a scan of 5 million lines took 2 seconds and 240 MB.
