@@ -234,21 +234,23 @@ of seldom-read linen that only sat nearby.
 - The default thresholds weren't tuned on a real log, so each one is an option.
 
 ## What's proved, and what's tested
-Proved, for any reads and options, from a parsed read to the lines that are printed:
+The proofs cover what's done with a crossing once it's detected, and some cases in which there mustn't be
+one. That a real crossing is detected at all is only tested.
+
+Proved of crossings and cartloads, for any reads and options:
 
 - A crossing is only reported for a tag that was read on both sides of that door.
-- Each crossing that's found is printed once, in exactly one cartload, with others of the same door
-  and direction. Nothing else is in a cartload, and cartloads are numbered 1, 2, 3 and so on, or on
-  from the resumed number.
+- In a run that finishes, each detected crossing is printed once, in exactly one cartload, with others of
+  the same door and direction. Nothing else is in a cartload, and cartloads are numbered 1, 2, 3 and so
+  on, or on from the resumed number.
 - A cartload's count for each type is the number of its items of that type, and no tag is in it twice.
-- A run's crossings are found in order of time, and an exit is flagged exactly when that tag's previous
+- A run's crossings are detected in order of time, and an exit is flagged exactly when that tag's previous
   crossing, in this run or else in the resumed register, was an exit. One visit's crossings alternate
   in direction.
 - Each of a cartload's items is within `--cart-gap` of the one before. Until the input ends, a
   cartload is only closed when no later crossing could join it, or an item comes round again.
-- Each read is passed on once, in order of time. One is only refused as late if two accepted reads in
-  a row were later by more than `--max-delay`, or if it's at or before the resumed clock. No read
-  from that far back is used.
+- Each accepted read is used once, in order of time. A read at or before the resumed clock is never used.
+  Any other is only skipped as late if two accepted reads in a row were later by more than `--max-delay`.
 - Each line of a log is blank, is the header, is used, gets a warning or stops the run. The exit code
   isn't 0 after a warning.
 
@@ -256,49 +258,52 @@ Proved of the register and the stock:
 
 - The register that a run leaves has each tag's last crossing and latest unsure entry, the number of
   cartloads and the clock, counting what was resumed. Its bytes read back as the same register.
-- Ticking off a list marks just those of its tags that are out as found, and changes nothing else in the
-  register. No log is read until none of the list's tags is out.
-- A found tag stays so, in the register that a run leaves, exactly if it doesn't cross in that run. While
-  it's found, it's counted as in, and isn't overdue.
-- The check for a log that's out of turn fails exactly when the first two reads it's given are too old.
-- Only the save writes a file. It's only tried once every log has been read and the output has been
-  written, and nothing is printed after it. With `--save`, the exit code is 0 or 1 exactly if it worked.
-- For a given register, each tag that has crossed or is listed is counted once under its type, as in,
-  out or unseen. Each overdue tag is listed once, with its exit and `maybe_back`, and no other is. The
-  overdue counts match that list, and the printed lines have those tags and counts.
+- Ticking off a `--found` list marks just those of its tags that are out as found, and changes nothing
+  else in the register. That's done before any log is read.
+- A found tag counts as in, and isn't overdue, until it next crosses.
+- A log is judged to be out of turn exactly when the run's first two reads are too old.
+- Only the save writes a file. It's only tried once the input has ended and the output has been written,
+  and no output follows it. With `--save`, a run only finishes with exit code 0 or 1 if the save worked.
+- Each tag that has crossed or is listed is counted once under its type, as in, out or unseen. Each overdue
+  tag is listed once, with its exit and `maybe_back`, and no other is. The overdue counts match that list,
+  and the printed lines have those tags and counts.
 
-Passing the right register and limit to each of those is only tested, against a slow model of several
-runs and scans. So are reading the `--found` list, opening a register from before that option, the order
-of the overdue lines, refusing a damaged register or another file, that a log that's out of turn stops the
-run with no output, and that new crossings are dated after the resumed clock. A kill, a power cut and a
-failing disk are tried at each file operation, on a simulated machine.
+The next three are proved within one visit to a door. A tag that the door doesn't hear for `--silence`
+starts a new visit, and nothing that was known of its signals carries over.
 
-Proved of parked linen, at each step for which one side stays within a quarter of the margin (1.5 dB)
-of its usual level, as it has since the item was parked, and whatever the other side hears:
-
-- The item stays parked, and is judged by its usual signals alone. So one that's at rest gives no
-  crossing, and a crossing that's still settling comes as it would have.
-- Once both sides are back that close, the item is where it would have been with no disturbance.
-
-Proved of seldom-read linen whose usual strengths are known, and haven't changed since the visit began:
-no gaps give a crossing, while each quarter-second's reads stay within half the margin of them. That
-leaves out linen that was wheeled to its place, or is parked and became so before they were known.
-Those are tested on generated strengths and gaps, as is finding the real exit afterwards.
-
-Proved of unsure visits: each antenna's spell is the one that all the reads it was given define, and a
-visit with no crossing is unsure exactly when its spells meet the rule. Each one that's found is
-reported once, with or without `--explain`. Giving each read to its visit, passing on the visits that
-have ended, and the line's text are only tested, against a slow model of the rule.
+- **Parked linen** stays parked, whatever one antenna hears, as long as the other has kept within a
+  quarter of the margin (1.5 dB) of its usual level. If it's at rest, it gives no crossing. If a crossing
+  is still settling, that comes as it would have. Once both signals are back that close, the item is on
+  the side where it would have been. Its *next* crossing isn't covered, and can be lost (REVIEWS.md).
+- **Seldom-read linen** gives no crossing, whatever the gaps, once its usual strengths are known and while
+  each quarter-second's reads stay within half the margin of them. They mustn't have changed since the
+  visit began. So linen that was wheeled to its place isn't covered, nor is linen that counted as parked
+  before they were known.
+- **A visit with no crossing is unsure** exactly when its spells meet the rule, and each spell is the one
+  that the antenna's reads define. Each unsure visit is reported once, with or without `--explain`.
 
 The proofs are about runs that don't panic or hang, and that's only tested. A few things that can't
 happen unless there's a bug are also checked as it runs, such as the clock passing the year 14,000.
 
-Only tested: opening the logs, splitting them into lines and parsing those, reading the inventory,
-`--offset` (against generated logs that were corrected), passing each option to its stage,
-how soon a cartload is printed, `--explain` and the printed times.
-So are when a visit ends, when an item becomes parked or leaves, and that a disturbance doesn't change
-a crossing that begins after it has passed. Those last two are tried on generated places, options and
-disturbances, with signals that waver by an eighth of the margin.
+The steps around the proved ones are only tested:
+
+- **Input:** opening every log that's named, splitting and parsing its lines, reading `--items` and
+  `--found`, looking up a tag's type, and passing on each option. `--offset` is tried against generated
+  logs that were corrected.
+- **Registers:** copying a crossing's time, door and direction into one, and using the right one for the
+  run, the stock and the save. Those are tried against a slow model of several runs and scans. Also opening
+  one from before `--found`, refusing a damaged one or another file, stopping with no output at a log
+  that's out of turn, and dating new crossings after the resumed clock.
+- **Saving:** writing the file, and giving exit code 2 if that fails. A kill, a power cut and a failing
+  disk are tried at each file operation, on a simulated machine.
+- **Visits:** giving each read to its visit, when a visit ends, and passing on those that have. Unsure
+  visits are tried against a slow model of the rule.
+- **Parked linen:** when an item becomes parked or leaves, and its next crossing after a disturbance. Those
+  are tried on generated places, options and disturbances, with signals that waver by an eighth of the margin.
+- **Seldom-read linen:** the two kinds that the proof leaves out, and the real exit after the gaps. Those
+  are tried on generated strengths and gaps.
+- **Output:** how soon a cartload is printed, the printed times, the order of the overdue lines, the text
+  of an `unsure` line, and `--explain`.
 
 Telling a crossing from parked linen is a judgment about noisy signals, and is only tested, on a
 simulated doorway and never a real one. One stray read is tried at every step of generated trips. With
