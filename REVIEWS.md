@@ -70,3 +70,85 @@ These aren't counted as bugs, since README.md or NOTES.md allows them. I saw eac
    and at most a fifth were `unsure`. A disturbance in an item's first seconds can add crossings instead.
 8. **A cart that's passing when the log is cut** can be lost with no line in either run, and one that
    two doors hear is flagged as a missed return.
+
+## 2027-01-07, of f796ca8
+A second review of the same code, so bugs 1 and 2 are still there. I found two more, and both need a
+disturbance on each side of the door. All of this was run on the built program:
+
+- Parked linen with two or three disturbances that were apart, back to back or overlapping. With no noise,
+  those that were at least a second apart changed no crossing. With noise, one disturbance that lasted
+  half an hour made 1 item in 600 cross.
+- 9,600 random routes of several legs, carts that shuttle, turns at the edge of `--settle`, an hour's wait
+  after being wheeled up, and 12,000 patterns of gaps after parking. Few were wrong, and those were mostly
+  read twice a second or less, as README.md warns.
+- Logs with whole-second times, antennas that take turns of up to two seconds, and other thresholds.
+- Time zones, leap seconds, forms of `--overdue`, files joined by `cat`, and pipes in place of files.
+- A live feed and its interruption, a register's permissions, and 300 races to save one register. In none
+  did both runs succeed.
+
+### Bug 3: two disturbances that overlap make parked linen exit, though they begin 20 seconds apart
+**Input.** A sheet is parked inside and never moves. Each antenna reads it four times a second, with no
+noise. One person stands by the outside antenna from 20 s to 60 s, and another by the inside one from
+40 s to 80 s.
+
+```python
+print("time,door,side,tag,rssi")
+for q in range(480):
+    s = q / 4
+    t = f"2027-01-07T08:{q // 240:02}:{s % 60:06.3f}Z"
+    print(f"{t},main,inside,S1,{-70 if 40 <= s < 80 else -50}")
+    print(f"{t},main,outside,S1,{-80 if 20 <= s < 60 else -62}")
+```
+
+**The right answer** is no crossing (rules 3 and 8), as with either person alone. The outside signal never
+gets above its usual -62, each change is in one signal, and the last 40 seconds are just like the first 20.
+README.md says that a parked item only crosses once both signals have "changed at the same time", and that
+"once both are back, the item is where it was". Its exception is for two disturbances "that begin together".
+
+**The program** prints an exit at 08:01:00.500, and no entry after it. It exits with 0.
+
+- The sheet stays out in the register, and goes overdue with `maybe_back` false. Its real exit the next
+  day is flagged as a missed return.
+- If it's really wheeled out in the same visit, even an hour later, that exit isn't printed (rule 9).
+- With 2.5 dB of noise, 179 of 200 sheets had a false crossing at two reads a second, 199 at four and
+  200 at twelve. None did when the changes were only three seconds apart.
+- The first change can be long before the second. If the outside signal goes to -53 and stays there, as
+  with a steel cart left by the door, then ten seconds of -70 inside, an hour later, give an exit.
+
+### Bug 4: two overlapping reflections that have passed lose a later exit, with no warning
+**Input.** The same sheet has a reflection inside from 20 s to 60 s, and one outside from 40 s to 80 s.
+At 120 s it's wheeled out.
+
+```python
+print("time,door,side,tag,rssi")
+for q in range(496):
+    s = q / 4
+    t = f"2027-01-07T08:{q // 240:02}:{s % 60:06.3f}Z"
+    inside, outside = (-42 if 20 <= s < 60 else -50), (-48 if 40 <= s < 80 else -62)
+    if s >= 120: inside, outside = (-45, -52) if s < 121 else (-52, -45) if s < 122 else (-62, -50)
+    print(f"{t},main,inside,S1,{inside}")
+    print(f"{t},main,outside,S1,{outside}")
+```
+
+**The right answer** is one exit at 08:02:01.500 (rules 2 and 9), which is what's printed with either
+reflection alone. Both signals have been back to normal for 40 seconds when it leaves. Unlike in bug 1,
+neither antenna is ever silent.
+
+**The program** prints nothing, not even `unsure`, and exits with 0. `--explain` says `sat_nearby`.
+
+- It's the same if the sheet stands for an hour after the reflections.
+- With 2.5 dB of noise, 15 of 200 exits were lost at two reads a second, 41 at four and 67 at twelve.
+
+### For the owner to decide
+These are on top of the eight above. I saw each one, and README.md, NOTES.md or SPEC.md allows it.
+
+9. **A dead antenna gives no warning.** A log in which one side of a door has no reads at all prints nothing,
+   and the exit code is 0. Linen that came back that day would stay out.
+10. **One disturbance that ends as another begins,** on the other side and within half a second, can add a
+    crossing or lose a later one. That hit up to 1 in 10 of the pairs that I tried.
+11. **A scan that's cut short can tick off the wrong tag.** If its last line, `S12`, is cut to `S1`, then
+    S1 is found.
+12. **An offset whose door is mistyped does nothing,** with no warning. That goes for `Main:inside:12`, and
+    for `main:inside:12,main:outside:3`, which is taken for one door with a long name.
+13. **Two `--items` files joined by `cat`** add an unseen item of the type `type` to the stock, since the
+    second header is taken for a row.
