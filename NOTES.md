@@ -1,10 +1,7 @@
 # Notes
 
 ## Open questions about the spec
-Should the next exit of a tag that `--found` ticked off be flagged as a missed return? Today it is.
-The ticket says that a found tag "counts as having come back", but it only names the stock and what's
-overdue. A find isn't a crossing, so SPEC.md's "two successive exits" and rule 6 still apply, and the
-door did miss that return. If a find should clear the flag, rule 6 has to change.
+None.
 
 ## Rules that must always hold
 1. A tag heard on only one side of a door never produces a crossing.
