@@ -961,6 +961,64 @@ test "--found needs --resume, and a list that's right in every line" with scenar
   })
 }
 
+// Saves a register in which S1, S2 and S3 are overdue, and T1 has just left.
+fn save_four_exits(file: Str) {
+  sheets: List<Name> = ["S1", "S2", "S3"]
+  reads = sheets.flat_map(tag => walk_through("main", tag, :inside, 0s))
+    + walk_through("main", "T1", :inside, 96h)
+  expect run_command("--save {file}", input: log_in_order(reads)).exit_code == 0
+}
+
+const two_shelves_lines: List<Text> = [
+  `{"event":"overdue","since":"2027-01-07T08:00:02.500Z","door":"main","tag":"S3","type":"sheet","maybe_back":false}`,
+  `{"event":"stock","time":"2027-01-11T08:00:03.500Z","type":"sheet","in":2,"out":1,"overdue":1,"unseen":0}`,
+  `{"event":"stock","time":"2027-01-11T08:00:03.500Z","type":"towel","in":1,"out":0,"overdue":0,"unseen":1}`,
+]
+
+test "two scans count as one, and so do two lists of items" with scenarios {
+  with_tool(() => {
+    save_four_exits("a")
+    write_file("sheets", "tag,type\nS1,sheet\nS2,sheet\nS3,sheet\n")
+    write_file("towels", "type,tag\ntowel,T1\ntowel,T2\nsheet,S3\n")
+    write_file("one", "tag\nS1\nT1\n")
+    write_file("two", "shelf,tag\nB,S2\nB,T1\n")
+    expect_lines(
+      "--items sheets --items towels --resume a --found one --found two --stock",
+      "",
+      two_shelves_lines,
+    )
+    expect_refused("--resume a --found gone --found two --stock", "gone")
+
+    write_file("robes", "tag,type\nR1,robe\nS3,robe\n")
+    expect run_command("--items sheets --items robes --stock") == CommandResult {
+      exit_code: 2,
+      stderr: "linen: robes:3: this tag is already listed with another type\n",
+    }
+  })
+}
+
+test "a second --resume or --save is refused, even for the same file" with scenarios {
+  (arguments, option) = each(
+    ("--resume a --save b --save c", "--save"),
+    ("--resume a --save b --save b", "--save"),
+    ("--resume gone --resume a --save b", "--resume"),
+    ("--resume a --resume=a --save b", "--resume"),
+  )
+
+  with_tool(() => {
+    save_one_exit("a")
+    result = run_command("{arguments} --stock", input: next_day_exit())
+    expect result.exit_code == 2 and result.stdout == "" and result.stderr.contains(option)
+    expect read_file_bytes("b") is none and read_file_bytes("c") is none
+  })
+}
+
+test "of two values for a threshold, the last is used" with scenarios {
+  with_tool(() => {
+    expect count_crossings("--strong -49 --strong -50", one_exit()) == 1
+  })
+}
+
 type Few = Int where 0 <= it <= 3
 
 // One of these begins each minute. The tag is T0 to T3.
