@@ -1019,6 +1019,70 @@ test "of two values for a threshold, the last is used" with scenarios {
   })
 }
 
+type Role = log | items | found | resume | save
+type Several<T> = List<T> where it.size <= 6
+
+test "every file that's named is used, or the run is refused" (roles: Several<Role>)
+    with scenarios {
+  with_tool(() => {
+    var words = List<Text>()
+    for at, role in roles {
+      words.push(if role is :log { "file{at}" } else { "--{role.name} file{at}" })
+      if role is :resume { save_one_exit("file{at}") }
+      if role is :log | :items | :found { write_file("file{at}", "") }
+    }
+
+    (resumes, saves) = (roles.count(role => role is :resume), roles.count(role => role is :save))
+    is_allowed = resumes <= 1 and saves <= 1 and (resumes == 1 or not roles.has(:found))
+    arguments = words.join(" ")
+    expect run_command(arguments).exit_code == if is_allowed { 0 } else { 2 }
+
+    // A file was read if spoiling it stops the run.
+    for at, role in roles {
+      contents = read_file_bytes("file{at}")
+      if role is :save {
+        expect (contents is not none) == is_allowed
+      } else if is_allowed {
+        write_file("file{at}", "spoiled\n")
+        result = run_command(arguments.replace("--save file", "--save other{at}-"))
+        expect result.exit_code == 2 and result.stderr.contains("file{at}")
+        write_file("file{at}", contents else panic("it was written"))
+      }
+    }
+  })
+}
+
+// One file of a list. Each row has a tag, S0 to S3, and whether that's a towel.
+data Part { rows: List<(Few, Bool)>, is_tag_first: Bool }
+
+fn Part.contents(self) -> Text {
+  cells = [("tag", "type")]
+    + @rows.map(((tag, is_towel)) => ("S{tag}", if is_towel { "towel" } else { "sheet" }))
+  cells
+    .map(((tag, kind)) => if @is_tag_first { "{tag},{kind}\n" } else { "{kind},{tag}\n" })
+    .join("")
+}
+
+test "a list in several files gives the same as one file, in any order" (
+  parts: Several<Part>,
+  is_scan: Bool,
+) with scenarios {
+  option = if is_scan { "--found" } else { "--items" }
+  with_tool(() => {
+    save_four_exits("a")
+    whole = Part { rows: parts.flat_map(part => copy part.rows[..]), is_tag_first: true }
+    write_file("whole", whole.contents())
+    expected = run_command("--resume a --stock {option} whole")
+    for at, part in parts { write_file("part{at}", part.contents()) }
+
+    words = List.filled_by(parts.size, at => " {option} part{at}")
+    for order in [words, words.reversed()] {
+      result = run_command("--resume a --stock{order.join("")}")
+      expect result.exit_code == expected.exit_code and result.stdout == expected.stdout
+    }
+  })
+}
+
 type Few = Int where 0 <= it <= 3
 
 // One of these begins each minute. The tag is T0 to T3.
