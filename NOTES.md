@@ -27,6 +27,7 @@ None.
 15. A run that stops, or can't write its output, leaves the register as it was.
 16. A found tag counts as in, and is never overdue, until it next crosses, in this run or a later one.
 17. The `--found` list changes nothing for a tag that isn't in it, or wasn't out.
+18. Every file that I name is used, or the run is refused.
 
 README.md says when linen counts as parked, and gives the limits of rules 8, 9 and 11.
 
@@ -54,7 +55,8 @@ README.md says when linen counts as parked, and gives the limits of rules 8, 9 a
   be in any case.
 - A row is one line, of at most 1 MiB with its line ending. Blank lines are ignored, and an empty file
   is an empty log.
-- Any bad line in `--items`, or a tag that's listed with two types, stops the run.
+- A tag with two types is reported at the line that gives the second.
+- Of two values for a threshold or a length of time, the last is used.
 - A run that stops at an unusable log doesn't print the cartloads that were still open.
 - `--explain` gives one line for each visit to a door that had no crossing, when the visit ends. It's
   `turned_back` if the item reached the threshold and returned, and otherwise `sat_nearby`. An unsure visit

@@ -31,6 +31,10 @@ Name the logs oldest first, or pipe one in. A log is CSV with a header, and othe
 
 `--items` is CSV with the columns `tag` and `type`. A tag that isn't in it has the type `unknown`.
 
+`--items` and `--found` may each be repeated. Every file has its own header, and they count as one list,
+in any order. A missing file, a bad line, or a tag with two types, even in different files, stops the run
+before any output, with exit code 2 and the file's name.
+
 The output is JSON Lines. Each cartload's crossings come together, and then its counts. A direction
 is `exit` or `entry`. The exit code is 0 if all went well, 1 if lines of a log were skipped (each is
 reported on standard error), and 2 if a wrong option or an unusable file stopped the run. It's 101 if
@@ -80,6 +84,7 @@ output, with exit code 2:
 
 - `--resume` names a file that's missing, empty, cut short or not a register.
 - `--save` names a file that exists, unless that's a register and `--resume` is given too.
+- `--resume` or `--save` is given twice, even for the same file.
 
 ## The stock
 `--stock` prints a report after all other lines, with or without a register. It doesn't change the exit

@@ -43,10 +43,10 @@ type Span = Duration where it >= 0s, "can't be negative"
 // Reduces tag reads at laundry doors to crossings and cartloads, and prints them as JSON Lines.
 data Options {
   logs: List<cli.FileOrDash>,  // CSV of time, door, side, tag and rssi, oldest file first
-  items: cli.File?,  // CSV of tag and type
+  items: List<cli.File>,  // CSV of tag and type
   resume: cli.File? = none,  // carry on from this register
   save: cli.File? = none,  // write a register here, for a later run
-  found: cli.File? = none,  // CSV of the tags on the shelves, to tick off in the resumed register
+  found: List<cli.File> = [],  // CSV of the tags on the shelves, to tick off in the register
   stock: Bool = false,  // end with what's overdue, and the counts of each type
   overdue: Span = 72h,  // an item that has been out this long, such as 3d, is overdue
   explain: Bool,  // also print the items that turned back or sat nearby
@@ -57,7 +57,7 @@ data Options {
   silence: Wait = defaults.silence,  // an item that isn't heard for this long has left the door
   cart_gap: Span = 2s,  // the longest gap between two items of one cartload
   max_delay: Span = 2s,  // how far out of order a read may be
-} where found is none or resume is not none, "--found needs --resume"
+} where found.is_empty() or resume is not none, "--found needs --resume"
 
 Options is cli.Cli {
   logs as "LOG"
@@ -67,6 +67,24 @@ Options is cli.Cli {
   offsets as "--offset DOOR:SIDE:DB"
   strong as "--strong DBM"
   margin as "--margin DB"
+}
+
+// `cli.read` keeps the last use of an option that isn't a List. That's fine for a threshold, but it
+// would drop a file. Before `--`, no value or operand can look like an option.
+fn read_options() -> Options {
+  options = cli.read<Options>("linen")
+  words = Env.args()
+  end = words.find_where(word => word == "--") else words.size
+  names = words[..end].map(word => word.cut('=').0)
+  if names.count(name => name == "--resume") > 1 {
+    fail cli.invalid("linen", "--resume can't be given twice")
+  }
+
+  if names.count(name => name == "--save") > 1 {
+    fail cli.invalid("linen", "--save can't be given twice")
+  }
+
+  options
 }
 
 fn Options.settings(self) -> Settings {
@@ -150,11 +168,12 @@ fn next_line(edit input: io.Reader, edit lines: streams.LineReader) -> Next {
   if has_line { :line } else { :end }
 }
 
-// Unlike a log, this has to be right in every line, and it's read before anything is printed.
-fn read_inventory(file: cli.File?) -> Inventory {
-  var items = Inventory.new(), parser = inventory.Parser.new()
-  if file is some(named) {
-    each_line(named.path(), named.text(), (line, _) => {
+// Unlike logs, these have to be right in every line, and they're read before anything is printed.
+fn read_inventory(files: [cli.File]) -> Inventory {
+  var items = Inventory.new()
+  for file in files {
+    var parser = inventory.Parser.new()
+    each_line(file.path(), file.text(), (line, _) => {
       parser.parse_into(line else fail BadLine { message: too_long }, edit items)
     })
   }
@@ -162,11 +181,12 @@ fn read_inventory(file: cli.File?) -> Inventory {
   items
 }
 
-// The tags that --found lists. It's read as the inventory is.
-fn read_scan(file: cli.File?) -> Set<Name> {
-  var tags = Set<Name>(), list = Rows.new(["tag"])
-  if file is some(named) {
-    each_line(named.path(), named.text(), (line, _) => {
+// The tags that --found lists. They're read as the inventory is.
+fn read_scan(files: [cli.File]) -> Set<Name> {
+  var tags = Set<Name>()
+  for file in files {
+    var list = Rows.new(["tag"])
+    each_line(file.path(), file.text(), (line, _) => {
       is_row = list.add_line(line else fail BadLine { message: too_long })
       if is_row { tags.add(parse_name(list.cell(0), "tag")) }
     })
@@ -365,7 +385,7 @@ fn main() -> u8 {
   // The exit code is only 0 if there was nothing to warn of.
   claim if result == 0 { warn never called }
 
-  options = cli.read<Options>("linen") catch e { return cli.report(e) }
+  options = read_options() catch e { return cli.report(e) }
   run(options) catch stopped {
     warn(stopped.message)
     2

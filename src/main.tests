@@ -114,7 +114,7 @@ test "a huge line isn't held in memory" with Fs, Disk, FileInfo, FileControl = F
   Fs.files["log"] = concat([log_of([]), List.filled(32 << 20, u8(0)), "\noops\n"])
   skipped = tasks.isolated(limits: tasks.Limits { memory: 8 << 20 }, () => {
     var filter =
-      Filter.new(Options { logs: [], items: none, explain: false }.settings(), Inventory.new())
+      Filter.new(Options { logs: [], items: [], explain: false }.settings(), Inventory.new())
     read_log("log", "log", [], edit filter)
   })
 
@@ -1013,8 +1013,10 @@ test "a second --resume or --save is refused, even for the same file" with scena
   })
 }
 
-test "of two values for a threshold, the last is used" with scenarios {
+test "a threshold may be repeated, and a log may be named like an option" with scenarios {
   with_tool(() => {
+    write_file("--save", "")
+    expect count_crossings("--save kept -- --save -", one_exit()) == 1
     expect count_crossings("--strong -49 --strong -50", one_exit()) == 1
   })
 }
