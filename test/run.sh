@@ -60,6 +60,17 @@ echo oops >> log
 expect_exit 1 "$PROGRAM" log
 expect_text err 'log:6: skipped'
 
+# Lost output outranks a skipped line, but not a file that stops the run.
+expect_exit 101 sh -c '"$0" log > /dev/full' "$PROGRAM"
+expect_text err 'log:6: skipped'
+expect_text err "couldn't write"
+expect_exit 2 sh -c '"$0" log missing > /dev/full' "$PROGRAM"
+
+# A slow reader loses nothing.
+echo oops >> many
+{ "$PROGRAM" many 2> err || echo $? > code; } | (sleep 3; cat) > out
+[ "$(cat code)" = 1 ] && [ "$(grep -c crossing out)" = 2000 ] || { echo "output was lost"; exit 1; }
+
 expect_exit 2 "$PROGRAM" missing
 expect_text err 'no such file or folder'
 
