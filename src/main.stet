@@ -352,9 +352,12 @@ fn run(options: Options) -> u8 {
     }
   }
 
+  // The exit code is only 0 or 1 if all the output has been written.
+  claim if succeeds and result <= 1 { last Stdout.flush returned :done }
+  claim before Console.print(_) { Stdout.flush never called }
+
   // The register is only saved once every log has been read, and all the output has been written.
   claim before Target.save(_, _) { read_logs returned _ and last Stdout.flush returned :done }
-  claim before Console.print(_) { Stdout.flush never called }
 
   // It has been saved just if that was asked for, and the exit code is 0 or 1.
   claim if Target.save returned _ { succeeds and result <= 1 }
