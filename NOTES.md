@@ -28,6 +28,7 @@ None.
 16. A found tag counts as in, and is never overdue, until it next crosses, in this run or a later one.
 17. The `--found` list changes nothing for a tag that isn't in it, or wasn't out.
 18. Every file that I name is used, or the run is refused.
+19. The exit code is never 0 or 1 if output was lost.
 
 README.md says when linen counts as parked, and gives the limits of rules 8, 9 and 11.
 

@@ -37,9 +37,8 @@ before any output, with exit code 2 and the file's name.
 
 The output is JSON Lines. Each cartload's crossings come together, and then its counts. A direction
 is `exit` or `entry`. The exit code is 0 if all went well, 1 if lines of a log were skipped (each is
-reported on standard error), and 2 if a wrong option or an unusable file stopped the run. It's 101 if
-the output couldn't be written, as on a full disk, and 141 if its reader went away. Without `--save`,
-a run that skipped lines exits with 1 even if its output couldn't be written.
+reported on standard error), and 2 if a wrong option or an unusable file stopped the run. In place of
+0 or 1, it's 101 if the output couldn't be written, as on a full disk, and 141 if its reader went away.
 
 ## The daily routine
 A *register* holds what a later run needs: each tag's last crossing and latest unsure entry, what has been
@@ -258,6 +257,7 @@ Proved of crossings and cartloads, for any reads and options:
   Any other is only skipped as late if two accepted reads in a row were later by more than `--max-delay`.
 - Each line of a log is blank, is the header, is used, gets a warning or stops the run. The exit code
   isn't 0 after a warning.
+- A run only ends with exit code 0 or 1 once the system has said that all of its output was written.
 
 Proved of the register and the stock:
 

@@ -372,15 +372,13 @@ fn run(options: Options) -> u8 {
   if options.stock { print_stock(filter.stock(options.overdue)) }
   if skipped > 0 { warn("skipped {skipped.with_noun("line", "lines")}") }
 
-  if target is some(file) {
-    if Stdout.flush() is :failed(_) {
-      warn("couldn't write the output, so the register wasn't saved")
-      return output_lost
-    }
-
-    file.save(filter.register())
+  if Stdout.flush() is :failed(_) {
+    unsaved = if target is none { "" } else { ", so the register wasn't saved" }
+    warn("couldn't write the output{unsaved}")
+    return output_lost
   }
 
+  if target is some(file) { file.save(filter.register()) }
   if skipped == 0 { 0 } else { 1 }
 }
 
