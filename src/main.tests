@@ -213,13 +213,13 @@ test "a reader that goes away ends the tool with 141" with scenarios {
   })
 }
 
-// So many seconds in which each side reads a sheet twice a second at some strength, or doesn't.
+// So many seconds in which each side reads a sheet at some strength, or doesn't.
 type Spell = (Int, Strength?, Strength?)
 
-fn sheet_reads(spells: [Spell]) -> List<Read> {
+fn sheet_reads(spells: [Spell], per_second: Int = 2) -> List<Read> {
   var heard = List<Read>(), time = start()
   for (seconds, inside, outside) in spells {
-    for _ in 0..seconds * 2 {
+    for _ in 0..seconds * per_second {
       if inside is some(strength) {
         heard.push(Read { time, door: "main", side: :inside, tag: "S1", strength })
       }
@@ -228,7 +228,7 @@ fn sheet_reads(spells: [Spell]) -> List<Read> {
         heard.push(Read { time, door: "main", side: :outside, tag: "S1", strength })
       }
 
-      time += 500ms
+      time += 1s / per_second
     }
   }
 
@@ -236,7 +236,7 @@ fn sheet_reads(spells: [Spell]) -> List<Read> {
 }
 
 // Expects the sheet to cross at just these times and in these directions, with none flagged.
-fn expect_crossings(spells: [Spell], crossings: [(Duration, Str)]) {
+fn expect_crossings(spells: [Spell], crossings: [(Duration, Str)], per_second: Int = 2) {
   var stdout = ""
   for index, (after, direction) in crossings {
     (load, time) = (index + 1, start() + after)
@@ -252,7 +252,8 @@ fn expect_crossings(spells: [Spell], crossings: [(Duration, Str)]) {
   }
 
   with_tool(() => {
-    expect run_command("", input: log_of(sheet_reads(spells))) == CommandResult { stdout }
+    log = log_of(sheet_reads(spells, per_second))
+    expect run_command("", input: log) == CommandResult { stdout }
   })
 }
 
@@ -307,6 +308,37 @@ test "a person by the antenna doesn't make a cart that has just been wheeled up 
 test "a sheet that's blocked as it's wheeled away doesn't exit a second time" with scenarios {
   parked_outside: List<Spell> = [(2, -50, -62), (10, -62, -50)]
   expect_crossings(parked_outside + [(40, -62, none), (2, -72, -44)], [(2250ms, "exit")])
+}
+
+const wheeled_out: List<Spell> = [(1, -45, -52), (1, -52, -45), (2, -62, -50)]
+
+test "two people whose stays overlap don't make a parked sheet exit" with scenarios {
+  blocked: List<Spell> = [
+    (20, -50, -62),
+    (20, -50, -80),
+    (20, -70, -80),
+    (20, -70, -62),
+    (40, -50, -62),
+  ]
+  expect_crossings(blocked + wheeled_out, [(121500ms, "exit")], per_second: 4)
+}
+
+test "nor does a person who comes after a steel cart was left by the door" with scenarios {
+  blocked: List<Spell> = [(20, -50, -62), (40, -50, -53), (10, -70, -53), (20, -50, -53)]
+  (after, crossings): (List<Spell>, List<(Duration, Str)>) =
+    each(([], []), (wheeled_out, [(91500ms, "exit")]))
+  expect_crossings(blocked + after, crossings, per_second: 4)
+}
+
+test "two reflections that overlap don't lose a later exit" with scenarios {
+  reflected: List<Spell> = [
+    (20, -50, -62),
+    (20, -42, -62),
+    (20, -42, -48),
+    (20, -50, -48),
+    (40, -50, -62),
+  ]
+  expect_crossings(reflected + wheeled_out, [(121500ms, "exit")], per_second: 4)
 }
 
 fn stray_read(tag: Name, side: Side, after: Duration) -> Read {
