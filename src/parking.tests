@@ -91,11 +91,12 @@ fn Story.stay(self, is_disturbed: Bool) -> List<Stretch> {
   stretches
 }
 
-// Plays the stretches, and then silence. Each read is off by up to an eighth of the margin.
-fn passages(stretches: [Stretch], tuning: Tuning, seed: Int) -> List<Passage> {
-  var now = Moment.epoch(), rng = random.new(seed), found = List<Passage>()
+// Plays the stretches, and then silence. With a seed, each read is off by up to an eighth of the
+// margin.
+fn passages(stretches: [Stretch], tuning: Tuning, seed: u8?) -> List<Passage> {
+  var now = Moment.epoch(), rng = random.new(seed else 0), found = List<Passage>()
   var track = Track.new(now, tuning.margin)
-  most = (tuning.margin.units - 1) / 8
+  most = if seed is none { 0 } else { (tuning.margin.units - 1) / 8 }
   silence = Stretch { steps: 120, inside: none, outside: none }
   for stretch in stretches + [silence, silence, silence] {
     for _ in 0..stretch.steps {
@@ -152,6 +153,95 @@ test "a disturbance of parked linen changes no crossing, then or later" (
     end = calm.size - 2
     expect passages(disturbed[..end], tuning, seed) == passages(calm[..end], tuning, seed)
   }
+}
+
+// One side's signal suddenly goes to this level. Nothing else changes for five seconds, and then
+// for `steps_after` more.
+data Jump { side: Side, level: Level?, steps_after: Steps? }
+type Several<T> = List<T> where it.size <= 8
+
+fn Jump.from(self, before: Stretch) -> Stretch {
+  Stretch { ..before.with_level(@side, @level), steps: 20 }
+}
+
+// Returns the stretches of these jumps from a spot, and of two more that end at `last`. It leaves
+// out a jump of less than `least`, and one after which the door wouldn't hear the tag.
+fn jumping(spot: Stretch, jumps: [Jump], last: Stretch, least: Decibels) -> List<Stretch> {
+  var stretches = List<Stretch>(), now = spot
+  for jump in jumps {
+    next = jump.from(now)
+    is_small = (now.on(jump.side), jump.level) is (some(from), some(to))
+      and Decibels((to - from).abs()) < least
+    if is_small or (next.inside is none and next.outside is none) { continue }
+    now = next
+    stretches.push(now)
+    if jump.steps_after is some(steps) { stretches.push(Stretch { ..now, steps }) }
+  }
+
+  for side in Side.all.sorted_by(side => last.on(side) is none) {
+    now = Jump { side, level: last.on(side), steps_after: none }.from(now)
+    stretches.push(now)
+  }
+
+  stretches
+}
+
+fn held_through(stretches: [Stretch], spot: Stretch) -> List<Stretch> {
+  stretches.map(stretch => Stretch { ..spot, steps: stretch.steps })
+}
+
+test "disturbances whose changes are five seconds apart change no crossing, then or later" (
+  story: Story,
+  jumps: Several<Jump>,
+  options: Options,
+  seed: u8?,
+) {
+  // Half the margin is a sudden change. Wavering can take a quarter off that.
+  tuning = options.tuning()
+  least = (tuning.margin * if seed is none { 2 } else { 3 }).div(4, :ceiling)
+  parked = story.stay(is_disturbed: false)
+  disturbed = jumping(story.spot, jumps, story.spot, least)
+  calm = held_through(disturbed, story.spot)
+  expect passages(parked + disturbed + story.departure, tuning, seed)
+    == passages(parked + calm + story.departure, tuning, seed)
+
+  // The log may also end before they've passed.
+  end = disturbed.size - 2
+  expect passages(parked + disturbed[..end], tuning, seed)
+    == passages(parked + calm[..end], tuning, seed)
+}
+
+test "nor do they lose or move the exit of linen that has a steel cart beside it for good" (
+  jumps: Several<Jump>,
+) {
+  spot = Stretch { steps: 24, inside: -50, outside: -62 }
+  screened = spot.with_level(:outside, each(-58, -53, -50, -48))
+  disturbed = jumping(spot, jumps, screened, least: 3)
+  leaving = [
+    Stretch { steps: 4, inside: -45, outside: -52 },
+    Stretch { steps: 4, inside: -52, outside: -45 },
+    Stretch { steps: 8, inside: -62, outside: -50 },
+  ]
+
+  found = passages([spot] + disturbed + leaving, Tuning {}, seed: none)
+  left = Moment.epoch() + signal.step * (spot.steps + disturbed.sum(stretch => stretch.steps))
+  expect found == [Passage { time: left + 1250ms, to: :outside }]
+}
+
+// Each stage changes both signals within three seconds, so it's no disturbance.
+test "a cart that's shuffled through in stages crosses" {
+  (fade, rise) = (each(2, 3, 4, 6), each(2, 3, 4, 6))
+  (lag, pause) = (each(0, 4, 12), each(12, 24, 80))
+  var now = Stretch { steps: 80, inside: -50, outside: -62 }
+  var stretches: List<Stretch> = [now]
+  for stage in 1..=12 / min(fade, rise) {
+    now = now.with_level(:inside, max(-50 - fade * stage, -80))
+    if lag > 0 { stretches.push(Stretch { ..now, steps: lag }) }
+    now = now.with_level(:outside, min(-62 + rise * stage, -35))
+    stretches.push(Stretch { ..now, steps: pause })
+  }
+
+  expect passages(stretches, Tuning {}, seed: none).map(passage => passage.to) == [:outside]
 }
 
 test "the end of a move isn't taken for the usual level of linen that stops near the threshold" {
