@@ -29,8 +29,10 @@ None.
 17. The `--found` list changes nothing for a tag that isn't in it, or wasn't out.
 18. Every file that I name is used, or the run is refused.
 19. The exit code is never 0 or 1 if output was lost.
+20. While the door hears parked linen, disturbances whose changes are five seconds or more apart never
+    make it cross, or lose or move its later crossing.
 
-README.md says when linen counts as parked, and gives the limits of rules 8, 9 and 11.
+README.md says when linen counts as parked, and gives the limits of rules 8, 9, 11 and 20.
 
 ## Other rules
 - An item's first known exit is never flagged. A third exit in a row is flagged like the second.
@@ -42,6 +44,8 @@ README.md says when linen counts as parked, and gives the limits of rules 8, 9 a
   unless the item leaves while it lasts.
 - Where rules 9 and 11 clash, rule 9 holds: an antenna that was silent when an item was parked isn't
   taken to go on hearing it until its reads have come back eight times at one strength.
+- A parked item that only one antenna hears may go unheard for less than `--silence`. If the other antenna
+  alone then hears it, that's a crossing, and not two disturbances.
 - Linen whose strengths haven't changed in a visit is on the side that usually hears it clearly better,
   whichever side read it first.
 - Just after an item is first placed on a side, the other side's signal only has to rise by half the

@@ -177,6 +177,11 @@ An item is *parked* once both of its signals have held steady, to about half the
 to 5 seconds. While one of them stays so, a rise, fall or silence of the other gives no crossing,
 however long it lasts. Once both are back, the item is where it was.
 
+Disturbances may overlap, and one may stay for good. A *sudden* change in one signal is a disturbance if
+the other holds steady from five seconds before it to five seconds after, even if that one is already
+disturbed. Sudden means half the margin in about a second, and steady means within a quarter of the margin
+and of that change. If the reads are noisy, it takes more to show either change.
+
 **The limit.** The reads can't settle a disturbance that begins before the item is parked, because
 it's there when the tag is first heard or comes just as the cart stops. The rule is that the first
 signals to hold steady are taken for the item's own. So blocking a cart as it stops can look like a
@@ -186,8 +191,10 @@ did, the item is put on that side with no crossing. A move before that may be mi
 An item that neither side hears for `--silence` is no longer parked. That happens if just one antenna
 hears it, and is blocked for that long.
 
-Two disturbances that begin together, one on each side, can look like a move. And a short move out of
-the doorway itself can look like a disturbance, so that crossing is reported when the item moves on.
+**Changes less than five seconds apart,** one on each side, may be taken for a move. So may a gradual
+change in a signal while the other is disturbed, since that's how a cart creeps. And a short move out of
+the doorway itself can look like a disturbance, as can any stage of a move that leaves one signal steady.
+That crossing is reported when the item moves on.
 An item that goes through the door while one antenna is still disturbed is often missed or wrong. If
 the door goes on hearing it, its next crossing may be lost too, along with any missed return.
 

@@ -2,12 +2,18 @@
 //
 // An item that moves changes both of its signals, but a person or a reflection changes only one. So
 // an item is parked from when both have held steady, until both have changed at the same time.
+part shifts
+
 import ./baseline { Baseline }
 import ./reads { Decibels, Margin, Side }
 import ./signal { Average, Signal, Signals, steps_in_window }
 
 // The two sides' levels at the same time. A side that's silent has none.
 data Reading { inside: Decibels? = none, outside: Decibels? = none }
+
+fn Reading.on(self, side: Side) -> Decibels? {
+  if side is :inside { @inside } else { @outside }
+}
 
 fn Reading.mean(readings: [Reading]) -> Reading {
   claim every side: Side {
@@ -69,6 +75,8 @@ fn gap(first: Decibels?, second: Decibels?, to_silence: Decibels) -> Decibels {
 // A signal holds steady while it stays within this much of its level.
 fn half(margin: Decibels) -> Decibels { margin.div(2, :ceiling) }
 
+fn quarter(margin: Decibels) -> Decibels { half(half(margin)) }
+
 // Where an item is parked.
 type Spot {
   usual: Reading,      // What was heard when it came to rest.
@@ -76,8 +84,9 @@ type Spot {
   inside_reads: Size,  // By the time that it came to rest.
   outside_reads: Size,
   baseline: Baseline,
+  shifts: Shifts,
   steps_changed: Size = 0,  // Since `latest` was last heard.
-  motion: Decibels = 0,     // The evidence that both sides have left `latest`.
+  motion: Decibels = 0,     // The evidence that both sides have left `latest`, and `shifts` too.
 }
 
 // A disturbance may stay, as when a steel cart is left by the door, and another may come on top of
@@ -87,6 +96,13 @@ fn Spot.note_steady(edit self, reading: Reading, margin: Margin) {
   if reading.count_changes(@usual, half(margin)) == 1 and not is_in_doorway { @latest = reading }
 }
 
+// Whether a disturbance accounts for one side's level, even if the other's has only begun to
+// change.
+fn Spot.is_one_change(self, heard: Reading, thresholds: Thresholds, margin: Margin) -> Bool {
+  levels = @shifts.explained() else @shifts.held(@usual, thresholds.shift) else return false
+  heard.count_changes(levels, half(margin)) < 2
+}
+
 // An item that sets off shows it within this many steps.
 const setting_off_steps = 16
 
@@ -94,7 +110,7 @@ const setting_off_steps = 16
 // may be setting off from the doorway, since the new side's signal then has little left to gain.
 fn Spot.slack(self, margin: Margin) -> Decibels {
   is_setting_off = @latest.is_even(margin) and @steps_changed <= setting_off_steps
-  if is_setting_off { half(half(margin)) } else { half(margin) }
+  if is_setting_off { quarter(margin) } else { half(margin) }
 }
 
 // Adds up how far both signals are beyond the slack, and returns whether the item has left. That
@@ -115,7 +131,11 @@ fn Spot.has_left(edit self, heard: Reading, margin: Margin) -> Bool {
 
   @steps_changed += 1
   slack = @slack(margin)
-  change = min(heard.lesser_gap(@latest, slack * 2), slack * 3)
+  var change = min(heard.lesser_gap(@latest, slack * 2), slack * 3)
+  if @shifts.explained() is some(levels) {
+    change = min(change, heard.lesser_gap(levels, slack * 2))
+  }
+
   @motion = max(@motion + change - slack, 0)
   @motion >= slack * 4
 }
@@ -124,10 +144,6 @@ pub type Parking {
   windows: [Reading; 4] = [Reading {}; 4],  // The last few, end to end. The latest is first.
   steps: Size = 0,
   spot: Spot? = none,
-}
-
-spec fn Reading.on(self, side: Side) -> Decibels? {
-  if side is :inside { @inside } else { @outside }
 }
 
 // Whether two levels are less than a quarter of the margin apart, or are both silence.
@@ -167,14 +183,21 @@ pub spec fn Parking.is_back(self, signals: Signals, margin: Margin) -> Bool {
 
 // Whether the item is parked, and nothing is remembered of any change since.
 pub spec fn Parking.is_as_it_was(self) -> Bool {
-  @spot is some(spot) and spot == Spot { ..spot, latest: spot.usual, steps_changed: 0, motion: 0 }
+  spot = @spot else return false
+  shifts = Shifts.new(spot.usual)
+  spot == Spot { ..spot, latest: spot.usual, shifts, steps_changed: 0, motion: 0 }
 }
 
 pub fn Parking.new() -> Parking { Parking {} }
 
-// Returns whether the item is parked with other signals than its usual ones. One whose crossing is
-// still settling may only have paused, so it's taken to move as soon as both of its signals change.
-pub fn Parking.end_step(edit self, signals: Signals, is_settling: Bool, margin: Margin) -> Bool {
+// Whether the item is parked with other signals than its usual ones. It's `disturbed_anew` when
+// several disturbances turn out to have left just one: as the last change settles or, since a
+// change can be too small to show, whenever neither side is steadily the stronger.
+pub type Status = calm | disturbed | disturbed_anew
+
+// An item whose crossing is still settling may only have paused, so it's taken to move as soon as
+// both of its signals change.
+pub fn Parking.end_step(edit self, signals: Signals, is_settling: Bool, margin: Margin) -> Status {
   // While one side keeps to its usual level, the item stays parked, whatever the other side hears.
   claim every side: Side {
     if (old self).is_held_by(side, margin) and (old self).is_usual(signals, side, margin) {
@@ -183,29 +206,37 @@ pub fn Parking.end_step(edit self, signals: Signals, is_settling: Bool, margin: 
   }
 
   // Once both sides are back, the disturbance is over.
-  claim if (old self).is_back(signals, margin) { not result and @is_as_it_was() }
+  claim if (old self).is_back(signals, margin) { result is :calm and @is_as_it_was() }
 
   heard = Reading { inside: signals.inside.level(), outside: signals.outside.level() }
   steady = @steady_reading(heard, is_settling, margin)
   if @spot is none and steady is some(usual) {
     (inside_reads, outside_reads) = (signals.inside.read_count, signals.outside.read_count)
-    @spot = Spot { usual, latest: usual, inside_reads, outside_reads, baseline: signals.baseline }
+    (baseline, shifts) = (signals.baseline, Shifts.new(usual))
+    @spot = Spot { usual, latest: usual, inside_reads, outside_reads, baseline, shifts }
   }
 
-  edit spot = @spot else return false
+  edit spot = @spot else return :calm
+  thresholds = Thresholds.new(signals.noise.reach(), margin)
+  has_settled = spot.shifts.end_step(heard, spot.usual, thresholds)
 
   // Reads that stop on both sides at once, as at the end of a log, don't show that anything moved.
-  if heard.count_heard() == 0 { return true }
+  if heard.count_heard() == 0 { return :disturbed }
 
   changes = heard.count_changes(spot.usual, half(margin))
-  if changes == 0 { spot.latest = spot.usual }
+  has_evened = spot.shifts.settled is not none and steady is some(mean) and mean.is_even(margin)
+  is_anew = changes == 1 and (has_settled or has_evened)
+  if changes == 0 or is_anew { spot.latest = spot.usual }
+  if heard.count_changes(spot.usual, quarter(margin)) == 0 { spot.shifts = Shifts.new(spot.usual) }
   if changes > 0 and steady is some(reading) { spot.note_steady(reading, margin) }
-  if spot.has_left(heard, margin) or (is_settling and changes == 2) {
+
+  is_moving_on = is_settling and changes == 2 and not spot.is_one_change(heard, thresholds, margin)
+  if spot.has_left(heard, margin) or is_moving_on {
     @spot = none
-    return false
+    return :calm
   }
 
-  changes > 0
+  if changes == 0 { :calm } else if is_anew { :disturbed_anew } else { :disturbed }
 }
 
 // At the end of each window, returns what's being heard, if the last few were alike.
@@ -241,7 +272,7 @@ fn Parking.steady_reading(
   mean = Reading.mean(@windows[..3])
   is_skewed = count == 3
     and mean.is_even(margin)
-    and heard.count_changes(@windows[1], half(half(margin))) == 0
+    and heard.count_changes(@windows[1], quarter(margin)) == 0
     and heard.count_changes(@windows[2], half(margin)) > 0
   if is_skewed { none } else { mean }
 }

@@ -211,12 +211,22 @@ test "disturbances whose changes are five seconds apart change no crossing, then
     == passages(parked + calm[..end], tuning, seed)
 }
 
-test "nor do they lose or move the exit of linen that has a steel cart beside it for good" (
-  jumps: Several<Jump>,
-) {
+test "a second disturbance that's just beginning doesn't undo a crossing that's still settling" {
+  spot = Stretch { steps: 22, inside: -41, outside: none }
+  stretches = [
+    Stretch { steps: 5, inside: -61, outside: -40 },
+    spot,
+    Stretch { steps: 20, inside: -41, outside: -35 },
+    Stretch { steps: 20, inside: -35, outside: -35 },
+  ]
+
+  found = passages(stretches, Tuning { strong: -41, margin: 2.8, settle: 9501ms }, seed: 2)
+  expect found == [Passage { time: Moment.epoch() + 1500ms, to: :inside }]
+}
+
+fn expect_exit_beside_cart(jumps: [Jump], outside: Level) {
   spot = Stretch { steps: 24, inside: -50, outside: -62 }
-  screened = spot.with_level(:outside, each(-58, -53, -50, -48))
-  disturbed = jumping(spot, jumps, screened, least: 3)
+  disturbed = jumping(spot, jumps, spot.with_level(:outside, outside), least: 3)
   leaving = [
     Stretch { steps: 4, inside: -45, outside: -52 },
     Stretch { steps: 4, inside: -52, outside: -45 },
@@ -226,6 +236,18 @@ test "nor do they lose or move the exit of linen that has a steel cart beside it
   found = passages([spot] + disturbed + leaving, Tuning {}, seed: none)
   left = Moment.epoch() + signal.step * (spot.steps + disturbed.sum(stretch => stretch.steps))
   expect found == [Passage { time: left + 1250ms, to: :outside }]
+}
+
+test "nor do they lose or move the exit of linen that has a steel cart beside it for good" (
+  jumps: Several<Jump>,
+) {
+  expect_exit_beside_cart(jumps, outside: each(-58, -53, -50, -48))
+}
+
+test "even if the last of them fade by too little to be a sudden change" {
+  levels: List<(Side, Level?)> = [(:outside, -46), (:inside, none), (:inside, -52)]
+  jumps = levels.map(((side, level)) => Jump { side, level, steps_after: none })
+  expect_exit_beside_cart(jumps, outside: -48)
 }
 
 // Each stage changes both signals within three seconds, so it's no disturbance.

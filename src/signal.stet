@@ -1,6 +1,7 @@
 // Smooths one antenna's reads of one tag. Single reads are noisy, and a reader's antennas take
 // turns, so the two sides are only compared by their averages over the last second.
 import ./baseline { Baseline }
+import ./noise { Noise }
 import ./reads { Decibels, Margin, Side, Strength }
 
 // Time moves in steps, and each tag is looked at once after each step.
@@ -79,6 +80,7 @@ pub data Signals {
   outside: Signal = Signal.new(),
   baseline: Baseline = Baseline.new(),
   with_disturbances: Baseline = Baseline.new(),  // The same, with nothing forgotten.
+  noise: Noise = Noise.new(),
 }
 
 pub fn Signals.on(self, side: Side) -> edit Signal {
@@ -110,6 +112,7 @@ pub fn Signals.update_baselines(edit self, margin: Margin) {
     ends_gap = @on(side).earlier_steps_heard() == 0
     @baseline.hear(side, level, ends_gap, margin)
     @with_disturbances.hear(side, level, ends_gap, margin)
+    @noise.hear(side, level, margin)
   }
 }
 

@@ -241,7 +241,7 @@ fn Track.advance(edit self, now: Moment, tuning: Tuning) -> Passage? {
   claim if (old self).is_unmoved() { result is none and @is_unmoved() }
 
   is_settling = @undisturbed is :crossing(_, _)
-  is_disturbed = @parking.end_step(@signals, is_settling, tuning.margin)
+  status = @parking.end_step(@signals, is_settling, tuning.margin)
   usual = @parking.usual_signals() else {
     passage = @place.advance(@signals, now, tuning)
     @undisturbed = @place
@@ -250,13 +250,15 @@ fn Track.advance(edit self, now: Moment, tuning: Tuning) -> Passage? {
 
   // A crossing that the item made before it was parked may still be settling.
   passage = @undisturbed.advance(usual, now, tuning)
-  if is_disturbed and passage is none {
-    @place.advance_without_crossing(@signals, now, tuning)
-  } else {
+  if status is :calm or passage is not none {
     @place = @undisturbed
+  } else if status is :disturbed_anew and @undisturbed.fits(@signals, tuning) {
+    @place = @undisturbed.with_peak_of(@place)
+  } else {
+    @place.advance_without_crossing(@signals, now, tuning)
   }
 
-  if not is_disturbed { @signals.forget_disturbance(usual) }
+  if status is :calm { @signals.forget_disturbance(usual) }
   passage
 }
 
@@ -335,6 +337,20 @@ fn leader(signals: Signals, tuning: Tuning) -> (Side, Decibels)? {
   }
 
   none
+}
+
+// Whether neither side leads, or the one that the item is staying on does.
+fn Place.fits(self, signals: Signals, tuning: Tuning) -> Bool {
+  (side, _) = leader(signals, tuning) else return true
+  self is :staying(stay) and stay.side == side
+}
+
+// Keeps the best that the item's own side has heard it, in case it's being shuffled past that
+// antenna.
+fn Place.with_peak_of(self, other: Place) -> Place {
+  (:staying(stay), :staying(heard)) = (self, other) else return self
+  if stay.side != heard.side { return self }
+  :staying(Stay { ..stay, peak: max(stay.peak, heard.peak) })
 }
 
 // Whether the baseline has this side hearing the tag clearly better than the other.
