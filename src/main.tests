@@ -341,6 +341,34 @@ test "two reflections that overlap don't lose a later exit" with scenarios {
   expect_crossings(reflected + wheeled_out, [(121500ms, "exit")], per_second: 4)
 }
 
+// A sheet is read once a second by one antenna for so long, and then by the other for ten seconds.
+// That one also hears a reflection, from 10 s until `reflected`.
+fn reflected_reads(tag: Name, from: Side, parked: Int, reflected: Int) -> List<Read> {
+  var heard = List<Read>()
+  for second in 0..parked + 10 {
+    read = Read { time: start() + 1s * second, door: "main", side: from, tag, strength: -50 }
+    if second < parked { heard.push(read) }
+    if second >= parked or 10 <= second < reflected {
+      heard.push(Read { ..read, time: read.time + 400ms, side: from.opposite() })
+    }
+  }
+
+  heard
+}
+
+const after_reflections_lines: List<Text> = [
+  `{"event":"crossing","cartload":1,"time":"2027-01-07T08:01:00.000Z","door":"main","direction":"exit","tag":"S1","type":"unknown","missed_return":false}`,
+  `{"event":"cartload","cartload":1,"start":"2027-01-07T08:01:00.000Z","end":"2027-01-07T08:01:00.000Z","door":"main","direction":"exit","items":1,"counts":{"unknown":1}}`,
+  `{"event":"crossing","cartload":2,"time":"2027-01-07T08:01:10.000Z","door":"main","direction":"entry","tag":"S2","type":"unknown","missed_return":false}`,
+  `{"event":"cartload","cartload":2,"start":"2027-01-07T08:01:10.000Z","end":"2027-01-07T08:01:10.000Z","door":"main","direction":"entry","items":1,"counts":{"unknown":1}}`,
+]
+
+test "a reflection of a sheet that's read once a second doesn't lose its crossing" with scenarios {
+  reads = reflected_reads("S1", :inside, parked: 60, reflected: 15)
+    + reflected_reads("S2", :outside, parked: 70, reflected: 30)
+  with_tool(() => expect_lines("", log_in_order(reads), after_reflections_lines))
+}
+
 fn stray_read(tag: Name, side: Side, after: Duration) -> Read {
   Read { time: start() + after, door: "main", side, tag, strength: -62 }
 }
