@@ -362,6 +362,49 @@ test "nor if one antenna reads it so seldom that it's parked as if that one were
   expect crossings_of(kept + stand.reads(end_of(kept), often, 0, 0s)) == []
 }
 
+type Apart = Int where 100 <= it <= 1000   // In ms.
+type Sparse = Int where 100 <= it <= 4000  // In ms.
+type Reads = Int where 1 <= it <= 150
+type Seconds = Int where 0 <= it <= 60
+
+// An antenna that doesn't usually hear the tag makes so many reads of it, and is then silent for as
+// long as README.md says that it takes to pass, and for `seconds_after` more.
+data Reflection { level: Usual, reads: Reads, ms_apart: Sparse, seconds_after: Seconds }
+type Reflections = List<Reflection> where it.size <= 12
+
+fn regular_reads(
+  side: Side,
+  level: Usual,
+  from: Moment,
+  to: Moment,
+  apart: Duration,
+) -> List<Read> {
+  List.filled_by((to - from).ms().ceil_div(apart.ms()), index => {
+    Read { time: from + apart * index, door: "main", side, tag: "0", strength: Decibels(level) }
+  })
+}
+
+test "reflections that have passed leave no trace, however many reads they brought" (
+  home: Side,
+  ms_apart: Apart,
+  reflections: Reflections,
+  leaves_at: Near,
+) {
+  away = home.opposite()
+  var reflected = List<Read>(), time = start() + 6s
+  for reflection in reflections {
+    apart = 1ms * reflection.ms_apart
+    end = time + max(apart * reflection.reads, 5s)
+    reflected.append(regular_reads(away, reflection.level, time, end, apart))
+    time = end + max(apart * 5, 5s) + 1s * reflection.seconds_after
+  }
+
+  calm = regular_reads(home, -50, start(), time, 1ms * ms_apart)
+    + regular_reads(away, leaves_at, time, time + 10s, 1ms * ms_apart)
+  expect crossings_of(calm).size == 1
+  expect crossings_of(calm + reflected) == crossings_of(calm)
+}
+
 test "no gaps between reads lose the exit that follows them, or change its time" (
   later: List<(Side, Pause)>,
   first: Side,
