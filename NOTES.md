@@ -43,7 +43,7 @@ README.md says when linen counts as parked, and gives the limits of rules 8, 9, 
 - The reads that a disturbance brings to parked linen don't count toward the two that each side needs,
   unless the item leaves while it lasts.
 - Where rules 9 and 11 clash, rule 9 holds: an antenna that was silent when an item was parked isn't
-  taken to go on hearing it until its reads have come back eight times at one strength.
+  taken to go on hearing it until there have been eight gaps at one strength, nor once it has stopped.
 - A parked item that only one antenna hears may go unheard for less than `--silence`. If the other antenna
   alone then hears it, that's a crossing, and not two disturbances.
 - Linen whose strengths haven't changed in a visit is on the side that usually hears it clearly better,

@@ -209,7 +209,15 @@ an antenna doesn't read the tag and the other does, after which the first reads 
 outside, inside, outside is enough. Before that, at the start of a visit or just after a move, a long
 gap looks just like a crossing, and may be reported as one. Being parked where both antennas hear it
 counts as one gap. If it was parked with one antenna silent, that one's reads are taken for
-reflections until they've come back eight times at one strength.
+reflections until there have been eight gaps at one strength.
+
+**A reflection has passed** once the antenna that heard it has been silent for five times its average gap,
+but at least 5 seconds and at most 30. Its reads then leave no trace, however many there were. That goes
+for any antenna that was silent when the item was parked, or that only joined in after the other had made
+five reads over four seconds. Until then, its reads can't be told from those of seldom-read linen. So an
+item that leaves sooner can be missed, and an antenna that really does read an item seldom has to be
+learned again after so long a gap. If the other antenna has gaps of a second or more, a reflection can
+still lose a later crossing, mostly when the reads are noisy.
 
 A real move that only shows in a read or two, close to the usual strengths, is taken for a gap. A
 seldom-read item that creeps through, or parks just beyond the door, may be dated late or missed. It may

@@ -68,5 +68,11 @@ pub fn Baseline.hear(edit self, side: Side, level: Decibels, ends_gap: Bool, mar
   @trends[Int(side.opposite())].is_followed = true
 }
 
+// For reads that turn out to have been a reflection. The gaps in and around them go too.
+pub fn Baseline.forget(edit self, side: Side) {
+  @trends[Int(side)] = Trend {}
+  @gaps = 0
+}
+
 // For an item that's parked where both antennas hear it, which shows as much as one gap does.
 pub fn Baseline.note_parked(edit self) { @gaps = max(@gaps, 1) }

@@ -351,6 +351,22 @@ test "nor if it's seldom read from the moment that it stops, short of the other 
   expect crossings.all(crossing => crossing.time <= end_of(wheeled) + 2s)
 }
 
+// Returns the reads up to half a second before this side counts as having stopped (README.md).
+fn until_stopped(reads: [Read], side: Side) -> List<Read> {
+  var times = List<Moment>()
+  for at, read in reads {
+    if times.size >= 2 {
+      last = times[times.size - 1]
+      silence = min(max((last - times[0]) * 5 / (times.size - 1), 5s), 30s)
+      if read.time - last >= silence - 500ms { return copy reads[..at] }
+    }
+
+    if read.side == side { times.push(read.time) }
+  }
+
+  copy reads
+}
+
 test "nor if one antenna reads it so seldom that it's parked as if that one were silent" (
   stand: Stand,
   often: Side,
@@ -359,7 +375,8 @@ test "nor if one antenna reads it so seldom that it's parked as if that one were
   lead_in = stand.reads(start(), often, 80 * apart, step / 2)[..80 * apart]
   kept =
     lead_in.filter(read => read.side == often or (read.time - start()).ms() % (1000 * apart) == 0)
-  expect crossings_of(kept + stand.reads(end_of(kept), often, 0, 0s)) == []
+  reads = kept + stand.reads(end_of(kept), often, 0, 0s)
+  expect crossings_of(until_stopped(reads, often.opposite())) == []
 }
 
 type Apart = Int where 100 <= it <= 1000   // In ms.
@@ -399,7 +416,7 @@ test "reflections that have passed leave no trace, however many reads they broug
     time = end + max(apart * 5, 5s) + 1s * reflection.seconds_after
   }
 
-  calm = regular_reads(home, -50, start(), time, 1ms * ms_apart)
+  calm = regular_reads(home, -50, start(), time - step, 1ms * ms_apart)
     + regular_reads(away, leaves_at, time, time + 10s, 1ms * ms_apart)
   expect crossings_of(calm).size == 1
   expect crossings_of(calm + reflected) == crossings_of(calm)

@@ -84,9 +84,30 @@ type Spot {
   inside_reads: Size,  // By the time that it came to rest.
   outside_reads: Size,
   baseline: Baseline,
+  latecomer: Side?,
   shifts: Shifts,
   steps_changed: Size = 0,  // Since `latest` was last heard.
   motion: Decibels = 0,     // The evidence that both sides have left `latest`, and `shifts` too.
+}
+
+fn Spot.new(usual: Reading, signals: Signals) -> Spot {
+  // The item may be parked before a reflection is known to have passed.
+  var baseline = copy signals.baseline, latecomer = signals.latecomer
+  if latecomer is some(side) and usual.on(side) is none {
+    baseline.forget(side)
+    latecomer = none
+  }
+
+  (inside_reads, outside_reads) = (signals.inside.read_count, signals.outside.read_count)
+  Spot {
+    usual,
+    latest: usual,
+    inside_reads,
+    outside_reads,
+    baseline,
+    latecomer,
+    shifts: Shifts.new(usual),
+  }
 }
 
 // A disturbance may stay, as when a steel cart is left by the door, and another may come on top of
@@ -210,11 +231,7 @@ pub fn Parking.end_step(edit self, signals: Signals, is_settling: Bool, margin: 
 
   heard = Reading { inside: signals.inside.level(), outside: signals.outside.level() }
   steady = @steady_reading(heard, is_settling, margin)
-  if @spot is none and steady is some(usual) {
-    (inside_reads, outside_reads) = (signals.inside.read_count, signals.outside.read_count)
-    (baseline, shifts) = (signals.baseline, Shifts.new(usual))
-    @spot = Spot { usual, latest: usual, inside_reads, outside_reads, baseline, shifts }
-  }
+  if @spot is none and steady is some(usual) { @spot = Spot.new(usual, signals) }
 
   edit spot = @spot else return :calm
   thresholds = Thresholds.new(signals.noise.reach(), margin)
@@ -285,5 +302,6 @@ pub fn Parking.usual_signals(self) -> Signals? {
     inside: Signal.held_at(spot.usual.inside, spot.inside_reads),
     outside: Signal.held_at(spot.usual.outside, spot.outside_reads),
     baseline: spot.baseline,
+    latecomer: spot.latecomer,
   }
 }

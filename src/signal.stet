@@ -3,6 +3,7 @@
 import ./baseline { Baseline }
 import ./noise { Noise }
 import ./reads { Decibels, Margin, Side, Strength }
+import ./streak { Streak }
 
 // Time moves in steps, and each tag is looked at once after each step.
 pub const step = 250ms
@@ -79,8 +80,13 @@ pub data Signals {
   inside: Signal = Signal.new(),
   outside: Signal = Signal.new(),
   baseline: Baseline = Baseline.new(),
-  with_disturbances: Baseline = Baseline.new(),  // The same, with nothing forgotten.
+  with_disturbances: Baseline = Baseline.new(),  // The same, with only reflections forgotten.
   noise: Noise = Noise.new(),
+  streaks: [Streak; 2] = [Streak.new(); 2],  // By side.
+  alone: Streak = Streak.new(),              // Of the reads since both streaks were last going.
+  // An antenna that only began to read the tag long after the other, and hasn't stopped. It may be
+  // reading it seldom, or hearing a reflection.
+  latecomer: Side? = none,
 }
 
 pub fn Signals.on(self, side: Side) -> edit Signal {
@@ -91,7 +97,7 @@ pub fn Signals.on(self, side: Side) -> edit Signal {
 }
 
 pub spec fn Signals.is_unmoved(self) -> Bool {
-  @baseline.is_unmoved() and @with_disturbances.is_unmoved()
+  @baseline.is_unmoved() and @with_disturbances.is_unmoved() and @latecomer is none
 }
 
 // Whether each side has heard the tag at about its usual strength in this step, or not at all.
@@ -107,6 +113,7 @@ pub fn Signals.update_baselines(edit self, margin: Margin) {
   claim @inside == old @inside and @outside == old @outside
   claim if (old self).is_unmoved() and (old self).are_as_usual(margin) { @is_unmoved() }
 
+  @follow_streaks()
   for side in Side.all {
     level = @on(side).current_step().level() else continue
     ends_gap = @on(side).earlier_steps_heard() == 0
@@ -116,13 +123,44 @@ pub fn Signals.update_baselines(edit self, margin: Margin) {
   }
 }
 
+// Once a latecomer stops, its reads were a reflection, however many there were.
+fn Signals.follow_streaks(edit self) {
+  for side in Side.all {
+    is_heard = @on(side).current_step().count > 0
+    is_new = is_heard and not @streaks[Int(side)].is_going()
+    if is_new and @alone.is_long() and not @baseline.is_known() { @latecomer = side }
+    @streaks[Int(side)].end_step(is_heard)
+  }
+
+  if @is_read_on_both_sides() {
+    @alone = Streak.new()
+  } else {
+    @alone.end_step(is_heard: Side.all.any(side => @on(side).current_step().count > 0))
+  }
+
+  late = @latecomer else return
+  if not @streaks[Int(late)].is_going() {
+    @latecomer = none
+    @baseline.forget(late)
+    @with_disturbances.forget(late)
+  } else if @streaks[Int(late.opposite())].has_paused() {
+    @latecomer = none  // The tag has moved, or both antennas read it seldom.
+  }
+}
+
+fn Signals.is_read_on_both_sides(self) -> Bool { @streaks.all(streak => streak.is_going()) }
+
 // Forgets what a disturbance has added to a parked item's signals.
 pub fn Signals.forget_disturbance(edit self, usual: Signals) {
   for side in Side.all { @on(side).discount_after(usual.on(side).read_count) }
+  if @latecomer is some(side) and usual.on(side).level() is not none {
+    @latecomer = usual.latecomer
+  }
+
   @baseline = usual.baseline
   if usual.inside.level() is not none and usual.outside.level() is not none {
     @baseline.note_parked()
-  } else if @with_disturbances.is_persistent() {
+  } else if @with_disturbances.is_persistent() and @is_read_on_both_sides() {
     // The side that was taken to be silent is only reading the tag seldom.
     @baseline = @with_disturbances
   }

@@ -105,7 +105,8 @@ pub spec fn Track.is_ready(self, now: Moment, tuning: Tuning) -> Bool {
 
 // Whether the usual strengths are known, and haven't changed in this visit.
 spec fn Track.is_unmoved(self) -> Bool {
-  @signals.is_unmoved() and (@parking.usual_signals()?.baseline.is_unmoved() else true)
+  usual = @parking.usual_signals() else return @signals.is_unmoved()
+  @signals.is_unmoved() and usual.baseline.is_unmoved() and usual.latecomer is none
 }
 
 // An attempt began a whole number of steps ago, and its time wasn't up at the last one.
