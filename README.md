@@ -288,17 +288,20 @@ Proved of the register and the stock:
   tag is listed once, with its exit and `maybe_back`, and no other is. The overdue counts match that list,
   and the printed lines have those tags and counts.
 
-The next three are proved within one visit to a door. A tag that the door doesn't hear for `--silence`
+The next four are proved within one visit to a door. A tag that the door doesn't hear for `--silence`
 starts a new visit, and nothing that was known of its signals carries over.
 
 - **Parked linen** stays parked, whatever one antenna hears, as long as the other has kept within a
   quarter of the margin (1.5 dB) of its usual level. If it's at rest, it gives no crossing. If a crossing
   is still settling, that comes as it would have. Once both signals are back that close, the item is on
-  the side where it would have been. Its *next* crossing isn't covered, and can be lost (REVIEWS.md).
+  the side where it would have been. Its *next* crossing isn't covered.
+- **Overlapping disturbances.** Once a second one has been recognized, linen that's at rest stays parked and
+  gives no crossing, whatever one antenna hears, as long as the other keeps within an eighth of the margin of
+  the disturbed level that it has had for five seconds. Recognizing that second one is only tested.
 - **Seldom-read linen** gives no crossing, whatever the gaps, once its usual strengths are known and while
   each quarter-second's reads stay within half the margin of them. They mustn't have changed since the
   visit began. So linen that was wheeled to its place isn't covered, nor is linen that counted as parked
-  before they were known.
+  before they were known, or that one antenna began to read late.
 - **A visit with no crossing is unsure** exactly when its spells meet the rule, and each spell is the one
   that the antenna's reads define. Each unsure visit is reported once, with or without `--explain`.
 
@@ -307,7 +310,7 @@ happen unless there's a bug are also checked as it runs, such as the clock passi
 
 The steps around the proved ones are only tested:
 
-- **Input:** opening every log that's named, splitting and parsing its lines, reading `--items` and
+- **Input:** using every file that's named or refusing the run, splitting and parsing its lines, reading `--items` and
   `--found`, looking up a tag's type, and passing on each option. `--offset` is tried against generated
   logs that were corrected.
 - **Registers:** copying a crossing's time, door and direction into one, and using the right one for the
@@ -320,6 +323,8 @@ The steps around the proved ones are only tested:
   visits are tried against a slow model of the rule.
 - **Parked linen:** when an item becomes parked or leaves, and its next crossing after a disturbance. Those
   are tried on generated places, options and disturbances, with signals that waver by an eighth of the margin.
+  So are sudden changes that overlap and are five seconds apart. Passed reflections are tried at generated
+  rates of reads, and carts in stages at a few sizes of stage.
 - **Seldom-read linen:** the two kinds that the proof leaves out, and the real exit after the gaps. Those
   are tried on generated strengths and gaps.
 - **Output:** how soon a cartload is printed, the printed times, the order of the overdue lines, the text

@@ -13,6 +13,18 @@ spec fn Track.is_steady_on(self, side: Side, tuning: Tuning) -> Bool {
   @is_held_by(side, tuning) and @parking.is_usual(@signals, side, tuning.margin)
 }
 
+// Whether overlapping disturbances have left this side at this level, and it has kept to within an
+// eighth of the margin of that for five seconds.
+pub spec fn Track.is_held_at(self, side: Side, level: Decibels?, tuning: Tuning) -> Bool {
+  @parking.is_held_at(side, level, tuning.margin)
+}
+
+// Whether it still does, with the reads of the current step.
+spec fn Track.is_steady_at(self, side: Side, level: Decibels?, tuning: Tuning) -> Bool {
+  @is_held_at(side, level, tuning)
+    and parking.is_very_close(@signals.on(side).level(), level, tuning.margin)
+}
+
 // Whether the item is parked, and nothing is left to settle of the move that brought it there.
 spec fn Track.is_at_rest(self, tuning: Tuning) -> Bool {
   @parking.usual_signals() is some(usual) and @undisturbed.is_at_rest(usual, tuning)

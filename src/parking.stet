@@ -226,6 +226,16 @@ pub fn Parking.end_step(edit self, signals: Signals, is_settling: Bool, margin: 
     }
   }
 
+  // So it does while one side keeps to the level at which overlapping disturbances have left it.
+  claim every side: Side {
+    every level: Decibels? {
+      if (old self).is_held_at(side, level, margin)
+          and is_very_close(signals.on(side).level(), level, margin) {
+        @is_held_at(side, level, margin) and @usual_signals() == (old self).usual_signals()
+      }
+    }
+  }
+
   // Once both sides are back, the disturbance is over.
   claim if (old self).is_back(signals, margin) { result is :calm and @is_as_it_was() }
 

@@ -87,6 +87,18 @@ fn Shifts.explained(self) -> Reading? {
 
 // Returns whether a change has just turned out to be a disturbance.
 fn Shifts.end_step(edit self, heard: Reading, usual: Reading, thresholds: Thresholds) -> Bool {
+  claim every side: Side {
+    every level: Decibels? {
+      every margin: Margin {
+        if (old self).is_held_at(side, level, margin)
+            and is_very_close(heard.on(side), level, margin)
+            and thresholds.stir >= quarter(margin) {
+          @is_held_at(side, level, margin)
+        }
+      }
+    }
+  }
+
   // Silence on both sides is a break in the reads, unless one of them was blocked first.
   if heard.count_heard() == 0 and @ago(kept_steps - 1).count_heard() >= usual.count_heard() {
     return false
@@ -127,4 +139,30 @@ fn Shifts.new_change(self, heard: Reading, usual: Reading, thresholds: Threshold
   })
 
   if is_sudden { Change { before: try @held(usual, thresholds.shift) } } else { none }
+}
+
+// Whether two levels are less than an eighth of the margin apart, or are both silence.
+pub spec fn is_very_close(first: Decibels?, second: Decibels?, margin: Margin) -> Bool {
+  is_close(first, second, half(margin))
+}
+
+// Whether overlapping disturbances have settled, and this side has kept to this level since then
+// and for five seconds.
+spec fn Shifts.is_held_at(self, side: Side, level: Decibels?, margin: Margin) -> Bool {
+  settled = @settled else return false
+  is_very_close(settled.on(side), level, margin)
+    and every reading in @readings { is_very_close(reading.on(side), level, margin) }
+    and match @change {
+      some(change) => is_very_close(change.before.on(side), level, margin)
+        and change.courses[Int(side)] is :steady(_)
+      none => true
+    }
+}
+
+// The same of a parked item with no sign of moving, and of a level that isn't its usual one.
+pub spec fn Parking.is_held_at(self, side: Side, level: Decibels?, margin: Margin) -> Bool {
+  spot = @spot else return false
+  spot.motion == 0
+    and gap(level, spot.usual.on(side), margin) >= half(margin)
+    and spot.shifts.is_held_at(side, level, margin)
 }

@@ -177,6 +177,15 @@ pub fn Track.end_step(edit self, now: Moment, tuning: Tuning) -> Passage? {
     }
   }
 
+  // Linen that's at rest gives no crossing even if the signal that holds is itself disturbed.
+  claim every side: Side {
+    every level: Decibels? {
+      if (old self).is_steady_at(side, level, tuning) and (old self).is_at_rest(tuning) {
+        result is none and @is_held_at(side, level, tuning) and @is_at_rest(tuning)
+      }
+    }
+  }
+
   // Once both signals are back, the item is where it would have been, and no nearer to leaving.
   claim if (old @parking).is_back(old @signals, tuning.margin) and now > @first_heard {
     @place == @undisturbed and @parking.is_as_it_was()
@@ -223,6 +232,14 @@ fn Track.advance(edit self, now: Moment, tuning: Tuning) -> Passage? {
   claim every side: Side {
     if (old self).is_steady_on(side, tuning) and (old self).is_at_rest(tuning) {
       result is none and @is_at_rest(tuning)
+    }
+  }
+
+  claim every side: Side {
+    every level: Decibels? {
+      if (old self).is_steady_at(side, level, tuning) and (old self).is_at_rest(tuning) {
+        result is none and @is_held_at(side, level, tuning) and @is_at_rest(tuning)
+      }
     }
   }
 

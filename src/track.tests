@@ -324,6 +324,34 @@ test "five seconds at a spot meet the conditions of the claims about parked line
   }
 }
 
+test "so does each further change in disturbances that overlap, five seconds after the last" {
+  tuning = Tuning {}
+  levels: List<(Strength?, Strength?)> = [
+    (-50, -62),
+    (-50, -80),
+    (-70, -80),
+    (-70, -45),
+    (none, -45),
+    (none, -53),
+  ]
+  var now = Moment.epoch()
+  var track = Track.new(now, tuning.margin)
+  for at, (inside, outside) in levels {
+    for _ in 0..20 {
+      if inside is some(strength) { track.hear(now, :inside, Sample { time: now, strength }) }
+      if outside is some(strength) { track.hear(now, :outside, Sample { time: now, strength }) }
+      if at >= 3 {
+        (side, level) = if at == 4 { (Side.outside, outside) } else { (Side.inside, inside) }
+        claim track.is_steady_at(side, level, tuning) and track.is_at_rest(tuning)
+      }
+
+      passage = track.end_step(now, tuning)
+      expect passage is none
+      now += signal.step
+    }
+  }
+}
+
 // Nor would the claim about gaps.
 test "two turns of each antenna meet the conditions of the claim about gaps" (
   inside: Level,
