@@ -360,7 +360,9 @@ At that rate, a one-off survey missed nearly half of the items on a cart that wa
 
 Real noise can take the steady side further than the proof allows. That's only tested, on noisy carts
 parked a meter from the threshold. In a one-off survey at 4 reads a second, up to 1 disturbed item in
-200 was wrong there, and about 1 in 17 in the doorway itself.
+200 was wrong there, and about 1 in 17 in the doorway itself. With two disturbances that overlap, the tests
+allow 13 of 270 items to be wrong at 2 reads a second, 2 at 4 and none at 12. A steel cart and then a person,
+with the same noise, made about 1 in 8 cross at 2 reads a second, and 1 in 400 at 4, in a one-off survey.
 
 It handles over a million reads a second. A log of 42 million took 14 MB, since memory grows with
 the number of tags and not with the number of reads. With a million tags, the register took 52 MB, and

@@ -166,6 +166,31 @@ test "at a simulated doorway, a person or a reflection changes nothing for a par
   expect crossings.map(crossing => crossing.direction) == List.filled(exits, Direction.exit)
 }
 
+// The limits are the counts that were found, with nothing to spare.
+test "at a simulated doorway, disturbances that overlap seldom change anything for a parked cart" {
+  set_time_limit(120s)
+  (reads_per_second, limit) = each((2.0, 13), (4.0, 2), (12.0, 0))
+  route = Route(-1).wait(100).to(6, speed: 1)
+  var wrong = 0
+  for seed in 1..=3 {
+    calm = cart_reads(route, 30, Conditions { reads_per_second }, seed)
+    expected = crossings_of(calm)
+    changes: List<(Decibels, Decibels)> = [(-10, -20), (9, -20), (14, 8)]
+    for (outside, inside) in changes {
+      found =
+        crossings_of(disturb(disturb(calm, :outside, outside, 20s, 60s), :inside, inside, 40s, 80s))
+      for tag in 0..30 {
+        if found.filter(each => each.tag == "{tag}")
+            != expected.filter(each => each.tag == "{tag}") {
+          wrong += 1
+        }
+      }
+    }
+  }
+
+  expect wrong <= limit
+}
+
 test "at a simulated doorway, a cart exits once, even if it's blocked as it stops or sets off" {
   // The cart is parked a meter from the threshold, from about 6 seconds until about 66.
   (meters, side, from, to) = each((-1.0, Side.inside, 6s, 20s), (1.0, Side.outside, 12s, 68s))

@@ -32,3 +32,11 @@ pub fn Noise.hear(edit self, side: Side, level: Decibels, margin: Margin) {
 
 // How far it may take a window's level. That's about four standard deviations.
 pub fn Noise.reach(self) -> Decibels { @turn_back * 6 }
+
+test "a move or a disturbance isn't noise, but wavering is" {
+  (levels, reach): (List<Decibels>, Decibels) =
+    each(([-60, -57, -54, -50], 0), ([-50, -70, -70, -50], 0), ([-50, -48, -50, -48], 6))
+  var noise = Noise.new()
+  for level in levels { noise.hear(:inside, level, margin: 6) }
+  expect (noise.reach() - reach).abs() < 0.1
+}
