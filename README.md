@@ -216,8 +216,9 @@ but at least 5 seconds and at most 30. Its reads then leave no trace, however ma
 for any antenna that was silent when the item was parked, or that only joined in after the other had made
 five reads over four seconds. Until then, its reads can't be told from those of seldom-read linen. So an
 item that leaves sooner can be missed, and an antenna that really does read an item seldom has to be
-learned again after so long a gap. If the other antenna has gaps of a second or more, a reflection can
-still lose a later crossing, mostly when the reads are noisy.
+learned again after so long a gap. Reads that are noisy, or more than a second apart, can keep an item from
+counting as parked until a reflection is there. It's then taken for the item's own signal, as above, and can
+still lose a later crossing.
 
 A real move that only shows in a read or two, close to the usual strengths, is taken for a gap. A
 seldom-read item that creeps through, or parks just beyond the door, may be dated late or missed. It may
@@ -272,7 +273,8 @@ Proved of crossings and cartloads, for any reads and options:
   Any other is only skipped as late if two accepted reads in a row were later by more than `--max-delay`.
 - Each line of a log is blank, is the header, is used, gets a warning or stops the run. The exit code
   isn't 0 after a warning.
-- A run only ends with exit code 0 or 1 once the system has said that all of its output was written.
+- A run that reads its logs only gives exit code 0 or 1 once the system has said that all of its output
+  was written.
 
 Proved of the register and the stock:
 
@@ -328,7 +330,7 @@ The steps around the proved ones are only tested:
 - **Seldom-read linen:** the two kinds that the proof leaves out, and the real exit after the gaps. Those
   are tried on generated strengths and gaps.
 - **Output:** how soon a cartload is printed, the printed times, the order of the overdue lines, the text
-  of an `unsure` line, and `--explain`.
+  of an `unsure` line, `--explain`, and the exit code on a real full disk.
 
 Telling a crossing from parked linen is a judgment about noisy signals, and is only tested, on a
 simulated doorway and never a real one. One stray read is tried at every step of generated trips. With

@@ -5,10 +5,6 @@ const gaps_to_stop = 5
 const fewest_steps = 20
 const most_steps = 120
 
-const long_gaps = 4
-const long_steps = 16
-const pause_steps = 16
-
 // One antenna's reads since it last stopped. Each gap runs from one step with a read to the next.
 data Gaps { count: Size = 0, total_steps: Size = 0, open_steps: Size = 1 }
 
@@ -18,10 +14,15 @@ pub fn Streak.new() -> Streak { Streak {} }
 
 pub fn Streak.is_going(self) -> Bool { @gaps is not none }
 
+const long_gaps = 4
+const long_steps = 16
+
 // Whether it has had five reads, over four seconds or more.
 pub fn Streak.is_long(self) -> Bool {
   @gaps is some(gaps) and gaps.count >= long_gaps and gaps.total_steps >= long_steps
 }
+
+const pause_steps = 16
 
 // Whether the tag has gone unread for four seconds.
 pub fn Streak.has_paused(self) -> Bool {
