@@ -235,8 +235,12 @@ fn sheet_reads(spells: [Spell], per_second: Int = 2) -> List<Read> {
   heard
 }
 
-// Expects the sheet to cross at just these times and in these directions, with none flagged.
 fn expect_crossings(spells: [Spell], crossings: [(Duration, Str)], per_second: Int = 2) {
+  expect_crossings_in(sheet_reads(spells, per_second), crossings)
+}
+
+// Expects the sheet to cross at just these times and in these directions, with none flagged.
+fn expect_crossings_in(reads: [Read], crossings: [(Duration, Str)]) {
   var stdout = ""
   for index, (after, direction) in crossings {
     (load, time) = (index + 1, start() + after)
@@ -252,8 +256,7 @@ fn expect_crossings(spells: [Spell], crossings: [(Duration, Str)], per_second: I
   }
 
   with_tool(() => {
-    log = log_of(sheet_reads(spells, per_second))
-    expect run_command("", input: log) == CommandResult { stdout }
+    expect run_command("", input: log_of(reads)) == CommandResult { stdout }
   })
 }
 
@@ -367,6 +370,67 @@ test "a reflection of a sheet that's read once a second doesn't lose its crossin
   reads = reflected_reads("S1", :inside, parked: 60, reflected: 15)
     + reflected_reads("S2", :outside, parked: 70, reflected: 30)
   with_tool(() => expect_lines("", log_in_order(reads), after_reflections_lines))
+}
+
+// Four reads a second, which are alternately this far below the spell's levels and above them.
+fn wavering_reads(spells: [Spell], by: Decibels = 1) -> List<Read> {
+  sheet_reads(spells, per_second: 4).map(read => {
+    Read { ..read, strength: read.strength + if read.time.ms() % 500 == 0 { -by } else { by } }
+  })
+}
+
+const stood_by: List<Spell> = [(24, -57, -71), (7, -72, -71)]
+const wheeled_through: List<Spell> = [(1, -72, -60), (1, -70, -54), (1, -74, -60), (1, none, -67)]
+const fetched: List<Spell> = stood_by + wheeled_through + [(2, none, -74)]
+
+test "a sheet exits though whoever fetches it stands by the antenna" with scenarios {
+  expect_crossings_in(wavering_reads(fetched), [(31250ms, "exit")])
+}
+
+test "one enters like that too, so its next exit isn't flagged" with scenarios {
+  entry = wavering_reads(fetched)
+    .map(read => Read { ..read, time: read.time + 1m, side: read.side.opposite() })
+  expect_crossings_in(
+    walk_through("main", "S1", :inside, 0s) + entry + walk_through("main", "S1", :inside, 3m),
+    [(2500ms, "exit"), (91250ms, "entry"), (182500ms, "exit")],
+  )
+}
+
+test "a fetched cart is one cartload, whichever of its items waver" with scenarios {
+  towel = wavering_reads(fetched, by: 0).map(read => Read { ..read, tag: "T1" })
+  log = log_of((wavering_reads(fetched, by: 2) + towel).sorted_by(read => read.time))
+  lines = [
+    `{"event":"crossing","cartload":1,"time":"2027-01-07T08:00:31.250Z","door":"main",`
+      + `"direction":"exit","tag":"S1","type":"sheet","missed_return":false}`,
+    `{"event":"crossing","cartload":1,"time":"2027-01-07T08:00:31.250Z","door":"main",`
+      + `"direction":"exit","tag":"T1","type":"towel","missed_return":false}`,
+    `{"event":"cartload","cartload":1,"start":"2027-01-07T08:00:31.250Z",`
+      + `"end":"2027-01-07T08:00:31.250Z","door":"main","direction":"exit","items":2,`
+      + `"counts":{"sheet":1,"towel":1}}`,
+    `{"event":"stock","time":"2027-01-07T08:00:36.750Z","type":"sheet",`
+      + `"in":0,"out":1,"overdue":0,"unseen":0}`,
+    `{"event":"stock","time":"2027-01-07T08:00:36.750Z","type":"towel",`
+      + `"in":0,"out":1,"overdue":0,"unseen":0}`,
+  ]
+
+  with_tool(() => {
+    write_file("items", "tag,type\nS1,sheet\nT1,towel\n")
+    expect run_command("--items items --stock", input: log)
+      == CommandResult { stdout: lines.join("\n") + "\n" }
+  })
+}
+
+test "a wavering sheet doesn't exit if it's fetched back into the room, or is only disturbed"
+    with scenarios {
+  spells: List<Spell> = each(
+    stood_by + [(1, -76, -75), (1, -68, none), (1, -74, none)],
+    [(20, -50, -62), (20, -50, -80), (20, -70, -80), (20, -70, -62), (40, -50, -62)],
+    [(20, -50, -62), (40, -50, -53), (10, -70, -53), (20, -50, -53)],
+    fetched + [(20, -57, -71)],
+    stood_by + wheeled_through + [(8, none, -71)],
+  )
+
+  expect_crossings_in(wavering_reads(spells), [])
 }
 
 fn stray_read(tag: Name, side: Side, after: Duration) -> Read {
