@@ -473,3 +473,102 @@ test "at a simulated doorway, linen that's read at random times seldom crosses b
     expect crossings.all(crossing => crossing.time < start() + 10s)
   }
 }
+
+type Ahead = Int where -78 <= it <= -68
+type Blocked = Int where -76 <= it <= -64
+type Peak = Int where -56 <= it <= -44
+type Lag = Int where -19 <= it <= 19
+type Fall = Int where 6 <= it <= 20
+type Stage = Int where 2 <= it <= 8
+type Wavering = Int where 0 <= it <= 20  // In tenths of a dB.
+type Stood = Int where 20 <= it <= 120
+
+// Someone stands by parked linen, and then wheels it through the door and away. The signal ahead
+// rises in two stages, and fades in three.
+data Fetch {
+  from: Side,
+  behind: Near,
+  ahead: Ahead?,
+  blocked: Blocked,
+  steps_stood: Stood,
+  peak: Peak,
+  stage_steps: Stage,
+  lag: Lag,     // The steps from the rise until the signal behind falls, which may come first.
+  fall: Fall?,  // By this much for a second, or else straight to silence.
+  wavering: Wavering,
+}
+
+const parked_steps = 40
+
+fn Fetch.rise(self) -> Int { parked_steps + @steps_stood + max(-@lag, 0) }
+
+fn Fetch.levels_behind(self) -> List<Int?> {
+  var levels = List<Int?>()
+  levels.grow_by(parked_steps, @behind)
+  levels.grow_to(@rise() + @lag, @blocked)
+  if @fall is some(fall) { levels.grow_by(4, @blocked - fall) }
+  levels
+}
+
+fn Fetch.levels_ahead(self) -> List<Int?> {
+  var levels = List<Int?>()
+  levels.grow_by(@rise(), @ahead)
+  for level in [@peak - 5, @peak, @peak - 6, @peak - 13, -74] {
+    levels.grow_by(@stage_steps, level)
+  }
+
+  levels.grow_to(max(levels.size, @levels_behind().size + 4), -74)
+  levels
+}
+
+fn Fetch.reads(self) -> List<Read> {
+  var reads = List<Read>()
+  for (side, levels) in [(@from, @levels_behind()), (@from.opposite(), @levels_ahead())] {
+    for at, level in levels {
+      error = Decibels.units(@wavering * if at % 2 == 0 { -10 } else { 10 })
+      strength = Decibels(level else continue) + error
+      reads.push(Read { time: start() + step * at, door: "main", side, tag: "0", strength })
+    }
+  }
+
+  reads
+}
+
+test "fetched linen crosses, however it wavers, if its signals change under five seconds apart" (
+  fetch: Fetch,
+) {
+  expect directions_of(crossings_of(fetch.reads()), 0) == [direction_to(fetch.from.opposite())]
+}
+
+// The crossings of 200 items that are parked 1.2 m inside, and leave after 30 seconds.
+fn fetched_cart(to: F64, speed: F64, reads_per_second: F64) -> List<Crossing> {
+  route = Route(-1.2).wait(30).to(to, speed).wait(30)
+  calm = cart_reads(route, 200, Conditions { reads_per_second, noise: 2 }, seed: 1)
+  crossings_of(disturb(calm, :inside, -15, 24s, 32s))
+}
+
+fn count_lost(crossings: [Crossing]) -> Int {
+  List.filled_by(200, tag => directions_of(crossings, tag)).count(found => found != [:exit])
+}
+
+test "at a simulated doorway, a cart loses nothing when whoever fetches it blocks the antenna" {
+  crossings = fetched_cart(to: 9, speed: 1, reads_per_second: each(2.0, 4.0, 8.0))
+  expect count_lost(crossings) == 0
+}
+
+// Some of these changes are under five seconds apart, and are taken for moves. The limits are the
+// counts that were found, with nothing to spare.
+test "nor do more parked items cross, when disturbances come as they would for a fetched cart" {
+  set_time_limit(120s)
+  (reads_per_second, limit) = each((2.0, 185), (4.0, 179), (8.0, 177))
+  var wrong = 0
+  for lag in -6..=6 {
+    calm = cart_reads(Route(-1.2).wait(70), 30, Conditions { reads_per_second, noise: 2 }, lag + 7)
+    blocked = disturb(disturb(calm, :inside, -15, 20s, 55s), :inside, -20, 31s + 1s * lag, 55s)
+    crossings =
+      crossings_of(disturb(disturb(blocked, :outside, 8, 31s, 35s), :outside, 8, 32s, 34s))
+    wrong += Set.of(crossings.map(crossing => crossing.tag)).size
+  }
+
+  expect wrong <= limit
+}
