@@ -36,6 +36,8 @@ pub type Detector {
   tuning: Tuning,
   now: Moment,                               // The end of the current step.
   tracks: Map<(Name, Name), Track> = Map(),  // By door and tag.
+  undecided_from: Moment? = none,            // The earliest of the tracks'.
+  waiting: List<Crossing> = [],              // Confirmed, but an earlier one may still come.
   pub readonly heard: ProofOnly<List<Read>> = proof_only([]),
   pub readonly found: ProofOnly<List<Crossing>> = proof_only([]),
 }
@@ -122,20 +124,21 @@ pub fn Detector.finish(edit self) -> Findings {
   found
 }
 
-// Returns a time before which every crossing has been reported. A crossing is dated half a
+// Returns a time before which every crossing has been reported. One that settles is dated half a
 // window before its wait began, and the wait is rounded up to whole steps.
 pub fn Detector.settled_until(self) -> Moment {
   claim @next_crossing_time() - step <= result <= @next_crossing_time()
 
-  @now - @tuning.settle - step - signal.window / 2
+  sooner(@now - @tuning.settle - step - signal.window / 2, @undecided_from)
 }
+
+fn sooner(time: Moment, other: Moment?) -> Moment { min(time, other else time) }
 
 fn end_of_step(time: Moment) -> Moment {
   Moment.from_ms(time.ms().floor_div(step.ms()) * step.ms()) + step
 }
 
-// Every crossing takes equally long to confirm, so those of one step all have the same time, and
-// those of a later step have a later one.
+// A departure takes longer to confirm than other crossings do, so those after it wait their turn.
 fn Detector.end_step(edit self) -> Findings {
   require @now < end_of_time
   claim @heard == old @heard and @found == old @found + result.crossings
@@ -147,7 +150,7 @@ fn Detector.end_step(edit self) -> Findings {
       == if track.next_passage(old @now, @tuning) is none { 0 } else { 1 }
   }
 
-  var crossings = step_tracks(edit @tracks, @now, @tuning)
+  @waiting.append(step_tracks(edit @tracks, @now, @tuning))
   var visits = List<Visit>()
   for (door, tag), track in @tracks {
     if track.is_over(@now, @tuning) { visits.push(Visit.of(door, tag, track, @tuning)) }
@@ -155,9 +158,27 @@ fn Detector.end_step(edit self) -> Findings {
 
   @tracks.retain((_, track) => not track.is_over(@now, @tuning))
   @now += step
-  crossings.sort_by(crossing => (crossing.door[..], crossing.tag[..]))
+  @undecided_from = first_undecided(@tracks)
+  crossings = take_before(edit @waiting, @undecided_from else @now)
   @found = proof_only(@found + crossings)
   Findings { crossings, visits }
+}
+
+fn first_undecided(tracks: Map<(Name, Name), Track>) -> Moment? {
+  var first: Moment? = none
+  for _, track in tracks {
+    if track.undecided_from() is some(time) { first = sooner(time, first) }
+  }
+
+  first
+}
+
+// Removes the crossings from before this time, and returns them in order.
+fn take_before(edit waiting: List<Crossing>, time: Moment) -> List<Crossing> {
+  var due = waiting.filter(crossing => crossing.time < time)
+  waiting.retain(crossing => crossing.time >= time)
+  due.sort_by(crossing => (crossing.time, crossing.door[..], crossing.tag[..]))
+  due
 }
 
 // Takes each track through the step that ends `now`, and returns the crossings that they confirm.

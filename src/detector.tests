@@ -474,12 +474,12 @@ test "at a simulated doorway, linen that's read at random times seldom crosses b
   }
 }
 
-type Ahead = Int where -78 <= it <= -68
+type Ahead = Int where -78 <= it <= -69
 type Blocked = Int where -76 <= it <= -64
 type Peak = Int where -56 <= it <= -44
 type Lag = Int where -19 <= it <= 19
 type Fall = Int where 6 <= it <= 20
-type Stage = Int where 2 <= it <= 8
+type Stage = Int where 3 <= it <= 8
 type Wavering = Int where 0 <= it <= 20  // In tenths of a dB.
 type Stood = Int where 20 <= it <= 120
 
@@ -497,6 +497,8 @@ data Fetch {
   fall: Fall?,  // By this much for a second, or else straight to silence.
   wavering: Wavering,
 }
+  where blocked <= -66 or lag <= stage_steps * 3,  // Or it leads again, so the item turned back.
+    lag > 0 or stage_steps >= 4  // Or all that shows is a sudden rise, like a reflection's.
 
 const parked_steps = 40
 
@@ -571,4 +573,13 @@ test "nor do more parked items cross, when disturbances come as they would for a
   }
 
   expect wrong <= limit
+}
+
+test "a crossing that settles while a fetched item is still going away comes after it" (
+  fetch: Fetch,
+) {
+  reads = fetch.reads()
+  crossings = crossings_of(reads + walk_through("dock", "1", :inside, step * fetch.rise() + 1s))
+  expect crossings.size == 2 and crossings[0].time <= crossings[1].time
+  expect crossings.filter(crossing => crossing.tag == "0") == crossings_of(reads)
 }

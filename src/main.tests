@@ -433,6 +433,23 @@ test "a wavering sheet doesn't exit if it's fetched back into the room, or is on
   expect_crossings_in(wavering_reads(spells), [])
 }
 
+test "nor if its reads stop, but don't show that it was wheeled through and away" with scenarios {
+  ending: List<Spell> = each(
+    // Inside holds steady for five seconds.
+    [(1, -72, -60), (1, -72, -54), (1, -72, -60), (2, -72, -67), (2, none, -74)],
+    // Outside drops all at once, as at the end of a reflection.
+    [(1, -72, -60), (2, -72, -54), (3, none, -72)],
+    // Outside doesn't outlast inside.
+    [(1, -72, -60), (1, -72, -54), (1, -72, -62), (1, -72, -70)],
+    // Outside hasn't faded.
+    [(3, -72, -60), (3, none, -60)],
+    // Inside is already silent, and outside rises all at once.
+    [(4, none, -71), (1, none, -54), (1, none, -62), (1, none, -70)],
+  )
+
+  expect_crossings_in(wavering_reads(stood_by + ending), [])
+}
+
 fn stray_read(tag: Name, side: Side, after: Duration) -> Read {
   Read { time: start() + after, door: "main", side, tag, strength: -62 }
 }

@@ -141,6 +141,23 @@ fn Shifts.new_change(self, heard: Reading, usual: Reading, thresholds: Threshold
   if is_sudden { Change { before: try @held(usual, thresholds.shift) } } else { none }
 }
 
+// Returns the better of a side's usual level and the one that it had five seconds ago.
+pub fn Parking.level_before(self, side: Side) -> Decibels? {
+  spot = try @spot
+  better(spot.usual.on(side), spot.shifts.ago(kept_steps - 1).on(side))
+}
+
+// Returns the best level of the last five seconds, on a side that usually hears the item.
+pub fn Parking.best_lately(self, side: Side) -> Decibels? {
+  spot = try @spot
+  if spot.usual.on(side) is none { return none }
+  spot.shifts.readings.filter_map(reading => reading.on(side)).max()
+}
+
+fn better(first: Decibels?, second: Decibels?) -> Decibels? {
+  if first is some(one) and second is some(other) { max(one, other) } else { first else second }
+}
+
 // Whether two levels are less than an eighth of the margin apart, or are both silence.
 pub spec fn is_very_close(first: Decibels?, second: Decibels?, margin: Margin) -> Bool {
   is_close(first, second, half(margin))

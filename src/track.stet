@@ -6,8 +6,11 @@
 // While an item is parked, it's judged by its usual signals and not by those that are heard, so a
 // disturbance can neither make it cross nor leave a trace. One that's seldom read may never count
 // as parked, so its gaps are judged by its baseline.
+//
+// A move can pass for two disturbances. That crossing is only found once the item has gone.
 part disturbance
 
+import ./departure { Departure }
 import ./parking { Parking }
 import ./reads { Decibels, Margin, Side, Strength }
 import ./signal { Average, Signals, end_of_time }
@@ -22,8 +25,8 @@ pub data Tuning {
   silence: Wait = 10s,     // An item that isn't heard for this long has left the door.
 }
 
-// How long after its time a crossing is confirmed. It's dated half a window before its wait began,
-// and the wait is rounded up to whole steps.
+// How long after its time a crossing is confirmed, unless it's a departure's. It's dated half a
+// window before its wait began, and the wait is rounded up to whole steps.
 pub spec fn Tuning.delay(self) -> Duration { @settle.round_up(signal.step) + signal.window / 2 }
 
 // One stray read on a side isn't evidence that the item was there.
@@ -84,6 +87,7 @@ pub type Track {
   parking: Parking = Parking.new(),
   place: Place = :unknown,
   undisturbed: Place = :unknown,  // What `place` would be with no disturbance since it was parked.
+  departure: Departure? = none,
   pub readonly crossed_to: Side? = none,  // Where the latest crossing took it.
   // By side. `signals` doesn't count the reads of a disturbance that's over, but these do.
   samples: [Samples; 2],
@@ -200,7 +204,7 @@ pub fn Track.end_step(edit self, now: Moment, tuning: Tuning) -> Passage? {
   @signals.update_baselines(tuning.margin)
 
   // The first step may have been too short for both antennas to have had a turn.
-  found = if now > @first_heard { @advance(now, tuning) } else { none }
+  found = if now > @first_heard { @decide(now, tuning) } else { none }
   @signals.inside.start_step()
   @signals.outside.start_step()
 
@@ -220,6 +224,38 @@ pub fn Track.next_passage(self, now: Moment, tuning: Tuning) -> Passage? {
 
 spec fn is_dated(found: Passage?, now: Moment, tuning: Tuning) -> Bool {
   if found is some(passage) { passage.time == now - tuning.delay() } else { true }
+}
+
+// Returns the earliest time that a departure could be given, if one is being followed.
+pub fn Track.undecided_from(self) -> Moment? { @departure?.earliest() }
+
+// Takes one step, and returns the crossing that has settled, or that the item made as it went away.
+fn Track.decide(edit self, now: Moment, tuning: Tuning) -> Passage? {
+  @follow_departure(now, tuning)
+  settled = @advance(now, tuning)
+  if @departure is none or (settled is none and not @is_over(now, tuning)) { return settled }
+
+  departed = @departed(tuning)
+  @departure = none
+  settled else departed
+}
+
+fn Track.follow_departure(edit self, now: Moment, tuning: Tuning) {
+  if @departure is none and @undisturbed is :staying(stay) {
+    @departure = Departure.begin(@parking, stay.side, @signals, now, tuning)
+  }
+
+  edit leaving = @departure else return
+  if not leaving.follow(@signals, leader(@signals, tuning)?.0, now, tuning.margin) {
+    @departure = none
+  }
+}
+
+// As with any crossing, neither a stray read nor a gap can make one.
+fn Track.departed(self, tuning: Tuning) -> Passage? {
+  leaving = try @departure
+  if not is_heard_enough(@signals) or @signals.baseline.is_unmoved() { return none }
+  leaving.passage(@signals, tuning)
 }
 
 fn Track.advance(edit self, now: Moment, tuning: Tuning) -> Passage? {
@@ -276,7 +312,13 @@ fn Track.advance(edit self, now: Moment, tuning: Tuning) -> Passage? {
     @place.advance_without_crossing(@signals, now, tuning)
   }
 
-  if status is :calm { @signals.forget_disturbance(usual) }
+  if status is :calm {
+    @signals.forget_disturbance(usual)
+
+    // An item's last faint reads can be steady enough for it to count as parked again.
+    if @departed(tuning) is none { @departure = none }
+  }
+
   passage
 }
 

@@ -1,0 +1,160 @@
+// Tells when parked linen has been wheeled through the door and away, though its changes passed for
+// disturbances.
+//
+// Whoever fetches a cart blocks the antenna behind it, so that signal may hardly change until the
+// cart is through. In the time that a crossing takes to settle, a reflection and a second person
+// can look just the same. But parked linen goes on being heard, so this waits until the tag has
+// gone.
+import ./parking { Parking }
+import ./reads { Decibels, Margin, Side }
+import ./signal { Signal, Signals }
+import ./track { Passage, Tuning }
+
+// Changes in the two signals that are this far apart are two disturbances.
+const apart = 5s
+
+// A tag that's still heard this long after the rise hasn't been wheeled away. Later crossings have
+// to wait for the answer, so this also limits how late they're printed.
+const longest = 15s
+
+// Nor has one whose signal ahead is back where it was for this many steps.
+const back_steps = 20
+
+// When reads stop short, either antenna may have had the last turn. So the one ahead has to go on
+// for this much longer.
+const last_turn = 500ms
+
+// The course of the signal ahead, since it rose.
+type Hump {
+  before: Decibels,
+  peak: Decibels,
+  latest: Decibels,            // As of its last read.
+  reads: List<Decibels> = [],  // How far each step's weakest read was above `before`, if at all.
+  steps_back: Size = 0,
+}
+
+fn Hump.follow(edit self, ahead: Signal, margin: Margin) {
+  level = ahead.level() else return
+  if (level - @before).abs() * 2 < margin { @steps_back += 1 }
+  if ahead.current_step().count == 0 { return }
+
+  // An average would split a sudden drop in two, if it came in the middle of a step.
+  @reads.push(max(ahead.weakest - @before, 0))
+  @peak = max(@peak, level)
+  @latest = level
+}
+
+fn Hump.has_gone_far(self, tuning: Tuning) -> Bool {
+  is_weak = @latest < tuning.strong or (@before - @latest) * 4 >= tuning.margin
+  is_weak and @peak - @latest >= tuning.margin * 2
+}
+
+// A reflection comes and goes all at once, but the signal of a passing item doesn't.
+fn Hump.rose_by_degrees(self, margin: Margin) -> Bool {
+  @reads.first() is some(first) and (@peak - @before - first) * 2 >= margin
+}
+
+// No one drop may be over two thirds of the fall. Each is down to the best of the later reads, so
+// wavering doesn't add to it.
+fn Hump.fell_by_degrees(self) -> Bool {
+  last = @reads.last() else return false
+  var best = last
+  var steepest: Decibels = 0
+  for read in reverse @reads {
+    steepest = max(steepest, read - best)
+    best = max(best, read)
+  }
+
+  steepest * 3 <= (best - last) * 2
+}
+
+pub type Departure {
+  pub readonly from: Side,
+  began: Moment,           // When the signal ahead rose.
+  led_at: Moment? = none,  // When it took the lead.
+  ahead: Hump,
+  best_behind: Decibels,  // Less than five seconds before the rise, or after it.
+  last_ahead: Moment,
+  last_behind: Moment? = none,  // Since the rise.
+}
+  claim if @led_at is some(time) { time >= @began }
+
+// Returns the earliest time that its crossing could have.
+pub fn Departure.earliest(self) -> Moment { @began - signal.window / 2 }
+
+// Returns one if the item is parked, and this step's reads on the far side have clearly risen.
+pub fn Departure.begin(
+  parking: Parking,
+  from: Side,
+  signals: Signals,
+  now: Moment,
+  tuning: Tuning,
+) -> Departure? {
+  to = from.opposite()
+  read = try signals.on(to).current_step().level()
+  before = parking.level_before(to) else (tuning.strong - tuning.margin)
+  if read - before < tuning.margin { return none }
+
+  // The first step of a rise is a quarter of the window.
+  level = try signals.on(to).level()
+  if (level - before) * 4 < tuning.margin { return none }
+
+  best_behind = try parking.best_lately(from)
+  ahead = Hump { before, peak: level, latest: level }
+  Departure { from, began: now, ahead, best_behind, last_ahead: now }
+}
+
+// Takes one step, and returns whether this may still be a departure.
+pub fn Departure.follow(
+  edit self,
+  signals: Signals,
+  leader: Side?,
+  now: Moment,
+  margin: Margin,
+) -> Bool {
+  @follow_behind(signals.on(@from), now, margin)
+    and @follow_ahead(signals.on(@from.opposite()), leader, now, margin)
+}
+
+// The signal behind has to be down before five seconds are up, and to stay down.
+fn Departure.follow_behind(edit self, behind: Signal, now: Moment, margin: Margin) -> Bool {
+  is_due = now - @began >= apart - signal.step
+  if not is_due and behind.level() is some(level) { @best_behind = max(@best_behind, level) }
+
+  read = behind.current_step().level() else return true
+  @last_behind = now
+  not is_due or ((@best_behind - read) * 2 >= margin and now - @began < longest)
+}
+
+// The signal ahead has to stay up until it leads, or else its rise was noise.
+fn Departure.follow_ahead(
+  edit self,
+  ahead: Signal,
+  leader: Side?,
+  now: Moment,
+  margin: Margin,
+) -> Bool {
+  @ahead.follow(ahead, margin)
+  if @ahead.steps_back >= back_steps { return false }
+  if leader == @from and @last_behind == now {
+    @led_at = none
+  } else if leader is not none and @ahead.latest - @ahead.before >= margin {
+    @led_at = @led_at else now
+  }
+
+  read = ahead.current_step().level() else return true
+  @last_ahead = now
+  (@led_at is not none or (read - @ahead.before) * 2 >= margin) and now - @began < longest
+}
+
+// Returns the crossing that the item has made, supposing that it isn't heard again.
+pub fn Departure.passage(self, signals: Signals, tuning: Tuning) -> Passage? {
+  is_left_behind = match @last_behind {
+    some(last) => @last_ahead - last >= last_turn
+    none => @ahead.rose_by_degrees(tuning.margin)  // Only the signal ahead shows which way it went.
+  }
+
+  has_faded = @ahead.has_gone_far(tuning) and @ahead.fell_by_degrees()
+  if not (is_left_behind and has_faded and signals.on(@from).level() is none) { return none }
+  Passage { time: (try @led_at) - signal.window / 2, to: @from.opposite() }
+}
