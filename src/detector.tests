@@ -556,6 +556,10 @@ fn count_lost(crossings: [Crossing]) -> Int {
 test "at a simulated doorway, a cart loses nothing when whoever fetches it blocks the antenna" {
   crossings = fetched_cart(to: 9, speed: 1, reads_per_second: each(2.0, 4.0, 8.0))
   expect count_lost(crossings) == 0
+
+  // Its items pass the threshold from 30.7 to 31.7 seconds. Blocking alone can give the lead to
+  // the outside, so a few are dated early, but none is left to make a cartload after the rest.
+  expect crossings.count(crossing => crossing.time > start() + 33s) == 0
 }
 
 // Some of these changes are under five seconds apart, and are taken for moves. The limits are the

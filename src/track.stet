@@ -237,6 +237,14 @@ fn Track.decide(edit self, now: Moment, tuning: Tuning) -> Passage? {
 
   departed = @departed(tuning)
   @departure = none
+
+  // A crossing that had to wait again, while the item still counted as parked, is dated late.
+  if (settled, departed) is (some(late), some(early))
+      and early.to == late.to
+      and late.time - early.time > tuning.settle / 2 {
+    return early
+  }
+
   settled else departed
 }
 
