@@ -138,6 +138,16 @@ test "two reflections that have passed aren't taken for the reads of a slow ante
   expect passages(stretches, Tuning {}, seed: 0).map(passage => passage.to) == [:inside]
 }
 
+test "an antenna that joins in again just after its reflection has passed is still a latecomer" {
+  parked = Stretch { steps: 20, inside: none, outside: -35 }
+  (first, calm) = (Stretch { ..parked, steps: 21 }, Stretch { ..parked, steps: 40 })
+  across = Stretch { steps: 7, inside: -35, outside: none }
+  later = [parked, across, Stretch { ..parked, steps: 13 }, Stretch { ..across, steps: 4 }]
+  tuning = Tuning { strong: -35, margin: 0.5, settle: 1s }
+  expect passages([first, calm.with_level(:inside, -35)] + later, tuning, seed: none)
+    == passages([first, calm] + later, tuning, seed: none)
+}
+
 test "a disturbance of parked linen changes no crossing, then or later" (
   story: Story,
   options: Options,
