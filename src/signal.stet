@@ -143,6 +143,7 @@ fn Signals.follow_streaks(edit self) {
     @latecomer = none
     @baseline.forget(late)
     @with_disturbances.forget(late)
+    @alone = @streaks[Int(late.opposite())]
   } else if @streaks[Int(late.opposite())].has_paused() {
     @latecomer = none  // The tag has moved, or both antennas read it seldom.
   }
