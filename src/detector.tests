@@ -3,8 +3,8 @@ import ./doorway { Conditions, Route, cart_reads }
 import ./helpers { start, walk_through }
 import ./reads { Decibels }
 
-fn findings_of(reads: [Read]) -> Findings {
-  var detector = Detector.new(Tuning {}), found = Findings {}
+fn findings_of(reads: [Read], tuning: Tuning = Tuning {}) -> Findings {
+  var detector = Detector.new(tuning), found = Findings {}
   for read in reads.sorted_by(read => read.time) { found.append(detector.hear(read)) }
   found.append(detector.finish())
   found
@@ -586,4 +586,19 @@ test "a crossing that settles while a fetched item is still going away comes aft
   crossings = crossings_of(reads + walk_through("dock", "1", :inside, step * fetch.rise() + 1s))
   expect crossings.size == 2 and crossings[0].time <= crossings[1].time
   expect crossings.filter(crossing => crossing.tag == "0") == crossings_of(reads)
+}
+
+type Wait = Int where 1 <= it <= 30  // In seconds.
+
+test "crossings stay in order around a fetched item, whatever the waits" (
+  fetch: Fetch,
+  settle: Wait,
+  silence: Wait,
+  lag: Lag,
+) {
+  tuning = Tuning { settle: 1s * settle, silence: 1s * silence }
+  other = walk_through("dock", "1", :inside, step * (fetch.rise() + lag) - 2s)
+  apart = findings_of(other, tuning).crossings + findings_of(fetch.reads(), tuning).crossings
+  expect findings_of(fetch.reads() + other, tuning).crossings
+    == apart.sorted_by(crossing => crossing.time)
 }

@@ -27,7 +27,7 @@ pub data Tuning {
 
 // How long after its time a crossing is confirmed, unless it's a departure's. It's dated half a
 // window before its wait began, and the wait is rounded up to whole steps.
-pub spec fn Tuning.delay(self) -> Duration { @settle.round_up(signal.step) + signal.window / 2 }
+pub fn Tuning.delay(self) -> Duration { @settle.round_up(signal.step) + signal.window / 2 }
 
 // One stray read on a side isn't evidence that the item was there.
 const min_reads = 2
@@ -233,9 +233,14 @@ pub fn Track.undecided_from(self) -> Moment? { @departure?.earliest() }
 fn Track.decide(edit self, now: Moment, tuning: Tuning) -> Passage? {
   @follow_departure(now, tuning)
   settled = @advance(now, tuning)
-  if @departure is none or (settled is none and not @is_over(now, tuning)) { return settled }
+  if @departure is none or (settled is none and not @has_gone(now, tuning)) { return settled }
 
+  // A departure has to settle too, which may outlast a short silence.
   departed = @departed(tuning)
+  if settled is none and departed is some(passage) and now - passage.time < tuning.delay() {
+    return none
+  }
+
   @departure = none
 
   // A crossing that had to wait again, while the item still counted as parked, is dated late.
@@ -332,6 +337,10 @@ fn Track.advance(edit self, now: Moment, tuning: Tuning) -> Passage? {
 
 // Whether the item has left the door, with nothing more to decide.
 pub fn Track.is_over(self, now: Moment, tuning: Tuning) -> Bool {
+  @has_gone(now, tuning) and @departure is none
+}
+
+fn Track.has_gone(self, now: Moment, tuning: Tuning) -> Bool {
   is_deciding = @place is :crossing(_, _) or @undisturbed is :crossing(_, _)
   now - @last_heard >= tuning.silence and not is_deciding
 }
