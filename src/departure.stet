@@ -10,19 +10,19 @@ import ./reads { Decibels, Margin, Side }
 import ./signal { Signal, Signals }
 import ./track { Passage, Tuning }
 
-// Changes in the two signals that are this far apart are two disturbances.
-const apart = 5s
+// Changes in the two signals that are five seconds apart are two disturbances.
+const apart_steps = 20
 
-// A tag that's still heard this long after the rise hasn't been wheeled away. Later crossings have
+// A tag that's still heard 15 seconds after the rise hasn't been wheeled away. Later crossings have
 // to wait for the answer, so this also limits how late they're printed.
-const longest = 15s
+const most_steps = 60
 
 // Nor has one whose signal ahead is back where it was for this many steps.
 const back_steps = 20
 
 // When reads stop short, either antenna may have had the last turn. So the one ahead has to go on
-// for this much longer.
-const last_turn = 500ms
+// for this many more steps.
+const outlasting_steps = 2
 
 // The course of the signal ahead, since it rose.
 type Hump {
@@ -70,14 +70,15 @@ fn Hump.fell_by_degrees(self) -> Bool {
 
 pub type Departure {
   pub readonly from: Side,
-  began: Moment,           // When the signal ahead rose.
-  led_at: Moment? = none,  // When it took the lead.
+  began: Moment,  // When the signal ahead rose.
   ahead: Hump,
   best_behind: Decibels,  // Less than five seconds before the rise, or after it.
-  last_ahead: Moment,
-  last_behind: Moment? = none,  // Since the rise.
+  // Steps are numbered from the rise.
+  step: Size = 0,
+  led_at: Size? = none,  // When the side ahead took the lead.
+  last_ahead: Size = 0,  // Each side's last read.
+  last_behind: Size? = none,
 }
-  claim if @led_at is some(time) { time >= @began }
 
 // Returns the earliest time that its crossing could have.
 pub fn Departure.earliest(self) -> Moment { @began - signal.window / 2 }
@@ -95,66 +96,58 @@ pub fn Departure.begin(
   before = parking.level_before(to) else (tuning.strong - tuning.margin)
   if read - before < tuning.margin { return none }
 
-  // The first step of a rise is a quarter of the window.
+  // One step is a quarter of the window, so it's enough to stir the level.
   level = try signals.on(to).level()
-  if (level - before) * 4 < tuning.margin { return none }
+  if not parking.is_stir(to, level, tuning.margin) { return none }
 
   best_behind = try parking.best_lately(from)
   ahead = Hump { before, peak: level, latest: level }
-  Departure { from, began: now, ahead, best_behind, last_ahead: now }
+  Departure { from, began: now, ahead, best_behind }
 }
 
 // Takes one step, and returns whether this may still be a departure.
-pub fn Departure.follow(
-  edit self,
-  signals: Signals,
-  leader: Side?,
-  now: Moment,
-  margin: Margin,
-) -> Bool {
-  @follow_behind(signals.on(@from), now, margin)
-    and @follow_ahead(signals.on(@from.opposite()), leader, now, margin)
+pub fn Departure.follow(edit self, signals: Signals, leader: Side?, margin: Margin) -> Bool {
+  claim @from == old @from and @earliest() == (old self).earliest()
+
+  is_possible = @follow_behind(signals.on(@from), margin)
+    and @follow_ahead(signals.on(@from.opposite()), leader, margin)
+  @step += 1
+  is_possible
 }
 
 // The signal behind has to be down before five seconds are up, and to stay down.
-fn Departure.follow_behind(edit self, behind: Signal, now: Moment, margin: Margin) -> Bool {
-  is_due = now - @began >= apart - signal.step
+fn Departure.follow_behind(edit self, behind: Signal, margin: Margin) -> Bool {
+  is_due = @step + 1 >= apart_steps
   if not is_due and behind.level() is some(level) { @best_behind = max(@best_behind, level) }
 
   read = behind.current_step().level() else return true
-  @last_behind = now
-  not is_due or ((@best_behind - read) * 2 >= margin and now - @began < longest)
+  @last_behind = @step
+  not is_due or ((@best_behind - read) * 2 >= margin and @step < most_steps)
 }
 
 // The signal ahead has to stay up until it leads, or else its rise was noise.
-fn Departure.follow_ahead(
-  edit self,
-  ahead: Signal,
-  leader: Side?,
-  now: Moment,
-  margin: Margin,
-) -> Bool {
+fn Departure.follow_ahead(edit self, ahead: Signal, leader: Side?, margin: Margin) -> Bool {
   @ahead.follow(ahead, margin)
   if @ahead.steps_back >= back_steps { return false }
-  if leader == @from and @last_behind == now {
+  if leader == @from and @last_behind == @step {
     @led_at = none
   } else if leader is not none and @ahead.latest - @ahead.before >= margin {
-    @led_at = @led_at else now
+    @led_at = @led_at else @step
   }
 
   read = ahead.current_step().level() else return true
-  @last_ahead = now
-  (@led_at is not none or (read - @ahead.before) * 2 >= margin) and now - @began < longest
+  @last_ahead = @step
+  (@led_at is not none or (read - @ahead.before) * 2 >= margin) and @step < most_steps
 }
 
 // Returns the crossing that the item has made, supposing that it isn't heard again.
 pub fn Departure.passage(self, signals: Signals, tuning: Tuning) -> Passage? {
   is_left_behind = match @last_behind {
-    some(last) => @last_ahead - last >= last_turn
+    some(last) => @last_ahead - last >= outlasting_steps
     none => @ahead.rose_by_degrees(tuning.margin)  // Only the signal ahead shows which way it went.
   }
 
   has_faded = @ahead.has_gone_far(tuning) and @ahead.fell_by_degrees()
   if not (is_left_behind and has_faded and signals.on(@from).level() is none) { return none }
-  Passage { time: (try @led_at) - signal.window / 2, to: @from.opposite() }
+  Passage { time: @earliest() + signal.step * (try @led_at), to: @from.opposite() }
 }

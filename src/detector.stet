@@ -2,7 +2,7 @@
 import ./reads { Name, Read, Side }
 import ./signal { end_of_time, step }
 import ./spells { Sample }
-import ./track { Outcome, Track, Tuning }
+import ./track { Outcome, Passage, Track, Tuning }
 
 // An exit leaves the linen room, and an entry comes into it.
 pub type Direction = exit | entry
@@ -43,15 +43,24 @@ pub type Detector {
 }
   // A tag that's heard on only one side of a door never produces a crossing there.
   claim every crossing in @found { was_heard_on_both_sides(@heard, crossing) }
+  claim every crossing in @waiting { was_heard_on_both_sides(@heard, crossing) }
 
   // No crossing is found twice.
   claim every crossing: Crossing { @found.count_of(crossing) <= 1 }
+  claim every crossing: Crossing { @waiting.count_of(crossing) <= 1 }
 
   // Crossings are found in order of time, and any that's still to be found will be no earlier.
   claim is_in_order(@found)
   claim every crossing in @found { crossing.time < @next_crossing_time() }
   claim every _, track in @tracks { track.is_ready(@now, @tuning) }
+  claim every _, track in @tracks { track.next_time(@now, @tuning) >= @next_crossing_time() }
   claim @now >= reads.earliest
+
+  // A crossing only waits for a track that's undecided, and its own track can't give it again.
+  claim if @tracks.is_empty() { @undecided_from is none }
+  claim every crossing in @waiting {
+    @next_crossing_time() <= crossing.time and is_past(crossing, @tracks, @now, @tuning)
+  }
 
   // A track counts reads on a side only if that tag was really read on that side of that door.
   claim every key, track in @tracks {
@@ -62,8 +71,24 @@ pub type Detector {
 
 spec fn Crossing.key(self) -> (Name, Name) { (@door, @tag) }
 
+spec fn count_for(crossings: [Crossing], key: (Name, Name)) -> Int {
+  crossings.count(crossing => crossing.key() == key)
+}
+
 spec fn Crossing.destination(self) -> Side {
   if @direction is :exit { :outside } else { :inside }
+}
+
+// Whether any further crossing by this tag at this door will be later.
+spec fn is_past(
+  crossing: Crossing,
+  tracks: Map<(Name, Name), Track>,
+  now: Moment,
+  tuning: Tuning,
+) -> Bool {
+  if crossing.time >= now - tuning.delay() { return false }
+  track = tracks.get(crossing.key()) else return true
+  crossing.time < track.next_time(now, tuning)
 }
 
 pub spec fn is_in_order(crossings: [Crossing]) -> Bool {
@@ -88,8 +113,10 @@ pub fn Detector.new(tuning: Tuning) -> Detector {
   Detector { tuning, now: reads.earliest }
 }
 
-// The time of any crossing that the current step confirms.
-pub spec fn Detector.next_crossing_time(self) -> Moment { @now - @tuning.delay() }
+// The earliest time of any crossing that's still to be found.
+pub spec fn Detector.next_crossing_time(self) -> Moment {
+  sooner(@now - @tuning.delay(), @undecided_from)
+}
 
 pub fn Detector.step_start(self) -> Moment { @now - step }
 
@@ -116,7 +143,7 @@ pub fn Detector.hear(edit self, read: Read) -> Findings {
 // Takes the end of the input as silence, and returns what was still to be found.
 pub fn Detector.finish(edit self) -> Findings {
   claim @heard == old @heard and @found == old @found + result.crossings
-  claim @tracks.is_empty()
+  claim @tracks.is_empty() and @waiting.is_empty()
   claim every crossing in result.crossings { crossing.time >= (old self).next_crossing_time() }
 
   var found = Findings {}
@@ -143,12 +170,17 @@ fn Detector.end_step(edit self) -> Findings {
   require @now < end_of_time
   claim @heard == old @heard and @found == old @found + result.crossings
   claim @now == old @now + step
-  claim every crossing in result.crossings { crossing.time == (old self).next_crossing_time() }
+  claim every crossing in result.crossings { crossing.time >= (old self).next_crossing_time() }
+  claim @next_crossing_time() >= (old self).next_crossing_time()
 
+  // Each crossing that a track confirms is returned or waits, and none that waits is lost.
   claim every key, track in old @tracks {
-    result.crossings.count(crossing => crossing.key() == key)
-      == if track.next_passage(old @now, @tuning) is none { 0 } else { 1 }
+    count_for(result.crossings, key) + count_for(@waiting, key)
+      == count_for(old @waiting, key)
+        + if track.next_passage(old @now, @tuning) is none { 0 } else { 1 }
   }
+
+  claim every crossing in old @waiting { result.crossings.has(crossing) or @waiting.has(crossing) }
 
   @waiting.append(step_tracks(edit @tracks, @now, @tuning))
   var visits = List<Visit>()
@@ -159,12 +191,22 @@ fn Detector.end_step(edit self) -> Findings {
   @tracks.retain((_, track) => not track.is_over(@now, @tuning))
   @now += step
   @undecided_from = first_undecided(@tracks)
+  prove every _, track in @tracks {
+    track.next_time(@now, @tuning) >= (old self).next_crossing_time()
+  }
+
   crossings = take_before(edit @waiting, @undecided_from else @now)
   @found = proof_only(@found + crossings)
   Findings { crossings, visits }
 }
 
 fn first_undecided(tracks: Map<(Name, Name), Track>) -> Moment? {
+  claim every _, track in tracks {
+    if track.undecided_from() is some(time) { result is some(first) and first <= time }
+  }
+
+  claim result is none or any _, track in tracks { track.undecided_from() == result }
+
   var first: Moment? = none
   for _, track in tracks {
     if track.undecided_from() is some(time) { first = sooner(time, first) }
@@ -175,6 +217,17 @@ fn first_undecided(tracks: Map<(Name, Name), Track>) -> Moment? {
 
 // Removes the crossings from before this time, and returns them in order.
 fn take_before(edit waiting: List<Crossing>, time: Moment) -> List<Crossing> {
+  claim is_in_order(result)
+  claim every crossing in result { crossing.time < time and (old waiting).has(crossing) }
+  claim every crossing in waiting { crossing.time >= time and (old waiting).has(crossing) }
+  claim every crossing: Crossing {
+    result.count_of(crossing) + waiting.count_of(crossing) == (old waiting).count_of(crossing)
+  }
+
+  claim every key: (Name, Name) {
+    count_for(result, key) + count_for(waiting, key) == count_for(old waiting, key)
+  }
+
   var due = waiting.filter(crossing => crossing.time < time)
   waiting.retain(crossing => crossing.time >= time)
   due.sort_by(crossing => (crossing.time, crossing.door[..], crossing.tag[..]))
@@ -187,9 +240,24 @@ fn step_tracks(
   now: Moment,
   tuning: Tuning,
 ) -> List<Crossing> {
-  proved require now < end_of_time and every _, track in tracks { track.is_ready(now, tuning) }
+  proved require reads.earliest <= now < end_of_time
+  proved require every _, track in tracks { track.is_ready(now, tuning) }
   claim every _, track in tracks { track.is_ready(now + step, tuning) }
-  claim every crossing in result { crossing.time == now - tuning.delay() }
+  claim every crossing in result {
+    (old tracks).get(crossing.key()) is some(track)
+      and crossing.time >= track.next_time(now, tuning)
+      and is_past(crossing, tracks, now + step, tuning)
+  }
+
+  claim every key, track in tracks {
+    (old tracks).get(key) is some(before)
+      and track.next_time(now + step, tuning) >= before.next_time(now, tuning)
+      and every side: Side { track.reads_on(side) == before.reads_on(side) }
+  }
+
+  claim every crossing in result {
+    tracks.get(crossing.key()) is some(track) and every side: Side { track.reads_on(side) > 0 }
+  }
 
   // There's one crossing for each track that confirms one, and it goes the way that the track says.
   claim every key, track in old tracks {
@@ -220,12 +288,32 @@ fn step_tracks(
         == if _rest.has(done) or before.next_passage(now, tuning) is none { 0 } else { 1 }
     }
 
-    passage = track.end_step(now, tuning) else continue
+    invariant every crossing in crossings { not _rest.has(crossing.key()) }
+    invariant every crossing: Crossing { crossings.count_of(crossing) <= 1 }
+
+    passage = step_track(edit track, now, tuning) else continue
     direction = direction_to(passage.to)
     crossings.push(Crossing { time: passage.time, door: key.0, tag: key.1, direction })
   }
 
   crossings
+}
+
+// This has just those of `Track.end_step`'s claims that the loop needs, which keeps its proof
+// short.
+fn step_track(edit track: Track, now: Moment, tuning: Tuning) -> Passage? {
+  proved require reads.earliest <= now < end_of_time and track.is_ready(now, tuning)
+  claim result == (old track).next_passage(now, tuning) and track.is_ready(now + step, tuning)
+  claim track.next_time(now + step, tuning) >= (old track).next_time(now, tuning)
+  claim every side: Side { track.reads_on(side) == (old track).reads_on(side) }
+  claim if result is some(passage) {
+    (old track).next_time(now, tuning) <= passage.time < track.next_time(now + step, tuning)
+      and (old track).crossed_to != passage.to
+      and track.crossed_to == passage.to
+      and every side: Side { track.reads_on(side) > 0 }
+  }
+
+  track.end_step(now, tuning)
 }
 
 fn Visit.of(door: Name, tag: Name, track: Track, tuning: Tuning) -> Visit {

@@ -190,6 +190,8 @@ spec fn Spot.is_held_by(self, side: Side, margin: Margin) -> Bool {
     and (@latest == @usual or not @latest.is_even(margin))
 }
 
+pub spec fn Parking.usual_level(self, side: Side) -> Decibels? { @spot?.usual.on(side) }
+
 // Whether the item is parked, and this side hears it at its usual level.
 pub spec fn Parking.is_usual(self, signals: Signals, side: Side, margin: Margin) -> Bool {
   @spot is some(spot) and is_close(signals.on(side).level(), spot.usual.on(side), margin)

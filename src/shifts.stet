@@ -147,8 +147,21 @@ pub fn Parking.level_before(self, side: Side) -> Decibels? {
   better(spot.usual.on(side), spot.shifts.ago(kept_steps - 1).on(side))
 }
 
+// Whether a level is a quarter of the margin or more from both of those.
+pub fn Parking.is_stir(self, side: Side, level: Decibels, margin: Margin) -> Bool {
+  spot = @spot else return false
+  (usual, earlier) = (spot.usual.on(side), spot.shifts.ago(kept_steps - 1).on(side))
+  min(gap(level, usual, margin), gap(level, earlier, margin)) >= quarter(margin)
+}
+
 // Returns the best level of the last five seconds, on a side that usually hears the item.
 pub fn Parking.best_lately(self, side: Side) -> Decibels? {
+  claim if result is not none {
+    @spot is some(spot)
+      and spot.usual.on(side) is not none
+      and any reading in spot.shifts.readings { reading.on(side) is not none }
+  }
+
   spot = try @spot
   if spot.usual.on(side) is none { return none }
   spot.shifts.readings.filter_map(reading => reading.on(side)).max()

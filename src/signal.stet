@@ -32,7 +32,8 @@ pub fn Average.level(self) -> Decibels? {
 }
 
 pub type Signal {
-  steps: [Average; steps_in_window] = [Average {}; steps_in_window],  // The current one is first.
+  // The current one is first.
+  pub readonly steps: [Average; steps_in_window] = [Average {}; steps_in_window],
   pub readonly read_count: Size = 0,
   pub readonly weakest: Decibels = 0,  // Of the current step's reads.
 }

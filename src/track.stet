@@ -101,6 +101,7 @@ pub type Track {
 
 // Whether the track is ready for the step that ends `now`, because it hasn't missed any.
 pub spec fn Track.is_ready(self, now: Moment, tuning: Tuning) -> Bool {
+  opaque
   @first_heard <= now
     and @place.is_ready(now, tuning)
     and @undisturbed.is_ready(now, tuning)
@@ -149,9 +150,16 @@ pub fn Track.end_step(edit self, now: Moment, tuning: Tuning) -> Passage? {
   claim if result is not none { @reads_on(:inside) >= 2 and @reads_on(:outside) >= 2 }
   claim every side: Side { @reads_on(side) == (old self).reads_on(side) }
 
-  // Every crossing takes equally long to confirm, however the item was parked or disturbed.
-  claim if (old self).is_ready(now, tuning) and now < end_of_time {
-    @is_ready(now + signal.step, tuning) and is_dated(result, now, tuning)
+  // A crossing is never earlier than the track said that it could be, and the next will be later.
+  claim if (old self).is_ready(now, tuning) and reads.earliest <= now < end_of_time {
+    @is_ready(now + signal.step, tuning) and is_in_turn(old self, result, self, now, tuning)
+  }
+
+  // Linen that's at rest, and stays parked, only crosses once the door has stopped hearing it.
+  claim if (old self).is_at_rest(tuning)
+      and @parking.usual_signals() == (old @parking).usual_signals()
+      and now - @last_heard < tuning.silence {
+    result is none
   }
 
   // One visit's crossings alternate in direction.
@@ -192,7 +200,7 @@ pub fn Track.end_step(edit self, now: Moment, tuning: Tuning) -> Passage? {
 
   // Once both signals are back, the item is where it would have been, and no nearer to leaving.
   claim if (old @parking).is_back(old @signals, tuning.margin) and now > @first_heard {
-    @place == @undisturbed and @parking.is_as_it_was()
+    @is_as_it_was()
   }
 
   // Gaps never make linen cross while it's heard at the strengths that it has had all along. This
@@ -222,6 +230,27 @@ pub fn Track.next_passage(self, now: Moment, tuning: Tuning) -> Passage? {
   track.end_step(now, tuning)
 }
 
+// The earliest time of any crossing that the step that ends `now`, or a later one, can confirm.
+pub spec fn Track.next_time(self, now: Moment, tuning: Tuning) -> Moment {
+  opaque
+
+  claim result <= now - tuning.delay() and result <= (@undecided_from() else result)
+
+  settling = now - tuning.delay()
+  min(settling, @undecided_from() else settling)
+}
+
+spec fn is_in_turn(
+  before: Track,
+  found: Passage?,
+  after: Track,
+  now: Moment,
+  tuning: Tuning,
+) -> Bool {
+  (first, next) = (before.next_time(now, tuning), after.next_time(now + signal.step, tuning))
+  if found is some(passage) { first <= passage.time < next } else { first <= next }
+}
+
 spec fn is_dated(found: Passage?, now: Moment, tuning: Tuning) -> Bool {
   if found is some(passage) { passage.time == now - tuning.delay() } else { true }
 }
@@ -233,6 +262,26 @@ pub fn Track.undecided_from(self) -> Moment? { @departure?.earliest() }
 fn Track.decide(edit self, now: Moment, tuning: Tuning) -> Passage? {
   @follow_departure(now, tuning)
   settled = @advance(now, tuning)
+  @end_departure(settled, now, tuning)
+}
+
+// Ends any departure if a crossing has settled or the tag has gone, and returns the crossing.
+fn Track.end_departure(edit self, settled: Passage?, now: Moment, tuning: Tuning) -> Passage? {
+  claim self == Track { ..old self, departure: @departure }
+  claim @departure is none or (@departure == old @departure and result is none)
+  claim if result != settled {
+    old @departure is some(leaving)
+      and @signals.on(leaving.from).level() is none
+      and is_heard_enough(@signals)
+      and not @signals.baseline.is_unmoved()
+      and result is some(passage)
+      and passage.time >= leaving.earliest()
+      and match settled {
+        some(late) => passage.time < late.time
+        none => now - @last_heard >= tuning.silence and now - passage.time >= tuning.delay()
+      }
+  }
+
   if @departure is none or (settled is none and not @has_gone(now, tuning)) { return settled }
 
   // A departure has to settle too, which may outlast a short silence.
@@ -254,14 +303,26 @@ fn Track.decide(edit self, now: Moment, tuning: Tuning) -> Passage? {
 }
 
 fn Track.follow_departure(edit self, now: Moment, tuning: Tuning) {
+  claim self == Track { ..old self, departure: @departure }
+  claim @departure is none
+    or @undecided_from() == ((old self).undecided_from() else (now - signal.window / 2))
+
+  claim every side: Side {
+    if (old self).is_steady_on(side, tuning) { @is_steady_on(side, tuning) }
+  }
+
+  claim every side: Side {
+    every level: Decibels? {
+      if (old self).is_steady_at(side, level, tuning) { @is_steady_at(side, level, tuning) }
+    }
+  }
+
   if @departure is none and @undisturbed is :staying(stay) {
     @departure = Departure.begin(@parking, stay.side, @signals, now, tuning)
   }
 
   edit leaving = @departure else return
-  if not leaving.follow(@signals, leader(@signals, tuning)?.0, now, tuning.margin) {
-    @departure = none
-  }
+  if not leaving.follow(@signals, leader(@signals, tuning)?.0, tuning.margin) { @departure = none }
 }
 
 // As with any crossing, neither a stray read nor a gap can make one.
@@ -301,11 +362,15 @@ fn Track.advance(edit self, now: Moment, tuning: Tuning) -> Passage? {
     }
   }
 
-  claim if (old @parking).is_back(old @signals, tuning.margin) {
-    @place == @undisturbed and @parking.is_as_it_was()
-  }
+  claim if (old @parking).is_back(old @signals, tuning.margin) { @is_as_it_was() }
 
   claim if (old self).is_unmoved() { result is none and @is_unmoved() }
+  claim @departure is none or @departure == old @departure
+  claim every side: Side { @signals.on(side).steps == (old @signals).on(side).steps }
+  claim if (old self).is_at_rest(tuning)
+      and @parking.usual_signals() == (old @parking).usual_signals() {
+    result is none
+  }
 
   is_settling = @undisturbed is :crossing(_, _)
   status = @parking.end_step(@signals, is_settling, tuning.margin)
