@@ -131,7 +131,7 @@ fn Departure.follow_ahead(edit self, ahead: Signal, leader: Side?, margin: Margi
   if @ahead.steps_back >= back_steps { return false }
   if leader == @from and @last_behind == @step {
     @led_at = none
-  } else if leader is not none and @ahead.latest - @ahead.before >= margin {
+  } else if leader == @from.opposite() and @ahead.latest - @ahead.before >= margin {
     @led_at = @led_at else @step
   }
 

@@ -441,6 +441,8 @@ test "nor if its reads stop, but don't show that it was wheeled through and away
     [(1, -72, -60), (2, -72, -54), (3, none, -72)],
     // Outside doesn't outlast inside.
     [(1, -72, -60), (1, -72, -54), (1, -72, -62), (1, -72, -70)],
+    // Outside never leads, and inside's last read is the stronger.
+    [(1, -58, -60), (1, -58, -54), (1, -58, -62), (1, none, -69), (2, none, -74)],
     // Outside hasn't faded.
     [(3, -72, -60), (3, none, -60)],
     // Inside is already silent, and outside rises all at once.
