@@ -1,7 +1,8 @@
 # Notes
 
 ## Open questions about the spec
-None.
+- Should the end of a log count as a fetched item going away? It does, since the ticket's own logs end there. So
+  a log that's cut just after a reflection and a person can give a crossing of parked linen. README.md says how often.
 
 ## Rules that must always hold
 1. A tag heard on only one side of a door never produces a crossing.
@@ -31,8 +32,12 @@ None.
 19. The exit code is never 0 or 1 if output was lost.
 20. While the door hears parked linen, disturbances whose changes are five seconds or more apart never
     make it cross, or lose or move its later crossing.
+21. Linen that's wheeled through and away crosses even if its reads waver, if both of its signals clearly
+    change less than five seconds apart.
+22. Rule 21 never makes parked linen cross while the door goes on hearing it, however disturbances
+    overlap. This outranks it: where the reads can't settle it, the item stays parked.
 
-README.md says when linen counts as parked, and gives the limits of rules 8, 9, 11 and 20.
+README.md says when linen counts as parked, and gives the limits of rules 8, 9, 11, 20 and 21.
 
 ## Other rules
 - An item's first known exit is never flagged. A third exit in a row is flagged like the second.
@@ -56,6 +61,8 @@ README.md says when linen counts as parked, and gives the limits of rules 8, 9, 
   round again before there's a gap begins a new one.
 - Cartloads are numbered as they're completed, from 1 or from where the register left off. So those
   that overlap may be out of time order.
+- While a fetch is undecided, later crossings at every door wait for it, but `unsure` and `--explain`
+  lines don't.
 - Tags, doors, sides and types are compared exactly, apart from spaces around them. Column names may
   be in any case.
 - A row is one line, of at most 1 MiB with its line ending. Blank lines are ignored, and an empty file

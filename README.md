@@ -167,7 +167,7 @@ these hold:
   antenna, or a reflection, changes only one of them.
 - The item isn't still standing in the doorway, and each side has read it at least twice.
 - It doesn't go the same way as its last crossing in this visit to the door.
-- If it was parked, both of its signals have since changed at the same time.
+- If it was parked, both of its signals have since changed at the same time, or it was *fetched*, as below.
 
 One *stray* read doesn't show where an item came from, or that it's back. A read is only taken for a
 stray once the other side has heard the tag clearly better, and in six different quarters of a second.
@@ -195,8 +195,41 @@ hears it, and is blocked for that long.
 change in a signal while the other is disturbed, since that's how a cart creeps. And a short move out of
 the doorway itself can look like a disturbance, as can any stage of a move that leaves one signal steady.
 That crossing is reported when the item moves on.
-An item that goes through the door while one antenna is still disturbed is often missed or wrong. If
+An item that goes through the door while the antenna ahead is still disturbed is often missed or wrong. If
 the door goes on hearing it, its next crossing may be lost too, along with any missed return.
+
+**A fetched cart.** Whoever fetches a cart may block the antenna behind it, so that its move passes for
+disturbances. A parked item has crossed all the same if it goes through and away:
+
+- The signal ahead rises by the margin, and takes the lead.
+- Less than five seconds before or after that rise, the signal behind falls silent or clearly falls, for good.
+- The signal ahead outlasts it by half a second, and fades by two margins, to below `--strong` or where it began.
+- That fade is by degrees, with no one drop making up over two thirds of the way back. If the antenna behind was
+  already silent, the rise has to be by degrees too.
+- The last read is within 15 seconds of the rise, and the signal ahead hasn't been back where it began for five.
+
+That's only decided once the tag has gone unheard for `--silence`, so it never moves linen that the door
+goes on hearing. The crossing has the time when the lead changed. Later crossings wait for the answer, so
+a cartload may then be printed 15 seconds plus `--silence` after it passed.
+
+**The limit.** Where the reads can't settle it, the item stays parked. That's so when a cart stops just beyond
+the door and one signal holds steady throughout, or stops farther on but still in range. Its crossing may
+stay lost when it moves on. In the tests, 200 items are parked 1.2 m inside, with 2 dB of noise. Inside is
+15 dB down from 24 s to 32 s, and the cart leaves at 30 s. This many exits are still lost:
+
+| Reads a second from each antenna | 2 | 4 | 8 |
+|-|-:|-:|-:|
+| Wheeled away at a meter a second | 0 | 0 | 0 |
+| At two meters a second | 13 | 3 | 0 |
+| Left 1.5 m beyond the threshold | 48 | 61 | 57 |
+| Left 4 m beyond it | 26 | 38 | 29 |
+
+In a one-off survey, a pause of 3 seconds beyond the door lost up to 4 of the 200, and one of 8 or more lost up
+to 22. A person who blocked the antenna completely lost about 11 at two reads a second.
+
+A reflection and a person, less than five seconds apart, can still pass for a fetch if the tag's reads then stop,
+because the log ends, both antennas are blocked or it's taken back into the room. In a survey of just such cases,
+that made up to 2 in 100 cross when the log was cut, and 4 when they were taken back.
 
 **Seldom-read linen.** A gap between reads isn't a move. Each antenna's *usual strength* for a tag is
 the average of its reads since the strengths last changed. They've changed once the reads stray from
@@ -242,13 +275,14 @@ of seldom-read linen that only sat nearby.
 - Only exits are flagged, and two successive entries aren't.
 - A cart that stops in the doorway and then parks just beyond it may change only one signal. That
   crossing is never reported if the item goes back, or the log ends, before it moves on.
-- From a third to all of a cart's items were missed or wrong when it went through while an antenna was
-  disturbed. A door whose antennas differ by 10 dB loses a quarter to a half, until it's corrected.
+- Up to all of a cart's items can be missed or wrong if it goes through while an antenna is disturbed,
+  other than by being fetched as above. A door whose antennas differ by 10 dB loses a quarter to a half,
+  until it's corrected.
 - All doors lead to one linen room, so an exit by one door and then by another is a missed return. They
   have to be out of each other's range, or one cart that two doors hear gives a false flag.
 - Logs are read one after another, so those of separate doors have to be merged by time first.
 - The only clock is the times in the log. After two reads in a row from the future, every later line is
-  skipped as late, each with a warning. On a live feed, a cartload is printed about 10 seconds after it
+  skipped as late, each with a warning. On a live feed, a cartload is usually printed about 10 seconds after it
   passes if any tag is still being read, and otherwise when reads resume or the input ends.
 - A last line with no line ending is used. If it was cut short, -70 may be read as -7, and lose a crossing.
 - The default thresholds weren't tuned on a real log, so each one is an option.
@@ -290,16 +324,19 @@ Proved of the register and the stock:
   tag is listed once, with its exit and `maybe_back`, and no other is. The overdue counts match that list,
   and the printed lines have those tags and counts.
 
-The next four are proved within one visit to a door. A tag that the door doesn't hear for `--silence`
+The next five are proved within one visit to a door. A tag that the door doesn't hear for `--silence`
 starts a new visit, and nothing that was known of its signals carries over.
 
 - **Parked linen** stays parked, whatever one antenna hears, as long as the other has kept within a
   quarter of the margin (1.5 dB) of its usual level. If it's at rest, it gives no crossing. If a crossing
   is still settling, that comes as it would have. Once both signals are back that close, the item is on
-  the side where it would have been. Its *next* crossing isn't covered.
+  the side where it would have been. Its *next* crossing isn't covered. This and the next leave out an item
+  that may already be being fetched, because the signal that holds has just risen or fallen silent.
 - **Overlapping disturbances.** Once a second one has been recognized, linen that's at rest stays parked and
   gives no crossing, whatever one antenna hears, as long as the other keeps within an eighth of the margin of
   the disturbed level that it has had for five seconds. Recognizing that second one is only tested.
+- **Fetched linen.** An item that's at rest, and still counts as parked, gives no crossing until the door hasn't
+  heard it for `--silence`. Whether it was fetched is only tested.
 - **Seldom-read linen** gives no crossing, whatever the gaps, once its usual strengths are known and while
   each quarter-second's reads stay within half the margin of them. They mustn't have changed since the
   visit began. So linen that was wheeled to its place isn't covered, nor is linen that counted as parked
@@ -327,6 +364,8 @@ The steps around the proved ones are only tested:
   are tried on generated places, options and disturbances, with signals that waver by an eighth of the margin.
   So are sudden changes that overlap and are five seconds apart. Passed reflections are tried at generated
   rates of reads, and carts in stages at a few sizes of stage.
+- **Fetched linen:** that it crosses, and when. That's tried on generated levels and timings, with reads that
+  waver by up to 2 dB, and on the simulated doorway.
 - **Seldom-read linen:** the two kinds that the proof leaves out, and the real exit after the gaps. Those
   are tried on generated strengths and gaps.
 - **Output:** how soon a cartload is printed, the printed times, the order of the overdue lines, the text

@@ -562,6 +562,15 @@ test "at a simulated doorway, a cart loses nothing when whoever fetches it block
   expect crossings.count(crossing => crossing.time > start() + 33s) == 0
 }
 
+// The limits are the counts that were found, with nothing to spare.
+test "nor does it lose more than README.md says if it's rushed, or stops beyond the door" {
+  (to, speed, limits) =
+    each((9.0, 2.0, [13, 3, 0]), (1.5, 1.0, [48, 61, 57]), (4.0, 1.0, [26, 38, 29]))
+  for index, reads_per_second in [2.0, 4.0, 8.0] {
+    expect count_lost(fetched_cart(to, speed, reads_per_second)) <= limits[index]
+  }
+}
+
 // Some of these changes are under five seconds apart, and are taken for moves. The limits are the
 // counts that were found, with nothing to spare.
 test "nor do more parked items cross, when disturbances come as they would for a fetched cart" {
