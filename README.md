@@ -203,7 +203,8 @@ disturbances. A parked item has crossed all the same if it goes through and away
 
 - The signal ahead rises by the margin, and takes the lead.
 - Less than five seconds before or after that rise, the signal behind falls silent or clearly falls, for good.
-- The signal ahead outlasts it by half a second, and fades by two margins, to below `--strong` or where it began.
+- The signal ahead outlasts it by half a second, and fades by two margins, to below `--strong` or below
+  where it began.
 - That fade is by degrees, with no one drop making up over two thirds of the way back. If the antenna behind was
   already silent, the rise has to be by degrees too.
 - The last read is within 15 seconds of the rise, and the signal ahead hasn't been back where it began for five.
@@ -229,7 +230,7 @@ to 22. A person who blocked the antenna completely lost about 11 at two reads a 
 
 A reflection and a person, less than five seconds apart, can still pass for a fetch if the tag's reads then stop,
 because the log ends, both antennas are blocked or it's taken back into the room. In a survey of just such cases,
-that made up to 2 in 100 cross when the log was cut, and 4 when they were taken back.
+that made up to 2 more in 100 cross when the log was cut, and 4 more when they were taken back.
 
 **Seldom-read linen.** A gap between reads isn't a move. Each antenna's *usual strength* for a tag is
 the average of its reads since the strengths last changed. They've changed once the reads stray from
