@@ -1,4 +1,4 @@
-// The terms of Track's claims about rules 8 and 9: that a change in one signal does nothing to
+// The terms of Track's claims about rule 3: that a change in one signal does nothing to
 // parked linen.
 part of track
 

@@ -1,4 +1,4 @@
-// Rules 8 and 9, with any options, signals that waver, and changes that come at any step.
+// Rule 3 in NOTES.md, with any options, signals that waver, and changes that come at any step.
 import random
 import ./reads { Side, Strength }
 import ./spells { Sample }
