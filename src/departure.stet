@@ -8,7 +8,8 @@
 import ./parking { Parking }
 import ./reads { Decibels, Margin, Side }
 import ./signal { Signal, Signals }
-import ./track { Passage, Tuning }
+import ./track { Passage }
+import ./tuning { Tuning }
 
 // Changes in the two signals that are five seconds apart are two disturbances.
 const apart_steps = 20

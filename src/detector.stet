@@ -2,7 +2,8 @@
 import ./reads { Name, Read, Side }
 import ./signal { end_of_time, step }
 import ./spells { Sample }
-import ./track { Outcome, Passage, Track, Tuning }
+import ./track { Outcome, Passage, Track }
+import ./tuning { Tuning }
 
 // An exit leaves the linen room, and an entry comes into it.
 pub type Direction = exit | entry

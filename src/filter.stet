@@ -11,7 +11,7 @@ import ./register { Register }
 import ./returns { last_crossing }
 import ./sorter { Sorter, is_late, was_reached }
 import ./stock { Stock }
-import ./track { Tuning }
+import ./tuning { Tuning }
 
 pub data Settings { max_delay: Duration, tuning: Tuning, cart_gap: Duration, explains: Bool }
 

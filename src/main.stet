@@ -16,7 +16,7 @@ import ./report
 import ./rows { BadHeader, BadLine, Rows }
 import ./sorter { TooLate }
 import ./stock { Stock }
-import ./track { Tuning, Wait }
+import ./tuning { Tuning, Wait }
 
 // Only these two feed the filter and print, and their claims tie the one to the other. The only
 // other output is the stock.

@@ -2,7 +2,8 @@
 import random
 import ./reads { Side, Strength }
 import ./spells { Sample }
-import ./track { Passage, Track, Tuning }
+import ./track { Passage, Track }
+import ./tuning { Tuning }
 
 type Level = Int where -80 <= it <= -35
 type Steps = Int where 1 <= it <= 120

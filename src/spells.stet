@@ -3,7 +3,7 @@
 // An antenna's spell runs from its first to its last read that's less than the margin below its
 // strongest in that visit. So it's the same for an antenna that's too weak as for a sound one.
 import ./reads { Decibels, Margin, Side, Strength }
-import ./track { Tuning }
+import ./tuning { Tuning }
 
 pub data Sample { time: Moment, strength: Strength }
 

@@ -12,22 +12,10 @@ part disturbance
 
 import ./departure { Departure }
 import ./parking { Parking }
-import ./reads { Decibels, Margin, Side, Strength }
+import ./reads { Decibels, Margin, Side }
 import ./signal { Average, Signals, end_of_time }
 import ./spells { Doubt, Sample, Samples, doubt_of }
-
-pub type Wait = Duration where 1s <= it <= 1h, "must be from 1s to 1h"
-
-pub data Tuning {
-  strong: Strength = -65,  // Anything weaker is too far from the antenna to show where it is.
-  margin: Margin = 6,      // Any smaller difference in strength may be noise.
-  settle: Wait = 5s,       // An item that's back sooner than this has turned back.
-  silence: Wait = 10s,     // An item that isn't heard for this long has left the door.
-}
-
-// How long after its time a crossing is confirmed, unless it's a departure's. It's dated half a
-// window before its wait began, and the wait is rounded up to whole steps.
-pub fn Tuning.delay(self) -> Duration { @settle.round_up(signal.step) + signal.window / 2 }
+import ./tuning { Tuning, is_below }
 
 // One stray read on a side isn't evidence that the item was there.
 const min_reads = 2
@@ -499,12 +487,6 @@ fn Place.with_peak_of(self, other: Place) -> Place {
 fn usually_leads(side: Side, signals: Signals, tuning: Tuning) -> Bool {
   level = signals.baseline.level(side) else return false
   is_below(signals.baseline.level(side.opposite()), level, tuning)
-}
-
-// Whether a level is clearly below a mark. Silence is below everything.
-fn is_below(level: Decibels?, mark: Decibels, tuning: Tuning) -> Bool {
-  heard = level else return true
-  heard + tuning.margin <= mark
 }
 
 fn Place.next(self, signals: Signals, now: Moment, tuning: Tuning) -> Place {

@@ -1,4 +1,5 @@
 import random
+import ./reads { Strength }
 
 // A spell in which each side hears the tag at a steady strength, or doesn't hear it.
 data Spell { seconds: Int, inside: Strength? = none, outside: Strength? = none }
