@@ -6,9 +6,9 @@
 // can look just the same. But parked linen goes on being heard, so this waits until the tag has
 // gone.
 import ./parking { Parking }
+import ./place { Passage }
 import ./reads { Decibels, Margin, Side }
 import ./signal { Signal, Signals }
-import ./track { Passage }
 import ./tuning { Tuning }
 
 // Changes in the two signals that are five seconds apart are two disturbances.

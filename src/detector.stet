@@ -1,8 +1,9 @@
 // Follows every tag at every door, and reports crossings in order of time.
+import ./place { Passage }
 import ./reads { Name, Read, Side }
 import ./signal { end_of_time, step }
 import ./spells { Sample }
-import ./track { Outcome, Passage, Track }
+import ./track { Outcome, Track }
 import ./tuning { Tuning }
 
 // An exit leaves the linen room, and an entry comes into it.

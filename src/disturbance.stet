@@ -43,19 +43,3 @@ spec fn Track.is_as_it_was(self) -> Bool {
 spec fn Track.is_at_rest(self, tuning: Tuning) -> Bool {
   @parking.usual_signals() is some(usual) and @undisturbed.is_at_rest(usual, tuning)
 }
-
-// Whether no crossing is under way, and these signals don't put the item on the other side.
-spec fn Place.is_at_rest(self, signals: Signals, tuning: Tuning) -> Bool {
-  match self {
-    :unknown => true
-    :staying(stay) => leader(signals, tuning)?.0 != stay.side.opposite()
-    :crossing(_, _) => false
-  }
-}
-
-// Returns the place and the crossing that `advance` would give.
-fn Place.after_step(self, signals: Signals, now: Moment, tuning: Tuning) -> (Place, Passage?) {
-  var place = self
-  passage = place.advance(signals, now, tuning)
-  (place, passage)
-}

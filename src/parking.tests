@@ -1,8 +1,9 @@
 // Rule 3 in NOTES.md, with any options, signals that waver, and changes that come at any step.
 import random
+import ./place { Passage }
 import ./reads { Side, Strength }
 import ./spells { Sample }
-import ./track { Passage, Track }
+import ./track { Track }
 import ./tuning { Tuning }
 
 type Level = Int where -80 <= it <= -35
