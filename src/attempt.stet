@@ -30,45 +30,54 @@ type Attempt {
 // Follows the attempt that's under way, if there is one, and judges it when its time is up.
 fn Place.settle(edit self, signals: Signals, now: Moment, tuning: Tuning) -> Passage? {
   :crossing(stay, so_far) = self else return none
-  to = stay.side.opposite()
   var attempt = copy so_far
-  if signals.on(to).current_step().count > 0 { attempt.steps_heard += 1 }
-  if now - attempt.since > tuning.settle / 2 {
-    attempt.behind = attempt.behind.plus(signals.on(stay.side).current_step())
-    attempt.ahead = attempt.ahead.plus(signals.on(to).current_step())
-    attempt.weakest = min(attempt.weakest, signals.on(to).weakest)
-  }
-
+  attempt.follow(stay.side, signals, now, tuning)
   if now - attempt.since < tuning.settle {
     self = :crossing(stay, attempt)
     return none
   }
 
-  if attempt.is_stray(attempt.behind, stay, tuning) { attempt.behind = Average {} }
-  attempt.ahead = attempt.ahead_without_stray(tuning)
+  attempt.drop_strays(stay, tuning)
+  attempt.fill_gap(stay.side, signals)
+  verdict = attempt.judge(stay, signals, tuning)
 
-  // If the strengths haven't changed in the wait, the old side's silence is a gap, and not a fade.
-  // Both sides are then taken at their usual strengths, so that like is compared with like.
-  is_steady = signals.baseline.is_known() and signals.baseline.changes == attempt.changes
-  if is_steady and attempt.behind.count == 0 {
-    attempt.behind = Average.of(signals.baseline.level(stay.side))
-    attempt.ahead = Average.of(signals.baseline.level(to))
-  }
-
-  // Nor does a lead that came of a gap show where the item is.
-  is_backed = attempt.is_clear(tuning) or usually_leads(to, signals, tuning)
-  is_gap = signals.baseline.is_unmoved() or (is_steady and not is_backed)
-  verdict: Verdict = if is_gap {
-    :stayed
-  } else {
-    judge(stay, attempt, is_heard_enough(signals), tuning)
-  }
-
+  to = stay.side.opposite()
   var moved = Stay.new(to, attempt.peak, attempt.behind.level(), tuning)
   moved.is_guess = verdict is :misplaced
   self = :staying(if verdict is :stayed { stay } else { moved })
   if verdict is not :crossed { return none }
   Passage { time: attempt.since - signal.window / 2, to }
+}
+
+// Takes in the current step's reads.
+fn Attempt.follow(edit self, from: Side, signals: Signals, now: Moment, tuning: Tuning) {
+  to = from.opposite()
+  if signals.on(to).current_step().count > 0 { @steps_heard += 1 }
+  if now - @since > tuning.settle / 2 {
+    @behind = @behind.plus(signals.on(from).current_step())
+    @ahead = @ahead.plus(signals.on(to).current_step())
+    @weakest = min(@weakest, signals.on(to).weakest)
+  }
+}
+
+// A stray read on either side could make it look as if the item were back in the doorway.
+fn Attempt.drop_strays(edit self, stay: Stay, tuning: Tuning) {
+  if @is_stray(@behind, stay, tuning) { @behind = Average {} }
+  @ahead = @ahead_without_stray(tuning)
+}
+
+// If the strengths haven't changed in the wait, the old side's silence is a gap, and not a fade.
+// Both sides are then taken at their usual strengths, so that like is compared with like.
+fn Attempt.fill_gap(edit self, from: Side, signals: Signals) {
+  if @has_kept_strengths(signals) and @behind.count == 0 {
+    @behind = Average.of(signals.baseline.level(from))
+    @ahead = Average.of(signals.baseline.level(from.opposite()))
+  }
+}
+
+// Whether the usual strengths are known, and haven't changed since the attempt began.
+fn Attempt.has_kept_strengths(self, signals: Signals) -> Bool {
+  signals.baseline.is_known() and signals.baseline.changes == @changes
 }
 
 // `misplaced` means that the item has been on the new side all along, as when a log begins with a
@@ -78,13 +87,20 @@ type Verdict = crossed | stayed | misplaced
 // An item that moves through a door gets closer to one antenna and farther from the other. If only
 // one signal changed, it was something else that moved, such as a person in front of an antenna.
 // The item is then on the side that has led for longer, until the lead changes back.
-fn judge(stay: Stay, attempt: Attempt, has_enough_reads: Bool, tuning: Tuning) -> Verdict {
-  has_risen = is_below(stay.usual_across, attempt.peak, tuning)
-  has_faded = is_below(attempt.behind.level(), stay.peak, tuning)
-  if attempt.steps_heard < min_steps or attempt.is_in_doorway(tuning) { return :stayed }
+fn Attempt.judge(self, stay: Stay, signals: Signals, tuning: Tuning) -> Verdict {
+  if @came_of_gap(stay.side.opposite(), signals, tuning) { return :stayed }
+  if @steps_heard < min_steps or @is_in_doorway(tuning) { return :stayed }
 
-  if has_risen and has_faded and has_enough_reads { return :crossed }
+  has_risen = is_below(stay.usual_across, @peak, tuning)
+  has_faded = is_below(@behind.level(), stay.peak, tuning)
+  if has_risen and has_faded and is_heard_enough(signals) { return :crossed }
   if stay.lead < 0 or stay.is_guess { :misplaced } else { :stayed }
+}
+
+// Whether the new side may only have led because of a gap in the old side's reads.
+fn Attempt.came_of_gap(self, to: Side, signals: Signals, tuning: Tuning) -> Bool {
+  is_backed = @is_clear(tuning) or usually_leads(to, signals, tuning)
+  signals.baseline.is_unmoved() or (@has_kept_strengths(signals) and not is_backed)
 }
 
 // Whether the old side still hears the tag strongly, and the new one doesn't hear it clearly
@@ -113,8 +129,7 @@ fn Attempt.is_stray(self, heard: Average, stay: Stay, tuning: Tuning) -> Bool {
   heard.count == 1 and @outweighs(level, tuning) and is_below(level, stay.peak, tuning)
 }
 
-// Returns what the new side has heard, without its weakest read if that's a stray. Among a few
-// reads, one could make it look as if the item were back in the doorway.
+// Returns what the new side has heard, without its weakest read if that's a stray among a few.
 fn Attempt.ahead_without_stray(self, tuning: Tuning) -> Average {
   if not 2 <= @ahead.count <= few_reads { return @ahead }
   rest = Average { total: @ahead.total - @weakest, count: @ahead.count - 1 }
