@@ -167,7 +167,7 @@ fn end_of_step(time: Moment) -> Moment {
   Moment.from_ms(time.ms().floor_div(step.ms()) * step.ms()) + step
 }
 
-// A departure takes longer to confirm than other crossings do, so those after it wait their turn.
+// A fetch takes longer to confirm than other crossings do, so those after it wait their turn.
 fn Detector.end_step(edit self) -> Findings {
   require @now < end_of_time
   claim @heard == old @heard and @found == old @found + result.crossings

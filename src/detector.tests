@@ -485,7 +485,7 @@ type Stood = Int where 20 <= it <= 120
 
 // Someone stands by parked linen, and then wheels it through the door and away. The signal ahead
 // rises in two stages, and fades in three.
-data Fetch {
+data Fetching {
   from: Side,
   behind: Near,
   ahead: Ahead?,
@@ -502,9 +502,9 @@ data Fetch {
 
 const parked_steps = 40
 
-fn Fetch.rise(self) -> Int { parked_steps + @steps_stood + max(-@lag, 0) }
+fn Fetching.rise(self) -> Int { parked_steps + @steps_stood + max(-@lag, 0) }
 
-fn Fetch.levels_behind(self) -> List<Int?> {
+fn Fetching.levels_behind(self) -> List<Int?> {
   var levels = List<Int?>()
   levels.grow_by(parked_steps, @behind)
   levels.grow_to(@rise() + @lag, @blocked)
@@ -512,7 +512,7 @@ fn Fetch.levels_behind(self) -> List<Int?> {
   levels
 }
 
-fn Fetch.levels_ahead(self) -> List<Int?> {
+fn Fetching.levels_ahead(self) -> List<Int?> {
   var levels = List<Int?>()
   levels.grow_by(@rise(), @ahead)
   for level in [@peak - 5, @peak, @peak - 6, @peak - 13, -74] {
@@ -523,7 +523,7 @@ fn Fetch.levels_ahead(self) -> List<Int?> {
   levels
 }
 
-fn Fetch.reads(self) -> List<Read> {
+fn Fetching.reads(self) -> List<Read> {
   var reads = List<Read>()
   for (side, levels) in [(@from, @levels_behind()), (@from.opposite(), @levels_ahead())] {
     for at, level in levels {
@@ -537,9 +537,10 @@ fn Fetch.reads(self) -> List<Read> {
 }
 
 test "fetched linen crosses, however it wavers, if its signals change under five seconds apart" (
-  fetch: Fetch,
+  fetching: Fetching,
 ) {
-  expect directions_of(crossings_of(fetch.reads()), 0) == [direction_to(fetch.from.opposite())]
+  expect directions_of(crossings_of(fetching.reads()), 0)
+    == [direction_to(fetching.from.opposite())]
 }
 
 // The crossings of 200 items that are parked 1.2 m inside, and leave after 30 seconds.
@@ -589,10 +590,10 @@ test "nor do more parked items cross, when disturbances come as they would for a
 }
 
 test "a crossing that settles while a fetched item is still going away comes after it" (
-  fetch: Fetch,
+  fetching: Fetching,
 ) {
-  reads = fetch.reads()
-  crossings = crossings_of(reads + walk_through("dock", "1", :inside, step * fetch.rise() + 1s))
+  reads = fetching.reads()
+  crossings = crossings_of(reads + walk_through("dock", "1", :inside, step * fetching.rise() + 1s))
   expect crossings.size == 2 and crossings[0].time <= crossings[1].time
   expect crossings.filter(crossing => crossing.tag == "0") == crossings_of(reads)
 }
@@ -600,14 +601,14 @@ test "a crossing that settles while a fetched item is still going away comes aft
 type Wait = Int where 1 <= it <= 30  // In seconds.
 
 test "crossings stay in order around a fetched item, whatever the waits" (
-  fetch: Fetch,
+  fetching: Fetching,
   settle: Wait,
   silence: Wait,
   lag: Lag,
 ) {
   tuning = Tuning { settle: 1s * settle, silence: 1s * silence }
-  other = walk_through("dock", "1", :inside, step * (fetch.rise() + lag) - 2s)
-  apart = findings_of(other, tuning).crossings + findings_of(fetch.reads(), tuning).crossings
-  expect findings_of(fetch.reads() + other, tuning).crossings
+  other = walk_through("dock", "1", :inside, step * (fetching.rise() + lag) - 2s)
+  apart = findings_of(other, tuning).crossings + findings_of(fetching.reads(), tuning).crossings
+  expect findings_of(fetching.reads() + other, tuning).crossings
     == apart.sorted_by(crossing => crossing.time)
 }

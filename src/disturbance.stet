@@ -25,18 +25,18 @@ spec fn Track.is_steady_at(self, side: Side, level: Decibels?, tuning: Tuning) -
     and parking.is_very_close(@signals.on(side).level(), level, tuning.margin)
 }
 
-// Whether no departure can end in a crossing while this side hears the tag at this level.
+// Whether no fetch can end in a crossing while this side hears the tag at this level.
 spec fn Track.is_kept_by(self, side: Side, level: Decibels?) -> Bool {
-  leaving = @departure else return true
-  leaving.from == side and level is not none
+  fetch = @fetch else return true
+  fetch.from == side and level is not none
 }
 
-// Whether nothing is remembered of any disturbance. A departure is only kept if it has taken the
+// Whether nothing is remembered of any disturbance. A fetch is only kept if it has taken the
 // item out of the old side's hearing.
 spec fn Track.is_as_it_was(self) -> Bool {
   @place == @undisturbed
     and @parking.is_as_it_was()
-    and if @departure is some(leaving) { @parking.usual_level(leaving.from) is none } else { true }
+    and if @fetch is some(fetch) { @parking.usual_level(fetch.from) is none } else { true }
 }
 
 // Whether the item is parked, and nothing is left to settle of the move that brought it there.

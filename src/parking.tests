@@ -55,7 +55,7 @@ data Story {
   arrival: Arrival,
   spot: Stretch,
   disturbances: Few<Disturbance>,
-  departure: Few<Stretch>,
+  afterwards: Few<Stretch>,
 }
   where spot.inside is not none or spot.outside is not none  // Or it isn't at the door at all.
 
@@ -77,7 +77,7 @@ fn far_from(level: Level?, is_nearer: Bool) -> Level? {
   Level.of(if is_nearer { heard + 20 } else { heard - 20 })
 }
 
-// Returns all that comes before the departure, with the disturbances or without them.
+// Returns all that comes before `afterwards`, with the disturbances or without them.
 fn Story.stay(self, is_disturbed: Bool) -> List<Stretch> {
   var stretches = @arrival.stretches(@spot) + [Stretch { ..@spot, steps: 20 }, @spot]
   for disturbance in @disturbances {
@@ -157,8 +157,8 @@ test "a disturbance of parked linen changes no crossing, then or later" (
 ) {
   tuning = options.tuning()
   (disturbed, calm) = (story.stay(is_disturbed: true), story.stay(is_disturbed: false))
-  expect passages(disturbed + story.departure, tuning, seed)
-    == passages(calm + story.departure, tuning, seed)
+  expect passages(disturbed + story.afterwards, tuning, seed)
+    == passages(calm + story.afterwards, tuning, seed)
 
   // The log may also end before the last one has passed.
   if not story.disturbances.is_empty() {
@@ -214,8 +214,8 @@ test "disturbances whose changes are five seconds apart change no crossing, then
   parked = story.stay(is_disturbed: false)
   disturbed = jumping(story.spot, jumps, story.spot, least)
   calm = held_through(disturbed, story.spot)
-  expect passages(parked + disturbed + story.departure, tuning, seed)
-    == passages(parked + calm + story.departure, tuning, seed)
+  expect passages(parked + disturbed + story.afterwards, tuning, seed)
+    == passages(parked + calm + story.afterwards, tuning, seed)
 
   // The log may also end before they've passed.
   end = disturbed.size - 2

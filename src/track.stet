@@ -6,7 +6,7 @@
 // A move can pass for two disturbances. That crossing is only found once the item has gone.
 part disturbance
 
-import ./departure { Departure }
+import ./fetch { Fetch }
 import ./parking { Parking }
 import ./place { Passage, Place, is_dated, is_heard_enough, leader }
 import ./reads { Decibels, Margin, Side }
@@ -22,7 +22,7 @@ pub type Track {
   parking: Parking = Parking.new(),
   place: Place = :unknown,
   undisturbed: Place = :unknown,  // What `place` would be with no disturbance since it was parked.
-  departure: Departure? = none,
+  fetch: Fetch? = none,
   pub readonly crossed_to: Side? = none,  // Where the latest crossing took it.
   // By side. `signals` doesn't count the reads of a disturbance that's over, but these do.
   samples: [Samples; 2],
@@ -126,7 +126,7 @@ pub fn Track.end_step(edit self, now: Moment, tuning: Tuning) -> Passage? {
     }
   }
 
-  // Once both signals are back, the item is where it would have been, and no nearer to leaving.
+  // Once both signals are back, the item is where it would have been, and no nearer to fetch.
   claim if (old @parking).is_back(old @signals, tuning.margin) and now > @first_heard {
     @is_as_it_was()
   }
@@ -179,56 +179,56 @@ spec fn is_in_turn(
   if found is some(passage) { first <= passage.time < next } else { first <= next }
 }
 
-// Returns the earliest time that a departure could be given, if one is being followed.
-pub fn Track.undecided_from(self) -> Moment? { @departure?.earliest() }
+// Returns the earliest time that a fetch could be given, if one is being followed.
+pub fn Track.undecided_from(self) -> Moment? { @fetch?.earliest() }
 
 // Takes one step, and returns the crossing that has settled, or that the item made as it went away.
 fn Track.decide(edit self, now: Moment, tuning: Tuning) -> Passage? {
-  @follow_departure(now, tuning)
+  @follow_fetch(now, tuning)
   settled = @advance(now, tuning)
-  @end_departure(settled, now, tuning)
+  @end_fetch(settled, now, tuning)
 }
 
-// Ends any departure if a crossing has settled or the tag has gone, and returns the crossing.
-fn Track.end_departure(edit self, settled: Passage?, now: Moment, tuning: Tuning) -> Passage? {
-  claim self == Track { ..old self, departure: @departure }
-  claim @departure is none or (@departure == old @departure and result is none)
+// Ends any fetch if a crossing has settled or the tag has gone, and returns the crossing.
+fn Track.end_fetch(edit self, settled: Passage?, now: Moment, tuning: Tuning) -> Passage? {
+  claim self == Track { ..old self, fetch: @fetch }
+  claim @fetch is none or (@fetch == old @fetch and result is none)
   claim if result != settled {
-    old @departure is some(leaving)
-      and @signals.on(leaving.from).level() is none
+    old @fetch is some(fetch)
+      and @signals.on(fetch.from).level() is none
       and is_heard_enough(@signals)
       and not @signals.baseline.is_unmoved()
       and result is some(passage)
-      and passage.time >= leaving.earliest()
+      and passage.time >= fetch.earliest()
       and match settled {
         some(late) => passage.time < late.time
         none => now - @last_heard >= tuning.silence and now - passage.time >= tuning.delay()
       }
   }
 
-  if @departure is none or (settled is none and not @has_gone(now, tuning)) { return settled }
+  if @fetch is none or (settled is none and not @has_gone(now, tuning)) { return settled }
 
-  // A departure has to settle too, which may outlast a short silence.
-  departed = @departed(tuning)
-  if settled is none and departed is some(passage) and now - passage.time < tuning.delay() {
+  // A fetch has to settle too, which may outlast a short silence.
+  fetched = @fetched(tuning)
+  if settled is none and fetched is some(passage) and now - passage.time < tuning.delay() {
     return none
   }
 
-  @departure = none
+  @fetch = none
 
   // A crossing that had to wait again, while the item still counted as parked, is dated late.
-  if (settled, departed) is (some(late), some(early))
+  if (settled, fetched) is (some(late), some(early))
       and early.to == late.to
       and late.time - early.time > tuning.settle / 2 {
     return early
   }
 
-  settled else departed
+  settled else fetched
 }
 
-fn Track.follow_departure(edit self, now: Moment, tuning: Tuning) {
-  claim self == Track { ..old self, departure: @departure }
-  claim @departure is none
+fn Track.follow_fetch(edit self, now: Moment, tuning: Tuning) {
+  claim self == Track { ..old self, fetch: @fetch }
+  claim @fetch is none
     or @undecided_from() == ((old self).undecided_from() else (now - signal.window / 2))
 
   claim every side: Side {
@@ -241,19 +241,19 @@ fn Track.follow_departure(edit self, now: Moment, tuning: Tuning) {
     }
   }
 
-  if @departure is none and @undisturbed.side() is some(side) {
-    @departure = Departure.begin(@parking, side, @signals, now, tuning)
+  if @fetch is none and @undisturbed.side() is some(side) {
+    @fetch = Fetch.begin(@parking, side, @signals, now, tuning)
   }
 
-  edit leaving = @departure else return
-  if not leaving.follow(@signals, leader(@signals, tuning)?.0, tuning.margin) { @departure = none }
+  edit fetch = @fetch else return
+  if not fetch.follow(@signals, leader(@signals, tuning)?.0, tuning.margin) { @fetch = none }
 }
 
 // As with any crossing, neither a stray read nor a gap can make one.
-fn Track.departed(self, tuning: Tuning) -> Passage? {
-  leaving = try @departure
+fn Track.fetched(self, tuning: Tuning) -> Passage? {
+  fetch = try @fetch
   if not is_heard_enough(@signals) or @signals.baseline.is_unmoved() { return none }
-  leaving.passage(@signals, tuning)
+  fetch.passage(@signals, tuning)
 }
 
 fn Track.advance(edit self, now: Moment, tuning: Tuning) -> Passage? {
@@ -289,7 +289,7 @@ fn Track.advance(edit self, now: Moment, tuning: Tuning) -> Passage? {
   claim if (old @parking).is_back(old @signals, tuning.margin) { @is_as_it_was() }
 
   claim if (old self).is_unmoved() { result is none and @is_unmoved() }
-  claim @departure is none or @departure == old @departure
+  claim @fetch is none or @fetch == old @fetch
   claim every side: Side { @signals.on(side).steps == (old @signals).on(side).steps }
   claim if (old self).is_at_rest(tuning)
       and @parking.usual_signals() == (old @parking).usual_signals() {
@@ -318,7 +318,7 @@ fn Track.advance(edit self, now: Moment, tuning: Tuning) -> Passage? {
     @signals.forget_disturbance(usual)
 
     // An item's last faint reads can be steady enough for it to count as parked again.
-    if @departed(tuning) is none { @departure = none }
+    if @fetched(tuning) is none { @fetch = none }
   }
 
   passage
@@ -326,7 +326,7 @@ fn Track.advance(edit self, now: Moment, tuning: Tuning) -> Passage? {
 
 // Whether the item has left the door, with nothing more to decide.
 pub fn Track.is_over(self, now: Moment, tuning: Tuning) -> Bool {
-  @has_gone(now, tuning) and @departure is none
+  @has_gone(now, tuning) and @fetch is none
 }
 
 fn Track.has_gone(self, now: Moment, tuning: Tuning) -> Bool {

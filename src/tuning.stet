@@ -11,7 +11,7 @@ pub data Tuning {
   silence: Wait = 10s,     // An item that isn't heard for this long has left the door.
 }
 
-// How long after its time a crossing is confirmed, unless it's a departure's. It's dated half a
+// How long after its time a crossing is confirmed, unless it's a fetch's. It's dated half a
 // window before its wait began, and the wait is rounded up to whole steps.
 pub fn Tuning.delay(self) -> Duration { @settle.round_up(signal.step) + signal.window / 2 }
 

@@ -69,7 +69,7 @@ fn Hump.fell_by_degrees(self) -> Bool {
   steepest * 3 <= (best - last) * 2
 }
 
-pub type Departure {
+pub type Fetch {
   pub readonly from: Side,
   began: Moment,  // When the signal ahead rose.
   ahead: Hump,
@@ -82,16 +82,16 @@ pub type Departure {
 }
 
 // Returns the earliest time that its crossing could have.
-pub fn Departure.earliest(self) -> Moment { @began - signal.window / 2 }
+pub fn Fetch.earliest(self) -> Moment { @began - signal.window / 2 }
 
 // Returns one if the item is parked, and this step's reads on the far side have clearly risen.
-pub fn Departure.begin(
+pub fn Fetch.begin(
   parking: Parking,
   from: Side,
   signals: Signals,
   now: Moment,
   tuning: Tuning,
-) -> Departure? {
+) -> Fetch? {
   to = from.opposite()
   read = try signals.on(to).current_step().level()
   before = parking.level_before(to) else (tuning.strong - tuning.margin)
@@ -103,11 +103,11 @@ pub fn Departure.begin(
 
   best_behind = try parking.best_lately(from)
   ahead = Hump { before, peak: level, latest: level }
-  Departure { from, began: now, ahead, best_behind }
+  Fetch { from, began: now, ahead, best_behind }
 }
 
-// Takes one step, and returns whether this may still be a departure.
-pub fn Departure.follow(edit self, signals: Signals, leader: Side?, margin: Margin) -> Bool {
+// Takes one step, and returns whether this may still be a fetch.
+pub fn Fetch.follow(edit self, signals: Signals, leader: Side?, margin: Margin) -> Bool {
   claim @from == old @from and @earliest() == (old self).earliest()
 
   is_possible = @follow_behind(signals.on(@from), margin)
@@ -117,7 +117,7 @@ pub fn Departure.follow(edit self, signals: Signals, leader: Side?, margin: Marg
 }
 
 // The signal behind has to be down before five seconds are up, and to stay down.
-fn Departure.follow_behind(edit self, behind: Signal, margin: Margin) -> Bool {
+fn Fetch.follow_behind(edit self, behind: Signal, margin: Margin) -> Bool {
   is_due = @step + 1 >= apart_steps
   if not is_due and behind.level() is some(level) { @best_behind = max(@best_behind, level) }
 
@@ -127,7 +127,7 @@ fn Departure.follow_behind(edit self, behind: Signal, margin: Margin) -> Bool {
 }
 
 // The signal ahead has to stay up until it leads, or else its rise was noise.
-fn Departure.follow_ahead(edit self, ahead: Signal, leader: Side?, margin: Margin) -> Bool {
+fn Fetch.follow_ahead(edit self, ahead: Signal, leader: Side?, margin: Margin) -> Bool {
   @ahead.follow(ahead, margin)
   if @ahead.steps_back >= back_steps { return false }
   if leader == @from and @last_behind == @step {
@@ -142,7 +142,7 @@ fn Departure.follow_ahead(edit self, ahead: Signal, leader: Side?, margin: Margi
 }
 
 // Returns the crossing that the item has made, supposing that it isn't heard again.
-pub fn Departure.passage(self, signals: Signals, tuning: Tuning) -> Passage? {
+pub fn Fetch.passage(self, signals: Signals, tuning: Tuning) -> Passage? {
   is_left_behind = match @last_behind {
     some(last) => @last_ahead - last >= outlasting_steps
     none => @ahead.rose_by_degrees(tuning.margin)  // Only the signal ahead shows which way it went.
