@@ -22,7 +22,7 @@ pub spec fn Track.is_held_at(self, side: Side, level: Decibels?, tuning: Tuning)
 // Whether it still does, with the reads of the current step.
 spec fn Track.is_steady_at(self, side: Side, level: Decibels?, tuning: Tuning) -> Bool {
   @is_held_at(side, level, tuning)
-    and parking.is_very_close(@signals.on(side).level(), level, tuning.margin)
+    and is_very_close(@signals.on(side).level(), level, tuning.margin)
 }
 
 // Whether no fetch can end in a crossing while this side hears the tag at this level.

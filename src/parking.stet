@@ -5,77 +5,9 @@
 part shifts
 
 import ./baseline { Baseline }
+import ./levels { Reading, distance, half, is_close, is_very_close, quarter }
 import ./reads { Decibels, Margin, Side }
-import ./signal { Average, Signal, Signals, steps_in_window }
-
-// The two sides' levels at the same time. A side that's silent has none.
-data Reading { inside: Decibels? = none, outside: Decibels? = none }
-
-fn Reading.on(self, side: Side) -> Decibels? {
-  if side is :inside { @inside } else { @outside }
-}
-
-fn Reading.mean(readings: [Reading]) -> Reading {
-  claim every side: Side {
-    every mark: Decibels? {
-      every margin: Margin {
-        if readings.size == 3
-            and every reading in readings { is_close(reading.on(side), mark, margin) } {
-          is_close(result.on(side), mark, margin)
-        }
-      }
-    }
-  }
-
-  var inside = Average {}, outside = Average {}
-  for at, reading in readings {
-    invariant inside.count == readings[..at].count(each => each.inside is not none)
-    invariant outside.count == readings[..at].count(each => each.outside is not none)
-    invariant inside.total.units == readings[..at].sum(each => each.inside?.units else 0)
-    invariant outside.total.units == readings[..at].sum(each => each.outside?.units else 0)
-
-    inside = inside.plus(Average.of(reading.inside))
-    outside = outside.plus(Average.of(reading.outside))
-  }
-
-  Reading { inside: inside.level(), outside: outside.level() }
-}
-
-fn Reading.count_heard(self) -> Int { [@inside, @outside].count(level => level is not none) }
-
-// Whether neither side hears the tag clearly better.
-fn Reading.is_even(self, margin: Margin) -> Bool { gap(@inside, @outside, margin) < margin }
-
-// How far the steadier side has changed.
-fn Reading.lesser_gap(self, other: Reading, to_silence: Decibels) -> Decibels {
-  min(gap(@inside, other.inside, to_silence), gap(@outside, other.outside, to_silence))
-}
-
-// Counts the sides that differ by at least this much.
-fn Reading.count_changes(self, other: Reading, least: Decibels) -> Int {
-  gaps = [gap(@inside, other.inside, least), gap(@outside, other.outside, least)]
-  gaps.count(change => change >= least)
-}
-
-// Whether two readings differ only by noise, which may shift one side a little but seldom both.
-// At least one side has to be heard, and to hold steady.
-fn Reading.is_like(self, other: Reading, margin: Margin) -> Bool {
-  @count_changes(other, half(margin)) < @count_heard() and @count_changes(other, margin) == 0
-}
-
-// How far apart two levels are. If just one of them is silence, that's `to_silence`.
-fn gap(first: Decibels?, second: Decibels?, to_silence: Decibels) -> Decibels {
-  match (first, second) {
-    (some(one), some(other)) => (one - other).abs()
-    (none, none) => 0
-    else => to_silence
-  }
-}
-
-// A signal holds steady while it stays within this much of its level.
-fn half(margin: Decibels) -> Decibels { margin.div(2, :ceiling) }
-
-fn quarter(margin: Decibels) -> Decibels { half(half(margin)) }
+import ./signal { Signal, Signals, steps_in_window }
 
 // Where an item is parked.
 type Spot {
@@ -152,9 +84,9 @@ fn Spot.has_left(edit self, heard: Reading, margin: Margin) -> Bool {
 
   @steps_changed += 1
   slack = @slack(margin)
-  var change = min(heard.lesser_gap(@latest, slack * 2), slack * 3)
+  var change = min(heard.lesser_distance(@latest, slack * 2), slack * 3)
   if @shifts.explained() is some(levels) {
-    change = min(change, heard.lesser_gap(levels, slack * 2))
+    change = min(change, heard.lesser_distance(levels, slack * 2))
   }
 
   @motion = max(@motion + change - slack, 0)
@@ -165,15 +97,6 @@ pub type Parking {
   windows: [Reading; 4] = [Reading {}; 4],  // The last few, end to end. The latest is first.
   steps: Size = 0,
   spot: Spot? = none,
-}
-
-// Whether two levels are less than a quarter of the margin apart, or are both silence.
-spec fn is_close(first: Decibels?, second: Decibels?, margin: Margin) -> Bool {
-  match (first, second) {
-    (some(one), some(other)) => (one.units - other.units).abs() * 4 < margin.units
-    (none, none) => true
-    else => false
-  }
 }
 
 // Whether the item is parked, with no sign of moving, and this side has kept to its usual level.

@@ -40,7 +40,7 @@ fn Change.follow(edit self, heard: Reading, least: Decibels) {
   @steps += 1
   for side in Side.all {
     :steady(silent_steps) = @courses[Int(side)] else continue
-    @courses[Int(side)] = if gap(heard.on(side), @before.on(side), least) < least {
+    @courses[Int(side)] = if distance(heard.on(side), @before.on(side), least) < least {
       :steady(0)
     } else if heard.on(side) is none and silent_steps + 1 < gap_steps {
       :steady(silent_steps + 1)
@@ -55,8 +55,8 @@ fn Change.is_move(self) -> Bool { @courses.all(course => course is :stirred) }
 // Whether one side has stayed changed, and by far more than the other. Noise can hide a move from
 // `follow`, but less so from an average of several windows.
 fn Change.is_one_sided(self, after: Reading, least: Decibels) -> Bool {
-  inside = gap(after.inside, @before.inside, least * 2)
-  outside = gap(after.outside, @before.outside, least * 2)
+  inside = distance(after.inside, @before.inside, least * 2)
+  outside = distance(after.outside, @before.outside, least * 2)
   max(inside, outside) >= least and min(inside, outside) * 4 < max(inside, outside)
 }
 
@@ -135,7 +135,7 @@ fn Shifts.held(self, usual: Reading, least: Decibels) -> Reading? {
 fn Shifts.new_change(self, heard: Reading, usual: Reading, thresholds: Thresholds) -> Change? {
   (earlier, least) = (@windows(steps_in_window), thresholds.jump)
   is_sudden = Side.all.any(side => {
-    earlier.all(window => gap(heard.on(side), window.on(side), least) >= least)
+    earlier.all(window => distance(heard.on(side), window.on(side), least) >= least)
   })
 
   if is_sudden { Change { before: try @held(usual, thresholds.shift) } } else { none }
@@ -151,7 +151,7 @@ pub fn Parking.level_before(self, side: Side) -> Decibels? {
 pub fn Parking.is_stir(self, side: Side, level: Decibels, margin: Margin) -> Bool {
   spot = @spot else return false
   (usual, earlier) = (spot.usual.on(side), spot.shifts.ago(kept_steps - 1).on(side))
-  min(gap(level, usual, margin), gap(level, earlier, margin)) >= quarter(margin)
+  min(distance(level, usual, margin), distance(level, earlier, margin)) >= quarter(margin)
 }
 
 // Returns the best level of the last five seconds, on a side that usually hears the item.
@@ -171,11 +171,6 @@ fn better(first: Decibels?, second: Decibels?) -> Decibels? {
   if first is some(one) and second is some(other) { max(one, other) } else { first else second }
 }
 
-// Whether two levels are less than an eighth of the margin apart, or are both silence.
-pub spec fn is_very_close(first: Decibels?, second: Decibels?, margin: Margin) -> Bool {
-  is_close(first, second, half(margin))
-}
-
 // Whether overlapping disturbances have settled, and this side has kept to this level since then
 // and for five seconds.
 spec fn Shifts.is_held_at(self, side: Side, level: Decibels?, margin: Margin) -> Bool {
@@ -193,6 +188,6 @@ spec fn Shifts.is_held_at(self, side: Side, level: Decibels?, margin: Margin) ->
 pub spec fn Parking.is_held_at(self, side: Side, level: Decibels?, margin: Margin) -> Bool {
   spot = @spot else return false
   spot.motion == 0
-    and gap(level, spot.usual.on(side), margin) >= half(margin)
+    and distance(level, spot.usual.on(side), margin) >= half(margin)
     and spot.shifts.is_held_at(side, level, margin)
 }

@@ -7,6 +7,7 @@
 part disturbance
 
 import ./fetch { Fetch }
+import ./levels { is_very_close }
 import ./parking { Parking }
 import ./place { Passage, Place, is_dated, is_heard_enough, leader }
 import ./reads { Decibels, Margin, Side }
