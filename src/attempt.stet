@@ -91,7 +91,7 @@ fn Attempt.judge(self, stay: Stay, signals: Signals, tuning: Tuning) -> Verdict 
   if @came_of_gap(stay.side.opposite(), signals, tuning) { return :stayed }
   if @steps_heard < min_steps or @is_in_doorway(tuning) { return :stayed }
 
-  has_risen = is_below(stay.usual_across, @peak, tuning)
+  has_risen = is_below(stay.recent_across, @peak, tuning)
   has_faded = is_below(@behind.level(), stay.peak, tuning)
   if has_risen and has_faded and is_heard_enough(signals) { return :crossed }
   if stay.lead < 0 or stay.is_guess { :misplaced } else { :stayed }

@@ -1,5 +1,5 @@
-// Groups crossings into cartloads: items that went through one door the same way, each within a
-// short gap of the one before.
+// Groups crossings into cartloads: items that went through one door the same way, each within
+// --cart-gap of the one before.
 import ./detector { Crossing, Direction }
 import ./reads { Name }
 
@@ -70,12 +70,12 @@ fn Cartload.add(edit self, take item: Item) {
 }
 
 pub type Loader {
-  pub readonly gap: Duration,
+  pub readonly cart_gap: Duration,
   pub readonly open: List<Cartload> = [],  // In the order in which they began.
   reached: ProofOnly<Moment?> = proof_only(none),
 }
   claim every load in @open { @reached is some(time) and load.end <= time }
-  claim every load in @open { load.is_unbroken(@gap) }
+  claim every load in @open { load.is_unbroken(@cart_gap) }
 
   // Items that go the same way through one door don't fill two cartloads at once.
   claim every later in 0..@open.size {
@@ -84,10 +84,10 @@ pub type Loader {
     }
   }
 
-// Whether each item came within the gap of the one before.
-pub spec fn Cartload.is_unbroken(self, gap: Duration) -> Bool {
+// Whether each item came within `cart_gap` of the one before.
+pub spec fn Cartload.is_unbroken(self, cart_gap: Duration) -> Bool {
   every at in 1..@items.size {
-    @items[at].crossing.time - @items[at - 1].crossing.time <= gap
+    @items[at].crossing.time - @items[at - 1].crossing.time <= cart_gap
   }
 }
 
@@ -100,27 +100,27 @@ pub spec fn times_loaded(loads: [Cartload], item: Item) -> Int {
   loads.sum(load => load.items.count(each => each == item))
 }
 
-pub fn Loader.new(gap: Duration) -> Loader {
-  claim result.open.is_empty() and result.gap == gap
+pub fn Loader.new(cart_gap: Duration) -> Loader {
+  claim result.open.is_empty() and result.cart_gap == cart_gap
   claim every time: Moment { result.expects(time) }
 
-  Loader { gap }
+  Loader { cart_gap }
 }
 
 // Returns the cartloads that this item shows to be complete.
 pub fn Loader.add(edit self, item: Item) -> List<Cartload> {
   proved require @expects(item.crossing.time)
-  claim @gap == old @gap
+  claim @cart_gap == old @cart_gap
   claim every time: Moment { @expects(time) == (time >= item.crossing.time) }
 
-  // A cartload only ends at a gap, or when one of its items comes round again.
+  // A cartload only ends once --cart-gap is up, or when one of its items comes round again.
   claim every load in result {
-    item.crossing.time - load.end > @gap or any earlier in load.items {
+    item.crossing.time - load.end > @cart_gap or any earlier in load.items {
       earlier.crossing == Crossing { ..item.crossing, time: earlier.crossing.time }
     }
   }
 
-  claim every load in result { load.is_unbroken(@gap) }
+  claim every load in result { load.is_unbroken(@cart_gap) }
 
   // The item goes in exactly one cartload, and no other is lost or repeated.
   claim every each: Item {
@@ -128,11 +128,11 @@ pub fn Loader.add(edit self, item: Item) -> List<Cartload> {
       == times_loaded(old @open, each) + if each == item { 1 } else { 0 }
   }
 
-  // In steady traffic an item may come round again before there's a gap. That's another cartload.
+  // In steady traffic an item may come round again within --cart-gap. That's another cartload.
   crossing = item.crossing
-  gap = @gap
+  cart_gap = @cart_gap
   complete = @close(load => {
-    crossing.time - load.end > gap
+    crossing.time - load.end > cart_gap
       or (load.goes_the_way_of(crossing) and not load.has_room_for(crossing))
   })
 
@@ -151,18 +151,18 @@ pub fn Loader.advance_to(edit self, time: Moment) -> List<Cartload> {
     times_loaded(result, each) + times_loaded(@open, each) == times_loaded(old @open, each)
   }
 
-  claim @gap == old @gap
+  claim @cart_gap == old @cart_gap
   claim every later: Moment {
     @expects(later) == ((old self).expects(later) and later >= time)
   }
 
   // Those are just the ones that no such item could join.
-  claim every load in result { time - load.end > @gap and load.is_unbroken(@gap) }
-  claim every load in @open { time - load.end <= @gap }
+  claim every load in result { time - load.end > @cart_gap and load.is_unbroken(@cart_gap) }
+  claim every load in @open { time - load.end <= @cart_gap }
 
   @reached = proof_only(max(@reached else time, time))
-  gap = @gap
-  @close(load => time - load.end > gap)
+  cart_gap = @cart_gap
+  @close(load => time - load.end > cart_gap)
 }
 
 // Returns every cartload that's still open.
@@ -177,8 +177,8 @@ fn Loader.close(edit self, is_complete: fn(Cartload) -> Bool) -> List<Cartload> 
     times_loaded(result, each) + times_loaded(@open, each) == times_loaded(old @open, each)
   }
 
-  claim @gap == old @gap and @reached == old @reached
-  claim every load in result { is_complete(load) and load.is_unbroken(@gap) }
+  claim @cart_gap == old @cart_gap and @reached == old @reached
+  claim every load in result { is_complete(load) and load.is_unbroken(@cart_gap) }
   claim every load in @open { not is_complete(load) }
 
   var complete = List<Cartload>()

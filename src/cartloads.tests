@@ -21,7 +21,7 @@ fn tags_of(loads: [Cartload]) -> List<Text> {
   loads.map(load => load.items.map(each => "{each.crossing.tag}").join(""))
 }
 
-test "a cartload lasts until there's a gap, and is counted by type" {
+test "a cartload lasts until no item comes within --cart-gap, and is counted by type" {
   loads = load_all([item(0s, "a"), item(2s, "b", "towel"), item(4s, "c"), item(6001ms, "d")])
   expect tags_of(loads) == ["abc", "d"]
   expect loads[0].counts == Map.of_pairs([("sheet", 2), ("towel", 1)])
@@ -73,6 +73,6 @@ test "matches a plain model" (steps: List<Step>) {
     }
   }
 
-  found = load_all(items).map(load => load.items)
-  expect found.size == expected.size and expected.all(load => found.has(load))
+  loads = load_all(items).map(load => load.items)
+  expect loads.size == expected.size and expected.all(load => loads.has(load))
 }

@@ -27,9 +27,9 @@ pub data Visit {
 }
 
 // The crossings that were confirmed, and the visits that ended.
-pub data Findings { crossings: List<Crossing> = [], visits: List<Visit> = [] }
+pub data Detections { crossings: List<Crossing> = [], visits: List<Visit> = [] }
 
-fn Findings.append(edit self, more: Findings) {
+fn Detections.append(edit self, more: Detections) {
   @crossings.extend(more.crossings)
   @visits.extend(more.visits)
 }
@@ -41,19 +41,20 @@ pub type Detector {
   undecided_from: Moment? = none,            // The earliest of the tracks'.
   waiting: List<Crossing> = [],              // Confirmed, but an earlier one may still come.
   pub readonly heard: ProofOnly<List<Read>> = proof_only([]),
-  pub readonly found: ProofOnly<List<Crossing>> = proof_only([]),
+  pub readonly detected: ProofOnly<List<Crossing>> = proof_only([]),
 }
   // A tag that's heard on only one side of a door never produces a crossing there.
-  claim every crossing in @found { was_heard_on_both_sides(@heard, crossing) }
+  claim every crossing in @detected { was_heard_on_both_sides(@heard, crossing) }
   claim every crossing in @waiting { was_heard_on_both_sides(@heard, crossing) }
 
-  // No crossing is found twice.
-  claim every crossing: Crossing { @found.count_of(crossing) <= 1 }
+  // No crossing is detected twice.
+  claim every crossing: Crossing { @detected.count_of(crossing) <= 1 }
   claim every crossing: Crossing { @waiting.count_of(crossing) <= 1 }
 
-  // Crossings are found in order of time, and any that's still to be found will be no earlier.
-  claim is_in_order(@found)
-  claim every crossing in @found { crossing.time < @next_crossing_time() }
+  // Crossings are detected in order of time, and any that's still to be detected will be no
+  // earlier.
+  claim is_in_order(@detected)
+  claim every crossing in @detected { crossing.time < @next_crossing_time() }
   claim every _, track in @tracks { track.is_ready(@now, @tuning) }
   claim every _, track in @tracks { track.next_time(@now, @tuning) >= @next_crossing_time() }
   claim @now >= reads.earliest
@@ -110,52 +111,52 @@ pub spec fn was_heard_on_both_sides(heard: [Read], crossing: Crossing) -> Bool {
 
 // The clock begins before any read can have been made.
 pub fn Detector.new(tuning: Tuning) -> Detector {
-  claim result.heard == [] and result.found == [] and result.step_start() <= reads.earliest
+  claim result.heard == [] and result.detected == [] and result.step_start() <= reads.earliest
 
   Detector { tuning, now: reads.earliest }
 }
 
-// The earliest time of any crossing that's still to be found.
+// The earliest time of any crossing that's still to be detected.
 pub spec fn Detector.next_crossing_time(self) -> Moment {
   sooner(@now - @tuning.delay(), @undecided_from)
 }
 
 pub fn Detector.step_start(self) -> Moment { @now - step }
 
-// Reads have to come in order of time. Returns what was found before this one.
-pub fn Detector.hear(edit self, read: Read) -> Findings {
+// Reads have to come in order of time. Returns what was detected before this one.
+pub fn Detector.hear(edit self, read: Read) -> Detections {
   require read.time >= @step_start()
   proved require read.time >= @step_start()
   claim @heard == old @heard + [read] and @step_start() <= read.time
-  claim @found == old @found + result.crossings
+  claim @detected == old @detected + result.crossings
   claim every crossing in result.crossings { crossing.time >= (old self).next_crossing_time() }
   claim @next_crossing_time() >= (old self).next_crossing_time()
 
-  var found = Findings {}
-  while read.time >= @now and not @tracks.is_empty() { found.append(@end_step()) }
+  var detected = Detections {}
+  while read.time >= @now and not @tracks.is_empty() { detected.append(@end_step()) }
   if read.time >= @now { @now = end_of_step(read.time) }
 
   edit track =
     @tracks.get_or_insert_by((read.door, read.tag), () => Track.new(@now, @tuning.margin))
   track.hear(@now, read.side, Sample { time: read.time, strength: read.strength })
   @heard = proof_only(@heard + [read])
-  found
+  detected
 }
 
-// Takes the end of the input as silence, and returns what was still to be found.
-pub fn Detector.finish(edit self) -> Findings {
-  claim @heard == old @heard and @found == old @found + result.crossings
+// Takes the end of the input as silence, and returns what was still to be detected.
+pub fn Detector.finish(edit self) -> Detections {
+  claim @heard == old @heard and @detected == old @detected + result.crossings
   claim @tracks.is_empty() and @waiting.is_empty()
   claim every crossing in result.crossings { crossing.time >= (old self).next_crossing_time() }
 
-  var found = Findings {}
-  while not @tracks.is_empty() { found.append(@end_step()) }
-  found
+  var detected = Detections {}
+  while not @tracks.is_empty() { detected.append(@end_step()) }
+  detected
 }
 
 // Returns a time before which every crossing has been reported. One that settles is dated half a
 // window before its wait began, and the wait is rounded up to whole steps.
-pub fn Detector.settled_until(self) -> Moment {
+pub fn Detector.reported_until(self) -> Moment {
   claim @next_crossing_time() - step <= result <= @next_crossing_time()
 
   sooner(@now - @tuning.settle - step - signal.window / 2, @undecided_from)
@@ -168,9 +169,9 @@ fn end_of_step(time: Moment) -> Moment {
 }
 
 // A fetch takes longer to confirm than other crossings do, so those after it wait their turn.
-fn Detector.end_step(edit self) -> Findings {
+fn Detector.end_step(edit self) -> Detections {
   require @now < end_of_time
-  claim @heard == old @heard and @found == old @found + result.crossings
+  claim @heard == old @heard and @detected == old @detected + result.crossings
   claim @now == old @now + step
   claim every crossing in result.crossings { crossing.time >= (old self).next_crossing_time() }
   claim @next_crossing_time() >= (old self).next_crossing_time()
@@ -198,8 +199,8 @@ fn Detector.end_step(edit self) -> Findings {
   }
 
   crossings = take_before(edit @waiting, @undecided_from else @now)
-  @found = proof_only(@found + crossings)
-  Findings { crossings, visits }
+  @detected = proof_only(@detected + crossings)
+  Detections { crossings, visits }
 }
 
 fn first_undecided(tracks: Map<(Name, Name), Track>) -> Moment? {

@@ -3,14 +3,14 @@ import ./doorway { Conditions, Route, cart_reads }
 import ./helpers { start, walk_through }
 import ./reads { Decibels }
 
-fn findings_of(reads: [Read], tuning: Tuning = Tuning {}) -> Findings {
-  var detector = Detector.new(tuning), found = Findings {}
-  for read in reads.sorted_by(read => read.time) { found.append(detector.hear(read)) }
-  found.append(detector.finish())
-  found
+fn detections_of(reads: [Read], tuning: Tuning = Tuning {}) -> Detections {
+  var detector = Detector.new(tuning), detected = Detections {}
+  for read in reads.sorted_by(read => read.time) { detected.append(detector.hear(read)) }
+  detected.append(detector.finish())
+  detected
 }
 
-fn crossings_of(reads: [Read]) -> List<Crossing> { findings_of(reads).crossings }
+fn crossings_of(reads: [Read]) -> List<Crossing> { detections_of(reads).crossings }
 
 fn directions_of(crossings: [Crossing], tag: Int) -> List<Direction> {
   crossings.filter(crossing => crossing.tag == "{tag}").map(crossing => crossing.direction)
@@ -54,7 +54,7 @@ test "a tag that has gone is forgotten, and quiet years take no time" {
   expect detector.tracks.size == 1
 }
 
-// A cart's route at the simulated doorway, and what each of its items should be found to do.
+// A cart's route at the simulated doorway, and what each of its items should be seen to do.
 fn trips() -> List<(Route, List<Direction>)> {
   room = Route(-6)
   [
@@ -77,7 +77,7 @@ fn trips() -> List<(Route, List<Direction>)> {
   ]
 }
 
-test "at a simulated doorway, each item is found to do what its cart did" {
+test "at a simulated doorway, each item is seen to do what its cart did" {
   (route, expected) = trips()[each(0..trips().size)]
   conditions = Conditions { reads_per_second: each(4.0, 12.0) }
   crossings = crossings_of(cart_reads(route, 30, conditions, seed: 1))
@@ -98,7 +98,7 @@ fn count_wrong(route: Route, expected: [Direction], reads_per_second: F64) -> In
   wrong
 }
 
-// The limits in these two tests are the counts that were found, with nothing to spare. Lower one
+// The limits in these two tests are the counts that were measured, with nothing to spare. Lower one
 // when a change improves it.
 test "over many seeds, no more items are wrong than were before" {
   set_time_limit(120s)
@@ -166,7 +166,7 @@ test "at a simulated doorway, a person or a reflection changes nothing for a par
   expect crossings.map(crossing => crossing.direction) == List.filled(exits, Direction.exit)
 }
 
-// The limits are the counts that were found, with nothing to spare.
+// The limits are the counts that were measured, with nothing to spare.
 test "at a simulated doorway, disturbances that overlap seldom change anything for a parked cart" {
   set_time_limit(120s)
   (reads_per_second, limit) = each((2.0, 13), (4.0, 2), (12.0, 0))
@@ -177,10 +177,10 @@ test "at a simulated doorway, disturbances that overlap seldom change anything f
     expected = crossings_of(calm)
     changes: List<(Decibels, Decibels)> = [(-10, -20), (9, -20), (14, 8)]
     for (outside, inside) in changes {
-      found =
+      detected =
         crossings_of(disturb(disturb(calm, :outside, outside, 20s, 60s), :inside, inside, 40s, 80s))
       for tag in 0..30 {
-        if found.filter(each => each.tag == "{tag}")
+        if detected.filter(each => each.tag == "{tag}")
             != expected.filter(each => each.tag == "{tag}") {
           wrong += 1
         }
@@ -216,7 +216,7 @@ test "a visit says whether the item crossed, turned back or sat nearby" {
   )
 
   reads = cart_reads(route, 30, Conditions {}, seed: 1)
-  visits = findings_of(reads).visits
+  visits = detections_of(reads).visits
   expect visits.map(visit => visit.outcome) == List.filled(30, outcome)
   expect visits.sum(visit => visit.inside_reads) == reads.count(read => read.side is :inside)
   expect visits.sum(visit => visit.outside_reads) == reads.count(read => read.side is :outside)
@@ -258,7 +258,7 @@ fn Trip.reads(self, from: Side) -> List<Read> {
 
 type Stray = Int where -70 <= it <= -58  // Clearly weaker than any `Near`.
 
-test "one stray read, at any time, doesn't change what an item is found to do" (
+test "one stray read, at any time, doesn't change what an item is seen to do" (
   trip: Trip,
   from: Side,
   stray_side: Side,
@@ -460,7 +460,7 @@ test "no gaps between reads lose the exit that follows them, or change its time"
 }
 
 // Reads at random times leave much longer gaps than those of the other tests do. The limits are the
-// counts that were found, and README.md says why they aren't 0.
+// counts that were measured, and README.md says why they aren't 0.
 test "at a simulated doorway, linen that's read at random times seldom crosses by itself" {
   set_time_limit(120s)
   (meters, noise, limit) = each((-1.0, 0.0, 2), (0.0, 0.0, 8), (-1.0, 2.5, 7), (0.0, 2.5, 13))
@@ -551,7 +551,7 @@ fn fetched_cart(to: F64, speed: F64, reads_per_second: F64) -> List<Crossing> {
 }
 
 fn count_lost(crossings: [Crossing]) -> Int {
-  List.filled_by(200, tag => directions_of(crossings, tag)).count(found => found != [:exit])
+  List.filled_by(200, tag => directions_of(crossings, tag)).count(detected => detected != [:exit])
 }
 
 test "at a simulated doorway, a cart loses nothing when whoever fetches it blocks the antenna" {
@@ -563,7 +563,7 @@ test "at a simulated doorway, a cart loses nothing when whoever fetches it block
   expect crossings.count(crossing => crossing.time > start() + 33s) == 0
 }
 
-// The limits are the counts that were found, with nothing to spare.
+// The limits are the counts that were measured, with nothing to spare.
 test "nor does it lose more than README.md says if it's rushed, or stops beyond the door" {
   (to, speed, limits) =
     each((9.0, 2.0, [13, 3, 0]), (1.5, 1.0, [48, 61, 57]), (4.0, 1.0, [26, 38, 29]))
@@ -573,7 +573,7 @@ test "nor does it lose more than README.md says if it's rushed, or stops beyond 
 }
 
 // Some of these changes are under five seconds apart, and are taken for moves. The limits are the
-// counts that were found, with nothing to spare.
+// counts that were measured, with nothing to spare.
 test "nor do more parked items cross, when disturbances come as they would for a fetched cart" {
   set_time_limit(120s)
   (reads_per_second, limit) = each((2.0, 185), (4.0, 179), (8.0, 177))
@@ -608,7 +608,7 @@ test "crossings stay in order around a fetched item, whatever the waits" (
 ) {
   tuning = Tuning { settle: 1s * settle, silence: 1s * silence }
   other = walk_through("dock", "1", :inside, step * (fetching.rise() + lag) - 2s)
-  apart = findings_of(other, tuning).crossings + findings_of(fetching.reads(), tuning).crossings
-  expect findings_of(fetching.reads() + other, tuning).crossings
+  apart = detections_of(other, tuning).crossings + detections_of(fetching.reads(), tuning).crossings
+  expect detections_of(fetching.reads() + other, tuning).crossings
     == apart.sorted_by(crossing => crossing.time)
 }

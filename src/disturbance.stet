@@ -2,15 +2,15 @@
 // parked linen.
 part of track
 
-// Whether the item is parked, and this side has kept to within a quarter of the margin of its usual
-// level, or to its usual silence.
+// Whether the item is parked, and this side has kept to within a quarter of the margin of its calm
+// level, or to its calm silence.
 pub spec fn Track.is_held_by(self, side: Side, tuning: Tuning) -> Bool {
-  @parking.is_held_by(side, tuning.margin) and @is_kept_by(side, @parking.usual_level(side))
+  @parking.is_held_by(side, tuning.margin) and @is_kept_by(side, @parking.calm_level(side))
 }
 
 // Whether this side still does, with the reads of the current step.
 spec fn Track.is_steady_on(self, side: Side, tuning: Tuning) -> Bool {
-  @is_held_by(side, tuning) and @parking.is_usual(@signals, side, tuning.margin)
+  @is_held_by(side, tuning) and @parking.is_calm(@signals, side, tuning.margin)
 }
 
 // Whether overlapping disturbances have left this side at this level, and it has kept to within an
@@ -36,10 +36,10 @@ spec fn Track.is_kept_by(self, side: Side, level: Decibels?) -> Bool {
 spec fn Track.is_as_it_was(self) -> Bool {
   @place == @undisturbed
     and @parking.is_as_it_was()
-    and if @fetch is some(fetch) { @parking.usual_level(fetch.from) is none } else { true }
+    and if @fetch is some(fetch) { @parking.calm_level(fetch.from) is none } else { true }
 }
 
 // Whether the item is parked, and nothing is left to settle of the move that brought it there.
 spec fn Track.is_at_rest(self, tuning: Tuning) -> Bool {
-  @parking.usual_signals() is some(usual) and @undisturbed.is_at_rest(usual, tuning)
+  @parking.calm_signals() is some(calm) and @undisturbed.is_at_rest(calm, tuning)
 }

@@ -1,4 +1,5 @@
-// A simulated doorway. It knows where each item really is, and nothing of how crossings are found.
+// A simulated doorway. It knows where each item really is, and nothing of how crossings are
+// detected.
 import random
 import ./helpers { start }
 import ./reads { Decibels, Name, Read, Side, Strength }

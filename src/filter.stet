@@ -18,7 +18,7 @@ pub data Settings { max_delay: Duration, tuning: Tuning, cart_gap: Duration, exp
 pub type Filter { handover: Handover, sorter: Sorter, detector: Detector, ledger: Ledger }
   // Each stage has been given just what came out of the one before.
   claim @detector.heard == @sorter.released
-  claim @ledger.crossings() == @detector.found
+  claim @ledger.crossings() == @detector.detected
 
   // No read is counted that a resumed run could have counted.
   claim @handover.clock == @ledger.resumed.clock and @handover.max_delay == @sorter.max_delay
@@ -28,7 +28,7 @@ pub type Filter { handover: Handover, sorter: Sorter, detector: Detector, ledger
   claim @sorter.is_finished or is_ready(@detector, @ledger)
 
 // Whether the detector can hear any read from the last one's time on, and the ledger can take any
-// crossing that it will find.
+// crossing that it will detect.
 spec fn is_ready(detector: Detector, ledger: Ledger) -> Bool {
   detector.step_start() <= (detector.heard.last()?.time else earliest)
     and ledger.expects(detector.next_crossing_time())
@@ -48,7 +48,7 @@ pub spec fn Filter.is_finished(self) -> Bool { @sorter.is_finished }
 // Whether the tag had been found when this run began, and hasn't crossed since.
 spec fn Filter.is_still_found(self, tag: Name) -> Bool {
   @resumed().last_crossings.get(tag)?.is_found == true
-    and every crossing in @detector.found { crossing.tag != tag }
+    and every crossing in @detector.detected { crossing.tag != tag }
 }
 
 // A tag that's heard on only one side of a door is never reported to cross it, and nothing is
@@ -59,7 +59,7 @@ pub proof fn reports_real_crossings(filter: Filter, item: Item) {
   claim was_heard_on_both_sides(filter.accepted(), item.crossing)
   claim times_reported(filter.reported(), item) == 1
 
-  prove filter.detector.found.has(item.crossing)
+  prove filter.detector.detected.has(item.crossing)
 
   has_no_repeats(filter, item)
 }
@@ -67,7 +67,7 @@ pub proof fn reports_real_crossings(filter: Filter, item: Item) {
 proof fn has_no_repeats(filter: Filter, item: Item) {
   claim filter.ledger.items.count_of(item) <= 1
 
-  prove filter.ledger.items.map(each => each.crossing) == filter.detector.found
+  prove filter.ledger.items.map(each => each.crossing) == filter.detector.detected
   prove filter.ledger.items.count_of(item)
     <= filter.ledger.items.map(each => each.crossing).count_of(item.crossing)
 }
@@ -118,11 +118,11 @@ pub fn Filter.finish(edit self) -> List<Event> uses nothing {
 
   // The detector has heard each read once, in order of time.
   claim is_permutation(@detector.heard, (old self).accepted())
-  claim sorter.is_in_order(@detector.heard) and detector.is_in_order(@detector.found)
+  claim sorter.is_in_order(@detector.heard) and detector.is_in_order(@detector.detected)
 
-  // Each crossing that it found has its type and its flag, and is in exactly one of the cartloads
-  // that were reported. Nothing else is in any of them.
-  claim describes(@ledger.items, @detector.found, @ledger.inventory, @resumed())
+  // Each crossing that it detected has its type and its flag, and is in exactly one of the
+  // cartloads that were reported. Nothing else is in any of them.
+  claim describes(@ledger.items, @detector.detected, @ledger.inventory, @resumed())
   claim every item: Item {
     times_reported(@reported(), item) == if @ledger.items.has(item) { 1 } else { 0 }
   }
@@ -145,12 +145,13 @@ pub fn Filter.register(self) -> Register uses nothing {
     is_covered(time, result.clock)
       == (is_covered(time, @resumed().clock)
         or was_reached(@accepted(), time)
-        or any crossing in @detector.found { time <= crossing.time })
+        or any crossing in @detector.detected { time <= crossing.time })
   }
 
   // The rest is what the resumed runs left, brought up to date by this one.
   claim every tag: Name {
-    result.last_crossings.get(tag) == last_crossing(@resumed().last_crossings, @detector.found, tag)
+    result.last_crossings.get(tag)
+      == last_crossing(@resumed().last_crossings, @detector.detected, tag)
   }
 
   claim every tag: Name {
@@ -179,17 +180,17 @@ fn later(first: Moment?, second: Moment?) -> Moment? {
 
 fn hear_all(due: [Read], edit detector: Detector, edit ledger: Ledger) -> List<Event> {
   proved require sorter.is_in_order(detector.heard + due)
-  proved require is_ready(detector, ledger) and ledger.crossings() == detector.found
+  proved require is_ready(detector, ledger) and ledger.crossings() == detector.detected
   claim detector.heard == old detector.heard + due
   claim identical(ledger.reported, old ledger.reported + result)
-  claim is_ready(detector, ledger) and ledger.crossings() == detector.found
+  claim is_ready(detector, ledger) and ledger.crossings() == detector.detected
 
   var events = List<Event>()
   for read in due {
-    invariant is_ready(detector, ledger) and ledger.crossings() == detector.found
+    invariant is_ready(detector, ledger) and ledger.crossings() == detector.detected
 
     events.append(ledger.record(detector.hear(read)))
-    events.append(ledger.advance_to(detector.settled_until()))
+    events.append(ledger.advance_to(detector.reported_until()))
   }
 
   events

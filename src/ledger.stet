@@ -1,7 +1,7 @@
-// Turns what the detector finds into events: gives each crossing its type and its flag, and puts it
-// in a cartload.
+// Turns what the detector reports into events: gives each crossing its type and its flag, and puts
+// it in a cartload.
 import ./cartloads { Cartload, Item, Loader, times_loaded }
-import ./detector { Crossing, Findings, Visit, is_in_order }
+import ./detector { Crossing, Detections, Visit, is_in_order }
 import ./inventory { Inventory }
 import ./reads { Name }
 import ./register { Register }
@@ -32,7 +32,7 @@ pub type Ledger {
   claim is_numbered(@reported, @resumed.cartloads)
   claim @loads_reported == @resumed.cartloads + count_loads(@reported)
   claim every event in @reported {
-    if event is :cartload(_, load) { load.is_unbroken(@loader.gap) }
+    if event is :cartload(_, load) { load.is_unbroken(@loader.cart_gap) }
   }
 
   claim has_unsure_entries(@unsure_entries, @resumed, @reported)
@@ -163,29 +163,30 @@ pub fn Ledger.register(self, clock: Moment?) -> Register {
   }
 }
 
-// Returns the events that these findings complete.
-pub fn Ledger.record(edit self, found: Findings) -> List<Event> {
-  proved require is_in_order(found.crossings)
-  proved require every crossing in found.crossings { @expects(crossing.time) }
-  claim @crossings() == (old self).crossings() + found.crossings
+// Returns the events that these detections complete.
+pub fn Ledger.record(edit self, detected: Detections) -> List<Event> {
+  proved require is_in_order(detected.crossings)
+  proved require every crossing in detected.crossings { @expects(crossing.time) }
+  claim @crossings() == (old self).crossings() + detected.crossings
   claim identical(@reported, old @reported + result)
   claim every time: Moment {
-    @expects(time) == ((old self).expects(time) and found.crossings.all(each => each.time <= time))
+    @expects(time)
+      == ((old self).expects(time) and detected.crossings.all(each => each.time <= time))
   }
 
   claim every visit: Visit {
     times_visited(result, visit)
-      == if @should_report(visit) { found.visits.count(each => each == visit) } else { 0 }
+      == if @should_report(visit) { detected.visits.count(each => each == visit) } else { 0 }
   }
 
   var events = List<Event>()
-  for crossing in found.crossings {
+  for crossing in detected.crossings {
     invariant every event in events { event is :cartload(_, _) }
 
     events.append(@add(crossing))
   }
 
-  for visit in found.visits {
+  for visit in detected.visits {
     if visit.outcome is :unsure(doubt) and doubt.to is :inside {
       @unsure_entries[visit.tag] = max(@unsure_entries.get(visit.tag) else visit.start, visit.start)
     }

@@ -289,7 +289,7 @@ data Target { file: cli.File, seen: Snapshot }
 
 fn look_at(path: Path) -> Snapshot {
   // Reading a pipe or a device might never end.
-  if io.stat(path) is some(found) and found.kind is not :file { fail io.error(path, :not_file) }
+  if io.stat(path) is some(stat) and stat.kind is not :file { fail io.error(path, :not_file) }
   file_changes.snapshot(path)
 }
 
@@ -309,11 +309,11 @@ fn find_target(options: Options) -> Target? {
   Target { file, seen }
 }
 
-const usual_mode = 0o666  // Less the umask. Without it, only its owner could read a new register.
+const file_mode = 0o666  // Less the umask. Without it, only its owner could read a new register.
 
 // Fails if another run has saved there in the meantime, since its crossings would be lost.
 fn Target.save(self, register: Register) {
-  @seen.replace_if_unchanged(@file.path(), register.encode(), mode: usual_mode) catch error {
+  @seen.replace_if_unchanged(@file.path(), register.encode(), mode: file_mode) catch error {
     fail Stopped { message: "couldn't save the register: {error}" }
   }
 }

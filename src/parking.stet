@@ -1,7 +1,8 @@
 // Tells whether an item is parked, and whether something is disturbing one of its signals.
 //
 // An item that moves changes both of its signals, but a person or a reflection changes only one. So
-// an item is parked from when both have held steady, until both have changed at the same time.
+// an item is parked from when both have held steady, until both have changed at the same time. The
+// levels that it came to rest with are its calm ones.
 part shifts
 
 import ./baseline { Baseline }
@@ -11,8 +12,8 @@ import ./signal { Signal, Signals, steps_in_window }
 
 // Where an item is parked.
 type Spot {
-  usual: Reading,      // What was heard when it came to rest.
-  latest: Reading,     // The same, unless one side has since settled at another level.
+  calm: Reading,       // What was heard when it came to rest.
+  latest: Reading,     // The same, unless one side has since held steady at another level.
   inside_reads: Size,  // By the time that it came to rest.
   outside_reads: Size,
   baseline: Baseline,
@@ -22,37 +23,37 @@ type Spot {
   motion: Decibels = 0,     // The evidence that both sides have left `latest`, and `shifts` too.
 }
 
-fn Spot.new(usual: Reading, signals: Signals) -> Spot {
+fn Spot.new(calm: Reading, signals: Signals) -> Spot {
   // The item may be parked before a reflection is known to have passed.
   var baseline = copy signals.baseline, latecomer = signals.latecomer
-  if latecomer is some(side) and usual.on(side) is none {
+  if latecomer is some(side) and calm.on(side) is none {
     baseline.forget(side)
     latecomer = none
   }
 
   (inside_reads, outside_reads) = (signals.inside.read_count, signals.outside.read_count)
   Spot {
-    usual,
-    latest: usual,
+    calm,
+    latest: calm,
     inside_reads,
     outside_reads,
     baseline,
     latecomer,
-    shifts: Shifts.new(usual),
+    shifts: Shifts.new(calm),
   }
 }
 
 // A disturbance may stay, as when a steel cart is left by the door, and another may come on top of
 // it. But in the doorway, one side's change is as likely to be part of a slow crossing.
 fn Spot.note_steady(edit self, reading: Reading, margin: Margin) {
-  is_in_doorway = @usual.is_even(margin) or reading.is_even(margin)
-  if reading.count_changes(@usual, half(margin)) == 1 and not is_in_doorway { @latest = reading }
+  is_in_doorway = @calm.is_even(margin) or reading.is_even(margin)
+  if reading.count_changes(@calm, half(margin)) == 1 and not is_in_doorway { @latest = reading }
 }
 
 // Whether a disturbance accounts for one side's level, even if the other's has only begun to
 // change.
 fn Spot.is_one_change(self, heard: Reading, thresholds: Thresholds, margin: Margin) -> Bool {
-  levels = @shifts.explained() else @shifts.held(@usual, thresholds.shift) else return false
+  levels = @shifts.explained() else @shifts.held(@calm, thresholds.shift) else return false
   heard.count_changes(levels, half(margin)) < 2
 }
 
@@ -71,7 +72,7 @@ fn Spot.slack(self, margin: Margin) -> Decibels {
 fn Spot.has_left(edit self, heard: Reading, margin: Margin) -> Bool {
   claim self == Spot { ..old self, steps_changed: @steps_changed, motion: @motion }
   claim every side: Side {
-    if (old self).is_held_by(side, margin) and is_close(heard.on(side), @usual.on(side), margin) {
+    if (old self).is_held_by(side, margin) and is_close(heard.on(side), @calm.on(side), margin) {
       @motion == 0 and not result
     }
   }
@@ -99,55 +100,55 @@ pub type Parking {
   spot: Spot? = none,
 }
 
-// Whether the item is parked, with no sign of moving, and this side has kept to its usual level.
+// Whether the item is parked, with no sign of moving, and this side has kept to its calm level.
 pub spec fn Parking.is_held_by(self, side: Side, margin: Margin) -> Bool {
   spot = @spot else return false
   spot.is_held_by(side, margin)
-    and is_close(@windows[0].on(side), spot.usual.on(side), margin)
-    and is_close(@windows[1].on(side), spot.usual.on(side), margin)
+    and is_close(@windows[0].on(side), spot.calm.on(side), margin)
+    and is_close(@windows[1].on(side), spot.calm.on(side), margin)
 }
 
 spec fn Spot.is_held_by(self, side: Side, margin: Margin) -> Bool {
   @motion == 0
-    and is_close(@latest.on(side), @usual.on(side), margin)
-    and (@latest == @usual or not @latest.is_even(margin))
+    and is_close(@latest.on(side), @calm.on(side), margin)
+    and (@latest == @calm or not @latest.is_even(margin))
 }
 
-pub spec fn Parking.usual_level(self, side: Side) -> Decibels? { @spot?.usual.on(side) }
+pub spec fn Parking.calm_level(self, side: Side) -> Decibels? { @spot?.calm.on(side) }
 
-// Whether the item is parked, and this side hears it at its usual level.
-pub spec fn Parking.is_usual(self, signals: Signals, side: Side, margin: Margin) -> Bool {
-  @spot is some(spot) and is_close(signals.on(side).level(), spot.usual.on(side), margin)
+// Whether the item is parked, and this side hears it at its calm level.
+pub spec fn Parking.is_calm(self, signals: Signals, side: Side, margin: Margin) -> Bool {
+  @spot is some(spot) and is_close(signals.on(side).level(), spot.calm.on(side), margin)
 }
 
 // Whether both sides do, and the tag is heard at all.
 pub spec fn Parking.is_back(self, signals: Signals, margin: Margin) -> Bool {
-  @is_usual(signals, :inside, margin)
-    and @is_usual(signals, :outside, margin)
+  @is_calm(signals, :inside, margin)
+    and @is_calm(signals, :outside, margin)
     and (signals.inside.level() is not none or signals.outside.level() is not none)
 }
 
 // Whether the item is parked, and nothing is remembered of any change since.
 pub spec fn Parking.is_as_it_was(self) -> Bool {
   spot = @spot else return false
-  shifts = Shifts.new(spot.usual)
-  spot == Spot { ..spot, latest: spot.usual, shifts, steps_changed: 0, motion: 0 }
+  shifts = Shifts.new(spot.calm)
+  spot == Spot { ..spot, latest: spot.calm, shifts, steps_changed: 0, motion: 0 }
 }
 
 pub fn Parking.new() -> Parking { Parking {} }
 
-// Whether the item is parked with other signals than its usual ones. It's `disturbed_anew` when
-// several disturbances turn out to have left just one: as the last change settles or, since a
+// Whether the item is parked with other signals than its calm ones. It's `disturbed_anew` when
+// several disturbances turn out to have left just one: as the last change ends or, since a
 // change can be too small to show, whenever neither side is steadily the stronger.
 pub type Status = calm | disturbed | disturbed_anew
 
 // An item whose crossing is still settling may only have paused, so it's taken to move as soon as
 // both of its signals change.
 pub fn Parking.end_step(edit self, signals: Signals, is_settling: Bool, margin: Margin) -> Status {
-  // While one side keeps to its usual level, the item stays parked, whatever the other side hears.
+  // While one side keeps to its calm level, the item stays parked, whatever the other side hears.
   claim every side: Side {
-    if (old self).is_held_by(side, margin) and (old self).is_usual(signals, side, margin) {
-      @is_held_by(side, margin) and @usual_signals() == (old self).usual_signals()
+    if (old self).is_held_by(side, margin) and (old self).is_calm(signals, side, margin) {
+      @is_held_by(side, margin) and @calm_signals() == (old self).calm_signals()
     }
   }
 
@@ -156,7 +157,7 @@ pub fn Parking.end_step(edit self, signals: Signals, is_settling: Bool, margin: 
     every level: Decibels? {
       if (old self).is_held_at(side, level, margin)
           and is_very_close(signals.on(side).level(), level, margin) {
-        @is_held_at(side, level, margin) and @usual_signals() == (old self).usual_signals()
+        @is_held_at(side, level, margin) and @calm_signals() == (old self).calm_signals()
       }
     }
   }
@@ -166,20 +167,20 @@ pub fn Parking.end_step(edit self, signals: Signals, is_settling: Bool, margin: 
 
   heard = Reading { inside: signals.inside.level(), outside: signals.outside.level() }
   steady = @steady_reading(heard, is_settling, margin)
-  if @spot is none and steady is some(usual) { @spot = Spot.new(usual, signals) }
+  if @spot is none and steady is some(calm) { @spot = Spot.new(calm, signals) }
 
   edit spot = @spot else return :calm
   thresholds = Thresholds.new(signals.noise.reach(), margin)
-  has_settled = spot.shifts.end_step(heard, spot.usual, thresholds)
+  has_shifted = spot.shifts.end_step(heard, spot.calm, thresholds)
 
   // Reads that stop on both sides at once, as at the end of a log, don't show that anything moved.
   if heard.count_heard() == 0 { return :disturbed }
 
-  changes = heard.count_changes(spot.usual, half(margin))
-  has_evened = spot.shifts.settled is not none and steady is some(mean) and mean.is_even(margin)
-  is_anew = changes == 1 and (has_settled or has_evened)
-  if changes == 0 or is_anew { spot.latest = spot.usual }
-  if heard.count_changes(spot.usual, quarter(margin)) == 0 { spot.shifts = Shifts.new(spot.usual) }
+  changes = heard.count_changes(spot.calm, half(margin))
+  has_evened = spot.shifts.shifted is not none and steady is some(mean) and mean.is_even(margin)
+  is_anew = changes == 1 and (has_shifted or has_evened)
+  if changes == 0 or is_anew { spot.latest = spot.calm }
+  if heard.count_changes(spot.calm, quarter(margin)) == 0 { spot.shifts = Shifts.new(spot.calm) }
   if changes > 0 and steady is some(reading) { spot.note_steady(reading, margin) }
 
   is_moving_on = is_settling and changes == 2 and not spot.is_one_change(heard, thresholds, margin)
@@ -202,10 +203,10 @@ fn Parking.steady_reading(
   claim every side: Side {
     if (old self).is_held_by(side, margin)
         and @spot is some(spot)
-        and is_close(heard.on(side), spot.usual.on(side), margin) {
+        and is_close(heard.on(side), spot.calm.on(side), margin) {
       @is_held_by(side, margin)
         and if result is some(steady) {
-          is_close(steady.on(side), spot.usual.on(side), margin)
+          is_close(steady.on(side), spot.calm.on(side), margin)
         } else {
           true
         }
@@ -231,11 +232,11 @@ fn Parking.steady_reading(
 
 // Returns the item's signals as they'd be with no noise and no disturbance, if it's parked. Reads
 // since then aren't counted, since a disturbance may have made them.
-pub fn Parking.usual_signals(self) -> Signals? {
+pub fn Parking.calm_signals(self) -> Signals? {
   spot = try @spot
   Signals {
-    inside: Signal.held_at(spot.usual.inside, spot.inside_reads),
-    outside: Signal.held_at(spot.usual.outside, spot.outside_reads),
+    inside: Signal.held_at(spot.calm.inside, spot.inside_reads),
+    outside: Signal.held_at(spot.calm.outside, spot.outside_reads),
     baseline: spot.baseline,
     latecomer: spot.latecomer,
   }

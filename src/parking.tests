@@ -96,7 +96,7 @@ fn Story.stay(self, is_disturbed: Bool) -> List<Stretch> {
 // Plays the stretches, and then silence. With a seed, each read is off by up to an eighth of the
 // margin.
 fn passages(stretches: [Stretch], tuning: Tuning, seed: u8?) -> List<Passage> {
-  var now = Moment.epoch(), rng = random.new(seed else 0), found = List<Passage>()
+  var now = Moment.epoch(), rng = random.new(seed else 0), crossings = List<Passage>()
   var track = Track.new(now, tuning.margin)
   most = if seed is none { 0 } else { (tuning.margin.units - 1) / 8 }
   silence = Stretch { steps: 120, inside: none, outside: none }
@@ -109,12 +109,12 @@ fn passages(stretches: [Stretch], tuning: Tuning, seed: u8?) -> List<Passage> {
         }
       }
 
-      if track.end_step(now, tuning) is some(passage) { found.push(passage) }
+      if track.end_step(now, tuning) is some(passage) { crossings.push(passage) }
       now += signal.step
     }
   }
 
-  found
+  crossings
 }
 
 test "a reflection that has passed doesn't back up a stray read when the item moves off" {
@@ -232,8 +232,8 @@ test "a second disturbance that's just beginning doesn't undo a crossing that's 
     Stretch { steps: 20, inside: -35, outside: -35 },
   ]
 
-  found = passages(stretches, Tuning { strong: -41, margin: 2.8, settle: 9501ms }, seed: 2)
-  expect found == [Passage { time: Moment.epoch() + 1500ms, to: :inside }]
+  crossings = passages(stretches, Tuning { strong: -41, margin: 2.8, settle: 9501ms }, seed: 2)
+  expect crossings == [Passage { time: Moment.epoch() + 1500ms, to: :inside }]
 }
 
 fn expect_exit_beside_cart(jumps: [Jump], outside: Level) {
@@ -245,9 +245,9 @@ fn expect_exit_beside_cart(jumps: [Jump], outside: Level) {
     Stretch { steps: 8, inside: -62, outside: -50 },
   ]
 
-  found = passages([spot] + disturbed + leaving, Tuning {}, seed: none)
+  crossings = passages([spot] + disturbed + leaving, Tuning {}, seed: none)
   left = Moment.epoch() + signal.step * (spot.steps + disturbed.sum(stretch => stretch.steps))
-  expect found == [Passage { time: left + 1250ms, to: :outside }]
+  expect crossings == [Passage { time: left + 1250ms, to: :outside }]
 }
 
 test "nor do they lose or move the exit of linen that has a steel cart beside it for good" (
@@ -278,7 +278,7 @@ test "a cart that's shuffled through in stages crosses" {
   expect passages(stretches, Tuning {}, seed: none).map(passage => passage.to) == [:outside]
 }
 
-test "the end of a move isn't taken for the usual level of linen that stops near the threshold" {
+test "the end of a move isn't taken for the calm level of linen that stops near the threshold" {
   parked = Stretch { steps: 23, inside: -66, outside: -65 }
   stretches = [
     Stretch { steps: 1, inside: none, outside: none },

@@ -17,19 +17,19 @@ pub type Place = unknown | staying(Stay) | crossing(Stay, Attempt)
 // An item's time on one side of the door.
 type Stay {
   side: Side,
-  peak: Decibels,          // The best that this side has heard it.
-  usual_across: Decibels,  // How well the other side has lately heard it from here.
-  lead: Int = 0,           // The steps that this side has led, less those that the other has.
-  is_guess: Bool = false,  // Whether it was put on this side by a change in one signal.
-  is_lone: Bool = false,   // Whether it has only led with the first read that this side made.
+  peak: Decibels,           // The best that this side has heard it.
+  recent_across: Decibels,  // How well the other side has lately heard it from here.
+  lead: Int = 0,            // The steps that this side has led, less those that the other has.
+  is_guess: Bool = false,   // Whether it was put on this side by a change in one signal.
+  is_lone: Bool = false,    // Whether it has only led with the first read that this side made.
   progress: Progress = :nearby,
 }
 
 // How far an item has gone without crossing. This only explains a visit, and decides no crossing.
 type Progress = nearby | at_threshold | back_again
 
-// `Stay.usual_across` moves by one part in this many at each step, so it lags by about 8 seconds.
-const usual_steps = 32
+// `Stay.recent_across` moves by one part in this many at each step, so it lags by about 8 seconds.
+const recent_steps = 32
 
 // An attempt began a whole number of steps ago, and its time wasn't up at the last one.
 pub spec fn Place.is_ready(self, now: Moment, tuning: Tuning) -> Bool {
@@ -38,8 +38,8 @@ pub spec fn Place.is_ready(self, now: Moment, tuning: Tuning) -> Bool {
   0s <= waited < tuning.settle + signal.step and waited.micros() % signal.step.micros() == 0
 }
 
-pub spec fn is_dated(found: Passage?, now: Moment, tuning: Tuning) -> Bool {
-  if found is some(passage) { passage.time == now - tuning.delay() } else { true }
+pub spec fn is_dated(confirmed: Passage?, now: Moment, tuning: Tuning) -> Bool {
+  if confirmed is some(passage) { passage.time == now - tuning.delay() } else { true }
 }
 
 // Whether no crossing is under way, and these signals don't put the item on the other side.
@@ -139,7 +139,7 @@ fn Place.note_threshold(edit self, signals: Signals, tuning: Tuning) {
 
 fn with_progress(stay: Stay, signals: Signals, tuning: Tuning) -> Stay {
   across = signals.on(stay.side.opposite()).level() else return stay
-  has_risen = across >= tuning.strong and is_below(stay.usual_across, across, tuning)
+  has_risen = across >= tuning.strong and is_below(stay.recent_across, across, tuning)
   is_outdone = signals.on(stay.side).level() is some(own) and own > across
   if has_risen and not is_outdone { Stay { ..stay, progress: :at_threshold } } else { stay }
 }
@@ -160,7 +160,7 @@ pub fn Place.with_peak_of(self, other: Place) -> Place {
 
 // If nothing is known of the other side yet, any strong signal there will count as a rise.
 fn Stay.new(side: Side, peak: Decibels, across: Decibels?, tuning: Tuning) -> Stay {
-  Stay { side, peak, usual_across: across else (tuning.strong - tuning.margin) }
+  Stay { side, peak, recent_across: across else (tuning.strong - tuning.margin) }
 }
 
 // An item may already be on its way when it's first placed, with part of its rise behind it. So
@@ -169,7 +169,7 @@ fn Stay.first(side: Side, peak: Decibels, signals: Signals, tuning: Tuning) -> S
   var stay = Stay.new(side, peak, none, tuning)
   stay.is_lone = signals.on(side).read_count == 1
   if signals.on(side.opposite()).level() is some(heard) {
-    stay.usual_across = max(stay.usual_across, heard - tuning.margin.div(2, :half_even))
+    stay.recent_across = max(stay.recent_across, heard - tuning.margin.div(2, :half_even))
   }
 
   stay
@@ -180,7 +180,7 @@ fn Stay.after(self, level: Decibels, signals: Signals) -> Stay {
   if @progress is :at_threshold { stay.progress = :back_again }
   if signals.on(@side).read_count > 1 { stay.is_lone = false }
   if signals.on(@side.opposite()).level() is some(heard) {
-    stay.usual_across += (heard - @usual_across).div(usual_steps, :half_even)
+    stay.recent_across += (heard - @recent_across).div(recent_steps, :half_even)
   }
 
   stay

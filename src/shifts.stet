@@ -1,13 +1,13 @@
 // Follows the changes in a parked item's signals that come while it's already disturbed.
 //
-// Both signals may then be far from their usual levels, though the item hasn't moved. But a sudden
+// Both signals may then be far from their calm levels, though the item hasn't moved. But a sudden
 // change in one is still a disturbance if the other holds steady. So motion also has to show
-// against the levels from just before that change, and then against those that it settles at.
+// against the levels from just before that change, and then against those that it ends at.
 part of parking
 
 // How far a level has to go for that not to be noise. Each is larger if the reads are noisy.
 data Thresholds {
-  shift: Decibels,  // From the usual level, or from one window to a later one.
+  shift: Decibels,  // From the calm level, or from one window to a later one.
   jump: Decibels,   // For a change to be sudden, in a second or so.
   stir: Decibels,   // For the other side not to have held steady, in any one step of a change.
 }
@@ -64,13 +64,13 @@ fn Change.is_one_sided(self, after: Reading, least: Decibels) -> Bool {
 const kept_steps = 17
 
 type Shifts {
-  readings: [Reading; kept_steps],  // A ring. It has the usual levels until those were left.
+  readings: [Reading; kept_steps],  // A ring. It has the calm levels until those were left.
   newest: Size = 0,                 // Its place in the ring, counting each time round.
-  settled: Reading? = none,         // Where the latest disturbance left the levels.
+  shifted: Reading? = none,         // Where the latest disturbance left the levels.
   change: Change? = none,
 }
 
-fn Shifts.new(usual: Reading) -> Shifts { Shifts { readings: [usual; kept_steps] } }
+fn Shifts.new(calm: Reading) -> Shifts { Shifts { readings: [calm; kept_steps] } }
 
 fn Shifts.ago(self, steps: Size) -> Reading { @readings[(@newest - steps).floor_mod(kept_steps)] }
 
@@ -81,12 +81,12 @@ fn Shifts.windows(self, steps: Size) -> [Reading; 3] {
 
 // Returns the levels that disturbances account for, if they do.
 fn Shifts.explained(self) -> Reading? {
-  change = @change else return @settled
+  change = @change else return @shifted
   if change.is_move() { none } else { change.before }
 }
 
 // Returns whether a change has just turned out to be a disturbance.
-fn Shifts.end_step(edit self, heard: Reading, usual: Reading, thresholds: Thresholds) -> Bool {
+fn Shifts.end_step(edit self, heard: Reading, calm: Reading, thresholds: Thresholds) -> Bool {
   claim every side: Side {
     every level: Decibels? {
       every margin: Margin {
@@ -100,13 +100,13 @@ fn Shifts.end_step(edit self, heard: Reading, usual: Reading, thresholds: Thresh
   }
 
   // Silence on both sides is a break in the reads, unless one of them was blocked first.
-  if heard.count_heard() == 0 and @ago(kept_steps - 1).count_heard() >= usual.count_heard() {
+  if heard.count_heard() == 0 and @ago(kept_steps - 1).count_heard() >= calm.count_heard() {
     return false
   }
 
   @newest += 1
   @readings[@newest % kept_steps] = heard
-  var change = @change else (@new_change(heard, usual, thresholds) else return false)
+  var change = @change else (@new_change(heard, calm, thresholds) else return false)
   change.follow(heard, thresholds.stir)
   if change.steps < change_steps {
     @change = change
@@ -116,54 +116,54 @@ fn Shifts.end_step(edit self, heard: Reading, usual: Reading, thresholds: Thresh
   @change = none
   after = Reading.mean(@windows(0))
   if change.is_move() {
-    @settled = none
+    @shifted = none
   } else if change.is_one_sided(after, thresholds.jump) {
-    @settled = after
+    @shifted = after
     return true
   }
 
   false
 }
 
-// Returns the levels that held until a second ago, if they were steady and weren't the usual ones.
-fn Shifts.held(self, usual: Reading, least: Decibels) -> Reading? {
+// Returns the levels that held until a second ago, if they were steady and weren't the calm ones.
+fn Shifts.held(self, calm: Reading, least: Decibels) -> Reading? {
   if @ago(steps_in_window).count_changes(@ago(kept_steps - 1), least) > 0 { return none }
   levels = Reading.mean(@windows(steps_in_window))
-  if levels.count_changes(usual, least) == 0 { none } else { levels }
+  if levels.count_changes(calm, least) == 0 { none } else { levels }
 }
 
-fn Shifts.new_change(self, heard: Reading, usual: Reading, thresholds: Thresholds) -> Change? {
+fn Shifts.new_change(self, heard: Reading, calm: Reading, thresholds: Thresholds) -> Change? {
   (earlier, least) = (@windows(steps_in_window), thresholds.jump)
   is_sudden = Side.all.any(side => {
     earlier.all(window => distance(heard.on(side), window.on(side), least) >= least)
   })
 
-  if is_sudden { Change { before: try @held(usual, thresholds.shift) } } else { none }
+  if is_sudden { Change { before: try @held(calm, thresholds.shift) } } else { none }
 }
 
-// Returns the better of a side's usual level and the one that it had five seconds ago.
+// Returns the better of a side's calm level and the one that it had five seconds ago.
 pub fn Parking.level_before(self, side: Side) -> Decibels? {
   spot = try @spot
-  better(spot.usual.on(side), spot.shifts.ago(kept_steps - 1).on(side))
+  better(spot.calm.on(side), spot.shifts.ago(kept_steps - 1).on(side))
 }
 
 // Whether a level is a quarter of the margin or more from both of those.
 pub fn Parking.is_stir(self, side: Side, level: Decibels, margin: Margin) -> Bool {
   spot = @spot else return false
-  (usual, earlier) = (spot.usual.on(side), spot.shifts.ago(kept_steps - 1).on(side))
-  min(distance(level, usual, margin), distance(level, earlier, margin)) >= quarter(margin)
+  (calm, earlier) = (spot.calm.on(side), spot.shifts.ago(kept_steps - 1).on(side))
+  min(distance(level, calm, margin), distance(level, earlier, margin)) >= quarter(margin)
 }
 
-// Returns the best level of the last five seconds, on a side that usually hears the item.
+// Returns the best level of the last five seconds, on a side that calmly hears the item.
 pub fn Parking.best_lately(self, side: Side) -> Decibels? {
   claim if result is not none {
     @spot is some(spot)
-      and spot.usual.on(side) is not none
+      and spot.calm.on(side) is not none
       and any reading in spot.shifts.readings { reading.on(side) is not none }
   }
 
   spot = try @spot
-  if spot.usual.on(side) is none { return none }
+  if spot.calm.on(side) is none { return none }
   spot.shifts.readings.filter_map(reading => reading.on(side)).max()
 }
 
@@ -171,11 +171,11 @@ fn better(first: Decibels?, second: Decibels?) -> Decibels? {
   if first is some(one) and second is some(other) { max(one, other) } else { first else second }
 }
 
-// Whether overlapping disturbances have settled, and this side has kept to this level since then
-// and for five seconds.
+// Whether overlapping disturbances have been recognized, and this side has kept to this level since
+// then and for five seconds.
 spec fn Shifts.is_held_at(self, side: Side, level: Decibels?, margin: Margin) -> Bool {
-  settled = @settled else return false
-  is_very_close(settled.on(side), level, margin)
+  shifted = @shifted else return false
+  is_very_close(shifted.on(side), level, margin)
     and every reading in @readings { is_very_close(reading.on(side), level, margin) }
     and match @change {
       some(change) => is_very_close(change.before.on(side), level, margin)
@@ -184,10 +184,10 @@ spec fn Shifts.is_held_at(self, side: Side, level: Decibels?, margin: Margin) ->
     }
 }
 
-// The same of a parked item with no sign of moving, and of a level that isn't its usual one.
+// The same of a parked item with no sign of moving, and of a level that isn't its calm one.
 pub spec fn Parking.is_held_at(self, side: Side, level: Decibels?, margin: Margin) -> Bool {
   spot = @spot else return false
   spot.motion == 0
-    and distance(level, spot.usual.on(side), margin) >= half(margin)
+    and distance(level, spot.calm.on(side), margin) >= half(margin)
     and spot.shifts.is_held_at(side, level, margin)
 }

@@ -153,14 +153,12 @@ fn Signals.follow_streaks(edit self) {
 fn Signals.is_read_on_both_sides(self) -> Bool { @streaks.all(streak => streak.is_going()) }
 
 // Forgets what a disturbance has added to a parked item's signals.
-pub fn Signals.forget_disturbance(edit self, usual: Signals) {
-  for side in Side.all { @on(side).discount_after(usual.on(side).read_count) }
-  if @latecomer is some(side) and usual.on(side).level() is not none {
-    @latecomer = usual.latecomer
-  }
+pub fn Signals.forget_disturbance(edit self, calm: Signals) {
+  for side in Side.all { @on(side).discount_after(calm.on(side).read_count) }
+  if @latecomer is some(side) and calm.on(side).level() is not none { @latecomer = calm.latecomer }
 
-  @baseline = usual.baseline
-  if usual.inside.level() is not none and usual.outside.level() is not none {
+  @baseline = calm.baseline
+  if calm.inside.level() is not none and calm.outside.level() is not none {
     @baseline.note_parked()
   } else if @with_disturbances.is_persistent() and @is_read_on_both_sides() {
     // The side that was taken to be silent is only reading the tag seldom.

@@ -88,10 +88,10 @@ pub spec fn suggests_move(first: Spell, second: Spell, tuning: Tuning) -> Bool {
 const min_lag = 500ms
 
 fn Spell.leads_into(self, next: Spell, tuning: Tuning) -> Bool {
-  gap = next.start - @end  // It's negative if they overlap.
+  between = next.start - @end  // It's negative if they overlap.
   min(next.start - @start, next.end - @end) >= min_lag
-    and gap <= tuning.settle
-    and -2 * gap.micros() <= (next.end - @start).micros()
+    and between <= tuning.settle
+    and -2 * between.micros() <= (next.end - @start).micros()
 }
 
 // For a visit that had no crossing. Returns none unless it's unsure.

@@ -1,4 +1,4 @@
-// Counts where the linen is, and finds what has been out for too long.
+// Counts where the linen is, and lists what has been out for too long.
 import ./inventory { Inventory }
 import ./reads { Name }
 import ./register { LastCrossing, Register }
@@ -78,7 +78,7 @@ pub fn Stock.of(register: Register, inventory: Inventory, limit: Duration) -> St
       and counts_of(result.counts, kind).overdue == result.overdue.count(item => item.kind == kind)
   }
 
-  overdue = find_overdue(register, inventory, limit)
+  overdue = list_overdue(register, inventory, limit)
   var counts = count_in_and_out(register.last_crossings.entry_list(), inventory)
   add_unseen(edit counts, inventory.kinds.entry_list(), register)
   add_overdue(edit counts, overdue)
@@ -134,7 +134,7 @@ fn add_overdue(edit counts: Map<Name, Counts>, overdue: [Overdue]) {
   for item in overdue { counts[item.kind].overdue += 1 }
 }
 
-fn find_overdue(register: Register, inventory: Inventory, limit: Duration) -> List<Overdue> {
+fn list_overdue(register: Register, inventory: Inventory, limit: Duration) -> List<Overdue> {
   claim lists_overdue(result, register, limit)
   claim every item in result { item.is_true_to(register, inventory) }
 

@@ -1,9 +1,9 @@
 // Follows one tag at one door, and decides when it has crossed.
 //
-// While an item is parked, it's judged by its usual signals and not by those that are heard, so a
+// While an item is parked, it's judged by its calm signals and not by those that are heard, so a
 // disturbance can neither make it cross nor leave a trace.
 //
-// A move can pass for two disturbances. That crossing is only found once the item has gone.
+// A move can pass for two disturbances. That crossing is only confirmed once the item has gone.
 part disturbance
 
 import ./fetch { Fetch }
@@ -31,8 +31,8 @@ pub type Track {
   pub readonly last_heard: Moment,
 }
   claim every side: Side { @signals.on(side).read_count <= @reads_on(side) }
-  claim if @parking.usual_signals() is some(usual) {
-    every side: Side { usual.on(side).read_count <= @reads_on(side) }
+  claim if @parking.calm_signals() is some(calm) {
+    every side: Side { calm.on(side).read_count <= @reads_on(side) }
   }
 
 // Whether the track is ready for the step that ends `now`, because it hasn't missed any.
@@ -46,8 +46,8 @@ pub spec fn Track.is_ready(self, now: Moment, tuning: Tuning) -> Bool {
 
 // Whether the usual strengths are known, and haven't changed in this visit.
 spec fn Track.is_unmoved(self) -> Bool {
-  usual = @parking.usual_signals() else return @signals.is_unmoved()
-  @signals.is_unmoved() and usual.baseline.is_unmoved() and usual.latecomer is none
+  calm = @parking.calm_signals() else return @signals.is_unmoved()
+  @signals.is_unmoved() and calm.baseline.is_unmoved() and calm.latecomer is none
 }
 
 // In each of these methods, `now` is the end of the current step.
@@ -86,7 +86,7 @@ pub fn Track.end_step(edit self, now: Moment, tuning: Tuning) -> Passage? {
 
   // Linen that's at rest, and stays parked, only crosses once the door has stopped hearing it.
   claim if (old self).is_at_rest(tuning)
-      and @parking.usual_signals() == (old @parking).usual_signals()
+      and @parking.calm_signals() == (old @parking).calm_signals()
       and now - @last_heard < tuning.silence {
     result is none
   }
@@ -98,22 +98,22 @@ pub fn Track.end_step(edit self, now: Moment, tuning: Tuning) -> Passage? {
   }
 
   // While one signal holds, linen that's at rest gives no crossing, whatever the other does. Each
-  // of these claims leaves the track as it found it, so it covers a disturbance of any length.
+  // of these claims leaves the track as it was, so it covers a disturbance of any length.
   claim every side: Side {
     if (old self).is_steady_on(side, tuning) and (old self).is_at_rest(tuning) {
       result is none and @is_held_by(side, tuning) and @is_at_rest(tuning)
     }
   }
 
-  // Nor is a crossing that's still settling lost, added or moved in time. It's judged by the usual
+  // Nor is a crossing that's still settling lost, added or moved in time. It's judged by the calm
   // signals, and nothing that's been heard since has any part in that.
   claim every side: Side {
     if (old self).is_steady_on(side, tuning) and now > @first_heard {
       @is_held_by(side, tuning)
-        and @parking.usual_signals() == (old @parking).usual_signals()
-        and @parking.usual_signals() is some(usual)
-        and (old @undisturbed).after_step(usual, now, tuning) is (calm, passage)
-        and @undisturbed == calm
+        and @parking.calm_signals() == (old @parking).calm_signals()
+        and @parking.calm_signals() is some(calm)
+        and (old @undisturbed).after_step(calm, now, tuning) is (place, passage)
+        and @undisturbed == place
         and result == if passage?.to == old @crossed_to { none } else { passage }
     }
   }
@@ -133,7 +133,7 @@ pub fn Track.end_step(edit self, now: Moment, tuning: Tuning) -> Passage? {
   }
 
   // Gaps never make linen cross while it's heard at the strengths that it has had all along. This
-  // too leaves the track as it found it, so it covers any number of gaps, of any length.
+  // too leaves the track as it was, so it covers any number of gaps, of any length.
   claim if (old self).is_unmoved() and (old @signals).are_as_usual(tuning.margin) {
     result is none and @is_unmoved()
   }
@@ -141,13 +141,13 @@ pub fn Track.end_step(edit self, now: Moment, tuning: Tuning) -> Passage? {
   @signals.update_baselines(tuning.margin)
 
   // The first step may have been too short for both antennas to have had a turn.
-  found = if now > @first_heard { @decide(now, tuning) } else { none }
+  confirmed = if now > @first_heard { @decide(now, tuning) } else { none }
   @signals.inside.start_step()
   @signals.outside.start_step()
 
   // A disturbance can put an item back on its old side with no crossing. When it then moves on, it
   // has still only crossed once.
-  passage = try found
+  passage = try confirmed
   if passage.to == @crossed_to { return none }
   @crossed_to = passage.to
   passage
@@ -171,13 +171,13 @@ pub spec fn Track.next_time(self, now: Moment, tuning: Tuning) -> Moment {
 
 spec fn is_in_turn(
   before: Track,
-  found: Passage?,
+  confirmed: Passage?,
   after: Track,
   now: Moment,
   tuning: Tuning,
 ) -> Bool {
   (first, next) = (before.next_time(now, tuning), after.next_time(now + signal.step, tuning))
-  if found is some(passage) { first <= passage.time < next } else { first <= next }
+  if confirmed is some(passage) { first <= passage.time < next } else { first <= next }
 }
 
 // Returns the earliest time that a fetch could be given, if one is being followed.
@@ -281,9 +281,9 @@ fn Track.advance(edit self, now: Moment, tuning: Tuning) -> Passage? {
   claim every side: Side {
     if (old self).is_steady_on(side, tuning) {
       @is_held_by(side, tuning)
-        and @parking.usual_signals() == (old @parking).usual_signals()
-        and @parking.usual_signals() is some(usual)
-        and (@undisturbed, result) == (old @undisturbed).after_step(usual, now, tuning)
+        and @parking.calm_signals() == (old @parking).calm_signals()
+        and @parking.calm_signals() is some(calm)
+        and (@undisturbed, result) == (old @undisturbed).after_step(calm, now, tuning)
     }
   }
 
@@ -293,20 +293,20 @@ fn Track.advance(edit self, now: Moment, tuning: Tuning) -> Passage? {
   claim @fetch is none or @fetch == old @fetch
   claim every side: Side { @signals.on(side).steps == (old @signals).on(side).steps }
   claim if (old self).is_at_rest(tuning)
-      and @parking.usual_signals() == (old @parking).usual_signals() {
+      and @parking.calm_signals() == (old @parking).calm_signals() {
     result is none
   }
 
   is_settling = @undisturbed.is_settling()
   status = @parking.end_step(@signals, is_settling, tuning.margin)
-  usual = @parking.usual_signals() else {
+  calm = @parking.calm_signals() else {
     passage = @place.advance(@signals, now, tuning)
     @undisturbed = @place
     return passage
   }
 
   // A crossing that the item made before it was parked may still be settling.
-  passage = @undisturbed.advance(usual, now, tuning)
+  passage = @undisturbed.advance(calm, now, tuning)
   if status is :calm or passage is not none {
     @place = @undisturbed
   } else if status is :disturbed_anew and @undisturbed.fits(@signals, tuning) {
@@ -316,7 +316,7 @@ fn Track.advance(edit self, now: Moment, tuning: Tuning) -> Passage? {
   }
 
   if status is :calm {
-    @signals.forget_disturbance(usual)
+    @signals.forget_disturbance(calm)
 
     // An item's last faint reads can be steady enough for it to count as parked again.
     if @fetched(tuning) is none { @fetch = none }

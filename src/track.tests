@@ -6,7 +6,7 @@ data Spell { seconds: Int, inside: Strength? = none, outside: Strength? = none }
 
 // Plays the spells and then silence, with one read a step. Returns when and to where it crossed.
 fn passages(spells: [Spell], tuning: Tuning = Tuning {}) -> List<(Duration, Side)> {
-  var now = Moment.epoch() + signal.step, found = List<(Duration, Side)>()
+  var now = Moment.epoch() + signal.step, crossings = List<(Duration, Side)>()
   var track = Track.new(now, tuning.margin)
   for spell in spells + [Spell { seconds: 30 }] {
     for _ in 0..spell.seconds * 4 {
@@ -19,7 +19,7 @@ fn passages(spells: [Spell], tuning: Tuning = Tuning {}) -> List<(Duration, Side
       }
 
       if track.end_step(now, tuning) is some(passage) {
-        found.push((passage.time - Moment.epoch(), passage.to))
+        crossings.push((passage.time - Moment.epoch(), passage.to))
       }
 
       now += signal.step
@@ -27,7 +27,7 @@ fn passages(spells: [Spell], tuning: Tuning = Tuning {}) -> List<(Duration, Side
   }
 
   expect track.is_over(now, tuning)
-  found
+  crossings
 }
 
 fn sides(spells: [Spell], tuning: Tuning = Tuning {}) -> List<Side> {
