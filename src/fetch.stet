@@ -8,7 +8,8 @@
 import ./parking { Parking }
 import ./place { Passage }
 import ./reads { Decibels, Margin, Side }
-import ./signal { Signal, Signals }
+import ./signal { Signal }
+import ./signals { Signals }
 import ./tuning { Tuning }
 
 // Changes in the two signals that are five seconds apart are two disturbances.

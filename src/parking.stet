@@ -5,42 +5,23 @@
 // levels that it came to rest with are its calm ones.
 part shifts
 
-import ./baseline { Baseline }
 import ./levels { Reading, distance, half, is_close, is_very_close, quarter }
 import ./reads { Decibels, Margin, Side }
-import ./signal { Signal, Signals, steps_in_window }
+import ./signal { steps_in_window }
+import ./signals { Signals }
 
 // Where an item is parked.
 type Spot {
-  calm: Reading,       // What was heard when it came to rest.
-  latest: Reading,     // The same, unless one side has since held steady at another level.
-  inside_reads: Size,  // By the time that it came to rest.
-  outside_reads: Size,
-  baseline: Baseline,
-  latecomer: Side?,
+  calm: Reading,     // What was heard when it came to rest.
+  signals: Signals,  // Its signals as they'd be if it were still heard just so.
+  latest: Reading,   // The calm levels, unless one side has since held steady at another.
   shifts: Shifts,
   steps_changed: Size = 0,  // Since `latest` was last heard.
   motion: Decibels = 0,     // The evidence that both sides have left `latest`, and `shifts` too.
 }
 
 fn Spot.new(calm: Reading, signals: Signals) -> Spot {
-  // The item may be parked before a reflection is known to have passed.
-  var baseline = copy signals.baseline, latecomer = signals.latecomer
-  if latecomer is some(side) and calm.on(side) is none {
-    baseline.forget(side)
-    latecomer = none
-  }
-
-  (inside_reads, outside_reads) = (signals.inside.read_count, signals.outside.read_count)
-  Spot {
-    calm,
-    latest: calm,
-    inside_reads,
-    outside_reads,
-    baseline,
-    latecomer,
-    shifts: Shifts.new(calm),
-  }
+  Spot { calm, signals: signals.parked_at(calm), latest: calm, shifts: Shifts.new(calm) }
 }
 
 // A disturbance may stay, as when a steel cart is left by the door, and another may come on top of
@@ -165,7 +146,7 @@ pub fn Parking.end_step(edit self, signals: Signals, is_settling: Bool, margin: 
   // Once both sides are back, the disturbance is over.
   claim if (old self).is_back(signals, margin) { result is :calm and @is_as_it_was() }
 
-  heard = Reading { inside: signals.inside.level(), outside: signals.outside.level() }
+  heard = signals.reading()
   steady = @steady_reading(heard, is_settling, margin)
   if @spot is none and steady is some(calm) { @spot = Spot.new(calm, signals) }
 
@@ -230,14 +211,7 @@ fn Parking.steady_reading(
   if is_skewed { none } else { mean }
 }
 
-// Returns the item's signals as they'd be with no noise and no disturbance, if it's parked. Reads
-// since then aren't counted, since a disturbance may have made them.
-pub fn Parking.calm_signals(self) -> Signals? {
-  spot = try @spot
-  Signals {
-    inside: Signal.held_at(spot.calm.inside, spot.inside_reads),
-    outside: Signal.held_at(spot.calm.outside, spot.outside_reads),
-    baseline: spot.baseline,
-    latecomer: spot.latecomer,
-  }
+// Returns the item's signals as they'd be with no noise and no disturbance, if it's parked.
+pub fn Parking.calm_signals(self) -> read Signals? {
+  if @spot is some(spot) { spot.signals } else { none }
 }

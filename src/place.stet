@@ -6,7 +6,8 @@
 part attempt
 
 import ./reads { Decibels, Side }
-import ./signal { Average, Signals, end_of_time }
+import ./signal { Average, end_of_time }
+import ./signals { Signals }
 import ./tuning { Tuning, is_below }
 
 // A crossing, as the door that heard it knows it.

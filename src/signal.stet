@@ -1,9 +1,6 @@
 // Smooths one antenna's reads of one tag. Single reads are noisy, and a reader's antennas take
 // turns, so the two sides are only compared by their averages over the last second.
-import ./baseline { Baseline }
-import ./noise { Noise }
-import ./reads { Decibels, Margin, Side, Strength }
-import ./streak { Streak }
+import ./reads { Decibels, Strength }
 
 // Time moves in steps, and each tag is looked at once after each step.
 pub const step = 250ms
@@ -68,102 +65,12 @@ pub fn Signal.held_at(level: Decibels?, read_count: Size) -> Signal {
 }
 
 // Stops counting the reads after the first `count`.
-fn Signal.discount_after(edit self, count: Size) { @read_count = min(@read_count, count) }
+pub fn Signal.discount_after(edit self, count: Size) { @read_count = min(@read_count, count) }
 
 pub fn Signal.start_step(edit self) {
   for index in reverse 1..steps_in_window { @steps[index] = @steps[index - 1] }
   @steps[0] = Average {}
   @weakest = 0
-}
-
-// What a door's two antennas hear of one tag.
-pub data Signals {
-  inside: Signal = Signal.new(),
-  outside: Signal = Signal.new(),
-  baseline: Baseline = Baseline.new(),
-  with_disturbances: Baseline = Baseline.new(),  // The same, with only reflections forgotten.
-  noise: Noise = Noise.new(),
-  streaks: [Streak; 2] = [Streak.new(); 2],  // By side.
-  alone: Streak = Streak.new(),              // Of the reads since both streaks were last going.
-  // An antenna that only began to read the tag long after the other, and hasn't stopped. It may be
-  // reading it seldom, or hearing a reflection.
-  latecomer: Side? = none,
-}
-
-pub fn Signals.on(self, side: Side) -> edit Signal {
-  match side {
-    :inside => @inside
-    :outside => @outside
-  }
-}
-
-pub spec fn Signals.is_unmoved(self) -> Bool {
-  @baseline.is_unmoved() and @with_disturbances.is_unmoved() and @latecomer is none
-}
-
-// Whether each side has heard the tag at about its usual strength in this step, or not at all.
-pub spec fn Signals.are_as_usual(self, margin: Margin) -> Bool {
-  every side: Side {
-    @baseline.expects(side, @on(side).current_step().level(), margin)
-      and @with_disturbances.expects(side, @on(side).current_step().level(), margin)
-  }
-}
-
-// Adds the current step's reads to the baselines.
-pub fn Signals.update_baselines(edit self, margin: Margin) {
-  claim @inside == old @inside and @outside == old @outside
-  claim if (old self).is_unmoved() and (old self).are_as_usual(margin) { @is_unmoved() }
-
-  @follow_streaks()
-  for side in Side.all {
-    level = @on(side).current_step().level() else continue
-    ends_gap = @on(side).earlier_steps_heard() == 0
-    @baseline.hear(side, level, ends_gap, margin)
-    @with_disturbances.hear(side, level, ends_gap, margin)
-    @noise.hear(side, level, margin)
-  }
-}
-
-// Once a latecomer stops, its reads were a reflection, however many there were.
-fn Signals.follow_streaks(edit self) {
-  for side in Side.all {
-    is_heard = @on(side).current_step().count > 0
-    is_new = is_heard and not @streaks[Int(side)].is_going()
-    if is_new and @alone.is_long() and not @baseline.is_known() { @latecomer = side }
-    @streaks[Int(side)].end_step(is_heard)
-  }
-
-  if @is_read_on_both_sides() {
-    @alone = Streak.new()
-  } else {
-    @alone.end_step(is_heard: Side.all.any(side => @on(side).current_step().count > 0))
-  }
-
-  late = @latecomer else return
-  if not @streaks[Int(late)].is_going() {
-    @latecomer = none
-    @baseline.forget(late)
-    @with_disturbances.forget(late)
-    @alone = @streaks[Int(late.opposite())]
-  } else if @streaks[Int(late.opposite())].has_paused() {
-    @latecomer = none  // The tag has moved, or both antennas read it seldom.
-  }
-}
-
-fn Signals.is_read_on_both_sides(self) -> Bool { @streaks.all(streak => streak.is_going()) }
-
-// Forgets what a disturbance has added to a parked item's signals.
-pub fn Signals.forget_disturbance(edit self, calm: Signals) {
-  for side in Side.all { @on(side).discount_after(calm.on(side).read_count) }
-  if @latecomer is some(side) and calm.on(side).level() is not none { @latecomer = calm.latecomer }
-
-  @baseline = calm.baseline
-  if calm.inside.level() is not none and calm.outside.level() is not none {
-    @baseline.note_parked()
-  } else if @with_disturbances.is_persistent() and @is_read_on_both_sides() {
-    // The side that was taken to be silent is only reading the tag seldom.
-    @baseline = @with_disturbances
-  }
 }
 
 test "a level is the average of the last second's reads" {

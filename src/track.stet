@@ -11,7 +11,8 @@ import ./levels { is_very_close }
 import ./parking { Parking }
 import ./place { Passage, Place, is_dated, is_heard_enough, leader }
 import ./reads { Decibels, Margin, Side }
-import ./signal { Signals, end_of_time }
+import ./signal { end_of_time }
+import ./signals { Signals }
 import ./spells { Doubt, Sample, Samples, doubt_of }
 import ./tuning { Tuning }
 
@@ -142,8 +143,7 @@ pub fn Track.end_step(edit self, now: Moment, tuning: Tuning) -> Passage? {
 
   // The first step may have been too short for both antennas to have had a turn.
   confirmed = if now > @first_heard { @decide(now, tuning) } else { none }
-  @signals.inside.start_step()
-  @signals.outside.start_step()
+  @signals.start_step()
 
   // A disturbance can put an item back on its old side with no crossing. When it then moves on, it
   // has still only crossed once.
