@@ -10,6 +10,12 @@ import ./reads { Decibels, Margin, Side }
 import ./signal { steps_in_window }
 import ./signals { Signals }
 
+pub type Status =
+  | not_parked
+  | calm  // Both signals are within half the margin of their calm levels.
+  | disturbed
+  | disturbed_anew  // Several disturbances have just turned out to have left only one.
+
 // Where an item is parked.
 type Spot {
   calm: Reading,     // What was heard when it came to rest.
@@ -24,6 +30,30 @@ fn Spot.new(calm: Reading, signals: Signals) -> Spot {
   Spot { calm, signals: signals.parked_at(calm), latest: calm, shifts: Shifts.new(calm) }
 }
 
+// `steady` is what the last few windows heard, if they were alike.
+fn Spot.status(
+  self,
+  heard: Reading,
+  steady: Reading?,
+  has_shifted: Bool,
+  margin: Margin,
+) -> Status {
+  changes = heard.count_changes(@calm, half(margin))
+  if changes == 0 { return :calm }
+
+  // A disturbance that passes mostly ends in a shift. But that change can be too small to show, so
+  // one may also have passed whenever neither side is steadily the stronger.
+  has_evened = @shifts.shifted is not none and steady is some(mean) and mean.is_even(margin)
+  if changes == 1 and (has_shifted or has_evened) { :disturbed_anew } else { :disturbed }
+}
+
+// Disturbances that have passed mustn't hide a later move, so motion is measured from the calm
+// levels again. A signal that's only nearly back may still be changing, so its shifts are kept.
+fn Spot.forget_what_has_passed(edit self, status: Status, heard: Reading, margin: Margin) {
+  if status is :calm | :disturbed_anew { @latest = @calm }
+  if heard.count_changes(@calm, quarter(margin)) == 0 { @shifts = Shifts.new(@calm) }
+}
+
 // A disturbance may stay, as when a steel cart is left by the door, and another may come on top of
 // it. But in the doorway, one side's change is as likely to be part of a slow crossing.
 fn Spot.note_steady(edit self, reading: Reading, margin: Margin) {
@@ -31,11 +61,12 @@ fn Spot.note_steady(edit self, reading: Reading, margin: Margin) {
   if reading.count_changes(@calm, half(margin)) == 1 and not is_in_doorway { @latest = reading }
 }
 
-// Whether a disturbance accounts for one side's level, even if the other's has only begun to
-// change.
-fn Spot.is_one_change(self, heard: Reading, thresholds: Thresholds, margin: Margin) -> Bool {
-  levels = @shifts.explained() else @shifts.held(@calm, thresholds.shift) else return false
-  heard.count_changes(levels, half(margin)) < 2
+// Whether both signals have left their calm levels, and no disturbance accounts for either. One may
+// do so even if the other signal has only begun to change.
+fn Spot.have_both_changed(self, heard: Reading, thresholds: Thresholds, margin: Margin) -> Bool {
+  if heard.count_changes(@calm, half(margin)) < 2 { return false }
+  disturbed = @shifts.explained() else @shifts.held(@calm, thresholds.shift) else return true
+  heard.count_changes(disturbed, half(margin)) == 2
 }
 
 // An item that sets off shows it within this many steps.
@@ -118,13 +149,8 @@ pub spec fn Parking.is_as_it_was(self) -> Bool {
 
 pub fn Parking.new() -> Parking { Parking {} }
 
-// Whether the item is parked with other signals than its calm ones. It's `disturbed_anew` when
-// several disturbances turn out to have left just one: as the last change ends or, since a
-// change can be too small to show, whenever neither side is steadily the stronger.
-pub type Status = calm | disturbed | disturbed_anew
-
-// An item whose crossing is still settling may only have paused, so it's taken to move as soon as
-// both of its signals change.
+// Parks an item whose signals have held steady, and follows them until it leaves. An item whose
+// crossing is still settling may only have paused, so it leaves as soon as both of them change.
 pub fn Parking.end_step(edit self, signals: Signals, is_settling: Bool, margin: Margin) -> Status {
   // While one side keeps to its calm level, the item stays parked, whatever the other side hears.
   claim every side: Side {
@@ -150,27 +176,24 @@ pub fn Parking.end_step(edit self, signals: Signals, is_settling: Bool, margin: 
   steady = @steady_reading(heard, is_settling, margin)
   if @spot is none and steady is some(calm) { @spot = Spot.new(calm, signals) }
 
-  edit spot = @spot else return :calm
+  edit spot = @spot else return :not_parked
   thresholds = Thresholds.new(signals.noise.reach(), margin)
   has_shifted = spot.shifts.end_step(heard, spot.calm, thresholds)
 
   // Reads that stop on both sides at once, as at the end of a log, don't show that anything moved.
   if heard.count_heard() == 0 { return :disturbed }
 
-  changes = heard.count_changes(spot.calm, half(margin))
-  has_evened = spot.shifts.shifted is not none and steady is some(mean) and mean.is_even(margin)
-  is_anew = changes == 1 and (has_shifted or has_evened)
-  if changes == 0 or is_anew { spot.latest = spot.calm }
-  if heard.count_changes(spot.calm, quarter(margin)) == 0 { spot.shifts = Shifts.new(spot.calm) }
-  if changes > 0 and steady is some(reading) { spot.note_steady(reading, margin) }
+  status = spot.status(heard, steady, has_shifted, margin)
+  spot.forget_what_has_passed(status, heard, margin)
+  if status is not :calm and steady is some(reading) { spot.note_steady(reading, margin) }
 
-  is_moving_on = is_settling and changes == 2 and not spot.is_one_change(heard, thresholds, margin)
+  is_moving_on = is_settling and spot.have_both_changed(heard, thresholds, margin)
   if spot.has_left(heard, margin) or is_moving_on {
     @spot = none
-    return :calm
+    return :not_parked
   }
 
-  if changes == 0 { :calm } else if is_anew { :disturbed_anew } else { :disturbed }
+  status
 }
 
 // At the end of each window, returns what's being heard, if the last few were alike.
