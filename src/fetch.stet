@@ -5,7 +5,9 @@
 // cart is through. In the time that a crossing takes to settle, a reflection and a second person
 // can look just the same. But parked linen goes on being heard, so this waits until the tag has
 // gone.
-import ./parking { Parking }
+import ./levels { distance, quarter }
+import ./optionals { greater }
+import ./parking { Spot }
 import ./place { Passage }
 import ./reads { Decibels, Margin, Side }
 import ./signal { Signal }
@@ -85,9 +87,10 @@ pub type Fetch {
 // Returns the earliest time that its crossing could have.
 pub fn Fetch.earliest(self) -> Moment { @began - signal.window / 2 }
 
-// Returns one if the item is parked, and this step's reads on the far side have clearly risen.
+// Returns one if this step's reads on the far side of a parked item have clearly risen, from both
+// their calm level and the one that they had five seconds ago.
 pub fn Fetch.begin(
-  parking: Parking,
+  spot: Spot,
   from: Side,
   signals: Signals,
   now: Moment,
@@ -95,16 +98,34 @@ pub fn Fetch.begin(
 ) -> Fetch? {
   to = from.opposite()
   read = try signals.on(to).current_step().level()
-  before = parking.level_before(to) else (tuning.strong - tuning.margin)
+  (calm, earlier) = (spot.calm.on(to), spot.five_seconds_ago().on(to))
+  before = greater(calm, earlier) else (tuning.strong - tuning.margin)
   if read - before < tuning.margin { return none }
 
   // One step is a quarter of the window, so it's enough to stir the level.
   level = try signals.on(to).level()
-  if not parking.is_stir(to, level, tuning.margin) { return none }
+  if not (has_stirred(level, calm, tuning.margin) and has_stirred(level, earlier, tuning.margin)) {
+    return none
+  }
 
-  best_behind = try parking.best_lately(from)
+  best_behind = try best_lately(spot, from)
   ahead = Hump { before, peak: level, latest: level }
   Fetch { from, began: now, ahead, best_behind }
+}
+
+fn has_stirred(level: Decibels, before: Decibels?, margin: Margin) -> Bool {
+  distance(level, before, margin) >= quarter(margin)
+}
+
+// Returns a side's best level of the last five seconds, unless that side is silent when it's calm.
+fn best_lately(spot: Spot, side: Side) -> Decibels? {
+  claim if result is not none {
+    spot.calm.on(side) is not none
+      and any reading in spot.last_five_seconds() { reading.on(side) is not none }
+  }
+
+  if spot.calm.on(side) is none { return none }
+  spot.last_five_seconds().filter_map(reading => reading.on(side)).max()
 }
 
 // Takes one step, and returns whether this may still be a fetch.

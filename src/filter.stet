@@ -6,6 +6,7 @@ import ./inventory { Inventory }
 import ./ledger {
   Event, Ledger, count_loads, describes, has_unsure_entries, is_numbered, times_reported,
 }
+import ./optionals { greater }
 import ./reads { Name, Read, earliest }
 import ./register { Register }
 import ./returns { last_crossing }
@@ -161,7 +162,7 @@ pub fn Filter.register(self) -> Register uses nothing {
   claim result.cartloads == @resumed().cartloads + count_loads(@reported())
   claim has_unsure_entries(result.unsure_entries, @resumed(), @reported())
 
-  @ledger.register(later(@handover.clock, later(@sorter.clock(), @ledger.latest_crossing)))
+  @ledger.register(greater(@handover.clock, greater(@sorter.clock(), @ledger.latest_crossing)))
 }
 
 // An item is overdue once it has been out for `limit`.
@@ -172,10 +173,6 @@ pub fn Filter.stock(self, limit: Duration) -> Stock uses nothing {
   claim every item in result.overdue { not @is_still_found(item.tag) }
 
   Stock.of(@register(), @ledger.inventory, limit)
-}
-
-fn later(first: Moment?, second: Moment?) -> Moment? {
-  if first is some(one) and second is some(other) { max(one, other) } else { first else second }
 }
 
 fn hear_all(due: [Read], edit detector: Detector, edit ledger: Ledger) -> List<Event> {

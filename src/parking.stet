@@ -17,10 +17,10 @@ pub type Status =
   | disturbed_anew  // Several disturbances have just turned out to have left only one.
 
 // Where an item is parked.
-type Spot {
-  calm: Reading,     // What was heard when it came to rest.
-  signals: Signals,  // Its signals as they'd be if it were still heard just so.
-  latest: Reading,   // The calm levels, unless one side has since held steady at another.
+pub type Spot {
+  pub readonly calm: Reading,  // What was heard when it came to rest.
+  signals: Signals,            // Its signals as they'd be if it were still heard just so.
+  latest: Reading,             // The calm levels, unless one side has since held steady at another.
   shifts: Shifts,
   steps_changed: Size = 0,  // Since `latest` was last heard.
   motion: Decibels = 0,     // The evidence that both sides have left `latest`, and `shifts` too.
@@ -29,6 +29,11 @@ type Spot {
 fn Spot.new(calm: Reading, signals: Signals) -> Spot {
   Spot { calm, signals: signals.parked_at(calm), latest: calm, shifts: Shifts.new(calm) }
 }
+
+pub fn Spot.five_seconds_ago(self) -> Reading { @shifts.five_seconds_ago() }
+
+// Returns the readings since then, in no order.
+pub fn Spot.last_five_seconds(self) -> [Reading] { @shifts.readings }
 
 // `steady` is what the last few windows heard, if they were alike.
 fn Spot.status(
@@ -109,7 +114,7 @@ fn Spot.has_left(edit self, heard: Reading, margin: Margin) -> Bool {
 pub type Parking {
   windows: [Reading; 4] = [Reading {}; 4],  // The last few, end to end. The latest is first.
   steps: Size = 0,
-  spot: Spot? = none,
+  pub readonly spot: Spot? = none,
 }
 
 // Whether the item is parked, with no sign of moving, and this side has kept to its calm level.

@@ -74,6 +74,8 @@ fn Shifts.new(calm: Reading) -> Shifts { Shifts { readings: [calm; kept_steps] }
 
 fn Shifts.ago(self, steps: Size) -> Reading { @readings[(@newest - steps).floor_mod(kept_steps)] }
 
+fn Shifts.five_seconds_ago(self) -> Reading { @ago(kept_steps - 1) }
+
 // Returns three windows, end to end. The latest ended so many steps ago.
 fn Shifts.windows(self, steps: Size) -> [Reading; 3] {
   [@ago(steps), @ago(steps + steps_in_window), @ago(steps + steps_in_window * 2)]
@@ -100,7 +102,7 @@ fn Shifts.end_step(edit self, heard: Reading, calm: Reading, thresholds: Thresho
   }
 
   // Silence on both sides is a break in the reads, unless one of them was blocked first.
-  if heard.count_heard() == 0 and @ago(kept_steps - 1).count_heard() >= calm.count_heard() {
+  if heard.count_heard() == 0 and @five_seconds_ago().count_heard() >= calm.count_heard() {
     return false
   }
 
@@ -127,7 +129,7 @@ fn Shifts.end_step(edit self, heard: Reading, calm: Reading, thresholds: Thresho
 
 // Returns the levels that held until a second ago, if they were steady and weren't the calm ones.
 fn Shifts.held(self, calm: Reading, least: Decibels) -> Reading? {
-  if @ago(steps_in_window).count_changes(@ago(kept_steps - 1), least) > 0 { return none }
+  if @ago(steps_in_window).count_changes(@five_seconds_ago(), least) > 0 { return none }
   levels = Reading.mean(@windows(steps_in_window))
   if levels.count_changes(calm, least) == 0 { none } else { levels }
 }
@@ -139,36 +141,6 @@ fn Shifts.new_change(self, heard: Reading, calm: Reading, thresholds: Thresholds
   })
 
   if is_sudden { Change { before: try @held(calm, thresholds.shift) } } else { none }
-}
-
-// Returns the better of a side's calm level and the one that it had five seconds ago.
-pub fn Parking.level_before(self, side: Side) -> Decibels? {
-  spot = try @spot
-  better(spot.calm.on(side), spot.shifts.ago(kept_steps - 1).on(side))
-}
-
-// Whether a level is a quarter of the margin or more from both of those.
-pub fn Parking.is_stir(self, side: Side, level: Decibels, margin: Margin) -> Bool {
-  spot = @spot else return false
-  (calm, earlier) = (spot.calm.on(side), spot.shifts.ago(kept_steps - 1).on(side))
-  min(distance(level, calm, margin), distance(level, earlier, margin)) >= quarter(margin)
-}
-
-// Returns the best level of the last five seconds, on a side that calmly hears the item.
-pub fn Parking.best_lately(self, side: Side) -> Decibels? {
-  claim if result is not none {
-    @spot is some(spot)
-      and spot.calm.on(side) is not none
-      and any reading in spot.shifts.readings { reading.on(side) is not none }
-  }
-
-  spot = try @spot
-  if spot.calm.on(side) is none { return none }
-  spot.shifts.readings.filter_map(reading => reading.on(side)).max()
-}
-
-fn better(first: Decibels?, second: Decibels?) -> Decibels? {
-  if first is some(one) and second is some(other) { max(one, other) } else { first else second }
 }
 
 // Whether overlapping disturbances have been recognized, and this side has kept to this level since

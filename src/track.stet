@@ -242,8 +242,8 @@ fn Track.follow_fetch(edit self, now: Moment, tuning: Tuning) {
     }
   }
 
-  if @fetch is none and @undisturbed.side() is some(side) {
-    @fetch = Fetch.begin(@parking, side, @signals, now, tuning)
+  if @fetch is none and @parking.spot is some(spot) and @undisturbed.side() is some(side) {
+    @fetch = Fetch.begin(spot, side, @signals, now, tuning)
   }
 
   edit fetch = @fetch else return
