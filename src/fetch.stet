@@ -8,7 +8,7 @@
 import ./levels { distance, quarter }
 import ./optionals { greater }
 import ./parking { Spot }
-import ./place { Passage }
+import ./place { Passage, is_heard_enough, leader }
 import ./reads { Decibels, Margin, Side }
 import ./signal { Signal }
 import ./signals { Signals }
@@ -128,12 +128,49 @@ fn best_lately(spot: Spot, side: Side) -> Decibels? {
   spot.last_five_seconds().filter_map(reading => reading.on(side)).max()
 }
 
-// Takes one step, and returns whether this may still be a fetch.
-pub fn Fetch.follow(edit self, signals: Signals, leader: Side?, margin: Margin) -> Bool {
+// What the rest of the track has made of a step.
+pub data News {
+  settled: Passage?,  // A crossing that has settled in the ordinary way.
+  is_calm: Bool,      // Whether the item is parked, and nothing disturbs it.
+  has_gone: Bool,     // Whether the tag has gone unheard for --silence, with nothing settling.
+}
+
+// A fetch that's over gives the step's crossing, which is its own, the one that settled, or none.
+pub type Decision = undecided | over(Passage?)
+
+pub fn Fetch.end_step(
+  edit self,
+  signals: Signals,
+  news: News,
+  now: Moment,
+  tuning: Tuning,
+) -> Decision {
+  if not @follow(signals, tuning) { return :over(news.settled) }
+  if news.settled is some(settled) { return :over(@redate(settled, signals, tuning)) }
+  if not (news.is_calm or news.has_gone) { return :undecided }
+
+  // An item's last faint reads can be steady enough for it to count as parked again. So being calm
+  // only ends a fetch that shows no crossing.
+  passage = @passage(signals, tuning) else return :over(none)
+
+  // A fetch has to settle too, which may outlast a short silence.
+  if news.has_gone and now - passage.time >= tuning.delay() { :over(passage) } else { :undecided }
+}
+
+// A crossing that had to wait again, while the item still counted as parked, is dated late. This
+// gives it the fetch's time instead.
+fn Fetch.redate(self, settled: Passage, signals: Signals, tuning: Tuning) -> Passage {
+  fetched = @passage(signals, tuning) else return settled
+  is_late = fetched.to == settled.to and settled.time - fetched.time > tuning.settle / 2
+  if is_late { fetched } else { settled }
+}
+
+// Takes in the current step's reads, and returns whether this may still be a fetch.
+fn Fetch.follow(edit self, signals: Signals, tuning: Tuning) -> Bool {
   claim @from == old @from and @earliest() == (old self).earliest()
 
-  is_possible = @follow_behind(signals.on(@from), margin)
-    and @follow_ahead(signals.on(@from.opposite()), leader, margin)
+  is_possible = @follow_behind(signals.on(@from), tuning.margin)
+    and @follow_ahead(signals.on(@from.opposite()), leader(signals, tuning)?.0, tuning.margin)
   @step += 1
   is_possible
 }
@@ -149,12 +186,12 @@ fn Fetch.follow_behind(edit self, behind: Signal, margin: Margin) -> Bool {
 }
 
 // The signal ahead has to stay up until it leads, or else its rise was noise.
-fn Fetch.follow_ahead(edit self, ahead: Signal, leader: Side?, margin: Margin) -> Bool {
+fn Fetch.follow_ahead(edit self, ahead: Signal, leading: Side?, margin: Margin) -> Bool {
   @ahead.follow(ahead, margin)
   if @ahead.steps_back >= back_steps { return false }
-  if leader == @from and @last_behind == @step {
+  if leading == @from and @last_behind == @step {
     @led_at = none
-  } else if leader == @from.opposite() and @ahead.latest - @ahead.before >= margin {
+  } else if leading == @from.opposite() and @ahead.latest - @ahead.before >= margin {
     @led_at = @led_at else @step
   }
 
@@ -164,7 +201,10 @@ fn Fetch.follow_ahead(edit self, ahead: Signal, leader: Side?, margin: Margin) -
 }
 
 // Returns the crossing that the item has made, supposing that it isn't heard again.
-pub fn Fetch.passage(self, signals: Signals, tuning: Tuning) -> Passage? {
+fn Fetch.passage(self, signals: Signals, tuning: Tuning) -> Passage? {
+  // As with any crossing, neither a stray read nor a gap can make one.
+  if not is_heard_enough(signals) or signals.baseline.is_unmoved() { return none }
+
   is_left_behind = match @last_behind {
     some(last) => @last_ahead - last >= outlasting_steps
     none => @ahead.rose_by_degrees(tuning.margin)  // Only the signal ahead shows which way it went.

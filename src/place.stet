@@ -52,10 +52,10 @@ pub spec fn Place.is_at_rest(self, signals: Signals, tuning: Tuning) -> Bool {
   }
 }
 
-// Returns the place and the crossing that `advance` would give.
+// Returns the place and the crossing that `end_step` would give.
 pub fn Place.after_step(self, signals: Signals, now: Moment, tuning: Tuning) -> (Place, Passage?) {
   var place = self
-  passage = place.advance(signals, now, tuning)
+  passage = place.end_step(signals, now, tuning)
   (place, passage)
 }
 
@@ -71,7 +71,7 @@ pub fn Place.has_turned_back(self) -> Bool {
 }
 
 // Takes one step with these signals, and returns the crossing that it has confirmed, if any.
-pub fn Place.advance(edit self, signals: Signals, now: Moment, tuning: Tuning) -> Passage? {
+pub fn Place.end_step(edit self, signals: Signals, now: Moment, tuning: Tuning) -> Passage? {
   claim if result is not none {
     is_heard_enough(signals) and not signals.baseline.is_unmoved()
   }
@@ -91,9 +91,9 @@ pub fn Place.advance(edit self, signals: Signals, now: Moment, tuning: Tuning) -
 
 // What looks like a disturbance may be the start of a move. So it's followed all the same, but an
 // attempt that would be a crossing has to wait again, until both signals have changed.
-pub fn Place.advance_without_crossing(edit self, signals: Signals, now: Moment, tuning: Tuning) {
+pub fn Place.end_step_without_crossing(edit self, signals: Signals, now: Moment, tuning: Tuning) {
   before = self
-  if @advance(signals, now, tuning) is not none and before is :crossing(stay, attempt) {
+  if @end_step(signals, now, tuning) is not none and before is :crossing(stay, attempt) {
     changes = signals.baseline.changes
     self = :crossing(stay, Attempt { since: now, peak: attempt.peak, steps_heard: 0, changes })
   }

@@ -6,9 +6,9 @@
 // A move can pass for two disturbances. That crossing is only confirmed once the item has gone.
 part disturbance
 
-import ./fetch { Fetch }
+import ./fetch { Fetch, News }
 import ./levels { is_very_close }
-import ./parking { Parking }
+import ./parking { Parking, Status }
 import ./place { Passage, Place, is_dated, is_heard_enough, leader }
 import ./reads { Decibels, Margin, Side }
 import ./signal { end_of_time }
@@ -142,7 +142,7 @@ pub fn Track.end_step(edit self, now: Moment, tuning: Tuning) -> Passage? {
   @signals.update_baselines(tuning.margin)
 
   // The first step may have been too short for both antennas to have had a turn.
-  confirmed = if now > @first_heard { @decide(now, tuning) } else { none }
+  confirmed = if now > @first_heard { @confirm_crossing(now, tuning) } else { none }
   @signals.start_step()
 
   // A disturbance can put an item back on its old side with no crossing. When it then moves on, it
@@ -183,51 +183,15 @@ spec fn is_in_turn(
 // Returns the earliest time that a fetch could be given, if one is being followed.
 pub fn Track.undecided_from(self) -> Moment? { @fetch?.earliest() }
 
-// Takes one step, and returns the crossing that has settled, or that the item made as it went away.
-fn Track.decide(edit self, now: Moment, tuning: Tuning) -> Passage? {
-  @follow_fetch(now, tuning)
-  settled = @advance(now, tuning)
-  @end_fetch(settled, now, tuning)
+// Returns the crossing that has settled in this step, or that the item made as it was fetched.
+fn Track.confirm_crossing(edit self, now: Moment, tuning: Tuning) -> Passage? {
+  // A rise is measured against where the item was parked, so this comes before it may leave.
+  @watch_for_fetch(now, tuning)
+  (settled, status) = @update_place(now, tuning)
+  @update_fetch(settled, status, now, tuning)
 }
 
-// Ends any fetch if a crossing has settled or the tag has gone, and returns the crossing.
-fn Track.end_fetch(edit self, settled: Passage?, now: Moment, tuning: Tuning) -> Passage? {
-  claim self == Track { ..old self, fetch: @fetch }
-  claim @fetch is none or (@fetch == old @fetch and result is none)
-  claim if result != settled {
-    old @fetch is some(fetch)
-      and @signals.on(fetch.from).level() is none
-      and is_heard_enough(@signals)
-      and not @signals.baseline.is_unmoved()
-      and result is some(passage)
-      and passage.time >= fetch.earliest()
-      and match settled {
-        some(late) => passage.time < late.time
-        none => now - @last_heard >= tuning.silence and now - passage.time >= tuning.delay()
-      }
-  }
-
-  if @fetch is none or (settled is none and not @has_gone(now, tuning)) { return settled }
-
-  // A fetch has to settle too, which may outlast a short silence.
-  fetched = @fetched(tuning)
-  if settled is none and fetched is some(passage) and now - passage.time < tuning.delay() {
-    return none
-  }
-
-  @fetch = none
-
-  // A crossing that had to wait again, while the item still counted as parked, is dated late.
-  if (settled, fetched) is (some(late), some(early))
-      and early.to == late.to
-      and late.time - early.time > tuning.settle / 2 {
-    return early
-  }
-
-  settled else fetched
-}
-
-fn Track.follow_fetch(edit self, now: Moment, tuning: Tuning) {
+fn Track.watch_for_fetch(edit self, now: Moment, tuning: Tuning) {
   claim self == Track { ..old self, fetch: @fetch }
   claim @fetch is none
     or @undecided_from() == ((old self).undecided_from() else (now - signal.window / 2))
@@ -245,35 +209,27 @@ fn Track.follow_fetch(edit self, now: Moment, tuning: Tuning) {
   if @fetch is none and @parking.spot is some(spot) and @undisturbed.side() is some(side) {
     @fetch = Fetch.begin(spot, side, @signals, now, tuning)
   }
-
-  edit fetch = @fetch else return
-  if not fetch.follow(@signals, leader(@signals, tuning)?.0, tuning.margin) { @fetch = none }
 }
 
-// As with any crossing, neither a stray read nor a gap can make one.
-fn Track.fetched(self, tuning: Tuning) -> Passage? {
-  fetch = try @fetch
-  if not is_heard_enough(@signals) or @signals.baseline.is_unmoved() { return none }
-  fetch.passage(@signals, tuning)
-}
-
-fn Track.advance(edit self, now: Moment, tuning: Tuning) -> Passage? {
-  claim if result is not none { @reads_on(:inside) >= 2 and @reads_on(:outside) >= 2 }
+// Takes the parking and both places through a step. Returns the crossing that has settled, if any,
+// and whether the item is parked.
+fn Track.update_place(edit self, now: Moment, tuning: Tuning) -> (Passage?, Status) {
+  claim if result.0 is not none { @reads_on(:inside) >= 2 and @reads_on(:outside) >= 2 }
 
   claim if (old self).is_ready(now, tuning) and now < end_of_time {
-    @is_ready(now + signal.step, tuning) and is_dated(result, now, tuning)
+    @is_ready(now + signal.step, tuning) and is_dated(result.0, now, tuning)
   }
 
   claim every side: Side {
     if (old self).is_steady_on(side, tuning) and (old self).is_at_rest(tuning) {
-      result is none and @is_at_rest(tuning)
+      result.0 is none and @is_at_rest(tuning)
     }
   }
 
   claim every side: Side {
     every level: Decibels? {
       if (old self).is_steady_at(side, level, tuning) and (old self).is_at_rest(tuning) {
-        result is none and @is_held_at(side, level, tuning) and @is_at_rest(tuning)
+        result.0 is none and @is_held_at(side, level, tuning) and @is_at_rest(tuning)
       }
     }
   }
@@ -283,45 +239,80 @@ fn Track.advance(edit self, now: Moment, tuning: Tuning) -> Passage? {
       @is_held_by(side, tuning)
         and @parking.calm_signals() == (old @parking).calm_signals()
         and @parking.calm_signals() is some(calm)
-        and (@undisturbed, result) == (old @undisturbed).after_step(calm, now, tuning)
+        and (@undisturbed, result.0) == (old @undisturbed).after_step(calm, now, tuning)
     }
   }
 
-  claim if (old @parking).is_back(old @signals, tuning.margin) { @is_as_it_was() }
+  claim if (old @parking).is_back(old @signals, tuning.margin) {
+    result.1 is :calm
+      and @place == @undisturbed
+      and @parking.is_as_it_was()
+      and @parking.is_back(@signals, tuning.margin)
+  }
 
-  claim if (old self).is_unmoved() { result is none and @is_unmoved() }
-  claim @fetch is none or @fetch == old @fetch
+  claim if (old self).is_unmoved() { result.0 is none and @is_unmoved() }
+  claim @fetch == old @fetch
   claim every side: Side { @signals.on(side).steps == (old @signals).on(side).steps }
   claim if (old self).is_at_rest(tuning)
       and @parking.calm_signals() == (old @parking).calm_signals() {
-    result is none
+    result.0 is none
   }
 
-  is_settling = @undisturbed.is_settling()
-  status = @parking.end_step(@signals, is_settling, tuning.margin)
+  status = @parking.end_step(@signals, @undisturbed.is_settling(), tuning.margin)
   calm = @parking.calm_signals() else {
-    passage = @place.advance(@signals, now, tuning)
+    passage = @place.end_step(@signals, now, tuning)
     @undisturbed = @place
-    return passage
+    return (passage, status)
   }
 
   // A crossing that the item made before it was parked may still be settling.
-  passage = @undisturbed.advance(calm, now, tuning)
+  passage = @undisturbed.end_step(calm, now, tuning)
   if status is :calm or passage is not none {
     @place = @undisturbed
   } else if status is :disturbed_anew and @undisturbed.fits(@signals, tuning) {
     @place = @undisturbed.with_peak_of(@place)
   } else {
-    @place.advance_without_crossing(@signals, now, tuning)
+    @place.end_step_without_crossing(@signals, now, tuning)
   }
 
-  if status is :calm {
-    @signals.forget_disturbance(calm)
+  if status is :calm { @signals.forget_disturbance(calm) }
+  (passage, status)
+}
 
-    // An item's last faint reads can be steady enough for it to count as parked again.
-    if @fetched(tuning) is none { @fetch = none }
+// Takes any fetch through a step, and drops it once it's over. Returns the step's crossing.
+fn Track.update_fetch(
+  edit self,
+  settled: Passage?,
+  status: Status,
+  now: Moment,
+  tuning: Tuning,
+) -> Passage? {
+  claim self == Track { ..old self, fetch: @fetch }
+  claim if @fetch is some(kept) {
+    old @fetch is some(fetch)
+      and kept.from == fetch.from
+      and kept.earliest() == fetch.earliest()
+      and result is none
+      and (status is not :calm or @signals.on(kept.from).level() is none)
   }
 
+  claim if result != settled {
+    old @fetch is some(fetch)
+      and @signals.on(fetch.from).level() is none
+      and is_heard_enough(@signals)
+      and not @signals.baseline.is_unmoved()
+      and result is some(passage)
+      and passage.time >= fetch.earliest()
+      and match settled {
+        some(late) => passage.time < late.time
+        none => now - @last_heard >= tuning.silence and now - passage.time >= tuning.delay()
+      }
+  }
+
+  news = News { settled, is_calm: status is :calm, has_gone: @has_gone(now, tuning) }
+  edit fetch = @fetch else return settled
+  :over(passage) = fetch.end_step(@signals, news, now, tuning) else return none
+  @fetch = none
   passage
 }
 
