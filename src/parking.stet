@@ -55,6 +55,12 @@ fn Spot.status(
 // Disturbances that have passed mustn't hide a later move, so motion is measured from the calm
 // levels again. A signal that's only nearly back may still be changing, so its shifts are kept.
 fn Spot.forget_what_has_passed(edit self, status: Status, heard: Reading, margin: Margin) {
+  claim every side: Side {
+    every level: Decibels? {
+      if (old self).is_steady_at(heard, side, level, margin) { @shifts == old @shifts }
+    }
+  }
+
   if status is :calm | :disturbed_anew { @latest = @calm }
   if heard.count_changes(@calm, quarter(margin)) == 0 { @shifts = Shifts.new(@calm) }
 }
@@ -69,6 +75,16 @@ fn Spot.note_steady(edit self, reading: Reading, margin: Margin) {
 // Whether both signals have left their calm levels, and no disturbance accounts for either. One may
 // do so even if the other signal has only begun to change.
 fn Spot.have_both_changed(self, heard: Reading, thresholds: Thresholds, margin: Margin) -> Bool {
+  claim every side: Side {
+    if is_close(heard.on(side), @calm.on(side), margin) { not result }
+  }
+
+  claim every side: Side {
+    every level: Decibels? {
+      if @is_steady_at(heard, side, level, margin) { not result }
+    }
+  }
+
   if heard.count_changes(@calm, half(margin)) < 2 { return false }
   disturbed = @shifts.explained() else @shifts.held(@calm, thresholds.shift) else return true
   heard.count_changes(disturbed, half(margin)) == 2
@@ -91,6 +107,12 @@ fn Spot.has_left(edit self, heard: Reading, margin: Margin) -> Bool {
   claim every side: Side {
     if (old self).is_held_by(side, margin) and is_close(heard.on(side), @calm.on(side), margin) {
       @motion == 0 and not result
+    }
+  }
+
+  claim every side: Side {
+    every level: Decibels? {
+      if (old self).is_steady_at(heard, side, level, margin) { @motion == 0 and not result }
     }
   }
 

@@ -156,10 +156,24 @@ spec fn Shifts.is_held_at(self, side: Side, level: Decibels?, margin: Margin) ->
     }
 }
 
-// The same of a parked item with no sign of moving, and of a level that isn't its calm one.
+// The same of an item with no sign of moving, and of a level that isn't its calm one.
+spec fn Spot.is_held_at(self, side: Side, level: Decibels?, margin: Margin) -> Bool {
+  @motion == 0
+    and distance(level, @calm.on(side), margin) >= half(margin)
+    and @shifts.is_held_at(side, level, margin)
+}
+
+// Whether this side is still at that level, in what's now heard.
+spec fn Spot.is_steady_at(
+  self,
+  heard: Reading,
+  side: Side,
+  level: Decibels?,
+  margin: Margin,
+) -> Bool {
+  @is_held_at(side, level, margin) and is_very_close(heard.on(side), level, margin)
+}
+
 pub spec fn Parking.is_held_at(self, side: Side, level: Decibels?, margin: Margin) -> Bool {
-  spot = @spot else return false
-  spot.motion == 0
-    and distance(level, spot.calm.on(side), margin) >= half(margin)
-    and spot.shifts.is_held_at(side, level, margin)
+  @spot is some(spot) and spot.is_held_at(side, level, margin)
 }
