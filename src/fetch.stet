@@ -1,5 +1,5 @@
-// Tells when parked linen has been wheeled through the door and away, though its changes passed for
-// disturbances.
+// Tells when parked linen has been fetched: wheeled through the door and away, though its changes
+// passed for disturbances.
 //
 // Whoever fetches a cart blocks the antenna behind it, so that signal may hardly change until the
 // cart is through. In the time that a crossing takes to settle, a reflection and a second person

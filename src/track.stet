@@ -1,10 +1,11 @@
-// Follows one tag at one door, and decides when it has crossed.
+// Follows one tag's visit to one door, a step at a time, and reports its crossings.
 //
-// While an item is parked, it's judged by its calm signals and not by those that are heard, so a
-// disturbance can neither make it cross nor leave a trace.
-//
-// A move can pass for two disturbances. That crossing is only confirmed once the item has gone.
-part disturbance
+// A track joins three judgments, which each have an `end_step` of their own. `Parking` says whether
+// the item is parked or disturbed, and `Place` which side it's on. While it's parked, it's placed
+// by its calm signals and not by those that are heard, so a disturbance can neither make it cross
+// nor leave a trace. A move can pass for two disturbances, and `Fetch` catches that once it has
+// gone.
+part track_terms
 
 import ./fetch { Fetch, News }
 import ./levels { is_very_close }
@@ -35,21 +36,6 @@ pub type Track {
   claim if @parking.calm_signals() is some(calm) {
     every side: Side { calm.on(side).read_count <= @reads_on(side) }
   }
-
-// Whether the track is ready for the step that ends `now`, because it hasn't missed any.
-pub spec fn Track.is_ready(self, now: Moment, tuning: Tuning) -> Bool {
-  opaque
-  @first_heard <= now
-    and @place.is_ready(now, tuning)
-    and @undisturbed.is_ready(now, tuning)
-    and (@first_heard < now or (@place is :unknown and @undisturbed is :unknown))
-}
-
-// Whether the usual strengths are known, and haven't changed in this visit.
-spec fn Track.is_unmoved(self) -> Bool {
-  calm = @parking.calm_signals() else return @signals.is_unmoved()
-  @signals.is_unmoved() and calm.baseline.is_unmoved() and calm.latecomer is none
-}
 
 // In each of these methods, `now` is the end of the current step.
 pub fn Track.new(now: Moment, margin: Margin) -> Track {
@@ -157,27 +143,6 @@ pub fn Track.end_step(edit self, now: Moment, tuning: Tuning) -> Passage? {
 pub fn Track.next_passage(self, now: Moment, tuning: Tuning) -> Passage? {
   var track = copy self
   track.end_step(now, tuning)
-}
-
-// The earliest time of any crossing that the step that ends `now`, or a later one, can confirm.
-pub spec fn Track.next_time(self, now: Moment, tuning: Tuning) -> Moment {
-  opaque
-
-  claim result <= now - tuning.delay() and result <= (@undecided_from() else result)
-
-  settling = now - tuning.delay()
-  min(settling, @undecided_from() else settling)
-}
-
-spec fn is_in_turn(
-  before: Track,
-  confirmed: Passage?,
-  after: Track,
-  now: Moment,
-  tuning: Tuning,
-) -> Bool {
-  (first, next) = (before.next_time(now, tuning), after.next_time(now + signal.step, tuning))
-  if confirmed is some(passage) { first <= passage.time < next } else { first <= next }
 }
 
 // Returns the earliest time that a fetch could be given, if one is being followed.
