@@ -4,28 +4,14 @@ import tasks
 import server/scenarios {
   CommandResult, check_all_or_nothing, read_file_bytes, run_command, start_command, write_file,
 }
+import ./command {
+  count_crossings, expect_lines, expect_refused, log_in_order, lone_crossing, next_day_exit,
+  next_day_output, one_exit, one_exit_output, save_one_exit,
+}
 import ./helpers { log_of, slip_through, start, walk_through }
 import ./reads { Decibels, Name, Read, Side, Strength }
 
 fn with_tool(scene: fn()) { scenarios.run(main, autostart: false, scene) }
-
-fn one_exit() -> List<Read> { walk_through("main", "A1", :inside, 0s) }
-
-fn count_crossings(arguments: Str, reads: [Read]) -> Int {
-  result = run_command(arguments, input: log_of(reads))
-  expect result.exit_code == 0 and result.stderr == ""
-  result.stdout.count(`"event":"crossing"`)
-}
-
-fn one_exit_output() -> Text {
-  crossing = `{"event":"crossing","cartload":1,"time":"2027-01-07T08:00:02.500Z","door":"main",`
-    + `"direction":"exit","tag":"A1","type":"unknown","missed_return":false}`
-  cartload = `{"event":"cartload","cartload":1,"start":"2027-01-07T08:00:02.500Z",`
-    + `"end":"2027-01-07T08:00:02.500Z","door":"main","direction":"exit","items":1,`
-    + `"counts":{"unknown":1}}`
-
-  "{crossing}\n{cartload}\n"
-}
 
 const example_items: [u8] = embed "../example/items.csv"
 const example_reads: [u8] = embed "../example/reads.csv"
@@ -243,16 +229,7 @@ fn expect_crossings(spells: [Spell], crossings: [(Duration, Str)], per_second: I
 fn expect_crossings_in(reads: [Read], crossings: [(Duration, Str)]) {
   var stdout = ""
   for index, (after, direction) in crossings {
-    (load, time) = (index + 1, start() + after)
-    stdout.add(`{"event":"crossing",` + "\"cartload\":{load},\"time\":\"{time}\",")
-    stdout.add(`"door":"main","direction":"` + direction + `","tag":"S1","type":"unknown",`)
-    stdout.add(`"missed_return":false}` + "\n")
-    stdout.add(
-      `{"event":"cartload",` + "\"cartload\":{load},\"start\":\"{time}\",\"end\":\"{time}\","
-    )
-    stdout.add(
-      `"door":"main","direction":"` + direction + `","items":1,"counts":{"unknown":1}}` + "\n"
-    )
+    stdout.add(lone_crossing(index + 1, after, direction))
   }
 
   with_tool(() => {
@@ -521,7 +498,7 @@ test "nor is its real exit lost" with scenarios {
     reads.push(Read { ..read, side: :outside, strength: if step < 8 { -62 } else { -46 } })
   }
 
-  stdout = one_exit_output().replace("A1", "S1").replace("08:00:02.500", "08:01:32.000")
+  stdout = lone_crossing(1, 92s, "exit")
   with_tool(() => {
     expect run_command("", input: log_of(reads)) == CommandResult { stdout }
   })
@@ -606,32 +583,12 @@ test "with --explain, an unsure visit gets that line alone, and the rest are as 
   })
 }
 
-// The lines for a cartload of just the sheet S1, which crosses so many minutes and 5.5s after 8:00.
-fn sheet_lines(
-  load: Int,
-  minute: Int,
-  door: Str,
-  direction: Str,
-  is_flagged: Bool = false,
-) -> Text {
-  time = "\"2027-01-07T08:0{minute}:05.500Z\""
-  way = "\"door\":\"{door}\",\"direction\":\"{direction}\""
-  `{"event":"crossing",`
-    + "\"cartload\":{load},\"time\":{time},{way},"
-    + `"tag":"S1","type":"sheet",`
-    + "\"missed_return\":{is_flagged}}\n"
-    + `{"event":"cartload",`
-    + "\"cartload\":{load},\"start\":{time},\"end\":{time},{way},"
-    + `"items":1,"counts":{"sheet":1}}`
-    + "\n"
-}
-
 test "an offset finds the exit that a weak antenna lost" with scenarios {
   log = log_of(trip("main", "S1", 0s, going_out(), (-12, 0)))
   with_tool(() => {
     write_file("items", two_items)
     expect run_command("--items items --offset main:inside:12", input: log)
-      == CommandResult { stdout: sheet_lines(1, 0, "main", "exit") }
+      == CommandResult { stdout: lone_crossing(1, 5500ms, "exit", kind: "sheet") }
   })
 }
 
@@ -644,10 +601,10 @@ test "an offset is for one door, and an unsure entry doesn't count as a return" 
     + `"door":"dock","tag":"S1","type":"sheet","inside_reads":34,"outside_reads":14,`
     + `"direction":"entry","inside_best":-48,"outside_best":-63}`
     + "\n"
-  stdout = sheet_lines(1, 0, "main", "exit")
+  stdout = lone_crossing(1, 5500ms, "exit", kind: "sheet")
     + unsure
-    + sheet_lines(2, 2, "main", "exit", is_flagged: true)
-    + sheet_lines(3, 3, "bay:2", "entry")
+    + lone_crossing(2, 2m + 5500ms, "exit", kind: "sheet", is_flagged: true)
+    + lone_crossing(3, 3m + 5500ms, "entry", kind: "sheet", door: "bay:2")
   with_tool(() => {
     write_file("items", two_items)
     expect run_command("--items items --offset bay:2:inside:-15", input: log_of(reads))
@@ -703,21 +660,6 @@ test "offsets give the same output as a log that was corrected" (
   })
 }
 
-// Saves a register in which A1 has left, and whose clock is at 08:00:03.500.
-fn save_one_exit(file: Str) {
-  expect run_command("--save {file}", input: log_of(one_exit()))
-    == CommandResult { stdout: one_exit_output() }
-}
-
-fn next_day_exit() -> Text { log_of(walk_through("main", "A1", :inside, 24h)) }
-
-fn next_day_output() -> Text {
-  one_exit_output()
-    .replace("01-07", "01-08")
-    .replace(`"cartload":1`, `"cartload":2`)
-    .replace("false", "true")
-}
-
 test "a register is carried on from, and only --save changes it" with scenarios {
   with_tool(() => {
     save_one_exit("kept")
@@ -765,13 +707,6 @@ test "reads that overlap the last run are skipped, and the register is still sav
     expect result.stderr.count("skipped: it's late") == 9
     expect run_command("--resume kept log").stderr.contains("already")
   })
-}
-
-fn expect_refused(arguments: Str, file: Str) {
-  before = read_file_bytes(file)
-  result = run_command(arguments, input: next_day_exit())
-  expect result.exit_code == 2 and result.stdout == "" and result.stderr.contains(file)
-  expect read_file_bytes(file) == before and read_file_bytes("fresh") is none
 }
 
 test "a file that isn't a whole register is neither resumed nor replaced" with scenarios {
@@ -890,13 +825,6 @@ const monday_lines: List<Text> = [
 
 fn passing_read(tag: Name, time: Moment) -> Read {
   Read { time, door: "main", side: :inside, tag, strength: -60 }
-}
-
-fn log_in_order(reads: [Read]) -> Text { log_of(reads.sorted_by(read => read.time)) }
-
-fn expect_lines(arguments: Str, log: Str, lines: [Text], exit_code: Int = 0) {
-  result = run_command(arguments, input: log)
-  expect result.stdout.lines().map(line => "{line}") == lines and result.exit_code == exit_code
 }
 
 test "a few days of the daily routine, in which one is done again with an offset" with scenarios {

@@ -1,4 +1,4 @@
-// The terms that Track's claims use. None of this is run.
+// The terms that Track's claims use. None of this is in the built program.
 //
 // The first few say when a crossing can be dated. The rest are for rules 3 and 4 in NOTES.md: that
 // linen isn't made to cross by one disturbance, by several that overlap, by being taken for fetched
