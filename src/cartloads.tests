@@ -1,4 +1,4 @@
-import ./helpers { start }
+import ./helpers { Few, start }
 
 fn item(
   after: Duration,
@@ -46,7 +46,6 @@ test "a cartload is complete as soon as nothing more could join it" {
   expect loader.finish().is_empty()
 }
 
-type Few = Int where 0 <= it <= 3
 data Step { wait: Few, tag: Few, is_dock: Bool, direction: Direction }
 
 test "matches a plain model" (steps: List<Step>) {

@@ -1,7 +1,7 @@
 import json
 import random
 import ./doorway { Conditions, Route, reads_along }
-import ./helpers { slip_through, start, walk_through }
+import ./helpers { Few, slip_through, start, walk_through }
 import ./reads { Decibels, Name, Side }
 import ./report
 
@@ -70,7 +70,6 @@ test "a cartload is printed while the log goes on, and not before its last item"
   expect filter.finish() == []
 }
 
-type Few = Int where 0 <= it <= 3
 data Trip { wait: Few, tag: Few, from: Side }
 
 test "each crossing is printed in one cartload, whose counts match its lines" (trips: List<Trip>) {

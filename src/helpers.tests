@@ -28,3 +28,11 @@ pub fn log_of(reads: [Read]) -> Text {
 
   log
 }
+
+// With so few values, generated ones are often the same.
+pub type Few = Int where 0 <= it <= 3
+
+// Lists that are short enough for slow tests.
+pub type UpToFour<T> = List<T> where it.size <= 4
+pub type UpToSix<T> = List<T> where it.size <= 6
+pub type UpToEight<T> = List<T> where it.size <= 8

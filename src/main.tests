@@ -8,10 +8,10 @@ import ./command {
   count_crossings, expect_lines, expect_refused, log_in_order, lone_crossing, next_day_exit,
   next_day_output, one_exit, one_exit_output, save_one_exit,
 }
-import ./helpers { log_of, slip_through, start, walk_through }
+import ./helpers { Few, UpToSix, log_of, slip_through, start, walk_through }
 import ./reads { Decibels, Name, Read, Side, Strength }
 
-fn with_tool(scene: fn()) { scenarios.run(main, autostart: false, scene) }
+pub fn with_tool(scene: fn()) { scenarios.run(main, autostart: false, scene) }
 
 const example_items: [u8] = embed "../example/items.csv"
 const example_reads: [u8] = embed "../example/reads.csv"
@@ -139,43 +139,6 @@ test "a log that can't be read stops the run" with scenarios {
       == CommandResult { exit_code: 2, stderr: "linen: \"x\": no such file or folder\n" }
     expect run_command("", input: "time,door,side,tag\n")
       == CommandResult { exit_code: 2, stderr: "linen: -:1: the header has no column named rssi\n" }
-  })
-}
-
-test "each threshold is an option" with scenarios {
-  with_tool(() => {
-    expect count_crossings("--strong -50", one_exit()) == 1
-    expect count_crossings("--strong -49.5", one_exit()) == 0
-
-    there_and_back = one_exit() + walk_through("main", "A1", :outside, 8s)
-    expect count_crossings("", there_and_back) == 2
-    expect count_crossings("--settle 10s", there_and_back) == 0
-
-    paused = one_exit()[..8] + walk_through("main", "A1", :inside, 5s)[8..]
-    expect count_crossings("", paused) == 1
-    expect count_crossings("--silence 3s", paused) == 0
-
-    echoed = one_exit().flat_map(read => {
-      [read, Read { ..read, side: read.side.opposite(), strength: -57 }]
-    })
-
-    expect count_crossings("", echoed) == 1
-    expect count_crossings("--margin 8", echoed) == 0
-    expect count_crossings("--max-delay 4s", one_exit().reversed()) == 1
-
-    spaced = log_of(one_exit() + walk_through("main", "B2", :inside, 4s))
-    expect run_command("", input: spaced).stdout.count(`"items":1`) == 2
-    expect run_command("--cart-gap 4s", input: spaced).stdout.count(`"items":2`) == 1
-  })
-}
-
-test "an option that's out of range is refused" with scenarios {
-  with_tool(() => {
-    for arguments in [
-      "--strong 65", "--margin 0", "--settle 0s", "--silence 2h", "--max-delay=-1s",
-    ] {
-      expect run_command(arguments).exit_code == 2
-    }
   })
 }
 
@@ -1068,63 +1031,6 @@ test "two scans count as one, and so do two lists of items" with scenarios {
   })
 }
 
-test "a second --resume or --save is refused, even for the same file" with scenarios {
-  (arguments, option) = each(
-    ("--resume a --save b --save c", "--save"),
-    ("--resume a --save b --save b", "--save"),
-    ("--resume gone --resume a --save b", "--resume"),
-    ("--resume a --resume=a --save b", "--resume"),
-  )
-
-  with_tool(() => {
-    save_one_exit("a")
-    result = run_command("{arguments} --stock", input: next_day_exit())
-    expect result.exit_code == 2 and result.stdout == "" and result.stderr.contains(option)
-    expect read_file_bytes("b") is none and read_file_bytes("c") is none
-  })
-}
-
-test "a threshold may be repeated, and a log may be named like an option" with scenarios {
-  with_tool(() => {
-    write_file("--save", "")
-    expect count_crossings("--save kept -- --save -", one_exit()) == 1
-    expect count_crossings("--strong -49 --strong -50", one_exit()) == 1
-  })
-}
-
-type Role = log | items | found | resume | save
-type Several<T> = List<T> where it.size <= 6
-
-test "every file that's named is used, or the run is refused" (roles: Several<Role>)
-    with scenarios {
-  with_tool(() => {
-    var words = List<Text>()
-    for at, role in roles {
-      words.push(if role is :log { "file{at}" } else { "--{role.name} file{at}" })
-      if role is :resume { save_one_exit("file{at}") }
-      if role is :log | :items | :found { write_file("file{at}", "") }
-    }
-
-    (resumes, saves) = (roles.count(role => role is :resume), roles.count(role => role is :save))
-    is_allowed = resumes <= 1 and saves <= 1 and (resumes == 1 or not roles.has(:found))
-    arguments = words.join(" ")
-    expect run_command(arguments).exit_code == if is_allowed { 0 } else { 2 }
-
-    // A file was read if spoiling it stops the run.
-    for at, role in roles {
-      contents = read_file_bytes("file{at}")
-      if role is :save {
-        expect (contents is not none) == is_allowed
-      } else if is_allowed {
-        write_file("file{at}", "spoiled\n")
-        result = run_command(arguments.replace("--save file", "--save other{at}-"))
-        expect result.exit_code == 2 and result.stderr.contains("file{at}")
-        write_file("file{at}", contents else panic("it was written"))
-      }
-    }
-  })
-}
-
 // One file of a list. Each row has a tag, S0 to S3, and whether that's a towel.
 data Part { rows: List<(Few, Bool)>, is_tag_first: Bool }
 
@@ -1137,7 +1043,7 @@ fn Part.contents(self) -> Text {
 }
 
 test "a list in several files gives the same as one file, in any order" (
-  parts: Several<Part>,
+  parts: UpToSix<Part>,
   is_scan: Bool,
 ) with scenarios {
   option = if is_scan { "--found" } else { "--items" }
@@ -1155,8 +1061,6 @@ test "a list in several files gives the same as one file, in any order" (
     }
   })
 }
-
-type Few = Int where 0 <= it <= 3
 
 // One of these begins each minute. The tag is T0 to T3.
 data Errand {

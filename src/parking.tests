@@ -1,5 +1,6 @@
 // Rule 3 in NOTES.md, with any options, signals that waver, and changes that come at any step.
 import random
+import ./helpers { UpToEight, UpToFour }
 import ./place { Passage }
 import ./reads { Side, Strength }
 import ./spells { Sample }
@@ -36,8 +37,7 @@ fn Stretch.with_level(self, side: Side, level: Level?) -> Stretch {
 }
 
 // One side's signal goes through these levels, and is then back for `steps_after` more than 2s.
-data Disturbance { side: Side, levels: Few<(Level?, Steps)>, steps_after: Steps }
-type Few<T> = List<T> where it.size <= 4
+data Disturbance { side: Side, levels: UpToFour<(Level?, Steps)>, steps_after: Steps }
 
 // The first signals to hold steady are taken for the item's own (README.md, "The limit"). So an
 // item either arrives too quickly to be parked on the way, or by a move that changes both of its
@@ -46,7 +46,7 @@ type Arrival =
   | quickly(Brief)
   | from_spot(steps: Steps, inside_is_nearer: Bool, outside_is_nearer: Bool)
 
-type Brief = Few<(Moments, Level?, Level?)>
+type Brief = UpToFour<(Moments, Level?, Level?)>
 type Moments = Int where 1 <= it <= 2
 
 // How an item arrives, then where it's parked and how that's disturbed, and then whatever
@@ -54,8 +54,8 @@ type Moments = Int where 1 <= it <= 2
 data Story {
   arrival: Arrival,
   spot: Stretch,
-  disturbances: Few<Disturbance>,
-  afterwards: Few<Stretch>,
+  disturbances: UpToFour<Disturbance>,
+  afterwards: UpToFour<Stretch>,
 }
   where spot.inside is not none or spot.outside is not none  // Or it isn't at the door at all.
 
@@ -170,7 +170,6 @@ test "a disturbance of parked linen changes no crossing, then or later" (
 // One side's signal suddenly goes to this level. Nothing else changes for five seconds, and then
 // for `steps_after` more.
 data Jump { side: Side, level: Level?, steps_after: Steps? }
-type Several<T> = List<T> where it.size <= 8
 
 fn Jump.from(self, before: Stretch) -> Stretch {
   Stretch { ..before.with_level(@side, @level), steps: 20 }
@@ -204,7 +203,7 @@ fn held_through(stretches: [Stretch], spot: Stretch) -> List<Stretch> {
 
 test "disturbances whose changes are five seconds apart change no crossing, then or later" (
   story: Story,
-  jumps: Several<Jump>,
+  jumps: UpToEight<Jump>,
   options: Options,
   seed: u8?,
 ) {
@@ -251,7 +250,7 @@ fn expect_exit_beside_cart(jumps: [Jump], outside: Level) {
 }
 
 test "nor do they lose or move the exit of linen that has a steel cart beside it for good" (
-  jumps: Several<Jump>,
+  jumps: UpToEight<Jump>,
 ) {
   expect_exit_beside_cart(jumps, outside: each(-58, -53, -50, -48))
 }
