@@ -2,21 +2,15 @@
 import cli
 import file_changes { Snapshot }
 import io
-import streams
-import system
-import time
 import ./filter { Filter }
-import ./handover { BehindClock, OutOfTurn }
 import ./inventory { Inventory }
-import ./ledger { Event }
-import ./offsets { Offset }
+import ./lines { each_line, too_long }
+import ./logs { print_rest, read_line, read_logs }
 import ./options { Options, read_options }
+import ./output { Stopped, print_stock, warn }
 import ./reads { Name, parse_name }
 import ./register { Register }
-import ./report
-import ./rows { BadHeader, BadLine, Rows }
-import ./sorter { TooLate }
-import ./stock { Stock }
+import ./rows { BadLine, Rows }
 
 // Only these two feed the filter and print, and their claims tie the one to the other. The only
 // other output is the stock.
@@ -35,82 +29,6 @@ claim never uses Stdout except [
 // Nothing else writes a file, and the claims of `run` say when this does.
 claim never uses files except [files.read, Target.save]
 claim never uses Target.save except [run]
-
-// The run can't go on.
-data Stopped { message: Text }
-
-fn warn(message: Str) {
-  claim Log.line called
-
-  Log.line("linen: {system.unquoted_line(message)}")
-}
-
-fn print_all(events: [Event]) {
-  // Each event is printed once, in order.
-  claim print_event.calls.size == events.size
-  claim before print_event(event) { identical(event, events[print_event.calls.size]) }
-
-  for event in events { print_event(event) }
-}
-
-fn print_event(event: Event) {
-  claim Console.print.calls.map(call => call.args.t) == report.lines_of(event)
-
-  for line in report.lines_of(event) { Console.print(line) }
-}
-
-fn print_stock(stock: Stock) {
-  claim Console.print.calls.map(call => call.args.t) == report.stock_lines(stock)
-
-  for line in report.stock_lines(stock) { Console.print(line) }
-}
-
-const max_line_bytes = 1 << 20  // With its line ending.
-const too_long = "the line is longer than 1 MiB"
-const byte_order_mark = "\u{feff}"
-
-// Calls `handle` with each line, or none for one that's too long to keep, and its number. Whatever
-// it fails with stops the run.
-fn each_line(path: Path?, name: Str, handle: fn([u8]?, Int) fails BadHeader | BadLine | OutOfTurn) {
-  var lines = streams.LineReader.new(max_line_bytes)
-  split_lines(io.reader_or_stdin(path), edit lines, handle) catch failure {
-    message = match failure {
-      BadHeader(bad) => "{name}:{lines.number}: {bad.message}"
-      BadLine(bad) => "{name}:{lines.number}: {bad.message}"
-      OutOfTurn(turn) => "{name}: this log was already counted, or is out of turn: "
-        + "the register's clock is {time.format_ms(turn.clock)}"
-      io.Error(error) => "{error}"
-    }
-
-    fail Stopped { message }
-  }
-}
-
-fn split_lines(
-  take input: io.Reader,
-  edit lines: streams.LineReader,
-  handle: fn([u8]?, Int) fails BadHeader | BadLine | OutOfTurn,
-) {
-  loop {
-    match next_line(edit input, edit lines) {
-      :end => return
-      :too_long if lines.number == 1 => fail BadHeader { message: too_long }
-      :too_long => handle(none, lines.number)
-      :line => {
-        line = lines.line()
-        is_marked = lines.number == 1 and line.starts_with(byte_order_mark)
-        handle(if is_marked { line[byte_order_mark.size..] } else { line }, lines.number)
-      }
-    }
-  }
-}
-
-type Next = line | too_long | end
-
-fn next_line(edit input: io.Reader, edit lines: streams.LineReader) -> Next {
-  has_line = lines.next(() => input.next()) catch streams.LineTooLong(_) { return :too_long }
-  if has_line { :line } else { :end }
-}
 
 // Unlike logs, these have to be right in every line, and they're read before anything is printed.
 fn read_inventory(files: [cli.File]) -> Inventory {
@@ -137,83 +55,6 @@ fn read_scan(files: [cli.File]) -> Set<Name> {
   }
 
   tags
-}
-
-spec fn count_skipped() -> Int { read_line.calls.count(call => call.result is some(some(_))) }
-
-// Passes a log through the filter. Reports each line that has to be skipped, and returns how many.
-fn read_log(path: Path?, name: Str, offsets: [Offset], edit filter: Filter) -> Int {
-  proved require not filter.is_finished()
-  claim not filter.is_finished()
-
-  // Each line is looked at. The reader is asked once more, to find that there are no others.
-  claim if succeeds {
-    read_line.calls.size + 1 == next_line.calls.size and last next_line returned :end
-  }
-
-  // Each line that's skipped gets a warning, and is counted.
-  claim if succeeds { result == warn.calls.size and result == count_skipped() }
-
-  var parser = reads.Parser.new(offsets), skipped = 0
-  each_line(path, name, (line, number) => {
-    if read_line(line, edit parser, edit filter) is some(problem) {
-      warn("{name}:{number}: skipped: {problem}")
-      skipped += 1
-    }
-  })
-
-  skipped
-}
-
-// Returns why the line was skipped, if it was.
-fn read_line(kept: [u8]?, edit parser: reads.Parser, edit filter: Filter) -> Text? {
-  proved require not filter.is_finished()
-  claim not filter.is_finished()
-
-  // Unless it's reported as skipped, a line is blank, is the header, or is a read that the filter
-  // has.
-  claim if succeeds and result is none {
-    kept is some(text)
-      and (rows.is_blank(text)
-        or (not (old parser).has_header() and parser.has_header())
-        or any reads.Parser.parse(_, parsed) returned some(read) {
-          parsed == text and filter.accepted() == (old filter).accepted() + [read]
-        })
-  }
-
-  // What the filter returns is printed, once, and nothing else is.
-  claim never uses Stdout except [print_all]
-  claim Filter.add.calls.size <= 1 and print_all.calls.size <= 1
-  claim before print_all(_) { Filter.add returned _ }
-  claim after Filter.add returned events {
-    any print_all(printed) returned _ { identical(printed, events) }
-  }
-
-  line = kept else return too_long
-  read = try (parser.parse(line) catch BadLine(bad) { return bad.message })
-  events = filter.add(read) catch failure {
-    return match failure {
-      TooLate(late) => "it's {late.by} out of order, which is more than --max-delay"
-      BehindClock(late) => "it's late, since the register's clock is {time.format_ms(late.clock)}"
-      OutOfTurn(turn) => fail turn
-    }
-  }
-
-  print_all(events)
-  none
-}
-
-// Ends the input, and prints what the filter still held.
-fn print_rest(edit filter: Filter) {
-  proved require not filter.is_finished()
-  claim never uses Stdout except [print_all]
-  claim filter.is_finished()
-  claim Filter.finish.calls.size == 1 and print_all.calls.size == 1
-  claim after Filter.finish returned events {
-    any print_all(printed) returned _ { identical(printed, events) }
-  }
-
-  print_all(filter.finish())
 }
 
 fn decode_register(file: cli.File, contents: [u8]) -> Register {
@@ -260,22 +101,6 @@ fn Target.save(self, register: Register) {
   @seen.replace_if_unchanged(@file.path(), register.encode(), mode: file_mode) catch error {
     fail Stopped { message: "couldn't save the register: {error}" }
   }
-}
-
-// Passes every log through the filter, and returns how many lines were skipped.
-fn read_logs(options: Options, edit filter: Filter) -> Int {
-  proved require not filter.is_finished()
-  claim if succeeds { result == warn.calls.size }
-  claim if succeeds { print_rest.calls.size == 1 and filter.is_finished() }
-
-  var skipped = 0
-  if options.logs.is_empty() { skipped += read_log(none, "-", options.offsets, edit filter) }
-  for log in options.logs {
-    skipped += read_log(log.path(), log.text(), options.offsets, edit filter)
-  }
-
-  print_rest(edit filter)
-  skipped
 }
 
 const output_lost = 101  // The exit code that Stet itself gives for that.
