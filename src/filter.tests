@@ -6,8 +6,10 @@ import ./reads { Decibels, Name, Side }
 import ./report
 
 fn new_filter() -> Filter {
-  var items = Inventory.new(), parser = inventory.Parser.new()
-  for line in ["tag,type", "0,towel", "1,sheet", "2,sheet"] { parser.parse_into(line, edit items) }
+  var items = Inventory.new()
+  items.add("0", "towel")
+  items.add("1", "sheet")
+  items.add("2", "sheet")
   Filter.new(Settings { max_delay: 2s, tuning: Tuning {}, cart_gap: 2s, explains: false }, items)
 }
 

@@ -3,14 +3,11 @@ import cli
 import file_changes { Snapshot }
 import io
 import ./filter { Filter }
-import ./inventory { Inventory }
-import ./lines { each_line, too_long }
+import ./lists { read_inventory, read_scan }
 import ./logs { print_rest, read_line, read_logs }
 import ./options { Options, read_options }
 import ./output { Stopped, print_stock, warn }
-import ./reads { Name, parse_name }
 import ./register { Register }
-import ./rows { BadLine, Rows }
 
 // Only these two feed the filter and print, and their claims tie the one to the other. The only
 // other output is the stock.
@@ -29,33 +26,6 @@ claim never uses Stdout except [
 // Nothing else writes a file, and the claims of `run` say when this does.
 claim never uses files except [files.read, Target.save]
 claim never uses Target.save except [run]
-
-// Unlike logs, these have to be right in every line, and they're read before anything is printed.
-fn read_inventory(files: [cli.File]) -> Inventory {
-  var items = Inventory.new()
-  for file in files {
-    var parser = inventory.Parser.new()
-    each_line(file.path(), file.text(), (line, _) => {
-      parser.parse_into(line else fail BadLine { message: too_long }, edit items)
-    })
-  }
-
-  items
-}
-
-// The tags that --found lists. They're read as the inventory is.
-fn read_scan(files: [cli.File]) -> Set<Name> {
-  var tags = Set<Name>()
-  for file in files {
-    var list = Rows.new(["tag"])
-    each_line(file.path(), file.text(), (line, _) => {
-      is_row = list.add_line(line else fail BadLine { message: too_long })
-      if is_row { tags.add(parse_name(list.cell(0), "tag")) }
-    })
-  }
-
-  tags
-}
 
 fn decode_register(file: cli.File, contents: [u8]) -> Register {
   Register.decode(contents) else fail Stopped {

@@ -1,11 +1,9 @@
 import ./helpers { start }
-import ./inventory
 import ./detector { Direction }
 
-fn listing(rows: [Str]) -> Inventory {
-  var items = Inventory.new(), parser = inventory.Parser.new()
-  parser.parse_into("tag,type", edit items)
-  for row in rows { parser.parse_into(row, edit items) }
+fn listing(rows: [(Name, Name)]) -> Inventory {
+  var items = Inventory.new()
+  for (tag, kind) in rows { items.add(tag, kind) }
   items
 }
 
@@ -21,7 +19,9 @@ fn register_of(crossings: [(Name, Duration, Direction)]) -> Register {
 test "each tag that's listed or has crossed is counted once" {
   var register = register_of([("a", 0s, :exit), ("b", 0s, :entry), ("x", 0s, :exit)])
   register.unsure_entries = Map.of_pairs([("c", start()), ("y", start())])
-  stock = Stock.of(register, listing(["a,sheet", "b,sheet", "c,sheet", "c,sheet", "d,unknown"]), 2h)
+  items =
+    listing([("a", "sheet"), ("b", "sheet"), ("c", "sheet"), ("c", "sheet"), ("d", "unknown")])
+  stock = Stock.of(register, items, 2h)
   expect stock.overdue == []
     and stock.counts == Map.of_pairs([
       ("sheet", Counts { in_room: 1, out: 1, unseen: 1 }),
@@ -62,7 +62,13 @@ test "linen that's ticked off is in, whether or not it was overdue or is listed"
 
   register.unsure_entries["late"] = start() + 1m
   register.tick_off(Set.of(["late", "recent", "unlisted", "back", "unseen", "stranger"]))
-  items = listing(["late,sheet", "recent,sheet", "lost,sheet", "back,sheet", "unseen,sheet"])
+  items = listing([
+    ("late", "sheet"),
+    ("recent", "sheet"),
+    ("lost", "sheet"),
+    ("back", "sheet"),
+    ("unseen", "sheet"),
+  ])
   stock = Stock.of(register, items, 1h)
   expect stock.overdue.map(item => "{item.tag}") == ["lost"]
     and stock.counts == Map.of_pairs([
