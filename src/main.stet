@@ -1,13 +1,11 @@
-// The command: its options, its files and its exit codes.
+// The run: what it reads, prints and saves, in which order, and its exit code.
 import cli
-import file_changes { Snapshot }
-import io
 import ./filter { Filter }
 import ./lists { read_inventory, read_scan }
 import ./logs { print_rest, read_line, read_logs }
 import ./options { Options, read_options }
-import ./output { Stopped, print_stock, warn }
-import ./register { Register }
+import ./output { print_stock, warn }
+import ./register_file { Target, find_target, read_register }
 
 // Only these two feed the filter and print, and their claims tie the one to the other. The only
 // other output is the stock.
@@ -26,52 +24,6 @@ claim never uses Stdout except [
 // Nothing else writes a file, and the claims of `run` say when this does.
 claim never uses files except [files.read, Target.save]
 claim never uses Target.save except [run]
-
-fn decode_register(file: cli.File, contents: [u8]) -> Register {
-  Register.decode(contents) else fail Stopped {
-    message: "{file.text()}: this isn't a register, or is cut short or damaged",
-  }
-}
-
-fn read_register(named: cli.File?) -> Register {
-  file = named else return Register {}
-  contents = io.read(file.path()) catch error { fail Stopped { message: "{error}" } }
-  decode_register(file, contents)
-}
-
-// The file that --save names, and what it held when the run began.
-data Target { file: cli.File, seen: Snapshot }
-
-fn look_at(path: Path) -> Snapshot {
-  // Reading a pipe or a device might never end.
-  if io.stat(path) is some(stat) and stat.kind is not :file { fail io.error(path, :not_file) }
-  file_changes.snapshot(path)
-}
-
-// Stops the run unless the file is missing, or is a register and this run carries one on.
-fn find_target(options: Options) -> Target? {
-  claim if succeeds { (result is none) == (options.save is none) }
-
-  file = try options.save
-  seen = look_at(file.path()) catch error { fail Stopped { message: "{error}" } }
-  if seen.bytes is some(contents) {
-    _ = decode_register(file, contents)
-    if options.resume is none {
-      fail Stopped { message: "{file.text()}: a register can't be replaced without --resume" }
-    }
-  }
-
-  Target { file, seen }
-}
-
-const file_mode = 0o666  // Less the umask. Without it, only its owner could read a new register.
-
-// Fails if another run has saved there in the meantime, since its crossings would be lost.
-fn Target.save(self, register: Register) {
-  @seen.replace_if_unchanged(@file.path(), register.encode(), mode: file_mode) catch error {
-    fail Stopped { message: "couldn't save the register: {error}" }
-  }
-}
 
 const output_lost = 101  // The exit code that Stet itself gives for that.
 
