@@ -8,6 +8,7 @@ import ./command {
 }
 import ./helpers { Few, UpToSix, log_of, slip_through, start, walk_through }
 import ./reads { Decibels, Name, Read, Side, Strength }
+import ./stretches { Stretch, reads_of }
 
 pub fn with_tool(scene: fn()) { scenarios.run(main, autostart: false, scene) }
 
@@ -58,30 +59,8 @@ test "a reader that goes away ends the tool with 141" with scenarios {
   })
 }
 
-// So many seconds in which each side reads a sheet at some strength, or doesn't.
-type Spell = (Int, Strength?, Strength?)
-
-fn sheet_reads(spells: [Spell], per_second: Int = 2) -> List<Read> {
-  var heard = List<Read>(), time = start()
-  for (seconds, inside, outside) in spells {
-    for _ in 0..seconds * per_second {
-      if inside is some(strength) {
-        heard.push(Read { time, door: "main", side: :inside, tag: "S1", strength })
-      }
-
-      if outside is some(strength) {
-        heard.push(Read { time, door: "main", side: :outside, tag: "S1", strength })
-      }
-
-      time += 1s / per_second
-    }
-  }
-
-  heard
-}
-
-fn expect_crossings(spells: [Spell], crossings: [(Duration, Str)], per_second: Int = 2) {
-  expect_crossings_in(sheet_reads(spells, per_second), crossings)
+fn expect_crossings(stretches: [Stretch], crossings: [(Duration, Str)], per_second: Int = 2) {
+  expect_crossings_in(reads_of(stretches, per_second), crossings)
 }
 
 // Expects the sheet to cross at just these times and in these directions, with none flagged.
@@ -99,22 +78,38 @@ fn expect_crossings_in(reads: [Read], crossings: [(Duration, Str)]) {
 test "a sheet that's wheeled out after a reflection exits" with scenarios {
   wait = each(20, 3620)
   expect_crossings(
-    [(20, -50, -62), (8, -50, -42), (wait, -50, -62), (3, -62, -50)],
+    [
+      Stretch(20s, -50, -62),
+      Stretch(8s, -50, -42),
+      Stretch(1s * wait, -50, -62),
+      Stretch(3s, -62, -50),
+    ],
     [(28250ms + 1s * wait, "exit")],
   )
 }
 
 test "a sheet that's wheeled back into the room after a reflection doesn't enter" with scenarios {
   expect_crossings(
-    [(20, -50, -62), (8, -50, -42), (20, -50, -62), (2, -42, -66), (2, -60, none)],
+    [
+      Stretch(20s, -50, -62),
+      Stretch(8s, -50, -42),
+      Stretch(20s, -50, -62),
+      Stretch(2s, -42, -66),
+      Stretch(2s, -60, none),
+    ],
     [],
   )
 }
 
 test "a reflection outside the room doesn't lead to a missed return" with scenarios {
-  exit: List<Spell> = [(2, -50, -62), (2, -62, -50)]
-  outside: List<Spell> = [(56, none, none), (20, -62, -50), (30, -42, -50), (20, -62, -50)]
-  entry: List<Spell> = [(3, -50, -62), (47, none, none)]
+  exit: List<Stretch> = [Stretch(2s, -50, -62), Stretch(2s, -62, -50)]
+  outside: List<Stretch> = [
+    Stretch(56s, none, none),
+    Stretch(20s, -62, -50),
+    Stretch(30s, -42, -50),
+    Stretch(20s, -62, -50),
+  ]
+  entry: List<Stretch> = [Stretch(3s, -50, -62), Stretch(47s, none, none)]
   expect_crossings(exit + outside + entry + exit, [
     (2250ms, "exit"),
     (130250ms, "entry"),
@@ -123,59 +118,79 @@ test "a reflection outside the room doesn't lead to a missed return" with scenar
 }
 
 test "a sheet may cross soon after it's first heard" with scenarios {
-  expect_crossings([(2, -45, -57), (2, -57, -45)], [(2250ms, "exit")])
+  expect_crossings([Stretch(2s, -45, -57), Stretch(2s, -57, -45)], [(2250ms, "exit")])
 }
 
 test "a sheet that the farther antenna heard first may cross" with scenarios {
-  expect_crossings([(1, -62, none), (20, -62, -50), (3, -50, -62)], [(21250ms, "entry")])
+  expect_crossings(
+    [Stretch(1s, -62, none), Stretch(20s, -62, -50), Stretch(3s, -50, -62)],
+    [(21250ms, "entry")],
+  )
 }
 
 test "a person by the antenna doesn't make a newly parked sheet leave" with scenarios {
-  blocked: List<Spell> = [(5, -45, -57), (8, none, -57), (20, -45, -57)]
+  blocked: List<Stretch> = [Stretch(5s, -45, -57), Stretch(8s, none, -57), Stretch(20s, -45, -57)]
   expect_crossings(blocked, [])
-  expect_crossings(blocked + [(3, -57, -45)], [(33250ms, "exit")])
+  expect_crossings(blocked + [Stretch(3s, -57, -45)], [(33250ms, "exit")])
 }
 
 test "a person by the antenna doesn't make a cart that has just been wheeled up leave"
     with scenarios {
   expect_crossings(
-    [(2, -60, -72), (2, -52, -64), (5, -45, -57), (8, none, -57), (10, -45, -57)],
+    [
+      Stretch(2s, -60, -72),
+      Stretch(2s, -52, -64),
+      Stretch(5s, -45, -57),
+      Stretch(8s, none, -57),
+      Stretch(10s, -45, -57),
+    ],
     [],
   )
 }
 
 test "a sheet that's blocked as it's wheeled away doesn't exit a second time" with scenarios {
-  parked_outside: List<Spell> = [(2, -50, -62), (10, -62, -50)]
-  expect_crossings(parked_outside + [(40, -62, none), (2, -72, -44)], [(2250ms, "exit")])
+  parked_outside: List<Stretch> = [Stretch(2s, -50, -62), Stretch(10s, -62, -50)]
+  expect_crossings(parked_outside + [Stretch(40s, -62, none), Stretch(2s, -72, -44)], [
+    (2250ms, "exit"),
+  ])
 }
 
-const wheeled_out: List<Spell> = [(1, -45, -52), (1, -52, -45), (2, -62, -50)]
+const wheeled_out: List<Stretch> = [
+  Stretch(1s, -45, -52),
+  Stretch(1s, -52, -45),
+  Stretch(2s, -62, -50),
+]
 
 test "two people whose stays overlap don't make a parked sheet exit" with scenarios {
-  blocked: List<Spell> = [
-    (20, -50, -62),
-    (20, -50, -80),
-    (20, -70, -80),
-    (20, -70, -62),
-    (40, -50, -62),
+  blocked: List<Stretch> = [
+    Stretch(20s, -50, -62),
+    Stretch(20s, -50, -80),
+    Stretch(20s, -70, -80),
+    Stretch(20s, -70, -62),
+    Stretch(40s, -50, -62),
   ]
   expect_crossings(blocked + wheeled_out, [(121500ms, "exit")], per_second: 4)
 }
 
 test "nor does a person who comes after a steel cart was left by the door" with scenarios {
-  blocked: List<Spell> = [(20, -50, -62), (40, -50, -53), (10, -70, -53), (20, -50, -53)]
-  (after, crossings): (List<Spell>, List<(Duration, Str)>) =
+  blocked: List<Stretch> = [
+    Stretch(20s, -50, -62),
+    Stretch(40s, -50, -53),
+    Stretch(10s, -70, -53),
+    Stretch(20s, -50, -53),
+  ]
+  (after, crossings): (List<Stretch>, List<(Duration, Str)>) =
     each(([], []), (wheeled_out, [(91500ms, "exit")]))
   expect_crossings(blocked + after, crossings, per_second: 4)
 }
 
 test "two reflections that overlap don't lose a later exit" with scenarios {
-  reflected: List<Spell> = [
-    (20, -50, -62),
-    (20, -42, -62),
-    (20, -42, -48),
-    (20, -50, -48),
-    (40, -50, -62),
+  reflected: List<Stretch> = [
+    Stretch(20s, -50, -62),
+    Stretch(20s, -42, -62),
+    Stretch(20s, -42, -48),
+    Stretch(20s, -50, -48),
+    Stretch(40s, -50, -62),
   ]
   expect_crossings(reflected + wheeled_out, [(121500ms, "exit")], per_second: 4)
 }
@@ -208,16 +223,23 @@ test "a reflection of a sheet that's read once a second doesn't lose its crossin
   with_tool(() => expect_lines("", log_in_order(reads), after_reflections_lines))
 }
 
-// Four reads a second, which are alternately this far below the spell's levels and above them.
-fn wavering_reads(spells: [Spell], by: Decibels = 1) -> List<Read> {
-  sheet_reads(spells, per_second: 4).map(read => {
+// Four reads a second, which are alternately this far below the stretch's levels and above them.
+fn wavering_reads(stretches: [Stretch], by: Decibels = 1) -> List<Read> {
+  reads_of(stretches).map(read => {
     Read { ..read, strength: read.strength + if read.time.ms() % 500 == 0 { -by } else { by } }
   })
 }
 
-const stood_by: List<Spell> = [(24, -57, -71), (7, -72, -71)]
-const wheeled_through: List<Spell> = [(1, -72, -60), (1, -70, -54), (1, -74, -60), (1, none, -67)]
-const fetched: List<Spell> = stood_by + wheeled_through + [(2, none, -74)]
+const stood_by: List<Stretch> = [Stretch(24s, -57, -71), Stretch(7s, -72, -71)]
+
+const wheeled_through: List<Stretch> = [
+  Stretch(1s, -72, -60),
+  Stretch(1s, -70, -54),
+  Stretch(1s, -74, -60),
+  Stretch(1s, none, -67),
+]
+
+const fetched: List<Stretch> = stood_by + wheeled_through + [Stretch(2s, none, -74)]
 
 test "a sheet exits though whoever fetches it stands by the antenna" with scenarios {
   expect_crossings_in(wavering_reads(fetched), [(31250ms, "exit")])
@@ -258,31 +280,59 @@ test "a fetched cart is one cartload, whichever of its items waver" with scenari
 
 test "a wavering sheet doesn't exit if it's fetched back into the room, or is only disturbed"
     with scenarios {
-  spells: List<Spell> = each(
-    stood_by + [(1, -76, -75), (1, -68, none), (1, -74, none)],
-    [(20, -50, -62), (20, -50, -80), (20, -70, -80), (20, -70, -62), (40, -50, -62)],
-    [(20, -50, -62), (40, -50, -53), (10, -70, -53), (20, -50, -53)],
-    fetched + [(20, -57, -71)],
-    stood_by + wheeled_through + [(8, none, -71)],
+  stretches: List<Stretch> = each(
+    stood_by + [Stretch(1s, -76, -75), Stretch(1s, -68, none), Stretch(1s, -74, none)],
+    [
+      Stretch(20s, -50, -62),
+      Stretch(20s, -50, -80),
+      Stretch(20s, -70, -80),
+      Stretch(20s, -70, -62),
+      Stretch(40s, -50, -62),
+    ],
+    [
+      Stretch(20s, -50, -62),
+      Stretch(40s, -50, -53),
+      Stretch(10s, -70, -53),
+      Stretch(20s, -50, -53),
+    ],
+    fetched + [Stretch(20s, -57, -71)],
+    stood_by + wheeled_through + [Stretch(8s, none, -71)],
   )
 
-  expect_crossings_in(wavering_reads(spells), [])
+  expect_crossings_in(wavering_reads(stretches), [])
 }
 
 test "nor if its reads stop, but don't show that it was wheeled through and away" with scenarios {
-  ending: List<Spell> = each(
+  ending: List<Stretch> = each(
     // Inside holds steady for five seconds.
-    [(1, -72, -60), (1, -72, -54), (1, -72, -60), (2, -72, -67), (2, none, -74)],
+    [
+      Stretch(1s, -72, -60),
+      Stretch(1s, -72, -54),
+      Stretch(1s, -72, -60),
+      Stretch(2s, -72, -67),
+      Stretch(2s, none, -74),
+    ],
     // Outside drops all at once, as at the end of a reflection.
-    [(1, -72, -60), (2, -72, -54), (3, none, -72)],
+    [Stretch(1s, -72, -60), Stretch(2s, -72, -54), Stretch(3s, none, -72)],
     // Outside doesn't outlast inside.
-    [(1, -72, -60), (1, -72, -54), (1, -72, -62), (1, -72, -70)],
+    [Stretch(1s, -72, -60), Stretch(1s, -72, -54), Stretch(1s, -72, -62), Stretch(1s, -72, -70)],
     // Outside never leads, and inside's last read is the stronger.
-    [(1, -58, -60), (1, -58, -54), (1, -58, -62), (1, none, -69), (2, none, -74)],
+    [
+      Stretch(1s, -58, -60),
+      Stretch(1s, -58, -54),
+      Stretch(1s, -58, -62),
+      Stretch(1s, none, -69),
+      Stretch(2s, none, -74),
+    ],
     // Outside hasn't faded.
-    [(3, -72, -60), (3, none, -60)],
+    [Stretch(3s, -72, -60), Stretch(3s, none, -60)],
     // Inside is already silent, and outside rises all at once.
-    [(4, none, -71), (1, none, -54), (1, none, -62), (1, none, -70)],
+    [
+      Stretch(4s, none, -71),
+      Stretch(1s, none, -54),
+      Stretch(1s, none, -62),
+      Stretch(1s, none, -70),
+    ],
   )
 
   expect_crossings_in(wavering_reads(stood_by + ending), [])
@@ -307,7 +357,8 @@ test "one stray read before an item arrives doesn't lose its exit" with scenario
 }
 
 test "one stray read before a sheet is parked in the room doesn't make it enter" with scenarios {
-  reads = [stray_read("S1", :outside, -3s)] + sheet_reads([(2, -60, none), (30, -50, -72)])
+  reads = [stray_read("S1", :outside, -3s)]
+    + reads_of([Stretch(2s, -60, none), Stretch(30s, -50, -72)], per_second: 2)
 
   // That read is the outside antenna's whole spell, so the visit is unsure.
   stdout = `{"event":"unsure","start":"2027-01-07T07:59:57.000Z","end":"2027-01-07T08:00:31.750Z",`
@@ -350,13 +401,8 @@ test "a parked sheet doesn't leave because three reads are missing" with scenari
 }
 
 test "nor is its real exit lost" with scenarios {
-  var reads = parked_with_a_gap()
-  for step in 0..24 {
-    read = Read { ..reads[0], time: start() + 90s + 250ms * step }
-    reads.push(Read { ..read, side: :inside, strength: if step < 8 { -52 } else { -70 } })
-    reads.push(Read { ..read, side: :outside, strength: if step < 8 { -62 } else { -46 } })
-  }
-
+  leaving = [Stretch(2s, -52, -62), Stretch(4s, -70, -46)]
+  reads = parked_with_a_gap() + reads_of(leaving, from: start() + 90s)
   stdout = lone_crossing(1, 92s, "exit")
   with_tool(() => {
     expect run_command("", input: log_of(reads)) == CommandResult { stdout }
@@ -424,7 +470,7 @@ test "a sheet that goes out past a weak antenna is unsure, and one that turns ba
 
 test "with --explain, an unsure visit gets that line alone, and the rest are as before"
     with scenarios {
-  parked = sheet_reads([(12, -61, -66)]).map(read => Read { ..read, time: read.time + 1m })
+  parked = reads_of([Stretch(12s, -61, -66)], per_second: 2, from: start() + 1m)
   one_side = trip("main", "U1", 2m, going_out()).filter(read => read.side is :outside)
   reads = trip("main", "S1", 0s, out_and_back())
     + parked
