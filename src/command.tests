@@ -2,6 +2,7 @@
 import time
 import server/scenarios { CommandResult, read_file_bytes, run_command }
 import ./helpers { log_of, start, walk_through }
+import ./main { with_tool }
 import ./reads { Read }
 
 // The two lines of a cartload of one item, which crosses so long `after` the start.
@@ -58,4 +59,16 @@ pub fn expect_refused(arguments: Str, file: Str) {
   result = run_command(arguments, input: next_day_exit())
   expect result.exit_code == 2 and result.stdout == "" and result.stderr.contains(file)
   expect read_file_bytes(file) == before and read_file_bytes("fresh") is none
+}
+
+// Expects the sheet to cross at just these times and in these directions, with none flagged.
+pub fn expect_crossings_in(reads: [Read], crossings: [(Duration, Str)]) {
+  var stdout = ""
+  for index, (after, direction) in crossings {
+    stdout.add(lone_crossing(index + 1, after, direction))
+  }
+
+  with_tool(() => {
+    expect run_command("", input: log_of(reads)) == CommandResult { stdout }
+  })
 }
