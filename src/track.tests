@@ -1,4 +1,5 @@
 import ./reads { Strength }
+import ./spots { Disturbance, Level, Spot }
 import ./stretches { Stretch, near, near_inside, near_outside, passages, play, sides }
 
 fn in_doorway(length: Duration) -> Stretch { Stretch(length, -55, -55) }
@@ -158,51 +159,6 @@ test "linen in the doorway doesn't cross because the log ends on the far antenna
   expect crossings == 0
 }
 
-type Level = Int where -80 <= it <= -35
-type Seconds = Int where 1 <= it <= 90
-
-// Where an item is parked, how it got there, and how long it stands before anything happens.
-data Spot { inside: Level?, outside: Level?, arrival: Arrival, extra_seconds: Seconds? }
-  where inside is not none or outside is not none  // Or else it isn't at the door at all.
-
-type Arrival = already_there | wheeled_up | wheeled_from(Side)
-
-// One side's signal goes through these levels, and is then back for `seconds_after` more than one.
-data Disturbance { side: Side, levels: List<(Level?, Seconds)>, seconds_after: Seconds }
-
-fn strength_of(level: Int?) -> Strength? { level.map(whole => Decibels(whole)) }
-
-fn Spot.stretch(self, seconds: Int, weaker_by: Int = 0) -> Stretch {
-  Stretch {
-    steps: seconds * 4,
-    inside: strength_of(@inside.map(level => level - weaker_by)),
-    outside: strength_of(@outside.map(level => level - weaker_by)),
-  }
-}
-
-// Returns what's heard of an item at this spot with the disturbances, and without them.
-fn Spot.stretches(self, disturbances: [Disturbance]) -> (List<Stretch>, List<Stretch>) {
-  var calm: List<Stretch> = match @arrival {
-    :already_there => []
-    :wheeled_up => [@stretch(2, weaker_by: 15), @stretch(2, weaker_by: 8)]
-    :wheeled_from(side) => [near(side, 2s)]
-  }
-
-  calm.push(@stretch(5 + (@extra_seconds else 0)))
-  var disturbed = copy calm
-  for disturbance in disturbances {
-    for (level, seconds) in disturbance.levels {
-      calm.push(@stretch(seconds))
-      disturbed.push(@stretch(seconds).with_level(disturbance.side, strength_of(level)))
-    }
-
-    calm.push(@stretch(1 + disturbance.seconds_after))
-    disturbed.push(@stretch(1 + disturbance.seconds_after))
-  }
-
-  (disturbed, calm)
-}
-
 test "one side's changes never make parked linen cross" (
   spot: Spot,
   disturbances: List<Disturbance>,
@@ -257,7 +213,7 @@ test "five seconds at a spot meet the conditions of the claims about parked line
   seed: u8,
 ) {
   tuning = Tuning {}
-  played = play([spot.stretch(10)], tuning, seed, (track, step) => {
+  played = play([spot.stretch(40)], tuning, seed, (track, step) => {
     if step >= 20 { expect_steady(track, tuning) }
   })
 
