@@ -2,6 +2,8 @@ import random
 import ./doorway { Conditions, Route, cart_reads }
 import ./helpers { start, walk_through }
 import ./reads { Decibels }
+import ./spots { stretch_of }
+import ./stretches { Stretch, reads_of }
 
 fn detections_of(reads: [Read], tuning: Tuning = Tuning {}) -> Detections {
   var detector = Detector.new(tuning), detected = Detections {}
@@ -226,34 +228,32 @@ type Near = Int where -52 <= it <= -40
 type Far = Int where -80 <= it <= -62
 type Steps = Int where 8 <= it <= 40
 
-// So many steps by one antenna, each with a read. The other hears the tag less well, or not at all.
-data Leg { steps: Steps, near: Near, far: Far? }
+// The steps that an item spends by one antenna, that one's level, and the other's if it hears it.
+type ByAntenna = (Steps, Near, Far?)
 
-type Trip = goes_through(Leg, Leg) | turns_back(Leg, Leg, Leg) | stays(Leg)
+fn by_antenna(side: Side, drawn: ByAntenna) -> Stretch {
+  (steps, near, far) = drawn
+  stretch_of(if side is :inside { (steps, near, far) } else { (steps, far, near) })
+}
+
+type Trip =
+  | goes_through(ByAntenna, ByAntenna)
+  | turns_back(ByAntenna, ByAntenna, ByAntenna)
+  | stays(ByAntenna)
 
 fn Trip.reads(self, from: Side) -> List<Read> {
-  legs: List<Leg> = match self {
-    :goes_through(first, second) => [first, second]
-    :turns_back(first, second, last) => [first, Leg { ..second, steps: 8 }, last]
-    :stays(only) => [only]
+  to = from.opposite()
+  stretches: List<Stretch> = match self {
+    :goes_through(first, second) => [by_antenna(from, first), by_antenna(to, second)]
+    :turns_back(first, second, last) => [
+      by_antenna(from, first),
+      by_antenna(to, second).lasting(2s),
+      by_antenna(from, last),
+    ]
+    :stays(only) => [by_antenna(from, only)]
   }
 
-  var reads = List<Read>(), time = start(), side = from
-  for leg in legs {
-    for _ in 0..leg.steps {
-      read = Read { time, door: "main", side, tag: "0", strength: Decibels(leg.near) }
-      reads.push(read)
-      if leg.far is some(far) {
-        reads.push(Read { ..read, side: side.opposite(), strength: Decibels(far) })
-      }
-
-      time += step
-    }
-
-    side = side.opposite()
-  }
-
-  reads
+  reads_of(stretches, tag: "0")
 }
 
 type Stray = Int where -70 <= it <= -58  // Clearly weaker than any `Near`.
@@ -276,28 +276,21 @@ test "one stray read, at any time, doesn't change what an item is seen to do" (
 }
 
 test "a weak stray read on the new side doesn't put an item that has gone back in the doorway" {
-  trip = Trip.goes_through(
-    Leg { steps: 13, near: -40, far: none },
-    Leg { steps: 14, near: -52, far: -62 },
-  )
+  trip = Trip.goes_through((13, -40, none), (14, -52, -62))
   reads = trip.reads(:outside)
   stray = Read { ..reads[0], side: :inside, strength: -65, time: start() + step * each(27..40) }
   expect directions_of(crossings_of(reads + [stray]), 0) == [:entry]
 }
 
 test "nor does one that comes in the same step as the last reads" {
-  trip = Trip.goes_through(
-    Leg { steps: 18, near: -40, far: -64 },
-    Leg { steps: 16, near: -52, far: -62 },
-  )
+  trip = Trip.goes_through((18, -40, -64), (16, -52, -62))
   reads = trip.reads(:outside)
   stray = Read { ..reads[0], side: :inside, strength: -65, time: start() + step * each(30..36) }
   expect directions_of(crossings_of(reads + [stray]), 0) == [:entry]
 }
 
 test "nor does one that's taken for the end of a gap" {
-  trip =
-    Trip.goes_through(Leg { steps: 12, near: -45, far: -62 }, Leg { steps: 8, near: -51, far: -62 })
+  trip = Trip.goes_through((12, -45, -62), (8, -51, -62))
   reads = trip.reads(:outside)
   stray = Read { ..reads[0], side: :inside, strength: -58, time: start() + step * each(20..40) }
   expect directions_of(crossings_of(reads + [stray]), 0) == [:entry]

@@ -1,9 +1,11 @@
 import json
 import random
 import ./doorway { Conditions, Route, reads_along }
-import ./helpers { Few, slip_through, start, walk_through }
+import ./helpers { Errand, Few, slip_through, start, walk_through }
 import ./reads { Decibels, Name, Side }
 import ./report
+import ./spots { stretch_of }
+import ./stretches { reads_of }
 
 fn new_filter() -> Filter {
   var items = Inventory.new()
@@ -119,19 +121,14 @@ data Burst {
   outside: Level?,
 }
 
-fn reads_of(bursts: [Burst]) -> List<Read> {
+fn burst_reads(bursts: [Burst]) -> List<Read> {
   var reads = List<Read>(), time = start()
   for burst in bursts {
     time += 700ms * burst.pause
-    for _ in 0..burst.quarters {
-      for (side, level) in [(Side.inside, burst.inside), (Side.outside, burst.outside)] {
-        strength = Decibels(level else continue)
-        (door, tag) = ("{burst.tag / 2}", "{burst.tag % 2}")
-        reads.push(Read { time: time - 1s * burst.behind, door, side, tag, strength })
-      }
-
-      time += 250ms
-    }
+    stretch = stretch_of((burst.quarters, burst.inside, burst.outside))
+    from = time - 1s * burst.behind
+    reads.append(reads_of([stretch], from: from, door: "{burst.tag / 2}", tag: "{burst.tag % 2}"))
+    time += 250ms * burst.quarters
   }
 
   reads
@@ -146,7 +143,7 @@ test "reads that are shuffled give the cartloads that they would in order" (
 ) {
   tuning = Tuning { settle: 1ms * settle, silence: 1ms * silence }
   settings = Settings { max_delay: 3s, tuning, cart_gap: 1s * cart_gap, explains: true }
-  reads = reads_of(bursts)
+  reads = burst_reads(bursts)
   outputs = [reads, reads.sorted_by(read => read.time)].map(log => {
     var filter = Filter.new(settings, Inventory.new()), events = List<Event>()
     for read in log { events.append(filter.add(read)) }
@@ -228,22 +225,13 @@ test "a resumed run flags a second exit, and carries on numbering" {
   expect lines[0].contains(`"cartload":2,`) and lines[0].contains(`"missed_return":true`)
 }
 
-data Errand { tag: Few, from: Side, is_dock: Bool, is_unsure: Bool, begins_a_run: Bool }
-
 test "runs that are cut at quiet times give the lines and the register of one run" (
   errands: List<Errand>,
 ) {
   var logs: List<List<Read>> = [[]]
   for index, errand in errands {
     if errand.begins_a_run { logs.push([]) }
-    door: Name = if errand.is_dock { "dock" } else { "main" }
-    logs[logs.size - 1].append(
-      if errand.is_unsure {
-        slip_through(door, "{errand.tag}", errand.from, 1m * index)
-      } else {
-        walk_through(door, "{errand.tag}", errand.from, 1m * index)
-      }
-    )
+    logs[logs.size - 1].append(errand.reads(minute: index))
   }
 
   var lines = List<Text>(), carried = Register {}
@@ -278,7 +266,7 @@ test "a crossing that's later than the reads have reached sets the clock" {
 
 // Missed returns take any crossing of this run to be later than the resumed ones.
 test "no crossing is dated at or before the resumed clock" (bursts: List<Burst>, settle: Millis) {
-  reads = reads_of(bursts).sorted_by(read => read.time)
+  reads = burst_reads(bursts).sorted_by(read => read.time)
   clock = (reads.first() else return).time - 1us
   tuning = Tuning { settle: 1ms * settle }
   settings = Settings { max_delay: 2s, tuning, cart_gap: 2s, explains: false }

@@ -1,3 +1,4 @@
+// Reads and generated values that several files of tests share.
 import time
 import ./reads { Name, Read, Side }
 
@@ -36,3 +37,25 @@ pub type Few = Int where 0 <= it <= 3
 pub type UpToFour<T> = List<T> where it.size <= 4
 pub type UpToSix<T> = List<T> where it.size <= 6
 pub type UpToEight<T> = List<T> where it.size <= 8
+
+// One trip through a door, in several runs' logs. The tag is T0 to T3.
+pub data Errand {
+  tag: Few,
+  from: Side,
+  is_dock: Bool,
+  is_unsure: Bool,
+  begins_a_run: Bool,
+  scan: List<Few>,  // If it begins a run that has a --found list, that lists these tags.
+}
+
+pub fn Errand.door(self) -> Name {
+  if @is_dock { "dock" } else { "main" }
+}
+
+pub fn Errand.reads(self, minute: Int) -> List<Read> {
+  if @is_unsure {
+    slip_through(@door(), "T{@tag}", @from, 1m * minute)
+  } else {
+    walk_through(@door(), "T{@tag}", @from, 1m * minute)
+  }
+}

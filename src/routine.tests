@@ -4,9 +4,9 @@ import ./command {
   expect_lines, expect_refused, log_in_order, next_day_exit, next_day_output, one_exit,
   one_exit_output, save_one_exit,
 }
-import ./helpers { Few, log_of, slip_through, start, walk_through }
+import ./helpers { Errand, Few, log_of, slip_through, start, walk_through }
 import ./main { with_tool }
-import ./reads { Name, Read, Side }
+import ./reads { Name, Read }
 
 const thursday_lines: List<Text> = [
   `{"event":"crossing","cartload":1,"time":"2027-01-07T08:00:02.500Z","door":"main","direction":"exit","tag":"S1","type":"sheet","missed_return":false}`,
@@ -244,27 +244,13 @@ test "a found sheet that leaves is out again, and is flagged, since no door saw 
   })
 }
 
-// One of these begins each minute. The tag is T0 to T3.
-data Errand {
-  tag: Few,
-  from: Side,
-  is_dock: Bool,
-  is_unsure: Bool,
-  ends_a_run: Bool,
-  scan: List<Few>,  // If it ends a run, the next run's --found lists these tags.
-}
-
-fn Errand.door(self) -> Name {
-  if @is_dock { "dock" } else { "main" }
-}
-
 fn last_crossing_of(tag: Int, errands: [Errand]) -> Int? {
   errands.find_last_where(errand => errand.tag == tag and not errand.is_unsure)
 }
 
 const model_items = "tag,type\nT0,towel\nT1,sheet\nT2,towel\n"
 
-// The report after these errands, worked out from all of them with no register.
+// The report after these errands, a minute apart, worked out from all of them with no register.
 fn slow_stock(errands: [Errand], limit: Duration) -> List<Text> {
   clock = start() + 1m * (errands.size - 1) + 3500ms
   kinds = ["towel", "sheet", "towel", "unknown"]
@@ -272,8 +258,7 @@ fn slow_stock(errands: [Errand], limit: Duration) -> List<Text> {
   for at, errand in errands {
     if last_crossing_of(errand.tag, errands) != at { continue }
     (kind, since) = (kinds[errand.tag], start() + 1m * at + 2500ms)
-    is_found =
-      errands[at..errands.size - 1].any(later => later.ends_a_run and later.scan.has(errand.tag))
+    is_found = errands[at + 1..].any(later => later.begins_a_run and later.scan.has(errand.tag))
     is_out = errand.from is :inside and not is_found
     counted.push("{kind} {if is_out { "out" } else { "in" }}")
     if not is_out or since + limit > clock { continue }
@@ -313,16 +298,19 @@ test "each run's flags and stock match a slow model of all the runs so far" (
     expect run_command("--save kept") == CommandResult {}
     var reads = List<Read>(), flags = List<Bool>(), found = ""
     for at, errand in errands {
-      if errand.is_unsure {
-        reads.append(slip_through(errand.door(), "T{errand.tag}", errand.from, 1m * at))
-      } else {
-        reads.append(walk_through(errand.door(), "T{errand.tag}", errand.from, 1m * at))
+      if errand.begins_a_run {
+        write_file("scan", "tag\n" + errand.scan.map(tag => "T{tag}\n").join(""))
+        found = if errand.scan.is_empty() { "" } else { " --found scan" }
+      }
+
+      reads.append(errand.reads(minute: at))
+      if not errand.is_unsure {
         was_out = last_crossing_of(errand.tag, errands[..at]) is some(last)
           and errands[last].from is :inside
         flags.push(was_out and errand.from is :inside)
       }
 
-      if not errand.ends_a_run and at < errands.size - 1 { continue }
+      if errands.get(at + 1) is some(next) and not next.begins_a_run { continue }
       arguments = "--items items --resume kept --save kept --stock --overdue {limit}{found}"
       result = run_command(arguments, input: log_of(reads))
       lines = result.stdout.lines().map(line => "{line}")
@@ -333,8 +321,6 @@ test "each run's flags and stock match a slow model of all the runs so far" (
         == flags
       reads.clear()
       flags.clear()
-      write_file("scan", "tag\n" + errand.scan.map(tag => "T{tag}\n").join(""))
-      found = if errand.scan.is_empty() { "" } else { " --found scan" }
     }
   })
 }
