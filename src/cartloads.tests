@@ -48,7 +48,7 @@ test "a cartload is complete as soon as nothing more could join it" {
 
 data Step { wait: Few, tag: Few, is_dock: Bool, direction: Direction }
 
-test "matches a plain model" (steps: List<Step>) {
+test "items are grouped into the cartloads that a plain model gives" (steps: List<Step>) {
   var items = List<Item>(), after = 0s
   for step in steps {
     after += 1s * step.wait

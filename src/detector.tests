@@ -102,14 +102,14 @@ fn count_wrong(route: Route, expected: [Direction], reads_per_second: F64) -> In
 
 // The limits in these two tests are the counts that were measured, with nothing to spare. Lower one
 // when a change improves it.
-test "over many seeds, no more items are wrong than were before" {
+test "over many seeds, no more items are wrong on the simulated trips than README.md says" {
   set_time_limit(120s)
   (reads_per_second, limit) = each((2.0, 9), (4.0, 1), (12.0, 0))
   wrong = trips().map(((route, expected)) => count_wrong(route, expected, reads_per_second))
   expect wrong.sum() <= limit
 }
 
-test "nor are more wrong on a cart that stops in the doorway itself" {
+test "no more items are wrong than was measured on a cart that stops in the doorway itself" {
   set_time_limit(120s)
   stopped = Route(-6).to(0, speed: 1).wait(20)
   doubtful: List<(Route, List<Direction>, [Int; 3])> = [
@@ -282,14 +282,14 @@ test "a weak stray read on the new side doesn't put an item that has gone back i
   expect directions_of(crossings_of(reads + [stray]), 0) == [:entry]
 }
 
-test "nor does one that comes in the same step as the last reads" {
+test "a stray read in the same step as an item's last reads doesn't lose its crossing" {
   trip = Trip.goes_through((18, -40, -64), (16, -52, -62))
   reads = trip.reads(:outside)
   stray = Read { ..reads[0], side: :inside, strength: -65, time: start() + step * each(30..36) }
   expect directions_of(crossings_of(reads + [stray]), 0) == [:entry]
 }
 
-test "nor does one that's taken for the end of a gap" {
+test "a stray read that's taken for the end of a gap doesn't lose a crossing" {
   trip = Trip.goes_through((12, -45, -62), (8, -51, -62))
   reads = trip.reads(:outside)
   stray = Read { ..reads[0], side: :inside, strength: -58, time: start() + step * each(20..40) }
@@ -356,7 +356,7 @@ test "no gaps between reads make linen cross from where it was wheeled" (
   expect crossings_of(arrival + stand.reads(end_of(arrival), first, 0, 0s)) == crossings_of(arrival)
 }
 
-test "nor if it's seldom read from the moment that it stops, short of the other side" (
+test "no gaps make linen cross if it's seldom read once it stops, short of the other side" (
   stand: Stand,
   first: Side,
 ) {
@@ -385,7 +385,7 @@ fn until_stopped(reads: [Read], side: Side) -> List<Read> {
   copy reads
 }
 
-test "nor if one antenna reads it so seldom that it's parked as if that one were silent" (
+test "no gaps make linen cross if it's parked as if an antenna that seldom reads it were silent" (
   stand: Stand,
   often: Side,
 ) {
@@ -557,7 +557,7 @@ test "at a simulated doorway, a cart loses nothing when whoever fetches it block
 }
 
 // The limits are the counts that were measured, with nothing to spare.
-test "nor does it lose more than README.md says if it's rushed, or stops beyond the door" {
+test "a fetched cart that's rushed, or stops beyond the door, loses no more than README.md says" {
   (to, speed, limits) =
     each((9.0, 2.0, [13, 3, 0]), (1.5, 1.0, [48, 61, 57]), (4.0, 1.0, [26, 38, 29]))
   for index, reads_per_second in [2.0, 4.0, 8.0] {
@@ -567,7 +567,7 @@ test "nor does it lose more than README.md says if it's rushed, or stops beyond 
 
 // Some of these changes are under five seconds apart, and are taken for moves. The limits are the
 // counts that were measured, with nothing to spare.
-test "nor do more parked items cross, when disturbances come as they would for a fetched cart" {
+test "no more parked items cross than was measured, when disturbances look like a fetch" {
   set_time_limit(120s)
   (reads_per_second, limit) = each((2.0, 185), (4.0, 179), (8.0, 177))
   var wrong = 0

@@ -28,7 +28,7 @@ test "a sheet exits though whoever fetches it stands by the antenna" with scenar
   expect_crossings_in(wavering_reads(fetched), [(31250ms, "exit")])
 }
 
-test "one enters like that too, so its next exit isn't flagged" with scenarios {
+test "a sheet that's fetched into the room enters, so its next exit isn't flagged" with scenarios {
   entry = wavering_reads(fetched)
     .map(read => Read { ..read, time: read.time + 1m, side: read.side.opposite() })
   expect_crossings_in(
@@ -85,7 +85,8 @@ test "a wavering sheet doesn't exit if it's fetched back into the room, or is on
   expect_crossings_in(wavering_reads(stretches), [])
 }
 
-test "nor if its reads stop, but don't show that it was wheeled through and away" with scenarios {
+test "a sheet doesn't exit if its reads stop without showing that it went through and away"
+    with scenarios {
   ending: List<Stretch> = each(
     // Inside holds steady for five seconds.
     [

@@ -107,7 +107,8 @@ test "two people whose stays overlap don't make a parked sheet exit" with scenar
   expect_crossings(blocked + wheeled_out, [(121500ms, "exit")], per_second: 4)
 }
 
-test "nor does a person who comes after a steel cart was left by the door" with scenarios {
+test "a person who comes after a steel cart was left by the door doesn't make a sheet exit"
+    with scenarios {
   blocked: List<Stretch> = [
     Stretch(20s, -50, -62),
     Stretch(40s, -50, -53),

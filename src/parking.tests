@@ -166,13 +166,13 @@ fn expect_exit_beside_cart(jumps: [Jump], outside: Strength) {
   expect crossings == [(left + 1500ms, :outside)]
 }
 
-test "nor do they lose or move the exit of linen that has a steel cart beside it for good" (
+test "disturbances don't lose or move the exit of linen that has a steel cart beside it for good" (
   jumps: UpToEight<Jump>,
 ) {
   expect_exit_beside_cart(jumps, outside: each(-58, -53, -50, -48))
 }
 
-test "even if the last of them fade by too little to be a sudden change" {
+test "linen beside a steel cart exits, even if its last disturbances fade too little to be sudden" {
   levels: List<(Side, Level?)> = [(:outside, -46), (:inside, none), (:inside, -52)]
   jumps = levels.map(((side, level)) => Jump { side, level, steps_after: none })
   expect_exit_beside_cart(jumps, outside: -48)

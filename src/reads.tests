@@ -9,7 +9,7 @@ fn parse(line: Str) -> Read? {
 expect parse("2027-01-07T09:00:00.25+01:00,main,outside,A1,-61.128")
   == Read { time: start() + 250ms, door: "main", side: :outside, tag: "A1", strength: -61.13 }
 
-test "each cell is checked" {
+test "each cell of a log's row is checked" {
   (line, problem) = each(
     ("2027-01-07 08:00,main,inside,A1,-50", "the time isn't"),
     ("2027-01-07T08:00:00Z, ,inside,A1,-50", "the door is blank"),

@@ -5,7 +5,7 @@ test "a register reads back as it was saved" (register: Register) {
   expect Register.decode(register.encode()) == register
 }
 
-test "one that's cut short, added to or damaged is refused" (
+test "a register that's cut short, added to or damaged is refused" (
   register: Register,
   position: u16,
   flips: u8,

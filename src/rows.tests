@@ -30,7 +30,7 @@ test "a bad line doesn't affect the next" {
   expect rows.add_line("c,d") and rows.cell(0) == "c"
 }
 
-test "nor does a line that's too long and ends inside quotes" {
+test "a line that's too long and ends inside quotes doesn't affect the next" {
   var rows = after_header("tag,type")
   expect rows.add_line(`a,"` + "b".repeat(2_000_000)) fails BadLine { .. }
   expect rows.add_line("c,d") and rows.cell(0) == "c"

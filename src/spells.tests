@@ -23,7 +23,7 @@ fn destination(inside: (Int, Int), outside: (Int, Int), best: Strength = -65) ->
   doubt_of(inner, outer, Tuning {})?.to
 }
 
-test "each part of the rule holds up to its limit, and not beyond" {
+test "each part of the rule for unsure visits holds up to its limit, and not beyond" {
   (first, second, is_unsure) = each(
     ((0, 500), (500, 1000), true),
     ((1, 500), (500, 1000), false),
@@ -40,7 +40,7 @@ test "each part of the rule holds up to its limit, and not beyond" {
   expect destination(first, second, best: -65.01) is none
 }
 
-test "each antenna has to read the tag twice, though one read may be its whole spell" {
+test "an unsure visit needs two reads by each antenna, though one may be its whole spell" {
   inside = samples([(0, -50), (100, -70)])
   expect doubt_of(inside, samples([(1000, -60)]), Tuning {}) is none
   expect doubt_of(inside, samples([(1000, -60), (1100, -70)]), Tuning {})

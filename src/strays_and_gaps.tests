@@ -68,7 +68,7 @@ test "a parked sheet doesn't leave because three reads are missing" with scenari
   })
 }
 
-test "nor is its real exit lost" with scenarios {
+test "a parked sheet's real exit isn't lost because three reads were missing" with scenarios {
   leaving = [Stretch(2s, -52, -62), Stretch(4s, -70, -46)]
   reads = parked_with_a_gap() + reads_of(leaving, from: start() + 90s)
   stdout = lone_crossing(1, 92s, "exit")

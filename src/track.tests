@@ -114,7 +114,7 @@ test "the end of a move isn't taken for where the item is parked" {
     == passages([before, parked, parked.lasting(11s)] + after)
 }
 
-test "a side has to hear the tag strongly" {
+test "each side has to hear the tag strongly for it to cross" {
   expect sides([Stretch(2s, -65, none), Stretch(2s, none, -65)]) == [:outside]
   expect sides([Stretch(2s, -66, none), Stretch(2s, none, -65)]) == []
   expect sides([Stretch(2s, -65, none), Stretch(2s, none, -66)]) == []
@@ -140,7 +140,7 @@ fn count_crossings(is_heard: fn(Side, Int) -> Bool) -> Int {
   play(stretches, Tuning {}, seed: none, (_, _) => {}).passages.size
 }
 
-test "one read on a side isn't enough" {
+test "one read on a side isn't enough for a crossing" {
   (before, after) = (each(1, 2), each(1, 2))
   crossings = count_crossings((side, step) => match side {
     :inside => step < before
