@@ -1,6 +1,6 @@
 // Whole runs in which whoever fetches parked linen blocks the antenna behind it.
 import server/scenarios { CommandResult, run_command, write_file }
-import ./command { expect_crossings_in }
+import ./command { expect_crossings_in, log_in_order, lone_crossing }
 import ./helpers { log_of, walk_through }
 import ./main { with_tool }
 import ./reads { Decibels, Read }
@@ -58,6 +58,15 @@ test "a fetched cart is one cartload, whichever of its items waver" with scenari
     write_file("items", "tag,type\nS1,sheet\nT1,towel\n")
     expect run_command("--items items --stock", input: log)
       == CommandResult { stdout: lines.join("\n") + "\n" }
+  })
+}
+
+test "a later crossing at another door is printed after a fetched sheet's" with scenarios {
+  log = log_in_order(wavering_reads(fetched) + walk_through("dock", "T1", :outside, 30s))
+  stdout =
+    lone_crossing(1, 31250ms, "exit") + lone_crossing(2, 32500ms, "entry", tag: "T1", door: "dock")
+  with_tool(() => {
+    expect run_command("", input: log) == CommandResult { stdout }
   })
 }
 

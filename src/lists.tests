@@ -28,6 +28,19 @@ test "a blank tag or type in --items stops the run" with scenarios {
   })
 }
 
+test "with no log, listed linen is unseen, unless two files give a tag two types" with scenarios {
+  with_tool(() => {
+    write_file("items", "tag,type\nS1,sheet\nS2,sheet\nT1,towel\n")
+    expect_lines("--items items --stock", "", [
+      `{"event":"stock","time":null,"type":"sheet","in":0,"out":0,"overdue":0,"unseen":2}`,
+      `{"event":"stock","time":null,"type":"towel","in":0,"out":0,"overdue":0,"unseen":1}`,
+    ])
+
+    write_file("robes", "tag,type\nR1,robe\nS2,robe\n")
+    expect_refused("--items items --items robes --stock", "robes")
+  })
+}
+
 test "--found needs --resume, and a list that's right in every line" with scenarios {
   with_tool(() => {
     save_one_exit("kept")

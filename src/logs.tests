@@ -1,8 +1,8 @@
 import system { FakeDisk }
 import tasks
 import server/scenarios { CommandResult, run_command, write_file }
-import ./command { one_exit, one_exit_output }
-import ./helpers { log_of }
+import ./command { lone_crossing, one_exit, one_exit_output }
+import ./helpers { log_of, walk_through }
 import ./inventory { Inventory }
 import ./main { with_tool }
 
@@ -17,6 +17,29 @@ test "a log comes from standard input or from files, and a crossing may span two
     expect run_command("", input: "\u{feff}" + log_of(one_exit()).replace("\n", "\r\n")) == expected
     expect run_command("", input: "\u{feff}\n" + log_of(one_exit())) == expected
     expect run_command("", input: "") == CommandResult {}
+  })
+}
+
+test "each log has its own header and line numbers" with scenarios {
+  reads = walk_through("main", "S1", :outside, 0s)
+  first = "\u{feff}RSSI,Tag,reader,Side,Door,Time\r\n"
+    + reads[..8].map(read => "-50, S1 ,r1,outside,main,{read.time}\r\n").join("")
+  second = log_of(reads[8..12])
+    + "\n2027-01-07T08:00:02.900Z,main,left,S1,-50\n"
+    + log_of(reads[12..]).trim_prefix(log_of([])).trim_end()
+
+  with_tool(() => {
+    write_file("first", first)
+    write_file("second", second)
+    expect run_command("first second") == CommandResult {
+      exit_code: 1,
+      stdout: lone_crossing(1, 2500ms, "entry"),
+      stderr: """
+        linen: second:7: skipped: the side isn't inside or outside
+        linen: skipped 1 line
+
+        """,
+    }
   })
 }
 

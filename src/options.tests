@@ -1,8 +1,9 @@
 import server/scenarios { read_file_bytes, run_command, write_file }
-import ./command { count_crossings, next_day_exit, one_exit, save_one_exit }
+import ./command { count_crossings, expect_lines, next_day_exit, one_exit, save_one_exit }
 import ./helpers { UpToSix, log_of, walk_through }
 import ./main { with_tool }
 import ./reads { Read }
+import ./stretches { Stretch, reads_of }
 
 test "each threshold is an option" with scenarios {
   with_tool(() => {
@@ -49,12 +50,22 @@ test "a threshold may be repeated, and a log may be named like an option" with s
   })
 }
 
+test "of two values for --settle, the last is used" with scenarios {
+  log = log_of(reads_of([Stretch(2s, -50, none), Stretch(4s, none, -50), Stretch(2s, -50, none)]))
+  line = `{"event":"turned_back","start":"2027-01-07T08:00:00.000Z",`
+    + `"end":"2027-01-07T08:00:08.000Z","door":"main","tag":"S1","type":"unknown",`
+    + `"inside_reads":16,"outside_reads":16}`
+
+  with_tool(() => expect_lines("--settle 2s --settle 10s --explain", log, [line]))
+}
+
 test "a second --resume or --save is refused, even for the same file" with scenarios {
   (arguments, option) = each(
     ("--resume a --save b --save c", "--save"),
     ("--resume a --save b --save b", "--save"),
     ("--resume gone --resume a --save b", "--resume"),
     ("--resume a --resume=a --save b", "--resume"),
+    ("--resume a --resume=a", "--resume"),
   )
 
   with_tool(() => {

@@ -244,6 +244,38 @@ test "a found sheet that leaves is out again, and is flagged, since no door saw 
   })
 }
 
+const cart_gap_lines: List<Text> = [
+  `{"event":"crossing","cartload":1,"time":"2027-01-07T08:00:02.500Z","door":"main","direction":"exit","tag":"S1","type":"sheet","missed_return":false}`,
+  `{"event":"crossing","cartload":1,"time":"2027-01-07T08:00:04.500Z","door":"main","direction":"exit","tag":"T1","type":"towel","missed_return":false}`,
+  `{"event":"cartload","cartload":1,"start":"2027-01-07T08:00:02.500Z","end":"2027-01-07T08:00:04.500Z","door":"main","direction":"exit","items":2,"counts":{"sheet":1,"towel":1}}`,
+  `{"event":"crossing","cartload":2,"time":"2027-01-07T08:00:06.750Z","door":"main","direction":"exit","tag":"S2","type":"sheet","missed_return":false}`,
+  `{"event":"cartload","cartload":2,"start":"2027-01-07T08:00:06.750Z","end":"2027-01-07T08:00:06.750Z","door":"main","direction":"exit","items":1,"counts":{"sheet":1}}`,
+]
+
+const half_found_lines: List<Text> = [
+  `{"event":"crossing","cartload":3,"time":"2027-01-08T08:00:02.500Z","door":"main","direction":"exit","tag":"S1","type":"sheet","missed_return":true}`,
+  `{"event":"cartload","cartload":3,"start":"2027-01-08T08:00:02.500Z","end":"2027-01-08T08:00:02.500Z","door":"main","direction":"exit","items":1,"counts":{"sheet":1}}`,
+  `{"event":"stock","time":"2027-01-08T08:00:03.500Z","type":"sheet","in":0,"out":2,"overdue":0,"unseen":0}`,
+  `{"event":"stock","time":"2027-01-08T08:00:03.500Z","type":"towel","in":1,"out":0,"overdue":0,"unseen":0}`,
+]
+
+test "items just --cart-gap apart are one cartload, and of two that are found, one may leave again"
+    with scenarios {
+  first_day = log_in_order(
+    walk_through("main", "S1", :inside, 0s)
+      + walk_through("main", "T1", :inside, 2s)
+      + walk_through("main", "S2", :inside, 4250ms)
+  )
+
+  second_day = log_of(walk_through("main", "S1", :inside, 24h))
+  with_tool(() => {
+    write_file("items", "tag,type\nS1,sheet\nS2,sheet\nT1,towel\n")
+    write_file("scan", "tag\nS1\nT1\n")
+    expect_lines("--items items --save a", first_day, cart_gap_lines)
+    expect_lines("--items items --resume a --found scan --stock", second_day, half_found_lines)
+  })
+}
+
 fn last_crossing_of(tag: Int, errands: [Errand]) -> Int? {
   errands.find_last_where(errand => errand.tag == tag and not errand.is_unsure)
 }
