@@ -27,7 +27,7 @@ type Attempt {
   weakest: Decibels = 0,  // Of the reads in `ahead`.
 }
 
-// Follows the attempt that's under way, if there is one, and judges it when its time is up.
+// Lets any attempt settle for another step, and places the item when its time is up.
 fn Place.settle(edit self, signals: Signals, now: Moment, tuning: Tuning) -> Passage? {
   :crossing(stay, so_far) = self else return none
   var attempt = copy so_far
