@@ -25,6 +25,7 @@ pub type Spot {
   steps_changed: Size = 0,  // Since `latest` was last heard.
   motion: Decibels = 0,     // The evidence that both sides have left `latest`, and `shifts` too.
 }
+  claim every side: Side { @signals.on(side).current_step().level() == @calm.on(side) }
 
 fn Spot.new(calm: Reading, signals: Signals) -> Spot {
   Spot { calm, signals: signals.parked_at(calm), latest: calm, shifts: Shifts.new(calm) }
