@@ -19,8 +19,10 @@ pub type Status =
 // Where an item is parked.
 pub type Spot {
   pub readonly calm: Reading,  // What was heard when it came to rest.
-  signals: Signals,            // Its signals as they'd be if it were still heard just so.
-  latest: Reading,             // The calm levels, unless one side has since held steady at another.
+  // Its signals as they'd be if it were still heard just so. They're behind a pointer, since a
+  // larger track is slower when there are many tags.
+  signals: Frozen<Signals>,
+  latest: Reading,  // The calm levels, unless one side has since held steady at another.
   shifts: Shifts,
   steps_changed: Size = 0,  // Since `latest` was last heard.
   motion: Decibels = 0,     // The evidence that both sides have left `latest`, and `shifts` too.
@@ -28,7 +30,7 @@ pub type Spot {
   claim every side: Side { @signals.on(side).current_step().level() == @calm.on(side) }
 
 fn Spot.new(calm: Reading, signals: Signals) -> Spot {
-  Spot { calm, signals: signals.parked_at(calm), latest: calm, shifts: Shifts.new(calm) }
+  Spot { calm, signals: Frozen.of(signals.parked_at(calm)), latest: calm, shifts: Shifts.new(calm) }
 }
 
 pub fn Spot.five_seconds_ago(self) -> Reading { @shifts.five_seconds_ago() }
